@@ -1,0 +1,132 @@
+// A Cauchy Reed-Solomon code over GF(2^16). Parity block j is the sum, over each data block i, of
+//
+//   block i / (point(j) + point(32768 + i))
+//
+// Every square part of that matrix has an inverse, so any n parity blocks give back any n data
+// blocks. A parity block doesn't depend on how many others there are, so more can be made later.
+//
+// The sums aren't worked out term by term. Take the polynomial whose values at a group's points are
+// that group's blocks. Up to a constant, its values at another group's points are those blocks'
+// share of the sums there. So a block costs a few multiplications, and not one for each sum.
+import ./field
+import ./rows
+import ./transform { point }
+
+// Half of the field's points are for parity blocks, and half for data blocks.
+pub const max_blocks = 32768
+
+pub type Count = Int where 0 <= it <= max_blocks
+pub type Number = Int where 0 <= it < max_blocks
+
+// The same range of bytes from each block makes a strip. Strips are independent, so they are shared
+// among the cores. With these sizes, a group's part of a strip stays in a core's cache.
+const strip_width = 1024
+const max_group_size = 256
+
+fn data_point(index: Number) -> Int { max_blocks + index }
+
+// The points that are in use in one of the transform's groups.
+type Group { first: Int, members: List<Member> }
+
+// `position` is where the point stands in the caller's list, and `row` where it is in its group.
+type Member { position: Int, row: Int }
+
+fn split_into_groups(points: [Int], group_size: Int) -> List<Group> {
+  var groups = List<Group>()
+  for position, number in points {
+    first = number.round_down(group_size)
+    if groups.last()?.first != first { groups.push(Group { first, members: [] }) }
+    groups[groups.size - 1].members.push(Member { position, row: number - first })
+  }
+
+  groups
+}
+
+// The constant that turns one group's polynomial into its share of the sums at another group.
+fn weight(from: Group, to: Group, group_size: Int) -> u16 {
+  field.inverse(point((from.first ^ to.first) / group_size))
+}
+
+// A list of blocks of one size, kept as strips.
+pub type Blocks { strips: List<List<u8>>, block_size: Size }
+
+pub fn Blocks.get(self, position: Int) -> List<u8> {
+  var block = List<u8>()
+  for strip in @strips {
+    block.extend(strip.chunk(position, min(strip_width, @block_size - block.size)))
+  }
+
+  block
+}
+
+// Works out some parity blocks from data that arrives a batch at a time.
+pub type Encoder {
+  block_size: Size,
+  numbers: List<Int>,
+  group_size: Size,
+  targets: List<Group>,
+  // For each strip, the coefficients so far of each target's polynomial.
+  strips: List<List<u8>>,
+}
+
+// `numbers` says which parity blocks to work out, in rising order.
+pub fn Encoder.new(numbers: [Number], block_size: Size) -> Encoder {
+  require not numbers.is_empty(), numbers.is_sorted(), block_size % rows.chunk_size == 0
+
+  points = numbers.map(number => Int(number))
+  group_size = min(1 << (u64(numbers.size).bit_width() - 1), max_group_size)
+  targets = split_into_groups(points, group_size)
+  strips = List.filled_by(block_size.ceil_div(strip_width), strip => {
+    width = min(strip_width, block_size - strip * strip_width)
+    List.filled(targets.size * group_size * width, u8(0))
+  })
+
+  Encoder { block_size, numbers: points, group_size, targets, strips }
+}
+
+// A batch is cheapest if it covers a range of indexes whose ends are multiples of this.
+pub fn Encoder.batch_step(self) -> Size { @group_size }
+
+// Adds the data blocks with these indexes, which lie end to end in `blocks`. Add each only once.
+pub fn Encoder.add(edit self, indexes: [Number], blocks: [u8]) {
+  require blocks.size == indexes.size * @block_size
+
+  sources = split_into_groups(indexes.map(data_point), @group_size)
+  @strips.parallel_each((strip, edit sums) => {
+    var polynomial = List.filled(sums.size / @targets.size, u8(0))
+    width = polynomial.size / @group_size
+    for source in sources {
+      if source.members.size < @group_size { polynomial.fill(0) }
+      for member in source.members {
+        block = blocks.chunk(member.position, @block_size)
+        polynomial.chunk(member.row, width).copy_from(block.chunk_up_to(strip, strip_width))
+      }
+
+      transform.interpolate(edit polynomial, source.first, @group_size)
+      for n, target in @targets {
+        factor = weight(source, target, @group_size)
+        rows.add_scaled(edit sums.chunk(n, polynomial.size), polynomial, factor)
+      }
+    }
+  })
+}
+
+// Returns the parity blocks, in the order of their numbers.
+pub fn Encoder.finish(take self) -> Blocks {
+  var strips = take @strips
+  strips.parallel_each((_, edit sums) => {
+    width = sums.size / (@targets.size * @group_size)
+    for n, target in @targets {
+      transform.evaluate(edit sums.chunk(n, @group_size * width), target.first, @group_size)
+
+      // Close the gaps that the group's unused points leave.
+      for member in target.members {
+        sums.copy_items((n * @group_size + member.row) * width, member.position * width, width)
+      }
+    }
+
+    sums.truncate(@numbers.size * width)
+  })
+
+  Blocks { strips, block_size: @block_size }
+}

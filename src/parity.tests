@@ -1,0 +1,51 @@
+import random
+import ./plain
+
+// Picks `count` different numbers, which may be close together or spread out, and be at either end.
+fn pick_numbers(edit rng: random.Rng, count: Size) -> List<Number> {
+  span = [count, 2 * count, 50 * count][rng.below(3)]
+  first = [0, rng.below(max_blocks - span), max_blocks - span][rng.below(3)]
+  rng.sample(List.filled_by(span, n => Number(first + n)), count).sorted()
+}
+
+fn encode(numbers: [Number], indexes: [Number], data: [u8], block_size: Size) -> Blocks {
+  var encoder = Encoder(numbers, block_size)
+  encoder.add(indexes, data)
+  encoder.finish()
+}
+
+test "parity is the Cauchy sum, however the data is split into batches" (seed: u32) {
+  var rng = random.new(seed)
+  block_size = [64, 128, strip_width + 64][rng.below(3)]
+  parity_count = rng.between(1, 9)
+  data_count = rng.between(1, 9)
+  numbers = pick_numbers(edit rng, parity_count)
+  indexes = pick_numbers(edit rng, data_count)
+  data = rng.bytes(data_count * block_size)
+
+  var encoder = Encoder(numbers, block_size)
+  cut = rng.below(data_count + 1)
+  encoder.add(indexes[..cut], data[..cut * block_size])
+  encoder.add(indexes[cut..], data[cut * block_size..])
+  parity = encoder.finish()
+
+  for position, number in numbers {
+    var expected = List.filled(block_size, u8(0))
+    for n, index in indexes {
+      factor = field.inverse(point(number) ^ point(32768 + index))
+      expected = plain.add_scaled(expected, data.chunk(n, block_size), factor)
+    }
+
+    expect parity.get(position) == expected
+  }
+}
+
+test "a parity block is the same alone as among several full groups" {
+  var rng = random.new(1)
+  indexes = List.filled_by(1000, n => Number(n))
+  data = rng.bytes(1000 * 64)
+  together = encode(indexes[..600], indexes, data, 64)
+  for number in [0, 255, 256, 599] {
+    expect encode([number], indexes, data, 64).get(0) == together.get(number)
+  }
+}
