@@ -8,6 +8,7 @@
 // The sums aren't worked out term by term. Take the polynomial whose values at a group's points are
 // that group's blocks. Up to a constant, its values at another group's points are those blocks'
 // share of the sums there. So a block costs a few multiplications, and not one for each sum.
+import parallel
 import ./field
 import ./rows
 import ./transform { point }
@@ -129,4 +130,65 @@ pub fn Encoder.finish(take self) -> Blocks {
   })
 
   Blocks { strips, block_size: @block_size }
+}
+
+// Returns the data blocks whose indexes are in `lost`, once all the others have been added.
+// `parity` has the original data's parity blocks, one for each of this encoder's numbers.
+//
+// What the added blocks leave unexplained of `parity` is a square Cauchy matrix times the lost
+// blocks. That matrix's inverse is its own transpose, with each row and each column scaled.
+pub fn Encoder.solve(take self, parity: [List<u8>], lost: [Number]) -> Blocks {
+  require parity.size == @numbers.size, lost.size == @numbers.size
+
+  group_size = @group_size
+  lost_points = lost.map(data_point)
+  sources = split_into_groups(@numbers, group_size)
+  targets = split_into_groups(lost_points, group_size)
+  source_scales = inverse_scales(@numbers, lost_points)
+  target_scales = inverse_scales(lost_points, @numbers)
+
+  var blocks = @finish()
+  blocks.strips.parallel_each((strip, edit sums) => {
+    width = sums.size / lost.size
+    var values = List.filled(group_size * width, u8(0))
+    var polynomials = List.filled(sources.size, values)
+    for n, source in sources {
+      for Member { position, row } in source.members {
+        edit unexplained = sums.chunk(position, width)
+        rows.add(edit unexplained, parity[position].chunk_up_to(strip, strip_width))
+        rows.add_scaled(edit polynomials[n].chunk(row, width), unexplained, source_scales[position])
+      }
+
+      transform.interpolate(edit polynomials[n], source.first, group_size)
+    }
+
+    sums.fill(0)
+    for target in targets {
+      values.fill(0)
+      for n, source in sources {
+        rows.add_scaled(edit values, polynomials[n], weight(source, target, group_size))
+      }
+
+      transform.evaluate(edit values, target.first, group_size)
+      for Member { position, row } in target.members {
+        edit solved = sums.chunk(position, width)
+        rows.add_scaled(edit solved, values.chunk(row, width), target_scales[position])
+      }
+    }
+  })
+
+  blocks
+}
+
+// For each point on one side of a Cauchy matrix, the product of its differences from the other
+// side's points, divided by the product of its differences from the rest of its own side.
+fn inverse_scales(side: [Int], other_side: [Int]) -> List<u16> {
+  parallel.map(
+    side,
+    number => field.exp(log_product(number, other_side) - log_product(number, side)),
+  )
+}
+
+fn log_product(number: Int, others: [Int]) -> Int {
+  others.sum(other => if other == number { 0 } else { field.log(point(number ^ other)) })
 }

@@ -49,3 +49,48 @@ test "a parity block is the same alone as among several full groups" {
     expect encode([number], indexes, data, 64).get(0) == together.get(number)
   }
 }
+
+fn expect_recovery(data: [u8], block_size: Size, numbers: [Number], lost: [Number]) {
+  indexes = List.filled_by(data.size / block_size, n => Number(n))
+  parity = encode(numbers, indexes, data, block_size)
+
+  lost_set = Set.of(lost)
+  kept = indexes.filter(index => not lost_set.has(index))
+  var encoder = Encoder(numbers, block_size)
+  encoder.add(kept, kept.flat_map(index => copy data.chunk(index, block_size)))
+  solved = encoder.solve(List.filled_by(numbers.size, n => parity.get(n)), lost)
+  for position, index in lost { expect solved.get(position) == data.chunk(index, block_size) }
+}
+
+test "any n parity blocks give back any n data blocks" (seed: u32) {
+  var rng = random.new(seed)
+  block_size = [64, 64, 192, strip_width + 64][rng.below(4)]
+  count = rng.between(1, 40)
+  lost_count = rng.between(1, count)
+  lost = rng.sample(List.filled_by(count, n => Number(n)), lost_count).sorted()
+  numbers = pick_numbers(edit rng, lost_count)
+  expect_recovery(rng.bytes(count * block_size), block_size, numbers, lost)
+}
+
+fn set_bits(mask: Int) -> List<Number> {
+  List.filled_by(6, bit => Number(bit)).filter(bit => (mask >> bit) & 1 == 1)
+}
+
+test "every choice among six data blocks and six parity blocks" {
+  var rng = random.new(2)
+  data = rng.bytes(6 * 64)
+  for lost_mask in 1..64 {
+    for parity_mask in 1..64 {
+      (lost, numbers) = (set_bits(lost_mask), set_bits(parity_mask))
+      if lost.size == numbers.size { expect_recovery(data, 64, numbers, lost) }
+    }
+  }
+}
+
+test "more lost blocks than fit in a group" {
+  var rng = random.new(3)
+  all = List.filled_by(1000, n => Number(n))
+  numbers = rng.sample(all, 600).sorted()
+  lost = rng.sample(all, 600).sorted()
+  expect_recovery(rng.bytes(1000 * 64), 64, numbers, lost)
+}
