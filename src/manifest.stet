@@ -1,0 +1,61 @@
+// What a sidecar says about the original file: how it's cut into blocks, and their checksums.
+import parallel
+import sha256
+import ./parity { Count, max_blocks }
+import ./rolling
+import ./rows { chunk_size }
+
+pub const max_block_size = 1 << 30
+
+pub type BlockSize = Int where chunk_size <= it <= max_block_size and it % chunk_size == 0
+
+// Every block is `block_size` bytes long, except that the last may be shorter.
+pub data Layout { file_size: Size, block_size: BlockSize }
+  where file_size <= block_size * max_blocks
+
+// Returns none if the file would have too many blocks.
+pub fn Layout.with_block_size(file_size: Size, block_size: BlockSize) -> Layout? {
+  if file_size <= block_size * max_blocks { Layout { file_size, block_size } } else { none }
+}
+
+// Small blocks waste less parity on each bad byte, and large ones need fewer checksums. A block of
+// about four times the square root of the file's size keeps both costs low. It's a power of two so
+// that it lines up with a disk's sectors. Returns none if the file is too large for any block size.
+pub fn Layout.usual(file_size: Size) -> Layout? {
+  for bits in 6..=30 {
+    block_size = 1 << bits
+    if block_size * block_size < 16 * file_size { continue }
+    if Layout.with_block_size(file_size, block_size) is some(layout) { return layout }
+  }
+
+  none
+}
+
+pub fn Layout.block_count(self) -> Count { @file_size.ceil_div(@block_size) }
+
+// Where a block starts in the original. For the index after the last block, it's the file's end.
+pub fn Layout.start(self, index: Count) -> Size { min(index * @block_size, @file_size) }
+
+pub fn Layout.size_of(self, index: parity.Number) -> Size { @start(index + 1) - @start(index) }
+
+// The first half of a SHA-256 digest.
+pub type Hash = [u8; 16]
+
+pub fn hash_of(bytes: [u8]) -> Hash {
+  var hash = [u8(0); 16]
+  hash.copy_from(sha256.sha256(bytes)[..16])
+  hash
+}
+
+// The rolling checksum finds where a block may be, and the hash decides whether it's there.
+pub data Fingerprint { rolling: u64, hash: Hash }
+
+pub fn fingerprints(blocks: [u8], block_size: BlockSize) -> List<Fingerprint> {
+  parallel.map(blocks.chunks(block_size).list(), block => {
+    Fingerprint { rolling: rolling.checksum(block), hash: hash_of(block) }
+  })
+}
+
+// `digest` is the SHA-256 of the whole file.
+pub data Manifest { layout: Layout, digest: [u8; 32], blocks: List<Fingerprint> }
+  where blocks.size == layout.block_count()
