@@ -1,0 +1,96 @@
+// The sidecar's format. A sidecar is a series of records: the manifest, the parity blocks, and the
+// manifest again. It travels the same way as the file does, so each record can be found and checked
+// by itself, whatever has happened to the others. Numbers are little-endian.
+//
+//   A record                A manifest's body           A parity block's body
+//   8  the marker           8  the file's size          16 its manifest's id
+//   1  its kind, M or P     4  the block size           2  its number
+//   4  its body's size      32 the file's SHA-256       …  the block
+//   …  its body             and then for each block:
+//   16 the hash of all      8  its rolling checksum
+//      of the above         16 its hash
+import ./manifest { BlockSize, Fingerprint, Hash, Layout, Manifest, hash_of }
+import ./parity
+
+// The digit is the format's version.
+pub const marker: [u8; 8] = [0x89, 'M', 'E', 'N', 'D', '1', 0xfe, 0x00]
+
+const header_size = 13
+const hash_size = 16
+const fingerprint_size = 24
+
+// `owner` is the id of the manifest that it was made with.
+pub data ParityBlock { owner: Hash, number: parity.Number, bytes: [u8] }
+
+pub type Record = manifest(Manifest) | parity(ParityBlock)
+
+pub fn id_of(original: Manifest) -> Hash { hash_of(manifest_body(original)) }
+
+pub fn encode_manifest(original: Manifest) -> List<u8> { frame('M', manifest_body(original)) }
+
+pub fn encode_parity(block: ParityBlock) -> List<u8> {
+  frame('P', concat([block.owner, u16(block.number).le_bytes(), block.bytes]))
+}
+
+fn manifest_body(original: Manifest) -> List<u8> {
+  var body = List<u8>()
+  body.put_le64(u64(original.layout.file_size))
+  body.put_le32(u32(original.layout.block_size))
+  body.extend(original.digest)
+  for block in original.blocks {
+    body.put_le64(block.rolling)
+    body.extend(block.hash)
+  }
+
+  body
+}
+
+fn frame(kind: u8, body: [u8]) -> List<u8> {
+  var record = concat([marker, [kind], u32(body.size).le_bytes(), body])
+  record.extend(hash_of(record))
+  record
+}
+
+// Returns the record at the start of `bytes`, or none if it's damaged or describes no possible
+// file.
+pub fn decode(bytes: [u8]) -> Record? {
+  claim never panics
+
+  end = header_size + Int(try bytes.le32(marker.size + 1))
+  hash = try bytes.slice(end, end + hash_size)
+  if not bytes.starts_with(marker) or hash != hash_of(bytes[..end]) { return none }
+
+  body = bytes[header_size..end]
+  match bytes[marker.size] {
+    'M' => :manifest(try decode_manifest(body))
+    'P' => :parity(try decode_parity(body))
+    else => none
+  }
+}
+
+fn decode_manifest(body: [u8]) -> Manifest? {
+  file_size = try Size.of(try body.le_i64(0))
+  block_size = try BlockSize.of(try body.le32(8))
+  layout = try Layout.with_block_size(file_size, block_size)
+  digest = try array_at<32>(body, 12)
+
+  var blocks = List<Fingerprint>()
+  for entry in body[44..].chunks(fingerprint_size) {
+    blocks.push(Fingerprint { rolling: try entry.le64(0), hash: try array_at<hash_size>(entry, 8) })
+  }
+
+  if blocks.size != layout.block_count() { return none }
+  Manifest { layout, digest, blocks }
+}
+
+fn decode_parity(body: [u8]) -> ParityBlock? {
+  owner = try array_at<hash_size>(body, 0)
+  number = try parity.Number.of(try body.le16(hash_size))
+  ParityBlock { owner, number, bytes: body[hash_size + 2..] }
+}
+
+fn array_at<n>(bytes: [u8], at: u8) -> [u8; n]? {
+  var array = [u8(0); n]
+  array.copy_from(try bytes.slice(at, Int(at) + n))
+  array
+}

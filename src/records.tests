@@ -1,0 +1,48 @@
+import codec
+import ./samples { manifest_of, noise }
+
+test "a manifest reads back" (file: List<u8>) {
+  expect decode(encode_manifest(manifest_of(file))) == :manifest(manifest_of(file))
+}
+
+test "a parity block reads back, whatever follows it" (
+  owner: Hash,
+  number: parity.Number,
+  bytes: List<u8>,
+  rest: List<u8>,
+) {
+  block = ParityBlock { owner, number, bytes }
+  encoded = encode_parity(block) + rest
+  expect decode(encoded) == :parity(block)
+}
+
+test "the format, worked by hand" {
+  encoded = encode_parity(ParityBlock { owner: [0xaa; 16], number: 258, bytes: "hi" })
+  expect codec.hex(encoded[..33])
+    == "894d454e4431fe00" + "50" + "14000000" + "aa".repeat(16) + "0201" + "6869"
+  expect encoded[33..] == hash_of(encoded[..33])
+}
+
+test "a record that's changed or cut short anywhere is refused" {
+  encoded = encode_manifest(manifest_of(noise(100)))
+  for at in 0..encoded.size {
+    var changed = copy encoded
+    changed[at] ^= 1
+    expect decode(changed) is none and decode(encoded[..at]) is none
+  }
+}
+
+test "an impossible record is refused, even if its hash is right" {
+  body = manifest_body(manifest_of(noise(100)))
+  for file_size in [u64(64), 129, 1 << 50, 1 << 63] {
+    expect decode(frame('M', concat([file_size.le_bytes(), body[8..]]))) is none
+  }
+
+  for block_size in [u32(0), 65, 128, 1 << 31] {
+    expect decode(frame('M', concat([body[..8], block_size.le_bytes(), body[12..]]))) is none
+  }
+
+  for size in 0..body.size { expect decode(frame('M', body[..size])) is none }
+  expect decode(frame('P', List.filled(82, u8(0x80)))) is none
+  expect decode(frame('X', body)) is none
+}
