@@ -24,6 +24,12 @@ pub type Number = Int where 0 <= it < max_blocks
 const strip_width = 1024
 const max_group_size = 256
 
+pub fn consecutive(first: Number, count: Count) -> List<Number> {
+  require first + count <= max_blocks
+
+  List.filled_by(count, n => Number(first + n))
+}
+
 fn data_point(index: Number) -> Int { max_blocks + index }
 
 // The points that are in use in one of the transform's groups.
@@ -72,12 +78,13 @@ pub type Encoder {
 
 // `numbers` says which parity blocks to work out, in rising order.
 pub fn Encoder.new(numbers: [Number], block_size: Size) -> Encoder {
-  require not numbers.is_empty(), numbers.is_sorted(), block_size % rows.chunk_size == 0
+  require numbers.is_sorted(), block_size % rows.chunk_size == 0
 
   points = numbers.map(number => Int(number))
-  group_size = min(1 << (u64(numbers.size).bit_width() - 1), max_group_size)
+  group_size = min(1 << u64(numbers.size / 2).bit_width(), max_group_size)
   targets = split_into_groups(points, group_size)
-  strips = List.filled_by(block_size.ceil_div(strip_width), strip => {
+  strip_count = if numbers.is_empty() { 0 } else { block_size.ceil_div(strip_width) }
+  strips = List.filled_by(strip_count, strip => {
     width = min(strip_width, block_size - strip * strip_width)
     List.filled(targets.size * group_size * width, u8(0))
   })
@@ -85,8 +92,15 @@ pub fn Encoder.new(numbers: [Number], block_size: Size) -> Encoder {
   Encoder { block_size, numbers: points, group_size, targets, strips }
 }
 
-// A batch is cheapest if it covers a range of indexes whose ends are multiples of this.
-pub fn Encoder.batch_step(self) -> Size { @group_size }
+// Splits rising indexes into batches for `add`. Each spans about `batch_size` bytes of the file, or
+// more to avoid splitting a group, which would have to be transformed twice.
+pub fn Encoder.batches(self, indexes: [Number], batch_size: Size) -> List<[Number]> {
+  from indexes
+  require batch_size > 0
+
+  span = batch_size.ceil_div(@block_size).round_up(@group_size)
+  indexes.chunks_by(index => index / span)
+}
 
 // Adds the data blocks with these indexes, which lie end to end in `blocks`. Add each only once.
 pub fn Encoder.add(edit self, indexes: [Number], blocks: [u8]) {

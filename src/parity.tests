@@ -42,7 +42,7 @@ test "parity is the Cauchy sum, however the data is split into batches" (seed: u
 
 test "a parity block is the same alone as among several full groups" {
   var rng = random.new(1)
-  indexes = List.filled_by(1000, n => Number(n))
+  indexes = consecutive(0, 1000)
   data = rng.bytes(1000 * 64)
   together = encode(indexes[..600], indexes, data, 64)
   for number in [0, 255, 256, 599] {
@@ -51,7 +51,7 @@ test "a parity block is the same alone as among several full groups" {
 }
 
 fn expect_recovery(data: [u8], block_size: Size, numbers: [Number], lost: [Number]) {
-  indexes = List.filled_by(data.size / block_size, n => Number(n))
+  indexes = consecutive(0, data.size / block_size)
   parity = encode(numbers, indexes, data, block_size)
 
   lost_set = Set.of(lost)
@@ -72,9 +72,7 @@ test "any n parity blocks give back any n data blocks" (seed: u32) {
   expect_recovery(rng.bytes(count * block_size), block_size, numbers, lost)
 }
 
-fn set_bits(mask: Int) -> List<Number> {
-  List.filled_by(6, bit => Number(bit)).filter(bit => (mask >> bit) & 1 == 1)
-}
+fn set_bits(mask: Int) -> List<Number> { consecutive(0, 6).filter(bit => (mask >> bit) & 1 == 1) }
 
 test "every choice among six data blocks and six parity blocks" {
   var rng = random.new(2)
@@ -89,8 +87,12 @@ test "every choice among six data blocks and six parity blocks" {
 
 test "more lost blocks than fit in a group" {
   var rng = random.new(3)
-  all = List.filled_by(1000, n => Number(n))
+  all = consecutive(0, 1000)
   numbers = rng.sample(all, 600).sorted()
   lost = rng.sample(all, 600).sorted()
   expect_recovery(rng.bytes(1000 * 64), 64, numbers, lost)
+}
+
+test "an encoder can be asked for no parity at all" {
+  expect encode([], [0], [1; 64], 64).strips.is_empty()
 }
