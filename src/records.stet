@@ -19,6 +19,9 @@ const header_size = 13
 const hash_size = 16
 const fingerprint_size = 24
 
+// The largest record is a parity block of the largest size.
+pub const max_size = header_size + hash_size + 2 + manifest.max_block_size + hash_size
+
 // `owner` is the id of the manifest that it was made with.
 pub data ParityBlock { owner: Hash, number: parity.Number, bytes: [u8] }
 

@@ -2,6 +2,8 @@
 import random
 import sha256
 import ./manifest { BlockSize, Layout, Manifest }
+import ./parity
+import ./protect
 
 pub fn noise(size: Size, seed: Int = 0) -> List<u8> {
   var rng = random.new(seed)
@@ -54,4 +56,16 @@ pub fn manifest_of(file: [u8], block_size: BlockSize = 64) -> Manifest {
     digest: sha256.sha256(file),
     blocks: manifest.fingerprints(file, block_size),
   }
+}
+
+pub fn sidecar_of(file: [u8], first: parity.Number, count: parity.Count) -> List<u8> {
+  var sidecar = List<u8>()
+  protect.write_sidecar(
+    Layout { file_size: file.size, block_size: 64 },
+    parity.consecutive(first, count),
+    1 << 20,
+    (at, edit buffer) => buffer.copy_from(file[at..at + buffer.size]),
+    bytes => sidecar.extend(bytes),
+  )
+  sidecar
 }

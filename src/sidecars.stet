@@ -1,0 +1,87 @@
+// Reads whatever has survived of one file's sidecars. Parity stays on disk until it's needed.
+import error
+import io
+import ./disk
+import ./manifest { Hash, Manifest }
+import ./parity
+import ./records { marker }
+
+// Where a good parity record is. `file` is a position in the list of sidecars.
+type Stored { file: Size, start: Size, end: Size }
+
+pub type Sidecars {
+  pub readonly original: Manifest,
+  files: List<io.File>,
+  stored: Map<parity.Number, Stored>,
+}
+
+pub fn open(paths: [Path]) -> Sidecars {
+  var files = List<io.File>(), stored = Map<parity.Number, Stored>()
+  var found: Manifest? = none, owners = Set<(Hash, Int)>()
+  for path in paths {
+    file = io.open(path)
+    edges = file.fail_if_changed(() => record_edges(file, disk.batch_size))
+    var has_record = false
+    for n in 1..edges.size {
+      place = Stored { file: files.size, start: edges[n - 1], end: edges[n] }
+      bytes = read_record(file, place)
+      record = records.decode(bytes) else continue
+      has_record = true
+      match record {
+        :manifest(original) => {
+          owners.add((records.id_of(original), original.layout.block_size))
+          found = original
+        }
+        :parity(block) => {
+          owners.add((block.owner, block.bytes.size))
+          stored[block.number] = place
+        }
+      }
+    }
+
+    if not has_record {
+      fail error.other("{file.name} isn't a sidecar, or nothing is left of it")
+    }
+
+    files.push(file)
+  }
+
+  if owners.size > 1 {
+    fail error.other("the sidecars were made for different files or block sizes")
+  }
+
+  original = found else fail error.other("no copy of the sidecar's checksums has survived")
+  Sidecars { original, files, stored }
+}
+
+// The numbers of the good parity blocks, in rising order and each once.
+pub fn Sidecars.numbers(self) -> List<parity.Number> { @stored.keys().sorted() }
+
+pub fn Sidecars.read_parity(self, number: parity.Number) -> List<u8> {
+  place = @stored[number]
+  file = @files[place.file]
+  bytes = read_record(file, place)
+  some(:parity(block)) = records.decode(bytes) else fail file.error(:changed)
+  copy block.bytes
+}
+
+// Returns the offset of each marker, and then the file's size. A record has to end by the next of
+// those, so a damaged size can't hide later records, or have any bytes hashed twice.
+fn record_edges(file: io.File, batch_size: Size) -> List<Size> {
+  size = file.size()
+  var edges = List<Size>(), buffer = List.filled(min(batch_size + marker.size - 1, size), u8(0))
+  for start in 0..size by batch_size {
+    buffer.truncate(size - start)
+    disk.read(file, start, edit buffer)
+    for at in buffer.find_all_bytes(marker) { edges.push(start + at) }
+  }
+
+  edges.push(size)
+  edges
+}
+
+fn read_record(file: io.File, place: Stored) -> List<u8> {
+  var bytes = List.filled(min(place.end - place.start, records.max_size), u8(0))
+  disk.read(file, place.start, edit bytes)
+  bytes
+}

@@ -1,0 +1,61 @@
+import system { FakeDisk }
+import ./samples { manifest_of, noise, sidecar_of }
+
+with Fs, Disk, FileInfo, FileControl = FakeDisk.new()
+
+// Each of this file's manifest records has 121 bytes, and each parity record 111.
+const file: List<u8> = noise(100)
+
+type Harm = overwrite | insert | delete
+
+test "one bad byte anywhere costs only the record that it's in" {
+  harm = each(Harm.all)
+  whole = sidecar_of(file, 0, 2)
+  for at in 0..whole.size {
+    Fs.files["side"] = match harm {
+      :overwrite => concat([whole[..at], [~whole[at]], whole[at + 1..]])
+      :insert => concat([whole[..at], [~whole[at]], whole[at..]])
+      :delete => concat([whole[..at], whole[at + 1..]])
+    }
+
+    sidecars = open(["side"])
+    expect sidecars.original == manifest_of(file)
+    for number in 0..2 {
+      record = whole[121 + 111 * number..][..111]
+      expect sidecars.numbers().has(number) == Fs.files["side"].contains(record)
+      if sidecars.numbers().has(number) { expect sidecars.read_parity(number) == record[31..95] }
+    }
+  }
+}
+
+test "a marker is found once, wherever the batches end" {
+  Fs.files["side"] = sidecar_of(file, 0, 2)
+  expect record_edges(io.open("side"), each(1..130)) == [0, 121, 232, 343, 464]
+}
+
+test "sidecars pool their parity, and a block that's in two counts once" {
+  Fs.files["a"] = sidecar_of(file, 5, 2)
+  Fs.files["b"] = copy sidecar_of(file, 4, 2)[121..343]  // It has lost both its manifests.
+  expect open(["a", "b"]).numbers() == [4, 5, 6]
+}
+
+fn complaint(paths: [Path]) -> Text {
+  _ = open(paths) catch e { return "{e}" }
+  "accepted"
+}
+
+test "useless and mismatched sidecars are refused" {
+  Fs.files["a"] = sidecar_of(file, 0, 1)
+  Fs.files["other"] = copy sidecar_of(noise(100, 1), 1, 1)[121..232]
+  Fs.files["short"] = records.encode_parity(records.ParityBlock {
+    owner: records.id_of(manifest_of(file)),
+    number: 1,
+    bytes: "hi",
+  })
+
+  Fs.files["file"] = file
+  expect complaint(["a", "file"]) == "\"file\" isn't a sidecar, or nothing is left of it"
+  expect complaint(["other"]) == "no copy of the sidecar's checksums has survived"
+  expect complaint(["a", "other"]) == "the sidecars were made for different files or block sizes"
+  expect complaint(["a", "short"]) == "the sidecars were made for different files or block sizes"
+}
