@@ -4,8 +4,7 @@ import ./manifest { Layout, Manifest }
 import ./parity { Count, Number, max_blocks }
 import ./search { Places }
 
-// Why a repair isn't complete.
-pub type Incomplete = short_of_parity(Shortfall) | wrong_checksum
+pub type Outcome = complete | short_of_parity(Shortfall) | wrong_checksum
 
 // `needed` more parity blocks would do. Making `count` of them from number `first` supplies those.
 pub data Shortfall { needed: Count, first: Number, count: Count }
@@ -67,14 +66,14 @@ pub fn solve<E>(
   encoder.solve(parity_blocks, lost)
 }
 
-// Passes the file's bytes to `add`, and then fails unless they had the original's checksum.
+// Passes the file's bytes to `add`, and returns whether they had the original's checksum.
 pub fn assemble<E>(
   original: Manifest,
   places: Places,
   solved: parity.Blocks,
   read: fn(Size, edit [u8]) fails E,
   add: fn([u8]) fails E,
-) {
+) -> Outcome {
   var whole = sha256.Sha256(), block = List<u8>(), solved_used = 0
   for index, place in places {
     size = original.layout.size_of(index)
@@ -90,5 +89,5 @@ pub fn assemble<E>(
     add(block[..size])
   }
 
-  if whole.digest() != original.digest { fail Incomplete.wrong_checksum }
+  if whole.digest() == original.digest { :complete } else { :wrong_checksum }
 }

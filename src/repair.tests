@@ -22,7 +22,7 @@ fn read_from(bytes: [u8], at: Size, edit buffer: [u8]) {
   buffer.copy_from(bytes[at..at + buffer.size])
 }
 
-fn mend(file: [u8], damaged: [u8], places: Places, batch_size: Size) -> List<u8> {
+fn mend(file: [u8], damaged: [u8], places: Places, batch_size: Size) -> (Outcome, List<u8>) {
   original = manifest_of(file)
   numbers = parity.consecutive(3, lost_blocks(places).size)
   solved = solve(
@@ -35,14 +35,14 @@ fn mend(file: [u8], damaged: [u8], places: Places, batch_size: Size) -> List<u8>
   )
 
   var mended = List<u8>()
-  assemble(
+  outcome = assemble(
     original,
     places,
     solved,
     (at, edit buffer) => read_from(damaged, at, edit buffer),
     bytes => mended.extend(bytes),
   )
-  mended
+  (outcome, mended)
 }
 
 test "any damage is mended, given a parity block for each lost block" (seed: u32) {
@@ -50,11 +50,11 @@ test "any damage is mended, given a parity block for each lost block" (seed: u32
   file = samples.awkward_file(edit rng)
   damaged = samples.damage(edit rng, file)
   places: Places = file.chunks(64).map(block => damaged.find_bytes(block).map(at => Size(at)))
-  expect mend(file, damaged, places, rng.between(1, 600)) == file
+  expect mend(file, damaged, places, rng.between(1, 600)) == (:complete, file)
 }
 
 test "a block that was wrongly taken for a good one fails the whole file's checksum" {
   file = noise(192)
-  expect mend(file, file, [0, 63, 128], 64) fails :wrong_checksum
-  expect mend(file, file, [0, 63, none], 64) fails :wrong_checksum
+  expect mend(file, file, [0, 63, 128], 64).0 is :wrong_checksum
+  expect mend(file, file, [0, 63, none], 64).0 is :wrong_checksum
 }

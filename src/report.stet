@@ -1,0 +1,105 @@
+// The account of a copy's damage, and of how its repair went.
+import codec
+import ./manifest { Hash, Manifest }
+import ./parity { Count, Number }
+import ./repair { Outcome }
+import ./search { Places }
+
+pub data Report {
+  original: Manifest,
+  copy_size: Size,
+  places: Places,
+  usable_parity: Count,
+  outcome: Outcome,
+}
+
+// What became of a block. One that has the same bytes as another can't be told from it, so there's
+// no saying how far it has moved.
+type Fate = in_place | moved(Int) | duplicate | lost
+
+fn Fate.text(self) -> Text {
+  match self {
+    :in_place => "in place"
+    :moved(shift) => "found {bytes(shift.abs())} {if shift > 0 { "later" } else { "earlier" }}"
+    :duplicate => "found elsewhere (repeated content)"
+    :lost => "lost"
+  }
+}
+
+// Numbers have no commas, so that they can be pasted into other commands.
+pub fn counted(count: Int, noun: Str) -> Text {
+  if count == 1 { "1 {noun}" } else { "{count} {noun}s" }
+}
+
+fn bytes(count: Int) -> Text { counted(count, "byte") }
+
+fn Report.fates(self) -> List<Fate> {
+  var uses = Map<Hash, Int>()
+  for block in @original.blocks { uses.increment(block.hash) }
+  List.filled_by(@places.size, index => {
+    offset = @places[index] else return Fate.lost
+    shift = offset - @original.layout.start(index)
+    if shift == 0 {
+      :in_place
+    } else if uses[@original.blocks[index].hash] > 1 {
+      :duplicate
+    } else {
+      :moved(shift)
+    }
+  })
+}
+
+// Whether the copy is the original, byte for byte.
+pub fn Report.is_intact(self) -> Bool {
+  @outcome is :complete
+    and @copy_size == @original.layout.file_size
+    and @fates().all(fate => fate is :in_place)
+}
+
+// Has a line for each run of blocks with the same fate. Offsets are the original's.
+pub fn Report.damage(self) -> Text {
+  layout = @original.layout
+  fates = @fates()
+  var text = "The original has {bytes(layout.file_size)}, and the copy has {bytes(@copy_size)}.\n"
+  for run in parity.consecutive(0, fates.size).chunks_by(index => fates[index]) {
+    (first, last) = (run[0], run[run.size - 1])
+    blocks = if first == last { "block {first}" } else { "blocks {first}-{last}" }
+    text.add("  {blocks}, bytes {layout.start(first)}-{layout.start(last + 1) - 1}: ")
+    text.add("{fates[first].text()}\n")
+  }
+
+  in_place = fates.count(fate => fate is :in_place)
+  lost = fates.count(fate => fate is :lost)
+  text.add("Blocks: {in_place} in place, {fates.size - in_place - lost} moved, {lost} lost.\n")
+  text.add("Parity blocks: {lost} needed, {@usable_parity} usable.")
+  text
+}
+
+pub type Action = check | repair
+
+pub fn Report.verdict(self, action: Action) -> Text {
+  failure = match action {
+    :check => "The copy can't be mended"
+    :repair => "Repair incomplete (no file was written)"
+  }
+
+  match @outcome {
+    :complete => {
+      success = match action {
+        :check if @is_intact() => "The copy is intact"
+        :check => "The copy is damaged, and can be mended"
+        :repair => "Repair complete"
+      }
+
+      "{success}.\nThe original's SHA-256 is {codec.hex(@original.digest)}."
+    }
+    :short_of_parity(short) => {
+      needed = counted(short.needed, "more parity block")
+      options = "-b {@original.layout.block_size} --first-parity {short.first} -p {short.count}"
+      "{failure}: it needs {needed}.\nWhoever has the original can make another sidecar with:\n"
+        + "  mend protect ORIGINAL -o MORE {options}"
+    }
+    :wrong_checksum => "{failure}: the whole file's SHA-256 doesn't match.\n"
+      + "Every block was found or solved for, so more parity wouldn't help."
+  }
+}
