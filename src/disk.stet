@@ -10,16 +10,23 @@ pub fn read(file: io.File, at: Size, edit buffer: [u8]) {
   if file.read_at(at, edit buffer) < buffer.size { fail file.error(:changed) }
 }
 
-// Makes a new file of the bytes that `fill` adds. It appears whole, and only if `fill` succeeds.
-// Refusing every name that's taken protects the inputs, under any of their names or links.
-pub fn create<E>(path: Path, fill: fn(fn([u8]) fails io.Error) fails E | io.Error) {
+// Makes a new file of the bytes that `fill` adds, and returns what `fill` does. The file appears
+// whole, and only if `fill` succeeds. Refusing every name that's taken protects the inputs, under
+// any of their names or links.
+pub fn create<T: Owned, E>(
+  path: Path,
+  fill: fn(fn([u8]) fails io.Error) -> T fails E | io.Error,
+) -> T {
   refuse_if_taken(path)
+  var answer: T? = none
   io.save_with(path, add => {
-    fill(add)
+    answer = fill(add)
     refuse_if_taken(path)  // Filling may have taken minutes.
   })
+
+  answer else panic("a save that succeeds has been filled")
 }
 
-pub fn refuse_if_taken(path: Path) {
+fn refuse_if_taken(path: Path) {
   if io.exists(path) { fail io.error(path, :exists) }
 }

@@ -7,10 +7,18 @@ import ./disk
 import ./manifest { BlockSize, Layout }
 import ./parity { max_blocks }
 import ./protect
+import ./repair
+import ./report { Report, counted }
+import ./search
+import ./sidecars { Sidecars }
 
 // Writes a small recovery file, and later uses it to mend a damaged copy.
 type Command =
   | protect(file: cli.File, Protect)  // write a sidecar for a file
+  | check(file: cli.File, sidecars: Files)  // report a copy's damage, and whether it can be mended
+  | repair(file: cli.File, sidecars: Files, Repair)  // write a repaired copy, and report the damage
+
+type Files = List<cli.File> where it.size > 0
 
 data Protect {
   out: cli.File,  // the sidecar to create
@@ -19,7 +27,12 @@ data Protect {
   first_parity: parity.Number = 0,  // where to start numbering, to add to an earlier sidecar
 }
 
+data Repair {
+  out: cli.File,  // the repaired copy to create
+}
+
 Command is cli.Cli
+Repair is cli.Cli { out as "-o --out FILE" }
 
 Protect is cli.Cli {
   out as "-o --out SIDECAR", parity as "-p --parity AMOUNT", block_size as "-b --block-size BYTES"
@@ -49,6 +62,13 @@ Amount is FromText {
   }
 }
 
+table Exit   | code: u8 {
+  done       | 0
+  incomplete | 1
+  trouble    | 2
+  mendable   | 3
+}
+
 fn choose_layout(file_size: Size, block_size: BlockSize?) -> Layout {
   usual = Layout.usual(file_size) else fail error.other("a file can't be larger than 32 TiB")
   chosen = block_size else return usual
@@ -73,10 +93,9 @@ fn choose_parity(options: Protect, layout: Layout) -> List<parity.Number> {
   parity.consecutive(options.first_parity, count)
 }
 
-fn run_protect(path: Path, out: Path, options: Protect) -> u8 {
+fn run_protect(path: Path, out: Path, options: Protect) -> Exit {
   file = io.open(path)
-  var summary = ""
-  disk.create(out, add => file.fail_if_changed(() => {
+  summary = disk.create(out, add => file.fail_if_changed(() => {
     layout = choose_layout(file.size(), options.block_size)
     numbers = choose_parity(options, layout)
     protect.write_sidecar(
@@ -86,21 +105,92 @@ fn run_protect(path: Path, out: Path, options: Protect) -> u8 {
       (at, edit buffer) => disk.read(file, at, edit buffer),
       add,
     )
-    summary = "The file has {layout.block_count().with_noun("block", "blocks")} of {layout.block_size} bytes. "
-      + "The sidecar has {numbers.size.with_noun("parity block", "parity blocks")}."
+    "The file has {counted(layout.block_count(), "block")} of {layout.block_size} bytes. "
+      + "The sidecar has {counted(numbers.size, "parity block")}."
   }))
 
   Console.print(summary)
-  0
+  :done
 }
 
-fn run(command: Command) -> u8 {
+// Passes `add` the repaired copy's bytes, which may be kept only if the outcome is `complete`.
+fn mend(damaged: io.File, held: Sidecars, add: fn([u8]) fails io.Error) -> Report {
+  original = held.original
+  copy_size = damaged.size()
+  places = search.find_blocks(original, copy_size, disk.batch_size, (at, edit buffer) => {
+    disk.read(damaged, at, edit buffer)
+  })
+
+  usable = held.numbers()
+  lost_count = repair.lost_blocks(places).size
+  outcome: repair.Outcome = if repair.shortfall(lost_count, usable) is some(short) {
+    :short_of_parity(short)
+  } else {
+    numbers = usable[..lost_count]
+    blocks = numbers.map(number => held.read_parity(number))
+    solved = repair.solve(
+      original.layout,
+      places,
+      numbers,
+      blocks,
+      disk.batch_size,
+      (at, edit buffer) => disk.read(damaged, at, edit buffer),
+    )
+    repair.assemble(
+      original,
+      places,
+      solved,
+      (at, edit buffer) => disk.read(damaged, at, edit buffer),
+      add,
+    )
+  }
+
+  Report { original, copy_size, places, usable_parity: usable.size, outcome }
+}
+
+// This does all of a repair but the writing, so that its verdict rests on the same checksum.
+fn run_check(path: Path, sidecar_paths: [Path]) -> Exit {
+  damaged = io.open(path)
+  held = sidecars.open(sidecar_paths)
+  account = damaged.fail_if_changed(() => mend(damaged, held, _ => {}))
+  conclude(account, :check)
+}
+
+fn run_repair(path: Path, sidecar_paths: [Path], out: Path) -> Exit {
+  damaged = io.open(path)
+  held = sidecars.open(sidecar_paths)
+  account = disk.create(out, add => {
+    attempt = damaged.fail_if_changed(() => mend(damaged, held, add))
+    if attempt.outcome is not :complete { fail attempt }  // Failing discards the output.
+    attempt
+  }) catch Report(incomplete) {
+    incomplete
+  }
+
+  conclude(account, :repair)
+}
+
+fn conclude(account: Report, action: report.Action) -> Exit {
+  Console.print(account.damage())
+  Console.print(account.verdict(action))
+  if account.outcome is not :complete { return :incomplete }
+  if action is :check and not account.is_intact() { :mendable } else { :done }
+}
+
+fn run(command: Command) -> Exit {
   match command {
     :protect(file, options) => run_protect(file.path(), options.out.path(), options)
+    :check(file, others) => run_check(file.path(), others.map(other => other.path()))
+    :repair(file, others, options) =>
+      run_repair(file.path(), others.map(other => other.path()), options.out.path())
   }
 }
 
 fn main() -> u8 {
   command = cli.read<Command>("mend") catch e { return cli.report(e) }
-  run(command) catch e { io.report(2, "mend: {system.unquoted_line("{e}")}") }
+  exit = run(command) catch e {
+    return io.report(Exit.trouble.code, "mend: {system.unquoted_line("{e}")}")
+  }
+
+  exit.code
 }

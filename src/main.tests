@@ -1,7 +1,11 @@
 // These tests run the real main on a simulated machine.
+import codec
+import random
+import sha256
 import server/scenarios {
   CommandResult, check_all_or_nothing, read_file_bytes, run_command, write_file,
 }
+import ./records
 import ./samples { noise }
 
 // Ten blocks of 64 bytes, and one of 10.
@@ -49,4 +53,127 @@ test "protect refuses what it can't do, and writes nothing" with scenarios {
 
 test "whatever fails, a sidecar is whole or isn't there" with scenarios {
   with_sidecar(() => check_all_or_nothing("protect file -o new"))
+}
+
+// Repairs these bytes, and checks that they're left alone and that only a right output appears.
+fn repair_copy(damaged: [u8], sidecar_names: Str = "side") -> CommandResult {
+  write_file("copy", damaged)
+  outcome = run_command("repair copy {sidecar_names} -o fixed")
+  expect read_file_bytes("copy") == damaged
+  expect outcome.stdout.contains("Repair complete") == (outcome.exit_code == 0)
+  expect read_file_bytes("fixed")
+    == if outcome.exit_code == 0 { read_file_bytes("file") } else { none }
+  outcome
+}
+
+test "a copy that was overwritten, shifted and cut short is mended" with scenarios {
+  with_sidecar(() => {
+    damaged = concat([original[..70], "XX", original[72..200], "extra", original[200..645]])
+    expect repair_copy(damaged) == CommandResult {
+      stdout: """
+        The original has 650 bytes, and the copy has 650 bytes.
+          block 0, bytes 0-63: in place
+          block 1, bytes 64-127: lost
+          block 2, bytes 128-191: in place
+          block 3, bytes 192-255: lost
+          blocks 4-9, bytes 256-639: found 5 bytes later
+          block 10, bytes 640-649: lost
+        Blocks: 2 in place, 6 moved, 3 lost.
+        Parity blocks: 3 needed, 3 usable.
+        Repair complete.
+        The original's SHA-256 is {codec.hex(sha256.sha256(original))}.
+
+        """,
+    }
+  })
+}
+
+test "blocks that merely moved need no parity" with scenarios {
+  with_sidecar(() => {
+    expect run_command("protect file -o bare -b 64 -p 0").exit_code == 0
+    shuffled = original.chunks(64).map(block => concat([block, "junk"])).reversed().flatten()
+    expect repair_copy(shuffled, "bare").stdout.contains("0 in place, 11 moved, 0 lost")
+    expect read_file_bytes("fixed") == original
+  })
+}
+
+test "the parity that a report asks for is enough, and one fewer isn't" (seed: u32) with scenarios {
+  var rng = random.new(seed)
+  file = samples.awkward_file(edit rng)
+  damaged = samples.damage(edit rng, file)
+  made = rng.below(3)
+  needed = file.chunks(64).list().count(block => not damaged.contains(block)) - made
+  scenarios.run(main, autostart: false, files: [("file", file)], () => {
+    expect run_command("protect file -o side -b 64 -p {made}").exit_code == 0
+    first_try = repair_copy(damaged)
+    expect first_try.exit_code == if needed > 0 { 1 } else { 0 }
+    if needed <= 0 { return }
+
+    options = "-b 64 --first-parity {made} -p"
+    expect first_try.stdout.contains("it needs {needed} more parity block")
+    expect first_try.stdout.ends_with("{options} {needed}\n")
+    expect run_command("protect file -o fewer {options} {needed - 1}").exit_code == 0
+    expect repair_copy(damaged, "side fewer side").stdout.contains("it needs 1 more parity block.")
+    expect run_command("protect file -o more {options} {needed}").exit_code == 0
+    expect repair_copy(damaged, "side more").exit_code == 0
+  })
+}
+
+test "a damaged sidecar still mends what it can" with scenarios {
+  with_sidecar(() => {
+    sidecar = read_file_bytes("side") else panic("it was just made")
+    write_file("side", sidecar[400..])  // It loses a manifest and a parity block.
+    expect repair_copy(original[129..]).stdout.contains("3 needed, 2 usable")
+    expect repair_copy(original[128..]).exit_code == 0
+  })
+}
+
+test "parity that's wrong but looks right gives no repair" with scenarios {
+  with_sidecar(() => {
+    owner = records.id_of(samples.manifest_of(original))
+    wrong = records.encode_parity(records.ParityBlock { owner, number: 0, bytes: noise(64) })
+    write_file("forged", samples.sidecar_of(original, 0, 0) + wrong)
+    outcome = repair_copy(original[1..], "forged")
+    expect outcome.exit_code == 1 and outcome.stdout.contains("more parity wouldn't help")
+    expect run_command("check copy forged").exit_code == 1
+  })
+}
+
+test "an empty file, and an empty copy" with scenarios {
+  with_sidecar(() => {
+    write_file("empty", "")
+    expect run_command("protect empty -o none").exit_code == 0
+    expect run_command("repair file none -o emptied").exit_code == 0
+    expect read_file_bytes("emptied") == "".bytes
+    expect run_command("protect file -o full -p 100%").exit_code == 0
+    expect repair_copy([], "full").exit_code == 0
+  })
+}
+
+test "check tells intact, mendable and unmendable copies apart" with scenarios {
+  with_sidecar(() => {
+    expect run_command("check file side").stdout.contains("The copy is intact.")
+    for (size, code) in [(650, 0), (651, 3), (512, 3), (511, 1)] {
+      write_file("copy", concat([original, "x"])[..size])
+      expect run_command("check copy side").exit_code == code
+    }
+  })
+}
+
+test "repair replaces no file" with scenarios {
+  with_sidecar(() => {
+    write_file("copy", original[1..])
+    for name in ["copy", "./copy", "side", "file"] {
+      contents = read_file_bytes(name)
+      expect run_command("repair copy side -o {name}") == refusal("\"{name}\": it already exists")
+      expect read_file_bytes(name) == contents
+    }
+  })
+}
+
+test "whatever fails, a repaired copy is whole or isn't there" with scenarios {
+  with_sidecar(() => {
+    write_file("copy", original[1..])
+    check_all_or_nothing("repair copy side -o fixed")
+  })
 }
