@@ -1,6 +1,5 @@
 // A 64-bit CRC that can slide over bytes, at the same cost for a window of any size.
 import crc
-import hint
 import parallel
 
 // A primitive polynomial, with its bits reversed. It's deliberately not a standard one, since all
@@ -133,7 +132,6 @@ simd fn Window.skip_misses(
 }
 
 fn record(edit hits: Hits, wanted: Map<u64, Size>, sum: u64, offset: Size) {
-  hint.no_inline()
   limit = wanted.get(sum) else return
   edit offsets = hits.get_or_insert(sum, [])
   if offsets.size < limit { offsets.push(offset) }
