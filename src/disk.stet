@@ -1,9 +1,17 @@
 // Reading inputs and creating outputs. `create` is the only way in which this program writes a
 // file.
+import error
 import io
 
 // About how many bytes of a large file are read at a time.
 pub const batch_size = 16 << 20
+
+// An input is read by offset, and its size has to be known first, so a pipe won't do.
+pub fn open(path: Path) -> io.File {
+  file = io.open(path)
+  if file.stat().kind is not :file { fail error.other("{file.name} isn't a regular file") }
+  file
+}
 
 // Fills the buffer from a part of the file that's known to have been there.
 pub fn read(file: io.File, at: Size, edit buffer: [u8]) {

@@ -94,7 +94,7 @@ fn choose_parity(options: Protect, layout: Layout) -> List<parity.Number> {
 }
 
 fn run_protect(path: Path, out: Path, options: Protect) -> Exit {
-  file = io.open(path)
+  file = disk.open(path)
   summary = disk.create(out, add => file.fail_if_changed(() => {
     layout = choose_layout(file.size(), options.block_size)
     numbers = choose_parity(options, layout)
@@ -150,14 +150,14 @@ fn mend(damaged: io.File, held: Sidecars, add: fn([u8]) fails io.Error) -> Repor
 
 // This does all of a repair but the writing, so that its verdict rests on the same checksum.
 fn run_check(path: Path, sidecar_paths: [Path]) -> Exit {
-  damaged = io.open(path)
+  damaged = disk.open(path)
   held = sidecars.open(sidecar_paths)
   account = damaged.fail_if_changed(() => mend(damaged, held, _ => {}))
   conclude(account, :check)
 }
 
 fn run_repair(path: Path, sidecar_paths: [Path], out: Path) -> Exit {
-  damaged = io.open(path)
+  damaged = disk.open(path)
   held = sidecars.open(sidecar_paths)
   account = disk.create(out, add => {
     attempt = damaged.fail_if_changed(() => mend(damaged, held, add))

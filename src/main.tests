@@ -177,3 +177,13 @@ test "whatever fails, a repaired copy is whole or isn't there" with scenarios {
     check_all_or_nothing("repair copy side -o fixed")
   })
 }
+
+test "a refusal says what's wrong with an input or a block size" with scenarios {
+  with_sidecar(() => {
+    for command in ["protect . -o a", "check . side", "repair file . -o a"] {
+      expect run_command(command) == refusal("\".\" isn't a regular file")
+    }
+
+    expect run_command("protect file -o a -b 100").stderr.contains("must be a multiple of 64")
+  })
+}

@@ -7,7 +7,9 @@ import ./rows { chunk_size }
 
 pub const max_block_size = 1 << 30
 
-pub type BlockSize = Int where chunk_size <= it <= max_block_size and it % chunk_size == 0
+pub type BlockSize = Int
+  where chunk_size <= it <= max_block_size and it % chunk_size == 0,
+    "must be a multiple of 64, up to 1073741824"
 
 // Every block is `block_size` bytes long, except that the last may be shorter.
 pub data Layout { file_size: Size, block_size: BlockSize }

@@ -19,7 +19,7 @@ pub fn open(paths: [Path]) -> Sidecars {
   var files = List<io.File>(), stored = Map<parity.Number, Stored>()
   var found: Manifest? = none, owners = Set<(Hash, Int)>()
   for path in paths {
-    file = io.open(path)
+    file = disk.open(path)
     edges = file.fail_if_changed(() => record_edges(file, disk.batch_size))
     var has_record = false
     for n in 1..edges.size {
