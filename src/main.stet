@@ -12,6 +12,10 @@ import ./report { Report, counted }
 import ./search
 import ./sidecars { Sidecars }
 
+// The only change that's ever made to the disk is a save, to a name that was just found to be free.
+claim never uses files except [files.read, io.save_with]
+claim before io.save_with(path, _, _) { last io.exists(path) returned false }
+
 // Writes a small recovery file, and later uses it to mend a damaged copy.
 type Command =
   | protect(file: cli.File, Protect)  // write a sidecar for a file
@@ -115,6 +119,8 @@ fn run_protect(path: Path, out: Path, options: Protect) -> Exit {
 
 // Passes `add` the repaired copy's bytes, which may be kept only if the outcome is `complete`.
 fn mend(damaged: io.File, held: Sidecars, add: fn([u8]) fails io.Error) -> Report {
+  claim if succeeds and result.outcome is :complete { repair.assemble returned :complete }
+
   original = held.original
   copy_size = damaged.size()
   places = search.find_blocks(original, copy_size, disk.batch_size, (at, edit buffer) => {
@@ -150,6 +156,8 @@ fn mend(damaged: io.File, held: Sidecars, add: fn([u8]) fails io.Error) -> Repor
 
 // This does all of a repair but the writing, so that its verdict rests on the same checksum.
 fn run_check(path: Path, sidecar_paths: [Path]) -> Exit {
+  claim never uses files except [files.read]
+
   damaged = disk.open(path)
   held = sidecars.open(sidecar_paths)
   account = damaged.fail_if_changed(() => mend(damaged, held, _ => {}))
@@ -171,6 +179,8 @@ fn run_repair(path: Path, sidecar_paths: [Path], out: Path) -> Exit {
 }
 
 fn conclude(account: Report, action: report.Action) -> Exit {
+  claim if result.code == 0 { account.outcome is :complete }
+
   Console.print(account.damage())
   Console.print(account.verdict(action))
   if account.outcome is not :complete { return :incomplete }

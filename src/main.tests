@@ -2,6 +2,7 @@
 import codec
 import random
 import sha256
+import sim
 import server/scenarios {
   CommandResult, check_all_or_nothing, read_file_bytes, run_command, write_file,
 }
@@ -185,5 +186,35 @@ test "a refusal says what's wrong with an input or a block size" with scenarios 
     }
 
     expect run_command("protect file -o a -b 100").stderr.contains("must be a multiple of 64")
+  })
+}
+
+test "an input that changes during a repair gives the right file, or an honest failure"
+    with scenarios {
+  with_sidecar(() => {
+    write_file("copy", original[1..])
+    name = each("copy", "side")
+    operation = each(1..=80)
+    (outcome, change) = sim.pause_at_file_operation(
+      operation,
+      1m,
+      () => run_command("repair copy side -o fixed"),
+      _ => write_file(name, noise(2000, 1)),
+    )
+
+    if operation == 80 { expect change is none }  // So no operation was left out.
+    expect read_file_bytes("fixed") == if outcome.exit_code == 0 { original } else { none }
+    match outcome.exit_code {
+      0 => expect outcome.stdout.contains("Repair complete")
+      1 => expect name == "copy" and outcome.stdout.contains("it needs 8 more parity blocks")
+      else => expect outcome.exit_code == 2 and outcome.stderr.starts_with("mend: \"{name}\"")
+    }
+  })
+}
+
+test "two repairs of one copy can run at the same time" with scenarios {
+  with_sidecar(() => {
+    write_file("copy", original[1..])
+    scenarios.check_concurrent("repair copy side -o a", "repair copy side -o b")
   })
 }

@@ -16,42 +16,55 @@ pub type Sidecars {
 }
 
 pub fn open(paths: [Path]) -> Sidecars {
-  var files = List<io.File>(), stored = Map<parity.Number, Stored>()
-  var found: Manifest? = none, owners = Set<(Hash, Int)>()
+  var files = List<io.File>(), survivors = Survivors {}
   for path in paths {
     file = disk.open(path)
-    edges = file.fail_if_changed(() => record_edges(file, disk.batch_size))
-    var has_record = false
-    for n in 1..edges.size {
-      place = Stored { file: files.size, start: edges[n - 1], end: edges[n] }
-      bytes = read_record(file, place)
-      record = records.decode(bytes) else continue
-      has_record = true
-      match record {
-        :manifest(original) => {
-          owners.add((records.id_of(original), original.layout.block_size))
-          found = original
-        }
-        :parity(block) => {
-          owners.add((block.owner, block.bytes.size))
-          stored[block.number] = place
-        }
-      }
-    }
-
-    if not has_record {
+    if not file.fail_if_changed(() => survivors.add_from(file, files.size)) {
       fail error.other("{file.name} isn't a sidecar, or nothing is left of it")
     }
 
     files.push(file)
   }
 
-  if owners.size > 1 {
+  if survivors.owners.size > 1 {
     fail error.other("the sidecars were made for different files or block sizes")
   }
 
-  original = found else fail error.other("no copy of the sidecar's checksums has survived")
-  Sidecars { original, files, stored }
+  original =
+    survivors.original else fail error.other("no copy of the sidecar's checksums has survived")
+  Sidecars { original, files, stored: survivors.stored }
+}
+
+// The good records that have been seen so far.
+type Survivors {
+  original: Manifest? = none,
+  stored: Map<parity.Number, Stored> = Map(),
+  // Each record's manifest id and block size. Records that belong together agree on both.
+  owners: Set<(Hash, Int)> = Set(),
+}
+
+// Returns whether the file has any good record.
+fn Survivors.add_from(edit self, file: io.File, position: Size) -> Bool {
+  edges = record_edges(file, disk.batch_size)
+  var has_record = false
+  for n in 1..edges.size {
+    place = Stored { file: position, start: edges[n - 1], end: edges[n] }
+    bytes = read_record(file, place)
+    record = records.decode(bytes) else continue
+    has_record = true
+    match record {
+      :manifest(original) => {
+        @owners.add((records.id_of(original), original.layout.block_size))
+        @original = original
+      }
+      :parity(block) => {
+        @owners.add((block.owner, block.bytes.size))
+        @stored[block.number] = place
+      }
+    }
+  }
+
+  has_record
 }
 
 // The numbers of the good parity blocks, in rising order and each once.
