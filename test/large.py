@@ -1,0 +1,48 @@
+#!/usr/bin/env python3
+# Runs the built program, $PROGRAM, on files of many batches, and at the most blocks that it allows.
+import hashlib
+import os
+import random
+import subprocess
+from pathlib import Path
+
+rng = random.Random(1)
+
+
+def mend(command, code=0):
+    run = subprocess.run([os.environ["PROGRAM"], *command.split()], capture_output=True, text=True)
+    assert run.returncode == code, (command, run.returncode, run.stdout[-500:], run.stderr)
+    return run.stdout
+
+
+def expect_repair(original, damaged, block_size, lost):
+    """Starts one parity block short, and then makes the one that the report asks for."""
+    Path("file").write_bytes(original)
+    Path("copy").write_bytes(damaged)
+    mend(f"protect file -o side -b {block_size} -p {lost - 1}")
+    report = mend("repair copy side -o fixed", code=1)
+    assert "it needs 1 more parity block." in report, report[-500:]
+    mend("protect file -o more" + report.split("-o MORE")[1])
+    assert hashlib.sha256(original).hexdigest() in mend("repair copy side more -o fixed")
+    assert Path("fixed").read_bytes() == original
+    assert Path("copy").read_bytes() == damaged
+    for name in ["file", "copy", "side", "more", "fixed"]:
+        os.remove(name)
+
+
+# All 32,768 blocks are shuffled with junk between them, and 1,500 of them lose their middles.
+original = rng.randbytes(32768 * 3136 - 100)
+blocks = [original[at : at + 3136] for at in range(0, len(original), 3136)]
+for index in rng.sample(range(32768), 1500):
+    blocks[index] = blocks[index][:1000] + blocks[index][2000:]
+rng.shuffle(blocks)
+expect_repair(original, b"junk!".join(blocks), 3136, lost=1500)
+
+# Nothing is left, so this takes every parity block that there can be.
+expect_repair(rng.randbytes(32768 * 64), b"", 64, lost=32768)
+
+# In zeros and short patterns, a block matches at nearly every offset. A search that hashed each of
+# those matches would take hours.
+mib = 1 << 20
+original = rng.randbytes(mib) + bytes(20 * mib) + b"abc" * 8 * mib + rng.randbytes(mib + 5)
+expect_repair(original, rng.randbytes(50 * mib) + original[1:], mib, lost=1)
