@@ -2,6 +2,7 @@
 
 ## Open questions
 - Should a repair that can't be completed still write what it found? For now it writes no file, so that a file with holes can't be mistaken for the real one.
+- Is deliberate tampering in scope? For now a sidecar guards against accidents. It isn't signed, so whoever can replace it can choose the repaired file. The report prints the SHA-256, to compare with one kept elsewhere.
 
 ## Rules that must always hold
 1. My damaged copy is never altered, and nor is any other file that I already have.
@@ -10,3 +11,13 @@
 4. Any N good parity blocks mend any N lost blocks.
 5. If I'm told that N more parity blocks are needed, then N are enough and fewer aren't.
 6. The search reads my copy about once, whatever the damage is.
+
+## Other rules
+- An output's name has to be free when the work starts and when it ends. Two runs that finish at the same moment with the same output may both succeed, and the later one's file stays.
+- Inputs have to be regular files. One that can't be read, or that changes while it's read, ends the run with exit code 2, and isn't counted as damage.
+- The usual block size is the smallest power of two that's at least 64, is at least four times the square root of the file's size, and gives at most 32,768 blocks. A share of parity is rounded up to a whole block.
+- A sidecar has its checksums at both ends. One of those copies has to survive whole, in any of the sidecars that are given.
+- Sidecars for different files or block sizes are refused together, and so is a file that has no good record. A parity block that's given twice counts once.
+- One surviving block stands in for all blocks with the same bytes. If none survives, each takes a parity block of its own.
+- A rolling checksum that has matched the wrong bytes four times may no longer be looked for, and its block then takes parity if it has moved. That needs bytes made on purpose, and there rule 6 comes before rule 3.
+- The report's offsets are the original's, count from 0, and include both ends.
