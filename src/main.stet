@@ -11,6 +11,7 @@ import ./repair
 import ./report { Report, counted }
 import ./search
 import ./sidecars { Sidecars }
+import ./workers { Resources }
 
 // The only change that's ever made to the disk is a save, to a name that was just found to be free.
 claim never uses files except [files.read, io.save_with]
@@ -123,7 +124,7 @@ fn mend(damaged: io.File, held: Sidecars, add: fn([u8]) fails io.Error) -> Repor
 
   original = held.original
   copy_size = damaged.size()
-  places = search.find_blocks(original, copy_size, disk.batch_size, (at, edit buffer) => {
+  places = search.find_blocks(original, copy_size, Resources.of_machine(), (at, edit buffer) => {
     disk.read(damaged, at, edit buffer)
   })
 

@@ -1,6 +1,5 @@
 // A 64-bit CRC that can slide over bytes, at the same cost for a window of any size.
 import crc
-import parallel
 
 // A primitive polynomial, with its bits reversed. It's deliberately not a standard one, since all
 // records of one size that end in their own CRC have the same checksum by that CRC.
@@ -10,9 +9,6 @@ const entering: [u64; 256] = byte_checksums(0)
 
 // Each step of a checksum waits for the one before, so a core slides several windows side by side.
 const lanes = 4
-
-// How many runs of lanes there are to share among the cores.
-const runs = 8
 
 pub fn checksum(bytes: [u8]) -> u64 { polynomial.update_raw(0, bytes) }
 
@@ -35,47 +31,84 @@ inline fn Window.roll(self, sum: u64, left: u8, entered: u8) -> u64 {
   (sum >> 8) ^ @leaving[left] ^ entering[u8.wrap(sum) ^ entered]
 }
 
-// For each checksum, some offsets at which a window has it.
+// For each checksum, the first offsets at which a window has it.
 pub type Hits = Map<u64, List<Size>>
 
-// Tries the window at every offset of `bytes`. `wanted` has the checksums to look for, each with
-// the most offsets to return for it. If it has more than that, any of them may be left out.
-pub fn Window.slide(self, bytes: [u8], wanted: Map<u64, Size>) -> Hits {
+// The offsets in start..end.
+pub data Stretch { start: Size, end: Size }
+
+// Tries the window at each offset of some rising stretches of `bytes`. `wanted` has the checksums
+// to look for, each with the most offsets to return for it. A window that only repeats the one
+// before it, in a run of one byte, may be left out.
+pub fn Window.slide(self, bytes: [u8], stretches: [Stretch], wanted: Map<u64, Size>) -> Hits {
   var hits = Hits()
-  offsets = bytes.size - @size + 1
-  if offsets <= 0 or wanted.is_empty() { return hits }
+  if wanted.is_empty() { return hits }
 
   filter = Filter(wanted)
-  found = parallel.filled_by(runs, run => {
-    @slide_run(bytes, offsets * run / runs, offsets * (run + 1) / runs, filter, wanted)
-  })
-
-  for of_run in found {
-    for sum, places in of_run {
-      for offset in places { record(edit hits, wanted, sum, offset) }
+  for stretch in stretches {
+    for part in @without_repeats(bytes, stretch) {
+      for of_lane in @slide_lanes(bytes, part.start, part.end, filter, wanted) {
+        for sum, offsets in of_lane {
+          for offset in offsets { record(edit hits, wanted, sum, offset) }
+        }
+      }
     }
   }
 
   hits
 }
 
-// Tries the offsets in start..end.
-fn Window.slide_run(
+// Splits a stretch around the runs of one byte that are longer than the window, and keeps just the
+// first window of each. Such a run has to cover one of the offsets that are probed.
+fn Window.without_repeats(self, bytes: [u8], stretch: Stretch) -> List<Stretch> {
+  var parts = List<Stretch>(), start = stretch.start, probe = stretch.start
+  covered = bytes[..stretch.end + @size - 1]
+  while probe < covered.size {
+    byte = covered[probe]
+    run_start = start + run_at_end(covered[start..probe], byte)
+    run_end = probe + run_at_start(covered[probe..], byte)
+    if run_end - run_start > @size {
+      parts.push(Stretch { start, end: run_start + 1 })
+      start = run_end - @size + 1
+    }
+
+    probe = max(probe + @size, run_end)
+  }
+
+  if start < stretch.end { parts.push(Stretch { start, end: stretch.end }) }
+  parts
+}
+
+// Returns where the run of this byte at the start of `bytes` ends.
+pub simd fn run_at_start(bytes: [u8], byte: u8) -> Size {
+  for at in 0..bytes.size {
+    if bytes[at] != byte { return at }
+  }
+
+  bytes.size
+}
+
+// Returns where the run of this byte at the end of `bytes` starts.
+fn run_at_end(bytes: [u8], byte: u8) -> Size {
+  if bytes.find_last_where(other => other != byte) is some(at) { at + 1 } else { 0 }
+}
+
+// Tries the offsets in start..end, and returns each lane's hits. A lane follows the one before it.
+fn Window.slide_lanes(
   self,
   bytes: [u8],
   start: Size,
   end: Size,
   filter: Filter,
   wanted: Map<u64, Size>,
-) -> Hits {
-  var hits = Hits()
-  if start == end { return hits }
+) -> List<Hits> {
+  require start < end
 
   // The last offset is kept out of the lanes, as there may be no byte after its window.
   steps = (end - start - 1) / lanes
   left = bytes[start..][..lanes * steps]
   entered = bytes[start + @size..][..lanes * steps]
-  var sums = [u64(0); lanes]
+  var sums = [u64(0); lanes], hits = List.filled(lanes, Hits())
   for lane in 0..lanes {
     sums[lane] = checksum(bytes[start + lane * steps..][..@size])
   }
@@ -84,7 +117,7 @@ fn Window.slide_run(
   while step < steps {
     for lane in 0..lanes {
       at = lane * steps + step
-      if filter.may_have(sums[lane]) { record(edit hits, wanted, sums[lane], start + at) }
+      if filter.may_have(sums[lane]) { record(edit hits[lane], wanted, sums[lane], start + at) }
       sums[lane] = @roll(sums[lane], left[at], entered[at])
     }
 
@@ -93,7 +126,7 @@ fn Window.slide_run(
 
   var sum = sums[lanes - 1]
   for at in start + lanes * steps..end {
-    record(edit hits, wanted, sum, at)
+    record(edit hits[lanes - 1], wanted, sum, at)
     if at + 1 < end { sum = @roll(sum, bytes[at], bytes[at + @size]) }
   }
 

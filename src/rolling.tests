@@ -12,23 +12,40 @@ test "the checksum is the CRC, worked a bit at a time" (bytes: List<u8>) {
 
 test "sliding finds what a fresh checksum at each offset finds" (seed: u32) {
   var rng = random.new(seed)
-  size = rng.between(1, 70)
+  size = rng.between(1, [4, 70][rng.below(2)])
   alphabet = [1, 2, 256][rng.below(3)]
-  bytes = List.filled_by(rng.below(300), _ => u8(255 - rng.below(alphabet)))
+  var bytes = List.filled_by(rng.between(size, 300), _ => u8(255 - rng.below(alphabet)))
+  for _ in 0..rng.below(3) {
+    bytes[rng.below(bytes.size)..].first_items(2 * size).fill(255)
+  }
+
+  // Two stretches, which may meet, and which may cover every offset.
+  offsets = bytes.size - size + 1
+  cut = rng.below(offsets + 1)
+  stretches = [
+    Stretch { start: 0, end: cut },
+    Stretch { start: if rng.chance(0.5) { cut } else { rng.between(cut, offsets) }, end: offsets },
+  ].filter(stretch => stretch.start < stretch.end)
 
   var everywhere = Hits(), wanted = Map<u64, Size>()
-  for at in 0..=bytes.size - size {
-    everywhere.get_or_insert(checksum(bytes[at..at + size]), []).push(at)
+  for stretch in stretches {
+    for at in stretch.start..stretch.end {
+      everywhere.get_or_insert(checksum(bytes[at..at + size]), []).push(at)
+    }
   }
 
   for sum, _ in everywhere {
     if rng.chance(0.7) { wanted[sum] = [1, 3, 1000][rng.below(3)] }
   }
 
-  hits = Window(size).slide(bytes, wanted)
+  hits = Window(size).slide(bytes, stretches, wanted)
   expect hits.size == wanted.size
-  for sum, offsets in hits {
-    expect Set.of(offsets).size == offsets.size == min(wanted[sum], everywhere[sum].size)
-    expect offsets.all(offset => everywhere[sum].has(offset))
+  for sum, found in hits {
+    if bytes[found[0]..][..size].all(byte => byte == bytes[found[0]]) {
+      expect found[0] == everywhere[sum][0] and Set.of(found).size == found.size <= wanted[sum]
+      expect found.all(offset => everywhere[sum].has(offset))
+    } else {
+      expect found == everywhere[sum].first_items(wanted[sum])
+    }
   }
 }

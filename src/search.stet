@@ -2,139 +2,172 @@
 //
 // The window is tried at every offset, and doesn't jump over a block that it has found. Blocks can
 // overlap in a copy, as where a run of zeros has moved, and a jump would then miss a good one.
-import parallel
-import ./manifest { Fingerprint, Hash, Manifest, hash_of }
-import ./rolling
+//
+// The copy is cut into spans, which the cores share, and a core reads a span a batch at a time.
+import ./manifest { Hash, Manifest, hash_of }
+import ./parity { Number }
+import ./rolling { Stretch }
+import ./workers { Resources }
 
 // How many times a rolling checksum may match bytes with the wrong hash and still be looked for.
 // Even once is very unlikely by chance. But such bytes can be made on purpose, and without a limit
 // they could cost a whole block's hash at each offset.
 const max_false_alarms = 3
 
+// Less than a block is read twice where two spans meet, so a span has at least this many.
+const span_blocks = 64
+
 // For each of the original's blocks, an offset at which the copy has it, or none if it's lost.
 pub type Places = List<Size?>
 
-// Looks for the blocks of one size.
-type Finder {
-  window: rolling.Window,
-  // For each rolling checksum, the hashes that are still to be found.
-  unfound: Map<u64, Set<Hash>> = Map(),
-  // For each rolling checksum that's still looked for, how many more matches may be hashed.
-  tries: Map<u64, Size> = Map(),
-  found: Map<Hash, Size> = Map(),
-}
+// What's looked for. Blocks with the same bytes are twins, and the first stands for them all.
+type Wanted { original: read Manifest, first_twins: List<Number>, groups: List<Group> }
 
-fn Finder.new(size: Size, blocks: [Fingerprint]) -> Finder {
-  var finder = Finder { window: rolling.Window(size) }
-  for block in blocks {
-    finder.unfound.get_or_insert(block.rolling, Set()).add(block.hash)
+// The first twins of one size, by their rolling checksums.
+type Group { window: rolling.Window, by_checksum: Map<u64, List<Number>> = Map() }
+
+// Leaves out the block `known`, whose place is known already.
+fn Wanted.new(original: Manifest, known: Number?) -> Wanted {
+  var firsts = Map<(Hash, Size), Number>(), first_twins = List<Number>(), groups = List<Group>()
+  for index in parity.consecutive(0, original.blocks.size) {
+    block = original.blocks[index]
+    size = original.layout.size_of(index)
+    first_twins.push(firsts.get_or_insert((block.hash, size), index))
+    if first_twins[index] != index or index == known { continue }
+
+    if groups.last()?.window.size != size { groups.push(Group { window: rolling.Window(size) }) }
+    groups[groups.size - 1].by_checksum.get_or_insert(block.rolling, []).push(index)
   }
 
-  for sum, hashes in finder.unfound { finder.tries[sum] = hashes.size + max_false_alarms }
-  finder
+  Wanted { original, first_twins, groups }
 }
 
-// Notes that the bytes at this offset have this fingerprint.
-fn Finder.note(edit self, seen: Fingerprint, offset: Size) {
-  edit hashes = @unfound.get(seen.rolling) else return
-  if not hashes.has(seen.hash) { return }
-  hashes.swap_remove(seen.hash)
-  @found[seen.hash] = offset
-  if hashes.is_empty() { _ = @tries.swap_remove(seen.rolling) }
+// What one core has found so far.
+type Findings {
+  in_place: List<Number> = [],
+  // For each first twin, the first offset at which its bytes were seen.
+  seen: Places,
+  // For each size of window and rolling checksum, how many matches have been hashed.
+  hashed: Map<(Size, u64), Size> = Map(),
 }
 
-// Looks in `bytes`, which begin at offset `start` of the copy.
-fn Finder.slide(edit self, bytes: [u8], start: Size) {
-  hits = @window.slide(bytes, @tries).entry_list()
-  hashed = parallel.map(hits, hit => @hash_until_found(bytes, hit.key, hit.value))
-  for n, hit in hits {
-    @tries[hit.key] -= hashed[n].size
-    if @tries[hit.key] == 0 { _ = @tries.swap_remove(hit.key) }
-    for k, hash in hashed[n] {
-      @note(Fingerprint { rolling: hit.key, hash }, start + hit.value[k])
+// `bytes` begin at offset `start` of the copy. The batch is their first `size`, and they run on so
+// as to hold every window that starts there, if the copy does.
+type Batch { bytes: [u8], start: Size, size: Size }
+
+fn Findings.add_batch(edit self, wanted: Wanted, batch: Batch) {
+  @add_in_place(wanted, batch)
+  for group in wanted.groups {
+    end = min(batch.size, batch.bytes.size - group.window.size + 1)
+    if end > 0 {
+      @slide(wanted.original, group, batch, [Stretch { start: 0, end }])
     }
   }
 }
 
-// Hashes the window at each offset in turn, until all blocks with this checksum have been seen.
-fn Finder.hash_until_found(self, bytes: [u8], sum: u64, offsets: [Size]) -> List<Hash> {
-  var hashes = List<Hash>(), unseen = copy @unfound[sum]
-  for offset in offsets {
-    hash = hash_of(bytes[offset..offset + @window.size])
-    hashes.push(hash)
-    unseen.swap_remove(hash)
-    if unseen.is_empty() { break }
+// Looks for blocks at their own offsets.
+fn Findings.add_in_place(edit self, wanted: Wanted, batch: Batch) {
+  layout = wanted.original.layout
+  for start in batch.start..min(batch.start + batch.size, layout.file_size) by layout.block_size {
+    index = Number(start / layout.block_size)
+    at = start - batch.start
+    bytes = batch.bytes.slice(at, at + layout.size_of(index)) else continue
+    block = wanted.original.blocks[index]
+    if rolling.checksum(bytes) == block.rolling and hash_of(bytes) == block.hash {
+      @in_place.push(index)
+      @note(wanted.first_twins[index], start)
+    }
   }
-
-  hashes
 }
 
-// Returns where each block is in a copy of `copy_size` bytes, preferring the block's own offset.
-// `read` fills a buffer from an offset of the copy, about `batch_size` bytes at a time. It's asked
-// for each byte once, in order, and for less than a block besides.
-pub fn find_blocks<E>(
+fn Findings.note(edit self, first_twin: Number, offset: Size) {
+  if @seen[first_twin] is none { @seen[first_twin] = offset }
+}
+
+// Slides a group's window over some stretches of a batch, and hashes what matches.
+fn Findings.slide(edit self, original: Manifest, group: Group, batch: Batch, stretches: [Stretch]) {
+  size = group.window.size
+  var tries = Map<u64, Size>()
+  for sum, indexes in group.by_checksum {
+    if @has_seen_all(indexes) { continue }
+    left = indexes.size + max_false_alarms - (@hashed.get((size, sum)) else 0)
+    if left > 0 { tries[sum] = left }
+  }
+
+  for sum, offsets in group.window.slide(batch.bytes, stretches, tries) {
+    indexes = group.by_checksum[sum]
+    for at in offsets {
+      if @has_seen_all(indexes) { break }
+      @hashed.get_or_insert((size, sum), 0) += 1
+      hash = hash_of(batch.bytes[at..at + size])
+      if indexes.first_where(index => original.blocks[index].hash == hash) is some(index) {
+        @note(index, batch.start + at)
+      }
+    }
+  }
+}
+
+fn Findings.has_seen_all(self, indexes: [Number]) -> Bool {
+  indexes.all(index => @seen[index] is not none)
+}
+
+// Returns where each block is in a copy of `copy_size` bytes. That's its own offset if it's there,
+// and otherwise the first that has it, or for a twin any that does. `read` fills a buffer from an
+// offset of the copy. It's asked for each byte once, and for less than a block besides for each
+// span.
+pub fn find_blocks<E: Copy>(
   original: Manifest,
   copy_size: Size,
-  batch_size: Size,
-  read: fn(Size, edit [u8]) fails E,
+  resources: Resources,
+  read: concurrent fn(Size, edit [u8]) fails E,
 ) -> Places {
-  layout = original.layout
-  block_size = layout.block_size
-  full_count = layout.file_size / block_size
-  var finders: List<Finder> = [Finder(block_size, original.blocks[..full_count])]
+  block_size = original.layout.block_size
+  var places: Places = List.filled(original.blocks.size, none)
+  tail = find_tail(original, copy_size, read)
+  if tail is some(index) { places[index] = copy_size - original.layout.size_of(index) }
 
-  // A short last block needs a window of its own. It's usually still at the end, and finding it
-  // there first saves sliding that window.
-  if original.blocks.get(full_count) is some(last) {
-    var tail = List.filled(layout.size_of(full_count), u8(0))
-    finders.push(Finder(tail.size, [last]))
-    if tail.size <= copy_size {
-      read(copy_size - tail.size, edit tail)
-      if hash_of(tail) == last.hash { finders[1].note(last, copy_size - tail.size) }
-    }
-  }
+  wanted = Wanted(original, tail)
+  stride = max(resources.batch_size.round_up(block_size), 2 * block_size)
+  span = (span_blocks * block_size).round_up(stride)
+  all_findings = workers.share(
+    resources.cores,
+    copy_size.ceil_div(span),
+    () => (Findings { seen: List.filled(original.blocks.size, none) }, List<u8>()),
+    (edit worker, job) => {
+      edit buffer = worker.1
+      for start in job * span..min((job + 1) * span, copy_size) by stride {
+        size = min(stride + block_size - 1, copy_size - start)
+        carried = if start == job * span { 0 } else { min(block_size - 1, size) }
+        buffer.grow_to(size, 0)
+        if carried > 0 { buffer.copy_items(stride, 0, carried) }
+        read(start + carried, edit buffer[carried..size])
+        worker.0.add_batch(wanted, Batch { bytes: buffer[..size], start, size: min(stride, size) })
+      }
+    },
+    worker => worker.0,
+  )
 
-  // The buffer runs on past its batch, so that it holds every window that starts in the batch.
-  var places: Places = List.filled(original.blocks.size, none), buffer = List<u8>()
-  stride = max(batch_size.round_up(block_size), 2 * block_size)
-  for start in 0..copy_size by stride {
-    carried = max(buffer.size - stride, 0)
-    buffer.copy_items(buffer.size - carried, 0, carried)
-    size = min(stride + block_size - 1, copy_size - start)
-    buffer.grow_to(size, 0)
-    buffer.truncate(size)
-    read(start + carried, edit buffer[carried..])
-
-    for index in blocks_in_place(original, start / block_size, buffer.first_items(stride)) {
-      places[index] = layout.start(index)
-      finders[Int(index == full_count)].note(original.blocks[index], layout.start(index))
-    }
-
-    for edit finder in finders {
-      finder.slide(buffer.first_items(stride + finder.window.size - 1), start)
-    }
-  }
-
-  for index, block in original.blocks {
+  for index, first in wanted.first_twins {
     if places[index] is none {
-      places[index] = finders[Int(index == full_count)].found.get(block.hash)
+      places[index] = all_findings.filter_map(findings => findings.seen[first]).min()
     }
+  }
+
+  for findings in all_findings {
+    for index in findings.in_place { places[index] = original.layout.start(index) }
   }
 
   places
 }
 
-// Lists the blocks that are at their own offsets in a batch that begins where block `first` should.
-fn blocks_in_place(original: Manifest, first: Size, batch: [u8]) -> List<Int> {
-  block_size = original.layout.block_size
-  var indexes = List<Int>()
-  for index in first..min(first + batch.size.ceil_div(block_size), original.blocks.size) {
-    indexes.push(index)
-  }
+// A short last block needs a window of its own. It's usually still at the end, and finding it there
+// first saves sliding that window. Returns its index if it is.
+fn find_tail<E>(original: Manifest, copy_size: Size, read: fn(Size, edit [u8]) fails E) -> Number? {
+  size = original.layout.file_size % original.layout.block_size
+  if size == 0 or size > copy_size { return none }
 
-  parallel.filter(indexes, index => {
-    at = (index - first) * block_size
-    bytes = batch.slice(at, at + original.layout.size_of(index)) else return false
-    hash_of(bytes) == original.blocks[index].hash
-  })
+  index = Number(original.blocks.size - 1)
+  var tail = List.filled(size, u8(0))
+  read(copy_size - size, edit tail)
+  if hash_of(tail) == original.blocks[index].hash { index } else { none }
 }

@@ -1,16 +1,25 @@
 import random
 import ./samples { manifest_of, noise }
 
+type Meter { bytes: Size = 0 }
+
+fn Meter.add(edit self, size: Size) { @bytes += size }
+fn Meter.total(self) -> Size { @bytes }
+
+locked port Reads = Meter { add, total }
+
 // Searches a copy that's in memory, and checks that it takes one pass.
 fn search(original: Manifest, damaged: [u8], batch_size: Size = 1 << 20) -> Places {
-  var bytes_read = 0
-  places = find_blocks(original, damaged.size, batch_size, (at, edit buffer) => {
-    buffer.copy_from(damaged[at..at + buffer.size])
-    bytes_read += buffer.size
-  })
+  with Reads = Meter {} {
+    resources = Resources { cores: 3, batch_size }
+    places = find_blocks(original, damaged.size, resources, (at, edit buffer) => {
+      buffer.copy_from(damaged[at..at + buffer.size])
+      Reads.add(buffer.size)
+    })
 
-  expect bytes_read < damaged.size + original.layout.block_size
-  places
+    expect Reads.total() < damaged.size + damaged.size / 64 + original.layout.block_size
+    places
+  }
 }
 
 test "a block is found exactly when the copy has its bytes somewhere" (seed: u32) {
@@ -33,6 +42,13 @@ test "every block is found after a shift of any size, across the edges of batche
     places = search(manifest_of(file), concat([noise(shift, 1), file, "more"]), 128)
     expect places == [shift, shift + 64, shift + 128, shift + 192]
   }
+}
+
+test "every block is found across the edges of spans, and at the first place that has it" {
+  file = noise(130 * 64)
+  shift = each(1, 63, 64, 65)
+  places = search(manifest_of(file), concat([noise(shift, 1), file, file]), each(128, 192))
+  expect places == List.filled_by(130, index => Size.of(shift + 64 * index))
 }
 
 test "a block that overlaps an earlier match is found" {

@@ -1,0 +1,8 @@
+test "each job is done once, and a worker's jobs rise" {
+  job_count = each(0, 1, 3, 20)
+  simulate(() => {
+    done = share(4, job_count, () => List<Int>(), (edit jobs, job) => jobs.push(job), jobs => jobs)
+    expect done.all(jobs => jobs.is_sorted())
+    expect done.flatten().sorted() == List.filled_by(job_count, job => job)
+  })
+}
