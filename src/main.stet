@@ -124,9 +124,12 @@ fn mend(damaged: io.File, held: Sidecars, add: fn([u8]) fails io.Error) -> Repor
 
   original = held.original
   copy_size = damaged.size()
-  places = search.find_blocks(original, copy_size, Resources.of_machine(), (at, edit buffer) => {
-    disk.read(damaged, at, edit buffer)
-  })
+  places = search.find_blocks(
+    original,
+    copy_size,
+    Resources.for_file(copy_size),
+    (at, edit buffer) => { disk.read(damaged, at, edit buffer) },
+  )
 
   usable = held.numbers()
   lost_count = repair.lost_blocks(places).size

@@ -1,6 +1,7 @@
 // What a sidecar says about the original file: how it's cut into blocks, and their checksums.
 import parallel
 import sha256
+import ./hashing { Piece }
 import ./parity { Count, max_blocks }
 import ./rolling
 import ./rows { chunk_size }
@@ -43,9 +44,15 @@ pub fn Layout.size_of(self, index: parity.Number) -> Size { @start(index + 1) - 
 // The first half of a SHA-256 digest.
 pub type Hash = [u8; 16]
 
-pub fn hash_of(bytes: [u8]) -> Hash {
+pub fn hash_of(bytes: [u8]) -> Hash { first_half(sha256.sha256(bytes)) }
+
+pub fn hashes_of(method: hashing.Method, bytes: [u8], pieces: [Piece]) -> List<Hash> {
+  hashing.digests(method, bytes, pieces).map(first_half)
+}
+
+fn first_half(digest: [u8; 32]) -> Hash {
   var hash = [u8(0); 16]
-  hash.copy_from(sha256.sha256(bytes)[..16])
+  hash.copy_from(digest[..16])
   hash
 }
 

@@ -4,7 +4,8 @@
 // overlap in a copy, as where a run of zeros has moved, and a jump would then miss a good one.
 //
 // The copy is cut into spans, which the cores share, and a core reads a span a batch at a time.
-import ./manifest { Hash, Manifest, hash_of }
+import ./hashing { Piece }
+import ./manifest { Hash, Manifest, hash_of, hashes_of }
 import ./parity { Number }
 import ./rolling { Stretch }
 import ./workers { Resources }
@@ -55,8 +56,8 @@ type Findings {
 // as to hold every window that starts there, if the copy does.
 type Batch { bytes: [u8], start: Size, size: Size }
 
-fn Findings.add_batch(edit self, wanted: Wanted, batch: Batch) {
-  @add_in_place(wanted, batch)
+fn Findings.add_batch(edit self, wanted: Wanted, batch: Batch, method: hashing.Method) {
+  @add_in_place(wanted, batch, method)
   for group in wanted.groups {
     end = min(batch.size, batch.bytes.size - group.window.size + 1)
     if end > 0 {
@@ -66,17 +67,24 @@ fn Findings.add_batch(edit self, wanted: Wanted, batch: Batch) {
 }
 
 // Looks for blocks at their own offsets.
-fn Findings.add_in_place(edit self, wanted: Wanted, batch: Batch) {
+fn Findings.add_in_place(edit self, wanted: Wanted, batch: Batch, method: hashing.Method) {
   layout = wanted.original.layout
+  var indexes = List<Number>(), pieces = List<Piece>()
   for start in batch.start..min(batch.start + batch.size, layout.file_size) by layout.block_size {
     index = Number(start / layout.block_size)
-    at = start - batch.start
-    bytes = batch.bytes.slice(at, at + layout.size_of(index)) else continue
-    block = wanted.original.blocks[index]
-    if rolling.checksum(bytes) == block.rolling and hash_of(bytes) == block.hash {
-      @in_place.push(index)
-      @note(wanted.first_twins[index], start)
+    piece = Piece { start: start - batch.start, size: layout.size_of(index) }
+    bytes = batch.bytes.slice(piece.start, piece.start + piece.size) else continue
+    if rolling.checksum(bytes) == wanted.original.blocks[index].rolling {
+      indexes.push(index)
+      pieces.push(piece)
     }
+  }
+
+  for n, hash in hashes_of(method, batch.bytes, pieces) {
+    index = indexes[n]
+    if hash != wanted.original.blocks[index].hash { continue }
+    @in_place.push(index)
+    @note(wanted.first_twins[index], layout.start(index))
   }
 }
 
@@ -127,7 +135,7 @@ pub fn find_blocks<E: Copy>(
   if tail is some(index) { places[index] = copy_size - original.layout.size_of(index) }
 
   wanted = Wanted(original, tail)
-  stride = max(resources.batch_size.round_up(block_size), 2 * block_size)
+  stride = max(resources.batch_blocks(block_size), 2) * block_size
   span = (span_blocks * block_size).round_up(stride)
   all_findings = workers.share(
     resources.cores,
@@ -141,7 +149,8 @@ pub fn find_blocks<E: Copy>(
         buffer.grow_to(size, 0)
         if carried > 0 { buffer.copy_items(stride, 0, carried) }
         read(start + carried, edit buffer[carried..size])
-        worker.0.add_batch(wanted, Batch { bytes: buffer[..size], start, size: min(stride, size) })
+        batch = Batch { bytes: buffer[..size], start, size: min(stride, size) }
+        worker.0.add_batch(wanted, batch, resources.hashing)
       }
     },
     worker => worker.0,

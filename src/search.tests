@@ -11,7 +11,7 @@ locked port Reads = Meter { add, total }
 // Searches a copy that's in memory, and checks that it takes one pass.
 fn search(original: Manifest, damaged: [u8], batch_size: Size = 1 << 20) -> Places {
   with Reads = Meter {} {
-    resources = Resources { cores: 3, batch_size }
+    resources = Resources { cores: 3, batch_size, hashing: :side_by_side }
     places = find_blocks(original, damaged.size, resources, (at, edit buffer) => {
       buffer.copy_from(damaged[at..at + buffer.size])
       Reads.add(buffer.size)

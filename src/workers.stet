@@ -1,5 +1,6 @@
 // Sharing a long job among the cores.
 import cores
+import ./hashing
 
 pub type Count = Int where 1 <= it <= 256
 
@@ -7,10 +8,27 @@ pub type Count = Int where 1 <= it <= 256
 pub data Resources {
   cores: Count = 1,
   // About how many bytes of a file a core works on at a time.
-  batch_size: Size where it > 0 = 4 << 20,
+  batch_size: Size where it > 0 = usual_batch_size,
+  hashing: hashing.Method = :one_by_one,
 }
 
-pub fn Resources.of_machine() -> Resources { Resources { cores: cores.count() } }
+const usual_batch_size = 4 << 20
+
+// A small file is done before more cores could start, or the ways to hash be timed.
+pub fn Resources.for_file(size: Size) -> Resources {
+  if size <= usual_batch_size { return Resources {} }
+  Resources { cores: cores.count(), hashing: hashing.Method.fastest() }
+}
+
+// How many blocks to work on at a time. That's enough to fill the lanes of a hash, unless they're
+// very large.
+pub fn Resources.batch_blocks(self, block_size: Size) -> Size {
+  require block_size > 0
+  claim result > 0
+
+  least = if block_size <= @batch_size / 4 { hashing.lanes } else { 1 }
+  max(@batch_size.ceil_div(block_size), least)
+}
 
 // Hands out the numbers from 0, each once.
 pub port type Counter { count: Size = 0 }

@@ -1,0 +1,31 @@
+import random
+
+test "each hash is the one that std gives, by either method" (seed: u32, method: Method) {
+  var rng = random.new(seed)
+  bytes = rng.bytes(1000)
+  usual_size = rng.below(300)
+  pieces = List.filled_by(rng.below(40), _ => Piece {
+    start: rng.below(700),
+    size: if rng.chance(0.05) { rng.below(300) } else { usual_size },
+  })
+
+  heads = pieces.map(_ => rng.bytes(64 * rng.below(3)))
+  var hashes = List.filled(pieces.size, Sha256())
+  for n, head in heads { hashes[n].add(head) }
+  add_each(method, edit hashes, bytes, pieces)
+  for n, piece in pieces {
+    expect hashes[n].digest()
+      == sha256.sha256(concat([heads[n], bytes[piece.start..piece.start + piece.size]]))
+  }
+}
+
+test "a hash resumes from its state, at any size" (rest: List<u8>, steps: u8) {
+  var hash = Sha256()
+  hash.add(List.filled(64 * Int(steps), steps))
+  expect resume(state_of(hash), hash.size()).digest_with(rest) == hash.digest_with(rest)
+  expect resume(state_of(hash), 1 << 45).size() == 1 << 45
+}
+
+test "a new hash has the standard's first state" {
+  expect state_of(Sha256())[0] == 0x6a09e667 and state_of(Sha256())[7] == 0x5be0cd19
+}
