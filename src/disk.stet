@@ -1,10 +1,18 @@
 // Reading inputs and creating outputs. `create` is the only way in which this program writes a
 // file.
 import error
+import file_changes { SaveOptions }
+import file_details
 import io
+import system { FileId, FsError }
+import tasks
+import ./rolling
 
 // About how many bytes of a large file are read at a time.
 pub const batch_size = 16 << 20
+
+// How long an output's bytes may wait before they're sent to the disk.
+const sync_interval = 10ms
 
 // An input is read by offset, and its size has to be known first, so a pipe won't do.
 pub fn open(path: Path) -> io.File {
@@ -18,23 +26,63 @@ pub fn read(file: io.File, at: Size, edit buffer: [u8]) {
   if file.read_at(at, edit buffer) < buffer.size { fail file.error(:changed) }
 }
 
-// Makes a new file of the bytes that `fill` adds, and returns what `fill` does. The file appears
+// A new file that has no name yet. Any core may write any part of it.
+pub type Output { file: FileId, path: Path }
+
+// The output was created, but its bytes couldn't be stored.
+pub data Unwritable { cause: io.Error }
+
+Unwritable is Shown {
+  fn text(self) -> Text { "{@cause}" }
+}
+
+// Makes a new file of the bytes that `fill` writes, and returns what `fill` does. The file appears
 // whole, and only if `fill` succeeds. Refusing every name that's taken protects the inputs, under
 // any of their names or links.
-pub fn create<T: Owned, E>(
-  path: Path,
-  fill: fn(fn([u8]) fails io.Error) -> T fails E | io.Error,
-) -> T {
+pub fn create<T: Owned, E>(path: Path, fill: fn(Output) -> T fails E | io.Error) -> T {
   refuse_if_taken(path)
-  var answer: T? = none
-  io.save_with(path, add => {
-    answer = fill(add)
-    refuse_if_taken(path)  // Filling may have taken minutes.
-  })
+  if path.display().ends_with("/") { fail io.error(path, :invalid) }
 
-  answer else panic("a save that succeeds has been filled")
+  file_details.with_parent(path, (folder, name) => {
+    file_changes.with_uncommitted_file_in(folder, name, SaveOptions { mode: 0o666 }, pending => {
+      answer = fill(Output { file: pending.file, path })
+      refuse_if_taken(path)  // Filling may have taken minutes.
+      pending.commit()
+      answer
+    })
+  })
 }
 
 fn refuse_if_taken(path: Path) {
   if io.exists(path) { fail io.error(path, :exists) }
+}
+
+fn Output.unwritable(self, reason: FsError) -> Unwritable {
+  Unwritable { cause: io.error(@path, reason) }
+}
+
+// Makes the file this many zeros. Space that's set aside first is quicker to write.
+pub fn Output.set_size(self, size: Size) {
+  if size == 0 { return }
+  match Disk.reserve(@file, 0, size) {
+    :done => {}
+    :failed(:unsupported) => @file.resize(size) catch reason { fail @unwritable(reason) }
+    :failed(reason) => fail @unwritable(reason)
+  }
+}
+
+// Puts bytes in place of some of the file's zeros.
+pub fn Output.write(self, at: Size, bytes: [u8]) {
+  if rolling.run_at_start(bytes, 0) == bytes.size { return }
+  @file.write_at(at, bytes) catch reason { fail @unwritable(reason) }
+}
+
+// Calls `f`, and keeps the disk busy with what it has written so far, which leaves little for the
+// last sync to do. If one of these syncs fails, so do all later writes, and the last sync.
+pub fn Output.while_syncing<T: Owned, E>(self, f: fn() -> T fails E) -> T {
+  tasks.cancel_when(f, () => {
+    while tasks.sleep(sync_interval) is :woke {
+      _ = tasks.uncanceled(forever, () => Disk.sync_yielding(@file, false))
+    }
+  })
 }

@@ -1,6 +1,8 @@
 // mend: writes a sidecar of checksums and parity for a file, and mends a damaged copy from it.
 import cli
 import error
+import file_changes
+import file_details
 import io
 import system
 import ./disk
@@ -14,8 +16,18 @@ import ./sidecars { Sidecars }
 import ./workers { Resources }
 
 // The only change that's ever made to the disk is a save, to a name that was just found to be free.
-claim never uses files except [files.read, io.save_with]
-claim before io.save_with(path, _, _) { last io.exists(path) returned false }
+// No other file is opened for writing, so an Output's methods can't reach one.
+claim never uses files except [
+  files.read,
+  file_details.with_parent,
+  file_changes.with_uncommitted_file_in,
+  file_changes.PendingFile.commit,
+  disk.Output.set_size,
+  disk.Output.write,
+  Disk.sync_yielding,
+]
+
+claim before file_details.with_parent(path, _) { last io.exists(path) returned false }
 
 // Writes a small recovery file, and later uses it to mend a damaged copy.
 type Command =
@@ -100,15 +112,16 @@ fn choose_parity(options: Protect, layout: Layout) -> List<parity.Number> {
 
 fn run_protect(path: Path, out: Path, options: Protect) -> Exit {
   file = disk.open(path)
-  summary = disk.create(out, add => file.fail_if_changed(() => {
+  summary = disk.create(out, output => file.fail_if_changed(() => {
     layout = choose_layout(file.size(), options.block_size)
     numbers = choose_parity(options, layout)
+    output.set_size(protect.sidecar_size(layout, numbers.size))
     protect.write_sidecar(
       layout,
       numbers,
       disk.batch_size,
       (at, edit buffer) => disk.read(file, at, edit buffer),
-      add,
+      (at, bytes) => output.write(at, bytes),
     )
     "The file has {counted(layout.block_count(), "block")} of {layout.block_size} bytes. "
       + "The sidecar has {counted(numbers.size, "parity block")}."
@@ -118,8 +131,12 @@ fn run_protect(path: Path, out: Path, options: Protect) -> Exit {
   :done
 }
 
-// Passes `add` the repaired copy's bytes, which may be kept only if the outcome is `complete`.
-fn mend(damaged: io.File, held: Sidecars, add: fn([u8]) fails io.Error) -> Report {
+// Passes `write` the repaired copy's blocks, which may be kept only if the outcome is `complete`.
+fn mend(
+  damaged: io.File,
+  held: Sidecars,
+  write: concurrent fn(Size, [u8]) fails disk.Unwritable,
+) -> Report {
   claim if succeeds and result.outcome is :complete { repair.assemble returned :complete }
 
   original = held.original
@@ -151,7 +168,7 @@ fn mend(damaged: io.File, held: Sidecars, add: fn([u8]) fails io.Error) -> Repor
       places,
       solved,
       (at, edit buffer) => disk.read(damaged, at, edit buffer),
-      add,
+      write,
     )
   }
 
@@ -164,22 +181,38 @@ fn run_check(path: Path, sidecar_paths: [Path]) -> Exit {
 
   damaged = disk.open(path)
   held = sidecars.open(sidecar_paths)
-  account = damaged.fail_if_changed(() => mend(damaged, held, _ => {}))
-  conclude(account, :check)
+  conclude(check(damaged, held), :check)
+}
+
+fn check(damaged: io.File, held: Sidecars) -> Report {
+  damaged.fail_if_changed(() => mend(damaged, held, (_, _) => {}))
 }
 
 fn run_repair(path: Path, sidecar_paths: [Path], out: Path) -> Exit {
   damaged = disk.open(path)
   held = sidecars.open(sidecar_paths)
-  account = disk.create(out, add => {
-    attempt = damaged.fail_if_changed(() => mend(damaged, held, add))
+  account = save_repair(damaged, held, out) catch disk.Unwritable(failure) {
+    // A full disk mustn't hide that there's too little parity, for which nothing needs writing.
+    attempt = check(damaged, held)
+    if attempt.outcome is not :short_of_parity(_) { fail failure }
+    attempt
+  }
+
+  conclude(account, :repair)
+}
+
+fn save_repair(damaged: io.File, held: Sidecars, out: Path) -> Report {
+  disk.create(out, output => {
+    output.set_size(held.original.layout.file_size)
+    attempt = output.while_syncing(() => damaged.fail_if_changed(() => {
+      mend(damaged, held, (at, bytes) => output.write(at, bytes))
+    }))
+
     if attempt.outcome is not :complete { fail attempt }  // Failing discards the output.
     attempt
   }) catch Report(incomplete) {
     incomplete
   }
-
-  conclude(account, :repair)
 }
 
 fn conclude(account: Report, action: report.Action) -> Exit {

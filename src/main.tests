@@ -4,7 +4,7 @@ import random
 import sha256
 import sim
 import server/scenarios {
-  CommandResult, check_all_or_nothing, read_file_bytes, run_command, write_file,
+  CommandResult, check_all_or_nothing, main_host, read_file_bytes, run_command, write_file,
 }
 import ./records
 import ./samples { noise }
@@ -176,6 +176,19 @@ test "whatever fails, a repaired copy is whole or isn't there" with scenarios {
   with_sidecar(() => {
     write_file("copy", original[1..])
     check_all_or_nothing("repair copy side -o fixed")
+  })
+}
+
+test "a full disk fails a repair, but doesn't hide that parity is short" with scenarios {
+  with_sidecar(() => {
+    write_file("copy", original[1..])
+    write_file("short", original[..100])
+    main_host().edit_disk(disk => { disk.free_bytes = 0 })
+    outcome = run_command("repair copy side -o fixed")
+    expect outcome.exit_code == 2
+      and outcome.stderr.ends_with("mend: \"fixed\": the disk is full\n")
+    expect run_command("repair short side -o fixed").stdout.contains("it needs 7 more parity")
+    expect read_file_bytes("fixed") is none
   })
 }
 

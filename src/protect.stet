@@ -5,14 +5,23 @@ import ./manifest { Fingerprint, Layout, Manifest }
 import ./parity
 import ./records { ParityBlock }
 
-// Passes `add` the bytes of a sidecar that has the parity blocks with these numbers. `read` fills a
-// buffer from an offset of the original, about `batch_size` bytes at a time.
+pub fn sidecar_size(layout: Layout, parity_count: parity.Count) -> Size {
+  record_start(layout, parity_count) + records.manifest_size(layout)
+}
+
+// Where a record starts, if it follows the first manifest and this many parity blocks.
+fn record_start(layout: Layout, position: parity.Count) -> Size {
+  records.manifest_size(layout) + position * records.parity_size(layout.block_size)
+}
+
+// Passes `write` the parts of a sidecar that has the parity blocks with these numbers. `read` fills
+// a buffer from an offset of the original, about `batch_size` bytes at a time.
 pub fn write_sidecar<E>(
   layout: Layout,
   numbers: [parity.Number],
   batch_size: Size,
   read: fn(Size, edit [u8]) fails E,
-  add: fn([u8]) fails E,
+  write: fn(Size, [u8]) fails E,
 ) {
   var encoder = parity.Encoder(numbers, layout.block_size)
   original = read_original(layout, edit encoder, batch_size, read)
@@ -20,12 +29,13 @@ pub fn write_sidecar<E>(
 
   owner = records.id_of(original)
   manifest_record = records.encode_manifest(original)
-  add(manifest_record)
+  write(0, manifest_record)
   for position, number in numbers {
-    add(records.encode_parity(ParityBlock { owner, number, bytes: blocks.get(position) }))
+    record = records.encode_parity(ParityBlock { owner, number, bytes: blocks.get(position) })
+    write(record_start(layout, position), record)
   }
 
-  add(manifest_record)
+  write(record_start(layout, numbers.size), manifest_record)
 }
 
 // Adds every block to the encoder, and returns the checksums.

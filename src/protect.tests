@@ -23,13 +23,13 @@ test "a sidecar is the manifest, the parity and the manifest, for any size of ba
 
   expected += records.encode_manifest(original)
 
-  var sidecar = List<u8>()
+  var sidecar = List.filled(sidecar_size(original.layout, numbers.size), u8(0))
   write_sidecar(
     original.layout,
     numbers,
     rng.between(1, 600),
     (at, edit buffer) => buffer.copy_from(file[at..at + buffer.size]),
-    bytes => sidecar.extend(bytes),
+    (at, bytes) => sidecar[at..at + bytes.size].copy_from(bytes),
   )
   expect sidecar == expected
 }

@@ -19,8 +19,17 @@ const header_size = 13
 const hash_size = 16
 const fingerprint_size = 24
 
+// Where the block is in a parity block's record.
+pub const parity_start = header_size + hash_size + 2
+
+pub fn parity_size(block_size: BlockSize) -> Size { parity_start + block_size + hash_size }
+
+pub fn manifest_size(layout: Layout) -> Size {
+  header_size + 44 + layout.block_count() * fingerprint_size + hash_size
+}
+
 // The largest record is a parity block of the largest size.
-pub const max_size = header_size + hash_size + 2 + manifest.max_block_size + hash_size
+pub const max_size = parity_size(manifest.max_block_size)
 
 // `owner` is the id of the manifest that it was made with.
 pub data ParityBlock { owner: Hash, number: parity.Number, bytes: [u8] }

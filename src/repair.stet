@@ -66,13 +66,14 @@ pub fn solve<E>(
   encoder.solve(parity_blocks, lost)
 }
 
-// Passes the file's bytes to `add`, and returns whether they had the original's checksum.
+// Passes each block to `write` with its offset, and returns whether they had the original's
+// checksum.
 pub fn assemble<E>(
   original: Manifest,
   places: Places,
   solved: parity.Blocks,
   read: fn(Size, edit [u8]) fails E,
-  add: fn([u8]) fails E,
+  write: fn(Size, [u8]) fails E,
 ) -> Outcome {
   var whole = sha256.Sha256(), block = List<u8>(), solved_used = 0
   for index, place in places {
@@ -86,7 +87,7 @@ pub fn assemble<E>(
     }
 
     whole.add(block[..size])
-    add(block[..size])
+    write(original.layout.start(index), block[..size])
   }
 
   if whole.digest() == original.digest { :complete } else { :wrong_checksum }

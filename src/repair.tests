@@ -34,13 +34,13 @@ fn mend(file: [u8], damaged: [u8], places: Places, batch_size: Size) -> (Outcome
     (at, edit buffer) => read_from(damaged, at, edit buffer),
   )
 
-  var mended = List<u8>()
+  var mended = List.filled(file.size, u8(0))
   outcome = assemble(
     original,
     places,
     solved,
     (at, edit buffer) => read_from(damaged, at, edit buffer),
-    bytes => mended.extend(bytes),
+    (at, bytes) => mended[at..at + bytes.size].copy_from(bytes),
   )
   (outcome, mended)
 }

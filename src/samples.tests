@@ -59,13 +59,14 @@ pub fn manifest_of(file: [u8], block_size: BlockSize = 64) -> Manifest {
 }
 
 pub fn sidecar_of(file: [u8], first: parity.Number, count: parity.Count) -> List<u8> {
-  var sidecar = List<u8>()
+  layout = Layout { file_size: file.size, block_size: 64 }
+  var sidecar = List.filled(protect.sidecar_size(layout, count), u8(0))
   protect.write_sidecar(
-    Layout { file_size: file.size, block_size: 64 },
+    layout,
     parity.consecutive(first, count),
     1 << 20,
     (at, edit buffer) => buffer.copy_from(file[at..at + buffer.size]),
-    bytes => sidecar.extend(bytes),
+    (at, bytes) => sidecar[at..at + bytes.size].copy_from(bytes),
   )
   sidecar
 }

@@ -1,0 +1,26 @@
+import system { FakeDisk }
+
+with Fs, Disk, FileInfo, FileControl = FakeDisk.new()
+
+test "an output is written in any order, whether or not space can be set aside" {
+  if each(false, true) { Disk.reserve.answer_next(:failed(:unsupported)) }
+  create("out", output => {
+    output.set_size(6)
+    output.write(4, [0, 0])
+    output.write(2, [0, 7])
+    output.write(0, [5])
+  })
+
+  expect Fs.files["out"] == [5, 0, 0, 7, 0, 0]
+}
+
+test "an early sync that fails leaves no file" {
+  expect create("out", output => output.while_syncing(() => {
+    output.set_size(1)
+    output.write(0, [5])
+    Disk.failing_syncs = 1
+    _ = tasks.sleep(5 * sync_interval)
+  })) fails io.Error { .. }
+
+  expect Disk.failing_syncs == 0 and not Fs.files.has("out")
+}
