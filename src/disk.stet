@@ -77,6 +77,11 @@ pub fn Output.write(self, at: Size, bytes: [u8]) {
   @file.write_at(at, bytes) catch reason { fail @unwritable(reason) }
 }
 
+pub fn Output.read(self, at: Size, edit buffer: [u8]) {
+  size = @file.read(at, edit buffer) catch reason { fail @unwritable(reason) }
+  if size < buffer.size { fail @unwritable(:changed) }
+}
+
 // Calls `f`, and keeps the disk busy with what it has written so far, which leaves little for the
 // last sync to do. If one of these syncs fails, so do all later writes, and the last sync.
 pub fn Output.while_syncing<T: Owned, E>(self, f: fn() -> T fails E) -> T {

@@ -115,13 +115,12 @@ fn run_protect(path: Path, out: Path, options: Protect) -> Exit {
   summary = disk.create(out, output => file.fail_if_changed(() => {
     layout = choose_layout(file.size(), options.block_size)
     numbers = choose_parity(options, layout)
-    output.set_size(protect.sidecar_size(layout, numbers.size))
     protect.write_sidecar(
       layout,
       numbers,
-      disk.batch_size,
+      Resources.for_file(layout.file_size),
       (at, edit buffer) => disk.read(file, at, edit buffer),
-      (at, bytes) => output.write(at, bytes),
+      output,
     )
     "The file has {counted(layout.block_count(), "block")} of {layout.block_size} bytes. "
       + "The sidecar has {counted(numbers.size, "parity block")}."
@@ -141,12 +140,10 @@ fn mend(
 
   original = held.original
   copy_size = damaged.size()
-  places = search.find_blocks(
-    original,
-    copy_size,
-    Resources.for_file(copy_size),
-    (at, edit buffer) => { disk.read(damaged, at, edit buffer) },
-  )
+  resources = Resources.for_file(max(copy_size, original.layout.file_size))
+  places = search.find_blocks(original, copy_size, resources, (at, edit buffer) => {
+    disk.read(damaged, at, edit buffer)
+  })
 
   usable = held.numbers()
   lost_count = repair.lost_blocks(places).size
@@ -154,14 +151,13 @@ fn mend(
     :short_of_parity(short)
   } else {
     numbers = usable[..lost_count]
-    blocks = numbers.map(number => held.read_parity(number))
     solved = repair.solve(
       original.layout,
       places,
       numbers,
-      blocks,
-      disk.batch_size,
+      resources,
       (at, edit buffer) => disk.read(damaged, at, edit buffer),
+      (number, at, edit buffer) => held.read_parity(number, at, edit buffer),
     )
     repair.assemble(
       original,
@@ -172,6 +168,7 @@ fn mend(
     )
   }
 
+  if outcome is :wrong_checksum { held.refuse_if_changed(usable[..lost_count]) }
   Report { original, copy_size, places, usable_parity: usable.size, outcome }
 }
 

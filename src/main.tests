@@ -132,7 +132,7 @@ test "a damaged sidecar still mends what it can" with scenarios {
 test "parity that's wrong but looks right gives no repair" with scenarios {
   with_sidecar(() => {
     owner = records.id_of(samples.manifest_of(original))
-    wrong = records.encode_parity(records.ParityBlock { owner, number: 0, bytes: noise(64) })
+    wrong = samples.parity_record(records.ParityBlock { owner, number: 0, bytes: noise(64) })
     write_file("forged", samples.sidecar_of(original, 0, 0) + wrong)
     outcome = repair_copy(original[1..], "forged")
     expect outcome.exit_code == 1 and outcome.stdout.contains("more parity wouldn't help")

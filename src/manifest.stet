@@ -41,6 +41,21 @@ pub fn Layout.start(self, index: Count) -> Size { min(index * @block_size, @file
 
 pub fn Layout.size_of(self, index: parity.Number) -> Size { @start(index + 1) - @start(index) }
 
+// Fills a row with a band of the block that `read` has at `offset`. For parity, the last block is
+// padded with zeros.
+pub fn Layout.read_band<E>(
+  self,
+  index: parity.Number,
+  offset: Size,
+  band: Piece,
+  edit row: [u8],
+  read: fn(Size, edit [u8]) fails E,
+) {
+  size = (@size_of(index) - band.start).clamp(0, band.size)
+  if size > 0 { read(offset + band.start, edit row[..size]) }
+  row[size..].fill(0)
+}
+
 // The first half of a SHA-256 digest.
 pub type Hash = [u8; 16]
 

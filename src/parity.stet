@@ -8,6 +8,9 @@
 // The sums aren't worked out term by term. Take the polynomial whose values at a group's points are
 // that group's blocks. Up to a constant, its values at another group's points are those blocks'
 // share of the sums there. So a block costs a few multiplications, and not one for each sum.
+//
+// Each column of bytes is coded by itself. So the work is done on a band at a time, which is the
+// same range of bytes from every block, and only that band's rows are in memory.
 import parallel
 import ./field
 import ./rows
@@ -19,9 +22,7 @@ pub const max_blocks = 32768
 pub type Count = Int where 0 <= it <= max_blocks
 pub type Number = Int where 0 <= it < max_blocks
 
-// The same range of bytes from each block makes a strip. Strips are independent, so they are shared
-// among the cores. With these sizes, a group's part of a strip stays in a core's cache.
-const strip_width = 1024
+// A larger group would take fewer multiplications, but its rows wouldn't stay in a core's cache.
 const max_group_size = 256
 
 pub fn consecutive(first: Number, count: Count) -> List<Number> {
@@ -32,166 +33,207 @@ pub fn consecutive(first: Number, count: Count) -> List<Number> {
 
 fn data_point(index: Number) -> Int { max_blocks + index }
 
-// The points that are in use in one of the transform's groups.
-type Group { first: Int, members: List<Member> }
+// One of the transform's groups, and its points that are in use. If all of a list's groups have
+// their rows end to end, this one's begin at `first_row`.
+type Group { first: Int, size: Size, first_row: Size, members: List<Member> }
 
-// `position` is where the point stands in the caller's list, and `row` where it is in its group.
-type Member { position: Int, row: Int }
+// `position` is where the point stands in the caller's list.
+type Member { position: Size, number: Int }
 
-fn split_into_groups(points: [Int], group_size: Int) -> List<Group> {
+// Sorts rising points into groups of `size`. With `shrink`, each is the smallest that has them.
+fn split_into_groups(points: [Int], size: Size, shrink: Bool) -> List<Group> {
+  members = List.filled_by(points.size, position => Member { position, number: points[position] })
   var groups = List<Group>()
-  for position, number in points {
-    first = number.round_down(group_size)
-    if groups.last()?.first != first { groups.push(Group { first, members: [] }) }
-    groups[groups.size - 1].members.push(Member { position, row: number - first })
+  for together in members.chunks_by(member => member.number / size) {
+    (least, greatest) = (together[0].number, together[together.size - 1].number)
+    own_size = if shrink { 1 << u64(least ^ greatest).bit_width() } else { size }
+    groups.push(Group {
+      first: least.round_down(own_size),
+      size: own_size,
+      first_row: row_count(groups),
+      members: together,
+    })
   }
 
   groups
 }
 
-// The constant that turns one group's polynomial into its share of the sums at another group.
-fn weight(from: Group, to: Group, group_size: Int) -> u16 {
-  field.inverse(point((from.first ^ to.first) / group_size))
+fn row_count(groups: [Group]) -> Size {
+  if groups.last() is some(last) { last.first_row + last.size } else { 0 }
 }
 
-// A list of blocks of one size, kept as strips.
-pub type Blocks { strips: List<List<u8>>, block_size: Size }
+// The constant that turns the polynomial of one group into its share of the sums at another of the
+// same size, which starts at the point `other`.
+fn Group.weight(self, other: Int) -> u16 { field.inverse(point((@first ^ other) / @size)) }
 
-pub fn Blocks.get(self, position: Int) -> List<u8> {
-  var block = List<u8>()
-  for strip in @strips {
-    block.extend(strip.chunk(position, min(strip_width, @block_size - block.size)))
+// Works out some parity blocks from some data blocks.
+pub type Encoder { count: Size, group_size: Size, data: List<Group>, parity: List<Group> }
+
+// `numbers` are the parity blocks', and `indexes` the data blocks'. Any others count as zeros.
+pub fn Encoder.new(numbers: [Number], indexes: [Number]) -> Encoder {
+  require numbers.is_sorted(), indexes.is_sorted()
+
+  group_size = min(1 << u64(numbers.size / 2).bit_width(), max_group_size)
+  Encoder {
+    count: numbers.size,
+    group_size,
+    data: split_into_groups(indexes.map(data_point), group_size, shrink: false),
+    parity: split_into_groups(numbers.map(number => Int(number)), group_size, shrink: true),
+  }
+}
+
+// How many rows of a band are in memory while it's worked on.
+pub fn Encoder.rows_in_use(self) -> Size { @group_size + row_count(@parity) }
+
+// Returns a band of the parity blocks, with a row for each in the order of their numbers. `read`
+// fills a row with that band of the data block that has this index.
+pub fn Encoder.encode<E>(self, width: Size, read: fn(Number, edit [u8]) fails E) -> List<u8> {
+  require width % rows.chunk_size == 0
+
+  var sums = List.filled(row_count(@parity) * width, u8(0))
+  var scratch = List.filled(@group_size * width, u8(0))
+  for group in @data {
+    @absorb(edit scratch, group.first, @group_size, group.members, edit sums, read)
   }
 
-  block
-}
+  for group in @parity {
+    edit values = sums[group.first_row * width..][..group.size * width]
+    transform.evaluate(edit values, group.first, group.size)
 
-// Works out some parity blocks from data that arrives a batch at a time.
-pub type Encoder {
-  block_size: Size,
-  numbers: List<Int>,
-  group_size: Size,
-  targets: List<Group>,
-  // For each strip, the coefficients so far of each target's polynomial.
-  strips: List<List<u8>>,
-}
-
-// `numbers` says which parity blocks to work out, in rising order.
-pub fn Encoder.new(numbers: [Number], block_size: Size) -> Encoder {
-  require numbers.is_sorted(), block_size % rows.chunk_size == 0
-
-  points = numbers.map(number => Int(number))
-  group_size = min(1 << u64(numbers.size / 2).bit_width(), max_group_size)
-  targets = split_into_groups(points, group_size)
-  strip_count = if numbers.is_empty() { 0 } else { block_size.ceil_div(strip_width) }
-  strips = List.filled_by(strip_count, strip => {
-    width = min(strip_width, block_size - strip * strip_width)
-    List.filled(targets.size * group_size * width, u8(0))
-  })
-
-  Encoder { block_size, numbers: points, group_size, targets, strips }
-}
-
-// Splits rising indexes into batches for `add`. Each spans about `batch_size` bytes of the file, or
-// more to avoid splitting a group, which would have to be transformed twice.
-pub fn Encoder.batches(self, indexes: [Number], batch_size: Size) -> List<[Number]> {
-  from indexes
-  require batch_size > 0
-
-  span = batch_size.ceil_div(@block_size).round_up(@group_size)
-  indexes.chunks_by(index => index / span)
-}
-
-// Adds the data blocks with these indexes, which lie end to end in `blocks`. Add each only once.
-pub fn Encoder.add(edit self, indexes: [Number], blocks: [u8]) {
-  require blocks.size == indexes.size * @block_size
-
-  sources = split_into_groups(indexes.map(data_point), @group_size)
-  @strips.parallel_each((strip, edit sums) => {
-    var polynomial = List.filled(sums.size / @targets.size, u8(0))
-    width = polynomial.size / @group_size
-    for source in sources {
-      if source.members.size < @group_size { polynomial.fill(0) }
-      for member in source.members {
-        block = blocks.chunk(member.position, @block_size)
-        polynomial.chunk(member.row, width).copy_from(block.chunk_up_to(strip, strip_width))
-      }
-
-      transform.interpolate(edit polynomial, source.first, @group_size)
-      for n, target in @targets {
-        factor = weight(source, target, @group_size)
-        rows.add_scaled(edit sums.chunk(n, polynomial.size), polynomial, factor)
-      }
+    // Close the gaps that the group's unused points leave.
+    for member in group.members {
+      row = group.first_row + member.number - group.first
+      sums.copy_items(row * width, member.position * width, width)
     }
-  })
+  }
+
+  sums.truncate(@count * width)
+  sums
 }
 
-// Returns the parity blocks, in the order of their numbers.
-pub fn Encoder.finish(take self) -> Blocks {
-  var strips = take @strips
-  strips.parallel_each((_, edit sums) => {
-    width = sums.size / (@targets.size * @group_size)
-    for n, target in @targets {
-      transform.evaluate(edit sums.chunk(n, @group_size * width), target.first, @group_size)
+// Reads a group of data, and leaves its polynomial in `polynomial`. On the way, each parity group
+// gets its share from the parts that are as large as it is.
+fn Encoder.absorb<E>(
+  self,
+  edit polynomial: [u8],
+  first: Int,
+  size: Size,
+  members: [Member],
+  edit sums: [u8],
+  read: fn(Number, edit [u8]) fails E,
+) {
+  if members.is_empty() { return polynomial.fill(0) }
+  if size == 1 {
+    read(first - max_blocks, edit polynomial)
+  } else {
+    (half, middle) = (size / 2, polynomial.size / 2)
+    cut = members.partition_point(member => member.number < first + half)
+    @absorb(edit polynomial[..middle], first, half, members[..cut], edit sums, read)
+    @absorb(edit polynomial[middle..], first + half, half, members[cut..], edit sums, read)
+    transform.join(edit polynomial, first, size)
+  }
 
-      // Close the gaps that the group's unused points leave.
-      for member in target.members {
-        sums.copy_items((n * @group_size + member.row) * width, member.position * width, width)
-      }
-    }
-
-    sums.truncate(@numbers.size * width)
-  })
-
-  Blocks { strips, block_size: @block_size }
+  for group in @parity {
+    if group.size != size { continue }
+    edit sum = sums[group.first_row * (polynomial.size / size)..][..polynomial.size]
+    rows.add_scaled(edit sum, polynomial, group.weight(first))
+  }
 }
 
-// Returns the data blocks whose indexes are in `lost`, once all the others have been added.
-// `parity` has the original data's parity blocks, one for each of this encoder's numbers.
+// Works out the lost data blocks from the others, and from one parity block for each.
 //
-// What the added blocks leave unexplained of `parity` is a square Cauchy matrix times the lost
+// What the other blocks leave unexplained of the parity is a square Cauchy matrix times the lost
 // blocks. That matrix's inverse is its own transpose, with each row and each column scaled.
-pub fn Encoder.solve(take self, parity: [List<u8>], lost: [Number]) -> Blocks {
-  require parity.size == @numbers.size, lost.size == @numbers.size
+pub type Solver {
+  pub readonly encoder: Encoder,
+  lost: List<Group>,
+  parity_scales: List<u16>,
+  lost_scales: List<u16>,
+}
 
-  group_size = @group_size
-  lost_points = lost.map(data_point)
-  sources = split_into_groups(@numbers, group_size)
-  targets = split_into_groups(lost_points, group_size)
-  source_scales = inverse_scales(@numbers, lost_points)
-  target_scales = inverse_scales(lost_points, @numbers)
+pub fn Solver.new(numbers: [Number], found: [Number], lost: [Number]) -> Solver {
+  require lost.size == numbers.size, lost.is_sorted()
 
-  var blocks = @finish()
-  blocks.strips.parallel_each((strip, edit sums) => {
-    width = sums.size / lost.size
-    var values = List.filled(group_size * width, u8(0))
-    var polynomials = List.filled(sources.size, values)
-    for n, source in sources {
-      for Member { position, row } in source.members {
-        edit unexplained = sums.chunk(position, width)
-        rows.add(edit unexplained, parity[position].chunk_up_to(strip, strip_width))
-        rows.add_scaled(edit polynomials[n].chunk(row, width), unexplained, source_scales[position])
-      }
+  encoder = Encoder(numbers, found)
+  (parity_points, lost_points) = (numbers.map(number => Int(number)), lost.map(data_point))
+  Solver {
+    lost: split_into_groups(lost_points, encoder.group_size, shrink: false),
+    parity_scales: inverse_scales(parity_points, lost_points),
+    lost_scales: inverse_scales(lost_points, parity_points),
+    encoder,
+  }
+}
 
-      transform.interpolate(edit polynomials[n], source.first, group_size)
+// Returns a band of the lost blocks, with a row for each in order. `read` fills a row with that
+// band of a found block, and `read_parity` with that of a parity block.
+pub fn Solver.solve<E>(
+  self,
+  width: Size,
+  read: fn(Number, edit [u8]) fails E,
+  read_parity: fn(Number, edit [u8]) fails E,
+) -> List<u8> {
+  var band = @encoder.encode(width, read)
+  band.grow_to(row_count(@encoder.parity) * width, 0)
+  var scratch = List.filled(@encoder.group_size * width, u8(0))
+
+  // Going backward, no row is overwritten before it has been used.
+  for group in reverse @encoder.parity {
+    edit values = scratch[..group.size * width]
+    values.fill(0)
+    var unexplained = List.filled(width, u8(0))
+    for Member { position, number } in group.members {
+      read_parity(number, edit unexplained)
+      rows.add(edit unexplained, band.chunk(position, width))
+      edit row = values.chunk(number - group.first, width)
+      rows.add_scaled(edit row, unexplained, @parity_scales[position])
     }
 
-    sums.fill(0)
-    for target in targets {
-      values.fill(0)
-      for n, source in sources {
-        rows.add_scaled(edit values, polynomials[n], weight(source, target, group_size))
-      }
+    transform.interpolate(edit values, group.first, group.size)
+    band[group.first_row * width..][..values.size].copy_from(values)
+  }
 
-      transform.evaluate(edit values, target.first, group_size)
-      for Member { position, row } in target.members {
-        edit solved = sums.chunk(position, width)
-        rows.add_scaled(edit solved, values.chunk(row, width), target_scales[position])
-      }
-    }
-  })
+  var solved = List.filled(@encoder.count * width, u8(0))
+  for group in @lost {
+    scratch.fill(0)
+    @emit(edit scratch, group.first, group.size, group.members, band, edit solved)
+  }
 
-  blocks
+  solved
+}
+
+// Adds the parity groups' shares to a group's polynomial, and evaluates it at just the members.
+fn Solver.emit(
+  self,
+  edit polynomial: [u8],
+  first: Int,
+  size: Size,
+  members: [Member],
+  parity: [u8],
+  edit solved: [u8],
+) {
+  width = polynomial.size / size
+  for group in @encoder.parity {
+    if group.size != size { continue }
+    share = parity[group.first_row * width..][..polynomial.size]
+    rows.add_scaled(edit polynomial, share, group.weight(first))
+  }
+
+  if size == 1 {
+    position = members[0].position
+    return rows.add_scaled(edit solved.chunk(position, width), polynomial, @lost_scales[position])
+  }
+
+  (half, middle) = (size / 2, polynomial.size / 2)
+  cut = members.partition_point(member => member.number < first + half)
+  if 0 < cut < members.size {
+    transform.split(edit polynomial, first, size)
+    @emit(edit polynomial[..middle], first, half, members[..cut], parity, edit solved)
+    @emit(edit polynomial[middle..], first + half, half, members[cut..], parity, edit solved)
+  } else {
+    wanted = if cut == 0 { first + half } else { first }
+    transform.narrow(edit polynomial, wanted, size)
+    @emit(edit polynomial[..middle], wanted, half, members, parity, edit solved)
+  }
 }
 
 // For each point on one side of a Cauchy matrix, the product of its differences from the other

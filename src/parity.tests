@@ -8,27 +8,22 @@ fn pick_numbers(edit rng: random.Rng, count: Size) -> List<Number> {
   rng.sample(List.filled_by(span, n => Number(first + n)), count).sorted()
 }
 
-fn encode(numbers: [Number], indexes: [Number], data: [u8], block_size: Size) -> Blocks {
-  var encoder = Encoder(numbers, block_size)
-  encoder.add(indexes, data)
-  encoder.finish()
+fn encode(numbers: [Number], indexes: [Number], data: [u8], width: Size) -> List<u8> {
+  Encoder(numbers, indexes).encode(width, (index, edit row) => {
+    row.copy_from(data.chunk(indexes.partition_point(other => other < index), width))
+  })
 }
 
-test "parity is the Cauchy sum, however the data is split into batches" (seed: u32) {
+test "parity is the Cauchy sum" (seed: u32) {
   var rng = random.new(seed)
-  block_size = [64, 128, strip_width + 64][rng.below(3)]
+  block_size = [64, 128, 1088][rng.below(3)]
   parity_count = rng.between(1, 9)
   data_count = rng.between(1, 9)
   numbers = pick_numbers(edit rng, parity_count)
   indexes = pick_numbers(edit rng, data_count)
   data = rng.bytes(data_count * block_size)
 
-  var encoder = Encoder(numbers, block_size)
-  cut = rng.below(data_count + 1)
-  encoder.add(indexes[..cut], data[..cut * block_size])
-  encoder.add(indexes[cut..], data[cut * block_size..])
-  parity = encoder.finish()
-
+  parity = encode(numbers, indexes, data, block_size)
   for position, number in numbers {
     var expected = List.filled(block_size, u8(0))
     for n, index in indexes {
@@ -36,7 +31,7 @@ test "parity is the Cauchy sum, however the data is split into batches" (seed: u
       expected = plain.add_scaled(expected, data.chunk(n, block_size), factor)
     }
 
-    expect parity.get(position) == expected
+    expect parity.chunk(position, block_size) == expected
   }
 }
 
@@ -46,7 +41,7 @@ test "a parity block is the same alone as among several full groups" {
   data = rng.bytes(1000 * 64)
   together = encode(indexes[..600], indexes, data, 64)
   for number in [0, 255, 256, 599] {
-    expect encode([number], indexes, data, 64).get(0) == together.get(number)
+    expect encode([number], indexes, data, 64) == together.chunk(number, 64)
   }
 }
 
@@ -56,15 +51,25 @@ fn expect_recovery(data: [u8], block_size: Size, numbers: [Number], lost: [Numbe
 
   lost_set = Set.of(lost)
   kept = indexes.filter(index => not lost_set.has(index))
-  var encoder = Encoder(numbers, block_size)
-  encoder.add(kept, kept.flat_map(index => copy data.chunk(index, block_size)))
-  solved = encoder.solve(List.filled_by(numbers.size, n => parity.get(n)), lost)
-  for position, index in lost { expect solved.get(position) == data.chunk(index, block_size) }
+  solved = Solver(numbers, kept, lost).solve(
+    block_size,
+    (index, edit row) => {
+      expect not lost_set.has(index)
+      row.copy_from(data.chunk(index, block_size))
+    },
+    (number, edit row) => {
+      row.copy_from(parity.chunk(numbers.partition_point(other => other < number), block_size))
+    },
+  )
+
+  for position, index in lost {
+    expect solved.chunk(position, block_size) == data.chunk(index, block_size)
+  }
 }
 
 test "any n parity blocks give back any n data blocks" (seed: u32) {
   var rng = random.new(seed)
-  block_size = [64, 64, 192, strip_width + 64][rng.below(4)]
+  block_size = [64, 64, 192, 1088][rng.below(4)]
   count = rng.between(1, 40)
   lost_count = rng.between(1, count)
   lost = rng.sample(List.filled_by(count, n => Number(n)), lost_count).sorted()
@@ -94,5 +99,5 @@ test "more lost blocks than fit in a group" {
 }
 
 test "an encoder can be asked for no parity at all" {
-  expect encode([], [0], [1; 64], 64).strips.is_empty()
+  expect encode([], [0], [1; 64], 64).is_empty()
 }

@@ -40,8 +40,9 @@ pub fn id_of(original: Manifest) -> Hash { hash_of(manifest_body(original)) }
 
 pub fn encode_manifest(original: Manifest) -> List<u8> { frame('M', manifest_body(original)) }
 
-pub fn encode_parity(block: ParityBlock) -> List<u8> {
-  frame('P', concat([block.owner, u16(block.number).le_bytes(), block.bytes]))
+// What comes before the block in a parity block's record.
+pub fn parity_head(owner: Hash, number: parity.Number, block_size: BlockSize) -> List<u8> {
+  concat([header('P', hash_size + 2 + block_size), owner, u16(number).le_bytes()])
 }
 
 fn manifest_body(original: Manifest) -> List<u8> {
@@ -57,8 +58,12 @@ fn manifest_body(original: Manifest) -> List<u8> {
   body
 }
 
+fn header(kind: u8, body_size: Size) -> List<u8> {
+  concat([marker, [kind], u32(body_size).le_bytes()])
+}
+
 fn frame(kind: u8, body: [u8]) -> List<u8> {
-  var record = concat([marker, [kind], u32(body.size).le_bytes(), body])
+  var record = header(kind, body.size) + body
   record.extend(hash_of(record))
   record
 }

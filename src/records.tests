@@ -1,5 +1,5 @@
 import codec
-import ./samples { manifest_of, noise }
+import ./samples { manifest_of, noise, parity_record }
 
 test "a manifest reads back" (file: List<u8>) {
   expect decode(encode_manifest(manifest_of(file))) == :manifest(manifest_of(file))
@@ -12,12 +12,12 @@ test "a parity block reads back, whatever follows it" (
   rest: List<u8>,
 ) {
   block = ParityBlock { owner, number, bytes }
-  encoded = encode_parity(block) + rest
+  encoded = parity_record(block) + rest
   expect decode(encoded) == :parity(block)
 }
 
 test "the format, worked by hand" {
-  encoded = encode_parity(ParityBlock { owner: [0xaa; 16], number: 258, bytes: "hi" })
+  encoded = parity_record(ParityBlock { owner: [0xaa; 16], number: 258, bytes: "hi" })
   expect codec.hex(encoded[..33])
     == "894d454e4431fe00" + "50" + "14000000" + "aa".repeat(16) + "0201" + "6869"
   expect encoded[33..] == hash_of(encoded[..33])

@@ -1,8 +1,11 @@
 // Puts the original together again, from the blocks that were found and from parity.
+import cores
 import sha256
+import ./hashing { Piece }
 import ./manifest { Layout, Manifest }
 import ./parity { Count, Number, max_blocks }
 import ./search { Places }
+import ./workers { Resources }
 
 pub type Outcome = complete | short_of_parity(Shortfall) | wrong_checksum
 
@@ -35,35 +38,66 @@ pub fn lost_blocks(places: Places) -> List<Number> {
   parity.consecutive(0, places.size).filter(index => places[index] is none)
 }
 
-// Works out the lost blocks, in order, from one parity block for each. `read` fills a buffer from
-// an offset of the copy.
-pub fn solve<E>(
+// Works out the lost blocks from one parity block for each, a band at a time. It passes `add` each
+// band in turn, with a row for each lost block. `read` fills a buffer from an offset of the copy,
+// and `read_parity` from an offset of a parity block.
+fn solve_bands<S: Owned, E: Copy>(
   layout: Layout,
   places: Places,
   numbers: [Number],
-  parity_blocks: [List<u8>],
-  batch_size: Size,
-  read: fn(Size, edit [u8]) fails E,
-) -> parity.Blocks {
-  var encoder = parity.Encoder(numbers, layout.block_size), buffer = List<u8>()
-  lost = lost_blocks(places)
-  if lost.is_empty() { return encoder.finish() }
+  resources: Resources,
+  read: concurrent fn(Size, edit [u8]) fails E,
+  read_parity: concurrent fn(Number, Size, edit [u8]) fails E,
+  take initial: S,
+  add: concurrent fn(edit S, Piece, [u8]) fails E,
+) -> S {
+  if numbers.is_empty() { return initial }
 
   found = parity.consecutive(0, places.size).filter(index => places[index] is not none)
-  for indexes in encoder.batches(found, batch_size) {
-    size = indexes.size * layout.block_size
-    buffer.grow_to(size, 0)
-    for n, index in indexes {
-      offset = places[index] else panic("only found blocks are batched")
-      edit block = buffer.chunk(n, layout.block_size)
-      read(offset, edit block[..layout.size_of(index)])
-      block[layout.size_of(index)..].fill(0)
-    }
+  solver = parity.Solver(numbers, found, lost_blocks(places))
+  cores.fold(
+    resources.bands(layout.block_size, solver.encoder.rows_in_use()),
+    :in_order,
+    initial,
+    band => {
+      rows = solver.solve(
+        band.size,
+        (index, edit row) => {
+          offset = places[index] else panic("only found blocks are read")
+          layout.read_band(index, offset, band, edit row, read)
+        },
+        (number, edit row) => read_parity(number, band.start, edit row),
+      )
+      (band, rows)
+    },
+    (edit total, take solved) => add(edit total, solved.0, solved.1),
+  )
+}
 
-    encoder.add(indexes, buffer[..size])
-  }
-
-  encoder.solve(parity_blocks, lost)
+// Returns the lost blocks, end to end.
+pub fn solve<E: Copy>(
+  layout: Layout,
+  places: Places,
+  numbers: [Number],
+  resources: Resources,
+  read: concurrent fn(Size, edit [u8]) fails E,
+  read_parity: concurrent fn(Number, Size, edit [u8]) fails E,
+) -> List<u8> {
+  empty = List.filled(numbers.size * layout.block_size, u8(0))
+  solve_bands(
+    layout,
+    places,
+    numbers,
+    resources,
+    read,
+    read_parity,
+    empty,
+    (edit blocks, band, rows) => {
+      for n, row in rows.chunks(band.size) {
+        blocks[n * layout.block_size + band.start..][..band.size].copy_from(row)
+      }
+    },
+  )
 }
 
 // Passes each block to `write` with its offset, and returns whether they had the original's
@@ -71,7 +105,7 @@ pub fn solve<E>(
 pub fn assemble<E>(
   original: Manifest,
   places: Places,
-  solved: parity.Blocks,
+  solved: [u8],
   read: fn(Size, edit [u8]) fails E,
   write: fn(Size, [u8]) fails E,
 ) -> Outcome {
@@ -82,7 +116,7 @@ pub fn assemble<E>(
       block.grow_to(size, 0)
       read(offset, edit block[..size])
     } else {
-      block = solved.get(solved_used)
+      block = copy solved.chunk(solved_used, original.layout.block_size)
       solved_used += 1
     }
 

@@ -1,4 +1,5 @@
 import random
+import ./manifest
 import ./samples { manifest_of, noise }
 
 test shortfall {
@@ -10,28 +11,27 @@ test shortfall {
   2, [32767] => Shortfall { needed: 1, first: 0, count: 2 }
 }
 
-fn parity_of(file: [u8], numbers: [Number]) -> List<List<u8>> {
-  var padded = copy file, encoder = parity.Encoder(numbers, 64)
-  padded.grow_to(file.size.round_up(64), 0)
-  encoder.add(parity.consecutive(0, padded.size / 64), padded)
-  blocks = encoder.finish()
-  List.filled_by(numbers.size, n => blocks.get(n))
-}
-
 fn read_from(bytes: [u8], at: Size, edit buffer: [u8]) {
   buffer.copy_from(bytes[at..at + buffer.size])
 }
 
-fn mend(file: [u8], damaged: [u8], places: Places, batch_size: Size) -> (Outcome, List<u8>) {
-  original = manifest_of(file)
+fn mend(
+  file: [u8],
+  damaged: [u8],
+  places: Places,
+  resources: Resources = Resources {},
+  block_size: manifest.BlockSize = 64,
+) -> (Outcome, List<u8>) {
+  original = manifest_of(file, block_size)
   numbers = parity.consecutive(3, lost_blocks(places).size)
+  blocks = samples.parity_of(file, numbers, block_size)
   solved = solve(
     original.layout,
     places,
     numbers,
-    parity_of(file, numbers),
-    batch_size,
+    resources,
     (at, edit buffer) => read_from(damaged, at, edit buffer),
+    (number, at, edit buffer) => read_from(blocks.chunk(number - 3, block_size), at, edit buffer),
   )
 
   var mended = List.filled(file.size, u8(0))
@@ -49,12 +49,15 @@ test "any damage is mended, given a parity block for each lost block" (seed: u32
   var rng = random.new(seed)
   file = samples.awkward_file(edit rng)
   damaged = samples.damage(edit rng, file)
-  places: Places = file.chunks(64).map(block => damaged.find_bytes(block).map(at => Size(at)))
-  expect mend(file, damaged, places, rng.between(1, 600)) == (:complete, file)
+  block_size = [64, 192][rng.below(2)]
+  places: Places =
+    file.chunks(block_size).map(block => damaged.find_bytes(block).map(at => Size(at)))
+  expect mend(file, damaged, places, samples.any_resources(edit rng), block_size)
+    == (:complete, file)
 }
 
 test "a block that was wrongly taken for a good one fails the whole file's checksum" {
   file = noise(192)
-  expect mend(file, file, [0, 63, 128], 64).0 is :wrong_checksum
-  expect mend(file, file, [0, 63, none], 64).0 is :wrong_checksum
+  expect mend(file, file, [0, 63, 128]).0 is :wrong_checksum
+  expect mend(file, file, [0, 63, none]).0 is :wrong_checksum
 }

@@ -34,10 +34,7 @@ pub simd fn add(edit to: [u8], from: [u8]) {
   for at in 0..to.size { to[at] ^= from[at] }
 }
 
-// to += factor * from
-pub simd fn add_scaled(edit to: [u8], from: [u8], factor: u16) {
-  require to.size == from.size, to.size % chunk_size == 0
-
+inline fn products_of(factor: u16) -> Products {
   of_low = by_low_byte[factor & 255]
   of_high = by_high_byte[factor >> 8]
   var products = [[u8(0); 16]; 8]
@@ -45,24 +42,89 @@ pub simd fn add_scaled(edit to: [u8], from: [u8], factor: u16) {
     for k in 0..16 { products[n][k] = of_low[n][k] ^ of_high[n][k] }
   }
 
+  products
+}
+
+// A chunk's low bytes, and its high bytes.
+type Chunk = [[u8; 32]; 2]
+
+inline fn load(row: [u8], at: Size) -> Chunk {
+  require at + chunk_size <= row.size
+
+  var chunk = [[u8(0); 32]; 2]
+  for half in 0..2 {
+    for k in 0..32 { chunk[half][k] = row[at + 32 * half + k] }
+  }
+
+  chunk
+}
+
+inline fn store(edit row: [u8], at: Size, chunk: Chunk) {
+  require at + chunk_size <= row.size
+
+  for half in 0..2 {
+    for k in 0..32 { row[at + 32 * half + k] = chunk[half][k] }
+  }
+}
+
+inline fn add_chunk(edit to: Chunk, from: Chunk) {
+  for half in 0..2 {
+    for k in 0..32 { to[half][k] ^= from[half][k] }
+  }
+}
+
+inline fn add_product(edit to: Chunk, from: Chunk, products: Products) {
+  for half in 0..2 {
+    for k in 0..32 {
+      to[half][k] ^= products[half][from[0][k] & 15]
+        ^ products[2 + half][from[0][k] >> 4]
+        ^ products[4 + half][from[1][k] & 15]
+        ^ products[6 + half][from[1][k] >> 4]
+    }
+  }
+}
+
+// to += factor * from
+pub simd fn add_scaled(edit to: [u8], from: [u8], factor: u16) {
+  require to.size == from.size, to.size % chunk_size == 0
+
+  products = products_of(factor)
   var at: Size = 0
   while at + chunk_size <= to.size {
-    var low = [u8(0); 32], high = [u8(0); 32]
-    for k in 0..32 { low[k] = from[at + k] }
-    for k in 0..32 { high[k] = from[at + 32 + k] }
-    for half in 0..2 {
-      var sum = [u8(0); 32]
-      for k in 0..32 { sum[k] = to[at + 32 * half + k] }
-      for k in 0..32 {
-        sum[k] ^= products[half][low[k] & 15]
-          ^ products[2 + half][low[k] >> 4]
-          ^ products[4 + half][high[k] & 15]
-          ^ products[6 + half][high[k] >> 4]
-      }
+    var sum = load(to, at)
+    add_product(edit sum, load(from, at), products)
+    store(edit to, at, sum)
+    at += chunk_size
+  }
+}
 
-      for k in 0..32 { to[at + 32 * half + k] = sum[k] }
-    }
+// first += factor * second, and then second += first
+pub simd fn butterfly(edit first: [u8], edit second: [u8], factor: u16) {
+  require first.size == second.size, first.size % chunk_size == 0
 
+  products = products_of(factor)
+  var at: Size = 0
+  while at + chunk_size <= first.size {
+    var a = load(first, at), b = load(second, at)
+    add_product(edit a, b, products)
+    add_chunk(edit b, a)
+    store(edit first, at, a)
+    store(edit second, at, b)
+    at += chunk_size
+  }
+}
+
+pub simd fn undo_butterfly(edit first: [u8], edit second: [u8], factor: u16) {
+  require first.size == second.size, first.size % chunk_size == 0
+
+  products = products_of(factor)
+  var at: Size = 0
+  while at + chunk_size <= first.size {
+    var a = load(first, at), b = load(second, at)
+    add_chunk(edit b, a)
+    add_product(edit a, b, products)
+    store(edit first, at, a)
+    store(edit second, at, b)
     at += chunk_size
   }
 }

@@ -12,4 +12,10 @@ test "vector arithmetic matches the plain version" (seed: u32, factor: u16) {
   add(edit added, from)
   expect scaled == plain.add_scaled(start, from, factor)
   expect added == plain.add_scaled(start, from, 1)
+
+  var first = copy start, second = copy from
+  butterfly(edit first, edit second, factor)
+  expect first == scaled and second == plain.add_scaled(from, scaled, 1)
+  undo_butterfly(edit first, edit second, factor)
+  expect first == start and second == from
 }

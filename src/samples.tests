@@ -1,9 +1,11 @@
 // Files and damage for tests.
 import random
 import sha256
-import ./manifest { BlockSize, Layout, Manifest }
+import ./hashing
+import ./manifest { BlockSize, Layout, Manifest, hash_of }
 import ./parity
-import ./protect
+import ./records { ParityBlock }
+import ./workers { Resources }
 
 pub fn noise(size: Size, seed: Int = 0) -> List<u8> {
   var rng = random.new(seed)
@@ -58,15 +60,48 @@ pub fn manifest_of(file: [u8], block_size: BlockSize = 64) -> Manifest {
   }
 }
 
-pub fn sidecar_of(file: [u8], first: parity.Number, count: parity.Count) -> List<u8> {
-  layout = Layout { file_size: file.size, block_size: 64 }
-  var sidecar = List.filled(protect.sidecar_size(layout, count), u8(0))
-  protect.write_sidecar(
-    layout,
-    parity.consecutive(first, count),
-    1 << 20,
-    (at, edit buffer) => buffer.copy_from(file[at..at + buffer.size]),
-    (at, bytes) => sidecar[at..at + bytes.size].copy_from(bytes),
-  )
-  sidecar
+// Returns the parity blocks with these numbers, end to end, worked out as one band.
+pub fn parity_of(file: [u8], numbers: [parity.Number], block_size: BlockSize = 64) -> List<u8> {
+  var padded = copy file
+  padded.grow_to(file.size.round_up(block_size), 0)
+  encoder = parity.Encoder(numbers, parity.consecutive(0, padded.size / block_size))
+  encoder.encode(block_size, (index, edit row) => row.copy_from(padded.chunk(index, block_size)))
+}
+
+// Makes a parity block's record in one piece, as the format describes it.
+pub fn parity_record(block: ParityBlock) -> List<u8> {
+  body = concat([block.owner, u16(block.number).le_bytes(), block.bytes])
+  front = concat([records.marker, "P", u32(body.size).le_bytes(), body])
+  concat([front, hash_of(front)])
+}
+
+// A sidecar is the manifest, the parity and the manifest.
+pub fn sidecar_of(
+  file: [u8],
+  first: parity.Number,
+  count: parity.Count,
+  block_size: BlockSize = 64,
+) -> List<u8> {
+  original = manifest_of(file, block_size)
+  numbers = parity.consecutive(first, count)
+  var sidecar = records.encode_manifest(original)
+  for n, bytes in parity_of(file, numbers, block_size).chunks(block_size) {
+    sidecar += parity_record(ParityBlock {
+      owner: records.id_of(original),
+      number: numbers[n],
+      bytes,
+    })
+  }
+
+  sidecar + records.encode_manifest(original)
+}
+
+// Any of the ways to split up the work on a small file.
+pub fn any_resources(edit rng: random.Rng) -> Resources {
+  Resources {
+    cores: rng.between(1, 4),
+    batch_size: rng.between(1, [600, 4000][rng.below(2)]),
+    hashing: hashing.Method.all[rng.below(2)],
+    is_cached: rng.chance(0.5),
+  }
 }

@@ -70,12 +70,21 @@ fn Survivors.add_from(edit self, file: io.File, position: Size) -> Bool {
 // The numbers of the good parity blocks, in rising order and each once.
 pub fn Sidecars.numbers(self) -> List<parity.Number> { @stored.keys().sorted() }
 
-pub fn Sidecars.read_parity(self, number: parity.Number) -> List<u8> {
+// Fills the buffer from an offset of a parity block. Its record isn't hashed again.
+pub fn Sidecars.read_parity(self, number: parity.Number, at: Size, edit buffer: [u8]) {
   place = @stored[number]
-  file = @files[place.file]
-  bytes = read_record(file, place)
-  some(:parity(block)) = records.decode(bytes) else fail file.error(:changed)
-  copy block.bytes
+  disk.read(@files[place.file], place.start + records.parity_start + at, edit buffer)
+}
+
+// Fails unless these parity blocks' records are still good.
+pub fn Sidecars.refuse_if_changed(self, numbers: [parity.Number]) {
+  for number in numbers {
+    place = @stored[number]
+    file = @files[place.file]
+    if records.decode(read_record(file, place)) is not some(:parity(_)) {
+      fail file.error(:changed)
+    }
+  }
 }
 
 // Returns the offset of each marker, and then the file's size. A record has to end by the next of

@@ -23,7 +23,11 @@ test "one bad byte anywhere costs only the record that it's in" {
     for number in 0..2 {
       record = whole[121 + 111 * number..][..111]
       expect sidecars.numbers().has(number) == Fs.files["side"].contains(record)
-      if sidecars.numbers().has(number) { expect sidecars.read_parity(number) == record[31..95] }
+      if sidecars.numbers().has(number) {
+        var block = [u8(0); 64]
+        sidecars.read_parity(number, 0, edit block)
+        expect block == record[31..95]
+      }
     }
   }
 }
@@ -47,7 +51,7 @@ fn complaint(paths: [Path]) -> Text {
 test "useless and mismatched sidecars are refused" {
   Fs.files["a"] = sidecar_of(file, 0, 1)
   Fs.files["other"] = copy sidecar_of(noise(100, 1), 1, 1)[121..232]
-  Fs.files["short"] = records.encode_parity(records.ParityBlock {
+  Fs.files["short"] = samples.parity_record(records.ParityBlock {
     owner: records.id_of(manifest_of(file)),
     number: 1,
     bytes: "hi",

@@ -31,8 +31,7 @@ pub fn evaluate(edit group: [u8], first: Int, count: Int) {
 
   if count == 1 { return }
   (half, middle) = (count / 2, group.size / 2)
-  rows.add_scaled(edit group[..middle], group[middle..], point(first / half))
-  rows.add(edit group[middle..], group[..middle])
+  split(edit group, first, count)
   evaluate(edit group[..middle], first, half)
   evaluate(edit group[middle..], first + half, half)
 }
@@ -45,6 +44,30 @@ pub fn interpolate(edit group: [u8], first: Int, count: Int) {
   (half, middle) = (count / 2, group.size / 2)
   interpolate(edit group[..middle], first, half)
   interpolate(edit group[middle..], first + half, half)
-  rows.add(edit group[middle..], group[..middle])
-  rows.add_scaled(edit group[..middle], group[middle..], point(first / half))
+  join(edit group, first, count)
+}
+
+// Turns a group's polynomial into one for each half, which has the same values there.
+pub fn split(edit group: [u8], first: Int, count: Int) {
+  require count >= 2
+
+  middle = group.size / 2
+  rows.butterfly(edit group[..middle], edit group[middle..], point(first / (count / 2)))
+}
+
+// Like `split`, but only makes the polynomial for the half that starts at the point `wanted`, which
+// it leaves in the first half of the rows.
+pub fn narrow(edit group: [u8], wanted: Int, count: Int) {
+  require count >= 2
+
+  middle = group.size / 2
+  rows.add_scaled(edit group[..middle], group[middle..], point(wanted / (count / 2)))
+}
+
+// Undoes `split`.
+pub fn join(edit group: [u8], first: Int, count: Int) {
+  require count >= 2
+
+  middle = group.size / 2
+  rows.undo_butterfly(edit group[..middle], edit group[middle..], point(first / (count / 2)))
 }

@@ -1,6 +1,8 @@
 // Sharing a long job among the cores.
 import cores
-import ./hashing
+import unix { Machine }
+import ./hashing { Piece }
+import ./rows { chunk_size }
 
 pub type Count = Int where 1 <= it <= 256
 
@@ -10,6 +12,8 @@ pub data Resources {
   // About how many bytes of a file a core works on at a time.
   batch_size: Size where it > 0 = usual_batch_size,
   hashing: hashing.Method = :one_by_one,
+  // Whether the file fits in the system's cache, so that it's cheap to read again in any order.
+  is_cached: Bool = true,
 }
 
 const usual_batch_size = 4 << 20
@@ -17,7 +21,11 @@ const usual_batch_size = 4 << 20
 // A small file is done before more cores could start, or the ways to hash be timed.
 pub fn Resources.for_file(size: Size) -> Resources {
   if size <= usual_batch_size { return Resources {} }
-  Resources { cores: cores.count(), hashing: hashing.Method.fastest() }
+  Resources {
+    cores: cores.count(),
+    hashing: hashing.Method.fastest(),
+    is_cached: Machine.memory() is :ok(memory) and size <= memory.available / 3,
+  }
 }
 
 // How many blocks to work on at a time. That's enough to fill the lanes of a hash, unless they're
@@ -28,6 +36,24 @@ pub fn Resources.batch_blocks(self, block_size: Size) -> Size {
 
   least = if block_size <= @batch_size / 4 { hashing.lanes } else { 1 }
   max(@batch_size.ceil_div(block_size), least)
+}
+
+// Cuts a block into bands, for work that has this many rows of a band in memory. Narrow bands save
+// memory, but each takes a small read from every block. So a file that isn't cached gets a band for
+// each core, and they go through it together.
+pub fn Resources.bands(self, block_size: Size, rows: Size) -> List<Piece> {
+  require block_size > 0, rows > 0
+
+  var width = block_size.ceil_div(@cores).round_up(chunk_size)
+  if @is_cached {
+    fitting = 1 << (u64(max(@batch_size / rows, 1)).bit_width() - 1)
+    width = min(width, max(fitting, @batch_size / 1024).round_up(chunk_size))
+  }
+
+  List.filled_by(block_size.ceil_div(width), n => Piece {
+    start: n * width,
+    size: min(width, block_size - n * width),
+  })
 }
 
 // Hands out the numbers from 0, each once.
