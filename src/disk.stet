@@ -82,12 +82,15 @@ pub fn Output.read(self, at: Size, edit buffer: [u8]) {
   if size < buffer.size { fail @unwritable(:changed) }
 }
 
-// Calls `f`, and keeps the disk busy with what it has written so far, which leaves little for the
-// last sync to do. If one of these syncs fails, so do all later writes, and the last sync.
+// Sends what's been written so far to the disk, which leaves less for the last sync to do. If this
+// fails, so do all later writes, and the last sync.
+pub fn Output.sync(self) {
+  _ = tasks.uncanceled(forever, () => Disk.sync_yielding(@file, false))
+}
+
+// Calls `f`, and keeps the disk busy with what it writes.
 pub fn Output.while_syncing<T: Owned, E>(self, f: fn() -> T fails E) -> T {
   tasks.cancel_when(f, () => {
-    while tasks.sleep(sync_interval) is :woke {
-      _ = tasks.uncanceled(forever, () => Disk.sync_yielding(@file, false))
-    }
+    while tasks.sleep(sync_interval) is :woke { @sync() }
   })
 }

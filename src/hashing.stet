@@ -17,7 +17,7 @@ const step_size = 64
 
 pub fn Method.fastest() -> Method {
   bytes = List.filled(lanes * 4096, u8(0))
-  pieces = List.filled_by(lanes, lane => Piece { start: lane * 4096, size: 4096 })
+  pieces = cut(bytes.size, 4096)
   var best = Method.one_by_one, best_time = 1h
   for _ in 0..3 {
     for method in Method.all {
@@ -32,6 +32,16 @@ pub fn Method.fastest() -> Method {
 }
 
 pub data Piece { start: Size, size: Size }
+
+// Cuts 0..total into pieces of one size, of which the last may be shorter.
+pub fn cut(total: Size, size: Size) -> List<Piece> {
+  require size > 0
+
+  List.filled_by(total.ceil_div(size), n => Piece {
+    start: n * size,
+    size: min(size, total - n * size),
+  })
+}
 
 pub fn digests(method: Method, bytes: [u8], pieces: [Piece]) -> List<[u8; 32]> {
   var hashes = List.filled(pieces.size, Sha256())

@@ -1,5 +1,4 @@
 // What a sidecar says about the original file: how it's cut into blocks, and their checksums.
-import parallel
 import sha256
 import ./hashing { Piece }
 import ./parity { Count, max_blocks }
@@ -74,9 +73,15 @@ fn first_half(digest: [u8; 32]) -> Hash {
 // The rolling checksum finds where a block may be, and the hash decides whether it's there.
 pub data Fingerprint { rolling: u64, hash: Hash }
 
-pub fn fingerprints(blocks: [u8], block_size: BlockSize) -> List<Fingerprint> {
-  parallel.map(blocks.chunks(block_size).list(), block => {
-    Fingerprint { rolling: rolling.checksum(block), hash: hash_of(block) }
+pub fn fingerprints(
+  method: hashing.Method,
+  blocks: [u8],
+  block_size: BlockSize,
+) -> List<Fingerprint> {
+  hashes = hashes_of(method, blocks, hashing.cut(blocks.size, block_size))
+  List.filled_by(hashes.size, n => Fingerprint {
+    rolling: rolling.checksum(blocks.chunk_up_to(n, block_size)),
+    hash: hashes[n],
   })
 }
 

@@ -27,5 +27,6 @@ test "the blocks cover the file, and only the last is short" (file_size: u16) {
 }
 
 test "a hash is the start of the SHA-256 digest" {
-  expect codec.hex(fingerprints("abc", 64)[0].hash) == "ba7816bf8f01cfea414140de5dae2223"
+  expect codec.hex(fingerprints(:one_by_one, "abc", 64)[0].hash)
+    == "ba7816bf8f01cfea414140de5dae2223"
 }

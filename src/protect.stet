@@ -1,6 +1,10 @@
-// Makes a sidecar. Its parity blocks are written a band at a time, and sealed at the end.
+// Makes a sidecar.
+//
+// The whole file's SHA-256 can't be shared among cores, and takes longer than all the rest. So one
+// thread does only that, and another reads ahead for it. The other cores meanwhile fingerprint the
+// blocks, and write the parity a band at a time.
 import cores
-import parallel
+import queue
 import sha256
 import ./disk
 import ./hashing { Piece }
@@ -18,6 +22,28 @@ fn record_start(layout: Layout, position: parity.Count) -> Size {
   records.manifest_size(layout) + position * records.parity_size(layout.block_size)
 }
 
+// What the threads have worked out.
+type Results { digest: [u8; 32] = [0; 32], batches: Map<Size, List<Fingerprint>> = Map() }
+
+fn Results.set_digest(edit self, digest: [u8; 32]) { @digest = digest }
+
+fn Results.add_batch(edit self, start: Size, take blocks: List<Fingerprint>) {
+  @batches[start] = blocks
+}
+
+fn Results.manifest(self, layout: Layout) -> Manifest {
+  blocks = @batches.keys().sorted().map(start => @batches[start]).flatten()
+  Manifest { layout, digest: @digest, blocks }
+}
+
+locked port Gathered = Results { set_digest, add_batch, manifest }
+locked port Jobs = workers.Counter
+locked port ReadAhead = queue.Queue<List<u8>> { handle }
+
+fn read_ahead(take request: queue.Request<List<u8>>) -> queue.Response<List<u8>> {
+  ReadAhead.handle(request)
+}
+
 // Writes a sidecar that has the parity blocks with these numbers. `read` fills a buffer from an
 // offset of the original.
 pub fn write_sidecar<E: Copy>(
@@ -28,15 +54,85 @@ pub fn write_sidecar<E: Copy>(
   output: disk.Output,
 ) {
   output.set_size(sidecar_size(layout, numbers.size))
-  encoder = parity.Encoder(numbers, parity.consecutive(0, layout.block_count()))
-  if not numbers.is_empty() {
-    _ = cores.map(resources.bands(layout.block_size, encoder.rows_in_use()), band => {
-      write_band(layout, encoder, band, read, output)
+  plan = Plan(layout, numbers, resources)
+  with Gathered = Results {}, Jobs = workers.Counter(), ReadAhead = queue.Queue<List<u8>>.new(2) {
+    cores.each(2 + plan.helpers, thread => match thread {
+      0 => hash_pieces()
+      1 => read_pieces(layout.file_size, resources.batch_size.ceil_div(4), read)
+      else => plan.help(read, output)
     })
+
+    seal(Gathered.manifest(layout), numbers, resources, output)
+  }
+}
+
+// The work of the threads that help.
+type Plan {
+  layout: Layout,
+  encoder: parity.Encoder,
+  hashing: hashing.Method,
+  helpers: Size,
+  jobs: List<Job>,
+}
+
+type Job = fingerprint(Piece) | encode(Piece)
+
+fn Plan.new(layout: Layout, numbers: [parity.Number], resources: Resources) -> Plan {
+  encoder = parity.Encoder(numbers, parity.consecutive(0, layout.block_count()))
+  helpers = (resources.cores - 1).clamp(2, 254)
+  for_bands = Resources { ..resources, cores: helpers - 1 }
+  var encoding =
+    for_bands.bands(layout.block_size, encoder.rows_in_use()).map(band => Job.encode(band))
+  if numbers.is_empty() { encoding.clear() }
+
+  stride = resources.batch_blocks(layout.block_size) * layout.block_size
+  fingerprinting = hashing.cut(layout.file_size, stride).map(batch => Job.fingerprint(batch))
+
+  // Reading in order brings a file into the cache for the bands. If it won't fit there, they all
+  // have to start at once, with one helper left for the fingerprints.
+  jobs = if resources.is_cached { fingerprinting + encoding } else { encoding + fingerprinting }
+  Plan { layout, encoder, hashing: resources.hashing, helpers, jobs }
+}
+
+fn Plan.help<E>(self, read: fn(Size, edit [u8]) fails E, output: disk.Output) {
+  var buffer = List<u8>()
+  while @jobs.get(Jobs.next()) is some(job) {
+    match job {
+      :fingerprint(batch) => {
+        buffer.grow_to(batch.size, 0)
+        edit blocks = buffer[..batch.size]
+        read(batch.start, edit blocks)
+        Gathered.add_batch(batch.start, manifest.fingerprints(@hashing, blocks, @layout.block_size))
+      }
+      :encode(band) => {
+        buffer = []
+        write_band(@layout, @encoder, band, read, output)
+      }
+    }
   }
 
-  original = read_original(layout, resources, read)
-  seal(original, numbers, resources, output)
+  output.sync()
+}
+
+fn read_pieces<E>(file_size: Size, piece_size: Size, read: fn(Size, edit [u8]) fails E) {
+  for start in 0..file_size by piece_size {
+    var piece = List.filled(min(piece_size, file_size - start), u8(0))
+    read(start, edit piece)
+    if not queue.put(read_ahead, piece) { fail NoAnswer {} }
+  }
+
+  queue.close(read_ahead)
+}
+
+fn hash_pieces() {
+  var whole = sha256.Sha256()
+  loop {
+    match queue.pop(read_ahead) {
+      :ok(piece) => whole.add(piece)
+      :done => return Gathered.set_digest(whole.digest())
+      else => fail NoAnswer {}
+    }
+  }
 }
 
 fn write_band<E>(
@@ -53,26 +149,6 @@ fn write_band<E>(
   for position, row in rows.chunks(band.size) {
     output.write(record_start(layout, position) + records.parity_start + band.start, row)
   }
-}
-
-fn read_original<E>(
-  layout: Layout,
-  resources: Resources,
-  read: fn(Size, edit [u8]) fails E,
-) -> Manifest {
-  var whole = sha256.Sha256(), blocks = List<Fingerprint>(), buffer = List<u8>()
-  stride = resources.batch_blocks(layout.block_size) * layout.block_size
-  for start in 0..layout.file_size by stride {
-    size = min(stride, layout.file_size - start)
-    buffer.grow_to(size, 0)
-    read(start, edit buffer[..size])
-    _ = parallel.both_complete(
-      () => whole.add(buffer[..size]),
-      () => blocks.append(manifest.fingerprints(buffer[..size], layout.block_size)),
-    )
-  }
-
-  Manifest { layout, digest: whole.digest(), blocks }
 }
 
 // Writes the manifests, and the two ends of each parity block's record. Those depend on the whole

@@ -56,7 +56,7 @@ pub fn manifest_of(file: [u8], block_size: BlockSize = 64) -> Manifest {
   Manifest {
     layout: Layout { file_size: file.size, block_size },
     digest: sha256.sha256(file),
-    blocks: manifest.fingerprints(file, block_size),
+    blocks: manifest.fingerprints(:one_by_one, file, block_size),
   }
 }
 

@@ -50,10 +50,7 @@ pub fn Resources.bands(self, block_size: Size, rows: Size) -> List<Piece> {
     width = min(width, max(fitting, @batch_size / 1024).round_up(chunk_size))
   }
 
-  List.filled_by(block_size.ceil_div(width), n => Piece {
-    start: n * width,
-    size: min(width, block_size - n * width),
-  })
+  hashing.cut(block_size, width)
 }
 
 // Hands out the numbers from 0, each once.
