@@ -6,6 +6,7 @@ import file_details
 import io
 import system
 import ./disk
+import ./guide
 import ./manifest { BlockSize, Layout }
 import ./parity { max_blocks }
 import ./protect
@@ -118,6 +119,7 @@ fn run_protect(path: Path, out: Path, options: Protect) -> Exit {
     protect.write_sidecar(
       layout,
       numbers,
+      guide.is_worthwhile(layout),
       Resources.for_file(layout.file_size),
       (at, edit buffer) => disk.read(file, at, edit buffer),
       output,
@@ -136,40 +138,39 @@ fn mend(
   held: Sidecars,
   write: concurrent fn(Size, [u8]) fails disk.Unwritable,
 ) -> Report {
-  claim if succeeds and result.outcome is :complete { repair.assemble returned :complete }
+  claim if succeeds and result.outcome is :complete { repair.rebuild returned :complete }
 
   original = held.original
   copy_size = damaged.size()
   resources = Resources.for_file(max(copy_size, original.layout.file_size))
-  places = search.find_blocks(original, copy_size, resources, (at, edit buffer) => {
-    disk.read(damaged, at, edit buffer)
-  })
+  survey = search.find_blocks(
+    original,
+    held.guide,
+    copy_size,
+    resources,
+    (at, edit buffer) => disk.read(damaged, at, edit buffer),
+    write,
+  )
 
   usable = held.numbers()
-  lost_count = repair.lost_blocks(places).size
+  lost_count = repair.lost_blocks(survey.places).size
   outcome: repair.Outcome = if repair.shortfall(lost_count, usable) is some(short) {
     :short_of_parity(short)
   } else {
-    numbers = usable[..lost_count]
-    solved = repair.solve(
-      original.layout,
-      places,
-      numbers,
+    repair.rebuild(
+      original,
+      held.guide,
+      survey,
+      usable[..lost_count],
       resources,
       (at, edit buffer) => disk.read(damaged, at, edit buffer),
       (number, at, edit buffer) => held.read_parity(number, at, edit buffer),
-    )
-    repair.assemble(
-      original,
-      places,
-      solved,
-      (at, edit buffer) => disk.read(damaged, at, edit buffer),
       write,
     )
   }
 
   if outcome is :wrong_checksum { held.refuse_if_changed(usable[..lost_count]) }
-  Report { original, copy_size, places, usable_parity: usable.size, outcome }
+  Report { original, copy_size, places: survey.places, usable_parity: usable.size, outcome }
 }
 
 // This does all of a repair but the writing, so that its verdict rests on the same checksum.

@@ -23,6 +23,20 @@ fn with_sidecar(scene: fn()) {
   })
 }
 
+// The same, both without a guide and with one, as a large file's sidecar has.
+fn with_either_sidecar(scene: fn()) {
+  has_guide = each(false, true)
+  with_sidecar(() => {
+    if has_guide { add_guide("side", original) }
+    scene()
+  })
+}
+
+fn add_guide(name: Str, file: [u8]) {
+  sidecar = read_file_bytes(name) else panic("it was just made")
+  write_file(name, sidecar + samples.guide_record(file))
+}
+
 fn refusal(message: Str) -> CommandResult {
   CommandResult { exit_code: 2, stderr: "mend: {message}\n" }
 }
@@ -68,7 +82,7 @@ fn repair_copy(damaged: [u8], sidecar_names: Str = "side") -> CommandResult {
 }
 
 test "a copy that was overwritten, shifted and cut short is mended" with scenarios {
-  with_sidecar(() => {
+  with_either_sidecar(() => {
     damaged = concat([original[..70], "XX", original[72..200], "extra", original[200..645]])
     expect repair_copy(damaged) == CommandResult {
       stdout: """
@@ -106,6 +120,7 @@ test "the parity that a report asks for is enough, and one fewer isn't" (seed: u
   needed = file.chunks(64).list().count(block => not damaged.contains(block)) - made
   scenarios.run(main, autostart: false, files: [("file", file)], () => {
     expect run_command("protect file -o side -b 64 -p {made}").exit_code == 0
+    if seed % 2 == 1 { add_guide("side", file) }
     first_try = repair_copy(damaged)
     expect first_try.exit_code == if needed > 0 { 1 } else { 0 }
     if needed <= 0 { return }
@@ -121,7 +136,7 @@ test "the parity that a report asks for is enough, and one fewer isn't" (seed: u
 }
 
 test "a damaged sidecar still mends what it can" with scenarios {
-  with_sidecar(() => {
+  with_either_sidecar(() => {
     sidecar = read_file_bytes("side") else panic("it was just made")
     write_file("side", sidecar[400..])  // It loses a manifest and a parity block.
     expect repair_copy(original[129..]).stdout.contains("3 needed, 2 usable")
@@ -134,6 +149,7 @@ test "parity that's wrong but looks right gives no repair" with scenarios {
     owner = records.id_of(samples.manifest_of(original))
     wrong = samples.parity_record(records.ParityBlock { owner, number: 0, bytes: noise(64) })
     write_file("forged", samples.sidecar_of(original, 0, 0) + wrong)
+    if each(false, true) { add_guide("forged", original) }
     outcome = repair_copy(original[1..], "forged")
     expect outcome.exit_code == 1 and outcome.stdout.contains("more parity wouldn't help")
     expect run_command("check copy forged").exit_code == 1
@@ -152,7 +168,7 @@ test "an empty file, and an empty copy" with scenarios {
 }
 
 test "check tells intact, mendable and unmendable copies apart" with scenarios {
-  with_sidecar(() => {
+  with_either_sidecar(() => {
     expect run_command("check file side").stdout.contains("The copy is intact.")
     for (size, code) in [(650, 0), (651, 3), (512, 3), (511, 1)] {
       write_file("copy", concat([original, "x"])[..size])
@@ -173,14 +189,14 @@ test "repair replaces no file" with scenarios {
 }
 
 test "whatever fails, a repaired copy is whole or isn't there" with scenarios {
-  with_sidecar(() => {
+  with_either_sidecar(() => {
     write_file("copy", original[1..])
     check_all_or_nothing("repair copy side -o fixed")
   })
 }
 
 test "a full disk fails a repair, but doesn't hide that parity is short" with scenarios {
-  with_sidecar(() => {
+  with_either_sidecar(() => {
     write_file("copy", original[1..])
     write_file("short", original[..100])
     main_host().edit_disk(disk => { disk.free_bytes = 0 })
@@ -204,7 +220,7 @@ test "a refusal says what's wrong with an input or a block size" with scenarios 
 
 test "an input that changes during a repair gives the right file, or an honest failure"
     with scenarios {
-  with_sidecar(() => {
+  with_either_sidecar(() => {
     write_file("copy", original[1..])
     name = each("copy", "side")
     operation = each(1..=80)
@@ -226,7 +242,7 @@ test "an input that changes during a repair gives the right file, or an honest f
 }
 
 test "two repairs of one copy can run at the same time" with scenarios {
-  with_sidecar(() => {
+  with_either_sidecar(() => {
     write_file("copy", original[1..])
     scenarios.check_concurrent("repair copy side -o a", "repair copy side -o b")
   })

@@ -40,6 +40,11 @@ pub fn Layout.start(self, index: Count) -> Size { min(index * @block_size, @file
 
 pub fn Layout.size_of(self, index: parity.Number) -> Size { @start(index + 1) - @start(index) }
 
+// How many bytes of a band a block has.
+pub fn Layout.size_in_band(self, index: parity.Number, band: Piece) -> Size {
+  (@size_of(index) - band.start).clamp(0, band.size)
+}
+
 // Fills a row with a band of the block that `read` has at `offset`. For parity, the last block is
 // padded with zeros.
 pub fn Layout.read_band<E>(
@@ -50,7 +55,7 @@ pub fn Layout.read_band<E>(
   edit row: [u8],
   read: fn(Size, edit [u8]) fails E,
 ) {
-  size = (@size_of(index) - band.start).clamp(0, band.size)
+  size = @size_in_band(index, band)
   if size > 0 { read(offset + band.start, edit row[..size]) }
   row[size..].fill(0)
 }

@@ -6,14 +6,16 @@
 import cores
 import queue
 import sha256
+import tasks
 import ./disk
+import ./guide { Guide }
 import ./hashing { Piece }
-import ./manifest { Fingerprint, Layout, Manifest }
+import ./manifest { BlockSize, Fingerprint, Layout, Manifest }
 import ./parity
 import ./records
 import ./workers { Resources }
 
-fn sidecar_size(layout: Layout, parity_count: parity.Count) -> Size {
+fn guide_start(layout: Layout, parity_count: parity.Count) -> Size {
   record_start(layout, parity_count) + records.manifest_size(layout)
 }
 
@@ -23,9 +25,16 @@ fn record_start(layout: Layout, position: parity.Count) -> Size {
 }
 
 // What the threads have worked out.
-type Results { digest: [u8; 32] = [0; 32], batches: Map<Size, List<Fingerprint>> = Map() }
+type Results {
+  digest: [u8; 32] = [0; 32],
+  checkpoints: List<hashing.State> = [],
+  batches: Map<Size, List<Fingerprint>> = Map(),
+}
 
-fn Results.set_digest(edit self, digest: [u8; 32]) { @digest = digest }
+fn Results.set_hash(edit self, digest: [u8; 32], take checkpoints: List<hashing.State>) {
+  @digest = digest
+  @checkpoints = checkpoints
+}
 
 fn Results.add_batch(edit self, start: Size, take blocks: List<Fingerprint>) {
   @batches[start] = blocks
@@ -36,7 +45,9 @@ fn Results.manifest(self, layout: Layout) -> Manifest {
   Manifest { layout, digest: @digest, blocks }
 }
 
-locked port Gathered = Results { set_digest, add_batch, manifest }
+fn Results.guide(self) -> Guide { Guide { checkpoints: @checkpoints } }
+
+locked port Gathered = Results { set_hash, add_batch, manifest, guide }
 locked port Jobs = workers.Counter
 locked port ReadAhead = queue.Queue<List<u8>> { handle }
 
@@ -49,20 +60,26 @@ fn read_ahead(take request: queue.Request<List<u8>>) -> queue.Response<List<u8>>
 pub fn write_sidecar<E: Copy>(
   layout: Layout,
   numbers: [parity.Number],
+  has_guide: Bool,
   resources: Resources,
   read: concurrent fn(Size, edit [u8]) fails E,
   output: disk.Output,
 ) {
-  output.set_size(sidecar_size(layout, numbers.size))
+  guide_at = guide_start(layout, numbers.size)
+  output.set_size(guide_at + if has_guide { records.guide_size(layout) } else { 0 })
   plan = Plan(layout, numbers, resources)
   with Gathered = Results {}, Jobs = workers.Counter(), ReadAhead = queue.Queue<List<u8>>.new(2) {
     cores.each(2 + plan.helpers, thread => match thread {
-      0 => hash_pieces()
+      0 => hash_pieces(layout.block_size)
       1 => read_pieces(layout.file_size, resources.batch_size.ceil_div(4), read)
       else => plan.help(read, output)
     })
 
-    seal(Gathered.manifest(layout), numbers, resources, output)
+    original = Gathered.manifest(layout)
+    seal(original, numbers, resources, output)
+    if has_guide {
+      output.write(guide_at, records.encode_guide(records.id_of(original), Gathered.guide()))
+    }
   }
 }
 
@@ -124,15 +141,21 @@ fn read_pieces<E>(file_size: Size, piece_size: Size, read: fn(Size, edit [u8]) f
   queue.close(read_ahead)
 }
 
-fn hash_pieces() {
-  var whole = sha256.Sha256()
-  loop {
-    match queue.pop(read_ahead) {
-      :ok(piece) => whole.add(piece)
-      :done => return Gathered.set_digest(whole.digest())
-      else => fail NoAnswer {}
+fn hash_pieces(block_size: BlockSize) {
+  var whole = sha256.Sha256(), checkpoints = List<hashing.State>()
+  while queue.pop(read_ahead) is :ok(piece) {
+    var at = 0
+    while at < piece.size {
+      in_block = whole.size() % block_size
+      if in_block == 0 and whole.size() > 0 { checkpoints.push(hashing.state_of(whole)) }
+      part = piece[at..].first_items(block_size - in_block)
+      whole.add(part)
+      at += part.size
     }
   }
+
+  if tasks.is_canceled() { fail NoAnswer {} }
+  Gathered.set_hash(whole.digest(), checkpoints)
 }
 
 fn write_band<E>(

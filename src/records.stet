@@ -1,14 +1,22 @@
-// The sidecar's format. A sidecar is a series of records: the manifest, the parity blocks, and the
-// manifest again. It travels the same way as the file does, so each record can be found and checked
-// by itself, whatever has happened to the others. Numbers are little-endian.
+// The sidecar's format. A sidecar is a series of records: the manifest, the parity blocks, the
+// manifest again, and for a large file a guide. It travels the same way as the file does, so each
+// record can be found and checked by itself, whatever has happened to the others. A record of an
+// unknown kind is passed over. Numbers are little-endian.
 //
 //   A record                A manifest's body           A parity block's body
 //   8  the marker           8  the file's size          16 its manifest's id
-//   1  its kind, M or P     4  the block size           2  its number
+//   1  its kind: M, P or G  4  the block size           2  its number
 //   4  its body's size      32 the file's SHA-256       …  the block
 //   …  its body             and then for each block:
 //   16 the hash of all      8  its rolling checksum
 //      of the above         16 its hash
+//
+//   A guide's body
+//   16 its manifest's id
+//   and then for each block but the last:
+//   32 the checkpoint after it, as eight words
+import ./guide { Guide }
+import ./hashing
 import ./manifest { BlockSize, Fingerprint, Hash, Layout, Manifest, hash_of }
 import ./parity
 
@@ -18,6 +26,7 @@ pub const marker: [u8; 8] = [0x89, 'M', 'E', 'N', 'D', '1', 0xfe, 0x00]
 const header_size = 13
 const hash_size = 16
 const fingerprint_size = 24
+const checkpoint_size = 32
 
 // Where the block is in a parity block's record.
 pub const parity_start = header_size + hash_size + 2
@@ -28,17 +37,30 @@ pub fn manifest_size(layout: Layout) -> Size {
   header_size + 44 + layout.block_count() * fingerprint_size + hash_size
 }
 
+pub fn guide_size(layout: Layout) -> Size {
+  header_size + hash_size + (layout.block_count() - 1) * checkpoint_size + hash_size
+}
+
 // The largest record is a parity block of the largest size.
 pub const max_size = parity_size(manifest.max_block_size)
 
 // `owner` is the id of the manifest that it was made with.
 pub data ParityBlock { owner: Hash, number: parity.Number, bytes: [u8] }
 
-pub type Record = manifest(Manifest) | parity(ParityBlock)
+pub type Record = manifest(Manifest) | parity(ParityBlock) | guide(owner: Hash, Guide)
 
 pub fn id_of(original: Manifest) -> Hash { hash_of(manifest_body(original)) }
 
 pub fn encode_manifest(original: Manifest) -> List<u8> { frame('M', manifest_body(original)) }
+
+pub fn encode_guide(owner: Hash, guide: Guide) -> List<u8> {
+  var body = copy owner[..]
+  for checkpoint in guide.checkpoints {
+    for word in checkpoint { body.put_le32(word) }
+  }
+
+  frame('G', body)
+}
 
 // What comes before the block in a parity block's record.
 pub fn parity_head(owner: Hash, number: parity.Number, block_size: BlockSize) -> List<u8> {
@@ -81,6 +103,7 @@ pub fn decode(bytes: [u8]) -> Record? {
   match bytes[marker.size] {
     'M' => :manifest(try decode_manifest(body))
     'P' => :parity(try decode_parity(body))
+    'G' => :guide(try array_at<hash_size>(body, 0), try decode_guide(body[hash_size..]))
     else => none
   }
 }
@@ -104,6 +127,17 @@ fn decode_parity(body: [u8]) -> ParityBlock? {
   owner = try array_at<hash_size>(body, 0)
   number = try parity.Number.of(try body.le16(hash_size))
   ParityBlock { owner, number, bytes: body[hash_size + 2..] }
+}
+
+fn decode_guide(body: [u8]) -> Guide? {
+  var checkpoints = List<hashing.State>()
+  for entry in body.chunks(checkpoint_size) {
+    var state = [u32(0); 8]
+    for n in 0..8 { state[n] = try entry.le32(4 * n) }
+    checkpoints.push(state)
+  }
+
+  Guide { checkpoints }
 }
 
 fn array_at<n>(bytes: [u8], at: u8) -> [u8; n]? {

@@ -16,6 +16,11 @@ test "a parity block reads back, whatever follows it" (
   expect decode(encoded) == :parity(block)
 }
 
+test "a guide reads back" (owner: Hash, file: List<u8>) {
+  guide = samples.guide_of(file)
+  expect decode(encode_guide(owner, guide)) == :guide(owner, guide)
+}
+
 test "the format, worked by hand" {
   encoded = parity_record(ParityBlock { owner: [0xaa; 16], number: 258, bytes: "hi" })
   expect codec.hex(encoded[..33])

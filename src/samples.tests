@@ -1,6 +1,7 @@
 // Files and damage for tests.
 import random
 import sha256
+import ./guide { Guide }
 import ./hashing
 import ./manifest { BlockSize, Layout, Manifest, hash_of }
 import ./parity
@@ -60,6 +61,20 @@ pub fn manifest_of(file: [u8], block_size: BlockSize = 64) -> Manifest {
   }
 }
 
+pub fn guide_of(file: [u8], block_size: BlockSize = 64) -> Guide {
+  var checkpoints = List<hashing.State>(), whole = sha256.Sha256()
+  for end in block_size..file.size by block_size {
+    whole.add(file[end - block_size..end])
+    checkpoints.push(hashing.state_of(whole))
+  }
+
+  Guide { checkpoints }
+}
+
+pub fn guide_record(file: [u8], block_size: BlockSize = 64) -> List<u8> {
+  records.encode_guide(records.id_of(manifest_of(file, block_size)), guide_of(file, block_size))
+}
+
 // Returns the parity blocks with these numbers, end to end, worked out as one band.
 pub fn parity_of(file: [u8], numbers: [parity.Number], block_size: BlockSize = 64) -> List<u8> {
   var padded = copy file
@@ -105,3 +120,14 @@ pub fn any_resources(edit rng: random.Rng) -> Resources {
     is_cached: rng.chance(0.5),
   }
 }
+
+// What cores have written to a file that starts as zeros.
+pub port type Canvas { bytes: List<u8> }
+
+pub fn Canvas.new(size: Size) -> Canvas { Canvas { bytes: List.filled(size, u8(0)) } }
+
+pub fn Canvas.write(edit self, at: Size, bytes: [u8]) {
+  @bytes[at..at + bytes.size].copy_from(bytes)
+}
+
+pub fn Canvas.contents(self) -> List<u8> { @bytes }

@@ -4,6 +4,7 @@
 // overlap in a copy, as where a run of zeros has moved, and a jump would then miss a good one.
 //
 // The copy is cut into spans, which the cores share, and a core reads a span a batch at a time.
+import ./guide { Candidate, Guide }
 import ./hashing { Piece }
 import ./manifest { Hash, Manifest, hash_of, hashes_of }
 import ./parity { Number }
@@ -21,14 +22,28 @@ const span_blocks = 64
 // For each of the original's blocks, an offset at which the copy has it, or none if it's lost.
 pub type Places = List<Size?>
 
+// `linked` says which blocks have been linked by the guide, and written.
+pub data Survey { places: Places, linked: List<Bool> }
+
 // What's looked for. Blocks with the same bytes are twins, and the first stands for them all.
-type Wanted { original: read Manifest, first_twins: List<Number>, groups: List<Group> }
+type Wanted {
+  original: read Manifest,
+  guide: read Guide?,
+  method: hashing.Method,
+  first_twins: List<Number>,
+  groups: List<Group>,
+}
 
 // The first twins of one size, by their rolling checksums.
 type Group { window: rolling.Window, by_checksum: Map<u64, List<Number>> = Map() }
 
 // Leaves out the block `known`, whose place is known already.
-fn Wanted.new(original: Manifest, known: Number?) -> Wanted {
+fn Wanted.new(
+  original: Manifest,
+  guide: read Guide?,
+  method: hashing.Method,
+  known: Number?,
+) -> Wanted {
   var firsts = Map<(Hash, Size), Number>(), first_twins = List<Number>(), groups = List<Group>()
   for index in parity.consecutive(0, original.blocks.size) {
     block = original.blocks[index]
@@ -40,12 +55,25 @@ fn Wanted.new(original: Manifest, known: Number?) -> Wanted {
     groups[groups.size - 1].by_checksum.get_or_insert(block.rolling, []).push(index)
   }
 
-  Wanted { original, first_twins, groups }
+  Wanted { original, guide, method, first_twins, groups }
+}
+
+// Returns the candidates that are the blocks that they may be.
+fn Wanted.confirm(self, bytes: [u8], candidates: [Candidate]) -> List<Candidate> {
+  if @guide is some(guide) { return guide.link(@original, @method, bytes, candidates) }
+
+  var confirmed = List<Candidate>()
+  for n, hash in hashes_of(@method, bytes, candidates.map(candidate => candidate.piece)) {
+    if hash == @original.blocks[candidates[n].index].hash { confirmed.push(candidates[n]) }
+  }
+
+  confirmed
 }
 
 // What one core has found so far.
 type Findings {
   in_place: List<Number> = [],
+  linked: List<Number> = [],
   // For each first twin, the first offset at which its bytes were seen.
   seen: Places,
   // For each size of window and rolling checksum, how many matches have been hashed.
@@ -56,8 +84,8 @@ type Findings {
 // as to hold every window that starts there, if the copy does.
 type Batch { bytes: [u8], start: Size, size: Size }
 
-fn Findings.add_batch(edit self, wanted: Wanted, batch: Batch, method: hashing.Method) {
-  @add_in_place(wanted, batch, method)
+fn Findings.add_batch<E>(edit self, wanted: Wanted, batch: Batch, write: fn(Size, [u8]) fails E) {
+  @try_candidates(wanted, batch, wanted.in_place_candidates(batch), write)
   for group in wanted.groups {
     end = min(batch.size, batch.bytes.size - group.window.size + 1)
     if end > 0 {
@@ -66,25 +94,37 @@ fn Findings.add_batch(edit self, wanted: Wanted, batch: Batch, method: hashing.M
   }
 }
 
-// Looks for blocks at their own offsets.
-fn Findings.add_in_place(edit self, wanted: Wanted, batch: Batch, method: hashing.Method) {
-  layout = wanted.original.layout
-  var indexes = List<Number>(), pieces = List<Piece>()
+// Lists the blocks that seem to be at their own offsets.
+fn Wanted.in_place_candidates(self, batch: Batch) -> List<Candidate> {
+  layout = @original.layout
+  var candidates = List<Candidate>()
   for start in batch.start..min(batch.start + batch.size, layout.file_size) by layout.block_size {
     index = Number(start / layout.block_size)
     piece = Piece { start: start - batch.start, size: layout.size_of(index) }
     bytes = batch.bytes.slice(piece.start, piece.start + piece.size) else continue
-    if rolling.checksum(bytes) == wanted.original.blocks[index].rolling {
-      indexes.push(index)
-      pieces.push(piece)
+    if rolling.checksum(bytes) == @original.blocks[index].rolling {
+      candidates.push(Candidate { index, piece })
     }
   }
 
-  for n, hash in hashes_of(method, batch.bytes, pieces) {
-    index = indexes[n]
-    if hash != wanted.original.blocks[index].hash { continue }
-    @in_place.push(index)
-    @note(wanted.first_twins[index], layout.start(index))
+  candidates
+}
+
+fn Findings.try_candidates<E>(
+  edit self,
+  wanted: Wanted,
+  batch: Batch,
+  candidates: [Candidate],
+  write: fn(Size, [u8]) fails E,
+) {
+  for Candidate { index, piece } in wanted.confirm(batch.bytes, candidates) {
+    own_offset = wanted.original.layout.start(index)
+    if batch.start + piece.start == own_offset { @in_place.push(index) }
+    @note(wanted.first_twins[index], batch.start + piece.start)
+    if wanted.guide is not none {
+      write(own_offset, batch.bytes[piece.start..][..piece.size])
+      @linked.push(index)
+    }
   }
 }
 
@@ -123,18 +163,22 @@ fn Findings.has_seen_all(self, indexes: [Number]) -> Bool {
 // and otherwise the first that has it, or for a twin any that does. `read` fills a buffer from an
 // offset of the copy. It's asked for each byte once, and for less than a block besides for each
 // span.
+//
+// With a guide, it passes `write` each block that it links, with its offset in the original.
 pub fn find_blocks<E: Copy>(
   original: Manifest,
+  guide: read Guide?,
   copy_size: Size,
   resources: Resources,
   read: concurrent fn(Size, edit [u8]) fails E,
-) -> Places {
+  write: concurrent fn(Size, [u8]) fails E,
+) -> Survey {
   block_size = original.layout.block_size
   var places: Places = List.filled(original.blocks.size, none)
   tail = find_tail(original, copy_size, read)
   if tail is some(index) { places[index] = copy_size - original.layout.size_of(index) }
 
-  wanted = Wanted(original, tail)
+  wanted = Wanted(original, guide, resources.hashing, tail)
   stride = max(resources.batch_blocks(block_size), 2) * block_size
   span = (span_blocks * block_size).round_up(stride)
   all_findings = workers.share(
@@ -150,7 +194,7 @@ pub fn find_blocks<E: Copy>(
         if carried > 0 { buffer.copy_items(stride, 0, carried) }
         read(start + carried, edit buffer[carried..size])
         batch = Batch { bytes: buffer[..size], start, size: min(stride, size) }
-        worker.0.add_batch(wanted, batch, resources.hashing)
+        worker.0.add_batch(wanted, batch, write)
       }
     },
     worker => worker.0,
@@ -162,11 +206,13 @@ pub fn find_blocks<E: Copy>(
     }
   }
 
+  var linked = List.filled(places.size, false)
   for findings in all_findings {
     for index in findings.in_place { places[index] = original.layout.start(index) }
+    for index in findings.linked { linked[index] = true }
   }
 
-  places
+  Survey { places, linked }
 }
 
 // A short last block needs a window of its own. It's usually still at the end, and finding it there

@@ -1,4 +1,5 @@
 import random
+import ./manifest { BlockSize }
 import ./samples { manifest_of, noise }
 
 type Meter { bytes: Size = 0 }
@@ -8,30 +9,68 @@ fn Meter.total(self) -> Size { @bytes }
 
 locked port Reads = Meter { add, total }
 
-// Searches a copy that's in memory, and checks that it takes one pass.
-fn search(original: Manifest, damaged: [u8], batch_size: Size = 1 << 20) -> Places {
-  with Reads = Meter {} {
-    resources = Resources { cores: 3, batch_size, hashing: :side_by_side }
-    places = find_blocks(original, damaged.size, resources, (at, edit buffer) => {
-      buffer.copy_from(damaged[at..at + buffer.size])
-      Reads.add(buffer.size)
-    })
+locked port Written = samples.Canvas
 
-    expect Reads.total() < damaged.size + damaged.size / 64 + original.layout.block_size
-    places
+// Searches a copy that's in memory. Checks that it takes one pass, and writes just what it links.
+fn survey(original: Manifest, guide: Guide?, damaged: [u8], batch_size: Size) -> Places {
+  layout = original.layout
+  with Reads = Meter {}, Written = samples.Canvas(layout.file_size) {
+    found = find_blocks(
+      original,
+      guide,
+      damaged.size,
+      Resources { cores: 3, batch_size, hashing: :side_by_side },
+      (at, edit buffer) => {
+        buffer.copy_from(damaged[at..at + buffer.size])
+        Reads.add(buffer.size)
+      },
+      (at, bytes) => Written.write(at, bytes),
+    )
+
+    expect Reads.total() < damaged.size + damaged.size / 64 + layout.block_size
+    for index, block in Written.contents().chunks(layout.block_size) {
+      expected = if found.linked[index] {
+        original.blocks[index].hash
+      } else {
+        hash_of(List.filled(block.size, u8(0)))
+      }
+
+      expect hash_of(block) == expected
+    }
+
+    found.places
   }
+}
+
+// Searches without a guide and with one.
+fn search(
+  file: [u8],
+  damaged: [u8],
+  batch_size: Size = 1 << 20,
+  block_size: BlockSize = 64,
+) -> List<Places> {
+  original = manifest_of(file, block_size)
+  [
+    survey(original, none, damaged, batch_size),
+    survey(original, samples.guide_of(file, block_size), damaged, batch_size),
+  ]
 }
 
 test "a block is found exactly when the copy has its bytes somewhere" (seed: u32) {
   var rng = random.new(seed)
   file = samples.awkward_file(edit rng)
   damaged = samples.damage(edit rng, file)
-  places = search(manifest_of(file), damaged, rng.between(1, 600))
-  for index, block in file.chunks(64) {
-    expect (places[index] is not none) == damaged.contains(block)
-    if places[index] is some(offset) { expect damaged[offset..].starts_with(block) }
-    if damaged.slice(64 * index, 64 * index + block.size) == block {
-      expect places[index] == 64 * index
+  expect_exact(file, damaged, rng.between(1, 600), 64)
+}
+
+fn expect_exact(file: [u8], damaged: [u8], batch_size: Size, block_size: BlockSize) {
+  for places in search(file, damaged, batch_size, block_size) {
+    for index, block in file.chunks(block_size) {
+      expect (places[index] is not none) == damaged.contains(block)
+      if places[index] is some(offset) { expect damaged[offset..].starts_with(block) }
+      if damaged.slice(block_size * index, block_size * index + block.size) == block {
+        expect places[index] == block_size * index
+      }
     }
   }
 }
@@ -39,29 +78,36 @@ test "a block is found exactly when the copy has its bytes somewhere" (seed: u32
 test "every block is found after a shift of any size, across the edges of batches" {
   file = noise(3 * 64 + 10)
   for shift in 0..140 {
-    places = search(manifest_of(file), concat([noise(shift, 1), file, "more"]), 128)
-    expect places == [shift, shift + 64, shift + 128, shift + 192]
+    for places in search(file, concat([noise(shift, 1), file, "more"]), 128) {
+      expect places == [shift, shift + 64, shift + 128, shift + 192]
+    }
   }
 }
 
 test "every block is found across the edges of spans, and at the first place that has it" {
   file = noise(130 * 64)
   shift = each(1, 63, 64, 65)
-  places = search(manifest_of(file), concat([noise(shift, 1), file, file]), each(128, 192))
-  expect places == List.filled_by(130, index => Size.of(shift + 64 * index))
+  for places in search(file, concat([noise(shift, 1), file, file]), each(128, 192)) {
+    expect places == List.filled_by(130, index => Size.of(shift + 64 * index))
+  }
 }
 
 test "a block that overlaps an earlier match is found" {
   zeros = List.filled(64, u8(0))
   file = concat([zeros, zeros[..40], noise(24)])
-  expect search(manifest_of(file), file[30..]) == [0, 34]
+  for places in search(file, file[30..]) { expect places == [0, 34] }
 }
 
 // Without a limit on false alarms, this would hash 64 GiB.
 test "a checksum that matches everywhere with the wrong hash doesn't slow the search" {
   var forged = manifest_of(noise(1 << 18), 1 << 18)
   forged.blocks[0].rolling = 0
-  expect search(forged, List.filled(1 << 19, u8(0))) == [none]
+  expect survey(forged, none, List.filled(1 << 19, u8(0)), 1 << 20) == [none]
+
+  // A pattern isn't passed over as a run of one byte is.
+  pattern = "ab".repeat(1 << 18)
+  forged.blocks[0].rolling = rolling.checksum(pattern[..1 << 18])
+  expect survey(forged, none, pattern, 1 << 20) == [none]
 }
 
 test "blocks with the same rolling checksum are told apart" {
@@ -70,5 +116,7 @@ test "blocks with the same rolling checksum are told apart" {
   original = manifest_of(blocks[..5].flatten())
   expect original.blocks.all(block => block.rolling == 0)
   damaged = concat(["x", blocks[5], blocks[4], blocks[3], blocks[1], blocks[0]])
-  expect search(original, damaged) == [257, 193, none, 129, 65]
+  for places in search(blocks[..5].flatten(), damaged) {
+    expect places == [257, 193, none, 129, 65]
+  }
 }

@@ -2,6 +2,7 @@
 import error
 import io
 import ./disk
+import ./guide { Guide }
 import ./manifest { Hash, Manifest }
 import ./parity
 import ./records { marker }
@@ -11,6 +12,7 @@ type Stored { file: Size, start: Size, end: Size }
 
 pub type Sidecars {
   pub readonly original: Manifest,
+  pub readonly guide: Guide?,
   files: List<io.File>,
   stored: Map<parity.Number, Stored>,
 }
@@ -32,18 +34,21 @@ pub fn open(paths: [Path]) -> Sidecars {
 
   original =
     survivors.original else fail error.other("no copy of the sidecar's checksums has survived")
-  Sidecars { original, files, stored: survivors.stored }
+  guide = survivors.guides.swap_remove(records.id_of(original))
+  fitting = if guide is some(found) and found.fits(original.layout) { guide } else { none }
+  Sidecars { original, guide: fitting, files, stored: survivors.stored }
 }
 
 // The good records that have been seen so far.
 type Survivors {
   original: Manifest? = none,
   stored: Map<parity.Number, Stored> = Map(),
+  guides: Map<Hash, Guide> = Map(),
   // Each record's manifest id and block size. Records that belong together agree on both.
   owners: Set<(Hash, Int)> = Set(),
 }
 
-// Returns whether the file has any good record.
+// Returns whether the file has any good record. A guide doesn't count, as it's no use by itself.
 fn Survivors.add_from(edit self, file: io.File, position: Size) -> Bool {
   edges = record_edges(file, disk.batch_size)
   var has_record = false
@@ -51,7 +56,7 @@ fn Survivors.add_from(edit self, file: io.File, position: Size) -> Bool {
     place = Stored { file: position, start: edges[n - 1], end: edges[n] }
     bytes = read_record(file, place)
     record = records.decode(bytes) else continue
-    has_record = true
+    if record is not :guide(_, _) { has_record = true }
     match record {
       :manifest(original) => {
         @owners.add((records.id_of(original), original.layout.block_size))
@@ -61,6 +66,7 @@ fn Survivors.add_from(edit self, file: io.File, position: Size) -> Bool {
         @owners.add((block.owner, block.bytes.size))
         @stored[block.number] = place
       }
+      :guide(owner, guide) => @guides[owner] = guide
     }
   }
 

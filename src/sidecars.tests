@@ -43,6 +43,21 @@ test "sidecars pool their parity, and a block that's in two counts once" {
   expect open(["a", "b"]).numbers() == [4, 5, 6]
 }
 
+test "a guide is used only if it's whole, and was made for this manifest" {
+  record = samples.guide_record(file)
+  owner = records.id_of(manifest_of(file))
+  Fs.files["side"] = sidecar_of(file, 0, 1) + record
+  expect open(["side"]).guide == samples.guide_of(file)
+  for useless in [
+    copy record[..record.size - 1],
+    samples.guide_record(noise(100, 1)),
+    records.encode_guide(owner, samples.guide_of(noise(200))),
+  ] {
+    Fs.files["side"] = sidecar_of(file, 0, 1) + useless
+    expect open(["side"]).guide is none
+  }
+}
+
 fn complaint(paths: [Path]) -> Text {
   _ = open(paths) catch e { return "{e}" }
   "accepted"
