@@ -6,18 +6,27 @@
 // whole file has that digest, whatever the checkpoints are. Blocks can be linked in any order.
 import sha256 { Sha256 }
 import ./hashing { Piece }
+import ./landmarks { Landmark }
 import ./manifest { Layout, Manifest }
 import ./parity { Number }
 
-// `checkpoints` has the state after each block but the last.
-pub data Guide { checkpoints: List<hashing.State> }
+// `checkpoints` has the state after each block but the last, and `landmarks` each block's own.
+pub data Guide { checkpoints: List<hashing.State>, landmarks: List<Landmark?> }
 
 // A small file is quick anyway, and with small blocks a guide would be a large part of the sidecar.
 pub fn is_worthwhile(layout: Layout) -> Bool {
   layout.file_size > 4 << 20 and layout.block_size >= 16 << 10
 }
 
-pub fn Guide.fits(self, layout: Layout) -> Bool { @checkpoints.size + 1 == layout.block_count() }
+pub fn Guide.fits(self, layout: Layout) -> Bool {
+  if not (@checkpoints.size + 1 == @landmarks.size == layout.block_count()) { return false }
+  for index, landmark in @landmarks {
+    offset = landmark?.offset else continue
+    if Int(offset) + landmarks.window_size > layout.size_of(index) { return false }
+  }
+
+  true
+}
 
 // Returns the whole file's hash as it stands before a block.
 pub fn Guide.hash_before(self, layout: Layout, index: Number) -> Sha256 {

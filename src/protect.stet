@@ -10,6 +10,7 @@ import tasks
 import ./disk
 import ./guide { Guide }
 import ./hashing { Piece }
+import ./landmarks { Landmark }
 import ./manifest { BlockSize, Fingerprint, Layout, Manifest }
 import ./parity
 import ./records
@@ -28,26 +29,29 @@ fn record_start(layout: Layout, position: parity.Count) -> Size {
 type Results {
   digest: [u8; 32] = [0; 32],
   checkpoints: List<hashing.State> = [],
-  batches: Map<Size, List<Fingerprint>> = Map(),
+  batches: Map<Size, Batch> = Map(),
 }
+
+type Batch { fingerprints: List<Fingerprint>, landmarks: List<Landmark?> }
 
 fn Results.set_hash(edit self, digest: [u8; 32], take checkpoints: List<hashing.State>) {
   @digest = digest
   @checkpoints = checkpoints
 }
 
-fn Results.add_batch(edit self, start: Size, take blocks: List<Fingerprint>) {
-  @batches[start] = blocks
+fn Results.add_batch(edit self, start: Size, take batch: Batch) { @batches[start] = batch }
+
+fn Results.finish(self, layout: Layout) -> (Manifest, Guide) {
+  var blocks = List<Fingerprint>(), guide = Guide { checkpoints: @checkpoints, landmarks: [] }
+  for start in @batches.keys().sorted() {
+    blocks.extend(@batches[start].fingerprints)
+    guide.landmarks.extend(@batches[start].landmarks)
+  }
+
+  (Manifest { layout, digest: @digest, blocks }, guide)
 }
 
-fn Results.manifest(self, layout: Layout) -> Manifest {
-  blocks = @batches.keys().sorted().map(start => @batches[start]).flatten()
-  Manifest { layout, digest: @digest, blocks }
-}
-
-fn Results.guide(self) -> Guide { Guide { checkpoints: @checkpoints } }
-
-locked port Gathered = Results { set_hash, add_batch, manifest, guide }
+locked port Gathered = Results { set_hash, add_batch, finish }
 locked port Jobs = workers.Counter
 locked port ReadAhead = queue.Queue<List<u8>> { handle }
 
@@ -75,10 +79,10 @@ pub fn write_sidecar<E: Copy>(
       else => plan.help(read, output)
     })
 
-    original = Gathered.manifest(layout)
+    (original, guide) = Gathered.finish(layout)
     seal(original, numbers, resources, output)
     if has_guide {
-      output.write(guide_at, records.encode_guide(records.id_of(original), Gathered.guide()))
+      output.write(guide_at, records.encode_guide(records.id_of(original), guide))
     }
   }
 }
@@ -119,7 +123,11 @@ fn Plan.help<E>(self, read: fn(Size, edit [u8]) fails E, output: disk.Output) {
         buffer.grow_to(batch.size, 0)
         edit blocks = buffer[..batch.size]
         read(batch.start, edit blocks)
-        Gathered.add_batch(batch.start, manifest.fingerprints(@hashing, blocks, @layout.block_size))
+        size = @layout.block_size
+        Gathered.add_batch(batch.start, Batch {
+          fingerprints: manifest.fingerprints(@hashing, blocks, size),
+          landmarks: blocks.chunks(size).map(block => landmarks.of_block(block, size)),
+        })
       }
       :encode(band) => {
         buffer = []

@@ -8,8 +8,8 @@ test "a sidecar is the manifest, the parity and the manifest, however the work i
   seed: u32,
 ) {
   var rng = random.new(seed)
-  file = samples.awkward_file(edit rng)
-  block_size = [64, 192][rng.below(2)]
+  block_size = [64, 64, 192, 1344][rng.below(4)]
+  file = samples.awkward_file(edit rng, block_size)
   (first, count) = (rng.below(20), rng.below([6, 20][rng.below(2)]))
   has_guide = not file.is_empty() and rng.chance(0.5)
   resources = samples.any_resources(edit rng)

@@ -13,10 +13,12 @@
 //
 //   A guide's body
 //   16 its manifest's id
-//   and then for each block but the last:
-//   32 the checkpoint after it, as eight words
+//   and then for each block:
+//   4  its landmark's offset, or all ones if it has none
+//   8  its landmark's key, or zeros
+//   32 the checkpoint after it, as eight words, except for the last block
 import ./guide { Guide }
-import ./hashing
+import ./landmarks { Landmark }
 import ./manifest { BlockSize, Fingerprint, Hash, Layout, Manifest, hash_of }
 import ./parity
 
@@ -26,7 +28,9 @@ pub const marker: [u8; 8] = [0x89, 'M', 'E', 'N', 'D', '1', 0xfe, 0x00]
 const header_size = 13
 const hash_size = 16
 const fingerprint_size = 24
+const landmark_size = 12
 const checkpoint_size = 32
+const no_landmark = Landmark { offset: 0xffff_ffff, key: 0 }
 
 // Where the block is in a parity block's record.
 pub const parity_start = header_size + hash_size + 2
@@ -38,7 +42,8 @@ pub fn manifest_size(layout: Layout) -> Size {
 }
 
 pub fn guide_size(layout: Layout) -> Size {
-  header_size + hash_size + (layout.block_count() - 1) * checkpoint_size + hash_size
+  entries = layout.block_count() * (landmark_size + checkpoint_size) - checkpoint_size
+  header_size + hash_size + entries + hash_size
 }
 
 // The largest record is a parity block of the largest size.
@@ -55,7 +60,11 @@ pub fn encode_manifest(original: Manifest) -> List<u8> { frame('M', manifest_bod
 
 pub fn encode_guide(owner: Hash, guide: Guide) -> List<u8> {
   var body = copy owner[..]
-  for checkpoint in guide.checkpoints {
+  for index, landmark in guide.landmarks {
+    saved = landmark else no_landmark
+    body.put_le32(saved.offset)
+    body.put_le64(saved.key)
+    checkpoint = guide.checkpoints.get(index) else break
     for word in checkpoint { body.put_le32(word) }
   }
 
@@ -130,14 +139,18 @@ fn decode_parity(body: [u8]) -> ParityBlock? {
 }
 
 fn decode_guide(body: [u8]) -> Guide? {
-  var checkpoints = List<hashing.State>()
-  for entry in body.chunks(checkpoint_size) {
+  var guide = Guide { checkpoints: [], landmarks: [] }
+  for entry in body.chunks(landmark_size + checkpoint_size) {
+    landmark = Landmark { offset: try entry.le32(0), key: try entry.le64(4) }
+    guide.landmarks.push(if landmark == no_landmark { none } else { landmark })
+    if entry.size == landmark_size { break }
+
     var state = [u32(0); 8]
-    for n in 0..8 { state[n] = try entry.le32(4 * n) }
-    checkpoints.push(state)
+    for n in 0..8 { state[n] = try entry.le32(landmark_size + 4 * n) }
+    guide.checkpoints.push(state)
   }
 
-  Guide { checkpoints }
+  guide
 }
 
 fn array_at<n>(bytes: [u8], at: u8) -> [u8; n]? {

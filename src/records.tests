@@ -16,8 +16,8 @@ test "a parity block reads back, whatever follows it" (
   expect decode(encoded) == :parity(block)
 }
 
-test "a guide reads back" (owner: Hash, file: List<u8>) {
-  guide = samples.guide_of(file)
+test "a guide reads back" (owner: Hash, size: u16) {
+  guide = samples.guide_of(noise(size % 8000, size), 1216)
   expect decode(encode_guide(owner, guide)) == :guide(owner, guide)
 }
 

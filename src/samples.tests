@@ -3,6 +3,7 @@ import random
 import sha256
 import ./guide { Guide }
 import ./hashing
+import ./landmarks
 import ./manifest { BlockSize, Layout, Manifest, hash_of }
 import ./parity
 import ./records { ParityBlock }
@@ -13,11 +14,16 @@ pub fn noise(size: Size, seed: Int = 0) -> List<u8> {
   rng.bytes(size)
 }
 
-// Up to about a dozen 64-byte blocks of noise, zeros, short patterns and repeats of earlier bytes.
-pub fn awkward_file(edit rng: random.Rng) -> List<u8> {
+// Up to about a dozen blocks of noise, zeros, short patterns and repeats of earlier bytes.
+pub fn awkward_file(edit rng: random.Rng, block_size: BlockSize = 64) -> List<u8> {
   var file = List<u8>()
   for _ in 0..rng.below(8) {
-    size = if rng.chance(0.3) { 64 * rng.below(4) } else { rng.below(200) }
+    size = if rng.chance(0.3) {
+      block_size * rng.below(4)
+    } else {
+      rng.below(block_size / 64 * 200)
+    }
+
     period = rng.between(2, 5)
     piece = match rng.below(5) {
       0 => List.filled(size, u8(0))
@@ -33,11 +39,11 @@ pub fn awkward_file(edit rng: random.Rng) -> List<u8> {
 }
 
 // Overwrites, inserts, deletes, swaps, repeats or cuts off bytes, up to three times.
-pub fn damage(edit rng: random.Rng, original: [u8]) -> List<u8> {
+pub fn damage(edit rng: random.Rng, original: [u8], block_size: BlockSize = 64) -> List<u8> {
   var file = copy original
   for _ in 0..rng.below(4) {
     start = rng.below(file.size + 1)
-    end = start + rng.below(min(150, file.size - start) + 1)
+    end = start + rng.below(min(block_size / 64 * 150, file.size - start) + 1)
     (head, middle, rest) = (file[..start], file[start..end], file[end..])
     junk = rng.bytes(middle.size)
     file = match rng.below(6) {
@@ -68,7 +74,10 @@ pub fn guide_of(file: [u8], block_size: BlockSize = 64) -> Guide {
     checkpoints.push(hashing.state_of(whole))
   }
 
-  Guide { checkpoints }
+  Guide {
+    checkpoints,
+    landmarks: file.chunks(block_size).map(block => landmarks.of_block(block, block_size)),
+  }
 }
 
 pub fn guide_record(file: [u8], block_size: BlockSize = 64) -> List<u8> {

@@ -1,11 +1,15 @@
 // Finds the original's blocks in a damaged copy, in one pass over it.
 //
-// The window is tried at every offset, and doesn't jump over a block that it has found. Blocks can
-// overlap in a copy, as where a run of zeros has moved, and a jump would then miss a good one.
+// A rolling checksum is tried at every offset, and doesn't jump over a block that it has found.
+// Blocks can overlap in a copy, as where a run of zeros has moved, and a jump would miss a good
+// one. With a guide that's the quick checksum of landmarks.stet, and the one in rolling.stet slides
+// only where landmarks can't tell: over bytes that have no marks, or too many. Without, it does it
+// all.
 //
 // The copy is cut into spans, which the cores share, and a core reads a span a batch at a time.
 import ./guide { Candidate, Guide }
 import ./hashing { Piece }
+import ./landmarks
 import ./manifest { Hash, Manifest, hash_of, hashes_of }
 import ./parity { Number }
 import ./rolling { Stretch }
@@ -32,10 +36,17 @@ type Wanted {
   method: hashing.Method,
   first_twins: List<Number>,
   groups: List<Group>,
+  // The first twins that have landmarks, by their keys.
+  by_key: Map<u64, List<Number>>,
 }
 
-// The first twins of one size, by their rolling checksums.
-type Group { window: rolling.Window, by_checksum: Map<u64, List<Number>> = Map() }
+// The first twins of one size, by their rolling checksums. `unmarked` has the checksums of those
+// that have no landmark.
+type Group {
+  window: rolling.Window,
+  by_checksum: Map<u64, List<Number>> = Map(),
+  unmarked: List<u64> = [],
+}
 
 // Leaves out the block `known`, whose place is known already.
 fn Wanted.new(
@@ -45,6 +56,7 @@ fn Wanted.new(
   known: Number?,
 ) -> Wanted {
   var firsts = Map<(Hash, Size), Number>(), first_twins = List<Number>(), groups = List<Group>()
+  var by_key = Map<u64, List<Number>>()
   for index in parity.consecutive(0, original.blocks.size) {
     block = original.blocks[index]
     size = original.layout.size_of(index)
@@ -52,10 +64,20 @@ fn Wanted.new(
     if first_twins[index] != index or index == known { continue }
 
     if groups.last()?.window.size != size { groups.push(Group { window: rolling.Window(size) }) }
-    groups[groups.size - 1].by_checksum.get_or_insert(block.rolling, []).push(index)
+    edit group = groups[groups.size - 1]
+    group.by_checksum.get_or_insert(block.rolling, []).push(index)
+    if landmark_of(guide, index) is some(landmark) {
+      by_key.get_or_insert(landmark.key, []).push(index)
+    } else {
+      group.unmarked.push(block.rolling)
+    }
   }
 
-  Wanted { original, guide, method, first_twins, groups }
+  Wanted { original, guide, method, first_twins, groups, by_key }
+}
+
+fn landmark_of(guide: read Guide?, index: Number) -> landmarks.Landmark? {
+  (try guide).landmarks[index]
 }
 
 // Returns the candidates that are the blocks that they may be.
@@ -86,12 +108,54 @@ type Batch { bytes: [u8], start: Size, size: Size }
 
 fn Findings.add_batch<E>(edit self, wanted: Wanted, batch: Batch, write: fn(Size, [u8]) fails E) {
   @try_candidates(wanted, batch, wanted.in_place_candidates(batch), write)
+  marks = @follow_landmarks(wanted, batch, write)
   for group in wanted.groups {
     end = min(batch.size, batch.bytes.size - group.window.size + 1)
-    if end > 0 {
-      @slide(wanted.original, group, batch, [Stretch { start: 0, end }])
+    if end <= 0 { continue }
+    if marks is some(all_marks) {
+      stretches = landmarks.unmarked(all_marks, group.window.size, end)
+      @slide(wanted.original, group, group.unmarked, batch, stretches)
+    } else {
+      @slide(wanted.original, group, group.by_checksum.keys(), batch, [Stretch { start: 0, end }])
     }
   }
+}
+
+// Finds the moved blocks that have landmarks, and returns the batch's marks. Returns none, and
+// finds nothing, if there's no guide or if the bytes are so repetitive that sliding would cost
+// less.
+fn Findings.follow_landmarks<E>(
+  edit self,
+  wanted: Wanted,
+  batch: Batch,
+  write: fn(Size, [u8]) fails E,
+) -> List<Size>? {
+  guide = try wanted.guide
+  layout = wanted.original.layout
+  max_steps = batch.bytes.size / 32 + 1
+  max_candidates = 2 * batch.size.ceil_div(layout.block_size) + 2
+  marks = landmarks.marks(batch.bytes, layout.block_size, max_steps)
+  if marks.size == max_steps { return none }
+
+  var candidates = List<Candidate>(), steps = 0
+  for mark in marks {
+    indexes = wanted.by_key.get(landmarks.key_at(batch.bytes, mark)) else continue
+    steps += indexes.size
+    if steps > max_steps { return none }
+    for index in indexes {
+      start = mark - (guide.landmarks[index]?.offset else panic("it has a key"))
+      size = layout.size_of(index)
+      fits = 0 <= start < batch.size and start + size <= batch.bytes.size
+      if fits and @seen[index] is none and batch.start + start != layout.start(index) {
+        candidates.push(Candidate { index, piece: Piece { start, size } })
+      }
+    }
+
+    if candidates.size > max_candidates { return none }
+  }
+
+  @try_candidates(wanted, batch, candidates, write)
+  marks
 }
 
 // Lists the blocks that seem to be at their own offsets.
@@ -102,9 +166,13 @@ fn Wanted.in_place_candidates(self, batch: Batch) -> List<Candidate> {
     index = Number(start / layout.block_size)
     piece = Piece { start: start - batch.start, size: layout.size_of(index) }
     bytes = batch.bytes.slice(piece.start, piece.start + piece.size) else continue
-    if rolling.checksum(bytes) == @original.blocks[index].rolling {
-      candidates.push(Candidate { index, piece })
+    is_likely = if landmark_of(@guide, index) is some(landmark) {
+      landmarks.key_at(bytes, landmark.offset) == landmark.key
+    } else {
+      rolling.checksum(bytes) == @original.blocks[index].rolling
     }
+
+    if is_likely { candidates.push(Candidate { index, piece }) }
   }
 
   candidates
@@ -132,11 +200,21 @@ fn Findings.note(edit self, first_twin: Number, offset: Size) {
   if @seen[first_twin] is none { @seen[first_twin] = offset }
 }
 
-// Slides a group's window over some stretches of a batch, and hashes what matches.
-fn Findings.slide(edit self, original: Manifest, group: Group, batch: Batch, stretches: [Stretch]) {
+// Slides a group's window over some stretches of a batch, and hashes what matches one of `sums`.
+fn Findings.slide(
+  edit self,
+  original: Manifest,
+  group: Group,
+  sums: [u64],
+  batch: Batch,
+  stretches: [Stretch],
+) {
+  if stretches.is_empty() { return }
+
   size = group.window.size
   var tries = Map<u64, Size>()
-  for sum, indexes in group.by_checksum {
+  for sum in sums {
+    indexes = group.by_checksum[sum]
     if @has_seen_all(indexes) { continue }
     left = indexes.size + max_false_alarms - (@hashed.get((size, sum)) else 0)
     if left > 0 { tries[sum] = left }

@@ -63,6 +63,35 @@ test "a block is found exactly when the copy has its bytes somewhere" (seed: u32
   expect_exact(file, damaged, rng.between(1, 600), 64)
 }
 
+// At these sizes some blocks of noise have a landmark, and some don't.
+test "the same holds of blocks that are large enough for landmarks" (seed: u32) {
+  var rng = random.new(seed)
+  block_size = [1088, 1344, 2048][rng.below(3)]
+  file = samples.awkward_file(edit rng, block_size)
+  expect_exact(file, samples.damage(edit rng, file, block_size), rng.between(1, 9000), block_size)
+}
+
+test "a block is found inside others, though it was lost at its own place" {
+  inner = noise(2048, 1)
+  file = concat([noise(700), inner, noise(1348, 2), inner])
+  for places in search(file, file[..2 * 2048 + 5], 1 << 20, 2048) {
+    expect places == [0, 2048, 700]
+  }
+}
+
+test "blocks are found where marks are everywhere, or many blocks have one landmark" {
+  // Every other offset of the pattern is a mark.
+  pattern =
+    List.filled_by(4 * 2048, n => u8(if n % 2 == 1 { 0 } else if n % 1024 < 64 { 8 } else { 1 }))
+  header = noise(1800, 1)
+  headed = List.filled_by(12, n => header + noise(248, n + 2)).flatten()
+  expect landmarks.marks(pattern, 2048, 1000).size == 1000
+    and landmarks.of_block(header, 2048) is not none
+
+  file = noise(2048) + each(pattern, headed)
+  expect_exact(file, concat(["x", file]), each(1, 1 << 20), 2048)
+}
+
 fn expect_exact(file: [u8], damaged: [u8], batch_size: Size, block_size: BlockSize) {
   for places in search(file, damaged, batch_size, block_size) {
     for index, block in file.chunks(block_size) {

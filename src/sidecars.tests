@@ -1,4 +1,5 @@
 import system { FakeDisk }
+import ./landmarks
 import ./samples { manifest_of, noise, sidecar_of }
 
 with Fs, Disk, FileInfo, FileControl = FakeDisk.new()
@@ -48,7 +49,10 @@ test "a guide is used only if it's whole, and was made for this manifest" {
   owner = records.id_of(manifest_of(file))
   Fs.files["side"] = sidecar_of(file, 0, 1) + record
   expect open(["side"]).guide == samples.guide_of(file)
+  var overhanging = samples.guide_of(file)
+  overhanging.landmarks[0] = landmarks.Landmark { offset: 0, key: 0 }
   for useless in [
+    records.encode_guide(owner, overhanging),
     copy record[..record.size - 1],
     samples.guide_record(noise(100, 1)),
     records.encode_guide(owner, samples.guide_of(noise(200))),
