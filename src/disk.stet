@@ -8,9 +8,6 @@ import system { FileId, FsError }
 import tasks
 import ./rolling
 
-// About how many bytes of a large file are read at a time.
-pub const batch_size = 16 << 20
-
 // How long an output's bytes may wait before they're sent to the disk.
 const sync_interval = 10ms
 

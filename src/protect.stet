@@ -194,26 +194,20 @@ fn seal(original: Manifest, numbers: [parity.Number], resources: Resources, outp
   size = records.parity_size(layout.block_size)
   hashed_size = records.parity_start + layout.block_size
   per_batch = resources.batch_blocks(layout.block_size)
-  _ = workers.share(
-    resources.cores,
-    numbers.size.ceil_div(per_batch),
-    () => List<u8>(),
-    (edit buffer, job) => {
-      batch = numbers.chunk_up_to(job, per_batch)
-      start = record_start(layout, job * per_batch)
-      buffer.grow_to(batch.size * size, 0)
-      output.read(start, edit buffer[..batch.size * size])
-      pieces = List.filled_by(batch.size, n => Piece { start: n * size, size: hashed_size })
-      for n, number in batch {
-        head = records.parity_head(owner, number, layout.block_size)
-        buffer[n * size..][..head.size].copy_from(head)
-        output.write(start + n * size, head)
-      }
+  _ = workers.map(resources.cores, numbers.size.ceil_div(per_batch), (edit buffer, job) => {
+    batch = numbers.chunk_up_to(job, per_batch)
+    start = record_start(layout, job * per_batch)
+    buffer.grow_to(batch.size * size, 0)
+    output.read(start, edit buffer[..batch.size * size])
+    pieces = List.filled_by(batch.size, n => Piece { start: n * size, size: hashed_size })
+    for n, number in batch {
+      head = records.parity_head(owner, number, layout.block_size)
+      buffer[n * size..][..head.size].copy_from(head)
+      output.write(start + n * size, head)
+    }
 
-      for n, hash in manifest.hashes_of(resources.hashing, buffer, pieces) {
-        output.write(start + n * size + hashed_size, hash)
-      }
-    },
-    _ => {},
-  )
+    for n, hash in manifest.hashes_of(resources.hashing, buffer, pieces) {
+      output.write(start + n * size + hashed_size, hash)
+    }
+  })
 }

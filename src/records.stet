@@ -99,14 +99,30 @@ fn frame(kind: u8, body: [u8]) -> List<u8> {
   record
 }
 
+// Returns how much of `bytes` the hash of the record at their start covers, if that much is there.
+pub fn hashed_size(bytes: [u8]) -> Size? {
+  claim never panics
+  claim if result is some(size) { header_size <= size <= bytes.size - hash_size }
+
+  size = header_size + Int(try bytes.le32(marker.size + 1))
+  if size + hash_size <= bytes.size { size } else { none }
+}
+
 // Returns the record at the start of `bytes`, or none if it's damaged or describes no possible
 // file.
 pub fn decode(bytes: [u8]) -> Record? {
   claim never panics
 
-  end = header_size + Int(try bytes.le32(marker.size + 1))
-  hash = try bytes.slice(end, end + hash_size)
-  if not bytes.starts_with(marker) or hash != hash_of(bytes[..end]) { return none }
+  decode_hashed(bytes, hash_of(bytes[..try hashed_size(bytes)]))
+}
+
+// The same, given the hash of their first `hashed_size` bytes.
+pub fn decode_hashed(bytes: [u8], hash: Hash) -> Record? {
+  from bytes
+  claim never panics
+
+  end = try hashed_size(bytes)
+  if not bytes.starts_with(marker) or bytes[end..end + hash_size] != hash { return none }
 
   body = bytes[header_size..end]
   match bytes[marker.size] {

@@ -80,37 +80,30 @@ fn link_found<E: Copy>(
   layout = original.layout
   indexes = found_blocks(survey.places).filter(index => not survey.linked[index])
   per_batch = resources.batch_blocks(layout.block_size)
-  counts = workers.share(
-    resources.cores,
-    indexes.size.ceil_div(per_batch),
-    () => (0, List<u8>()),
-    (edit worker, job) => {
-      edit buffer = worker.1
-      var candidates = List<Candidate>(), pieces = Map<(Size, Size), Piece>(), end = 0
-      for index in indexes.chunk_up_to(job, per_batch) {
-        offset = survey.places[index] else panic("only found blocks are read")
-        size = layout.size_of(index)
+  counts = workers.map(resources.cores, indexes.size.ceil_div(per_batch), (edit buffer, job) => {
+    var candidates = List<Candidate>(), pieces = Map<(Size, Size), Piece>(), end = 0
+    for index in indexes.chunk_up_to(job, per_batch) {
+      offset = survey.places[index] else panic("only found blocks are read")
+      size = layout.size_of(index)
 
-        // Twins are read once.
-        if not pieces.has((offset, size)) {
-          buffer.grow_to(end + size, 0)
-          read(offset, edit buffer[end..end + size])
-          pieces[(offset, size)] = Piece { start: end, size }
-          end += size
-        }
-
-        candidates.push(Candidate { index, piece: pieces[(offset, size)] })
+      // Twins are read once.
+      if not pieces.has((offset, size)) {
+        buffer.grow_to(end + size, 0)
+        read(offset, edit buffer[end..end + size])
+        pieces[(offset, size)] = Piece { start: end, size }
+        end += size
       }
 
-      for Candidate { index, piece } in guide.link(
-        original, resources.hashing, buffer, candidates,
-      ) {
-        write(layout.start(index), buffer[piece.start..][..piece.size])
-        worker.0 += 1
-      }
-    },
-    worker => worker.0,
-  )
+      candidates.push(Candidate { index, piece: pieces[(offset, size)] })
+    }
+
+    linked = guide.link(original, resources.hashing, buffer, candidates)
+    for Candidate { index, piece } in linked {
+      write(layout.start(index), buffer[piece.start..][..piece.size])
+    }
+
+    linked.size
+  })
 
   counts.sum() == indexes.size
 }

@@ -3,9 +3,11 @@ import error
 import io
 import ./disk
 import ./guide { Guide }
+import ./hashing { Piece }
 import ./manifest { Hash, Manifest }
 import ./parity
 import ./records { marker }
+import ./workers { Resources }
 
 // Where a good parity record is. `file` is a position in the list of sidecars.
 type Stored { file: Size, start: Size, end: Size }
@@ -21,10 +23,14 @@ pub fn open(paths: [Path]) -> Sidecars {
   var files = List<io.File>(), survivors = Survivors {}
   for path in paths {
     file = disk.open(path)
-    if not file.fail_if_changed(() => survivors.add_from(file, files.size)) {
+    found = file.fail_if_changed(() => scan(file, files.size, Resources.for_file(file.size())))
+
+    // A guide doesn't count, as it's no use by itself.
+    if found.all(record => record is :guide(_, _)) {
       fail error.other("{file.name} isn't a sidecar, or nothing is left of it")
     }
 
+    for record in take found { survivors.add(record) }
     files.push(file)
   }
 
@@ -48,29 +54,72 @@ type Survivors {
   owners: Set<(Hash, Int)> = Set(),
 }
 
-// Returns whether the file has any good record. A guide doesn't count, as it's no use by itself.
-fn Survivors.add_from(edit self, file: io.File, position: Size) -> Bool {
-  edges = record_edges(file, disk.batch_size)
-  var has_record = false
-  for n in 1..edges.size {
-    place = Stored { file: position, start: edges[n - 1], end: edges[n] }
-    bytes = read_record(file, place)
-    record = records.decode(bytes) else continue
-    if record is not :guide(_, _) { has_record = true }
-    match record {
-      :manifest(original) => {
-        @owners.add((records.id_of(original), original.layout.block_size))
-        @original = original
-      }
-      :parity(block) => {
-        @owners.add((block.owner, block.bytes.size))
-        @stored[block.number] = place
-      }
-      :guide(owner, guide) => @guides[owner] = guide
+// What's kept of a good record.
+type Found =
+  | manifest(Manifest)
+  | parity(owner: Hash, number: parity.Number, block_size: Size, Stored)
+  | guide(owner: Hash, Guide)
+
+fn Survivors.add(edit self, take record: Found) {
+  match take record {
+    :manifest(original) => {
+      @owners.add((records.id_of(original), original.layout.block_size))
+      @original = original
     }
+    :parity(owner, number, block_size, place) => {
+      @owners.add((owner, block_size))
+      @stored[number] = place
+    }
+    :guide(owner, guide) => @guides[owner] = guide
+  }
+}
+
+// Returns the good records of the sidecar at this position in the list, in order.
+fn scan(file: io.File, position: Size, resources: Resources) -> List<Found> {
+  edges = record_edges(file, resources)
+  places = List.filled_by(edges.size - 1, n => Stored {
+    file: position,
+    start: edges[n],
+    end: min(edges[n + 1], edges[n] + records.max_size),
+  })
+
+  // A batch has records of one size, which can be hashed side by side.
+  var batches = List<[Stored]>()
+  for alike in places.chunks_by(place => place.end - place.start) {
+    size = alike[0].end - alike[0].start
+    for batch in alike.chunks(resources.batch_blocks(size)) { batches.push(batch) }
   }
 
-  has_record
+  workers
+    .map(resources.cores, batches.size, (edit buffer, job) => {
+      batch = batches[job]
+      size = batch[0].end - batch[0].start
+      buffer.grow_to(batch.size * size, 0)
+      for n, place in batch { disk.read(file, place.start, edit buffer.chunk(n, size)) }
+      decode_batch(batch, buffer[..batch.size * size], resources.hashing)
+    })
+    .flatten()
+}
+
+// `bytes` has what's at these places, end to end.
+fn decode_batch(places: [Stored], bytes: [u8], method: hashing.Method) -> List<Found> {
+  size = bytes.size / places.size
+  pieces = List.filled_by(places.size, n => Piece {
+    start: n * size,
+    size: records.hashed_size(bytes.chunk(n, size)) else 0,  // Decoding will refuse it.
+  })
+
+  var found = List<Found>()
+  for n, hash in manifest.hashes_of(method, bytes, pieces) {
+    record = records.decode_hashed(bytes.chunk(n, size), hash) else continue
+    found.push(match take record {
+      :manifest(original) => :manifest(original)
+      :parity(block) => :parity(block.owner, block.number, block.bytes.size, places[n])
+      :guide(owner, guide) => :guide(owner, guide)
+    })
+  }
+
+  found
 }
 
 // The numbers of the good parity blocks, in rising order and each once.
@@ -87,29 +136,24 @@ pub fn Sidecars.refuse_if_changed(self, numbers: [parity.Number]) {
   for number in numbers {
     place = @stored[number]
     file = @files[place.file]
-    if records.decode(read_record(file, place)) is not some(:parity(_)) {
-      fail file.error(:changed)
-    }
+    var bytes = List.filled(place.end - place.start, u8(0))
+    disk.read(file, place.start, edit bytes)
+    if records.decode(bytes) is not some(:parity(_)) { fail file.error(:changed) }
   }
 }
 
 // Returns the offset of each marker, and then the file's size. A record has to end by the next of
 // those, so a damaged size can't hide later records, or have any bytes hashed twice.
-fn record_edges(file: io.File, batch_size: Size) -> List<Size> {
+fn record_edges(file: io.File, resources: Resources) -> List<Size> {
   size = file.size()
-  var edges = List<Size>(), buffer = List.filled(min(batch_size + marker.size - 1, size), u8(0))
-  for start in 0..size by batch_size {
-    buffer.truncate(size - start)
-    disk.read(file, start, edit buffer)
-    for at in buffer.find_all_bytes(marker) { edges.push(start + at) }
-  }
+  pieces = hashing.cut(size, resources.batch_size.ceil_div(16))
+  markers = workers.map(resources.cores, pieces.size, (edit buffer, job) => {
+    start = pieces[job].start
+    read_size = min(pieces[job].size + marker.size - 1, size - start)
+    buffer.grow_to(read_size, 0)
+    disk.read(file, start, edit buffer[..read_size])
+    buffer[..read_size].find_all_bytes(marker).map(at => Size(start + at))
+  })
 
-  edges.push(size)
-  edges
-}
-
-fn read_record(file: io.File, place: Stored) -> List<u8> {
-  var bytes = List.filled(min(place.end - place.start, records.max_size), u8(0))
-  disk.read(file, place.start, edit bytes)
-  bytes
+  markers.flatten() + [size]
 }

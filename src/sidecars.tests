@@ -35,7 +35,20 @@ test "one bad byte anywhere costs only the record that it's in" {
 
 test "a marker is found once, wherever the batches end" {
   Fs.files["side"] = sidecar_of(file, 0, 2)
-  expect record_edges(io.open("side"), each(1..130)) == [0, 121, 232, 343, 464]
+  resources = Resources { cores: 2, batch_size: 16 * each(1..130) }
+  expect record_edges(io.open("side"), resources) == [0, 121, 232, 343, 464]
+}
+
+test "records that are hashed side by side are told from a damaged one among them" {
+  var whole = sidecar_of(file, 0, 40)
+  whole[121 + 111 * 17 + each(9, 50)] ^= 1
+  Fs.files["side"] = whole
+  resources = Resources { cores: 3, batch_size: 1000, hashing: :side_by_side }
+  numbers = scan(io.open("side"), 0, resources).filter_map(record => {
+    if record is :parity(_, number, _, _) { number } else { none }
+  })
+
+  expect numbers == parity.consecutive(0, 17) + parity.consecutive(18, 22)
 }
 
 test "sidecars pool their parity, and a block that's in two counts once" {

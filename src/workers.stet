@@ -85,3 +85,21 @@ pub fn share<S: Owned, R: Copy + Owned, E: Copy>(
     })
   }
 }
+
+// Returns the result of each of the jobs numbered `0..job_count`, in order. A job is lent its
+// worker's buffer, as the last job left it.
+pub fn map<R: Copy + Owned, E: Copy>(
+  worker_count: Count,
+  job_count: Size,
+  work: concurrent fn(edit List<u8>, Size) -> R fails E,
+) -> List<R> {
+  var results = share(
+    worker_count,
+    job_count,
+    () => (List<u8>(), List<(Size, R)>()),
+    (edit worker, job) => worker.1.push((job, work(edit worker.0, job))),
+    worker => worker.1,
+  ).flatten()
+  results.sort_by_int(result => result.0)
+  results.map(result => result.1)
+}

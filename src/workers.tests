@@ -6,3 +6,9 @@ test "each job is done once, and a worker's jobs rise" {
     expect done.flatten().sorted() == List.filled_by(job_count, job => job)
   })
 }
+
+test "a map's results are in order" {
+  simulate(() => {
+    expect map(3, 7, (_, job) => job * job) == [0, 1, 4, 9, 16, 25, 36]
+  })
+}
