@@ -131,6 +131,8 @@ const round_constants: [u32; 64] = [
 // The compression function of FIPS 180-4, on `size` bytes from each lane's start. The rounds are
 // unrolled, so the working variables and the schedule change places without being moved.
 simd fn compress(edit states: [Row; 8], bytes: [u8], starts: [Size; lanes], size: Size) {
+  require size % step_size == 0, starts.all(start => start + size <= bytes.size)
+
   var sums = states
   for at in 0..size by step_size {
     var schedule = load_words(bytes, starts, at), working = copy sums
@@ -177,6 +179,8 @@ simd fn compress(edit states: [Row; 8], bytes: [u8], starts: [Size; lanes], size
 
 // Returns the sixteen big-endian words that each lane has at this offset, with a row for each word.
 inline fn load_words(bytes: [u8], starts: [Size; lanes], at: Size) -> [Row; 16] {
+  require starts.all(start => start + at + step_size <= bytes.size)
+
   var rows = [[u32(0); lanes]; 16]
   for lane in 0..lanes {
     // Swapping the bytes as a row of 64 is what gets this compiled for 512-bit vectors.

@@ -3,13 +3,11 @@ import sha256
 import ./hashing { Piece }
 import ./parity { Count, max_blocks }
 import ./rolling
-import ./rows { chunk_size }
 
 pub const max_block_size = 1 << 30
 
 pub type BlockSize = Int
-  where chunk_size <= it <= max_block_size and it % chunk_size == 0,
-    "must be a multiple of 64, up to 1073741824"
+  where 64 <= it <= max_block_size and it % 64 == 0, "must be a multiple of 64, up to 1073741824"
 
 // Every block is `block_size` bytes long, except that the last may be shorter.
 pub data Layout { file_size: Size, block_size: BlockSize }

@@ -85,29 +85,52 @@ pub fn Encoder.new(numbers: [Number], indexes: [Number]) -> Encoder {
 // How many rows of a band are in memory while it's worked on.
 pub fn Encoder.rows_in_use(self) -> Size { @group_size + row_count(@parity) }
 
-// Returns a band of the parity blocks, with a row for each in the order of their numbers. `read`
-// fills a row with that band of the data block that has this index.
+// Returns a band of the parity blocks, with `width` bytes of each in the order of their numbers.
+// `read` fills a buffer with that band of the data block that has this index.
 pub fn Encoder.encode<E>(self, width: Size, read: fn(Number, edit [u8]) fails E) -> List<u8> {
-  require width % rows.chunk_size == 0
+  row_size = width.round_up(rows.chunk_size)
+  var scratch = List.filled(@group_size * row_size, u8(0))
+  var sums = @sum(edit scratch, (index, edit row) => read_row(index, width, edit row, read))
+  for group in @parity {
+    for member in group.members {
+      row = group.first_row + member.number - group.first
+      keep_row(edit sums, row, member.position, width)
+    }
+  }
 
-  var sums = List.filled(row_count(@parity) * width, u8(0))
-  var scratch = List.filled(@group_size * width, u8(0))
+  sums.truncate(@count * width)
+  sums
+}
+
+// Fills a row with the elements that `width` bytes of a block stand for, and then with zeros.
+fn read_row<E>(number: Number, width: Size, edit row: [u8], read: fn(Number, edit [u8]) fails E) {
+  require width % 64 == 0
+
+  read(number, edit row[..width])
+  row[width..].fill(0)
+  rows.regroup(edit row)
+}
+
+// Turns a row back into `width` bytes of a block, and moves them down to their position in a band.
+fn keep_row(edit band: [u8], row: Size, position: Size, width: Size) {
+  row_size = width.round_up(rows.chunk_size)
+  rows.regroup(edit band.chunk(row, row_size))
+  band.copy_items(row * row_size, position * width, width)
+}
+
+// Returns the sums at each point of the parity groups. `scratch` has room for one group's rows.
+fn Encoder.sum<E>(self, edit scratch: [u8], read: fn(Number, edit [u8]) fails E) -> List<u8> {
+  row_size = scratch.size / @group_size
+  var sums = List.filled(row_count(@parity) * row_size, u8(0))
   for group in @data {
     @absorb(edit scratch, group.first, @group_size, group.members, edit sums, read)
   }
 
   for group in @parity {
-    edit values = sums[group.first_row * width..][..group.size * width]
+    edit values = sums[group.first_row * row_size..][..group.size * row_size]
     transform.evaluate(edit values, group.first, group.size)
-
-    // Close the gaps that the group's unused points leave.
-    for member in group.members {
-      row = group.first_row + member.number - group.first
-      sums.copy_items(row * width, member.position * width, width)
-    }
   }
 
-  sums.truncate(@count * width)
   sums
 }
 
@@ -126,11 +149,28 @@ fn Encoder.absorb<E>(
   if size == 1 {
     read(first - max_blocks, edit polynomial)
   } else {
-    (half, middle) = (size / 2, polynomial.size / 2)
-    cut = members.partition_point(member => member.number < first + half)
-    @absorb(edit polynomial[..middle], first, half, members[..cut], edit sums, read)
-    @absorb(edit polynomial[middle..], first + half, half, members[cut..], edit sums, read)
-    transform.join(edit polynomial, first, size)
+    // Joining quarters is quicker, if no parity group needs the halves.
+    parts = if size >= 4 and @parity.all(group => group.size != size / 2) { 4 } else { 2 }
+    var rest = members
+    for n in 0..parts {
+      start = first + n * size / parts
+      cut = rest.partition_point(member => member.number < start + size / parts)
+      @absorb(
+        edit polynomial.chunk(n, polynomial.size / parts),
+        start,
+        size / parts,
+        rest[..cut],
+        edit sums,
+        read,
+      )
+      rest = rest[cut..]
+    }
+
+    if parts == 4 {
+      transform.join_quarters(edit polynomial, first, size)
+    } else {
+      transform.join(edit polynomial, first, size)
+    }
   }
 
   for group in @parity {
@@ -164,40 +204,44 @@ pub fn Solver.new(numbers: [Number], found: [Number], lost: [Number]) -> Solver 
   }
 }
 
-// Returns a band of the lost blocks, with a row for each in order. `read` fills a row with that
-// band of a found block, and `read_parity` with that of a parity block.
+// Returns a band of the lost blocks, with `width` bytes of each in order. `read` fills a buffer
+// with that band of a found block, and `read_parity` with that of a parity block.
 pub fn Solver.solve<E>(
   self,
   width: Size,
   read: fn(Number, edit [u8]) fails E,
   read_parity: fn(Number, edit [u8]) fails E,
 ) -> List<u8> {
-  var band = @encoder.encode(width, read)
-  band.grow_to(row_count(@encoder.parity) * width, 0)
-  var scratch = List.filled(@encoder.group_size * width, u8(0))
+  row_size = width.round_up(rows.chunk_size)
+  var scratch = List.filled(@encoder.group_size * row_size, u8(0))
+  var band = @encoder.sum(edit scratch, (index, edit row) => read_row(index, width, edit row, read))
 
-  // Going backward, no row is overwritten before it has been used.
-  for group in reverse @encoder.parity {
-    edit values = scratch[..group.size * width]
-    values.fill(0)
-    var unexplained = List.filled(width, u8(0))
+  // Replace each parity group's sums with the polynomial of what they leave unexplained.
+  for group in @encoder.parity {
+    edit values = band[group.first_row * row_size..][..group.size * row_size]
+    edit unexplained = scratch[..row_size]
+    var unused = 0
     for Member { position, number } in group.members {
-      read_parity(number, edit unexplained)
-      rows.add(edit unexplained, band.chunk(position, width))
-      edit row = values.chunk(number - group.first, width)
-      rows.add_scaled(edit row, unexplained, @parity_scales[position])
+      row = number - group.first
+      read_row(number, width, edit unexplained, read_parity)
+      rows.add(edit unexplained, values.chunk(row, row_size))
+      values[unused * row_size..(row + 1) * row_size].fill(0)
+      rows.add_scaled(edit values.chunk(row, row_size), unexplained, @parity_scales[position])
+      unused = row + 1
     }
 
+    values[unused * row_size..].fill(0)
     transform.interpolate(edit values, group.first, group.size)
-    band[group.first_row * width..][..values.size].copy_from(values)
   }
 
-  var solved = List.filled(@encoder.count * width, u8(0))
+  var solved = List.filled(@encoder.count * row_size, u8(0))
   for group in @lost {
     scratch.fill(0)
     @emit(edit scratch, group.first, group.size, group.members, band, edit solved)
   }
 
+  for position in 0..@encoder.count { keep_row(edit solved, position, position, width) }
+  solved.truncate(@encoder.count * width)
   solved
 }
 

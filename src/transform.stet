@@ -71,3 +71,16 @@ pub fn join(edit group: [u8], first: Int, count: Int) {
   middle = group.size / 2
   rows.undo_butterfly(edit group[..middle], edit group[middle..], point(first / (count / 2)))
 }
+
+// Joins the quarters of a group in pairs, and then its halves.
+pub fn join_quarters(edit group: [u8], first: Int, count: Int) {
+  require count >= 4
+
+  (half, quarter) = (count / 2, count / 4)
+  rows.undo_butterflies(
+    edit group,
+    point(first / quarter),
+    point((first + half) / quarter),
+    point(first / half),
+  )
+}

@@ -27,19 +27,23 @@ test "evaluating matches a sum of terms, and interpolating undoes it" (seed: u32
   var rng = random.new(seed)
   count = 1 << level
   first = count * rng.below(65536 / count)
-  coefficients = rng.bytes(64 * count)
+  coefficients = rng.bytes(128 * count)
 
   var group = copy coefficients
+  rows.regroup(edit group)
   evaluate(edit group, first, count)
+  rows.regroup(edit group)
   for row in 0..count {
-    var expected = List.filled(64, u8(0))
-    for n, coefficient in coefficients.chunks(64) {
+    var expected = List.filled(128, u8(0))
+    for n, coefficient in coefficients.chunks(128) {
       expected = plain.add_scaled(expected, coefficient, term_at(n, point(first + row)))
     }
 
-    expect group.chunk(row, 64) == expected
+    expect group.chunk(row, 128) == expected
   }
 
+  rows.regroup(edit group)
   interpolate(edit group, first, count)
+  rows.regroup(edit group)
   expect group == coefficients
 }
