@@ -9,7 +9,7 @@ import tasks
 import ./rolling
 
 // How long an output's bytes may wait before they're sent to the disk.
-const sync_interval = 10ms
+const sync_interval = 1ms
 
 // An input is read by offset, and its size has to be known first, so a pipe won't do.
 pub fn open(path: Path) -> io.File {
@@ -20,7 +20,11 @@ pub fn open(path: Path) -> io.File {
 
 // Fills the buffer from a part of the file that's known to have been there.
 pub fn read(file: io.File, at: Size, edit buffer: [u8]) {
-  if file.read_at(at, edit buffer) < buffer.size { fail file.error(:changed) }
+  // This blocks its thread, which has nothing else to do, and costs less than a wait.
+  match Disk.read_at(file.handle, at, edit buffer) {
+    :ok(size) => if size < buffer.size { fail file.error(:changed) }
+    :failed(reason) => fail file.error(reason)
+  }
 }
 
 // A new file that has no name yet. Any core may write any part of it.
@@ -72,6 +76,7 @@ pub fn Output.set_size(self, size: Size) {
 pub fn Output.write(self, at: Size, bytes: [u8]) {
   if rolling.run_at_start(bytes, 0) == bytes.size { return }
   @file.write_at(at, bytes) catch reason { fail @unwritable(reason) }
+  _ = tasks.yield_now()  // The task of `while_syncing` may be waiting for this thread.
 }
 
 pub fn Output.read(self, at: Size, edit buffer: [u8]) {

@@ -33,7 +33,7 @@ pub data Survey { places: Places, linked: List<Bool> }
 type Wanted {
   original: read Manifest,
   guide: read Guide?,
-  method: hashing.Method,
+  resources: Resources,
   first_twins: List<Number>,
   groups: List<Group>,
   // The first twins that have landmarks, by their keys.
@@ -52,7 +52,7 @@ type Group {
 fn Wanted.new(
   original: Manifest,
   guide: read Guide?,
-  method: hashing.Method,
+  resources: Resources,
   known: Number?,
 ) -> Wanted {
   var firsts = Map<(Hash, Size), Number>(), first_twins = List<Number>(), groups = List<Group>()
@@ -73,7 +73,7 @@ fn Wanted.new(
     }
   }
 
-  Wanted { original, guide, method, first_twins, groups, by_key }
+  Wanted { original, guide, resources, first_twins, groups, by_key }
 }
 
 fn landmark_of(guide: read Guide?, index: Number) -> landmarks.Landmark? {
@@ -82,10 +82,16 @@ fn landmark_of(guide: read Guide?, index: Number) -> landmarks.Landmark? {
 
 // Returns the candidates that are the blocks that they may be.
 fn Wanted.confirm(self, bytes: [u8], candidates: [Candidate]) -> List<Candidate> {
-  if @guide is some(guide) { return guide.link(@original, @method, bytes, candidates) }
+  if @guide is some(guide) {
+    return guide.link(@original, @resources.hashing, bytes, candidates)
+  }
 
   var confirmed = List<Candidate>()
-  for n, hash in hashes_of(@method, bytes, candidates.map(candidate => candidate.piece)) {
+  for n, hash in hashes_of(
+    @resources.hashing,
+    bytes,
+    candidates.map(candidate => candidate.piece),
+  ) {
     if hash == @original.blocks[candidates[n].index].hash { confirmed.push(candidates[n]) }
   }
 
@@ -103,17 +109,49 @@ type Findings {
 }
 
 // `bytes` begin at offset `start` of the copy. The batch is their first `size`, and they run on so
-// as to hold every window that starts there, if the copy does.
-type Batch { bytes: [u8], start: Size, size: Size }
+// as to hold every window that starts there, if the copy does. `marks` is none if there's no
+// guide, or if there are too many to be of use.
+type Batch { bytes: [u8], start: Size, size: Size, marks: List<Size>? }
+
+// Fills the buffer after its first `carried` bytes, and returns its marks. It reads a little at a
+// time, so that those are found while the bytes are in the core's cache.
+fn Wanted.read_batch<E>(
+  self,
+  start: Size,
+  carried: Size,
+  edit buffer: [u8],
+  read: fn(Size, edit [u8]) fails E,
+) -> List<Size>? {
+  var marks = List<Size>()
+  limit = if @guide is none { 0 } else { max_steps(buffer.size) }
+  for piece in hashing.cut(buffer.size, @resources.read_size()) {
+    (unread, end) = (max(piece.start, carried), piece.start + piece.size)
+    if unread < end { read(start + unread, edit buffer[unread..end]) }
+
+    first = max(piece.start - landmarks.window_size + 1, 0)
+    for mark in landmarks.marks(
+      buffer[first..end],
+      @original.layout.block_size,
+      limit - marks.size,
+    ) {
+      marks.push(first + mark)
+    }
+  }
+
+  if marks.size < limit { marks } else { none }
+}
+
+// Beyond this many marks, or blocks that they lead to, it's cheaper to slide over the bytes.
+fn max_steps(size: Size) -> Size { size / 32 + 1 }
 
 fn Findings.add_batch<E>(edit self, wanted: Wanted, batch: Batch, write: fn(Size, [u8]) fails E) {
   @try_candidates(wanted, batch, wanted.in_place_candidates(batch), write)
-  marks = @follow_landmarks(wanted, batch, write)
+  is_followed = @follow_landmarks(wanted, batch, write)
   for group in wanted.groups {
     end = min(batch.size, batch.bytes.size - group.window.size + 1)
     if end <= 0 { continue }
-    if marks is some(all_marks) {
-      stretches = landmarks.unmarked(all_marks, group.window.size, end)
+    if is_followed and batch.marks is some(marks) {
+      stretches = landmarks.unmarked(marks, group.window.size, end)
       @slide(wanted.original, group, group.unmarked, batch, stretches)
     } else {
       @slide(wanted.original, group, group.by_checksum.keys(), batch, [Stretch { start: 0, end }])
@@ -121,29 +159,25 @@ fn Findings.add_batch<E>(edit self, wanted: Wanted, batch: Batch, write: fn(Size
   }
 }
 
-// Finds the moved blocks that have landmarks, and returns the batch's marks. Returns none, and
-// finds nothing, if there's no guide or if the bytes are so repetitive that sliding would cost
-// less.
+// Finds the moved blocks that have landmarks. Returns false, and finds nothing, if the batch has no
+// list of marks, or if they lead to too many blocks.
 fn Findings.follow_landmarks<E>(
   edit self,
   wanted: Wanted,
   batch: Batch,
   write: fn(Size, [u8]) fails E,
-) -> List<Size>? {
-  guide = try wanted.guide
+) -> Bool {
+  marks = batch.marks else return false
   layout = wanted.original.layout
-  max_steps = batch.bytes.size / 32 + 1
   max_candidates = 2 * batch.size.ceil_div(layout.block_size) + 2
-  marks = landmarks.marks(batch.bytes, layout.block_size, max_steps)
-  if marks.size == max_steps { return none }
 
   var candidates = List<Candidate>(), steps = 0
   for mark in marks {
     indexes = wanted.by_key.get(landmarks.key_at(batch.bytes, mark)) else continue
     steps += indexes.size
-    if steps > max_steps { return none }
+    if steps > max_steps(batch.bytes.size) { return false }
     for index in indexes {
-      start = mark - (guide.landmarks[index]?.offset else panic("it has a key"))
+      start = mark - (landmark_of(wanted.guide, index)?.offset else panic("it has a key"))
       size = layout.size_of(index)
       fits = 0 <= start < batch.size and start + size <= batch.bytes.size
       if fits and @seen[index] is none and batch.start + start != layout.start(index) {
@@ -151,11 +185,11 @@ fn Findings.follow_landmarks<E>(
       }
     }
 
-    if candidates.size > max_candidates { return none }
+    if candidates.size > max_candidates { return false }
   }
 
   @try_candidates(wanted, batch, candidates, write)
-  marks
+  true
 }
 
 // Lists the blocks that seem to be at their own offsets.
@@ -256,7 +290,7 @@ pub fn find_blocks<E: Copy>(
   tail = find_tail(original, copy_size, read)
   if tail is some(index) { places[index] = copy_size - original.layout.size_of(index) }
 
-  wanted = Wanted(original, guide, resources.hashing, tail)
+  wanted = Wanted(original, guide, resources, tail)
   stride = max(resources.batch_blocks(block_size), 2) * block_size
   span = (span_blocks * block_size).round_up(stride)
   all_findings = workers.share(
@@ -270,8 +304,8 @@ pub fn find_blocks<E: Copy>(
         carried = if start == job * span { 0 } else { min(block_size - 1, size) }
         buffer.grow_to(size, 0)
         if carried > 0 { buffer.copy_items(stride, 0, carried) }
-        read(start + carried, edit buffer[carried..size])
-        batch = Batch { bytes: buffer[..size], start, size: min(stride, size) }
+        marks = wanted.read_batch(start, carried, edit buffer[..size], read)
+        batch = Batch { bytes: buffer[..size], start, size: min(stride, size), marks }
         worker.0.add_batch(wanted, batch, write)
       }
     },

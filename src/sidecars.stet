@@ -146,7 +146,7 @@ pub fn Sidecars.refuse_if_changed(self, numbers: [parity.Number]) {
 // those, so a damaged size can't hide later records, or have any bytes hashed twice.
 fn record_edges(file: io.File, resources: Resources) -> List<Size> {
   size = file.size()
-  pieces = hashing.cut(size, resources.batch_size.ceil_div(16))
+  pieces = hashing.cut(size, resources.read_size())
   markers = workers.map(resources.cores, pieces.size, (edit buffer, job) => {
     start = pieces[job].start
     read_size = min(pieces[job].size + marker.size - 1, size - start)

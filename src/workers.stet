@@ -28,6 +28,9 @@ pub fn Resources.for_file(size: Size) -> Resources {
   }
 }
 
+// How many bytes to read at a time, for work that should find them in the core's cache.
+pub fn Resources.read_size(self) -> Size { @batch_size.ceil_div(16) }
+
 // How many blocks to work on at a time. That's enough to fill the lanes of a hash, unless they're
 // very large.
 pub fn Resources.batch_blocks(self, block_size: Size) -> Size {
