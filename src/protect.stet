@@ -73,10 +73,16 @@ pub fn write_sidecar<E: Copy>(
   output.set_size(guide_at + if has_guide { records.guide_size(layout) } else { 0 })
   plan = Plan(layout, numbers, resources)
   with Gathered = Results {}, Jobs = workers.Counter(), ReadAhead = queue.Queue<List<u8>>.new(2) {
-    cores.each(2 + plan.helpers, thread => match thread {
-      0 => hash_pieces(layout.block_size)
-      1 => read_pieces(layout.file_size, resources.batch_size.ceil_div(4), read)
-      else => plan.help(read, output)
+    cores.each(2 + plan.helpers, thread => {
+      if thread == 0 { hash_pieces(layout.block_size) }
+      if thread == 1 {
+        read_pieces(layout.file_size, resources.batch_size.ceil_div(4), read)
+      }
+
+      plan.help(read, output)
+
+      // The checksum of a large file is usually still under way, so there's time for this.
+      if thread >= 2 and resources.cores > 1 { output.sync() }
     })
 
     (original, guide) = Gathered.finish(layout)
@@ -87,7 +93,7 @@ pub fn write_sidecar<E: Copy>(
   }
 }
 
-// The work of the threads that help.
+// The rest of the work. Some threads only help with that, and the other two join them once done.
 type Plan {
   layout: Layout,
   encoder: parity.Encoder,
@@ -100,8 +106,15 @@ type Job = fingerprint(Piece) | encode(Piece)
 
 fn Plan.new(layout: Layout, numbers: [parity.Number], resources: Resources) -> Plan {
   encoder = parity.Encoder(numbers, parity.consecutive(0, layout.block_count()))
-  helpers = (resources.cores - 1).clamp(2, 254)
-  for_bands = Resources { ..resources, cores: helpers - 1 }
+
+  // More helpers would take turns on the checksum's core.
+  helpers = max(resources.cores - 2, if resources.is_cached { 1 } else { 2 })
+  for_bands = if resources.is_cached {
+    resources
+  } else {
+    Resources { ..resources, cores: helpers - 1 }
+  }
+
   var encoding =
     for_bands.bands(layout.block_size, encoder.rows_in_use()).map(band => Job.encode(band))
   if numbers.is_empty() { encoding.clear() }
@@ -135,8 +148,6 @@ fn Plan.help<E>(self, read: fn(Size, edit [u8]) fails E, output: disk.Output) {
       }
     }
   }
-
-  output.sync()
 }
 
 fn read_pieces<E>(file_size: Size, piece_size: Size, read: fn(Size, edit [u8]) fails E) {
