@@ -1,5 +1,6 @@
 // A 64-bit CRC that can slide over bytes, at the same cost for a window of any size.
 import crc
+import parallel
 
 // A primitive polynomial, with its bits reversed. It's deliberately not a standard one, since all
 // records of one size that end in their own CRC have the same checksum by that CRC.
@@ -9,6 +10,10 @@ const entering: [u64; 256] = byte_checksums(0)
 
 // Each step of a checksum waits for the one before, so a core slides several windows side by side.
 const lanes = 4
+
+// A stretch of at least `min_shared` offsets is cut into parts, which other cores can take.
+const shared_parts = 4
+const min_shared = 1 << 16
 
 pub fn checksum(bytes: [u8]) -> u64 { polynomial.update_raw(0, bytes) }
 
@@ -45,12 +50,18 @@ pub fn Window.slide(self, bytes: [u8], stretches: [Stretch], wanted: Map<u64, Si
   if wanted.is_empty() { return hits }
 
   filter = Filter(wanted)
-  for stretch in stretches {
-    for part in @without_repeats(bytes, stretch) {
-      for of_lane in @slide_lanes(bytes, part.start, part.end, filter, wanted) {
-        for sum, offsets in of_lane {
-          for offset in offsets { record(edit hits, wanted, sum, offset) }
-        }
+  for stretch in stretches.flat_map(whole => @without_repeats(bytes, whole)) {
+    // A long stretch is shared with any idle cores, as when the copy has only one span.
+    length = stretch.end - stretch.start
+    parts = if length >= max(@size, min_shared) { shared_parts } else { 1 }
+    found = parallel.filled_by(parts, part => {
+      (start, end) = (length * part / parts, length * (part + 1) / parts)
+      @slide_lanes(bytes, stretch.start + start, stretch.start + end, filter, wanted)
+    })
+
+    for of_lane in found.flatten() {
+      for sum, offsets in of_lane {
+        for offset in offsets { record(edit hits, wanted, sum, offset) }
       }
     }
   }

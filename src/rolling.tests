@@ -49,3 +49,13 @@ test "sliding finds what a fresh checksum at each offset finds" (seed: u32) {
     }
   }
 }
+
+test "a long stretch gives the first offsets too" {
+  var rng = random.new(1)
+  bytes = rng.bytes(1001).repeat(70)
+  sum = checksum(bytes[500..564])
+  stretch = Stretch { start: 0, end: bytes.size - 63 }
+  limit = each(3, 100)
+  expect Window(64).slide(bytes, [stretch], Map.of_pairs([(sum, Size(limit))]))[sum]
+    == List.filled_by(min(limit, 70), n => Size(500 + 1001 * n))
+}
