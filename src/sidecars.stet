@@ -94,7 +94,9 @@ fn scan(file: io.File, position: Size, resources: Resources) -> List<Found> {
     .map(resources.cores, batches.size, (edit buffer, job) => {
       batch = batches[job]
       size = batch[0].end - batch[0].start
-      buffer.grow_to(batch.size * size, 0)
+
+      // With room for one more, it's as large as the search's buffer, which then reuses its memory.
+      buffer.grow_to(batch.size * size + min(size, resources.batch_size), 0)
       for n, place in batch { disk.read(file, place.start, edit buffer.chunk(n, size)) }
       decode_batch(batch, buffer[..batch.size * size], resources.hashing)
     })
