@@ -44,7 +44,7 @@ Unwritable is Shown {
 // any of their names or links.
 pub fn create<T: Owned, E>(path: Path, fill: fn(Output) -> T fails E | io.Error) -> T {
   refuse_if_taken(path)
-  if path.display().ends_with("/") { fail io.error(path, :invalid) }
+  if path.display().ends_with("/") or path.name() is none { fail io.error(path, :invalid) }
 
   file_details.with_parent(path, (folder, name) => {
     file_changes.with_uncommitted_file_in(folder, name, SaveOptions { mode: 0o666 }, pending => {

@@ -53,6 +53,11 @@ test "protect refuses what it can't do, and writes nothing" with scenarios {
   with_sidecar(() => {
     write_file("large", List.filled(64 * 32768 + 1, u8(0)))
     expect run_command("protect nothing -o a") == refusal("\"nothing\": no such file or folder")
+    for name in ["a/", "a/."] {
+      expect run_command("protect file -o {name}")
+        == refusal("\"{name}\": the path or the operation is invalid")
+    }
+
     expect run_command("protect file -o file") == refusal("\"file\": it already exists")
     expect run_command("protect large -o a -b 64")
       == refusal("this file needs a --block-size of at least 128, to fit in 32768 blocks")

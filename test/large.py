@@ -46,3 +46,26 @@ expect_repair(rng.randbytes(32768 * 64), b"", 64, lost=32768)
 mib = 1 << 20
 original = rng.randbytes(mib) + bytes(20 * mib) + b"abc" * 8 * mib + rng.randbytes(mib + 5)
 expect_repair(original, rng.randbytes(50 * mib) + original[1:], mib, lost=1)
+
+# The first version of the program wrote these same bytes, without the guide at the end. Both parts
+# are pinned, since sidecars that exist have to go on working.
+rng = random.Random(2)
+original = b"".join(rng.randbytes(9 * mib + n) + bytes(mib + n) for n in range(6))
+original += rng.randbytes(12345)
+Path("file").write_bytes(original)
+mend("protect file -o guided")
+sidecar = Path("guided").read_bytes()
+first_version, guide = sidecar[:3275409], sidecar[3275409:]
+assert hashlib.sha256(first_version).hexdigest()[:32] == "b4b11aef5eec78f155255c32442f3026"
+assert hashlib.sha256(guide).hexdigest()[:32] == "4b0e310e005481cbfc28ab4efc260558"
+Path("plain").write_bytes(first_version)
+
+# A guide changes no answer, for a copy with scattered damage that has lost its end.
+damaged = bytearray(original[: len(original) * 99 // 100])
+for _ in range(25):
+    at = rng.randrange(len(damaged))
+    damaged[at : at + rng.choice([0, 3000])] = rng.randbytes(rng.choice([0, 3000]))
+Path("copy").write_bytes(damaged)
+assert mend("check file guided") == mend("check file plain")
+assert mend("repair copy guided -o one") == mend("repair copy plain -o other")
+assert Path("one").read_bytes() == Path("other").read_bytes() == original
