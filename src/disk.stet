@@ -47,6 +47,8 @@ pub fn create<T: Owned, E>(path: Path, fill: fn(Output) -> T fails E | io.Error)
   if path.display().ends_with("/") or path.name() is none { fail io.error(path, :invalid) }
 
   file_details.with_parent(path, (folder, name) => {
+    claim before file_changes.with_uncommitted_file_in(_, saved, _, _) { saved == name }
+
     file_changes.with_uncommitted_file_in(folder, name, SaveOptions { mode: 0o666 }, pending => {
       answer = fill(Output { file: pending.file, path })
       refuse_if_taken(path)  // Filling may have taken minutes.

@@ -29,6 +29,7 @@ claim never uses files except [
 ]
 
 claim before file_details.with_parent(path, _) { last io.exists(path) returned false }
+claim never uses file_changes.with_uncommitted_file_in except [disk.create]
 
 // Writes a small recovery file, and later uses it to mend a damaged copy.
 type Command =
