@@ -107,8 +107,13 @@ type Job = fingerprint(Piece) | encode(Piece)
 fn Plan.new(layout: Layout, numbers: [parity.Number], resources: Resources) -> Plan {
   encoder = parity.Encoder(numbers, parity.consecutive(0, layout.block_count()))
 
-  // More helpers would take turns on the checksum's core.
-  helpers = max(resources.cores - 2, if resources.is_cached { 1 } else { 2 })
+  // More helpers would take turns on the checksum's core. But wide bands are slower, and need one.
+  helpers = if resources.is_cached {
+    max(resources.cores - 2, 1)
+  } else {
+    (resources.cores - 1).clamp(2, 254)
+  }
+
   for_bands = if resources.is_cached {
     resources
   } else {
