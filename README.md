@@ -37,6 +37,11 @@ says how to make the rest, and takes the new sidecar beside the old one.
 size in bytes. The output has to be a new file. A sidecar that's damaged too still works with what's
 left of it. Its format is at the top of src/records.stet.
 
+The sidecar of a file over 4 MiB, with blocks of 16 KiB or more, ends with a guide of 44 bytes a
+block. That lets all cores share the whole file's SHA-256, and makes the search much quicker. A
+sidecar that has lost its guide, or was made before there were any, gives the same answers more
+slowly.
+
 | Exit code | Meaning |
 |-|-|
 | 0 | The sidecar was written, the repair is complete, or the checked copy is intact |
@@ -45,10 +50,24 @@ left of it. Its format is at the top of src/records.stet.
 | 3 | The checked copy is damaged, and can be mended |
 
 ## Sizes and speed
-A file can have 32,768 blocks of up to 1 GiB, and as many parity blocks. The file is streamed, but
-the parity that's made or used is held in memory, two or three times over. On four cores, a 2 GiB
-file took 2 s and 200 MB to protect, and 7 s and 300 MB to repair with nearly 5% lost and the rest
-shifted. An 8 GiB file took 9 s and 32 s.
+A file can have 32,768 blocks of up to 1 GiB, and as many parity blocks. These times are for a
+cached 2 GiB file with the default options, on four busy cores with AVX-512. There one core took
+about 2.6 s to work out the file's SHA-256, which is the least that `protect` can take, and the disk
+took 1.3 s to store a copy.
+
+| Command | Seconds | Peak memory |
+|-|-|-|
+| `protect` | 2.9 | 22 MB |
+| `check`, intact | 0.6 | 24 MB |
+| `repair`, with one byte overwritten | 1.6 | 25 MB |
+| `check`, with 3% lost and most of the rest moved | 1.5 | 27 MB |
+| `repair` of that copy | 1.9 | 27 MB |
+| The same, with no guide | 6.6 | 87 MB |
+
+Parity is worked out a narrow band of every block at a time, which relies on the system's cache. A
+file that's larger than a third of the available memory is read in wide bands instead, and then the
+parity that's made or used is held in memory, up to three times over. An 8 GiB file took 13 s to
+protect and 10 s to repair that way, in under 600 MB.
 
 ## What's proved
 - The only change that the program makes to the disk is to save a file under a name that it has just
@@ -60,13 +79,17 @@ shifted. An 8 GiB file took 9 s and 32 s.
 
 ## What's checked at run time
 - Every repair and check compares the SHA-256 of what it put together with the original's, before it
-  reports success or keeps an output.
+  reports success or keeps an output. With a guide it does that a block at a time: each has to take
+  the hash from one saved state to the next, starting from a new hash and ending in that digest.
 - Indexes and arithmetic outside that decoder are guarded where they aren't proved.
 
 ## What's only tested
-- The search finds each block whose bytes are anywhere in the copy, and reads the copy once, plus
-  less than a block. A repair then reads the good blocks once to solve, and once to write.
-- Any N parity blocks mend any N lost ones. The fast arithmetic is compared with plain versions.
+- The search finds each block whose bytes are anywhere in the copy, with a guide or without. It reads
+  the copy once, plus less than a 64th of it and a block. A repair then reads the good blocks once to
+  solve, and once more if the search didn't write them.
+- Any N parity blocks mend any N lost ones. The fast arithmetic, hashing and rolling checksums are
+  compared with plain versions.
+- Checking a block at a time accepts no other file, whatever the guide says.
 - An incomplete repair leaves no output. After a kill, a power cut or a failing disk, an output is
   whole or isn't there.
 - Sidecars read back, and one bad byte costs only the record that it's in.
