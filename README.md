@@ -66,7 +66,7 @@ took 1.3 s to store a copy.
 
 Parity is worked out a narrow band of every block at a time, which relies on the system's cache. A
 file that's larger than a third of the available memory is read in wide bands instead, and then the
-parity that's made or used is held in memory, up to three times over. An 8 GiB file took 13 s to
+parity that's made or used is held in memory, about three times over. An 8 GiB file took 13 s to
 protect and 10 s to repair that way, in under 600 MB.
 
 ## What's proved

@@ -50,6 +50,12 @@ pub fn Guide.link(
   bytes: [u8],
   candidates: [Candidate],
 ) -> List<Candidate> {
+  require candidates.all(candidate => {
+    candidate.index < original.blocks.size
+      and candidate.piece.size == original.layout.size_of(candidate.index)
+      and candidate.piece.start + candidate.piece.size <= bytes.size
+  })
+
   var hashes = candidates.map(candidate => @hash_before(original.layout, candidate.index))
   hashing.add_each(method, edit hashes, bytes, candidates.map(candidate => candidate.piece))
 

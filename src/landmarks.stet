@@ -27,6 +27,8 @@ fn sieve(block_size: Size) -> u8 {
 }
 
 pub fn key_at(bytes: [u8], at: Size) -> u64 {
+  require at + window_size <= bytes.size
+
   window = bytes[at..][..window_size]
   var key = u64(0)
   for row in 0..window_size by row_size { key = key.rotate_left(7) +% window.load_le64(row) }

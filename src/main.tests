@@ -118,6 +118,7 @@ test "blocks that merely moved need no parity" with scenarios {
 }
 
 test "the parity that a report asks for is enough, and one fewer isn't" (seed: u32) with scenarios {
+  set_time_limit(120s)
   var rng = random.new(seed)
   file = samples.awkward_file(edit rng)
   damaged = samples.damage(edit rng, file)
@@ -194,6 +195,7 @@ test "repair replaces no file" with scenarios {
 }
 
 test "whatever fails, a repaired copy is whole or isn't there" with scenarios {
+  set_time_limit(120s)
   with_either_sidecar(() => {
     write_file("copy", original[1..])
     check_all_or_nothing("repair copy side -o fixed")

@@ -46,6 +46,8 @@ pub data Stretch { start: Size, end: Size }
 // to look for, each with the most offsets to return for it. A window that only repeats the one
 // before it, in a run of one byte, may be left out.
 pub fn Window.slide(self, bytes: [u8], stretches: [Stretch], wanted: Map<u64, Size>) -> Hits {
+  require stretches.all(stretch => stretch.end + @size - 1 <= bytes.size)
+
   var hits = Hits()
   if wanted.is_empty() { return hits }
 
