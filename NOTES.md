@@ -13,7 +13,7 @@
 6. The search reads my copy about once, whatever the damage is.
 
 ## Other rules
-- An output's name has to be free when the work starts and when it ends. Two runs that finish at the same moment with the same output may both succeed, and the later one's file stays.
+- An output's name has to be free when the work starts and when it ends. Of two runs with the same output, the first to finish keeps it, and the other exits with code 2.
 - Inputs have to be regular files. One that can't be read, or that changes while it's read, ends the run with exit code 2, and isn't counted as damage.
 - The usual block size is the smallest power of two that's at least 64, is at least four times the square root of the file's size, and gives at most 32,768 blocks. A share of parity is rounded up to a whole block.
 - A sidecar has its checksums at both ends. One of those copies has to survive whole, in any of the sidecars that are given.

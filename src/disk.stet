@@ -43,13 +43,20 @@ Unwritable is Shown {
 // whole, and only if `fill` succeeds. Refusing every name that's taken protects the inputs, under
 // any of their names or links.
 pub fn create<T: Owned, E>(path: Path, fill: fn(Output) -> T fails E | io.Error) -> T {
+  // The name is looked at again once the work has begun, and is still free.
+  claim before file_changes.PendingFile.commit(_) {
+    io.exists(path).calls.size >= 2 and last io.exists(path) returned false
+  }
+
   refuse_if_taken(path)
   if path.display().ends_with("/") or path.name() is none { fail io.error(path, :invalid) }
 
   file_details.with_parent(path, (folder, name) => {
     claim before file_changes.with_uncommitted_file_in(_, saved, _, _) { saved == name }
 
-    file_changes.with_uncommitted_file_in(folder, name, SaveOptions { mode: 0o666 }, pending => {
+    // The commit syncs before it renames, and a file that arrives meanwhile has to be kept too.
+    options = SaveOptions { mode: 0o666, overwrite: :nothing }
+    file_changes.with_uncommitted_file_in(folder, name, options, pending => {
       answer = fill(Output { file: pending.file, path })
       refuse_if_taken(path)  // Filling may have taken minutes.
       pending.commit()

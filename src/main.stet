@@ -31,6 +31,11 @@ claim never uses files except [
 claim before file_details.with_parent(path, _) { last io.exists(path) returned false }
 claim never uses file_changes.with_uncommitted_file_in except [disk.create]
 
+// The system is never allowed to replace a file, even one that arrives after the last look.
+claim before file_changes.with_uncommitted_file_in(_, _, options, _) {
+  options.overwrite is :nothing
+}
+
 // Writes a small recovery file, and later uses it to mend a damaged copy.
 type Command =
   | protect(file: cli.File, Protect)  // write a sidecar for a file

@@ -194,6 +194,31 @@ test "repair replaces no file" with scenarios {
   })
 }
 
+test "a file that takes the output's name at any moment of a run is kept" with scenarios {
+  with_sidecar(() => {
+    command = each("protect file -o new", "repair file side -o new")
+    operation = each(1..=80)
+    (outcome, was_first) = sim.pause_at_file_operation(
+      operation,
+      1m,
+      () => run_command(command),
+      _ => {
+        is_free = read_file_bytes("new") is none
+        if is_free { write_file("new", "mine") }
+        is_free
+      },
+    )
+
+    if operation == 80 { expect was_first is none }  // So no operation was left out.
+    if was_first == true {
+      expect read_file_bytes("new") == "mine".bytes
+      expect outcome.exit_code == 2 and outcome.stderr.ends_with("new\": it already exists\n")
+    } else {
+      expect outcome.exit_code == 0
+    }
+  })
+}
+
 test "whatever fails, a repaired copy is whole or isn't there" with scenarios {
   set_time_limit(120s)
   with_either_sidecar(() => {
@@ -253,4 +278,8 @@ test "two repairs of one copy can run at the same time" with scenarios {
     write_file("copy", original[1..])
     scenarios.check_concurrent("repair copy side -o a", "repair copy side -o b")
   })
+}
+
+test "of two runs with the same output, only one succeeds" with scenarios {
+  with_sidecar(() => scenarios.check_concurrent("protect file -o new", "repair file side -o new"))
 }
