@@ -6,8 +6,10 @@ import sim
 import server/scenarios {
   CommandResult, check_all_or_nothing, main_host, read_file_bytes, run_command, write_file,
 }
+import ./plain
 import ./records
 import ./samples { noise }
+import ./transform
 
 // Ten blocks of 64 bytes, and one of 10.
 const original: List<u8> = noise(650)
@@ -147,6 +149,19 @@ test "a damaged sidecar still mends what it can" with scenarios {
     write_file("side", sidecar[400..])  // It loses a manifest and a parity block.
     expect repair_copy(original[129..]).stdout.contains("3 needed, 2 usable")
     expect repair_copy(original[128..]).exit_code == 0
+  })
+}
+
+test "a file whose parity block holds another sidecar is mended" with scenarios {
+  var block = samples.sidecar_of("another file", 0, 1)
+  block.grow_to(320, 0)
+
+  // Parity block 0 of a file of one block is that block, divided by this.
+  file = plain.add_scaled([0; 320], block, transform.point(32768))
+  scenarios.run(main, autostart: false, files: [("file", file)], () => {
+    expect run_command("protect file -o side -b 320 -p 1").exit_code == 0
+    expect read_file_bytes("side") is some(sidecar) and sidecar.contains(block)
+    expect repair_copy([]).exit_code == 0
   })
 }
 

@@ -1,7 +1,8 @@
 // The sidecar's format. A sidecar is a series of records: the manifest, the parity blocks, the
 // manifest again, and for a large file a guide. It travels the same way as the file does, so each
 // record can be found and checked by itself, whatever has happened to the others. A record of an
-// unknown kind is passed over. Numbers are little-endian.
+// unknown kind is passed over. A body may hold any bytes, even the marker. Numbers are
+// little-endian.
 //
 //   A record                A manifest's body           A parity block's body
 //   8  the marker           8  the file's size          16 its manifest's id
@@ -25,8 +26,8 @@ import ./parity
 // The digit is the format's version.
 pub const marker: [u8; 8] = [0x89, 'M', 'E', 'N', 'D', '1', 0xfe, 0x00]
 
-const header_size = 13
-const hash_size = 16
+pub const header_size = 13
+pub const hash_size = 16
 const fingerprint_size = 24
 const landmark_size = 12
 const checkpoint_size = 32
@@ -97,6 +98,11 @@ fn frame(kind: u8, body: [u8]) -> List<u8> {
   var record = header(kind, body.size) + body
   record.extend(hash_of(record))
   record
+}
+
+// Returns the size of the record that starts with this header, if the header is to be believed.
+pub fn stated_size(bytes: [u8; header_size]) -> Size {
+  header_size + Int(bytes.load_le32(marker.size + 1)) + hash_size
 }
 
 // Returns how much of `bytes` the hash of the record at their start covers, if that much is there.

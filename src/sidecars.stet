@@ -1,6 +1,7 @@
 // Reads whatever has survived of one file's sidecars. Parity stays on disk until it's needed.
 import error
 import io
+import sha256
 import ./disk
 import ./guide { Guide }
 import ./hashing { Piece }
@@ -8,6 +9,10 @@ import ./manifest { Hash, Manifest }
 import ./parity
 import ./records { marker }
 import ./workers { Resources }
+
+// A record that runs past a marker either holds it or has a damaged size, and only its hash can
+// tell. Sizes that are false can overlap, so they may only cost this many passes over a sidecar.
+const max_wasted_passes = 4
 
 // Where a good parity record is. `file` is a position in the list of sidecars.
 type Stored { file: Size, start: Size, end: Size }
@@ -144,10 +149,54 @@ pub fn Sidecars.refuse_if_changed(self, numbers: [parity.Number]) {
   }
 }
 
-// Returns the offset of each marker, and then the file's size. A record has to end by the next of
-// those, so a damaged size can't hide later records, or have any bytes hashed twice.
+// Returns the offset of each marker that isn't inside a good record, and then the file's size. A
+// record has to end by the next of those, so a damaged size can't hide later records.
 fn record_edges(file: io.File, resources: Resources) -> List<Size> {
   size = file.size()
+  markers = find_markers(file, size, resources)
+  var edges = List<Size>(), good_until = 0, allowance = max_wasted_passes * size
+  for n, start in markers {
+    if start < good_until { continue }
+    edges.push(start)
+
+    // Nearly every record ends by the next marker, and is checked later, on all cores.
+    next = markers.get(n + 1) else break
+    end = stated_end(file, size, start) else continue
+    if end <= next or end - start > allowance { continue }
+    if is_hash_right(file, start, end, resources) {
+      good_until = end
+    } else {
+      allowance -= end - start
+    }
+  }
+
+  edges + [size]
+}
+
+// Where the header at `start` says that its record ends, if that's possible.
+fn stated_end(file: io.File, file_size: Size, start: Size) -> Size? {
+  var header = [u8(0); records.header_size]
+  if start + header.size > file_size { return none }
+  disk.read(file, start, edit header)
+  size = records.stated_size(header)
+  if size <= min(file_size - start, records.max_size) { start + size } else { none }
+}
+
+// Whether the bytes in start..end finish with their own hash. A damaged size may be huge, so
+// they're read a piece at a time.
+fn is_hash_right(file: io.File, start: Size, end: Size, resources: Resources) -> Bool {
+  var hash = sha256.Sha256(), saved = [u8(0); records.hash_size], buffer = List<u8>()
+  for piece in hashing.cut(end - start - saved.size, resources.read_size()) {
+    buffer.grow_to(piece.size, 0)
+    disk.read(file, start + piece.start, edit buffer[..piece.size])
+    hash.add(buffer[..piece.size])
+  }
+
+  disk.read(file, end - saved.size, edit saved)
+  hash.digest().starts_with(saved)
+}
+
+fn find_markers(file: io.File, size: Size, resources: Resources) -> List<Size> {
   pieces = hashing.cut(size, resources.read_size())
   markers = workers.map(resources.cores, pieces.size, (edit buffer, job) => {
     start = pieces[job].start
@@ -157,5 +206,5 @@ fn record_edges(file: io.File, resources: Resources) -> List<Size> {
     buffer[..read_size].find_all_bytes(marker).map(at => Size(start + at))
   })
 
-  markers.flatten() + [size]
+  markers.flatten()
 }

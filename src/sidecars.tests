@@ -39,6 +39,69 @@ test "a marker is found once, wherever the batches end" {
   expect record_edges(io.open("side"), resources) == [0, 121, 232, 343, 464]
 }
 
+// What a body may hold that looks like the start of a record.
+type Decoy = junk(u8) | marker | header(size: u8) | whole_record
+type Decoys = List<Decoy> where it.size <= 3
+
+fn body_with(decoys: Decoys) -> List<u8> {
+  var body = decoys.flat_map(decoy => match decoy {
+    :junk(size) => noise(size % 100)
+    :marker => copy marker[..]
+    :header(size) => concat([marker, "P", u32(size).le_bytes()])
+    :whole_record => records.encode_manifest(manifest_of("another file"))
+  })
+
+  body.grow_to(320, 0)
+  body
+}
+
+// Each of these parity records has 367 bytes.
+fn record_with(number: parity.Number, bytes: [u8]) -> List<u8> {
+  owner = records.id_of(manifest_of(file, 320))
+  samples.parity_record(records.ParityBlock { owner, number, bytes })
+}
+
+test "a parity block is read whole, whatever is in it" (first: Decoys, second: Decoys) {
+  bodies = [body_with(first), body_with(second)]
+  Fs.files["side"] =
+    concat([record_with(0, bodies[0]), sidecar_of(file, 0, 0, 320), record_with(1, bodies[1])])
+  sidecars = open(["side"])
+  expect sidecars.original == manifest_of(file, 320) and sidecars.numbers() == [0, 1]
+  expect sidecars.refuse_if_changed([0, 1]) succeeds
+  for number, body in bodies {
+    var block = [u8(0); 320]
+    sidecars.read_parity(number, 0, edit block)
+    expect block[..] == body
+  }
+}
+
+test "a checksum or a landmark's key may be the marker" {
+  var original = manifest_of(noise(2048), 1024), guide = samples.guide_of(noise(2048), 1024)
+  original.blocks[0].rolling = marker.load_le64(0)
+  guide.landmarks[1] = landmarks.Landmark { offset: 0, key: marker.load_le64(0) }
+  Fs.files["side"] =
+    records.encode_manifest(original) + records.encode_guide(records.id_of(original), guide)
+  sidecars = open(["side"])
+  expect sidecars.original == original and sidecars.guide == guide
+}
+
+test "a damaged size hides no later record, even one that holds a marker" (size: u16) {
+  var damaged = record_with(0, body_with([]))
+  damaged.store_le32(9, size % 1000)
+  damaged[50] ^= 1  // So it's damaged even if that was its true size.
+  Fs.files["side"] =
+    concat([damaged, record_with(1, body_with([:marker])), sidecar_of(file, 0, 0, 320)])
+  expect open(["side"]).numbers() == [1]
+}
+
+test "false headers that overlap don't have a sidecar read over and over" {
+  false_header = concat([marker, "P", u32(6000).le_bytes()])
+  Fs.files["side"] = false_header.repeat(1000) + sidecar_of(file, 0, 2)
+  expect open(["side"]).numbers() == [0, 1]
+  bytes_read = Disk.read_at.calls.sum(call => if call.result is some(:ok(size)) { size } else { 0 })
+  expect Fs.files["side"].size < bytes_read < 8 * Fs.files["side"].size
+}
+
 test "records that are hashed side by side are told from a damaged one among them" {
   var whole = sidecar_of(file, 0, 40)
   whole[121 + 111 * 17 + each(9, 50)] ^= 1
