@@ -146,6 +146,16 @@ fn mend(
 ) -> Report {
   claim if succeeds and result.outcome is :complete { repair.rebuild returned :complete }
 
+  // Each block that wasn't found takes one parity block, and one that was found takes none. More
+  // are asked for exactly when there are too few, and just the difference.
+  claim if succeeds {
+    lost = result.places.count(place => place is none)
+    result.usable_parity == held.numbers().size and match result.outcome {
+      :short_of_parity(short) => short.needed == lost - result.usable_parity > 0
+      :complete | :wrong_checksum => lost <= result.usable_parity
+    }
+  }
+
   original = held.original
   copy_size = damaged.size()
   resources = Resources.for_file(max(copy_size, original.layout.file_size))

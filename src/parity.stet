@@ -31,6 +31,11 @@ pub fn consecutive(first: Number, count: Count) -> List<Number> {
   List.filled_by(count, n => Number(first + n))
 }
 
+// In order, and each only once.
+pub spec fn is_rising(numbers: [Number]) -> Bool {
+  every n in 1..numbers.size { numbers[n - 1] < numbers[n] }
+}
+
 fn data_point(index: Number) -> Int { max_blocks + index }
 
 // One of the transform's groups, and its points that are in use. If all of a list's groups have

@@ -13,8 +13,9 @@ pub type Outcome = complete | short_of_parity(Shortfall) | wrong_checksum
 // `needed` more parity blocks would do. Making `count` of them from number `first` supplies those.
 pub data Shortfall { needed: Count, first: Number, count: Count }
 
-// Returns none if the parity blocks that are held, which all differ, are enough.
+// Returns none if the parity blocks that are held are enough.
 pub fn shortfall(lost: Count, held: [Number]) -> Shortfall? {
+  proved require parity.is_rising(held)
   claim (result is none) == (held.size >= lost)
   claim if result is some(short) { held.size + short.needed == lost }
 
@@ -36,10 +37,19 @@ pub fn shortfall(lost: Count, held: [Number]) -> Shortfall? {
 }
 
 pub fn lost_blocks(places: Places) -> List<Number> {
+  claim result.size == places.count(place => place is none)
+  claim every index: Number {
+    result.has(index) == (index < places.size and places[index] is none)
+  }
+
   parity.consecutive(0, places.size).filter(index => places[index] is none)
 }
 
 fn found_blocks(places: Places) -> List<Number> {
+  claim every index: Number {
+    result.has(index) == (index < places.size and places[index] is not none)
+  }
+
   parity.consecutive(0, places.size).filter(index => places[index] is not none)
 }
 

@@ -34,6 +34,9 @@ pub fn counted(count: Int, noun: Str) -> Text {
 fn bytes(count: Int) -> Text { counted(count, "byte") }
 
 fn Report.fates(self) -> List<Fate> {
+  // The account counts the same blocks as lost that the repair does.
+  claim result.count(fate => fate is :lost) == @places.count(place => place is none)
+
   var uses = Map<Hash, Int>()
   for block in @original.blocks { uses.increment(block.hash) }
   List.filled_by(@places.size, index => {

@@ -130,7 +130,12 @@ fn decode_batch(places: [Stored], bytes: [u8], method: hashing.Method) -> List<F
 }
 
 // The numbers of the good parity blocks, in rising order and each once.
-pub fn Sidecars.numbers(self) -> List<parity.Number> { @stored.keys().sorted() }
+pub fn Sidecars.numbers(self) -> List<parity.Number> {
+  claim parity.is_rising(result)
+  claim every number: parity.Number { result.has(number) == @stored.has(number) }
+
+  @stored.keys().sorted()
+}
 
 // Fills the buffer from an offset of a parity block. Its record isn't hashed again.
 pub fn Sidecars.read_parity(self, number: parity.Number, at: Size, edit buffer: [u8]) {
