@@ -85,6 +85,13 @@ pub fn Output.set_size(self, size: Size) {
 
 // Puts bytes in place of some of the file's zeros.
 pub fn Output.write(self, at: Size, bytes: [u8]) {
+  // Only zeros are ever skipped, and no failure is hidden.
+  claim if succeeds {
+    (every byte in bytes { byte == 0 }) or Disk.write_at(at: at, data: bytes) returned :done
+  }
+
+  claim before Disk.write_at(_, offset, data) { offset == at and data == bytes }
+
   if rolling.run_at_start(bytes, 0) == bytes.size { return }
   @file.write_at(at, bytes) catch reason { fail @unwritable(reason) }
   _ = tasks.yield_now()  // The task of `while_syncing` may be waiting for this thread.

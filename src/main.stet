@@ -203,6 +203,16 @@ fn check(damaged: io.File, held: Sidecars) -> Report {
 }
 
 fn run_repair(path: Path, sidecar_paths: [Path], out: Path) -> Exit {
+  // An output is kept only if the one repair that was tried is complete.
+  claim before file_changes.PendingFile.commit(_) {
+    mend.calls.size == 1 and last mend returned attempt and attempt.outcome is :complete
+  }
+
+  // A repair is called complete only once its output has been kept.
+  claim before conclude(told, _) {
+    if told.outcome is :complete { file_changes.PendingFile.commit returned _ }
+  }
+
   damaged = disk.open(path)
   held = sidecars.open(sidecar_paths)
   account = save_repair(damaged, held, out) catch disk.Unwritable(failure) {
@@ -216,6 +226,11 @@ fn run_repair(path: Path, sidecar_paths: [Path], out: Path) -> Exit {
 }
 
 fn save_repair(damaged: io.File, held: Sidecars, out: Path) -> Report {
+  // Zeros aren't written, so the output has to start as zeros, of the original's size.
+  claim before mend(_, _, _) {
+    any disk.Output.set_size(_, size) returned _ { size == held.original.layout.file_size }
+  }
+
   disk.create(out, output => {
     output.set_size(held.original.layout.file_size)
     attempt = output.while_syncing(() => damaged.fail_if_changed(() => {

@@ -94,6 +94,9 @@ fn Window.without_repeats(self, bytes: [u8], stretch: Stretch) -> List<Stretch> 
 
 // Returns where the run of this byte at the start of `bytes` ends.
 pub simd fn run_at_start(bytes: [u8], byte: u8) -> Size {
+  claim result <= bytes.size and every at in 0..result { bytes[at] == byte }
+  claim result == bytes.size or bytes[result] != byte
+
   for at in 0..bytes.size {
     if bytes[at] != byte { return at }
   }
