@@ -4,6 +4,7 @@
 // lanes of a vector go over twice as fast as the processor's SHA instructions do. With narrower
 // vectors they're slower, so the two are timed.
 import sha256 { Sha256 }
+import ./sha_spec { round_constants }
 
 pub type Method = one_by_one | side_by_side
 
@@ -68,8 +69,7 @@ pub fn add_each(method: Method, edit hashes: [Sha256], bytes: [u8], pieces: [Pie
   }
 }
 
-// All that a hash remembers of its input, apart from the size, after a multiple of 64 bytes.
-pub type State = [u32; 8]
+pub type State = sha_spec.State
 
 // Where std's saved hash has the words of its state, and its size. Both are little-endian.
 const saved_state_at = 2
@@ -117,69 +117,177 @@ fn add_side_by_side(edit hashes: [Sha256], bytes: [u8], pieces: [Piece]) {
 // One word for each lane.
 type Row = [u32; lanes]
 
-const round_constants: [u32; 64] = [
-  0x428a2f98, 0x71374491, 0xb5c0fbcf, 0xe9b5dba5, 0x3956c25b, 0x59f111f1, 0x923f82a4, 0xab1c5ed5,
-  0xd807aa98, 0x12835b01, 0x243185be, 0x550c7dc3, 0x72be5d74, 0x80deb1fe, 0x9bdc06a7, 0xc19bf174,
-  0xe49b69c1, 0xefbe4786, 0x0fc19dc6, 0x240ca1cc, 0x2de92c6f, 0x4a7484aa, 0x5cb0a9dc, 0x76f988da,
-  0x983e5152, 0xa831c66d, 0xb00327c8, 0xbf597fc7, 0xc6e00bf3, 0xd5a79147, 0x06ca6351, 0x14292967,
-  0x27b70a85, 0x2e1b2138, 0x4d2c6dfc, 0x53380d13, 0x650a7354, 0x766a0abb, 0x81c2c92e, 0x92722c85,
-  0xa2bfe8a1, 0xa81a664b, 0xc24b8b70, 0xc76c51a3, 0xd192e819, 0xd6990624, 0xf40e3585, 0x106aa070,
-  0x19a4c116, 0x1e376c08, 0x2748774c, 0x34b0bcb5, 0x391c0cb3, 0x4ed8aa4a, 0x5b9cca4f, 0x682e6ff3,
-  0x748f82ee, 0x78a5636f, 0x84c87814, 0x8cc70208, 0x90befffa, 0xa4506ceb, 0xbef9a3f7, 0xc67178f2,
-]
+spec fn lane_of(rows: [Row; 8], k: Int) -> State {
+  require 0 <= k < lanes
+  claim every n in 0..8 { result[n] == rows[n][k] }
+
+  [rows[0][k], rows[1][k], rows[2][k], rows[3][k], rows[4][k], rows[5][k], rows[6][k], rows[7][k]]
+}
+
+// A lane's working variables, from where they are before this round.
+spec fn working_of(rows: [Row; 8], round: Int, k: Int) -> State {
+  require 0 <= round <= 64, 0 <= k < lanes
+
+  [
+    rows[(64 - round) % 8][k],
+    rows[(65 - round) % 8][k],
+    rows[(66 - round) % 8][k],
+    rows[(67 - round) % 8][k],
+    rows[(68 - round) % 8][k],
+    rows[(69 - round) % 8][k],
+    rows[(70 - round) % 8][k],
+    rows[(71 - round) % 8][k],
+  ]
+}
 
 // The compression function of FIPS 180-4, on `size` bytes from each lane's start. The rounds are
 // unrolled, so the working variables and the schedule change places without being moved.
 simd fn compress(edit states: [Row; 8], bytes: [u8], starts: [Size; lanes], size: Size) {
   require size % step_size == 0, starts.all(start => start + size <= bytes.size)
+  claim every k in 0..lanes {
+    lane_of(states, k) == sha_spec.after_steps(lane_of(old states, k), bytes, starts[k], size / 64)
+  }
 
   var sums = states
   for at in 0..size by step_size {
-    var schedule = load_words(bytes, starts, at), working = copy sums
-    for round in 0..64 {
-      if round >= 16 {
-        for k in 0..lanes {
-          x = schedule[(round + 1) % 16][k]
-          y = schedule[(round + 14) % 16][k]
-          schedule[round % 16][k] = schedule[round % 16][k]
-            +% (x.rotate_right(7) ^ x.rotate_right(18) ^ (x >> 3))
-            +% schedule[(round + 9) % 16][k]
-            +% (y.rotate_right(17) ^ y.rotate_right(19) ^ (y >> 10))
-        }
-      }
-
-      for k in 0..lanes {
-        a = working[(64 - round) % 8][k]
-        b = working[(65 - round) % 8][k]
-        c = working[(66 - round) % 8][k]
-        d = working[(67 - round) % 8][k]
-        e = working[(68 - round) % 8][k]
-        f = working[(69 - round) % 8][k]
-        g = working[(70 - round) % 8][k]
-        h = working[(71 - round) % 8][k]
-        first = h
-          +% round_constants[round]
-          +% schedule[round % 16][k]
-          +% (g ^ (e & (f ^ g)))
-          +% (e.rotate_right(6) ^ e.rotate_right(11) ^ e.rotate_right(25))
-        second =
-          (a.rotate_right(2) ^ a.rotate_right(13) ^ a.rotate_right(22)) +% ((a & b) | (c & (a | b)))
-        working[(67 - round) % 8][k] = d +% first
-        working[(71 - round) % 8][k] = first +% second
-      }
+    invariant every k in 0..lanes {
+      lane_of(sums, k) == sha_spec.after_steps(lane_of(states, k), bytes, starts[k], at / 64)
     }
 
-    for n in 0..8 {
-      for k in 0..lanes { sums[n][k] = sums[n][k] +% working[n][k] }
-    }
+    add_step(edit sums, bytes, starts, at)
   }
 
   states = sums
 }
 
+inline fn add_step(edit sums: [Row; 8], bytes: [u8], starts: [Size; lanes], at: Size) {
+  require starts.all(start => start + at + step_size <= bytes.size)
+  claim every k in 0..lanes {
+    lane_of(sums, k) == sha_spec.after_step(lane_of(old sums, k), bytes, starts[k] + at)
+  }
+
+  var schedule = load_words(bytes, starts, at), working = copy sums
+  for round in 0..64 {
+    invariant every k in 0..lanes {
+      working_of(working, round, k)
+        == sha_spec.after_rounds(lane_of(sums, k), bytes, starts[k] + at, round)
+    }
+
+    invariant every k in 0..lanes {
+      every n in max(round - 16, 0)..max(round, 16) {
+        schedule[n % 16][k] == sha_spec.word(bytes, starts[k] + at, n)
+      }
+    }
+
+    if round >= 16 { extend_schedule(edit schedule, round) }
+    prove every k in 0..lanes {
+      schedule[round % 16][k] == sha_spec.word(bytes, starts[k] + at, round)
+    }
+
+    add_round(edit working, schedule, round)
+  }
+
+  add_rows(edit sums, working)
+}
+
+inline fn add_rows(edit sums: [Row; 8], working: [Row; 8]) {
+  claim every n in 0..8 {
+    every k in 0..lanes { sums[n][k] == (old sums)[n][k] +% working[n][k] }
+  }
+
+  for n in 0..8 {
+    for k in 0..lanes { sums[n][k] = sums[n][k] +% working[n][k] }
+  }
+}
+
+inline fn extend_schedule(edit schedule: [Row; 16], round: Int) {
+  require 16 <= round < 64
+  spec was = old schedule
+  claim every n in 0..16 { n == round % 16 or schedule[n] == was[n] }
+  claim every k in 0..lanes {
+    schedule[round % 16][k] == sha_spec.next_word(
+      was[(round - 2) % 16][k],
+      was[(round - 7) % 16][k],
+      was[(round - 15) % 16][k],
+      was[(round - 16) % 16][k],
+    )
+  }
+
+  for k in 0..lanes {
+    x = schedule[(round + 1) % 16][k]
+    y = schedule[(round + 14) % 16][k]
+    schedule[round % 16][k] = schedule[round % 16][k]
+      +% (x.rotate_right(7) ^ x.rotate_right(18) ^ (x >> 3))
+      +% schedule[(round + 9) % 16][k]
+      +% (y.rotate_right(17) ^ y.rotate_right(19) ^ (y >> 10))
+  }
+}
+
+inline fn add_round(edit working: [Row; 8], schedule: [Row; 16], round: Int) {
+  require 0 <= round < 64
+  claim every k in 0..lanes {
+    working_of(working, round + 1, k) == sha_spec.after_round(
+      working_of(old working, round, k),
+      round_constants[round],
+      schedule[round % 16][k],
+    )
+  }
+
+  for k in 0..lanes {
+    invariant every done in 0..k {
+      working_of(working, round + 1, done) == sha_spec.after_round(
+        working_of(old working, round, done),
+        round_constants[round],
+        schedule[round % 16][done],
+      )
+    }
+
+    invariant every n in 0..8 {
+      every left in k..lanes { working[n][left] == (old working)[n][left] }
+    }
+
+    spec before = working
+    a = working[(64 - round) % 8][k]
+    b = working[(65 - round) % 8][k]
+    c = working[(66 - round) % 8][k]
+    d = working[(67 - round) % 8][k]
+    e = working[(68 - round) % 8][k]
+    f = working[(69 - round) % 8][k]
+    g = working[(70 - round) % 8][k]
+    h = working[(71 - round) % 8][k]
+    first = h
+      +% round_constants[round]
+      +% schedule[round % 16][k]
+      +% (g ^ (e & (f ^ g)))
+      +% (e.rotate_right(6) ^ e.rotate_right(11) ^ e.rotate_right(25))
+    second =
+      (a.rotate_right(2) ^ a.rotate_right(13) ^ a.rotate_right(22)) +% ((a & b) | (c & (a | b)))
+    working[(67 - round) % 8][k] = d +% first
+    working[(71 - round) % 8][k] = first +% second
+    prove g ^ (e & (f ^ g)) == (e & f) ^ (~e & g)
+    prove (a & b) | (c & (a | b)) == (a & b) ^ (a & c) ^ (b & c)
+    prove first == sha_spec.first_sum(e, f, g, h, round_constants[round], schedule[round % 16][k])
+    prove second == sha_spec.second_sum(a, b, c)
+    spec next: State = [first +% second, a, b, c, d +% first, e, f, g]
+    prove next == sha_spec.after_round(
+      [a, b, c, d, e, f, g, h],
+      round_constants[round],
+      schedule[round % 16][k],
+    )
+    prove working_of(old working, round, k) == [a, b, c, d, e, f, g, h]
+    prove working_of(working, round + 1, k) == next by { cases round % 8 }
+    prove every done in 0..k {
+      working_of(working, round + 1, done) == working_of(before, round + 1, done)
+    }
+  }
+}
+
 // Returns the sixteen big-endian words that each lane has at this offset, with a row for each word.
 inline fn load_words(bytes: [u8], starts: [Size; lanes], at: Size) -> [Row; 16] {
   require starts.all(start => start + at + step_size <= bytes.size)
+  claim every n in 0..16 {
+    every k in 0..lanes { result[n][k] == bytes.load_be32(starts[k] + at + 4 * n) }
+  }
 
   var rows = [[u32(0); lanes]; 16]
   for lane in 0..lanes {
