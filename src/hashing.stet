@@ -34,6 +34,13 @@ pub fn Method.fastest() -> Method {
 
 pub data Piece { start: Size, size: Size }
 
+pub fn Piece.of(self, bytes: [u8]) -> [u8] {
+  from bytes
+  require @start + @size <= bytes.size
+
+  bytes[@start..@start + @size]
+}
+
 // Cuts 0..total into pieces of one size, of which the last may be shorter.
 pub fn cut(total: Size, size: Size) -> List<Piece> {
   require size > 0
@@ -50,22 +57,75 @@ pub fn digests(method: Method, bytes: [u8], pieces: [Piece]) -> List<[u8; 32]> {
   hashes.map(hash => hash.digest())
 }
 
+// Proofs follow a hash this far, which is twice the size of the largest file.
+pub const max_input = 1 << 46
+
+// Whatever `before` has been given, `after` has been given that and then `bytes`.
+pub spec fn is_added(before: Sha256, bytes: [u8], after: Sha256) -> Bool {
+  every input: List<u8> {
+    if before.has_input(input) and input.size + bytes.size <= max_input {
+      after.has_input(input + bytes)
+    }
+  }
+}
+
 // Adds each piece of `bytes` to a hash of its own, which has had a multiple of 64 bytes so far.
 pub fn add_each(method: Method, edit hashes: [Sha256], bytes: [u8], pieces: [Piece]) {
-  require hashes.size == pieces.size
+  require hashes.size == pieces.size, pieces.all(piece => piece.start + piece.size <= bytes.size)
+  claim if std_follows_spec() {
+    every n, piece in pieces { is_added((old hashes)[n], piece.of(bytes), hashes[n]) }
+  }
 
-  var first = 0
-  for alike in pieces.chunks_by(piece => piece.size) {
-    for group in alike.chunks(lanes) {
-      edit of_group = hashes[first..first + group.size]
-      if method is :side_by_side and group.size >= min_lanes {
-        add_side_by_side(edit of_group, bytes, group)
-      } else {
-        for n, piece in group { of_group[n].add(bytes[piece.start..][..piece.size]) }
-      }
-
-      first += group.size
+  var first: Size = 0
+  while first < pieces.size {
+    invariant first <= pieces.size
+    invariant every n in first..pieces.size { hashes[n] == (old hashes)[n] }
+    invariant if std_follows_spec() {
+      every n in 0..first { is_added((old hashes)[n], pieces[n].of(bytes), hashes[n]) }
     }
+
+    end = group_end(pieces, first)
+    if method is :side_by_side and end - first >= min_lanes {
+      add_side_by_side(edit hashes[first..end], bytes, pieces[first..end])
+    } else {
+      add_one_by_one(edit hashes[first..end], bytes, pieces[first..end])
+    }
+
+    first = end
+  }
+}
+
+// Returns the end of the group of pieces from `first` that can be hashed side by side.
+fn group_end(pieces: [Piece], first: Size) -> Size {
+  require first < pieces.size
+  claim first < result <= min(first + lanes, pieces.size)
+  claim every n in first..result { pieces[n].size == pieces[first].size }
+
+  limit = min(first + lanes, pieces.size)
+  for n in first + 1..limit {
+    if pieces[n].size != pieces[first].size { return n }
+  }
+
+  limit
+}
+
+fn add_one_by_one(edit hashes: [Sha256], bytes: [u8], pieces: [Piece]) {
+  require hashes.size == pieces.size, pieces.all(piece => piece.start + piece.size <= bytes.size)
+  claim every n, piece in pieces { is_added((old hashes)[n], piece.of(bytes), hashes[n]) }
+
+  for n, piece in pieces { add(edit hashes[n], piece.of(bytes)) }
+}
+
+pub fn add(edit hash: Sha256, bytes: [u8]) {
+  claim is_added(old hash, bytes, hash)
+
+  hash.add(bytes)
+  prove every input: List<u8> {
+    if (old hash).has_input(input) and input.size + bytes.size <= max_input {
+      hash.has_input(input + bytes)
+    }
+  } by {
+    hash.add_appends_input(old hash, input, bytes)
   }
 }
 
@@ -75,8 +135,65 @@ pub type State = sha_spec.State
 const saved_state_at = 2
 const saved_size_at = 34
 
+// What std would save of a hash that has this state after `size` bytes.
+fn saved_hash(state: State, size: Size) -> [u8; 106] {
+  claim every n in 0..8 { result.load_le32(saved_state_at + 4 * n) == state[n] }
+  claim result.load_le64(saved_size_at) == size
+
+  var saved = Sha256().save_state()
+  for n in 0..8 { saved.store_le32(saved_state_at + 4 * n, state[n]) }
+  saved.store_le64(saved_size_at, u64(size))
+  saved
+}
+
+// Std's hash has this state once it has been given `input`.
+pub spec fn is_state_after(state: State, input: [u8]) -> Bool {
+  input.size <= max_input and input.size % step_size == 0 and every hash: Sha256 {
+    if hash.is_saved_in(saved_hash(state, input.size)) { hash.has_input(input) }
+  }
+}
+
+// Std's hash takes a step as sha_spec.stet says. Both are written from FIPS 180-4, but no proof
+// ties the two, so this is a condition of each claim that mixes them. It's only tested.
+pub spec fn std_follows_spec() -> Bool {
+  opaque
+
+  every state: State {
+    every input: List<u8> {
+      every bytes: List<u8> {
+        every at in 0..bytes.size - 63 {
+          if is_state_after(state, input) and input.size + 64 <= max_input {
+            is_state_after(sha_spec.after_step(state, bytes, at), input + bytes[at..at + 64])
+          }
+        }
+      }
+    }
+  }
+}
+
+proof fn std_follows_steps(state: State, input: [u8], bytes: [u8], start: Int, count: Int) {
+  require std_follows_spec(), is_state_after(state, input), input.size + 64 * count <= max_input
+  require 0 <= start, 0 <= count, start + 64 * count <= bytes.size <= 1 << 48
+  claim is_state_after(
+    sha_spec.after_steps(state, bytes, start, count),
+    input + bytes[start..start + 64 * count],
+  )
+
+  if count > 0 {
+    std_follows_steps(state, input, bytes, start, count - 1)
+    at = start + 64 * (count - 1)
+    unfold std_follows_spec()
+    prove input + bytes[start..at] + bytes[at..at + 64] == input + bytes[start..start + 64 * count]
+  }
+}
+
 pub fn state_of(hash: Sha256) -> State {
   require hash.size() % step_size == 0
+  claim every input: List<u8> {
+    if hash.has_input(input) and input.size <= max_input {
+      is_state_after(result, input) and hash.size() == input.size
+    }
+  }
 
   saved = hash.save_state()
   var state = [u32(0); 8]
@@ -87,31 +204,83 @@ pub fn state_of(hash: Sha256) -> State {
 // Returns the hash that has this state after `size` bytes.
 pub fn resume(state: State, size: Size) -> Sha256 {
   require size % step_size == 0
+  claim every input: List<u8> {
+    if is_state_after(state, input) and input.size == size { result.has_input(input) }
+  }
 
-  var saved = Sha256().save_state()
-  for n in 0..8 { saved.store_le32(saved_state_at + 4 * n, state[n]) }
-  saved.store_le64(saved_size_at, u64(size))
-  Sha256.restore_state(saved) else panic("any state and size can be restored")
+  Sha256.restore_state(saved_hash(state, size)) else panic("any state and size can be restored")
 }
 
-// The pieces have one size. A spare lane hashes the first piece again.
+// A spare lane hashes the first piece again.
 fn add_side_by_side(edit hashes: [Sha256], bytes: [u8], pieces: [Piece]) {
   require hashes.size == pieces.size, 0 < pieces.size <= lanes
+  require pieces.all(
+    piece => piece.size == pieces[0].size and piece.start + piece.size <= bytes.size
+  )
+  claim if std_follows_spec() {
+    every n, piece in pieces { is_added((old hashes)[n], piece.of(bytes), hashes[n]) }
+  }
 
   var states = [[u32(0); lanes]; 8], starts = [pieces[0].start; lanes]
   for lane, hash in hashes {
+    invariant every k in 0..lane {
+      starts[k] == pieces[k].start and lane_of(states, k) == state_of(hashes[k])
+    }
+
     starts[lane] = pieces[lane].start
-    for n, word in state_of(hash) { states[n][lane] = word }
+    set_lane(edit states, lane, state_of(hash))
   }
 
   size = pieces[0].size.round_down(step_size)
   compress(edit states, bytes, starts, size)
   for lane, piece in pieces {
+    invariant every n in lane..pieces.size { hashes[n] == (old hashes)[n] }
+    invariant if std_follows_spec() {
+      every n in 0..lane { is_added((old hashes)[n], pieces[n].of(bytes), hashes[n]) }
+    }
+
     var state = [u32(0); 8]
     for n in 0..8 { state[n] = states[n][lane] }
-    hashes[lane] = resume(state, hashes[lane].size() + size)
-    hashes[lane].add(bytes[piece.start..][size..piece.size])
+    prove state == lane_of(states, lane)
+    hashes[lane] = finish_piece(hashes[lane], state, bytes, piece)
   }
+}
+
+inline fn set_lane(edit rows: [Row; 8], lane: Size, state: State) {
+  require lane < lanes
+  claim every k in 0..lanes {
+    lane_of(rows, k) == if k == lane { state } else { lane_of(old rows, k) }
+  }
+
+  for n in 0..8 { rows[n][lane] = state[n] }
+}
+
+// Returns `before` with a piece added, given the state after the piece's whole steps.
+fn finish_piece(before: Sha256, state: State, bytes: [u8], piece: Piece) -> Sha256 {
+  require before.size() % step_size == 0, piece.start + piece.size <= bytes.size
+  proved require state
+    == sha_spec.after_steps(state_of(before), bytes, piece.start, piece.size / 64)
+  claim if std_follows_spec() { is_added(before, piece.of(bytes), result) }
+
+  size = piece.size.round_down(step_size)
+  var hash = resume(state, before.size() + size)
+  prove every input: List<u8> {
+    if std_follows_spec() and before.has_input(input) and input.size + piece.size <= max_input {
+      hash.has_input(input + bytes[piece.start..piece.start + size])
+    }
+  } by {
+    std_follows_steps(state_of(before), input, bytes, piece.start, piece.size / 64)
+  }
+
+  add(edit hash, bytes[piece.start + size..piece.start + piece.size])
+  prove every input: List<u8> {
+    input
+        + bytes[piece.start..piece.start + size]
+        + bytes[piece.start + size..piece.start + piece.size]
+      == input + piece.of(bytes)
+  }
+
+  hash
 }
 
 // One word for each lane.

@@ -19,6 +19,19 @@ test "each hash is the one that std gives, by either method" (seed: u32, method:
   }
 }
 
+// This is the test of `std_follows_spec`, since `compress` is proved to follow the spec.
+test "std's hash takes the same step as a lane, from any state" (
+  state: State,
+  step: [u8; 64],
+  steps_before: u32,
+) {
+  var states = [[u32(0); lanes]; 8], hash = resume(state, 64 * Int(steps_before))
+  set_lane(edit states, 0, state)
+  compress(edit states, step, [0; lanes], 64)
+  hash.add(step)
+  for n, word in state_of(hash) { expect word == states[n][0] }
+}
+
 test "a hash resumes from its state, at any size" (rest: List<u8>, steps: u8) {
   var hash = Sha256()
   hash.add(List.filled(64 * Int(steps), steps))
