@@ -43,11 +43,15 @@ pub fn Link.new(start: Size, state: State) -> Link {
 pub fn Link.at_file_start() -> Link { Link(0, hashing.state_of(Sha256())) }
 
 // Bytes that could be written at the end of a link, and the hash that they'd leave.
-pub type Hashed { link: read Link, bytes: [u8], pub readonly hash: Sha256 }
+pub type Hashed {
+  pub readonly link: read Link,
+  pub readonly bytes: [u8],
+  pub readonly hash: Sha256,
+}
   claim if std_follows_spec() { is_added(@link.after, @bytes, @hash) }
 
 pub fn Link.hash(self, bytes: [u8]) -> Hashed {
-  claim result.bytes == bytes and result.link.end == @end
+  claim result.bytes == bytes and result.link == self
 
   var hash = @after
   hashing.add(edit hash, bytes)
@@ -61,7 +65,11 @@ pub fn hash_each(
   bytes: [u8],
   pieces: [Piece],
 ) -> List<Hashed> {
-  require links.size == pieces.size
+  require links.size == pieces.size, pieces.all(piece => piece.start + piece.size <= bytes.size)
+  claim result.size == links.size
+  claim every n, hashed in result {
+    hashed.link == links[n] and hashed.bytes == pieces[n].of(bytes)
+  }
 
   var hashes = links.map(link => link.after)
   hashing.add_each(method, edit hashes, bytes, pieces)

@@ -1,10 +1,10 @@
 // What a sidecar adds to make a large file quick to check. All works without it, but more slowly.
 //
 // A checkpoint is the state of the whole file's SHA-256 between two blocks. A block is linked if
-// its bytes take the hash from the checkpoint before it to the one after. The first starts from a
-// new hash, and the last has to end in the manifest's digest. So if every block is linked, the
-// whole file has that digest, whatever the checkpoints are. Blocks can be linked in any order.
+// its bytes take the hash from the checkpoint before it to the one after. So blocks can be told
+// apart and hashed in any order. A repair's verdict doesn't trust the checkpoints (chain.stet).
 import sha256 { Sha256 }
+import ./chain { Link, Part }
 import ./hashing { Piece }
 import ./landmarks { Landmark }
 import ./manifest { Layout, Manifest }
@@ -28,13 +28,15 @@ pub fn Guide.fits(self, layout: Layout) -> Bool {
   true
 }
 
-// Returns the whole file's hash as it stands before a block.
-pub fn Guide.hash_before(self, layout: Layout, index: Number) -> Sha256 {
-  if index == 0 { Sha256() } else { hashing.resume(@checkpoints[index - 1], layout.start(index)) }
+// Returns an empty link at the start of a block.
+pub fn Guide.link_before(self, layout: Layout, index: Number) -> Link {
+  claim result.start == result.end == layout.start(index)
+
+  if index == 0 { Link.at_file_start() } else { Link(layout.start(index), @checkpoints[index - 1]) }
 }
 
 // Whether this is the whole file's hash as it stands after a block.
-pub fn Guide.is_hash_after(self, original: Manifest, index: Number, hash: Sha256) -> Bool {
+fn Guide.is_hash_after(self, original: Manifest, index: Number, hash: Sha256) -> Bool {
   if index == original.blocks.size - 1 { return hash.digest() == original.digest }
   hashing.state_of(hash) == @checkpoints[index]
 }
@@ -42,26 +44,42 @@ pub fn Guide.is_hash_after(self, original: Manifest, index: Number, hash: Sha256
 // Some bytes that may be a block.
 pub data Candidate { index: Number, piece: Piece }
 
-// Returns the candidates that are linked.
-pub fn Guide.link(
+spec fn spans_block(link: Link, layout: Layout, index: Number) -> Bool {
+  link.start == layout.start(index) and link.end - link.start == layout.size_of(index)
+}
+
+// Writes the candidates that are linked, and returns each with its link.
+pub fn Guide.link<E>(
   self,
   original: Manifest,
   method: hashing.Method,
   bytes: [u8],
   candidates: [Candidate],
-) -> List<Candidate> {
+  write: fn(Part) fails E,
+) -> List<(Candidate, Link)> {
   require candidates.all(candidate => {
     candidate.index < original.blocks.size
       and candidate.piece.size == original.layout.size_of(candidate.index)
       and candidate.piece.start + candidate.piece.size <= bytes.size
   })
 
-  var hashes = candidates.map(candidate => @hash_before(original.layout, candidate.index))
-  hashing.add_each(method, edit hashes, bytes, candidates.map(candidate => candidate.piece))
+  // Each block is written whole, and at its own offset.
+  claim if succeeds {
+    every (candidate, link) in result { spans_block(link, original.layout, candidate.index) }
+  }
 
-  var linked = List<Candidate>()
-  for n, candidate in candidates {
-    if @is_hash_after(original, candidate.index, hashes[n]) { linked.push(candidate) }
+  empty = candidates.map(candidate => @link_before(original.layout, candidate.index))
+  pieces = candidates.map(candidate => candidate.piece)
+
+  var linked = List<(Candidate, Link)>()
+  for n, hashed in chain.hash_each(method, empty, bytes, pieces) {
+    invariant every (candidate, link) in linked {
+      spans_block(link, original.layout, candidate.index)
+    }
+
+    if @is_hash_after(original, candidates[n].index, hashed.hash) {
+      linked.push((candidates[n], hashed.write(write)))
+    }
   }
 
   linked

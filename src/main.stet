@@ -5,8 +5,10 @@ import file_changes
 import file_details
 import io
 import system
+import ./chain { Part }
 import ./disk
 import ./guide
+import ./hashing
 import ./manifest { BlockSize, Layout }
 import ./parity { max_blocks }
 import ./protect
@@ -142,9 +144,15 @@ fn run_protect(path: Path, out: Path, options: Protect) -> Exit {
 fn mend(
   damaged: io.File,
   held: Sidecars,
-  write: concurrent fn(Size, [u8]) fails disk.Unwritable,
+  write: concurrent fn(Part) fails disk.Unwritable,
 ) -> Report {
   claim if succeeds and result.outcome is :complete { repair.rebuild returned :complete }
+
+  // A repair is complete only if the bytes that it wrote have the SHA-256 that it reports.
+  claim if succeeds { result.original == held.original }
+  claim if succeeds and result.outcome is :complete and hashing.std_follows_spec() {
+    any chain.is_whole(links, _) returned true { chain.is_original(links, held.original) }
+  }
 
   // Each block that wasn't found takes one parity block, and one that was found takes none. More
   // are asked for exactly when there are too few, and just the difference.
@@ -199,10 +207,14 @@ fn run_check(path: Path, sidecar_paths: [Path]) -> Exit {
 }
 
 fn check(damaged: io.File, held: Sidecars) -> Report {
-  damaged.fail_if_changed(() => mend(damaged, held, (_, _) => {}))
+  damaged.fail_if_changed(() => mend(damaged, held, _ => {}))
 }
 
 fn run_repair(path: Path, sidecar_paths: [Path], out: Path) -> Exit {
+  // All that's written comes from chain.stet, and leaves a link.
+  claim never uses disk.Output.write except [write_part]
+  claim never uses chain.put except [chain.Hashed.write]
+
   // An output is kept only if the one repair that was tried is complete.
   claim before file_changes.PendingFile.commit(_) {
     mend.calls.size == 1 and last mend returned attempt and attempt.outcome is :complete
@@ -234,7 +246,7 @@ fn save_repair(damaged: io.File, held: Sidecars, out: Path) -> Report {
   disk.create(out, output => {
     output.set_size(held.original.layout.file_size)
     attempt = output.while_syncing(() => damaged.fail_if_changed(() => {
-      mend(damaged, held, (at, bytes) => output.write(at, bytes))
+      mend(damaged, held, part => write_part(output, part))
     }))
 
     if attempt.outcome is not :complete { fail attempt }  // Failing discards the output.
@@ -242,6 +254,13 @@ fn save_repair(damaged: io.File, held: Sidecars, out: Path) -> Report {
   }) catch Report(incomplete) {
     incomplete
   }
+}
+
+fn write_part(output: disk.Output, part: Part) {
+  claim before disk.Output.write(_, at, bytes) { at == part.at and bytes == part.bytes }
+  claim if succeeds { disk.Output.write returned _ }
+
+  output.write(part.at, part.bytes)
 }
 
 fn conclude(account: Report, action: report.Action) -> Exit {

@@ -1,6 +1,6 @@
 // Puts the original together again, from the blocks that were found and from parity.
 import cores
-import sha256
+import ./chain { Link, Part }
 import ./guide { Candidate, Guide }
 import ./hashing { Piece }
 import ./manifest { Layout, Manifest }
@@ -53,7 +53,7 @@ fn found_blocks(places: Places) -> List<Number> {
   parity.consecutive(0, places.size).filter(index => places[index] is not none)
 }
 
-// Passes `write` each part of the original that the search hasn't, with its offset, and returns
+// Passes `write` each part of the original that the search hasn't, and returns
 // whether the whole has the original's checksum. `numbers` has a parity block's for each lost
 // block. `read` fills a buffer from an offset of the copy, and `read_parity` from one of a parity
 // block.
@@ -65,32 +65,49 @@ pub fn rebuild<E: Copy>(
   resources: Resources,
   read: concurrent fn(Size, edit [u8]) fails E,
   read_parity: concurrent fn(Number, Size, edit [u8]) fails E,
-  write: concurrent fn(Size, [u8]) fails E,
+  write: concurrent fn(Part) fails E,
 ) -> Outcome {
-  is_right = if guide is some(links) {
-    link_found(original, links, survey, resources, read, write)
-      and link_lost(original, links, survey.places, numbers, resources, read, read_parity, write)
-  } else {
-    solved = solve(original.layout, survey.places, numbers, resources, read, read_parity)
-    assemble(original, survey.places, solved, read, write)
+  claim if succeeds and result is :complete and hashing.std_follows_spec() {
+    any chain.is_whole(checked, _) returned true { chain.is_original(checked, original) }
   }
 
-  if is_right { :complete } else { :wrong_checksum }
+  // What the search wrote isn't taken on trust.
+  claim before chain.is_whole(checked, _) {
+    every link in survey.links {
+      any other in checked { other == link }
+    }
+  }
+
+  layout = original.layout
+  var links = copy survey.links
+  if guide is some(known) {
+    links.append(link_found(original, known, survey, resources, read, write))
+    links.append(
+      link_lost(layout, known, survey.places, numbers, resources, read, read_parity, write)
+    )
+  } else {
+    solved = solve(layout, survey.places, numbers, resources, read, read_parity)
+    links.push(assemble(layout, survey.places, solved, read, write))
+  }
+
+  links.sort_by_int(link => link.start)
+  if chain.is_whole(links, original) { :complete } else { :wrong_checksum }
 }
 
-// Writes the blocks that the search found but didn't link, and returns whether they're all linked.
+// Writes the blocks that the search found but didn't link, and returns the links of the right ones.
 fn link_found<E: Copy>(
   original: Manifest,
   guide: Guide,
   survey: Survey,
   resources: Resources,
   read: concurrent fn(Size, edit [u8]) fails E,
-  write: concurrent fn(Size, [u8]) fails E,
-) -> Bool {
+  write: concurrent fn(Part) fails E,
+) -> List<Link> {
   layout = original.layout
-  indexes = found_blocks(survey.places).filter(index => not survey.linked[index])
+  written = Set.of(survey.links.map(link => link.start))
+  indexes = found_blocks(survey.places).filter(index => not written.has(layout.start(index)))
   per_batch = resources.batch_blocks(layout.block_size)
-  counts = workers.map(resources.cores, indexes.size.ceil_div(per_batch), (edit buffer, job) => {
+  batches = workers.map(resources.cores, indexes.size.ceil_div(per_batch), (edit buffer, job) => {
     var candidates = List<Candidate>(), pieces = Map<(Size, Size), Piece>(), end = 0
     for index in indexes.chunk_up_to(job, per_batch) {
       offset = survey.places[index] else panic("only found blocks are read")
@@ -107,59 +124,42 @@ fn link_found<E: Copy>(
       candidates.push(Candidate { index, piece: pieces[(offset, size)] })
     }
 
-    linked = guide.link(original, resources.hashing, buffer, candidates)
-    for Candidate { index, piece } in linked {
-      write(layout.start(index), buffer[piece.start..][..piece.size])
-    }
-
-    linked.size
+    guide.link(original, resources.hashing, buffer, candidates, write).map(((_, link)) => link)
   })
 
-  counts.sum() == indexes.size
+  batches.flatten()
 }
 
-// Writes the lost blocks as they're solved for, and returns whether they're all linked.
+// Writes the lost blocks as they're solved for, and returns their links.
 fn link_lost<E: Copy>(
-  original: Manifest,
+  layout: Layout,
   guide: Guide,
   places: Places,
   numbers: [Number],
   resources: Resources,
   read: concurrent fn(Size, edit [u8]) fails E,
   read_parity: concurrent fn(Number, Size, edit [u8]) fails E,
-  write: concurrent fn(Size, [u8]) fails E,
-) -> Bool {
-  layout = original.layout
+  write: concurrent fn(Part) fails E,
+) -> List<Link> {
   lost = lost_blocks(places)
-  before = lost.map(index => guide.hash_before(layout, index))
-  after = solve_bands(
+  solve_bands(
     layout,
     places,
     numbers,
     resources,
     read,
     read_parity,
-    before,
-    (edit hashes, band, rows) => {
+    lost.map(index => guide.link_before(layout, index)),
+    (edit links, band, rows) => {
       pieces = List.filled_by(lost.size, n => Piece {
         start: n * band.size,
         size: layout.size_in_band(lost[n], band),
       })
 
-      hashing.add_each(resources.hashing, edit hashes, rows, pieces)
-      for n, piece in pieces {
-        if piece.size > 0 {
-          write(layout.start(lost[n]) + band.start, rows[piece.start..][..piece.size])
-        }
-      }
+      links =
+        chain.hash_each(resources.hashing, links, rows, pieces).map(hashed => hashed.write(write))
     },
   )
-
-  for n, index in lost {
-    if not guide.is_hash_after(original, index, after[n]) { return false }
-  }
-
-  true
 }
 
 // Works out the lost blocks from one parity block for each, a band at a time. It passes `add` each
@@ -222,29 +222,27 @@ fn solve<E: Copy>(
   )
 }
 
-// Passes each block to `write` with its offset, and returns whether they had the original's
-// checksum.
+// Writes each block in order, and returns one link for them all.
 fn assemble<E>(
-  original: Manifest,
+  layout: Layout,
   places: Places,
   solved: [u8],
   read: fn(Size, edit [u8]) fails E,
-  write: fn(Size, [u8]) fails E,
-) -> Bool {
-  var whole = sha256.Sha256(), block = List<u8>(), solved_used = 0
+  write: fn(Part) fails E,
+) -> Link {
+  var whole = Link.at_file_start(), block = List<u8>(), solved_used = 0
   for index, place in places {
-    size = original.layout.size_of(index)
+    size = layout.size_of(index)
     if place is some(offset) {
       block.grow_to(size, 0)
       read(offset, edit block[..size])
     } else {
-      block = copy solved.chunk(solved_used, original.layout.block_size)
+      block = copy solved.chunk(solved_used, layout.block_size)
       solved_used += 1
     }
 
-    whole.add(block[..size])
-    write(original.layout.start(index), block[..size])
+    whole = whole.hash(block[..size]).write(write)
   }
 
-  whole.digest() == original.digest
+  whole
 }

@@ -32,12 +32,12 @@ fn mend(
     outcome = rebuild(
       manifest_of(file, block_size),
       guide,
-      Survey { places, linked: List.filled(places.size, false) },
+      Survey { places, links: [] },
       numbers,
       resources,
       (at, edit buffer) => read_from(damaged, at, edit buffer),
       (number, at, edit buffer) => read_from(blocks.chunk(number - 3, block_size), at, edit buffer),
-      (at, bytes) => Mended.write(at, bytes),
+      part => Mended.write(part.at, part.bytes),
     )
     (outcome, Mended.contents())
   }

@@ -7,6 +7,7 @@
 // all.
 //
 // The copy is cut into spans, which the cores share, and a core reads a span a batch at a time.
+import ./chain { Link, Part }
 import ./guide { Candidate, Guide }
 import ./hashing { Piece }
 import ./landmarks
@@ -26,8 +27,8 @@ const span_blocks = 64
 // For each of the original's blocks, an offset at which the copy has it, or none if it's lost.
 pub type Places = List<Size?>
 
-// `linked` says which blocks have been linked by the guide, and written.
-pub data Survey { places: Places, linked: List<Bool> }
+// `links` has one for each time that a block was linked by the guide, and written.
+pub data Survey { places: Places, links: List<Link> }
 
 // What's looked for. Blocks with the same bytes are twins, and the first stands for them all.
 type Wanted {
@@ -80,12 +81,8 @@ fn landmark_of(guide: read Guide?, index: Number) -> landmarks.Landmark? {
   (try guide).landmarks[index]
 }
 
-// Returns the candidates that are the blocks that they may be.
+// Returns the candidates that have their blocks' hashes.
 fn Wanted.confirm(self, bytes: [u8], candidates: [Candidate]) -> List<Candidate> {
-  if @guide is some(guide) {
-    return guide.link(@original, @resources.hashing, bytes, candidates)
-  }
-
   var confirmed = List<Candidate>()
   for n, hash in hashes_of(
     @resources.hashing,
@@ -101,7 +98,7 @@ fn Wanted.confirm(self, bytes: [u8], candidates: [Candidate]) -> List<Candidate>
 // What one core has found so far.
 type Findings {
   in_place: List<Number> = [],
-  linked: List<Number> = [],
+  links: List<Link> = [],
   // For each first twin, the first offset at which its bytes were seen.
   seen: Places,
   // For each size of window and rolling checksum, how many matches have been hashed.
@@ -144,7 +141,7 @@ fn Wanted.read_batch<E>(
 // Beyond this many marks, or blocks that they lead to, it's cheaper to slide over the bytes.
 fn max_steps(size: Size) -> Size { size / 32 + 1 }
 
-fn Findings.add_batch<E>(edit self, wanted: Wanted, batch: Batch, write: fn(Size, [u8]) fails E) {
+fn Findings.add_batch<E>(edit self, wanted: Wanted, batch: Batch, write: fn(Part) fails E) {
   @try_candidates(wanted, batch, wanted.in_place_candidates(batch), write)
   is_followed = @follow_landmarks(wanted, batch, write)
   for group in wanted.groups {
@@ -165,7 +162,7 @@ fn Findings.follow_landmarks<E>(
   edit self,
   wanted: Wanted,
   batch: Batch,
-  write: fn(Size, [u8]) fails E,
+  write: fn(Part) fails E,
 ) -> Bool {
   marks = batch.marks else return false
   layout = wanted.original.layout
@@ -217,17 +214,23 @@ fn Findings.try_candidates<E>(
   wanted: Wanted,
   batch: Batch,
   candidates: [Candidate],
-  write: fn(Size, [u8]) fails E,
+  write: fn(Part) fails E,
 ) {
-  for Candidate { index, piece } in wanted.confirm(batch.bytes, candidates) {
-    own_offset = wanted.original.layout.start(index)
-    if batch.start + piece.start == own_offset { @in_place.push(index) }
-    @note(wanted.first_twins[index], batch.start + piece.start)
-    if wanted.guide is not none {
-      write(own_offset, batch.bytes[piece.start..][..piece.size])
-      @linked.push(index)
+  if wanted.guide is some(guide) {
+    method = wanted.resources.hashing
+    for (candidate, link) in guide.link(wanted.original, method, batch.bytes, candidates, write) {
+      @accept(wanted, batch, candidate)
+      @links.push(link)
     }
+  } else {
+    for candidate in wanted.confirm(batch.bytes, candidates) { @accept(wanted, batch, candidate) }
   }
+}
+
+fn Findings.accept(edit self, wanted: Wanted, batch: Batch, candidate: Candidate) {
+  offset = batch.start + candidate.piece.start
+  if offset == wanted.original.layout.start(candidate.index) { @in_place.push(candidate.index) }
+  @note(wanted.first_twins[candidate.index], offset)
 }
 
 fn Findings.note(edit self, first_twin: Number, offset: Size) {
@@ -283,7 +286,7 @@ pub fn find_blocks<E: Copy>(
   copy_size: Size,
   resources: Resources,
   read: concurrent fn(Size, edit [u8]) fails E,
-  write: concurrent fn(Size, [u8]) fails E,
+  write: concurrent fn(Part) fails E,
 ) -> Survey {
   block_size = original.layout.block_size
   var places: Places = List.filled(original.blocks.size, none)
@@ -318,13 +321,13 @@ pub fn find_blocks<E: Copy>(
     }
   }
 
-  var linked = List.filled(places.size, false)
+  var links = List<Link>()
   for findings in all_findings {
     for index in findings.in_place { places[index] = original.layout.start(index) }
-    for index in findings.linked { linked[index] = true }
+    links.extend(findings.links)
   }
 
-  Survey { places, linked }
+  Survey { places, links }
 }
 
 // A short last block needs a window of its own. It's usually still at the end, and finding it there

@@ -24,12 +24,12 @@ fn survey(original: Manifest, guide: Guide?, damaged: [u8], batch_size: Size) ->
         buffer.copy_from(damaged[at..at + buffer.size])
         Reads.add(buffer.size)
       },
-      (at, bytes) => Written.write(at, bytes),
+      part => Written.write(part.at, part.bytes),
     )
 
     expect Reads.total() < damaged.size + damaged.size / 64 + layout.block_size
     for index, block in Written.contents().chunks(layout.block_size) {
-      expected = if found.linked[index] {
+      expected = if found.links.any(link => link.start == layout.start(index)) {
         original.blocks[index].hash
       } else {
         hash_of(List.filled(block.size, u8(0)))
