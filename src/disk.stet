@@ -97,6 +97,27 @@ pub fn Output.write(self, at: Size, bytes: [u8]) {
   _ = tasks.yield_now()  // The task of `while_syncing` may be waiting for this thread.
 }
 
+pub spec data Write { at: Int, bytes: List<u8> }
+
+spec fn Write.covers(self, at: Int) -> Bool { @at <= at < @at + @bytes.size }
+
+// A byte of a file that starts as zeros, after these calls of `Output.write`.
+spec fn byte_after(writes: [Write], at: Int) -> u8 {
+  last = writes.last() else return 0
+  if last.covers(at) and last.bytes.any(byte => byte != 0) { return last.bytes[at - last.at] }
+  byte_after(writes[..writes.size - 1], at)
+}
+
+// If all that's written comes from one file, skipping zeros loses nothing, whatever the order of
+// the writes and however they overlap.
+pub proof fn skipping_zeros_is_safe(file: [u8], writes: [Write], at: Int) {
+  require every write in writes { appears_at(file, write.bytes, write.at) }
+  require 0 <= at < file.size
+  claim byte_after(writes, at) == if writes.any(write => write.covers(at)) { file[at] } else { 0 }
+
+  if not writes.is_empty() { skipping_zeros_is_safe(file, writes[..writes.size - 1], at) }
+}
+
 pub fn Output.read(self, at: Size, edit buffer: [u8]) {
   size = @file.read(at, edit buffer) catch reason { fail @unwritable(reason) }
   if size < buffer.size { fail @unwritable(:changed) }

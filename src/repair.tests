@@ -17,6 +17,43 @@ fn read_from(bytes: [u8], at: Size, edit buffer: [u8]) {
 
 locked port Mended = samples.Canvas
 
+// Searches and rebuilds, with a guide and parity that were made for these files.
+fn search_and_mend(
+  file: [u8],
+  damaged: [u8],
+  guide_source: [u8],
+  parity_source: [u8],
+  resources: Resources,
+  block_size: manifest.BlockSize,
+) -> (Outcome, List<u8>) {
+  original = manifest_of(file, block_size)
+  guide = samples.guide_of(guide_source, block_size)
+  with Mended = samples.Canvas(file.size) {
+    survey = search.find_blocks(
+      original,
+      guide,
+      damaged.size,
+      resources,
+      (at, edit buffer) => read_from(damaged, at, edit buffer),
+      part => Mended.write(part.at, part.bytes),
+    )
+
+    numbers = parity.consecutive(0, lost_blocks(survey.places).size)
+    blocks = samples.parity_of(parity_source, numbers, block_size)
+    outcome = rebuild(
+      original,
+      guide,
+      survey,
+      numbers,
+      resources,
+      (at, edit buffer) => read_from(damaged, at, edit buffer),
+      (number, at, edit buffer) => read_from(blocks.chunk(number, block_size), at, edit buffer),
+      part => Mended.write(part.at, part.bytes),
+    )
+    (outcome, Mended.contents())
+  }
+}
+
 fn mend(
   file: [u8],
   damaged: [u8],
@@ -66,4 +103,37 @@ test "a block that was wrongly taken for a good one fails the whole file's check
   has_guide = each(false, true)
   expect mend(file, file, [0, 63, 128], has_guide).0 is :wrong_checksum
   expect mend(file, file, [0, 63, none], has_guide).0 is :wrong_checksum
+}
+
+test "only the original is called complete, whichever inputs come from another file" (seed: u32) {
+  var rng = random.new(seed)
+  block_size = [64, 1344][rng.below(2)]
+  file = samples.awkward_file(edit rng, block_size) + [1]
+  var other = copy file
+  other[rng.below(file.size)] ^= 1
+
+  sources = List.filled_by(3, _ => if rng.chance(0.3) { other } else { file })
+  damaged = samples.damage(edit rng, sources[0], block_size)
+  resources = samples.any_resources(edit rng)
+  (outcome, written) = search_and_mend(file, damaged, sources[1], sources[2], resources, block_size)
+  if outcome is :complete { expect written == file }
+  if sources[1] == file and sources[2] == file { expect outcome is :complete }
+}
+
+test "cores that find the same blocks at the same time write the original" {
+  file = concat([noise(2 * 2048), [u8(0); 2048], noise(100, 1)])
+
+  // The second copy of the file is in another span.
+  damaged = concat(["x", file, List.filled(64 * 2048, u8(7)), file])
+  resources = Resources { cores: 2, batch_size: 1 << 16 }
+  simulate(only: [], () => {
+    expect search_and_mend(file, damaged, file, file, resources, 2048) == (:complete, file)
+  })
+}
+
+test "a block that's solved from wrong parity fails the whole file's checksum" {
+  file = noise(192)
+  lost = 64 * each(0..3)
+  damaged = concat([file[..lost], file[lost + 64..]])
+  expect search_and_mend(file, damaged, file, noise(192, 1), Resources {}, 64).0 is :wrong_checksum
 }

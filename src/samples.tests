@@ -130,13 +130,20 @@ pub fn any_resources(edit rng: random.Rng) -> Resources {
   }
 }
 
-// What cores have written to a file that starts as zeros.
-pub port type Canvas { bytes: List<u8> }
+// What cores have written to a file that starts as zeros. A real output skips zeros, so no byte may
+// be given two different values.
+pub port type Canvas { bytes: List<u8?>, writes: Size = 0 }
 
-pub fn Canvas.new(size: Size) -> Canvas { Canvas { bytes: List.filled(size, u8(0)) } }
+pub fn Canvas.new(size: Size) -> Canvas { Canvas { bytes: List.filled(size, none) } }
 
 pub fn Canvas.write(edit self, at: Size, bytes: [u8]) {
-  @bytes[at..at + bytes.size].copy_from(bytes)
+  @writes += 1
+  for n, byte in bytes {
+    if @bytes[at + n] is some(earlier) and earlier != byte { panic("a byte was written over") }
+    @bytes[at + n] = byte
+  }
 }
 
-pub fn Canvas.contents(self) -> List<u8> { @bytes }
+pub fn Canvas.contents(self) -> List<u8> { @bytes.map(byte => byte else 0) }
+
+pub fn Canvas.write_count(self) -> Size { @writes }

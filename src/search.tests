@@ -28,6 +28,7 @@ fn survey(original: Manifest, guide: Guide?, damaged: [u8], batch_size: Size) ->
     )
 
     expect Reads.total() < damaged.size + damaged.size / 64 + layout.block_size
+    expect Written.write_count() == found.links.size
     for index, block in Written.contents().chunks(layout.block_size) {
       expected = if found.links.any(link => link.start == layout.start(index)) {
         original.blocks[index].hash
