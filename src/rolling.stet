@@ -42,6 +42,10 @@ pub type Hits = Map<u64, List<Size>>
 // The offsets in start..end.
 pub data Stretch { start: Size, end: Size }
 
+pub spec fn is_in(stretches: [Stretch], at: Int) -> Bool {
+  any stretch in stretches { stretch.start <= at < stretch.end }
+}
+
 // Tries the window at each offset of some rising stretches of `bytes`. `wanted` has the checksums
 // to look for, each with the most offsets to return for it. A window that only repeats the one
 // before it, in a run of one byte, may be left out.
@@ -71,12 +75,26 @@ pub fn Window.slide(self, bytes: [u8], stretches: [Stretch], wanted: Map<u64, Si
   hits
 }
 
+spec fn is_run(bytes: [u8], start: Int, end: Int) -> Bool {
+  0 <= start < end <= bytes.size and every at in start..end { bytes[at] == bytes[start] }
+}
+
 // Splits a stretch around the runs of one byte that are longer than the window, and keeps just the
 // first window of each. Such a run has to cover one of the offsets that are probed.
 fn Window.without_repeats(self, bytes: [u8], stretch: Stretch) -> List<Stretch> {
+  // A window is left out only if it has the same bytes as the one before it.
+  claim every at in stretch.start..stretch.end {
+    is_in(result, at) or (at > stretch.start and is_run(bytes, at - 1, at + @size))
+  }
+
   var parts = List<Stretch>(), start = stretch.start, probe = stretch.start
   covered = bytes[..stretch.end + @size - 1]
   while probe < covered.size {
+    invariant start >= stretch.start
+    invariant every at in stretch.start..start {
+      is_in(parts, at) or (at > stretch.start and is_run(bytes, at - 1, at + @size))
+    }
+
     byte = covered[probe]
     run_start = start + run_at_end(covered[start..probe], byte)
     run_end = probe + run_at_start(covered[probe..], byte)
@@ -190,8 +208,22 @@ fn record(edit hits: Hits, wanted: Map<u64, Size>, sum: u64, offset: Size) {
 type Filter { words: Box<[u64; 1 << 15]> }
 
 fn Filter.new(wanted: Map<u64, Size>) -> Filter {
+  claim every sum, _ in wanted { result.may_have(sum) }
+
   var words = Box.of([u64(0); 1 << 15])
-  for sum, _ in wanted { words[sum >> 49] |= filter_bits(sum) }
+  for sum, _ in wanted {
+    invariant every done, _ in wanted {
+      _rest.has(done) or filter_bits(done) & ~words[done >> 49] == 0
+    }
+
+    spec word = words[sum >> 49]
+    prove every bits: u64 {
+      if bits & ~word == 0 or bits == filter_bits(sum) { bits & ~(word | filter_bits(sum)) == 0 }
+    }
+
+    words[sum >> 49] |= filter_bits(sum)
+  }
+
   Filter { words }
 }
 
