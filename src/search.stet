@@ -110,22 +110,33 @@ type Findings {
 // guide, or if there are too many to be of use.
 type Batch { bytes: [u8], start: Size, size: Size, marks: List<Size>? }
 
-// Fills the buffer after its first `carried` bytes, and returns its marks. It reads a little at a
+// Reads a stretch of the copy into the buffer's end, and returns its marks. It reads a little at a
 // time, so that those are found while the bytes are in the core's cache.
 fn Wanted.read_batch<E>(
   self,
-  start: Size,
-  carried: Size,
+  unread: Stretch,
   edit buffer: [u8],
   read: fn(Size, edit [u8]) fails E,
 ) -> List<Size>? {
+  // It reads only within that stretch, and no byte twice.
+  claim before read_stretch(part, _, _) {
+    unread.start <= part.start
+      and part.end <= unread.end
+      and every read_stretch(earlier, _, _) returned _ { earlier.end <= part.start }
+  }
+
+  start = unread.end - buffer.size
   var marks = List<Size>()
   limit = if @guide is none { 0 } else { max_steps(buffer.size) }
-  for piece in hashing.cut(buffer.size, @resources.read_size()) {
-    (unread, end) = (max(piece.start, carried), piece.start + piece.size)
-    if unread < end { read(start + unread, edit buffer[unread..end]) }
+  read_size = @resources.read_size()
+  for at in 0..buffer.size by read_size {
+    invariant every read_stretch(earlier, _, _) returned _ { earlier.end <= start + at }
 
-    first = max(piece.start - landmarks.window_size + 1, 0)
+    end = min(at + read_size, buffer.size)
+    part = Stretch { start: max(start + at, unread.start), end: start + end }
+    if part.start < part.end { read_stretch(part, edit buffer[part.start - start..], read) }
+
+    first = max(at - landmarks.window_size + 1, 0)
     for mark in landmarks.marks(
       buffer[first..end],
       @original.layout.block_size,
@@ -138,8 +149,53 @@ fn Wanted.read_batch<E>(
   if marks.size < limit { marks } else { none }
 }
 
+fn read_stretch<E>(part: Stretch, edit buffer: [u8], read: fn(Size, edit [u8]) fails E) {
+  read(part.start, edit buffer[..part.end - part.start])
+}
+
 // Beyond this many marks, or blocks that they lead to, it's cheaper to slide over the bytes.
 fn max_steps(size: Size) -> Size { size / 32 + 1 }
+
+// Searches the offsets of a span, in batches of `stride`.
+fn Findings.add_span<E>(
+  edit self,
+  wanted: Wanted,
+  span: Stretch,
+  stride: Size,
+  copy_size: Size,
+  edit buffer: List<u8>,
+  read: fn(Size, edit [u8]) fails E,
+  write: fn(Part) fails E,
+) {
+  require stride > 0
+  proved require (span.end - span.start) % stride == 0
+
+  // No byte is read twice, and less than a block is read past the span's end.
+  claim before Wanted.read_batch(_, unread, _, _) {
+    span.start <= unread.start
+      and unread.end < span.end + wanted.original.layout.block_size
+      and every Wanted.read_batch(_, earlier, _, _) returned _ { earlier.end <= unread.start }
+  }
+
+  var read_until = span.start
+  for start in span.start..min(span.end, copy_size) by stride {
+    invariant every Wanted.read_batch(_, earlier, _, _) returned _ { earlier.end <= read_until }
+    invariant read_until < start + wanted.original.layout.block_size
+    invariant read_until <= max(copy_size, span.start)
+
+    end = min(start + stride + wanted.original.layout.block_size - 1, copy_size)
+    size = end - start
+    buffer.grow_to(size, 0)
+    if read_until > start { buffer.copy_items(stride, 0, read_until - start) }
+    marks = wanted.read_batch(Stretch { start: read_until, end }, edit buffer[..size], read)
+    @add_batch(
+      wanted,
+      Batch { bytes: buffer[..size], start, size: min(stride, size), marks },
+      write,
+    )
+    read_until = end
+  }
+}
 
 fn Findings.add_batch<E>(edit self, wanted: Wanted, batch: Batch, write: fn(Part) fails E) {
   @try_candidates(wanted, batch, wanted.in_place_candidates(batch), write)
@@ -301,16 +357,8 @@ pub fn find_blocks<E: Copy>(
     copy_size.ceil_div(span),
     () => (Findings { seen: List.filled(original.blocks.size, none) }, List<u8>()),
     (edit worker, job) => {
-      edit buffer = worker.1
-      for start in job * span..min((job + 1) * span, copy_size) by stride {
-        size = min(stride + block_size - 1, copy_size - start)
-        carried = if start == job * span { 0 } else { min(block_size - 1, size) }
-        buffer.grow_to(size, 0)
-        if carried > 0 { buffer.copy_items(stride, 0, carried) }
-        marks = wanted.read_batch(start, carried, edit buffer[..size], read)
-        batch = Batch { bytes: buffer[..size], start, size: min(stride, size), marks }
-        worker.0.add_batch(wanted, batch, write)
-      }
+      offsets = Stretch { start: job * span, end: (job + 1) * span }
+      worker.0.add_span(wanted, offsets, stride, copy_size, edit worker.1, read, write)
     },
     worker => worker.0,
   )

@@ -140,6 +140,25 @@ test "a checksum that matches everywhere with the wrong hash doesn't slow the se
   expect survey(forged, none, pattern, 1 << 20) == [none]
 }
 
+// Without a limit on a batch's candidates, this would hash 48 GiB.
+test "a landmark that's everywhere in the copy doesn't slow the search" {
+  pattern =
+    List.filled_by(4 << 20, n => u8(if n % 64 != 0 { 0 } else if n % 1024 == 0 { 8 } else { 1 }))
+  file =
+    List.filled_by(16, n => concat([pattern[64 * n..][..(1 << 20) - 8], noise(8, n)])).flatten()
+  original = manifest_of(file, 1 << 20)
+  found = find_blocks(
+    original,
+    samples.guide_of(file, 1 << 20),
+    pattern.size,
+    Resources {},
+    (at, edit buffer) => buffer.copy_from(pattern[at..at + buffer.size]),
+    _ => {},
+  )
+
+  expect found.places.all(place => place is none)
+}
+
 test "blocks with the same rolling checksum are told apart" {
   // Bytes that end in their own checksum have the checksum 0.
   blocks = List.filled_by(6, n => concat([noise(56, n), rolling.checksum(noise(56, n)).le_bytes()]))
