@@ -24,3 +24,9 @@ test "an early sync that fails leaves no file" {
 
   expect Disk.failing_syncs == 0 and not Fs.files.has("out")
 }
+
+test "an input that has become shorter isn't read as if it were whole" {
+  Fs.files["in"] = [1, 2, 3]
+  var buffer = [u8(0); 3]
+  expect read(open("in"), 1, edit buffer) fails io.Error { reason: :changed, .. }
+}

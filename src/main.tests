@@ -143,6 +143,42 @@ test "the parity that a report asks for is enough, and one fewer isn't" (seed: u
   })
 }
 
+test "whichever parity blocks survive, each mends one lost block" (seed: u32) with scenarios {
+  set_time_limit(120s)
+  var rng = random.new(seed)
+  first = [0, 250, 32760][rng.below(3)]
+  scenarios.run(main, autostart: false, files: [("file", original)], () => {
+    expect run_command("protect file -o side -b 64 -p 8 --first-parity {first}").exit_code == 0
+    var sidecar = read_file_bytes("side") else panic("it was just made")
+    var damaged = copy original, usable = 8, lost = 0
+
+    // The first manifest has 337 bytes, and each parity record 111.
+    for n in 0..8 {
+      if rng.chance(0.5) { continue }
+      sidecar[337 + 111 * n + rng.below(111)] ^= u8(rng.between(1, 255))
+      usable -= 1
+    }
+
+    for start in 0..650 by 64 {
+      if rng.chance(0.6) { continue }
+      damaged[start + rng.below(10)] ^= 1
+      lost += 1
+    }
+
+    write_file("side", sidecar)
+    if rng.chance(0.5) { add_guide("side", original) }
+    outcome = repair_copy(damaged)
+    expect outcome.stdout.contains("Parity blocks: {lost} needed, {usable} usable.")
+    expect outcome.exit_code == if lost > usable { 1 } else { 0 }
+    if lost <= usable { return }
+
+    expect outcome.stdout.contains("it needs {lost - usable} more parity block")
+    advice = outcome.stdout.cut_text("-o MORE ").1 else panic("a shortfall comes with advice")
+    expect run_command("protect file -o more {advice.trim()}").exit_code == 0
+    expect repair_copy(damaged, "side more").exit_code == 0
+  })
+}
+
 test "a damaged sidecar still mends what it can" with scenarios {
   with_either_sidecar(() => {
     sidecar = read_file_bytes("side") else panic("it was just made")

@@ -46,7 +46,19 @@ test "a parity block is the same alone as among several full groups" {
 }
 
 fn expect_recovery(data: [u8], block_size: Size, numbers: [Number], lost: [Number]) {
-  indexes = consecutive(0, data.size / block_size)
+  expect_recovery_at(consecutive(0, data.size / block_size), data, block_size, numbers, lost)
+}
+
+// `data` has the blocks with these indexes, and any others are zeros.
+fn expect_recovery_at(
+  indexes: [Number],
+  data: [u8],
+  block_size: Size,
+  numbers: [Number],
+  lost: [Number],
+) {
+  blocks =
+    Map.of_pairs(List.filled_by(indexes.size, n => (indexes[n], copy data.chunk(n, block_size))))
   parity = encode(numbers, indexes, data, block_size)
 
   lost_set = Set.of(lost)
@@ -55,16 +67,14 @@ fn expect_recovery(data: [u8], block_size: Size, numbers: [Number], lost: [Numbe
     block_size,
     (index, edit row) => {
       expect not lost_set.has(index)
-      row.copy_from(data.chunk(index, block_size))
+      row.copy_from(blocks[index])
     },
     (number, edit row) => {
       row.copy_from(parity.chunk(numbers.partition_point(other => other < number), block_size))
     },
   )
 
-  for position, index in lost {
-    expect solved.chunk(position, block_size) == data.chunk(index, block_size)
-  }
+  for position, index in lost { expect solved.chunk(position, block_size) == blocks[index] }
 }
 
 test "any n parity blocks give back any n data blocks" (seed: u32) {
@@ -75,6 +85,16 @@ test "any n parity blocks give back any n data blocks" (seed: u32) {
   lost = rng.sample(List.filled_by(count, n => Number(n)), lost_count).sorted()
   numbers = pick_numbers(edit rng, lost_count)
   expect_recovery(rng.bytes(count * block_size), block_size, numbers, lost)
+}
+
+test "the same holds of blocks anywhere in the largest file" (seed: u32) {
+  var rng = random.new(seed)
+  count = rng.between(1, 40)
+  indexes = pick_numbers(edit rng, count)
+  lost_count = rng.between(1, count)
+  lost = rng.sample(indexes, lost_count).sorted()
+  numbers = pick_numbers(edit rng, lost_count)
+  expect_recovery_at(indexes, rng.bytes(count * 64), 64, numbers, lost)
 }
 
 fn set_bits(mask: Int) -> List<Number> { consecutive(0, 6).filter(bit => (mask >> bit) & 1 == 1) }

@@ -72,6 +72,30 @@ test "the same holds of blocks that are large enough for landmarks" (seed: u32) 
   expect_exact(file, samples.damage(edit rng, file, block_size), rng.between(1, 9000), block_size)
 }
 
+test "the same holds where two spans meet, with landmarks or without" (seed: u32) {
+  var rng = random.new(seed)
+  block_size = [64, 1344][rng.below(2)]
+  file = samples.awkward_file(edit rng, block_size)
+  damaged = samples.damage(edit rng, file, block_size)
+  padding = List.filled(64 * block_size - rng.below(file.size + 1), u8(7))
+  expect_exact(file, padding + damaged, [1, 16 * block_size][rng.below(2)], block_size)
+}
+
+test "blocks are found if they all have one landmark, which the copy has over and over" {
+  header = noise(1800, 1)
+  file = List.filled_by(100, n => header + noise(248, n + 2)).flatten()
+
+  // In the second batch every block but the last has been seen, so few are worth a hash.
+  seen = concat(["x", file[..99 * 2048], noise(2047)])
+  expect_exact(file, concat([seen, header.repeat(100), file[99 * 2048..]]), 100 * 2048, 2048)
+}
+
+test "a block is found after three false alarms, in one batch or several" {
+  // Bytes that end in their own checksum have the checksum 0.
+  blocks = List.filled_by(4, n => concat([noise(56, n), rolling.checksum(noise(56, n)).le_bytes()]))
+  expect_exact(blocks[3], blocks.join(noise(200, 9)), each(1, 1 << 20), 64)
+}
+
 test "a block is found inside others, though it was lost at its own place" {
   inner = noise(2048, 1)
   file = concat([noise(700), inner, noise(1348, 2), inner])
@@ -100,6 +124,10 @@ fn expect_exact(file: [u8], damaged: [u8], batch_size: Size, block_size: BlockSi
       if places[index] is some(offset) { expect damaged[offset..].starts_with(block) }
       if damaged.slice(block_size * index, block_size * index + block.size) == block {
         expect places[index] == block_size * index
+      } else if block.size < block_size and damaged.ends_with(block) {
+        expect places[index] == damaged.size - block.size
+      } else if file.chunks(block_size).list().count(other => other == block) == 1 {
+        expect places[index] == damaged.find_bytes(block).map(at => Size(at))
       }
     }
   }
