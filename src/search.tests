@@ -150,6 +150,11 @@ test "every block is found across the edges of spans, and at the first place tha
   }
 }
 
+test "a block with a landmark is reported at the first of two places in one batch" {
+  file = noise(4 * 2048)
+  expect_exact(file, concat(["x", file, file]), 1 << 20, 2048)
+}
+
 test "a block that overlaps an earlier match is found" {
   zeros = List.filled(64, u8(0))
   file = concat([zeros, zeros[..40], noise(24)])
@@ -170,8 +175,11 @@ test "a checksum that matches everywhere with the wrong hash doesn't slow the se
 
 // Without a limit on a batch's candidates, this would hash 48 GiB.
 test "a landmark that's everywhere in the copy doesn't slow the search" {
-  pattern =
-    List.filled_by(4 << 20, n => u8(if n % 64 != 0 { 0 } else if n % 1024 == 0 { 8 } else { 1 }))
+  var period = List.filled(1024, u8(0))
+  for row, byte in [u8(11), 11, 1] { period[64 * row] = byte }
+  pattern = period.repeat(4096)
+  expect landmarks.marks(pattern, 1 << 20, 3) == [0, 64, 128]
+
   file =
     List.filled_by(16, n => concat([pattern[64 * n..][..(1 << 20) - 8], noise(8, n)])).flatten()
   original = manifest_of(file, 1 << 20)
