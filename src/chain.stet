@@ -171,11 +171,5 @@ fn Link.digest(self) -> [u8; 32] {
     if @after.has_input(input) { result == sha256_of(input) }
   }
 
-  prove every input: List<u8> {
-    if @after.has_input(input) { @after.digest_spec() == sha256_of(input) }
-  } by {
-    @after.digest_matches_spec(input)
-  }
-
   @after.digest()
 }

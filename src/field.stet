@@ -130,7 +130,6 @@ proof fn logarithms_add(known: Tables, a: u16, b: u16) {
       known.powers[(known.logarithms[a] + known.logarithms[b]) % order]
     }
 
-  small_factors(b)
   if a != 0 and b != 0 {
     powers_multiply(known, known.logarithms[a], known.logarithms[b])
   }

@@ -78,8 +78,9 @@ pub fn add_each(method: Method, edit hashes: [Sha256], bytes: [u8], pieces: [Pie
 
   var first: Size = 0
   while first < pieces.size {
-    invariant first <= pieces.size
     invariant every n in first..pieces.size { hashes[n] == (old hashes)[n] }
+
+    // The hashes before `first` have had their pieces.
     invariant if std_follows_spec() {
       every n in 0..first { is_added((old hashes)[n], pieces[n].of(bytes), hashes[n]) }
     }
@@ -120,13 +121,6 @@ pub fn add(edit hash: Sha256, bytes: [u8]) {
   claim is_added(old hash, bytes, hash)
 
   hash.add(bytes)
-  prove every input: List<u8> {
-    if (old hash).has_input(input) and input.size + bytes.size <= max_input {
-      hash.has_input(input + bytes)
-    }
-  } by {
-    hash.add_appends_input(old hash, input, bytes)
-  }
 }
 
 pub type State = sha_spec.State
@@ -181,9 +175,7 @@ proof fn std_follows_steps(state: State, input: [u8], bytes: [u8], start: Int, c
 
   if count > 0 {
     std_follows_steps(state, input, bytes, start, count - 1)
-    at = start + 64 * (count - 1)
     unfold std_follows_spec()
-    prove input + bytes[start..at] + bytes[at..at + 64] == input + bytes[start..start + 64 * count]
   }
 }
 
@@ -241,7 +233,6 @@ fn add_side_by_side(edit hashes: [Sha256], bytes: [u8], pieces: [Piece]) {
 
     var state = [u32(0); 8]
     for n in 0..8 { state[n] = states[n][lane] }
-    prove state == lane_of(states, lane)
     hashes[lane] = finish_piece(hashes[lane], state, bytes, piece)
   }
 }
@@ -273,12 +264,6 @@ fn finish_piece(before: Sha256, state: State, bytes: [u8], piece: Piece) -> Sha2
   }
 
   add(edit hash, bytes[piece.start + size..piece.start + piece.size])
-  prove every input: List<u8> {
-    input
-        + bytes[piece.start..piece.start + size]
-        + bytes[piece.start + size..piece.start + piece.size]
-      == input + piece.of(bytes)
-  }
 
   hash
 }
@@ -349,9 +334,6 @@ inline fn add_step(edit sums: [Row; 8], bytes: [u8], starts: [Size; lanes], at: 
     }
 
     if round >= 16 { extend_schedule(edit schedule, round) }
-    prove every k in 0..lanes {
-      schedule[round % 16][k] == sha_spec.word(bytes, starts[k] + at, round)
-    }
 
     add_round(edit working, schedule, round)
   }
@@ -444,7 +426,7 @@ inline fn add_round(edit working: [Row; 8], schedule: [Row; 16], round: Int) {
       schedule[round % 16][k],
     )
     prove working_of(old working, round, k) == [a, b, c, d, e, f, g, h]
-    prove working_of(working, round + 1, k) == next by { cases round % 8 }
+    prove working_of(working, round + 1, k) == next
     prove every done in 0..k {
       working_of(working, round + 1, done) == working_of(before, round + 1, done)
     }

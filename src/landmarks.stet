@@ -109,14 +109,11 @@ pub simd fn marks(bytes: [u8], block_size: Size, limit: Size) -> List<Size> {
   bits = sieve(block_size)
   var lanes = Lanes(bytes), at: Size = 0
   while at + window_size + row_size <= bytes.size {
+    // The lanes have the checksums from `at`, and the marks before that have been found.
     invariant at + window_size <= bytes.size and lanes.are_at(bytes, at, 16)
-    invariant every mark in found { is_mark(bytes, mark, bits) }
     invariant has_marks_below(found, bytes, at, bits)
 
     hits = lanes.hits(bits)
-    prove every mark in at..at + 64 { is_mark(bytes, mark, bits) == has_bit(hits, mark - at) } by {
-      unfold is_mark(bytes, mark, bits)
-    }
 
     if hits != 0 {
       push_hits(edit found, hits, at, row_size, limit)
@@ -128,11 +125,7 @@ pub simd fn marks(bytes: [u8], block_size: Size, limit: Size) -> List<Size> {
   }
 
   (last_hits, count) = (lanes.hits(bits), bytes.size - window_size - at + 1)
-  prove every mark in at..at + count {
-    is_mark(bytes, mark, bits) == has_bit(last_hits, mark - at)
-  } by {
-    unfold is_mark(bytes, mark, bits)
-  }
+  prove every mark in at..at + count { is_mark(bytes, mark, bits) == has_bit(last_hits, mark - at) }
 
   push_hits(edit found, last_hits, at, count, limit)
   found
@@ -156,11 +149,6 @@ inline fn push_hits(edit found: List<Size>, hits: u64, at: Size, count: Size, li
       if has_bit(left, k) { has_bit(hits, k) }
     }
 
-    invariant every mark in found {
-      (old found).has(mark) or (at <= mark < at + count and has_bit(hits, mark - at))
-    }
-
-    invariant every mark in old found { found.has(mark) }
     invariant every mark in at..at + count {
       if has_bit(hits, mark - at) { has_bit(left, mark - at) or found.has(mark) }
     }
@@ -186,8 +174,6 @@ inline fn Lanes.new(bytes: [u8]) -> Lanes {
 
   var lanes = Lanes { sums: [0; row_size], xors: [0; row_size] }
   for row in 0..window_size / row_size {
-    invariant lanes.are_at(bytes, 0, row)
-
     lanes.replace([0; row_size], load_row(bytes, row * row_size))
   }
 
@@ -246,6 +232,7 @@ pub fn unmarked(all_marks: [Size], size: Size, end: Size) -> List<Stretch> {
   var stretches = List<Stretch>(), start: Size = 0
   if size >= window_size {
     for mark in all_marks {
+      // Each offset before `start` has been kept or ruled out.
       invariant every at in 0..min(start, end) {
         rolling.is_in(stretches, at) or holds_a_mark(all_marks, at, size)
       }

@@ -212,10 +212,6 @@ fn Filter.new(wanted: Map<u64, Size>) -> Filter {
 
   var words = Box.of([u64(0); 1 << 15])
   for sum, _ in wanted {
-    invariant every done, _ in wanted {
-      _rest.has(done) or filter_bits(done) & ~words[done >> 49] == 0
-    }
-
     spec word = words[sum >> 49]
     prove every bits: u64 {
       if bits & ~word == 0 or bits == filter_bits(sum) { bits & ~(word | filter_bits(sum)) == 0 }

@@ -238,7 +238,6 @@ pub simd fn add_scaled(edit to: [u8], from: [u8], factor: u16) {
   products = products_of(factor)
   var at: Size = 0
   while at + chunk_size <= to.size {
-    invariant at % chunk_size == 0
     invariant is_same_in(at, to.size, to, old to)
     invariant every n in 0..at / chunk_size {
       every k in 0..64 {
@@ -276,7 +275,6 @@ pub simd fn butterfly(edit first: [u8], edit second: [u8], factor: u16) {
   products = products_of(factor)
   var at: Size = 0
   while at + chunk_size <= first.size {
-    invariant at % chunk_size == 0
     invariant is_same_in(at, first.size, first, old first)
       and is_same_in(at, second.size, second, old second)
     invariant every n in 0..at / chunk_size {
@@ -307,7 +305,6 @@ pub simd fn undo_butterfly(edit first: [u8], edit second: [u8], factor: u16) {
   products = products_of(factor)
   var at: Size = 0
   while at + chunk_size <= first.size {
-    invariant at % chunk_size == 0
     invariant is_same_in(at, first.size, first, old first)
       and is_same_in(at, second.size, second, old second)
     invariant every n in 0..at / chunk_size {
