@@ -64,32 +64,71 @@ took 1.3 s to store a copy.
 | `repair` of that copy | 1.9 | 27 MB |
 | The same, with no guide | 6.6 | 87 MB |
 
+The links that a repair or a check keeps (see below) add 1 to 4 MB to those figures.
+
 Parity is worked out a narrow band of every block at a time, which relies on the system's cache. A
 file that's larger than a third of the available memory is read in wide bands instead, and then the
 parity that's made or used is held in memory, about three times over. An 8 GiB file took 13 s to
 protect and 10 s to repair that way, in under 600 MB.
 
 ## What's proved
-- The only change that the program makes to the disk is to save a file under a name that it has just
-  found to be free. `check` only reads.
-- Given the counts of lost blocks and usable parity blocks, it asks for more exactly when there are
-  too few, and for just the difference. The blocks that it works out for you to make can be made,
-  and fill that gap. The counting and the printing are only tested.
-- No bytes can make the decoder of a sidecar's records panic.
+The numbers are those of the rules in NOTES.md. `stet prove --list-claims` prints the claims.
+
+**1. Your files are left alone.** The only change that the program makes to the disk is to save a
+file. The name was free when the work started and just before the commit, and the system is told to
+replace nothing. `check` only reads. The proof stops at std's save. On a disk that has neither an
+exclusive rename nor hard links, that could still replace a file which arrives in the last instant.
+
+**2. A complete repair has the original's checksum.** This rule is checked on every run, by a check
+that's proved to be sound. Each write leaves a record, or link, of its offset and its effect on the
+SHA-256 (src/chain.stet).
+- A repaired copy is kept only if the repair is complete, and a repair is reported as complete only
+  once its copy has been kept.
+- It's complete only if the links cover a file that has the original's size and SHA-256, whatever
+  the guide, the search or the parity said. If a block has two links, they have the same bytes, or
+  else they're a collision in SHA-256.
+- A link stands for just the bytes that were hashed and passed on to be written at its offset.
+- A write is skipped only if it's all zeros. On a model of a file that starts as zeros, that loses
+  nothing, as long as all the writes are parts of one file.
+- Each lane of the vector hash follows our copy of the SHA-256 standard (src/sha_spec.stet).
+
+The claims about the checksum have one condition, that std's SHA-256 takes the same steps as that
+copy. That's only tested. So are the joints between these proofs: that every link reaches the check,
+and that what's passed on to be written ends up in the file.
+
+**3. A moved block costs nothing.** Only the search's shortcuts are proved. The vector scan finds
+just the marks, and all of them unless it reaches its limit. A block has the same marks wherever it
+moves. The filter for blocks that have no landmark drops an offset only if a block there would hold
+a mark, and the one for runs only if it repeats the last window. The filter of rolling checksums
+drops none that's wanted. That the whole search finds every block is only tested.
+
+**4. Any N parity blocks mend any N lost ones.** Only the arithmetic is proved. The field's products
+and inverses, and the vector code that adds and multiplies rows, agree with long multiplication. The
+encoder and solver that are built on them are only tested.
+
+**5. A shortfall is exact.** Each block that the search didn't find counts as one lost block, and
+each parity block that was read as good counts once, however many sidecars have it. The program asks
+for more exactly when there are too few, and for just the difference. The blocks that it works out
+for you to make can be made, and fill that gap. Finding the good records and printing the report are
+only tested, and that the new blocks then mend the copy rests on rule 4.
+
+**6. The search takes one pass.** The copy is cut into spans. The search of a span reads no byte
+twice, and less than a block past its end. That the spans are long and are each searched once is
+only tested, as is the time that the search takes.
+
+Also, no bytes can make the decoder of a sidecar's records panic.
 
 ## What's checked at run time
-- Every repair and check compares the SHA-256 of what it put together with the original's, before it
-  reports success or keeps an output. With a guide it does that a block at a time: each has to take
-  the hash from one saved state to the next, starting from a new hash and ending in that digest.
+- Every repair and check tests its links against the original's SHA-256, before it reports success
+  or keeps an output. No proof says that a repair which should pass does.
 - Indexes and arithmetic outside that decoder are guarded where they aren't proved.
 
 ## What's only tested
 - The search finds each block whose bytes are anywhere in the copy, with a guide or without. It reads
   the copy once, plus less than a 64th of it and a block. A repair then reads the good blocks once to
   solve, and once more if the search didn't write them.
-- Any N parity blocks mend any N lost ones. The fast arithmetic, hashing and rolling checksums are
+- Any N parity blocks mend any N lost ones. The parity, its transform and the sliding CRC are
   compared with plain versions.
-- Checking a block at a time accepts no other file, whatever the guide says.
-- An incomplete repair leaves no output. After a kill, a power cut or a failing disk, an output is
-  whole or isn't there.
-- Sidecars read back, and one bad byte costs only the record that it's in.
+- After a kill, a power cut or a failing disk, an output is whole or isn't there.
+- Sidecars read back, even if a record holds a marker or another record, and one bad byte costs only
+  the record that it's in. NOTES.md has two exceptions, for bytes that were made on purpose.
