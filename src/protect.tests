@@ -28,3 +28,40 @@ test "a sidecar is the manifest, the parity and the manifest, however the work i
   if has_guide { expected += samples.guide_record(file, block_size) }
   expect Fs.files["side"] == expected
 }
+
+locked port Readings = workers.Counter
+
+// Protects a file whose byte at `unsteady` is different at just one of the times that it's read.
+fn sidecar_while_changing(
+  file: [u8],
+  block_size: BlockSize,
+  parity_count: parity.Count,
+  resources: Resources,
+  unsteady: Size,
+  odd_reading: Size,
+) -> List<u8>? {
+  with Readings = workers.Counter() {
+    disk.create(
+      "side",
+      output => write_sidecar(
+        Layout { file_size: file.size, block_size },
+        parity.consecutive(0, parity_count),
+        true,
+        resources,
+        (at, edit buffer) => {
+          buffer.copy_from(file[at..at + buffer.size])
+          if at <= unsteady < at + buffer.size and Readings.next() == odd_reading {
+            buffer[unsteady - at] ^= 1
+          }
+        },
+        output,
+      ),
+    ) catch _ {}
+  }
+
+  Fs.files.swap_remove("side")
+}
+
+test "a file that changes between its readings gets no sidecar" {
+  expect sidecar_while_changing(samples.noise(200), 64, 1, Resources {}, 70, 0) is none
+}
