@@ -65,3 +65,20 @@ fn sidecar_while_changing(
 test "a file that changes between its readings gets no sidecar" {
   expect sidecar_while_changing(samples.noise(200), 64, 1, Resources {}, 70, 0) is none
 }
+
+test "a sidecar is made exactly when all of the readings agree" (seed: u32) {
+  var rng = random.new(seed)
+  block_size = [64, 192, 1344][rng.below(3)]
+  file = samples.awkward_file(edit rng, block_size) + [0]
+  (count, unsteady, odd_reading) = (rng.below(3), rng.below(file.size), rng.below(4))
+  resources = samples.any_resources(edit rng)
+  sidecar = sidecar_while_changing(file, block_size, count, resources, unsteady, odd_reading)
+
+  // A byte is read for the digest, for its block's fingerprint, and for the parity if there's any.
+  if odd_reading < 2 + min(count, 1) {
+    expect sidecar is none
+  } else {
+    expect sidecar
+      == samples.sidecar_of(file, 0, count, block_size) + samples.guide_record(file, block_size)
+  }
+}
