@@ -131,7 +131,10 @@ fn run_protect(path: Path, out: Path, options: Protect) -> Exit {
       Resources.for_file(layout.file_size),
       (at, edit buffer) => disk.read(file, at, edit buffer),
       output,
-    )
+    ) catch protect.Changed(_) {
+      fail file.error(:changed)
+    }
+
     "The file has {counted(layout.block_count(), "block")} of {layout.block_size} bytes. "
       + "The sidecar has {counted(numbers.size, "parity block")}."
   }))

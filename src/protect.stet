@@ -25,11 +25,19 @@ fn record_start(layout: Layout, position: parity.Count) -> Size {
   records.manifest_size(layout) + position * records.parity_size(layout.block_size)
 }
 
+// The file is read once for each of these.
+type Pass = digest | fingerprints | parity
+
+// The passes didn't all see the same bytes, so their results don't belong together.
+pub data Changed {}
+
 // What the threads have worked out.
 type Results {
   digest: [u8; 32] = [0; 32],
   checkpoints: List<hashing.State> = [],
   batches: Map<Size, Batch> = Map(),
+  // The tally of the whole file, as each pass saw it.
+  seen: Map<Pass, u64> = Map(),
 }
 
 type Batch { fingerprints: List<Fingerprint>, landmarks: List<Landmark?> }
@@ -41,6 +49,10 @@ fn Results.set_hash(edit self, digest: [u8; 32], take checkpoints: List<hashing.
 
 fn Results.add_batch(edit self, start: Size, take batch: Batch) { @batches[start] = batch }
 
+fn Results.add_seen(edit self, pass: Pass, part: u64) { @seen.get_or_insert(pass, 0) ^= part }
+
+fn Results.passes_agree(self) -> Bool { Set.of(@seen.values()).size <= 1 }
+
 fn Results.finish(self, layout: Layout) -> (Manifest, Guide) {
   var blocks = List<Fingerprint>(), guide = Guide { checkpoints: @checkpoints, landmarks: [] }
   for start in @batches.keys().sorted() {
@@ -51,12 +63,36 @@ fn Results.finish(self, layout: Layout) -> (Manifest, Guide) {
   (Manifest { layout, digest: @digest, blocks }, guide)
 }
 
-locked port Gathered = Results { set_hash, add_batch, finish }
+locked port Gathered = Results { set_hash, add_batch, add_seen, passes_agree, finish }
 locked port Jobs = workers.Counter
 locked port ReadAhead = queue.Queue<List<u8>> { handle }
 
 fn read_ahead(take request: queue.Request<List<u8>>) -> queue.Response<List<u8>> {
   ReadAhead.handle(request)
+}
+
+// Reads a part of the file, and notes what this pass saw there. A file's size and time don't show
+// every change, such as one that's made through a memory map.
+fn Pass.read<E>(self, at: Size, edit buffer: [u8], read: fn(Size, edit [u8]) fails E) {
+  read(at, edit buffer)
+  Gathered.add_seen(self, tally(at, buffer))
+}
+
+// A checksum of the bytes at this offset. However a file is cut between its 8-byte words, the XOR
+// of its parts' tallies is the same. Joining CRCs would take longer than making the parity does.
+simd fn tally(at: Size, bytes: [u8]) -> u64 {
+  require at % 8 == 0
+
+  var sum = u64(0)
+  for n in 0..bytes.size / 8 { sum ^= scramble(at + 8 * n, bytes.load_le64(8 * n)) }
+  for n in bytes.size.round_down(8)..bytes.size { sum ^= scramble(at + n, bytes[n]) }
+  sum
+}
+
+// Each step can be undone, so no two words at one offset give the same result.
+inline fn scramble(at: Int, word: u64) -> u64 {
+  mixed = (word ^ (u64.wrap(at) *% 0x9e37_79b9_7f4a_7c15)) *% 0xbf58_476d_1ce4_e5b9
+  (mixed ^ (mixed >> 32)) *% 0x94d0_49bb_1331_11eb
 }
 
 // Writes a sidecar that has the parity blocks with these numbers. `read` fills a buffer from an
@@ -76,7 +112,7 @@ pub fn write_sidecar<E: Copy>(
     cores.each(2 + plan.helpers, thread => {
       if thread == 0 { hash_pieces(layout.block_size) }
       if thread == 1 {
-        read_pieces(layout.file_size, resources.batch_size.ceil_div(4), read)
+        read_pieces(layout.file_size, resources.batch_size.ceil_div(4).round_up(8), read)
       }
 
       plan.help(read, output)
@@ -84,6 +120,8 @@ pub fn write_sidecar<E: Copy>(
       // The checksum of a large file is usually still under way, so there's time for this.
       if thread >= 2 and resources.cores > 1 { output.sync() }
     })
+
+    if not Gathered.passes_agree() { fail Changed {} }
 
     (original, guide) = Gathered.finish(layout)
     seal(original, numbers, resources, output)
@@ -140,7 +178,7 @@ fn Plan.help<E>(self, read: fn(Size, edit [u8]) fails E, output: disk.Output) {
       :fingerprint(batch) => {
         buffer.grow_to(batch.size, 0)
         edit blocks = buffer[..batch.size]
-        read(batch.start, edit blocks)
+        Pass.fingerprints.read(batch.start, edit blocks, read)
         size = @layout.block_size
         Gathered.add_batch(batch.start, Batch {
           fingerprints: manifest.fingerprints(@hashing, blocks, size),
@@ -158,7 +196,7 @@ fn Plan.help<E>(self, read: fn(Size, edit [u8]) fails E, output: disk.Output) {
 fn read_pieces<E>(file_size: Size, piece_size: Size, read: fn(Size, edit [u8]) fails E) {
   for start in 0..file_size by piece_size {
     var piece = List.filled(min(piece_size, file_size - start), u8(0))
-    read(start, edit piece)
+    Pass.digest.read(start, edit piece, read)
     if not queue.put(read_ahead, piece) { fail NoAnswer {} }
   }
 
@@ -190,7 +228,9 @@ fn write_band<E>(
   output: disk.Output,
 ) {
   rows = encoder.encode(band.size, (index, edit row) => {
-    layout.read_band(index, layout.start(index), band, edit row, read)
+    layout.read_band(index, layout.start(index), band, edit row, (at, edit buffer) => {
+      Pass.parity.read(at, edit buffer, read)
+    })
   })
 
   for position, row in rows.chunks(band.size) {
