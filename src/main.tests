@@ -208,7 +208,7 @@ test "parity that's wrong but looks right gives no repair" with scenarios {
     write_file("forged", samples.sidecar_of(original, 0, 0) + wrong)
     if each(false, true) { add_guide("forged", original) }
     outcome = repair_copy(original[1..], "forged")
-    expect outcome.exit_code == 1 and outcome.stdout.contains("more parity wouldn't help")
+    expect outcome.exit_code == 1 and outcome.stdout.ends_with("-o NEW -b 64 -p 1\n")
     expect run_command("check copy forged").exit_code == 1
   })
 }
