@@ -213,6 +213,29 @@ test "parity that's wrong but looks right gives no repair" with scenarios {
   })
 }
 
+test "whichever parity is wrong, a new sidecar made as advised mends the copy" (seed: u32)
+    with scenarios {
+  set_time_limit(120s)
+  var rng = random.new(seed)
+  lost = rng.between(1, 10)
+  var blocks = samples.parity_of(original, parity.consecutive(0, lost))
+  blocks[rng.below(blocks.size)] ^= 1
+
+  owner = records.id_of(samples.manifest_of(original))
+  var sidecar = samples.sidecar_of(original, 0, 0)
+  for number, bytes in blocks.chunks(64) {
+    sidecar += samples.parity_record(records.ParityBlock { owner, number, bytes })
+  }
+
+  if rng.chance(0.5) { sidecar += samples.guide_record(original) }
+  scenarios.run(main, autostart: false, files: [("file", original), ("side", sidecar)], () => {
+    outcome = repair_copy(original[64 * lost..])
+    expect outcome.exit_code == 1 and outcome.stdout.ends_with("-o NEW -b 64 -p {lost}\n")
+    expect run_command("protect file -o new -b 64 -p {lost}").exit_code == 0
+    expect repair_copy(original[64 * lost..], "new").exit_code == 0
+  })
+}
+
 test "an empty file, and an empty copy" with scenarios {
   with_sidecar(() => {
     write_file("empty", "")
