@@ -22,6 +22,7 @@
 - One surviving block stands in for all blocks with the same bytes. If none survives, each takes a parity block of its own.
 - A rolling checksum that has matched the wrong bytes four times may no longer be looked for, and its block then takes parity if it has moved. That needs bytes made on purpose, and there rule 6 comes before rule 3.
 - A block that isn't at its own offset is reported at the first place in the copy that has it, except that a short last block is looked for at the very end first.
+- If the SHA-256 doesn't match and parity was used, the report asks for a new sidecar in place of the old ones. Spare parity blocks aren't tried.
 - A guide that's damaged, or was made for another file, is ignored. A file that has only a guide isn't a sidecar.
 - An output's whole size is set aside on the disk when the work starts. If there's no room for a repair, too little parity is still reported, with exit code 1.
 - The report's offsets are the original's, count from 0, and include both ends.

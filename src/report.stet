@@ -102,7 +102,18 @@ pub fn Report.verdict(self, action: Action) -> Text {
       "{failure}: it needs {needed}.\nWhoever has the original can make another sidecar with:\n"
         + "  mend protect ORIGINAL -o MORE {options}"
     }
-    :wrong_checksum => "{failure}: the whole file's SHA-256 doesn't match.\n"
-      + "Every block was found or solved for, so more parity wouldn't help."
+    :wrong_checksum => "{failure}: the whole file's SHA-256 doesn't match.\n{@mismatch_advice()}"
   }
+}
+
+// A parity block can be wrong though its record is good, if it was wrong when it was made.
+fn Report.mismatch_advice(self) -> Text {
+  lost = repair.lost_blocks(@places).size
+  if lost == 0 {
+    return "Every block was found, so more parity wouldn't help."
+  }
+
+  "The parity may be wrong. If so, it needs {counted(lost, "new parity block")}.\n"
+    + "Whoever has the original can make a sidecar to use in place of these with:\n"
+    + "  mend protect ORIGINAL -o NEW -b {@original.layout.block_size} -p {lost}"
 }

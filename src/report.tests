@@ -38,7 +38,13 @@ test "the verdict says whether more parity would help" {
     """
   expect report_of("abc", 3, [0], :wrong_checksum).verdict(:check) == """
     The copy can't be mended: the whole file's SHA-256 doesn't match.
-    Every block was found or solved for, so more parity wouldn't help.
+    Every block was found, so more parity wouldn't help.
+    """
+  expect report_of("abc", 0, [none], :wrong_checksum).verdict(:check) == """
+    The copy can't be mended: the whole file's SHA-256 doesn't match.
+    The parity may be wrong. If so, it needs 1 new parity block.
+    Whoever has the original can make a sidecar to use in place of these with:
+      mend protect ORIGINAL -o NEW -b 64 -p 1
     """
   expect report_of("abc", 0, [none]).verdict(:repair) == """
     Repair complete.
