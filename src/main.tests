@@ -188,6 +188,15 @@ test "a damaged sidecar still mends what it can" with scenarios {
   })
 }
 
+test "a sidecar that was written over a longer one still mends" with scenarios {
+  with_sidecar(() => {
+    sidecar = read_file_bytes("side") else panic("it was just made")
+    older = samples.sidecar_of(noise(650, 1), 0, 9)
+    write_file("side", sidecar + older[sidecar.size..])
+    expect repair_copy(original[129..]).exit_code == 0
+  })
+}
+
 test "a file whose parity block holds another sidecar is mended" with scenarios {
   var block = samples.sidecar_of("another file", 0, 1)
   block.grow_to(320, 0)
