@@ -1,3 +1,4 @@
+import random
 import system { FakeDisk }
 import ./landmarks
 import ./samples { manifest_of, noise, sidecar_of }
@@ -141,6 +142,44 @@ test "a guide is used only if it's whole, and was made for this manifest" {
 fn complaint(paths: [Path]) -> Text {
   _ = open(paths) catch e { return "{e}" }
   "accepted"
+}
+
+test "a piece of another sidecar costs only the records that it touches" (seed: u32) {
+  var rng = random.new(seed)
+  own = sidecar_of(file, 0, 6)
+  block_size = [64, 128][rng.below(2)]
+  other = sidecar_of(noise(100, 1), rng.below(6), 6, block_size)
+
+  // The piece has at most one manifest, and lands anywhere that spares this sidecar's two.
+  size = rng.below(other.size - records.hash_size)
+  inside = rng.below(other.size - size)
+  piece = other[[0, inside, other.size - size][rng.below(3)]..][..size]
+  start = rng.between(121, own.size - 121)
+  end = rng.between(start, own.size - 121)
+  Fs.files["side"] = match rng.below(4) {
+    0 => concat([piece, own])
+    1 => concat([own, piece])
+    else => concat([own[..start], piece, own[end..]])
+  }
+
+  sidecars = open(["side"])
+  expect sidecars.original == manifest_of(file) and sidecars.numbers().all(number => number < 6)
+  for number in 0..6 {
+    record = own[121 + 111 * number..][..111]
+    expect sidecars.numbers().has(number) == Fs.files["side"].contains(record)
+    if sidecars.numbers().has(number) {
+      var block = [u8(0); 64]
+      sidecars.read_parity(number, 0, edit block)
+      expect block == record[31..95]
+    }
+  }
+}
+
+test "a damaged parity block costs only itself, even if it holds a record" (decoy: Decoy, at: u16) {
+  var damaged = record_with(0, body_with([decoy]))
+  damaged[at % 367] ^= 1
+  Fs.files["side"] = damaged + sidecar_of(file, 1, 1, 320)
+  expect open(["side"]).numbers() == [1]
 }
 
 test "useless and mismatched sidecars are refused" {
