@@ -17,8 +17,8 @@
 - Inputs have to be regular files. One that can't be read, or that changes while it's read, ends the run with exit code 2, and isn't counted as damage. A change is judged by the file's size and time, and `protect` also refuses a file that gave different bytes in its several readings.
 - The usual block size is the smallest power of two that's at least 64, is at least four times the square root of the file's size, and gives at most 32,768 blocks. A share of parity is rounded up to a whole block.
 - A sidecar has its checksums at both ends. One of those copies has to survive whole, in any of the sidecars that are given.
-- A sidecar's record may hold any bytes, even a marker or a whole record. If that outer record is damaged, what's inside is read as records, and may be refused as another file's. Once false sizes have cost four passes over a sidecar, a record that holds a marker may count as damaged. Both need bytes made on purpose.
-- Sidecars for different files or block sizes are refused together, and so is a file that has no good record. A parity block that's given twice counts once.
+- A sidecar's record may hold any bytes, even a marker or a whole record. If that outer record is damaged, what's inside is read as records. Once false sizes have cost four passes over a sidecar, a record that holds a marker may count as damaged. Both need bytes made on purpose.
+- The checksums with the most surviving copies say which file is meant, and records of any other file or block size count as damage. A tie is refused, and so is a sidecar that has no good record for that file. A parity block that's given twice counts once.
 - One surviving block stands in for all blocks with the same bytes. If none survives, each takes a parity block of its own.
 - A rolling checksum that has matched the wrong bytes four times may no longer be looked for, and its block then takes parity if it has moved. That needs bytes made on purpose, and there rule 6 comes before rule 3.
 - A block that isn't at its own offset is reported at the first place in the copy that has it, except that a short last block is looked for at the very end first.

@@ -5,7 +5,7 @@ import sha256
 import ./disk
 import ./guide { Guide }
 import ./hashing { Piece }
-import ./manifest { Hash, Manifest }
+import ./manifest { Hash, Layout, Manifest }
 import ./parity
 import ./records { marker }
 import ./workers { Resources }
@@ -25,7 +25,7 @@ pub type Sidecars {
 }
 
 pub fn open(paths: [Path]) -> Sidecars {
-  var files = List<io.File>(), survivors = Survivors {}
+  var files = List<io.File>(), by_file = List<List<Found>>()
   for path in paths {
     file = disk.open(path)
     found = file.fail_if_changed(() => scan(file, files.size, Resources.for_file(file.size())))
@@ -35,28 +35,46 @@ pub fn open(paths: [Path]) -> Sidecars {
       fail error.other("{file.name} isn't a sidecar, or nothing is left of it")
     }
 
-    for record in take found { survivors.add(record) }
+    by_file.push(found)
     files.push(file)
   }
 
-  if survivors.owners.size > 1 {
-    fail error.other("the sidecars were made for different files or block sizes")
+  survivors = by_file.flatten()
+  original = choose_manifest(survivors)
+  id = records.id_of(original)
+  if not by_file.all(found => found.any(record => record.belongs_to(id, original.layout))) {
+    fail mismatch()
   }
 
-  original =
-    survivors.original else fail error.other("no copy of the sidecar's checksums has survived")
-  guide = survivors.guides.swap_remove(records.id_of(original))
-  fitting = if guide is some(found) and found.fits(original.layout) { guide } else { none }
-  Sidecars { original, guide: fitting, files, stored: survivors.stored }
+  var stored = Map<parity.Number, Stored>(), guide: Guide? = none
+  for record in survivors {
+    if not record.belongs_to(id, original.layout) { continue }
+    if record is :parity(_, number, _, place) { stored[number] = place }
+    if record is :guide(_, fitting) { guide = fitting }
+  }
+
+  Sidecars { original, guide, files, stored }
 }
 
-// The good records that have been seen so far.
-type Survivors {
-  original: Manifest? = none,
-  stored: Map<parity.Number, Stored> = Map(),
-  guides: Map<Hash, Guide> = Map(),
-  // Each record's manifest id and block size. Records that belong together agree on both.
-  owners: Set<(Hash, Int)> = Set(),
+// Damage may leave a piece of another file's sidecar in this one, so the manifest with the most
+// copies counts. A tie is refused, since a wrong guess could turn the copy into that other file.
+fn choose_manifest(survivors: [Found]) -> Manifest {
+  var copies = Map<Hash, List<Manifest>>()
+  for record in survivors {
+    if record is :manifest(original) {
+      copies.get_or_insert(records.id_of(original), []).push(original)
+    }
+  }
+
+  most = copies.map((_, same) => same.size).max()
+    else fail error.other("no copy of the sidecar's checksums has survived")
+
+  [chosen] = copies.values().filter(same => same.size == most) else fail mismatch()
+  chosen[0]
+}
+
+fn mismatch() -> error.Error {
+  error.other("the sidecars were made for different files or block sizes")
 }
 
 // What's kept of a good record.
@@ -65,17 +83,12 @@ type Found =
   | parity(owner: Hash, number: parity.Number, block_size: Size, Stored)
   | guide(owner: Hash, Guide)
 
-fn Survivors.add(edit self, take record: Found) {
-  match take record {
-    :manifest(original) => {
-      @owners.add((records.id_of(original), original.layout.block_size))
-      @original = original
-    }
-    :parity(owner, number, block_size, place) => {
-      @owners.add((owner, block_size))
-      @stored[number] = place
-    }
-    :guide(owner, guide) => @guides[owner] = guide
+// Whether it was made for the manifest that has this id and layout.
+fn Found.belongs_to(self, id: Hash, layout: Layout) -> Bool {
+  match self {
+    :manifest(original) => records.id_of(original) == id
+    :parity(owner, _, block_size, _) => owner == id and block_size == layout.block_size
+    :guide(owner, guide) => owner == id and guide.fits(layout)
   }
 }
 

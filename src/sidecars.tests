@@ -197,3 +197,13 @@ test "useless and mismatched sidecars are refused" {
   expect complaint(["a", "other"]) == "the sidecars were made for different files or block sizes"
   expect complaint(["a", "short"]) == "the sidecars were made for different files or block sizes"
 }
+
+test "sidecars aren't guessed between, and one for another file isn't outvoted" {
+  Fs.files["a"] = sidecar_of(file, 0, 1)
+  Fs.files["b"] = sidecar_of(noise(100, 1), 0, 3)
+  Fs.files["both"] = Fs.files["a"] + Fs.files["b"]
+  Fs.files["halves"] = concat([Fs.files["a"][..232], Fs.files["b"][232..]])
+  refusal = "the sidecars were made for different files or block sizes"
+  expect complaint(["both"]) == refusal and complaint(["halves"]) == refusal
+  expect complaint(["a", "b"]) == refusal and complaint(["a", "a", "b"]) == refusal
+}
