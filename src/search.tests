@@ -96,6 +96,16 @@ test "a block is found after three false alarms, in one batch or several" {
   expect_exact(blocks[3], blocks.join(noise(200, 9)), each(1, 1 << 20), 64)
 }
 
+// Bytes that end in their own checksum have the checksum 0.
+fn lookalike(seed: Int) -> List<u8> {
+  concat([noise(56, seed), rolling.checksum(noise(56, seed)).le_bytes()])
+}
+
+test "a shifted block is found after six twins that have its rolling checksum" {
+  file = lookalike(0).repeat(6) + lookalike(1)
+  expect_exact(file, concat(["x", file]), 1 << 20, 64)
+}
+
 test "a block is found inside others, though it was lost at its own place" {
   inner = noise(2048, 1)
   file = concat([noise(700), inner, noise(1348, 2), inner])
