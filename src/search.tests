@@ -106,6 +106,18 @@ test "a shifted block is found after six twins that have its rolling checksum" {
   expect_exact(file, concat(["x", file]), 1 << 20, 64)
 }
 
+test "a block is found among any number of lookalikes that don't overlap" (seed: u32) {
+  var rng = random.new(seed)
+  file = List.filled_by(rng.between(1, 6), _ => lookalike(rng.below(20))).flatten()
+  var damaged = List<u8>()
+  for _ in 0..rng.below(150) {
+    damaged.extend("x".repeat(rng.below(3)))
+    damaged.extend(lookalike(rng.below(20)))
+  }
+
+  expect_exact(file, damaged, [1, 600, 1 << 20][rng.below(3)], 64)
+}
+
 test "a block is found inside others, though it was lost at its own place" {
   inner = noise(2048, 1)
   file = concat([noise(700), inner, noise(1348, 2), inner])
