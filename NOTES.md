@@ -20,7 +20,7 @@
 - A sidecar's record may hold any bytes, even a marker or a whole record. If that outer record is damaged, what's inside is read as records. Once false sizes have cost four passes over a sidecar, a record that holds a marker may count as damaged. Both need bytes made on purpose.
 - The checksums with the most surviving copies say which file is meant, and records of any other file or block size count as damage. A tie is refused, and so is a sidecar that has no good record for that file. A parity block that's given twice counts once.
 - One surviving block stands in for all blocks with the same bytes. If none survives, each takes a parity block of its own.
-- A rolling checksum that has matched the wrong bytes four times may no longer be looked for, and its block then takes parity if it has moved. That needs bytes made on purpose, and there rule 6 comes before rule 3.
+- Where rolling checksums match other bytes more often than once in a block's length, some matches aren't tried, and a block that has moved there may take parity. That needs bytes made on purpose, and there rule 6 comes before rule 3.
 - A block that isn't at its own offset is reported at the first place in the copy that has it, except that a short last block is looked for at the very end first.
 - If the SHA-256 doesn't match and parity was used, the report asks for a new sidecar in place of the old ones. Spare parity blocks aren't tried.
 - A guide that's damaged, or was made for another file, is ignored. A file that has only a guide isn't a sidecar.

@@ -16,8 +16,8 @@ import ./parity { Number }
 import ./rolling { Stretch }
 import ./workers { Resources }
 
-// How many times a rolling checksum may match bytes with the wrong hash and still be looked for.
-// Even once is very unlikely by chance. But such bytes can be made on purpose, and without a limit
+// How many of a rolling checksum's matches are always hashed, beyond one for each of its blocks.
+// Even one is very unlikely by chance. But such bytes can be made on purpose, and without a limit
 // they could cost a whole block's hash at each offset.
 const max_false_alarms = 3
 
@@ -305,19 +305,24 @@ fn Findings.slide(
   if stretches.is_empty() { return }
 
   size = group.window.size
-  var tries = Map<u64, Size>()
+
+  // Checksums that have used up their own false alarms share a pass over the batch's bytes.
+  var spare = batch.size.ceil_div(original.layout.block_size), tries = Map<u64, Size>()
   for sum in sums {
     indexes = group.by_checksum[sum]
-    if @has_seen_all(indexes) { continue }
-    left = indexes.size + max_false_alarms - (@hashed.get((size, sum)) else 0)
-    if left > 0 { tries[sum] = left }
+    if not @has_seen_all(indexes) { tries[sum] = indexes.size + max_false_alarms + spare }
   }
 
   for sum, offsets in group.window.slide(batch.bytes, stretches, tries) {
     indexes = group.by_checksum[sum]
     for at in offsets {
       if @has_seen_all(indexes) { break }
-      @hashed.get_or_insert((size, sum), 0) += 1
+      if @hashed.get_or_insert((size, sum), 0) >= indexes.size + max_false_alarms {
+        if spare == 0 { break }
+        spare -= 1
+      }
+
+      @hashed[(size, sum)] += 1
       hash = hash_of(batch.bytes[at..at + size])
       if indexes.first_where(index => original.blocks[index].hash == hash) is some(index) {
         @note(index, batch.start + at)

@@ -91,8 +91,7 @@ test "blocks are found if they all have one landmark, which the copy has over an
 }
 
 test "a block is found after three false alarms, in one batch or several" {
-  // Bytes that end in their own checksum have the checksum 0.
-  blocks = List.filled_by(4, n => concat([noise(56, n), rolling.checksum(noise(56, n)).le_bytes()]))
+  blocks = List.filled_by(4, n => lookalike(n))
   expect_exact(blocks[3], blocks.join(noise(200, 9)), each(1, 1 << 20), 64)
 }
 
@@ -218,8 +217,7 @@ test "a landmark that's everywhere in the copy doesn't slow the search" {
 }
 
 test "blocks with the same rolling checksum are told apart" {
-  // Bytes that end in their own checksum have the checksum 0.
-  blocks = List.filled_by(6, n => concat([noise(56, n), rolling.checksum(noise(56, n)).le_bytes()]))
+  blocks = List.filled_by(6, n => lookalike(n))
   original = manifest_of(blocks[..5].flatten())
   expect original.blocks.all(block => block.rolling == 0)
   damaged = concat(["x", blocks[5], blocks[4], blocks[3], blocks[1], blocks[0]])
