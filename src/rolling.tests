@@ -59,3 +59,9 @@ test "a long stretch gives the first offsets too" {
   expect Window(64).slide(bytes, [stretch], Map.of_pairs([(sum, Size(limit))]))[sum]
     == List.filled_by(min(limit, 70), n => Size(500 + 1001 * n))
 }
+
+test "a window of one byte doesn't start again at every doubled letter" {
+  bytes = "aabb".repeat(100)
+  whole = Stretch { start: 0, end: bytes.size }
+  expect Window(1).without_repeats(bytes, whole).size == 1
+}
