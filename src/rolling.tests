@@ -65,3 +65,12 @@ test "a window of one byte doesn't start again at every doubled letter" {
   whole = Stretch { start: 0, end: bytes.size }
   expect Window(1).without_repeats(bytes, whole).size == 1
 }
+
+test "a slide starts again at most once in 64 bytes, whatever the window and the runs" (seed: u32) {
+  var rng = random.new(seed)
+  longest = rng.between(1, 200)
+  bytes = List.filled_by(50, n => List.filled(rng.between(1, longest), u8(n))).flatten()
+  size = rng.between(1, min(bytes.size, 100))
+  whole = Stretch { start: 0, end: bytes.size - size + 1 }
+  expect Window(size).without_repeats(bytes, whole).size <= bytes.size / 64 + 1
+}
