@@ -15,6 +15,9 @@ const lanes = 4
 const shared_parts = 4
 const min_shared = 1 << 16
 
+// A run of one byte that's no longer than this is quicker to slide over than to skip.
+const short_run = 64
+
 pub fn checksum(bytes: [u8]) -> u64 { polynomial.update_raw(0, bytes) }
 
 // The checksum of each byte when this many zeros follow it.
@@ -79,8 +82,8 @@ spec fn is_run(bytes: [u8], start: Int, end: Int) -> Bool {
   0 <= start < end <= bytes.size and every at in start..end { bytes[at] == bytes[start] }
 }
 
-// Splits a stretch around the runs of one byte that are longer than the window, and keeps just the
-// first window of each. Such a run has to cover one of the offsets that are probed.
+// Splits a stretch around the runs of one byte that are longer than the window and aren't short,
+// and keeps just the first window of each. Such a run has to cover an offset that's probed.
 fn Window.without_repeats(self, bytes: [u8], stretch: Stretch) -> List<Stretch> {
   // A window is left out only if it has the same bytes as the one before it.
   claim every at in stretch.start..stretch.end {
@@ -89,6 +92,7 @@ fn Window.without_repeats(self, bytes: [u8], stretch: Stretch) -> List<Stretch> 
 
   var parts = List<Stretch>(), start = stretch.start, probe = stretch.start
   covered = bytes[..stretch.end + @size - 1]
+  step = max(@size, short_run)
   while probe < covered.size {
     invariant start >= stretch.start
     invariant every at in stretch.start..start {
@@ -98,12 +102,12 @@ fn Window.without_repeats(self, bytes: [u8], stretch: Stretch) -> List<Stretch> 
     byte = covered[probe]
     run_start = start + run_at_end(covered[start..probe], byte)
     run_end = probe + run_at_start(covered[probe..], byte)
-    if run_end - run_start > @size {
+    if run_end - run_start > step {
       parts.push(Stretch { start, end: run_start + 1 })
       start = run_end - @size + 1
     }
 
-    probe = max(probe + @size, run_end)
+    probe = max(probe + step, run_end)
   }
 
   if start < stretch.end { parts.push(Stretch { start, end: stretch.end }) }
