@@ -20,7 +20,7 @@ pub fn open(path: Path) -> io.File {
 
 // Fills the buffer from a part of the file that's known to have been there.
 pub fn read(file: io.File, at: Size, edit buffer: [u8]) {
-  if tasks.is_canceled() { fail file.error(:canceled) }  // Another core has failed.
+  if not tasks.yield_now() { fail file.error(:canceled) }  // A signal came, or another core failed.
 
   // This blocks its thread, which has nothing else to do, and costs less than a wait.
   match Disk.read_at(file.handle, at, edit buffer) {

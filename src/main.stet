@@ -4,7 +4,9 @@ import error
 import file_changes
 import file_details
 import io
+import sockets
 import system
+import tasks
 import ./chain { Part }
 import ./disk
 import ./guide
@@ -284,11 +286,20 @@ fn run(command: Command) -> Exit {
   }
 }
 
-fn main() -> u8 {
-  command = cli.read<Command>("mend") catch e { return cli.report(e) }
+fn run_and_report(command: Command) -> u8 {
   exit = run(command) catch e {
+    if tasks.is_canceled() { return Exit.trouble.code }  // It was asked to stop.
     return io.report(Exit.trouble.code, "mend: {system.unquoted_line("{e}")}")
   }
 
   exit.code
+}
+
+fn main() -> u8 {
+  command = cli.read<Command>("mend") catch e { return cli.report(e) }
+
+  // Canceling the work removes its unfinished output. That may have to wait for a slow disk.
+  (code, received) = sockets.until_signal([:int, :term, :hup], 1m, () => run_and_report(command))
+  if received is some(signal) { Signals.exit_with_signal(signal) }
+  code
 }
