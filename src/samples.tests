@@ -127,6 +127,7 @@ pub fn any_resources(edit rng: random.Rng) -> Resources {
     batch_size: rng.between(1, [600, 4000][rng.below(2)]),
     hashing: hashing.Method.all[rng.below(2)],
     is_cached: rng.chance(0.5),
+    row_memory: 1 << rng.below(20),
   }
 }
 

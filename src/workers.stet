@@ -14,17 +14,23 @@ pub data Resources {
   hashing: hashing.Method = :one_by_one,
   // Whether the file fits in the system's cache, so that it's cheap to read again in any order.
   is_cached: Bool = true,
+  // The most that one set of rows may take, on all cores together. A repair holds several sets.
+  row_memory: Size = usual_row_memory,
 }
 
 const usual_batch_size = 4 << 20
+const usual_row_memory = 256 << 20
 
 // A small file is done before more cores could start, or the ways to hash be timed.
 pub fn Resources.for_file(size: Size) -> Resources {
   if size <= usual_batch_size { return Resources {} }
+
+  all_cores = Resources { cores: cores.count(), hashing: hashing.Method.fastest() }
+  :ok(memory) = Machine.memory() else return Resources { ..all_cores, is_cached: false }
   Resources {
-    cores: cores.count(),
-    hashing: hashing.Method.fastest(),
-    is_cached: Machine.memory() is :ok(memory) and size <= memory.available / 3,
+    ..all_cores,
+    is_cached: size <= memory.available / 3,
+    row_memory: memory.available / 8,
   }
 }
 
@@ -43,11 +49,12 @@ pub fn Resources.batch_blocks(self, block_size: Size) -> Size {
 
 // Cuts a block into bands, for work that has this many rows of a band in memory. Narrow bands save
 // memory, but each takes a small read from every block. So a file that isn't cached gets a band for
-// each core, and they go through it together.
+// each core, if those fit in memory, and they go through it together.
 pub fn Resources.bands(self, block_size: Size, rows: Size) -> List<Piece> {
   require block_size > 0, rows > 0
 
-  var width = block_size.ceil_div(@cores).round_up(chunk_size)
+  widest = max(@row_memory / (rows * @cores), chunk_size).round_down(chunk_size)
+  var width = min(block_size.ceil_div(@cores).round_up(chunk_size), widest)
   if @is_cached {
     fitting = 1 << (u64(max(@batch_size / rows, 1)).bit_width() - 1)
     width = min(width, max(fitting, @batch_size / 1024).round_up(chunk_size))
