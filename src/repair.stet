@@ -86,8 +86,15 @@ pub fn rebuild<E: Copy>(
       link_lost(layout, known, survey.places, numbers, resources, read, read_parity, write)
     )
   } else {
-    solved = solve(layout, survey.places, numbers, resources, read, read_parity)
-    links.push(assemble(layout, survey.places, solved, read, write))
+    links.push(
+      assemble(
+        layout,
+        survey.places,
+        skipped => solve(layout, survey.places, numbers, skipped, resources, read, read_parity),
+        read,
+        write,
+      )
+    )
   }
 
   links.sort_by_int(link => link.start)
@@ -196,16 +203,18 @@ fn solve_bands<S: Owned, E: Copy>(
   )
 }
 
-// Returns the lost blocks, end to end.
+// Returns the lost blocks after the first `skipped`, end to end, or as many as fit in memory.
 fn solve<E: Copy>(
   layout: Layout,
   places: Places,
   numbers: [Number],
+  skipped: Size,
   resources: Resources,
   read: concurrent fn(Size, edit [u8]) fails E,
   read_parity: concurrent fn(Number, Size, edit [u8]) fails E,
 ) -> List<u8> {
-  empty = List.filled(numbers.size * layout.block_size, u8(0))
+  count = (resources.row_memory / layout.block_size).clamp(1, numbers.size - skipped)
+  empty = List.filled(count * layout.block_size, u8(0))
   solve_bands(
     layout,
     places,
@@ -215,30 +224,38 @@ fn solve<E: Copy>(
     read_parity,
     empty,
     (edit blocks, band, rows) => {
-      for n, row in rows.chunks(band.size) {
+      for n in 0..count {
+        row = rows.chunk(skipped + n, band.size)
         blocks[n * layout.block_size + band.start..][..band.size].copy_from(row)
       }
     },
   )
 }
 
-// Writes each block in order, and returns one link for them all.
+// Writes each block in order, and returns one link for them all. `solve_after` returns some of the
+// lost blocks that follow this many.
 fn assemble<E>(
   layout: Layout,
   places: Places,
-  solved: [u8],
+  solve_after: fn(Size) -> List<u8> fails E,
   read: fn(Size, edit [u8]) fails E,
   write: fn(Part) fails E,
 ) -> Link {
-  var whole = Link.at_file_start(), block = List<u8>(), solved_used = 0
+  var whole = Link.at_file_start(), block = List<u8>()
+  var solved = List<u8>(), skipped = 0, lost_written = 0
   for index, place in places {
     size = layout.size_of(index)
     if place is some(offset) {
       block.grow_to(size, 0)
       read(offset, edit block[..size])
     } else {
-      block = copy solved.chunk(solved_used, layout.block_size)
-      solved_used += 1
+      if lost_written == skipped + solved.size / layout.block_size {
+        skipped = lost_written
+        solved = solve_after(skipped)
+      }
+
+      block = copy solved.chunk(lost_written - skipped, layout.block_size)
+      lost_written += 1
     }
 
     whole = whole.hash(block[..size]).write(write)

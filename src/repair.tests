@@ -91,6 +91,13 @@ test "any damage is mended, given a parity block for each lost block" (seed: u32
   expect mend(file, damaged, places, has_guide, resources, block_size) == (:complete, file)
 }
 
+test "with no guide, lost blocks that don't fit in memory are mended a few at a time" {
+  file = noise(6 * 64 + 10)
+  places: Places = [none, 64, none, none, none, 320, none]
+  resources = Resources { row_memory: 64 * each(0..7) }
+  expect mend(file, file, places, false, resources) == (:complete, file)
+}
+
 test "a short last block may end before a band begins" {
   file = noise(200)
   places: Places = each([none, 192], [0, none])
