@@ -270,6 +270,7 @@ fn write_part(output: disk.Output, part: Part) {
 
 fn conclude(account: Report, action: report.Action) -> Exit {
   claim if result.code == 0 { account.outcome is :complete }
+  claim if result.code == 0 and action is :check { account.has_no_damage() }
 
   Console.print(account.damage())
   Console.print(account.verdict(action))

@@ -36,6 +36,12 @@ fn bytes(count: Int) -> Text { counted(count, "byte") }
 fn Report.fates(self) -> List<Fate> {
   // The account counts the same blocks as lost that the repair does.
   claim result.count(fate => fate is :lost) == @places.count(place => place is none)
+  claim result.size == @places.size
+  claim every index: Number {
+    if index < result.size and result[index] is :in_place {
+      @places[index] == @original.layout.start(index)
+    }
+  }
 
   var uses = Map<Hash, Int>()
   for block in @original.blocks { uses.increment(block.hash) }
@@ -52,8 +58,17 @@ fn Report.fates(self) -> List<Fate> {
   })
 }
 
+// The copy has the original's size, and each block was found at its own offset.
+pub spec fn Report.has_no_damage(self) -> Bool {
+  @copy_size == @original.layout.file_size and every index: Number {
+    if index < @places.size { @places[index] == @original.layout.start(index) }
+  }
+}
+
 // Whether the copy is the original, byte for byte.
 pub fn Report.is_intact(self) -> Bool {
+  claim if result { @has_no_damage() }
+
   @outcome is :complete
     and @copy_size == @original.layout.file_size
     and @fates().all(fate => fate is :in_place)
