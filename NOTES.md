@@ -2,7 +2,12 @@
 
 ## Open questions
 - Should a repair that can't be completed still write what it found? For now it writes no file, so that a file with holes can't be mistaken for the real one.
-- Is deliberate tampering in scope? For now a sidecar guards against accidents. It isn't signed, so whoever can replace it can choose the repaired file. The report prints the SHA-256, to compare with one kept elsewhere.
+- Is deliberate tampering in scope? For now a sidecar guards against accidents. It isn't signed, so whoever can replace it can choose the repaired file. The report prints the SHA-256, to compare with one kept elsewhere. A forged guide can also make good blocks count as lost.
+- Should an output be as private as its input? For now it gets the usual mode, so a file with mode 600 may give a sidecar and a repaired copy that anyone can read.
+- Should a sector of the copy that can't be read count as damage? For now it ends the run, so a copy on a failing disk has to be rescued first.
+- Should the checksums survive damage to both of their copies? For now one bad byte in each makes a sidecar useless, until another is given, which may be made with `-p 0`. Smaller records would help, but change the format.
+- Should lost blocks with the same bytes, such as zeros, share a parity block? For now each takes its own.
+- Which comes first where rules 3 and 6 conflict? For now it's rule 6 (see below).
 
 ## Rules that must always hold
 1. My damaged copy is never altered, and nor is any other file that I already have.

@@ -48,6 +48,7 @@ slowly.
 | 1 | The copy can't be mended with these sidecars |
 | 2 | An option or a file couldn't be used |
 | 3 | The checked copy is damaged, and can be mended |
+| 101, 141 | The report couldn't be printed, or its pipe was closed. An output that was finished is kept |
 
 ## Sizes and speed
 A file can have 32,768 blocks of up to 1 GiB, and as many parity blocks. These times are for a
@@ -64,12 +65,14 @@ took 1.3 s to store a copy.
 | `repair` of that copy | 1.9 | 27 MB |
 | The same, with no guide | 6.6 | 87 MB |
 
-The links that a repair or a check keeps (see below) add 1 to 4 MB to those figures.
+The links that a repair or a check keeps (see below) add 1 to 4 MB to those figures, and the
+tallies that `protect` keeps add about 9% to its time.
 
 Parity is worked out a narrow band of every block at a time, which relies on the system's cache. A
-file that's larger than a third of the available memory is read in wide bands instead, and then the
-parity that's made or used is held in memory, about three times over. An 8 GiB file took 13 s to
-protect and 10 s to repair that way, in under 600 MB.
+file that's larger than a third of the available memory is read in bands that are as wide as that
+memory allows. An 8 GiB file took 13 s to protect and 10 s to repair that way, in under 600 MB. With
+no guide, lost blocks that would take over an eighth of that memory are solved for in several
+rounds, each of which reads the good blocks again.
 
 ## What's proved
 The numbers are those of the rules in NOTES.md. `stet prove --list-claims` prints the claims.
@@ -87,6 +90,8 @@ SHA-256 (src/chain.stet).
 - It's complete only if the links cover a file that has the original's size and SHA-256, whatever
   the guide, the search or the parity said. If a block has two links, they have the same bytes, or
   else they're a collision in SHA-256.
+- `check` exits with 0 only if the repair is complete, the copy has the original's size, and the
+  search reported each block at its own offset.
 - A link stands for just the bytes that were hashed and passed on to be written at its offset.
 - A write is skipped only if it's all zeros. On a model of a file that starts as zeros, that loses
   nothing, as long as all the writes are parts of one file.
@@ -121,14 +126,18 @@ Also, no bytes can make the decoder of a sidecar's records panic.
 ## What's checked at run time
 - Every repair and check tests its links against the original's SHA-256, before it reports success
   or keeps an output. No proof says that a repair which should pass does.
+- `protect` reads its file up to three times, and tests that those gave the same 64-bit tally.
 - Indexes and arithmetic outside that decoder are guarded where they aren't proved.
 
 ## What's only tested
 - The search finds each block whose bytes are anywhere in the copy, with a guide or without. It reads
-  the copy once, plus less than a 64th of it and a block. A repair then reads the good blocks once to
-  solve, and once more if the search didn't write them.
+  the copy once, plus less than a 64th of it and a block. A repair then reads the good blocks once for
+  each round of solving, and once more if the search didn't write them.
 - Any N parity blocks mend any N lost ones. The parity, its transform and the sliding CRC are
   compared with plain versions.
 - After a kill, a power cut or a failing disk, an output is whole or isn't there.
 - Sidecars read back, even if a record holds a marker or another record, and one bad byte costs only
-  the record that it's in. NOTES.md has two exceptions, for bytes that were made on purpose.
+  the record that it's in. Another file's records among them are passed over.
+- The bands fit in the available memory, and an interrupted run leaves no file behind.
+
+NOTES.md has the exceptions for the search and for sidecars.
