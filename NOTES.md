@@ -1,13 +1,8 @@
 # Notes
 
 ## Open questions
-- Should a repair that can't be completed still write what it found? For now it writes no file, so that a file with holes can't be mistaken for the real one.
-- Is deliberate tampering in scope? For now a sidecar guards against accidents. It isn't signed, so whoever can replace it can choose the repaired file. The report prints the SHA-256, to compare with one kept elsewhere. A forged guide can also make good blocks count as lost.
 - Should an output be as private as its input? For now it gets the usual mode, so a file with mode 600 may give a sidecar and a repaired copy that anyone can read.
-- Should a sector of the copy that can't be read count as damage? For now it ends the run, so a copy on a failing disk has to be rescued first.
 - Should the checksums survive damage to both of their copies? For now one bad byte in each makes a sidecar useless, until another is given, which may be made with `-p 0`. Smaller records would help, but change the format.
-- Should lost blocks with the same bytes, such as zeros, share a parity block? For now each takes its own.
-- Which comes first where rules 3 and 6 conflict? For now it's rule 6 (see below).
 
 ## Rules that must always hold
 1. My damaged copy is never altered, and nor is any other file that I already have.
@@ -18,8 +13,10 @@
 6. The search reads my copy about once, whatever the damage is.
 
 ## Other rules
+- An incomplete repair leaves nothing under the output's name.
+- A sidecar guards against accidents, and tampering is out of scope. It isn't signed, so whoever can replace it can choose the repaired file, and a forged guide can make good blocks count as lost.
 - An output's name has to be free when the work starts and when it ends. Of two runs with the same output, the first to finish keeps it, and the other exits with code 2.
-- Inputs have to be regular files. One that can't be read, or that changes while it's read, ends the run with exit code 2, and isn't counted as damage. A change is judged by the file's size and time, and `protect` also refuses a file that gave different bytes in its several readings.
+- Inputs have to be regular files. One that has a sector that can't be read, or that changes while it's read, ends the run with exit code 2, and isn't counted as damage. A change is judged by the file's size and time, and `protect` also refuses a file that gave different bytes in its several readings.
 - The usual block size is the smallest power of two that's at least 64, is at least four times the square root of the file's size, and gives at most 32,768 blocks. A share of parity is rounded up to a whole block.
 - A sidecar has its checksums at both ends. One of those copies has to survive whole, in any of the sidecars that are given.
 - A sidecar's record may hold any bytes, even a marker or a whole record. If that outer record is damaged, what's inside is read as records. Once false sizes have cost four passes over a sidecar, a record that holds a marker may count as damaged. Both need bytes made on purpose.

@@ -366,3 +366,77 @@ test "two repairs of one copy can run at the same time" with scenarios {
 test "of two runs with the same output, only one succeeds" with scenarios {
   with_sidecar(() => scenarios.check_concurrent("protect file -o new", "repair file side -o new"))
 }
+
+test "lost blocks with the same bytes each take a parity block" with scenarios {
+  file = concat(["a".repeat(192), "b".repeat(64)])
+  damage = """
+    The original has 256 bytes, and the copy has 64 bytes.
+      blocks 0-2, bytes 0-191: lost
+      block 3, bytes 192-255: found 192 bytes earlier
+    Blocks: 0 in place, 1 moved, 3 lost.
+    """
+  digest = "2291892f65c9605ce4c37bad18c86dd94d66a269850426ff6c1b35582e3d181c"
+  scenarios.run(main, autostart: false, files: [("file", file)], () => {
+    expect run_command("protect file -o side -b 64 -p 1") == CommandResult {
+      stdout: "The file has 4 blocks of 64 bytes. The sidecar has 1 parity block.\n",
+    }
+
+    expect repair_copy(file[192..]) == CommandResult {
+      exit_code: 1,
+      stdout: """
+        {damage}
+        Parity blocks: 3 needed, 1 usable.
+        Repair incomplete (no file was written): it needs 2 more parity blocks.
+        Whoever has the original can make another sidecar with:
+          mend protect ORIGINAL -o MORE -b 64 --first-parity 1 -p 2
+
+        """,
+    }
+
+    expect run_command("protect file -o more -b 64 --first-parity 1 -p 2") == CommandResult {
+      stdout: "The file has 4 blocks of 64 bytes. The sidecar has 2 parity blocks.\n",
+    }
+
+    expect repair_copy(file[192..], "side more") == CommandResult {
+      stdout: """
+        {damage}
+        Parity blocks: 3 needed, 3 usable.
+        Repair complete.
+        The original's SHA-256 is {digest}.
+
+        """,
+    }
+
+    expect run_command("check fixed more") == CommandResult {
+      stdout: """
+        The original has 256 bytes, and the copy has 256 bytes.
+          blocks 0-3, bytes 0-255: in place
+        Blocks: 4 in place, 0 moved, 0 lost.
+        Parity blocks: 0 needed, 2 usable.
+        The copy is intact.
+        The original's SHA-256 is {digest}.
+
+        """,
+    }
+  })
+}
+
+test "a file that's really empty is protected, and is intact" with scenarios {
+  scenarios.run(main, autostart: false, () => {
+    write_file("empty", "")
+    expect run_command("protect empty -o side") == CommandResult {
+      stdout: "The file has 0 blocks of 64 bytes. The sidecar has 0 parity blocks.\n",
+    }
+
+    expect run_command("check empty side") == CommandResult {
+      stdout: """
+        The original has 0 bytes, and the copy has 0 bytes.
+        Blocks: 0 in place, 0 moved, 0 lost.
+        Parity blocks: 0 needed, 0 usable.
+        The copy is intact.
+        The original's SHA-256 is e3b0c44298fc1c149afbf4c8996fb92427ae41e4649b934ca495991b7852b855.
+
+        """,
+    }
+  })
+}
