@@ -13,6 +13,11 @@ const sync_interval = 1ms
 
 // An input is read by offset, and its size has to be known first, so a pipe won't do.
 pub fn open(path: Path) -> io.File {
+  // An input is accepted only once a read has found its end where it says that it is.
+  claim if succeeds {
+    any io.File.size(_) returned size { Disk.read_at(at: size) returned :ok(0) }
+  }
+
   file = io.open(path)
   if file.stat().kind is not :file { fail error.other("{file.name} isn't a regular file") }
   file

@@ -30,3 +30,14 @@ test "an input that has become shorter isn't read as if it were whole" {
   var buffer = [u8(0); 3]
   expect read(open("in"), 1, edit buffer) fails io.Error { reason: :changed, .. }
 }
+
+test "an input is refused exactly when it has bytes past its stated size" {
+  (size, stated) = (each(0, 1, 135, 5000), each(0, 1, 134, 135, 4096, 5000))
+  Fs.files["in"] = List.filled(size, u8(0))
+  Disk.size.answer_next(:ok(stated))
+  if size > stated {
+    expect open("in") fails error.Error { .. }
+  } else {
+    expect open("in") succeeds
+  }
+}

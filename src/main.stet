@@ -40,6 +40,9 @@ claim before file_changes.with_uncommitted_file_in(_, _, options, _) {
   options.overwrite is :nothing
 }
 
+// Every input is vetted in the same way.
+claim never uses io.open except [disk.open]
+
 // Writes a small recovery file, and later uses it to mend a damaged copy.
 type Command =
   | protect(file: cli.File, Protect)  // write a sidecar for a file
