@@ -20,7 +20,15 @@ pub fn open(path: Path) -> io.File {
 
   file = io.open(path)
   if file.stat().kind is not :file { fail error.other("{file.name} isn't a regular file") }
-  file
+
+  // Some of the system's own files give nothing to a read that's too small for their contents.
+  var beyond = [u8(0); 4096]
+  size = file.size()
+  match Disk.read_at(file.handle, size, edit beyond) {
+    :ok(0) => file
+    :ok(_) => fail error.other("{file.name} has bytes past its stated size of {size}")
+    :failed(reason) => fail file.error(reason)
+  }
 }
 
 // Fills the buffer from a part of the file that's known to have been there.
