@@ -1,7 +1,8 @@
 # Notes
 
 ## Open questions
-- Should an output be as private as its input? For now it gets the usual mode, so a file with mode 600 may give a sidecar and a repaired copy that anyone can read.
+- Should a private file's output be allowed on a disk that gives every file one mode, such as a FAT stick? For now it's refused with exit code 2 if that mode would break rule 7.
+- Should access control lists and the inputs' folders count for privacy? For now only the files' owners, groups and modes do.
 - Should the checksums survive damage to both of their copies? For now one bad byte in each makes a sidecar useless, until another is given, which may be made with `-p 0`. Smaller records would help, but change the format.
 
 ## Rules that must always hold
@@ -11,11 +12,14 @@
 4. Any N good parity blocks mend any N lost blocks.
 5. If I'm told that N more parity blocks are needed, then N are enough and fewer aren't.
 6. The search reads my copy about once, whatever the damage is.
+7. An output's mode lets nobody else read it whom an input's mode kept out.
 
 ## Other rules
 - An incomplete repair leaves nothing under the output's name.
 - A sidecar guards against accidents, and tampering is out of scope. It isn't signed, so whoever can replace it can choose the repaired file, and a forged guide can make good blocks count as lost.
 - An output's name has to be free when the work starts and when it ends. Of two runs with the same output, the first to finish keeps it, and the other exits with code 2.
+- An output's owner can read and write it. Its group and others get only those rights of mode 666, less the umask, that every input gives them. A repair's inputs are the copy and all its sidecars. The unfinished output is never more open than the finished one.
+- If an output's group isn't an input's, its group and others get only what that input gives to both. If an input belongs to someone else, who can't read it, only the output's owner can read the output.
 - Inputs have to be regular files, with no bytes past their stated size. Any other is refused with exit code 2 and no output. An input that has a sector that can't be read, or that changes while it's read, ends the run with exit code 2, and isn't counted as damage. A change is judged by the file's size and time, and `protect` also refuses a file that gave different bytes in its several readings.
 - The usual block size is the smallest power of two that's at least 64, is at least four times the square root of the file's size, and gives at most 32,768 blocks. A share of parity is rounded up to a whole block.
 - A sidecar has its checksums at both ends. One of those copies has to survive whole, in any of the sidecars that are given.

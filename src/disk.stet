@@ -6,6 +6,8 @@ import file_details
 import io
 import system { FileId, FsError }
 import tasks
+import unix { FileInfo, Metadata }
+import ./access { Access }
 import ./rolling
 
 // How long an output's bytes may wait before they're sent to the disk.
@@ -42,6 +44,12 @@ pub fn read(file: io.File, at: Size, edit buffer: [u8]) {
   }
 }
 
+pub fn access_of(file: io.File) -> Access { access_in(file_details.metadata_of(file)) }
+
+fn access_in(found: Metadata) -> Access {
+  Access { owner: found.user, group: found.group, mode: u16(found.mode & 0o777) }
+}
+
 // A new file that has no name yet. Any core may write any part of it.
 pub type Output { file: FileId, path: Path }
 
@@ -54,11 +62,20 @@ Unwritable is Shown {
 
 // Makes a new file of the bytes that `fill` writes, and returns what `fill` does. The file appears
 // whole, and only if `fill` succeeds. Refusing every name that's taken protects the inputs, under
-// any of their names or links.
-pub fn create<T: Owned, E>(path: Path, fill: fn(Output) -> T fails E | io.Error) -> T {
+// any of their names or links. It's as private as `inputs` from the moment that it's made.
+pub fn create<T: Owned, E>(
+  path: Path,
+  inputs: [Access],
+  fill: fn(Output) -> T fails E | io.Error,
+) -> T {
   // The name is looked at again once the work has begun, and is still free.
   claim before file_changes.PendingFile.commit(_) {
     io.exists(path).calls.size >= 2 and last io.exists(path) returned false
+  }
+
+  // It's kept only if the mode that the disk really gave it lets in nobody new.
+  claim before file_changes.PendingFile.commit(_) {
+    last Output.access returned made and every input in inputs { access.is_as_private(made, input) }
   }
 
   refuse_if_taken(path)
@@ -67,10 +84,25 @@ pub fn create<T: Owned, E>(path: Path, fill: fn(Output) -> T fails E | io.Error)
   file_details.with_parent(path, (folder, name) => {
     claim before file_changes.with_uncommitted_file_in(_, saved, _, _) { saved == name }
 
+    // A new file's owner and group depend on its folder and its disk, so an empty one is made to
+    // find them out. Changing its mode afterward would bypass the umask.
+    private = SaveOptions { mode: access.owner_only, overwrite: :nothing }
+    trial = file_changes.with_uncommitted_file_in(folder, name, private, pending => {
+      Output { file: pending.file, path }.access()
+    })
+
     // The commit syncs before it renames, and a file that arrives meanwhile has to be kept too.
-    options = SaveOptions { mode: 0o666, overwrite: :nothing }
+    mode = access.output_mode(inputs, trial.owner, trial.group)
+    options = SaveOptions { mode, overwrite: :nothing }
     file_changes.with_uncommitted_file_in(folder, name, options, pending => {
-      answer = fill(Output { file: pending.file, path })
+      output = Output { file: pending.file, path }
+
+      // Some disks ignore the mode that's asked for.
+      if output.access().exposes(inputs) {
+        fail error.other("{path.display()} can't be made as private as its inputs")
+      }
+
+      answer = fill(output)
       refuse_if_taken(path)  // Filling may have taken minutes.
       pending.commit()
       answer
@@ -80,6 +112,13 @@ pub fn create<T: Owned, E>(path: Path, fill: fn(Output) -> T fails E | io.Error)
 
 fn refuse_if_taken(path: Path) {
   if io.exists(path) { fail io.error(path, :exists) }
+}
+
+fn Output.access(self) -> Access {
+  match FileInfo.stat_of(@file) {
+    :ok(found) => access_in(found)
+    :failed(reason) => fail io.error(@path, reason)
+  }
 }
 
 fn Output.unwritable(self, reason: FsError) -> Unwritable {

@@ -4,7 +4,7 @@ with Fs, Disk, FileInfo, FileControl = FakeDisk.new()
 
 test "an output is written in any order, whether or not space can be set aside" {
   if each(false, true) { Disk.reserve.answer_next(:failed(:unsupported)) }
-  create("out", output => {
+  create("out", [], output => {
     output.set_size(6)
     output.write(4, [0, 0])
     output.write(2, [0, 7])
@@ -15,7 +15,7 @@ test "an output is written in any order, whether or not space can be set aside" 
 }
 
 test "an early sync that fails leaves no file" {
-  expect create("out", output => output.while_syncing(() => {
+  expect create("out", [], output => output.while_syncing(() => {
     output.set_size(1)
     output.write(0, [5])
     Disk.failing_syncs = 1

@@ -126,7 +126,7 @@ fn choose_parity(options: Protect, layout: Layout) -> List<parity.Number> {
 
 fn run_protect(path: Path, out: Path, options: Protect) -> Exit {
   file = disk.open(path)
-  summary = disk.create(out, output => file.fail_if_changed(() => {
+  summary = disk.create(out, [disk.access_of(file)], output => file.fail_if_changed(() => {
     layout = choose_layout(file.size(), options.block_size)
     numbers = choose_parity(options, layout)
     protect.write_sidecar(
@@ -251,7 +251,7 @@ fn save_repair(damaged: io.File, held: Sidecars, out: Path) -> Report {
     any disk.Output.set_size(_, size) returned _ { size == held.original.layout.file_size }
   }
 
-  disk.create(out, output => {
+  disk.create(out, held.access() + [disk.access_of(damaged)], output => {
     output.set_size(held.original.layout.file_size)
     attempt = output.while_syncing(() => damaged.fail_if_changed(() => {
       mend(damaged, held, part => write_part(output, part))

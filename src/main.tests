@@ -14,6 +14,9 @@ import ./transform
 // Ten blocks of 64 bytes, and one of 10.
 const original: List<u8> = noise(650)
 
+// A run on that file makes fewer file operations than this.
+const max_operations = 110
+
 // Starts with the original in `file`, and a sidecar with three parity blocks in `side`.
 fn with_sidecar(scene: fn()) {
   scenarios.run(main, autostart: false, files: [("file", original)], () => {
@@ -280,7 +283,7 @@ test "repair replaces no file" with scenarios {
 test "a file that takes the output's name at any moment of a run is kept" with scenarios {
   with_sidecar(() => {
     command = each("protect file -o new", "repair file side -o new")
-    operation = each(1..=80)
+    operation = each(1..=max_operations)
     (outcome, was_first) = sim.pause_at_file_operation(
       operation,
       1m,
@@ -292,7 +295,7 @@ test "a file that takes the output's name at any moment of a run is kept" with s
       },
     )
 
-    if operation == 80 { expect was_first is none }  // So no operation was left out.
+    if operation == max_operations { expect was_first is none }  // So no operation was left out.
     if was_first == true {
       expect read_file_bytes("new") == "mine".bytes
       expect outcome.exit_code == 2 and outcome.stderr.ends_with("new\": it already exists\n")
@@ -338,7 +341,7 @@ test "an input that changes during a repair gives the right file, or an honest f
   with_either_sidecar(() => {
     write_file("copy", original[1..])
     name = each("copy", "side")
-    operation = each(1..=80)
+    operation = each(1..=max_operations)
     (outcome, change) = sim.pause_at_file_operation(
       operation,
       1m,
@@ -346,7 +349,7 @@ test "an input that changes during a repair gives the right file, or an honest f
       _ => write_file(name, noise(2000, 1)),
     )
 
-    if operation == 80 { expect change is none }  // So no operation was left out.
+    if operation == max_operations { expect change is none }  // So no operation was left out.
     expect read_file_bytes("fixed") == if outcome.exit_code == 0 { original } else { none }
     match outcome.exit_code {
       0 => expect outcome.stdout.contains("Repair complete")
@@ -512,7 +515,7 @@ test "at no moment is an unfinished output more open than the finished one" with
     file_details.chown("file", none, group)
     file_details.chmod("file", 0o640)
     io.make_folders("out")
-    operation = each(1..=80)
+    operation = each(1..=max_operations)
     (outcome, modes) = sim.pause_at_file_operation(
       operation,
       1m,
@@ -520,7 +523,7 @@ test "at no moment is an unfinished output more open than the finished one" with
       _ => io.list_names("out").map(name => permissions_of("out/{name}").mode),
     )
 
-    if operation == 80 { expect modes is none }  // So no operation was left out.
+    if operation == max_operations { expect modes is none }  // So no operation was left out.
     expect outcome.exit_code == 0 and permissions_of("out/new").mode == finished
     if modes is some(seen) { expect seen.all(mode => mode & ~finished == 0) }
   })

@@ -15,6 +15,7 @@ test "a sidecar is the manifest, the parity and the manifest, however the work i
   resources = samples.any_resources(edit rng)
   disk.create(
     "side",
+    [],
     output => write_sidecar(
       Layout { file_size: file.size, block_size },
       parity.consecutive(first, count),
@@ -43,6 +44,7 @@ fn sidecar_while_changing(
   with Readings = workers.Counter() {
     disk.create(
       "side",
+      [],
       output => write_sidecar(
         Layout { file_size: file.size, block_size },
         parity.consecutive(0, parity_count),

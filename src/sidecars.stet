@@ -2,6 +2,7 @@
 import error
 import io
 import sha256
+import ./access { Access }
 import ./disk
 import ./guide { Guide }
 import ./hashing { Piece }
@@ -141,6 +142,9 @@ fn decode_batch(places: [Stored], bytes: [u8], method: hashing.Method) -> List<F
 
   found
 }
+
+// Who may use each of the sidecars.
+pub fn Sidecars.access(self) -> List<Access> { @files.map(file => disk.access_of(file)) }
 
 // The numbers of the good parity blocks, in rising order and each once.
 pub fn Sidecars.numbers(self) -> List<parity.Number> {
