@@ -1,6 +1,7 @@
 import random
 import system { FakeDisk }
 import ./samples
+import ./sidecars
 
 with Fs, Disk, FileInfo, FileControl = FakeDisk.new()
 
@@ -82,5 +83,47 @@ test "a sidecar is made exactly when all of the readings agree" (seed: u32) {
   } else {
     expect sidecar
       == samples.sidecar_of(file, 0, count, block_size) + samples.guide_record(file, block_size)
+  }
+}
+
+fn protected(file: [u8], block_size: BlockSize, numbers: [parity.Number]) -> List<u8> {
+  disk.create(
+    "new",
+    [],
+    output => write_sidecar(
+      Layout { file_size: file.size, block_size },
+      numbers,
+      false,  // A guide would only keep the checksums further from a cut.
+      Resources {},
+      (at, edit buffer) => buffer.copy_from(file[at..at + buffer.size]),
+      output,
+    ),
+  )
+
+  Fs.files.swap_remove("new") else panic("it was just made")
+}
+
+// Spoils two bytes, or else one and the last tenth.
+fn scratched(edit rng: random.Rng, sidecar: [u8]) -> List<u8> {
+  once = samples.Harm.all[rng.below(3)].at(sidecar, rng.below(sidecar.size))
+  if rng.chance(0.3) { return copy once[..once.size * 9 / 10] }
+  samples.Harm.all[rng.below(3)].at(once, rng.below(once.size))
+}
+
+test "two bad bytes, or one and a cut, cost only the parity blocks that they touch" (seed: u32) {
+  var rng = random.new(seed)
+  block_size = [64, 64, 192, 8192][rng.below(4)]
+  file = if rng.chance(0.5) { samples.awkward_file(edit rng) } else { rng.bytes(rng.below(30_000)) }
+  numbers = parity.consecutive([0, 32700][rng.below(2)], [0, 1, 2, 40][rng.below(4)])
+  sidecar = protected(file, block_size, numbers)
+  original = samples.manifest_of(file, block_size)
+  for _ in 0..5 {
+    Fs.files["side"] = scratched(edit rng, sidecar)
+    held = sidecars.open(["side"])
+    expect held.original == original
+    for position, number in numbers {
+      record = sidecar[record_start(original.layout, position)..][..records.parity_size(block_size)]
+      expect held.numbers().has(number) == Fs.files["side"].contains(record)
+    }
   }
 }

@@ -59,6 +59,17 @@ pub fn damage(edit rng: random.Rng, original: [u8], block_size: BlockSize = 64) 
   file
 }
 
+// What can happen to one byte.
+pub type Harm = overwrite | insert | delete
+
+pub fn Harm.at(self, whole: [u8], at: Size) -> List<u8> {
+  match self {
+    :overwrite => concat([whole[..at], [~whole[at]], whole[at + 1..]])
+    :insert => concat([whole[..at], [~whole[at]], whole[at..]])
+    :delete => concat([whole[..at], whole[at + 1..]])
+  }
+}
+
 pub fn manifest_of(file: [u8], block_size: BlockSize = 64) -> Manifest {
   Manifest {
     layout: Layout { file_size: file.size, block_size },

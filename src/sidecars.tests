@@ -8,18 +8,11 @@ with Fs, Disk, FileInfo, FileControl = FakeDisk.new()
 // Each of this file's manifest records has 121 bytes, and each parity record 111.
 const file: List<u8> = noise(100)
 
-type Harm = overwrite | insert | delete
-
 test "one bad byte anywhere costs only the record that it's in" {
-  harm = each(Harm.all)
+  harm = each(samples.Harm.all)
   whole = sidecar_of(file, 0, 2)
   for at in 0..whole.size {
-    Fs.files["side"] = match harm {
-      :overwrite => concat([whole[..at], [~whole[at]], whole[at + 1..]])
-      :insert => concat([whole[..at], [~whole[at]], whole[at..]])
-      :delete => concat([whole[..at], whole[at + 1..]])
-    }
-
+    Fs.files["side"] = harm.at(whole, at)
     sidecars = open(["side"])
     expect sidecars.original == manifest_of(file)
     for number in 0..2 {
