@@ -4,13 +4,22 @@
 // unknown kind is passed over. A body may hold any bytes, even the marker. Numbers are
 // little-endian.
 //
-//   A record                A manifest's body           A parity block's body
-//   8  the marker           8  the file's size          16 its manifest's id
-//   1  its kind: M, P or G  4  the block size           2  its number
-//   4  its body's size      32 the file's SHA-256       …  the block
-//   …  its body             and then for each block:
-//   16 the hash of all      8  its rolling checksum
-//      of the above         16 its hash
+// The manifest is kept as shards of its body (shards.stet), with half of them at each end. An old
+// sidecar has it whole, as one record at each end. Either way, its id is the hash of its body.
+//
+//   A record                   A manifest's body           A parity block's body
+//   8  the marker              8  the file's size          16 its manifest's id
+//   1  its kind: M, S, P or G  4  the block size           2  its number
+//   4  its body's size         32 the file's SHA-256       …  the block
+//   …  its body                and then for each block:
+//   16 the hash of all         8  its rolling checksum
+//      of the above            16 its hash
+//
+//   A shard's body
+//   16 its manifest's id
+//   2  its number
+//   4  the size of the manifest's body
+//   …  the shard
 //
 //   A guide's body
 //   16 its manifest's id
@@ -22,13 +31,15 @@ import ./guide { Guide }
 import ./landmarks { Landmark }
 import ./manifest { BlockSize, Fingerprint, Hash, Layout, Manifest, hash_of }
 import ./parity
+import ./shards
 
-// The digit is the format's version.
+// The digit is the version of the frame around a record's body.
 pub const marker: [u8; 8] = [0x89, 'M', 'E', 'N', 'D', '1', 0xfe, 0x00]
 
 pub const header_size = 13
 pub const hash_size = 16
 const fingerprint_size = 24
+const shard_head_size = 22
 const landmark_size = 12
 const checkpoint_size = 32
 const no_landmark = Landmark { offset: 0xffff_ffff, key: 0 }
@@ -53,11 +64,28 @@ pub const max_size = parity_size(manifest.max_block_size)
 // `owner` is the id of the manifest that it was made with.
 pub data ParityBlock { owner: Hash, number: parity.Number, bytes: [u8] }
 
-pub type Record = manifest(Manifest) | parity(ParityBlock) | guide(owner: Hash, Guide)
+// `owner` is the id of its manifest, whose body has `total` bytes.
+pub data Shard { owner: Hash, number: parity.Number, total: shards.Total, bytes: List<u8> }
+  where bytes.size == shards.size_of_each(total)
+
+pub type Record =
+  | manifest(Manifest)
+  | shard(Shard)
+  | parity(ParityBlock)
+  | guide(owner: Hash, Guide)
 
 pub fn id_of(original: Manifest) -> Hash { hash_of(manifest_body(original)) }
 
 pub fn encode_manifest(original: Manifest) -> List<u8> { frame('M', manifest_body(original)) }
+
+// Returns the manifest that has this id, if these are enough of its shards.
+pub fn join_manifest(id: Hash, found: [Shard]) -> Manifest? {
+  total = try found.first()?.total
+  if found.any(shard => shard.total != total) { return none }
+
+  body = try shards.join(total, Map.of(found, shard => (shard.number, copy shard.bytes)))
+  if hash_of(body) == id { decode_manifest(body) } else { none }
+}
 
 pub fn encode_guide(owner: Hash, guide: Guide) -> List<u8> {
   var body = copy owner[..]
@@ -133,6 +161,7 @@ pub fn decode_hashed(bytes: [u8], hash: Hash) -> Record? {
   body = bytes[header_size..end]
   match bytes[marker.size] {
     'M' => :manifest(try decode_manifest(body))
+    'S' => :shard(try decode_shard(body))
     'P' => :parity(try decode_parity(body))
     'G' => :guide(try array_at<hash_size>(body, 0), try decode_guide(body[hash_size..]))
     else => none
@@ -152,6 +181,15 @@ fn decode_manifest(body: [u8]) -> Manifest? {
 
   if blocks.size != layout.block_count() { return none }
   Manifest { layout, digest, blocks }
+}
+
+fn decode_shard(body: [u8]) -> Shard? {
+  owner = try array_at<hash_size>(body, 0)
+  number = try parity.Number.of(try body.le16(hash_size))
+  total = try shards.Total.of(try body.le32(hash_size + 2))
+  bytes = copy body[shard_head_size..]
+  if bytes.size != shards.size_of_each(total) { return none }
+  Shard { owner, number, total, bytes }
 }
 
 fn decode_parity(body: [u8]) -> ParityBlock? {

@@ -51,3 +51,24 @@ test "an impossible record is refused, even if its hash is right" {
   expect decode(frame('P', List.filled(82, u8(0x80)))) is none
   expect decode(frame('X', body)) is none
 }
+
+test "a shard is refused unless it has the size that its manifest's shards do" {
+  (total, size) = (each(0, 1, 64, 65, 1025, 1 << 31), each(0, 63, 64, 128, 576))
+  body = concat([[u8(0); 18], u32(total).le_bytes(), noise(size)])
+  fits = [(1, 64), (64, 64), (65, 128), (1025, 576)].has((total, size))
+  expect (decode(frame('S', body)) is some(:shard(_))) == fits
+}
+
+test "shards give no manifest but the one that has their id" {
+  original = manifest_of(noise(100))
+  front = samples.Format.sharded.ends(original).0
+  some(:shard(shard)) = decode(front) else panic("a sidecar starts with a shard")
+  expect join_manifest(shard.owner, [shard]) == original
+
+  var wrong = copy shard
+  wrong.bytes[50] ^= 1
+  expect join_manifest(shard.owner, [wrong]) is none
+
+  shorter = Shard { ..shard, total: 64, bytes: noise(64) }
+  expect join_manifest(shard.owner, [shard, shorter]) is none
+}

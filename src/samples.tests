@@ -7,6 +7,7 @@ import ./landmarks
 import ./manifest { BlockSize, Layout, Manifest, hash_of }
 import ./parity
 import ./records { ParityBlock }
+import ./shards
 import ./workers { Resources }
 
 pub fn noise(size: Size, seed: Int = 0) -> List<u8> {
@@ -103,12 +104,46 @@ pub fn parity_of(file: [u8], numbers: [parity.Number], block_size: BlockSize = 6
   encoder.encode(block_size, (index, edit row) => row.copy_from(padded.chunk(index, block_size)))
 }
 
-// Makes a parity block's record in one piece, as the format describes it.
-pub fn parity_record(block: ParityBlock) -> List<u8> {
-  body = concat([block.owner, u16(block.number).le_bytes(), block.bytes])
-  front = concat([records.marker, "P", u32(body.size).le_bytes(), body])
+// Makes a record in one piece, as the format describes it.
+fn record(kind: Str, body: [u8]) -> List<u8> {
+  front = concat([records.marker, kind, u32(body.size).le_bytes(), body])
   concat([front, hash_of(front)])
 }
+
+pub fn parity_record(block: ParityBlock) -> List<u8> {
+  record("P", concat([block.owner, u16(block.number).le_bytes(), block.bytes]))
+}
+
+// An old sidecar has its manifest whole, and a new one has it in shards.
+pub type Format = whole | sharded
+
+// Returns what a sidecar has before its parity, and after it.
+pub fn Format.ends(self, original: Manifest) -> (List<u8>, List<u8>) {
+  layout = original.layout
+  body = concat([
+    u64(layout.file_size).le_bytes(),
+    u32(layout.block_size).le_bytes(),
+    original.digest,
+    original.blocks.flat_map(block => concat([block.rolling.le_bytes(), block.hash])),
+  ])
+
+  if self is :whole { return (record("M", body), record("M", body)) }
+
+  var both = List<u8>()
+  for number, shard in shards.split(body).chunks(shards.size_of_each(body.size)) {
+    both += record("S", concat([
+      hash_of(body),
+      u16(number).le_bytes(),
+      u32(body.size).le_bytes(),
+      shard,
+    ]))
+  }
+
+  (copy both[..both.size / 2], copy both[both.size / 2..])
+}
+
+// Where the parity starts in a sidecar of this file, with blocks of 64 bytes.
+pub fn Format.end_size(self, file: [u8]) -> Size { @ends(manifest_of(file)).0.size }
 
 // A sidecar is the manifest, the parity and the manifest.
 pub fn sidecar_of(
@@ -116,10 +151,12 @@ pub fn sidecar_of(
   first: parity.Number,
   count: parity.Count,
   block_size: BlockSize = 64,
+  format: Format = :whole,
 ) -> List<u8> {
   original = manifest_of(file, block_size)
   numbers = parity.consecutive(first, count)
-  var sidecar = records.encode_manifest(original)
+  (front, back) = format.ends(original)
+  var sidecar = front
   for n, bytes in parity_of(file, numbers, block_size).chunks(block_size) {
     sidecar += parity_record(ParityBlock {
       owner: records.id_of(original),
@@ -128,7 +165,7 @@ pub fn sidecar_of(
     })
   }
 
-  sidecar + records.encode_manifest(original)
+  sidecar + back
 }
 
 // Any of the ways to split up the work on a small file.

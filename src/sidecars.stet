@@ -8,7 +8,8 @@ import ./guide { Guide }
 import ./hashing { Piece }
 import ./manifest { Hash, Layout, Manifest }
 import ./parity
-import ./records { marker }
+import ./records { Shard, marker }
+import ./shards
 import ./workers { Resources }
 
 // A record that runs past a marker either holds it or has a damaged size, and only its hash can
@@ -60,11 +61,19 @@ pub fn open(paths: [Path]) -> Sidecars {
 // Damage may leave a piece of another file's sidecar in this one, so the manifest with the most
 // copies counts. A tie is refused, since a wrong guess could turn the copy into that other file.
 fn choose_manifest(survivors: [Found]) -> Manifest {
-  var copies = Map<Hash, List<Manifest>>()
+  var copies = Map<Hash, List<Manifest>>(), by_owner = Map<Hash, List<Shard>>()
   for record in survivors {
+    if record is :shard(shard) { by_owner.get_or_insert(shard.owner, []).push(shard) }
     if record is :manifest(original) {
       copies.get_or_insert(records.id_of(original), []).push(original)
     }
+  }
+
+  // Shards that give their manifest count as a copy for each end that they'd fill, or else as one.
+  for id, found in by_owner {
+    original = records.join_manifest(id, found) else continue
+    count = max(found.size / shards.per_end(found[0].total), 1)
+    copies.get_or_insert(id, []).grow_by(count, original)
   }
 
   most = copies.map((_, same) => same.size).max()
@@ -81,6 +90,7 @@ fn mismatch() -> error.Error {
 // What's kept of a good record.
 type Found =
   | manifest(Manifest)
+  | shard(Shard)
   | parity(owner: Hash, number: parity.Number, block_size: Size, Stored)
   | guide(owner: Hash, Guide)
 
@@ -88,6 +98,7 @@ type Found =
 fn Found.belongs_to(self, id: Hash, layout: Layout) -> Bool {
   match self {
     :manifest(original) => records.id_of(original) == id
+    :shard(shard) => shard.owner == id
     :parity(owner, _, block_size, _) => owner == id and block_size == layout.block_size
     :guide(owner, guide) => owner == id and guide.fits(layout)
   }
@@ -135,6 +146,7 @@ fn decode_batch(places: [Stored], bytes: [u8], method: hashing.Method) -> List<F
     record = records.decode_hashed(bytes.chunk(n, size), hash) else continue
     found.push(match take record {
       :manifest(original) => :manifest(original)
+      :shard(shard) => :shard(shard)
       :parity(block) => :parity(block.owner, block.number, block.bytes.size, places[n])
       :guide(owner, guide) => :guide(owner, guide)
     })

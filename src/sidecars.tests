@@ -1,22 +1,23 @@
 import random
 import system { FakeDisk }
 import ./landmarks
-import ./samples { manifest_of, noise, sidecar_of }
+import ./samples { Format, manifest_of, noise, sidecar_of }
 
 with Fs, Disk, FileInfo, FileControl = FakeDisk.new()
 
-// Each of this file's manifest records has 121 bytes, and each parity record 111.
+// This file's whole manifest has a record of 121 bytes, and each parity record 111.
 const file: List<u8> = noise(100)
 
 test "one bad byte anywhere costs only the record that it's in" {
   harm = each(samples.Harm.all)
-  whole = sidecar_of(file, 0, 2)
+  format = each(Format.all)
+  whole = sidecar_of(file, 0, 2, format: format)
   for at in 0..whole.size {
     Fs.files["side"] = harm.at(whole, at)
     sidecars = open(["side"])
     expect sidecars.original == manifest_of(file)
     for number in 0..2 {
-      record = whole[121 + 111 * number..][..111]
+      record = whole[format.end_size(file) + 111 * number..][..111]
       expect sidecars.numbers().has(number) == Fs.files["side"].contains(record)
       if sidecars.numbers().has(number) {
         var block = [u8(0); 64]
@@ -139,16 +140,18 @@ fn complaint(paths: [Path]) -> Text {
 
 test "a piece of another sidecar costs only the records that it touches" (seed: u32) {
   var rng = random.new(seed)
-  own = sidecar_of(file, 0, 6)
+  format = Format.all[rng.below(2)]
+  own = sidecar_of(file, 0, 6, format: format)
+  end_size = format.end_size(file)
   block_size = [64, 128][rng.below(2)]
-  other = sidecar_of(noise(100, 1), rng.below(6), 6, block_size)
+  other = sidecar_of(noise(100, 1), rng.below(6), 6, block_size, Format.all[rng.below(2)])
 
-  // The piece has at most one manifest, and lands anywhere that spares this sidecar's two.
+  // The piece has at most one whole end, and lands anywhere that spares this sidecar's two.
   size = rng.below(other.size - records.hash_size)
   inside = rng.below(other.size - size)
   piece = other[[0, inside, other.size - size][rng.below(3)]..][..size]
-  start = rng.between(121, own.size - 121)
-  end = rng.between(start, own.size - 121)
+  start = rng.between(end_size, own.size - end_size)
+  end = rng.between(start, own.size - end_size)
   Fs.files["side"] = match rng.below(4) {
     0 => concat([piece, own])
     1 => concat([own, piece])
@@ -158,7 +161,7 @@ test "a piece of another sidecar costs only the records that it touches" (seed: 
   sidecars = open(["side"])
   expect sidecars.original == manifest_of(file) and sidecars.numbers().all(number => number < 6)
   for number in 0..6 {
-    record = own[121 + 111 * number..][..111]
+    record = own[end_size + 111 * number..][..111]
     expect sidecars.numbers().has(number) == Fs.files["side"].contains(record)
     if sidecars.numbers().has(number) {
       var block = [u8(0); 64]
@@ -192,11 +195,42 @@ test "useless and mismatched sidecars are refused" {
 }
 
 test "sidecars aren't guessed between, and one for another file isn't outvoted" {
-  Fs.files["a"] = sidecar_of(file, 0, 1)
-  Fs.files["b"] = sidecar_of(noise(100, 1), 0, 3)
+  (first, second) = (each(Format.all), each(Format.all))
+  Fs.files["a"] = sidecar_of(file, 0, 1, format: first)
+  Fs.files["b"] = sidecar_of(noise(100, 1), 0, 3, format: second)
   Fs.files["both"] = Fs.files["a"] + Fs.files["b"]
-  Fs.files["halves"] = concat([Fs.files["a"][..232], Fs.files["b"][232..]])
+  Fs.files["halves"] = concat([
+    Fs.files["a"][..first.end_size(file) + 111],
+    Fs.files["b"][second.end_size(file) + 111..],
+  ])
   refusal = "the sidecars were made for different files or block sizes"
   expect complaint(["both"]) == refusal and complaint(["halves"]) == refusal
   expect complaint(["a", "b"]) == refusal and complaint(["a", "a", "b"]) == refusal
+}
+
+test "an old and a new sidecar pool their parity, even if either has lost its checksums" {
+  (whole, bare) = each((Format.whole, Format.sharded), (Format.sharded, Format.whole))
+  Fs.files["a"] = sidecar_of(file, 0, 1, format: whole)
+  Fs.files["b"] = sidecar_of(file, 1, 2, format: bare)
+  if each(false, true) {
+    Fs.files["b"] = copy Fs.files["b"][bare.end_size(file)..][..222]
+  }
+
+  expect open(["a", "b"]).numbers() == [0, 1, 2] and open(["b", "a"]).numbers() == [0, 1, 2]
+}
+
+test "shards are pooled from any end of any sidecar, and too few are refused" {
+  // This takes any two of its eight shards, whose records have 691 bytes each.
+  longer = noise(50 * 64)
+  whole = sidecar_of(longer, 0, 0, format: :sharded)
+  (first, second) = (each(0..8), each(0..8))
+  Fs.files["a"] = copy whole.chunk(first, 691)
+  Fs.files["b"] = copy whole.chunk(second, 691)
+  refusal = "no copy of the sidecar's checksums has survived"
+  expect complaint(["a"]) == refusal
+  if first == second {
+    expect complaint(["a", "b"]) == refusal
+  } else {
+    expect open(["a", "b"]).original == manifest_of(longer)
+  }
 }
