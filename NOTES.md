@@ -3,7 +3,6 @@
 ## Open questions
 - Should a private file's output be allowed on a disk that gives every file one mode, such as a FAT stick? For now it's refused with exit code 2 if that mode would break rule 7.
 - Should access control lists and the inputs' folders count for privacy? For now only the files' owners, groups and modes do.
-- Should the checksums survive damage to both of their copies? For now one bad byte in each makes a sidecar useless, until another is given, which may be made with `-p 0`. Smaller records would help, but change the format.
 
 ## Rules that must always hold
 1. My damaged copy is never altered, and nor is any other file that I already have.
@@ -13,6 +12,8 @@
 5. If I'm told that N more parity blocks are needed, then N are enough and fewer aren't.
 6. The search reads my copy about once, whatever the damage is.
 7. An output's mode lets nobody else read it whom an input's mode kept out.
+8. Two bad bytes never cost me a whole sidecar, if it has shards, as all new ones do.
+9. The sidecars that I already have still mend all that they did.
 
 ## Other rules
 - An incomplete repair leaves nothing under the output's name.
@@ -22,9 +23,11 @@
 - If an output's group isn't an input's, its group and others get only what that input gives to both. If an input belongs to someone else, who can't read it, only the output's owner can read the output.
 - Inputs have to be regular files, with no bytes past their stated size. Any other is refused with exit code 2 and no output. An input that has a sector that can't be read, or that changes while it's read, ends the run with exit code 2, and isn't counted as damage. A change is judged by the file's size and time, and `protect` also refuses a file that gave different bytes in its several readings.
 - The usual block size is the smallest power of two that's at least 64, is at least four times the square root of the file's size, and gives at most 32,768 blocks. A share of parity is rounded up to a whole block.
-- A sidecar has its checksums at both ends. One of those copies has to survive whole, in any of the sidecars that are given.
+- A sidecar's checksums may come from any of the sidecars that are given: from enough different shards among them all, or from one whole copy in an old one. With less than that, they're refused with exit code 2.
+- A new sidecar stands one bad byte with its last tenth cut off. With one byte in 200,000 spoiled at random, cut or not, at most 1 in 100 is refused. Damage costs only the parity blocks that it touches.
+- With the default options, the sidecar of a file of 16 MiB or more is at most a twentieth larger than an old one.
 - A sidecar's record may hold any bytes, even a marker or a whole record. If that outer record is damaged, what's inside is read as records. Once false sizes have cost four passes over a sidecar, a record that holds a marker may count as damaged. Both need bytes made on purpose.
-- The checksums with the most surviving copies say which file is meant, and records of any other file or block size count as damage. A tie is refused, and so is a sidecar that has no good record for that file. A parity block that's given twice counts once.
+- The checksums with the most surviving copies say which file is meant, and records of any other file or block size count as damage. Shards count as a copy for each end that they'd fill, or as one if they're merely enough. A tie is refused, and so is a sidecar that has no good record for that file. A parity block that's given twice counts once.
 - One surviving block stands in for all blocks with the same bytes. If none survives, each takes a parity block of its own.
 - Where rolling checksums match other bytes more often than once in a block's length, some matches aren't tried, and a block that has moved there may take parity. That needs bytes made on purpose, and there rule 6 comes before rule 3.
 - A block that isn't at its own offset is reported at the first place in the copy that has it, except that a short last block is looked for at the very end first.

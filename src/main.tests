@@ -14,6 +14,9 @@ import ./transform
 // Ten blocks of 64 bytes, and one of 10.
 const original: List<u8> = noise(650)
 
+// Where the parity starts in its sidecar, after three shards.
+const parity_start = 3 * 371
+
 // A run on that file makes fewer file operations than this.
 const max_operations = 110
 
@@ -155,10 +158,10 @@ test "whichever parity blocks survive, each mends one lost block" (seed: u32) wi
     var sidecar = read_file_bytes("side") else panic("it was just made")
     var damaged = copy original, usable = 8, lost = 0
 
-    // The first manifest has 337 bytes, and each parity record 111.
+    // Each parity record has 111 bytes.
     for n in 0..8 {
       if rng.chance(0.5) { continue }
-      sidecar[337 + 111 * n + rng.below(111)] ^= u8(rng.between(1, 255))
+      sidecar[parity_start + 111 * n + rng.below(111)] ^= u8(rng.between(1, 255))
       usable -= 1
     }
 
@@ -185,7 +188,7 @@ test "whichever parity blocks survive, each mends one lost block" (seed: u32) wi
 test "a damaged sidecar still mends what it can" with scenarios {
   with_either_sidecar(() => {
     sidecar = read_file_bytes("side") else panic("it was just made")
-    write_file("side", sidecar[400..])  // It loses a manifest and a parity block.
+    write_file("side", sidecar[parity_start + 63..])  // It loses an end and a parity block.
     expect repair_copy(original[129..]).stdout.contains("3 needed, 2 usable")
     expect repair_copy(original[128..]).exit_code == 0
   })
@@ -193,15 +196,18 @@ test "a damaged sidecar still mends what it can" with scenarios {
 
 test "a sidecar that was written over a longer one still mends" with scenarios {
   with_sidecar(() => {
-    sidecar = read_file_bytes("side") else panic("it was just made")
-    older = samples.sidecar_of(noise(650, 1), 0, 9)
+    sidecar = samples.sidecar_of(original, 0, 3, format: each(samples.Format.all))
+
+    // With the larger file, only a little of the older one's first end is written over.
+    other = noise(each(650, 100_000), 1)
+    older = samples.sidecar_of(other, 0, 30, format: each(samples.Format.all))
     write_file("side", sidecar + older[sidecar.size..])
     expect repair_copy(original[129..]).exit_code == 0
   })
 }
 
 test "a file whose parity block holds another sidecar is mended" with scenarios {
-  var block = samples.sidecar_of("another file", 0, 1)
+  var block = samples.sidecar_of("another file", 0, 1, format: :whole)
   block.grow_to(320, 0)
 
   // Parity block 0 of a file of one block is that block, divided by this.
@@ -542,5 +548,23 @@ test "a disk that gives all files one mode takes no output that it would expose"
       expect run_command(command) == refusal("\"new\" can't be made as private as its inputs")
       expect io.list_names(".") == names
     }
+  })
+}
+
+test "a sidecar from before there were shards mends, alone or beside a new one" with scenarios {
+  file = "twenty-four secret bytes"
+  saved = """
+    iU1FTkQx/gBNRAAAABgAAAAAAAAAQAAAACuBWDu1zMpPcrmBDCnPZIJkRx4jAOQ++WCHT09GgTeRl/zDkC8oYswr
+    gVg7tczKT3K5gQwpz2SCAvJdh2F9eVeu5/OTZKMzBYlNRU5EMf4AUFIAAACZ6IxztGuK2m7z5mNemGTfAACJZkZl
+    iX/bqTnVXC0ARpNcRoktz3+JRgAAAAAAAAAAAJE78qqRjOZYPAfU+0Lyt9TykfshjJHyQgAAAAAAAAAAYZfuEzAw
+    QDhxOHuP8kUtQYlNRU5EMf4ATUQAAAAYAAAAAAAAAEAAAAArgVg7tczKT3K5gQwpz2SCZEceIwDkPvlgh09PRoE3
+    kZf8w5AvKGLMK4FYO7XMyk9yuYEMKc9kggLyXYdhfXlXrufzk2SjMwU=
+    """
+  sidecar = codec.from_base64(saved.replace("\n", "")) else panic("it's base 64")
+  scenarios.run(main, autostart: false, files: [("file", file), ("side", sidecar)], () => {
+    expect run_command("protect file -o new --first-parity 1").exit_code == 0
+    (names, usable) = each(("side", 1), ("side new", 2), ("new side", 2))
+    outcome = repair_copy([], names)
+    expect outcome.exit_code == 0 and outcome.stdout.contains("1 needed, {usable} usable")
   })
 }

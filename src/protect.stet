@@ -17,12 +17,12 @@ import ./records
 import ./workers { Resources }
 
 fn guide_start(layout: Layout, parity_count: parity.Count) -> Size {
-  record_start(layout, parity_count) + records.manifest_size(layout)
+  record_start(layout, parity_count) + records.end_size(layout)
 }
 
-// Where a record starts, if it follows the first manifest and this many parity blocks.
+// Where a record starts, if it follows the first end's shards and this many parity blocks.
 fn record_start(layout: Layout, position: parity.Count) -> Size {
-  records.manifest_size(layout) + position * records.parity_size(layout.block_size)
+  records.end_size(layout) + position * records.parity_size(layout.block_size)
 }
 
 // The file is read once for each of these.
@@ -238,13 +238,13 @@ fn write_band<E>(
   }
 }
 
-// Writes the manifests, and the two ends of each parity block's record. Those depend on the whole
+// Writes the manifest, and the two ends of each parity block's record. Those depend on the whole
 // file's checksum, so the blocks are read back to be hashed.
 fn seal(original: Manifest, numbers: [parity.Number], resources: Resources, output: disk.Output) {
   layout = original.layout
-  manifest_record = records.encode_manifest(original)
-  output.write(0, manifest_record)
-  output.write(record_start(layout, numbers.size), manifest_record)
+  (ends, end_size) = (records.encode_manifest(original), records.end_size(layout))
+  output.write(0, ends[..end_size])
+  output.write(record_start(layout, numbers.size), ends[end_size..])
 
   owner = records.id_of(original)
   size = records.parity_size(layout.block_size)

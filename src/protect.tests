@@ -127,3 +127,15 @@ test "two bad bytes, or one and a cut, cost only the parity blocks that they tou
     }
   }
 }
+
+test "shards add under a twentieth to the usual sidecar of a file of 16 MiB or more" (seed: u32) {
+  var rng = random.new(seed)
+  least = 1 << rng.between(24, 44)
+  size = least + [0, 1, rng.below(least), least][rng.below(4)]
+  layout = Layout.usual(size) else panic("it's at most 32 TiB")
+  count = layout.block_count().ceil_div(20)
+
+  // This leaves out the guide, which is the same in both.
+  before = 2 * (73 + 24 * layout.block_count()) + count * (47 + layout.block_size)
+  expect guide_start(layout, count) <= before * 21 / 20
+}

@@ -49,8 +49,10 @@ pub const parity_start = header_size + hash_size + 2
 
 pub fn parity_size(block_size: BlockSize) -> Size { parity_start + block_size + hash_size }
 
-pub fn manifest_size(layout: Layout) -> Size {
-  header_size + 44 + layout.block_count() * fingerprint_size + hash_size
+// How many bytes the manifest's shards take at each end of a sidecar.
+pub fn end_size(layout: Layout) -> Size {
+  total = 44 + layout.block_count() * fingerprint_size
+  shards.per_end(total) * (header_size + shard_head_size + shards.size_of_each(total) + hash_size)
 }
 
 pub fn guide_size(layout: Layout) -> Size {
@@ -76,7 +78,17 @@ pub type Record =
 
 pub fn id_of(original: Manifest) -> Hash { hash_of(manifest_body(original)) }
 
-pub fn encode_manifest(original: Manifest) -> List<u8> { frame('M', manifest_body(original)) }
+// Returns the records of the shards for both ends.
+pub fn encode_manifest(original: Manifest) -> List<u8> {
+  body = manifest_body(original)
+  (owner, total) = (hash_of(body), u32(body.size).le_bytes())
+  var encoded = List<u8>()
+  for number, shard in shards.split(body).chunks(shards.size_of_each(body.size)) {
+    encoded += frame('S', concat([owner, u16(number).le_bytes(), total, shard]))
+  }
+
+  encoded
+}
 
 // Returns the manifest that has this id, if these are enough of its shards.
 pub fn join_manifest(id: Hash, found: [Shard]) -> Manifest? {

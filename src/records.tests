@@ -1,8 +1,8 @@
 import codec
-import ./samples { manifest_of, noise, parity_record }
+import ./samples { manifest_of, manifest_record, noise, parity_record }
 
 test "a manifest reads back" (file: List<u8>) {
-  expect decode(encode_manifest(manifest_of(file))) == :manifest(manifest_of(file))
+  expect decode(manifest_record(manifest_of(file))) == :manifest(manifest_of(file))
 }
 
 test "a parity block reads back, whatever follows it" (
@@ -29,7 +29,7 @@ test "the format, worked by hand" {
 }
 
 test "a record that's changed or cut short anywhere is refused" {
-  encoded = encode_manifest(manifest_of(noise(100)))
+  encoded = manifest_record(manifest_of(noise(100)))
   for at in 0..encoded.size {
     var changed = copy encoded
     changed[at] ^= 1

@@ -142,6 +142,8 @@ pub fn Format.ends(self, original: Manifest) -> (List<u8>, List<u8>) {
   (copy both[..both.size / 2], copy both[both.size / 2..])
 }
 
+pub fn manifest_record(original: Manifest) -> List<u8> { Format.whole.ends(original).0 }
+
 // Where the parity starts in a sidecar of this file, with blocks of 64 bytes.
 pub fn Format.end_size(self, file: [u8]) -> Size { @ends(manifest_of(file)).0.size }
 
@@ -151,7 +153,7 @@ pub fn sidecar_of(
   first: parity.Number,
   count: parity.Count,
   block_size: BlockSize = 64,
-  format: Format = :whole,
+  format: Format = :sharded,
 ) -> List<u8> {
   original = manifest_of(file, block_size)
   numbers = parity.consecutive(first, count)

@@ -29,7 +29,7 @@ test "one bad byte anywhere costs only the record that it's in" {
 }
 
 test "a marker is found once, wherever the batches end" {
-  Fs.files["side"] = sidecar_of(file, 0, 2)
+  Fs.files["side"] = sidecar_of(file, 0, 2, format: :whole)
   resources = Resources { cores: 2, batch_size: 16 * each(1..130) }
   expect record_edges(io.open("side"), resources) == [0, 121, 232, 343, 464]
 }
@@ -43,7 +43,7 @@ fn body_with(decoys: Decoys) -> List<u8> {
     :junk(size) => noise(size % 100)
     :marker => copy marker[..]
     :header(size) => concat([marker, "P", u32(size).le_bytes()])
-    :whole_record => records.encode_manifest(manifest_of("another file"))
+    :whole_record => samples.manifest_record(manifest_of("another file"))
   })
 
   body.grow_to(320, 0)
@@ -58,8 +58,11 @@ fn record_with(number: parity.Number, bytes: [u8]) -> List<u8> {
 
 test "a parity block is read whole, whatever is in it" (first: Decoys, second: Decoys) {
   bodies = [body_with(first), body_with(second)]
-  Fs.files["side"] =
-    concat([record_with(0, bodies[0]), sidecar_of(file, 0, 0, 320), record_with(1, bodies[1])])
+  Fs.files["side"] = concat([
+    record_with(0, bodies[0]),
+    sidecar_of(file, 0, 0, 320, each(Format.all)),
+    record_with(1, bodies[1]),
+  ])
   sidecars = open(["side"])
   expect sidecars.original == manifest_of(file, 320) and sidecars.numbers() == [0, 1]
   expect sidecars.refuse_if_changed([0, 1]) succeeds
@@ -75,7 +78,7 @@ test "a checksum or a landmark's key may be the marker" {
   original.blocks[0].rolling = marker.load_le64(0)
   guide.landmarks[1] = landmarks.Landmark { offset: 0, key: marker.load_le64(0) }
   Fs.files["side"] =
-    records.encode_manifest(original) + records.encode_guide(records.id_of(original), guide)
+    samples.manifest_record(original) + records.encode_guide(records.id_of(original), guide)
   sidecars = open(["side"])
   expect sidecars.original == original and sidecars.guide == guide
 }
@@ -84,8 +87,11 @@ test "a damaged size hides no later record, even one that holds a marker" (size:
   var damaged = record_with(0, body_with([]))
   damaged.store_le32(9, size % 1000)
   damaged[50] ^= 1  // So it's damaged even if that was its true size.
-  Fs.files["side"] =
-    concat([damaged, record_with(1, body_with([:marker])), sidecar_of(file, 0, 0, 320)])
+  Fs.files["side"] = concat([
+    damaged,
+    record_with(1, body_with([:marker])),
+    sidecar_of(file, 0, 0, 320, each(Format.all)),
+  ])
   expect open(["side"]).numbers() == [1]
 }
 
@@ -98,8 +104,9 @@ test "false headers that overlap don't have a sidecar read over and over" {
 }
 
 test "records that are hashed side by side are told from a damaged one among them" {
-  var whole = sidecar_of(file, 0, 40)
-  whole[121 + 111 * 17 + each(9, 50)] ^= 1
+  format = each(Format.all)
+  var whole = sidecar_of(file, 0, 40, format: format)
+  whole[format.end_size(file) + 111 * 17 + each(9, 50)] ^= 1
   Fs.files["side"] = whole
   resources = Resources { cores: 3, batch_size: 1000, hashing: :side_by_side }
   numbers = scan(io.open("side"), 0, resources).filter_map(record => {
@@ -111,7 +118,7 @@ test "records that are hashed side by side are told from a damaged one among the
 
 test "sidecars pool their parity, and a block that's in two counts once" {
   Fs.files["a"] = sidecar_of(file, 5, 2)
-  Fs.files["b"] = copy sidecar_of(file, 4, 2)[121..343]  // It has lost both its manifests.
+  Fs.files["b"] = copy sidecar_of(file, 4, 2, format: :whole)[121..343]  // It has no manifest.
   expect open(["a", "b"]).numbers() == [4, 5, 6]
 }
 
@@ -174,13 +181,13 @@ test "a piece of another sidecar costs only the records that it touches" (seed: 
 test "a damaged parity block costs only itself, even if it holds a record" (decoy: Decoy, at: u16) {
   var damaged = record_with(0, body_with([decoy]))
   damaged[at % 367] ^= 1
-  Fs.files["side"] = damaged + sidecar_of(file, 1, 1, 320)
+  Fs.files["side"] = damaged + sidecar_of(file, 1, 1, 320, each(Format.all))
   expect open(["side"]).numbers() == [1]
 }
 
 test "useless and mismatched sidecars are refused" {
   Fs.files["a"] = sidecar_of(file, 0, 1)
-  Fs.files["other"] = copy sidecar_of(noise(100, 1), 1, 1)[121..232]
+  Fs.files["other"] = copy sidecar_of(noise(100, 1), 1, 1, format: :whole)[121..232]
   Fs.files["short"] = samples.parity_record(records.ParityBlock {
     owner: records.id_of(manifest_of(file)),
     number: 1,

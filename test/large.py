@@ -47,25 +47,35 @@ mib = 1 << 20
 original = rng.randbytes(mib) + bytes(20 * mib) + b"abc" * 8 * mib + rng.randbytes(mib + 5)
 expect_repair(original, rng.randbytes(50 * mib) + original[1:], mib, lost=1)
 
-# The first version of the program wrote these same bytes, without the guide at the end. Both parts
-# are pinned, since sidecars that exist have to go on working.
+# The first version of the program wrote this same parity and manifest, with no shards and no guide.
+# Every part is pinned, since sidecars that exist have to go on working.
 rng = random.Random(2)
 original = b"".join(rng.randbytes(9 * mib + n) + bytes(mib + n) for n in range(6))
 original += rng.randbytes(12345)
 Path("file").write_bytes(original)
 mend("protect file -o guided")
 sidecar = Path("guided").read_bytes()
-first_version, guide = sidecar[:3275409], sidecar[3275409:]
+assert hashlib.sha256(sidecar).hexdigest()[:32] == "1514f1f113db89ee8a41546c61ff21be"
+
+# Each end has 58 shards of 1,024 bytes, in records of 1,075.
+end_size, manifest_size, parity_size = 58 * 1075, 44 + 1921 * 24, 97 * (32768 + 47)
+body = b"".join(sidecar[at + 35 :][:1024] for at in range(0, end_size, 1075))[:manifest_size]
+manifest = sidecar[:8] + b"M" + manifest_size.to_bytes(4, "little") + body
+manifest += hashlib.sha256(manifest).digest()[:16]
+first_version = manifest + sidecar[end_size:][:parity_size] + manifest
+guide = sidecar[2 * end_size + parity_size :]
 assert hashlib.sha256(first_version).hexdigest()[:32] == "b4b11aef5eec78f155255c32442f3026"
 assert hashlib.sha256(guide).hexdigest()[:32] == "4b0e310e005481cbfc28ab4efc260558"
 Path("plain").write_bytes(first_version)
+Path("second").write_bytes(first_version + guide)
 
-# A guide changes no answer, for a copy with scattered damage that has lost its end.
+# The format changes no answer, for a copy with scattered damage that has lost its end.
 damaged = bytearray(original[: len(original) * 99 // 100])
 for _ in range(25):
     at = rng.randrange(len(damaged))
     damaged[at : at + rng.choice([0, 3000])] = rng.randbytes(rng.choice([0, 3000]))
 Path("copy").write_bytes(damaged)
-assert mend("check file guided") == mend("check file plain")
-assert mend("repair copy guided -o one") == mend("repair copy plain -o other")
-assert Path("one").read_bytes() == Path("other").read_bytes() == original
+names = ["guided", "plain", "second"]
+assert len({mend(f"check file {name}") for name in names}) == 1
+assert len({mend(f"repair copy {name} -o {name}.fixed") for name in names}) == 1
+assert all(Path(f"{name}.fixed").read_bytes() == original for name in names)
