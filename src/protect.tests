@@ -1,7 +1,9 @@
 import random
 import system { FakeDisk }
+import ./plain
 import ./samples
 import ./sidecars
+import ./transform
 
 with Fs, Disk, FileInfo, FileControl = FakeDisk.new()
 
@@ -138,4 +140,23 @@ test "shards add under a twentieth to the usual sidecar of a file of 16 MiB or m
   // This leaves out the guide, which is the same in both.
   before = 2 * (73 + 24 * layout.block_count()) + count * (47 + layout.block_size)
   expect guide_start(layout, count) <= before * 21 / 20
+}
+
+test "two bad bytes don't cost a sidecar whose parity block holds another one" (seed: u32) {
+  var rng = random.new(seed)
+  inner = samples.sidecar_of("another file", 0, 1, format: samples.Format.all[rng.below(2)])
+  var block = rng.bytes(rng.below(64)) + inner.repeat(rng.between(1, 3))
+  block.grow_to(block.size.round_up(64), 0)
+
+  // Parity block 0 of a file of one block is that block, divided by this.
+  file = plain.add_scaled(List.filled(block.size, u8(0)), block, transform.point(32768))
+  sidecar = protected(file, block.size, [0])
+  Fs.files["side"] = scratched(edit rng, sidecar)
+  expect sidecars.open(["side"]).original == samples.manifest_of(file, block.size)
+
+  Fs.files["side"] = sidecar
+  at = rng.below(block.size)
+  var rest = List.filled(block.size - at, u8(0))
+  sidecars.open(["side"]).read_parity(0, at, edit rest)
+  expect rest == block[at..]
 }

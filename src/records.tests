@@ -72,3 +72,10 @@ test "shards give no manifest but the one that has their id" {
   shorter = Shard { ..shard, total: 64, bytes: noise(64) }
   expect join_manifest(shard.owner, [shard, shorter]) is none
 }
+
+test "no shard holds a marker, even if every rolling checksum is one" (size: u16) {
+  var original = manifest_of(noise(size % 10_000))
+  for n in 0..original.blocks.size { original.blocks[n].rolling = marker.load_le64(0) }
+  expect encode_manifest(original).find_all_bytes(marker).size
+    == 2 * shards.per_end(manifest_body(original).size)
+}
