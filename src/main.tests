@@ -214,7 +214,14 @@ test "a file whose parity block holds another sidecar is mended" with scenarios 
   file = plain.add_scaled([0; 320], block, transform.point(32768))
   scenarios.run(main, autostart: false, files: [("file", file)], () => {
     expect run_command("protect file -o side -b 320 -p 1").exit_code == 0
-    expect read_file_bytes("side") is some(sidecar) and sidecar.contains(block)
+
+    // A new sidecar has that block masked.
+    is_old = each(false, true)
+    if is_old {
+      write_file("side", samples.sidecar_of(file, 0, 1, 320, :whole))
+    }
+
+    expect read_file_bytes("side") is some(sidecar) and sidecar.contains(block) == is_old
     expect repair_copy([]).exit_code == 0
   })
 }

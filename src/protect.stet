@@ -257,9 +257,9 @@ fn seal(original: Manifest, numbers: [parity.Number], resources: Resources, outp
     output.read(start, edit buffer[..batch.size * size])
     pieces = List.filled_by(batch.size, n => Piece { start: n * size, size: hashed_size })
     for n, number in batch {
-      head = records.parity_head(owner, number, layout.block_size)
-      buffer[n * size..][..head.size].copy_from(head)
-      output.write(start + n * size, head)
+      edit record = buffer[n * size..][..hashed_size]
+      changed = records.frame_parity(owner, number, edit record)
+      output.write(start + n * size, record[..changed])
     }
 
     for n, hash in manifest.hashes_of(resources.hashing, buffer, pieces) {

@@ -151,6 +151,7 @@ test "two bad bytes don't cost a sidecar whose parity block holds another one" (
   // Parity block 0 of a file of one block is that block, divided by this.
   file = plain.add_scaled(List.filled(block.size, u8(0)), block, transform.point(32768))
   sidecar = protected(file, block.size, [0])
+  expect sidecar == samples.sidecar_of(file, 0, 1, block.size)
   Fs.files["side"] = scratched(edit rng, sidecar)
   expect sidecars.open(["side"]).original == samples.manifest_of(file, block.size)
 
@@ -159,4 +160,24 @@ test "two bad bytes don't cost a sidecar whose parity block holds another one" (
   var rest = List.filled(block.size - at, u8(0))
   sidecars.open(["side"]).read_parity(0, at, edit rest)
   expect rest == block[at..]
+}
+
+test "two bad bytes don't cost a sidecar, even if one of them completes a record in its parity" {
+  inner = samples.manifest_record(samples.manifest_of("another file"))
+  spoiled = each(samples.Harm.all).at(inner, each(0..records.marker.size))
+
+  // The inner record starts in the block, or in the block's number.
+  (number, skipped) = each((0, 0), (Int(spoiled.load_le16(0)) % 32768, 2))
+  var block = copy spoiled[skipped..]
+  block.grow_to(128, 0)
+  file = plain.add_scaled([0; 128], block, transform.point(32768 + number))
+  expect samples.parity_of(file, [number], 128) == block
+
+  // One bad byte puts the marker right, and the other is in the first shard.
+  sidecar = protected(file, 128, [number])
+  start = record_start(Layout { file_size: 128, block_size: 128 }, 0) + records.parity_start
+  marker_end = start - skipped + records.marker.size + spoiled.size - inner.size
+  damaged = concat([sidecar[..start - skipped], records.marker, sidecar[marker_end..]])
+  Fs.files["side"] = samples.Harm.overwrite.at(damaged, 50)
+  expect sidecars.open(["side"]).original == samples.manifest_of(file, 128)
 }

@@ -7,21 +7,21 @@
 // The manifest is kept as shards of its body (shards.stet), with half of them at each end. An old
 // sidecar has it whole, as one record at each end. Either way, its id is the hash of its body.
 //
-//   A record                   A manifest's body           A parity block's body
-//   8  the marker              8  the file's size          16 its manifest's id
-//   1  its kind: M, S, P or G  4  the block size           2  its number
-//   4  its body's size         32 the file's SHA-256       …  the block
-//   …  its body                and then for each block:
-//   16 the hash of all         8  its rolling checksum
-//      of the above            16 its hash
+//   A record              A manifest's body (M)       A parity block's body (P or Q)
+//   8  the marker         8  the file's size          16 its manifest's id
+//   1  its kind           4  the block size           2  its number
+//   4  its body's size    32 the file's SHA-256       …  the block, which in Q is masked
+//   …  its body           and then for each block:
+//   16 the hash of all    8  its rolling checksum
+//      of the above       16 its hash
 //
-//   A shard's body
+//   A shard's body (S)
 //   16 its manifest's id
 //   2  its number
 //   4  the size of the manifest's body
-//   …  the shard
+//   …  the shard, masked (see `mask`)
 //
-//   A guide's body
+//   A guide's body (G)
 //   16 its manifest's id
 //   and then for each block:
 //   4  its landmark's offset, or all ones if it has none
@@ -63,8 +63,8 @@ pub fn guide_size(layout: Layout) -> Size {
 // The largest record is a parity block of the largest size.
 pub const max_size = parity_size(manifest.max_block_size)
 
-// `owner` is the id of the manifest that it was made with.
-pub data ParityBlock { owner: Hash, number: parity.Number, bytes: [u8] }
+// `owner` is the id of the manifest that it was made with, and `bytes` are as they're stored.
+pub data ParityBlock { owner: Hash, number: parity.Number, bytes: [u8], is_masked: Bool = false }
 
 // `owner` is the id of its manifest, whose body has `total` bytes.
 pub data Shard { owner: Hash, number: parity.Number, total: shards.Total, bytes: List<u8> }
@@ -78,13 +78,25 @@ pub type Record =
 
 pub fn id_of(original: Manifest) -> Hash { hash_of(manifest_body(original)) }
 
+// XORs the bytes at this offset of a shard or a block with their manifest's id, over and over.
+// Doing so again undoes it.
+//
+// A file can be made whose parity or checksums spell out records, which would be read once the
+// record around them was damaged. The id depends on the file's hash, so none can be made to spell
+// them out when masked.
+pub fn mask(owner: Hash, at: Size, edit bytes: [u8]) {
+  for n in 0..bytes.size { bytes[n] ^= owner[(at + n) % hash_size] }
+}
+
 // Returns the records of the shards for both ends.
 pub fn encode_manifest(original: Manifest) -> List<u8> {
   body = manifest_body(original)
   (owner, total) = (hash_of(body), u32(body.size).le_bytes())
   var encoded = List<u8>()
   for number, shard in shards.split(body).chunks(shards.size_of_each(body.size)) {
-    encoded += frame('S', concat([owner, u16(number).le_bytes(), total, shard]))
+    var masked = copy shard
+    mask(owner, 0, edit masked)
+    encoded += frame('S', concat([owner, u16(number).le_bytes(), total, masked]))
   }
 
   encoded
@@ -112,9 +124,19 @@ pub fn encode_guide(owner: Hash, guide: Guide) -> List<u8> {
   frame('G', body)
 }
 
-// What comes before the block in a parity block's record.
-pub fn parity_head(owner: Hash, number: parity.Number, block_size: BlockSize) -> List<u8> {
-  concat([header('P', hash_size + 2 + block_size), owner, u16(number).le_bytes()])
+// Makes a parity block's record, all but its hash, around the block at `parity_start`. Returns how
+// many bytes from the record's start have to be written again.
+pub fn frame_parity(owner: Hash, number: parity.Number, edit record: [u8]) -> Size {
+  record[header_size..parity_start].copy_from(concat([owner, u16(number).le_bytes()]))
+
+  // A block is masked only if its record's body holds a marker, or could after one bad byte.
+  is_masked = marker.chunks(marker.size / 2).any(half => record[header_size..].contains(half))
+  kind: u8 = if is_masked { 'Q' } else { 'P' }
+  record[..header_size].copy_from(header(kind, record.size - header_size))
+  if not is_masked { return parity_start }
+
+  mask(owner, 0, edit record[parity_start..])
+  record.size
 }
 
 fn manifest_body(original: Manifest) -> List<u8> {
@@ -174,7 +196,8 @@ pub fn decode_hashed(bytes: [u8], hash: Hash) -> Record? {
   match bytes[marker.size] {
     'M' => :manifest(try decode_manifest(body))
     'S' => :shard(try decode_shard(body))
-    'P' => :parity(try decode_parity(body))
+    'P' => :parity(try decode_parity(body, is_masked: false))
+    'Q' => :parity(try decode_parity(body, is_masked: true))
     'G' => :guide(try array_at<hash_size>(body, 0), try decode_guide(body[hash_size..]))
     else => none
   }
@@ -199,15 +222,16 @@ fn decode_shard(body: [u8]) -> Shard? {
   owner = try array_at<hash_size>(body, 0)
   number = try parity.Number.of(try body.le16(hash_size))
   total = try shards.Total.of(try body.le32(hash_size + 2))
-  bytes = copy body[shard_head_size..]
+  var bytes = copy body[shard_head_size..]
   if bytes.size != shards.size_of_each(total) { return none }
+  mask(owner, 0, edit bytes)
   Shard { owner, number, total, bytes }
 }
 
-fn decode_parity(body: [u8]) -> ParityBlock? {
+fn decode_parity(body: [u8], is_masked: Bool) -> ParityBlock? {
   owner = try array_at<hash_size>(body, 0)
   number = try parity.Number.of(try body.le16(hash_size))
-  ParityBlock { owner, number, bytes: body[hash_size + 2..] }
+  ParityBlock { owner, number, bytes: body[hash_size + 2..], is_masked }
 }
 
 fn decode_guide(body: [u8]) -> Guide? {

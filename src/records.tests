@@ -11,7 +11,7 @@ test "a parity block reads back, whatever follows it" (
   bytes: List<u8>,
   rest: List<u8>,
 ) {
-  block = ParityBlock { owner, number, bytes }
+  block = ParityBlock { owner, number, bytes, is_masked: each(false, true) }
   encoded = parity_record(block) + rest
   expect decode(encoded) == :parity(block)
 }

@@ -4,7 +4,7 @@ import sha256
 import ./guide { Guide }
 import ./hashing
 import ./landmarks
-import ./manifest { BlockSize, Layout, Manifest, hash_of }
+import ./manifest { BlockSize, Hash, Layout, Manifest, hash_of }
 import ./parity
 import ./records { ParityBlock }
 import ./shards
@@ -111,7 +111,12 @@ fn record(kind: Str, body: [u8]) -> List<u8> {
 }
 
 pub fn parity_record(block: ParityBlock) -> List<u8> {
-  record("P", concat([block.owner, u16(block.number).le_bytes(), block.bytes]))
+  kind = if block.is_masked { "Q" } else { "P" }
+  record(kind, concat([block.owner, u16(block.number).le_bytes(), block.bytes]))
+}
+
+fn masked(id: Hash, bytes: [u8]) -> List<u8> {
+  List.filled_by(bytes.size, n => bytes[n] ^ id[n % 16])
 }
 
 // An old sidecar has its manifest whole, and a new one has it in shards.
@@ -129,14 +134,11 @@ pub fn Format.ends(self, original: Manifest) -> (List<u8>, List<u8>) {
 
   if self is :whole { return (record("M", body), record("M", body)) }
 
+  id = hash_of(body)
   var both = List<u8>()
   for number, shard in shards.split(body).chunks(shards.size_of_each(body.size)) {
-    both += record("S", concat([
-      hash_of(body),
-      u16(number).le_bytes(),
-      u32(body.size).le_bytes(),
-      shard,
-    ]))
+    head = concat([id, u16(number).le_bytes(), u32(body.size).le_bytes()])
+    both += record("S", head + masked(id, shard))
   }
 
   (copy both[..both.size / 2], copy both[both.size / 2..])
@@ -160,11 +162,11 @@ pub fn sidecar_of(
   (front, back) = format.ends(original)
   var sidecar = front
   for n, bytes in parity_of(file, numbers, block_size).chunks(block_size) {
-    sidecar += parity_record(ParityBlock {
-      owner: records.id_of(original),
-      number: numbers[n],
-      bytes,
-    })
+    (owner, number) = (records.id_of(original), numbers[n])
+    body = concat([owner, u16(number).le_bytes(), bytes])
+    is_masked = format is :sharded and records.marker.chunks(4).any(half => body.contains(half))
+    stored = if is_masked { masked(owner, bytes) } else { copy bytes }
+    sidecar += parity_record(ParityBlock { owner, number, bytes: stored, is_masked })
   }
 
   sidecar + back

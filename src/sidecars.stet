@@ -16,8 +16,9 @@ import ./workers { Resources }
 // tell. Sizes that are false can overlap, so they may only cost this many passes over a sidecar.
 const max_wasted_passes = 4
 
-// Where a good parity record is. `file` is a position in the list of sidecars.
-type Stored { file: Size, start: Size, end: Size }
+// Where a good parity record is. `file` is a position in the list of sidecars, and `mask` is the id
+// that its block is masked with, if it is.
+type Stored { file: Size, start: Size, end: Size, mask: Hash? = none }
 
 pub type Sidecars {
   pub readonly original: Manifest,
@@ -147,7 +148,10 @@ fn decode_batch(places: [Stored], bytes: [u8], method: hashing.Method) -> List<F
     found.push(match take record {
       :manifest(original) => :manifest(original)
       :shard(shard) => :shard(shard)
-      :parity(block) => :parity(block.owner, block.number, block.bytes.size, places[n])
+      :parity(block) => {
+        place = Stored { ..places[n], mask: if block.is_masked { block.owner } else { none } }
+        :parity(block.owner, block.number, block.bytes.size, place)
+      }
       :guide(owner, guide) => :guide(owner, guide)
     })
   }
@@ -170,6 +174,7 @@ pub fn Sidecars.numbers(self) -> List<parity.Number> {
 pub fn Sidecars.read_parity(self, number: parity.Number, at: Size, edit buffer: [u8]) {
   place = @stored[number]
   disk.read(@files[place.file], place.start + records.parity_start + at, edit buffer)
+  if place.mask is some(owner) { records.mask(owner, at, edit buffer) }
 }
 
 // Fails unless these parity blocks' records are still good.

@@ -55,11 +55,12 @@ original += rng.randbytes(12345)
 Path("file").write_bytes(original)
 mend("protect file -o guided")
 sidecar = Path("guided").read_bytes()
-assert hashlib.sha256(sidecar).hexdigest()[:32] == "1514f1f113db89ee8a41546c61ff21be"
+assert hashlib.sha256(sidecar).hexdigest()[:32] == "f1046236666251fdbf8e5ba1a0d37d38"
 
-# Each end has 58 shards of 1,024 bytes, in records of 1,075.
+# Each end has 58 shards of 1,024 bytes, in records of 1,075. They're masked with their id.
 end_size, manifest_size, parity_size = 58 * 1075, 44 + 1921 * 24, 97 * (32768 + 47)
 body = b"".join(sidecar[at + 35 :][:1024] for at in range(0, end_size, 1075))[:manifest_size]
+body = bytes(byte ^ sidecar[13 + n % 16] for n, byte in enumerate(body))
 manifest = sidecar[:8] + b"M" + manifest_size.to_bytes(4, "little") + body
 manifest += hashlib.sha256(manifest).digest()[:16]
 first_version = manifest + sidecar[end_size:][:parity_size] + manifest
