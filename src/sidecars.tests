@@ -178,6 +178,16 @@ test "a piece of another sidecar costs only the records that it touches" (seed: 
   }
 }
 
+test "a piece that ends one byte short of a record doesn't hide the record after it" {
+  other = sidecar_of(noise(100, 1), 0, 12, format: :whole)
+
+  // The next record's first byte is the same as the one that's missing.
+  ends = List.filled_by(12, n => 120 + 111 * (n + 1))
+  size = ends.first_where(end => other[end] == marker[0]) else panic("one record ends that way")
+  Fs.files["side"] = concat([other[..size], sidecar_of(file, 0, 6, format: :whole)])
+  expect open(["side"]).original == manifest_of(file)
+}
+
 test "a damaged parity block costs only itself, even if it holds a record" (decoy: Decoy, at: u16) {
   var damaged = record_with(0, body_with([decoy]))
   damaged[at % 367] ^= 1
