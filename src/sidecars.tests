@@ -28,6 +28,27 @@ test "one bad byte anywhere costs only the record that it's in" {
   }
 }
 
+test "a record is read if its bytes are all there, whatever befell its neighbors" (seed: u32) {
+  var rng = random.new(seed)
+  (own, format) = (rng.bytes(100), Format.all[rng.below(2)])
+  (front, back) = format.ends(manifest_of(own))
+  owner = records.id_of(manifest_of(own))
+
+  // There are enough of them for a hash to end with any given byte.
+  made = List.filled_by(300, number => {
+    samples.parity_record(records.ParityBlock { owner, number, bytes: rng.bytes(64) })
+  })
+
+  scratched = made.flat_map(record => {
+    at = [0, 110, 110, rng.below(111)][rng.below(4)]
+    if rng.chance(0.4) { copy record } else { samples.Harm.all[rng.below(3)].at(record, at) }
+  })
+
+  Fs.files["side"] = concat([front, scratched, back])
+  expect open(["side"]).numbers()
+    == parity.consecutive(0, 300).filter(number => Fs.files["side"].contains(made[number]))
+}
+
 test "a marker is found once, wherever the batches end" {
   Fs.files["side"] = sidecar_of(file, 0, 2, format: :whole)
   resources = Resources { cores: 2, batch_size: 16 * each(1..130) }
