@@ -12,7 +12,7 @@ import ./records { Shard, marker }
 import ./shards
 import ./workers { Resources }
 
-// A record that runs past a marker either holds it or has a damaged size, and only its hash can
+// A body that runs past a marker either holds it or has a damaged size, and only its hash can
 // tell. Sizes that are false can overlap, so they may only cost this many passes over a sidecar.
 const max_wasted_passes = 4
 
@@ -108,10 +108,11 @@ fn Found.belongs_to(self, id: Hash, layout: Layout) -> Bool {
 // Returns the good records of the sidecar at this position in the list, in order.
 fn scan(file: io.File, position: Size, resources: Resources) -> List<Found> {
   edges = record_edges(file, resources)
+  file_size = edges[edges.size - 1]
   places = List.filled_by(edges.size - 1, n => Stored {
     file: position,
     start: edges[n],
-    end: min(edges[n + 1], edges[n] + records.max_size),
+    end: min(min(edges[n + 1] + records.hash_size, file_size), edges[n] + records.max_size),
   })
 
   // A batch has records of one size, which can be hashed side by side.
@@ -188,8 +189,10 @@ pub fn Sidecars.refuse_if_changed(self, numbers: [parity.Number]) {
   }
 }
 
-// Returns the offset of each marker that isn't inside a good record, and then the file's size. A
-// record has to end by the next of those, so a damaged size can't hide later records.
+// Returns the offset of each marker that isn't in a good record's body, and then the file's size. A
+// body has to end by the next of those, so a damaged size can't hide later records. Its hash may
+// run on, since a record that has lost its last byte is whole again if the next starts with one
+// like it.
 fn record_edges(file: io.File, resources: Resources) -> List<Size> {
   size = file.size()
   markers = find_markers(file, size, resources)
@@ -198,12 +201,13 @@ fn record_edges(file: io.File, resources: Resources) -> List<Size> {
     if start < good_until { continue }
     edges.push(start)
 
-    // Nearly every record ends by the next marker, and is checked later, on all cores.
+    // Nearly every body ends by the next marker, and is checked later, on all cores.
     next = markers.get(n + 1) else break
     end = stated_end(file, size, start) else continue
-    if end <= next or end - start > allowance { continue }
+    body_end = end - records.hash_size
+    if body_end <= next or end - start > allowance { continue }
     if is_hash_right(file, start, end, resources) {
-      good_until = end
+      good_until = body_end
     } else {
       allowance -= end - start
     }
