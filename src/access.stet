@@ -29,6 +29,7 @@ pub fn output_mode(inputs: [Access], owner: Int, group: Int) -> Mode {
 
   var mode: Mode = 0o666
   for n, input in inputs {
+    // The mode only ever narrows, so it stays as private as each input so far.
     invariant every earlier in inputs[..n] { is_as_private(Access { owner, group, mode }, earlier) }
 
     narrower = mode & (owner_only | input.rights_passed_on(owner, group))

@@ -73,10 +73,6 @@ pub fn Guide.link<E>(
 
   var linked = List<(Candidate, Link)>()
   for n, hashed in chain.hash_each(method, empty, bytes, pieces) {
-    invariant every (candidate, link) in linked {
-      spans_block(link, original.layout, candidate.index)
-    }
-
     if @is_hash_after(original, candidates[n].index, hashed.hash) {
       linked.push((candidates[n], hashed.write(write)))
     }

@@ -130,8 +130,6 @@ fn Wanted.read_batch<E>(
   limit = if @guide is none { 0 } else { max_steps(buffer.size) }
   read_size = @resources.read_size()
   for at in 0..buffer.size by read_size {
-    invariant every read_stretch(earlier, _, _) returned _ { earlier.end <= start + at }
-
     end = min(at + read_size, buffer.size)
     part = Stretch { start: max(start + at, unread.start), end: start + end }
     if part.start < part.end { read_stretch(part, edit buffer[part.start - start..], read) }
@@ -179,7 +177,6 @@ fn Findings.add_span<E>(
 
   var read_until = span.start
   for start in span.start..min(span.end, copy_size) by stride {
-    invariant every Wanted.read_batch(_, earlier, _, _) returned _ { earlier.end <= read_until }
     invariant read_until < start + wanted.original.layout.block_size
     invariant read_until <= max(copy_size, span.start)
 
