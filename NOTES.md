@@ -24,9 +24,9 @@
 - Inputs have to be regular files, with no bytes past their stated size. Any other is refused with exit code 2 and no output. An input that has a sector that can't be read, or that changes while it's read, ends the run with exit code 2, and isn't counted as damage. A change is judged by the file's size and time, and `protect` also refuses a file that gave different bytes in its several readings.
 - The usual block size is the smallest power of two that's at least 64, is at least four times the square root of the file's size, and gives at most 32,768 blocks. A share of parity is rounded up to a whole block.
 - A sidecar's checksums may come from any of the sidecars that are given: from enough different shards among them all, or from one whole copy in an old one. With less than that, they're refused with exit code 2.
-- A new sidecar stands one bad byte with its last tenth cut off. With one byte in 200,000 spoiled at random, cut or not, at most 1 in 100 is refused. Damage costs only the parity blocks that it touches.
+- With one byte in 200,000 spoiled at random, and its last tenth cut off or not, at most 1 new sidecar in 100 is refused.
 - With the default options, the sidecar of a file of 16 MiB or more is at most a twentieth larger than an old one.
-- A sidecar's record may hold any bytes, even a marker or a whole record. If that outer record is damaged, what's inside is read as records. Once false sizes have cost four passes over a sidecar, a record that holds a marker may count as damaged. Both need bytes made on purpose.
+- An old sidecar's record may hold any bytes, even a marker or a whole record. If that outer record is damaged, what's inside is read as records. Once false sizes have cost four passes over a sidecar, a record that holds a marker may count as damaged. Both need bytes made on purpose, and a new sidecar masks such bytes in its checksums and parity.
 - The checksums with the most surviving copies say which file is meant, and records of any other file or block size count as damage. Shards count as a copy for each end that they'd fill, or as one if they're merely enough. A tie is refused, and so is a sidecar that has no good record for that file. A parity block that's given twice counts once.
 - One surviving block stands in for all blocks with the same bytes. If none survives, each takes a parity block of its own.
 - Where rolling checksums match other bytes more often than once in a block's length, some matches aren't tried, and a block that has moved there may take parity. That needs bytes made on purpose, and there rule 6 comes before rule 3.

@@ -34,8 +34,8 @@ says how to make the rest, and takes the new sidecar beside the old one.
     $ mend repair short numbers.mend more.mend -o whole
 
 `-p` is a count of parity blocks or a share of the file, and is `5%` by default. `-b` is the block
-size in bytes. The output has to be a new file. A sidecar that's damaged too still works with what's
-left of it. Its format is at the top of src/records.stet.
+size in bytes. The output has to be a new file, and is as private as its inputs: with umask 022 and
+one group, a file of mode 600 gives 600, 640 gives 640, and 444, 644 and 755 give 644.
 
 The sidecar of a file over 4 MiB, with blocks of 16 KiB or more, ends with a guide of 44 bytes a
 block. That lets all cores share the whole file's SHA-256, and makes the search much quicker. A
@@ -49,6 +49,23 @@ slowly.
 | 2 | An option or a file couldn't be used |
 | 3 | The checked copy is damaged, and can be mended |
 | 101, 141 | The report couldn't be printed, or its pipe was closed. An output that was finished is kept |
+
+## How much damage a sidecar stands
+A sidecar's checksums are cut into shards of up to 1 KiB, which have parity of their own. Half of
+the shards are at each end, and any two fifths of them all will do. Either end is enough by itself,
+even after losing two of its shards or a fifth of them. The format is at the top of
+src/records.stet.
+
+- It stands any two bytes that are changed, added or removed, or one and the loss of its last tenth.
+- It stands scattered damage. Sidecars of a 16 MiB file, made with `-b 512` and `-b 4096`, had one
+  byte in 200,000 spoiled at random, with and without that cut. None of 100 was refused in any of
+  those trials, nor with one byte in 5,000. With one in 2,000 and the cut, `-b 4096` gave out.
+- Damage costs only the parity blocks that it touches.
+- If too few shards are left among all the sidecars that are given, they're refused with exit code 2.
+
+Old sidecars, from before there were shards, still work, alone or beside new ones for the same file
+and block size. Alone, an old one needs one of its two copies of the checksums to be untouched.
+Versions of `mend` from before there were shards can't use a new sidecar by itself.
 
 ## Sizes and speed
 A file can have 32,768 blocks of up to 1 GiB, and as many parity blocks. These times are for a
@@ -121,12 +138,24 @@ only tested, and that the new blocks then mend the copy rests on rule 4.
 twice, and less than a block past its end. That the spans are long and are each searched once is
 only tested, as is the time that the search takes.
 
-Also, no bytes can make the decoder of a sidecar's records panic.
+**7. An output is as private as its inputs.** The mode that's worked out for an output lets nobody
+but its owner read it whom an input's mode kept out, for any owners and groups. The mode that the
+disk really gave it is checked on every run, by a check that's proved to be sound, and an output is
+kept only if it passes. That each command names all of its inputs for this is only tested, as are
+the exact mode and the mode of an unfinished output.
+
+**8. Two bad bytes don't cost a sidecar.** Only the counts are proved: each end has at least two
+more shards than it takes, and joining them gives up only if there are too few. That the shards are
+found, and give the right checksums back, is only tested.
+
+Also, no bytes can make the decoder of a sidecar's records panic. And an input is opened in only one
+way, which accepts it only once a read at its stated size has given nothing.
 
 ## What's checked at run time
 - Every repair and check tests its links against the original's SHA-256, before it reports success
   or keeps an output. No proof says that a repair which should pass does.
 - `protect` reads its file up to three times, and tests that those gave the same 64-bit tally.
+- Checksums that were joined from shards are used only if they have the hash that the shards name.
 - Indexes and arithmetic outside that decoder are guarded where they aren't proved.
 
 ## What's only tested
@@ -138,6 +167,8 @@ Also, no bytes can make the decoder of a sidecar's records panic.
 - After a kill, a power cut or a failing disk, an output is whole or isn't there.
 - Sidecars read back, even if a record holds a marker or another record, and one bad byte costs only
   the record that it's in. Another file's records among them are passed over.
+- A sidecar stands the damage that's listed above, except that the rates of one byte in 5,000 and in
+  2,000 were only tried by hand. Old sidecars still mend (rule 9).
 - The bands fit in the available memory, and an interrupted run leaves no file behind.
 
 NOTES.md has the exceptions for the search and for sidecars.
