@@ -1,25 +1,30 @@
 # Notes
 
 ## Open questions
-- Should a private file's output be allowed on a disk that gives every file one mode, such as a FAT stick? For now it's refused with exit code 2 if that mode would break rule 7.
-- Should access control lists and the inputs' folders count for privacy? For now only the files' owners, groups and modes do.
+- Should `--salvage OUT -o out` be allowed on a disk that tells those names apart? There's no way to ask a disk about two names that don't exist yet, and on FAT or a Mac they're one name. So for now, names in one folder that differ only in case, or in how an accent is encoded, are refused on every disk.
 
 ## Rules that must always hold
-1. My damaged copy is never altered, and nor is any other file that I already have.
+1. No copy of mine is ever altered, and nor is any other file that I already have.
 2. A repair is called complete, and a repaired copy appears, only if the whole file's checksum matches.
-3. A block whose bytes are still somewhere in my copy uses up no parity, wherever it has moved.
+3. A block whose bytes are still somewhere in one of my copies, or in all of them laid end to end, uses up no parity, wherever it has moved.
 4. Any N good parity blocks mend any N lost blocks.
 5. If I'm told that N more parity blocks are needed, then N are enough and fewer aren't.
-6. The search reads my copy about once, whatever the damage is.
+6. The search reads each copy about once, whatever the damage is.
 7. An output's mode lets nobody else read it whom an input's mode kept out.
 8. Two bad bytes never cost me a whole sidecar, if it has shards, as all new ones do.
 9. The sidecars that I already have still mend all that they did.
+10. Adding a copy at the end never makes me need more parity.
+11. Every byte of a salvaged file is the original's, or is a zero in a range that the report calls lost.
 
 ## Other rules
-- An incomplete repair leaves nothing under the output's name.
+- An incomplete repair leaves nothing under the `-o` name.
+- A block is credited to the first copy that holds all of it, even if a later one has it in place. It's `found across a join` only if no one copy holds it. Every copy is read, even if the earlier ones had every block.
+- The salvaged file is an output like any other. Its name is refused at the start if it's taken, can't be a file's, or is the `-o` name. Any other trouble with it, such as a missing folder, counts only if it's needed, and then the run exits with code 2 and prints no report.
+- A block that no longer has its checksum when it's salvaged counts as a copy that has changed.
 - A sidecar guards against accidents, and tampering is out of scope. It isn't signed, so whoever can replace it can choose the repaired file, and a forged guide can make good blocks count as lost.
 - An output's name has to be free when the work starts and when it ends. Of two runs with the same output, the first to finish keeps it, and the other exits with code 2.
-- An output's owner can read and write it. Its group and others get only those rights of mode 666, less the umask, that every input gives them. A repair's inputs are the copy and all its sidecars. The unfinished output is never more open than the finished one.
+- An output's owner can read and write it. Its group and others get only those rights of mode 666, less the umask, that every input gives them. A repair's inputs are all its copies and sidecars, even those that gave nothing. The unfinished output is never more open than the finished one.
+- Only owners, groups and modes count for privacy. A disk that would give an output a mode that breaks rule 7 is refused with exit code 2.
 - If an output's group isn't an input's, its group and others get only what that input gives to both. If an input belongs to someone else, who can't read it, only the output's owner can read the output.
 - Inputs have to be regular files, with no bytes past their stated size. Any other is refused with exit code 2 and no output. An input that has a sector that can't be read, or that changes while it's read, ends the run with exit code 2, and isn't counted as damage. A change is judged by the file's size and time, and `protect` also refuses a file that gave different bytes in its several readings.
 - The usual block size is the smallest power of two that's at least 64, is at least four times the square root of the file's size, and gives at most 32,768 blocks. A share of parity is rounded up to a whole block.
@@ -29,10 +34,10 @@
 - An old sidecar's record may hold any bytes, even a marker or a whole record. If that outer record is damaged, what's inside is read as records. Once false sizes have cost four passes over a sidecar, a record that holds a marker may count as damaged. Both need bytes made on purpose, and a new sidecar masks such bytes in its checksums and parity.
 - The checksums with the most surviving copies say which file is meant, and records of any other file or block size count as damage. Shards count as a copy for each end that they'd fill, or as one if they're merely enough. A tie is refused, and so is a sidecar that has no good record for that file. A parity block that's given twice counts once.
 - One surviving block stands in for all blocks with the same bytes. If none survives, each takes a parity block of its own.
-- Where rolling checksums match other bytes more often than once in a block's length, some matches aren't tried, and a block that has moved there may take parity. That needs bytes made on purpose, and there rule 6 comes before rule 3.
-- A block that isn't at its own offset is reported at the first place in the copy that has it, except that a short last block is looked for at the very end first.
+- Where rolling checksums match other bytes more often than once in a block's length, some matches aren't tried, and a block that has moved there may take parity. That needs bytes made on purpose, and there rule 6 comes before rule 3. In more than 4 MiB of such bytes, which matches are tried can depend on how the cores share the work, so two runs may differ, with or without another copy (rule 10).
+- A block that isn't at its own offset is reported at the first place in its copy that has it, except that a short last block is looked for at that copy's very end first.
 - If the SHA-256 doesn't match and parity was used, the report asks for a new sidecar in place of the old ones. Spare parity blocks aren't tried.
 - A guide that's damaged, or was made for another file, is ignored. A file that has only a guide isn't a sidecar.
-- An output's whole size is set aside on the disk when the work starts. If there's no room for a repair, too little parity is still reported, with exit code 1.
+- An output's whole size is set aside on the disk when the work starts. If there's no room for a repair, too little parity is still reported, with exit code 1, and the salvage is still tried.
 - A run that gets SIGINT, SIGTERM or SIGHUP removes its unfinished output, and ends by that signal. SIGKILL, a second Ctrl-C or a power cut can leave a hidden file beside the output, until the next run with that output.
 - The report's offsets are the original's, count from 0, and include both ends.
