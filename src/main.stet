@@ -8,6 +8,7 @@ import sockets
 import system
 import tasks
 import ./chain { Part }
+import ./copies { Copies }
 import ./disk
 import ./guide
 import ./hashing
@@ -178,7 +179,7 @@ fn mend(
   survey = search.find_blocks(
     original,
     held.guide,
-    copy_size,
+    Copies([copy_size]),
     resources,
     (at, edit buffer) => disk.read(damaged, at, edit buffer),
     write,

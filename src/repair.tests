@@ -1,4 +1,5 @@
 import random
+import ./copies { Copies }
 import ./manifest
 import ./samples { manifest_of, noise }
 
@@ -32,7 +33,7 @@ fn search_and_mend(
     survey = search.find_blocks(
       original,
       guide,
-      damaged.size,
+      Copies([damaged.size]),
       resources,
       (at, edit buffer) => read_from(damaged, at, edit buffer),
       part => Mended.write(part.at, part.bytes),

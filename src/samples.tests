@@ -60,6 +60,28 @@ pub fn damage(edit rng: random.Rng, original: [u8], block_size: BlockSize = 64) 
   file
 }
 
+// Up to four damaged, empty or unrelated copies, of which some are split into pieces.
+pub fn bad_copies(edit rng: random.Rng, file: [u8], block_size: BlockSize = 64) -> List<List<u8>> {
+  var pieces = List<List<u8>>()
+  for _ in 0..rng.between(1, 4) {
+    var rest = match rng.below(6) {
+      0 => List<u8>()
+      1 => awkward_file(edit rng, block_size)
+      else => damage(edit rng, damage(edit rng, file, block_size), block_size)
+    }
+
+    for _ in 0..[0, 2, 8][rng.below(3)] {
+      size = rng.below(min([3, block_size, 3 * block_size][rng.below(3)], rest.size) + 1)
+      pieces.push(copy rest[..size])
+      rest.remove_range(0, size)
+    }
+
+    pieces.push(rest)
+  }
+
+  pieces
+}
+
 // What can happen to one byte.
 pub type Harm = overwrite | insert | delete
 

@@ -1,4 +1,4 @@
-// Finds the original's blocks in a damaged copy, in one pass over it.
+// Finds the original's blocks in some damaged copies, in one pass over them.
 //
 // A rolling checksum is tried at every offset, and doesn't jump over a block that it has found.
 // Blocks can overlap in a copy, as where a run of zeros has moved, and a jump would miss a good
@@ -6,8 +6,10 @@
 // only where landmarks can't tell: over bytes that have no marks, or too many. Without, it does it
 // all.
 //
-// The copy is cut into spans, which the cores share, and a core reads a span a batch at a time.
+// The copies are laid end to end and cut into spans, which the cores share. A core reads a span a
+// batch at a time, and searches each copy's share of a batch by itself.
 import ./chain { Link, Part }
+import ./copies { Copies }
 import ./guide { Candidate, Guide }
 import ./hashing { Piece }
 import ./landmarks
@@ -24,7 +26,7 @@ const max_false_alarms = 3
 // Less than a block is read twice where two spans meet, so a span has at least this many.
 const span_blocks = 64
 
-// For each of the original's blocks, an offset at which the copy has it, or none if it's lost.
+// For each of the original's blocks, an offset at which the copies have it, or none if it's lost.
 pub type Places = List<Size?>
 
 // `links` has one for each time that a block was linked by the guide, and written.
@@ -34,6 +36,7 @@ pub data Survey { places: Places, links: List<Link> }
 type Wanted {
   original: read Manifest,
   guide: read Guide?,
+  copies: read Copies,
   resources: Resources,
   first_twins: List<Number>,
   groups: List<Group>,
@@ -53,6 +56,7 @@ type Group {
 fn Wanted.new(
   original: Manifest,
   guide: read Guide?,
+  copies: Copies,
   resources: Resources,
   known: Number?,
 ) -> Wanted {
@@ -74,7 +78,7 @@ fn Wanted.new(
     }
   }
 
-  Wanted { original, guide, resources, first_twins, groups, by_key }
+  Wanted { original, guide, copies, resources, first_twins, groups, by_key }
 }
 
 fn landmark_of(guide: read Guide?, index: Number) -> landmarks.Landmark? {
@@ -97,7 +101,8 @@ fn Wanted.confirm(self, bytes: [u8], candidates: [Candidate]) -> List<Candidate>
 
 // What one core has found so far.
 type Findings {
-  in_place: List<Number> = [],
+  // The blocks that were at their own offsets in a copy, and where that is.
+  in_place: List<(Number, Size)> = [],
   links: List<Link> = [],
   // For each first twin, the first offset at which its bytes were seen.
   seen: Places,
@@ -105,13 +110,33 @@ type Findings {
   hashed: Map<(Size, u64), Size> = Map(),
 }
 
-// `bytes` begin at offset `start` of the copy. The batch is their first `size`, and they run on so
-// as to hold every window that starts there, if the copy does. `marks` is none if there's no
-// guide, or if there are too many to be of use.
+// `bytes` begin at offset `start`. The batch is their first `size`, and they run on so as to hold
+// every window that starts there, if there are bytes enough. `marks` is none if there's no guide,
+// or if there are too many to be of use.
 type Batch { bytes: [u8], start: Size, size: Size, marks: List<Size>? }
 
-// Reads a stretch of the copy into the buffer's end, and returns its marks. It reads a little at a
-// time, so that those are found while the bytes are in the core's cache.
+// Returns a copy's share of a batch. It has marks of its own, so that a later copy with too many
+// can't change how this one is searched.
+fn Wanted.share_of(self, batch: Batch, share: Stretch, copy_end: Size) -> Batch {
+  bytes = batch.bytes[share.start - batch.start..].first_items(copy_end - share.start)
+  if bytes.size == batch.bytes.size { return batch }
+
+  limit = @max_marks(bytes.size)
+  marks = landmarks.marks(bytes, @original.layout.block_size, limit)
+  Batch {
+    bytes,
+    start: share.start,
+    size: share.end - share.start,
+    marks: if marks.size < limit { marks } else { none },
+  }
+}
+
+fn Wanted.max_marks(self, size: Size) -> Size {
+  if @guide is none { 0 } else { max_steps(size) }
+}
+
+// Reads a stretch of the copies into the buffer's end, and returns its marks. It reads a little at
+// a time, so that those are found while the bytes are in the core's cache.
 fn Wanted.read_batch<E>(
   self,
   unread: Stretch,
@@ -127,7 +152,7 @@ fn Wanted.read_batch<E>(
 
   start = unread.end - buffer.size
   var marks = List<Size>()
-  limit = if @guide is none { 0 } else { max_steps(buffer.size) }
+  limit = @max_marks(buffer.size)
   read_size = @resources.read_size()
   for at in 0..buffer.size by read_size {
     end = min(at + read_size, buffer.size)
@@ -160,7 +185,6 @@ fn Findings.add_span<E>(
   wanted: Wanted,
   span: Stretch,
   stride: Size,
-  copy_size: Size,
   edit buffer: List<u8>,
   read: fn(Size, edit [u8]) fails E,
   write: fn(Part) fails E,
@@ -175,12 +199,13 @@ fn Findings.add_span<E>(
       and every Wanted.read_batch(_, earlier, _, _) returned _ { earlier.end <= unread.start }
   }
 
+  total_size = wanted.copies.total_size()
   var read_until = span.start
-  for start in span.start..min(span.end, copy_size) by stride {
+  for start in span.start..min(span.end, total_size) by stride {
     invariant read_until < start + wanted.original.layout.block_size
-    invariant read_until <= max(copy_size, span.start)
+    invariant read_until <= max(total_size, span.start)
 
-    end = min(start + stride + wanted.original.layout.block_size - 1, copy_size)
+    end = min(start + stride + wanted.original.layout.block_size - 1, total_size)
     size = end - start
     buffer.grow_to(size, 0)
     if read_until > start { buffer.copy_items(stride, 0, read_until - start) }
@@ -195,8 +220,23 @@ fn Findings.add_span<E>(
 }
 
 fn Findings.add_batch<E>(edit self, wanted: Wanted, batch: Batch, write: fn(Part) fails E) {
-  @try_candidates(wanted, batch, wanted.in_place_candidates(batch), write)
-  is_followed = @follow_landmarks(wanted, batch, write)
+  offsets = Stretch { start: batch.start, end: batch.start + batch.size }
+  wanted.copies.each_share(offsets, (position, share) => {
+    extent = wanted.copies.extent(position)
+    @add_share(wanted, wanted.share_of(batch, share, extent.end), extent.start, write)
+  })
+}
+
+// Searches a batch that lies within one copy, which starts at `origin`.
+fn Findings.add_share<E>(
+  edit self,
+  wanted: Wanted,
+  batch: Batch,
+  origin: Size,
+  write: fn(Part) fails E,
+) {
+  @try_candidates(wanted, batch, origin, @in_place_candidates(wanted, batch, origin), write)
+  is_followed = @follow_landmarks(wanted, batch, origin, write)
   for group in wanted.groups {
     end = min(batch.size, batch.bytes.size - group.window.size + 1)
     if end <= 0 { continue }
@@ -215,6 +255,7 @@ fn Findings.follow_landmarks<E>(
   edit self,
   wanted: Wanted,
   batch: Batch,
+  origin: Size,
   write: fn(Part) fails E,
 ) -> Bool {
   marks = batch.marks else return false
@@ -230,7 +271,7 @@ fn Findings.follow_landmarks<E>(
       start = mark - (landmark_of(wanted.guide, index)?.offset else panic("it has a key"))
       size = layout.size_of(index)
       fits = 0 <= start < batch.size and start + size <= batch.bytes.size
-      if fits and @seen[index] is none and batch.start + start != layout.start(index) {
+      if fits and @seen[index] is none and batch.start + start != origin + layout.start(index) {
         candidates.push(Candidate { index, piece: Piece { start, size } })
       }
     }
@@ -238,22 +279,33 @@ fn Findings.follow_landmarks<E>(
     if candidates.size > max_candidates { return false }
   }
 
-  @try_candidates(wanted, batch, candidates, write)
+  @try_candidates(wanted, batch, origin, candidates, write)
   true
 }
 
-// Lists the blocks that seem to be at their own offsets.
-fn Wanted.in_place_candidates(self, batch: Batch) -> List<Candidate> {
-  layout = @original.layout
+// Lists the blocks that seem to be at their own offsets, unless an earlier copy had them.
+fn Findings.in_place_candidates(
+  self,
+  wanted: Wanted,
+  batch: Batch,
+  origin: Size,
+) -> List<Candidate> {
+  layout = wanted.original.layout
+  first = batch.start - origin
   var candidates = List<Candidate>()
-  for start in batch.start..min(batch.start + batch.size, layout.file_size) by layout.block_size {
+  for start in first.round_up(layout.block_size)..min(
+    first + batch.size,
+    layout.file_size,
+  ) by layout.block_size {
     index = Number(start / layout.block_size)
-    piece = Piece { start: start - batch.start, size: layout.size_of(index) }
+    if @seen[wanted.first_twins[index]] is some(offset) and offset < origin { continue }
+
+    piece = Piece { start: start - first, size: layout.size_of(index) }
     bytes = batch.bytes.slice(piece.start, piece.start + piece.size) else continue
-    is_likely = if landmark_of(@guide, index) is some(landmark) {
+    is_likely = if landmark_of(wanted.guide, index) is some(landmark) {
       landmarks.key_at(bytes, landmark.offset) == landmark.key
     } else {
-      rolling.checksum(bytes) == @original.blocks[index].rolling
+      rolling.checksum(bytes) == wanted.original.blocks[index].rolling
     }
 
     if is_likely { candidates.push(Candidate { index, piece }) }
@@ -266,23 +318,29 @@ fn Findings.try_candidates<E>(
   edit self,
   wanted: Wanted,
   batch: Batch,
+  origin: Size,
   candidates: [Candidate],
   write: fn(Part) fails E,
 ) {
   if wanted.guide is some(guide) {
     method = wanted.resources.hashing
     for (candidate, link) in guide.link(wanted.original, method, batch.bytes, candidates, write) {
-      @accept(wanted, batch, candidate)
+      @accept(wanted, batch, origin, candidate)
       @links.push(link)
     }
   } else {
-    for candidate in wanted.confirm(batch.bytes, candidates) { @accept(wanted, batch, candidate) }
+    for candidate in wanted.confirm(batch.bytes, candidates) {
+      @accept(wanted, batch, origin, candidate)
+    }
   }
 }
 
-fn Findings.accept(edit self, wanted: Wanted, batch: Batch, candidate: Candidate) {
+fn Findings.accept(edit self, wanted: Wanted, batch: Batch, origin: Size, candidate: Candidate) {
   offset = batch.start + candidate.piece.start
-  if offset == wanted.original.layout.start(candidate.index) { @in_place.push(candidate.index) }
+  if offset == origin + wanted.original.layout.start(candidate.index) {
+    @in_place.push((candidate.index, offset))
+  }
+
   @note(wanted.first_twins[candidate.index], offset)
 }
 
@@ -332,62 +390,81 @@ fn Findings.has_seen_all(self, indexes: [Number]) -> Bool {
   indexes.all(index => @seen[index] is not none)
 }
 
-// Returns where each block is in a copy of `copy_size` bytes. That's its own offset if it's there,
+// Returns where each block is in the first copy that has it. That's its own offset if it's there,
 // and otherwise the first that has it, or for a twin any that does. `read` fills a buffer from an
-// offset of the copy. It's asked for each byte once, and for less than a block besides for each
-// span.
+// offset of the copies. It's asked for each byte once, and for less than a block besides for each
+// span, and for each of at most two looks at a copy's end.
 //
 // With a guide, it passes `write` each block that it links, with its offset in the original.
 pub fn find_blocks<E: Copy>(
   original: Manifest,
   guide: read Guide?,
-  copy_size: Size,
+  copies: Copies,
   resources: Resources,
   read: concurrent fn(Size, edit [u8]) fails E,
   write: concurrent fn(Part) fails E,
 ) -> Survey {
   block_size = original.layout.block_size
-  var places: Places = List.filled(original.blocks.size, none)
-  tail = find_tail(original, copy_size, read)
-  if tail is some(index) { places[index] = copy_size - original.layout.size_of(index) }
-
-  wanted = Wanted(original, guide, resources, tail)
+  tail = find_tail(original, copies.extent(0), read)
+  wanted = Wanted(original, guide, copies, resources, tail?.index)
   stride = max(resources.batch_blocks(block_size), 2) * block_size
   span = (span_blocks * block_size).round_up(stride)
   all_findings = workers.share(
     resources.cores,
-    copy_size.ceil_div(span),
+    copies.total_size().ceil_div(span),
     () => (Findings { seen: List.filled(original.blocks.size, none) }, List<u8>()),
     (edit worker, job) => {
       offsets = Stretch { start: job * span, end: (job + 1) * span }
-      worker.0.add_span(wanted, offsets, stride, copy_size, edit worker.1, read, write)
+      worker.0.add_span(wanted, offsets, stride, edit worker.1, read, write)
     },
     worker => worker.0,
   )
 
-  for index, first in wanted.first_twins {
-    if places[index] is none {
-      places[index] = all_findings.filter_map(findings => findings.seen[first]).min()
-    }
+  var places: Places = wanted.first_twins.map(first => {
+    all_findings.filter_map(findings => findings.seen[first]).min()
+  })
+
+  if (tail else find_later_tail(original, copies, places, read)) is some(found) {
+    places[found.index] = found.offset
   }
 
   var links = List<Link>()
   for findings in all_findings {
-    for index in findings.in_place { places[index] = original.layout.start(index) }
+    for (index, offset) in findings.in_place {
+      earliest = places[index] else panic("it was seen")
+      if copies.position_at(offset) == copies.position_at(earliest) { places[index] = offset }
+    }
+
     links.extend(findings.links)
   }
 
   Survey { places, links }
 }
 
-// A short last block needs a window of its own. It's usually still at the end, and finding it there
-// first saves sliding that window. Returns its index if it is.
-fn find_tail<E>(original: Manifest, copy_size: Size, read: fn(Size, edit [u8]) fails E) -> Number? {
-  size = original.layout.file_size % original.layout.block_size
-  if size == 0 or size > copy_size { return none }
+// A short last block, at the very end of a copy.
+type Tail { index: Number, offset: Size }
 
-  index = Number(original.blocks.size - 1)
-  var tail = List.filled(size, u8(0))
-  read(copy_size - size, edit tail)
-  if hash_of(tail) == original.blocks[index].hash { index } else { none }
+// A short last block needs a window of its own. It's usually still at the end, and finding it there
+// first saves sliding that window.
+fn find_tail<E>(original: Manifest, extent: Stretch, read: fn(Size, edit [u8]) fails E) -> Tail? {
+  size = original.layout.file_size % original.layout.block_size
+  if size == 0 or size > extent.end - extent.start { return none }
+
+  tail = Tail { index: Number(original.blocks.size - 1), offset: extent.end - size }
+  var bytes = List.filled(size, u8(0))
+  read(tail.offset, edit bytes)
+  if hash_of(bytes) == original.blocks[tail.index].hash { tail } else { none }
+}
+
+// Looks at the end of a later copy, if that's the first to hold the last block. To look at the ends
+// of them all could read small copies twice.
+fn find_later_tail<E>(
+  original: Manifest,
+  copies: Copies,
+  places: Places,
+  read: fn(Size, edit [u8]) fails E,
+) -> Tail? {
+  some(some(offset)) = places.last() else return none
+  position = try copies.holder(offset, original.layout.size_of(places.size - 1))
+  if position == 0 { none } else { find_tail(original, copies.extent(position), read) }
 }

@@ -11,14 +11,19 @@ locked port Reads = Meter { add, total }
 
 locked port Written = samples.Canvas
 
-// Searches a copy that's in memory. Checks that it takes one pass, and writes just what it links.
 fn survey(original: Manifest, guide: Guide?, damaged: [u8], batch_size: Size) -> Places {
+  survey_all(original, guide, [copy damaged], batch_size)
+}
+
+// Searches copies that are in memory. Checks that it takes one pass, and writes just what it links.
+fn survey_all(original: Manifest, guide: Guide?, pieces: [List<u8>], batch_size: Size) -> Places {
   layout = original.layout
+  damaged = pieces.flatten()
   with Reads = Meter {}, Written = samples.Canvas(layout.file_size) {
     found = find_blocks(
       original,
       guide,
-      damaged.size,
+      Copies(pieces.map(piece => piece.size)),
       Resources { cores: 3, batch_size, hashing: :side_by_side },
       (at, edit buffer) => {
         buffer.copy_from(damaged[at..at + buffer.size])
@@ -27,7 +32,8 @@ fn survey(original: Manifest, guide: Guide?, damaged: [u8], batch_size: Size) ->
       part => Written.write(part.at, part.bytes),
     )
 
-    expect Reads.total() < damaged.size + damaged.size / 64 + layout.block_size
+    expect Reads.total()
+      < damaged.size + damaged.size / 64 + min(pieces.size, 2) * layout.block_size
     expect Written.write_count() == found.links.size
     for index, block in Written.contents().chunks(layout.block_size) {
       expected = if found.links.any(link => link.start == layout.start(index)) {
@@ -207,7 +213,7 @@ test "a landmark that's everywhere in the copy doesn't slow the search" {
   found = find_blocks(
     original,
     samples.guide_of(file, 1 << 20),
-    pattern.size,
+    Copies([pattern.size]),
     Resources {},
     (at, edit buffer) => buffer.copy_from(pattern[at..at + buffer.size]),
     _ => {},
@@ -224,4 +230,51 @@ test "blocks with the same rolling checksum are told apart" {
   for places in search(blocks[..5].flatten(), damaged) {
     expect places == [257, 193, none, 129, 65]
   }
+}
+
+// Checks each block's place against a plain search of one copy after another.
+fn expect_pooled(file: [u8], pieces: [List<u8>], batch_size: Size, block_size: BlockSize) {
+  joined = pieces.flatten()
+  guide: Guide? = samples.guide_of(file, block_size)
+  for known in [none, guide] {
+    places = survey_all(manifest_of(file, block_size), known, pieces, batch_size)
+    for index, block in file.chunks(block_size) {
+      if places[index] is some(offset) { expect joined[offset..].starts_with(block) }
+      position = pieces.find_where(piece => piece.contains(block)) else {
+        expect places[index] is none
+        continue
+      }
+
+      piece = pieces[position]
+      offset = (places[index] else panic("a copy has it")) - pieces[..position].flatten().size
+      expect piece.slice(offset, offset + block.size) == block
+      if piece.slice(block_size * index, block_size * index + block.size) == block {
+        expect offset == block_size * index
+      } else if block.size < block_size and piece.ends_with(block) {
+        expect offset == piece.size - block.size
+      } else if file.chunks(block_size).list().count(other => other == block) == 1 {
+        expect offset == piece.find_bytes(block)
+      }
+    }
+  }
+}
+
+test "a block is placed in the first copy that holds it, as if that were alone" (seed: u32) {
+  var rng = random.new(seed)
+  block_size = [64, 64, 1344][rng.below(3)]
+  file = samples.awkward_file(edit rng, block_size)
+  var pieces = samples.bad_copies(edit rng, file, block_size)
+
+  // This puts the edge of a span among them.
+  if rng.chance(0.3) {
+    pieces.insert(0, List.filled(64 * block_size - rng.below(file.size + 1), u8(7)))
+  }
+
+  expect_pooled(file, pieces, rng.between(1, 10 * block_size), block_size)
+}
+
+test "a short last block is placed at the end of a later copy before its start" {
+  file = concat([noise(64), "tail"])
+  pieces = [noise(70, 1), concat(["tail", "x", "tail"]), file]
+  expect survey_all(manifest_of(file), none, pieces, 1 << 20) == [79, 75]
 }

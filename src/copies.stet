@@ -1,0 +1,49 @@
+// Where each copy lies when they're all laid end to end. The search and the repair count offsets
+// that way, so an offset also says which copy is meant.
+import ./rolling { Stretch }
+
+// `ends` has the offset at which each copy ends. A copy's position in that list counts from 0.
+pub data Copies { ends: List<Size> } where ends.size > 0 and ends.is_sorted()
+
+pub fn Copies.new(sizes: [Size]) -> Copies {
+  var ends = List<Size>()
+  for size in sizes { ends.push((ends.last() else 0) + size) }
+  Copies { ends }
+}
+
+pub fn Copies.count(self) -> Size { @ends.size }
+
+pub fn Copies.total_size(self) -> Size { @ends[@ends.size - 1] }
+
+pub fn Copies.extent(self, position: Size) -> Stretch {
+  Stretch { start: if position == 0 { 0 } else { @ends[position - 1] }, end: @ends[position] }
+}
+
+pub fn Copies.size_of(self, position: Size) -> Size {
+  @extent(position).end - @extent(position).start
+}
+
+// The position of the copy that has the byte at this offset.
+pub fn Copies.position_at(self, at: Size) -> Size {
+  require at < @total_size()
+  claim result < @count() and @extent(result).start <= at < @extent(result).end
+
+  @ends.partition_point(end => end <= at)
+}
+
+// The position of the one copy that holds all of these bytes, or none if they cross a join.
+pub fn Copies.holder(self, at: Size, size: Size) -> Size? {
+  position = @position_at(at)
+  if at + size <= @extent(position).end { position } else { none }
+}
+
+// Calls `f` with each copy's position and its share of a stretch, in order, if it has a share.
+pub fn Copies.each_share<E>(self, stretch: Stretch, f: fn(Size, Stretch) fails E) {
+  var start = stretch.start
+  while start < stretch.end {
+    position = @position_at(start)
+    end = min(@ends[position], stretch.end)
+    f(position, Stretch { start, end })
+    start = end
+  }
+}
