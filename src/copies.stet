@@ -47,3 +47,22 @@ pub fn Copies.each_share<E>(self, stretch: Stretch, f: fn(Size, Stretch) fails E
     start = end
   }
 }
+
+// Returns those of some offsets at which a window of this size lies across a join, in rising order.
+pub fn Copies.crossings(self, offsets: Stretch, size: Size) -> List<Stretch> {
+  var stretches = List<Stretch>()
+  for join in @ends {
+    start = max(join - size + 1, offsets.start)
+    end = min(join, min(offsets.end, @total_size() - size + 1))
+    if start >= end { continue }
+
+    // A window takes a while to get going, so it slides over tiny copies without stopping.
+    if edit stretches.last() is some(last) and start <= last.end {
+      last.end = end
+    } else {
+      stretches.push(Stretch { start, end })
+    }
+  }
+
+  stretches
+}

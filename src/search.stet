@@ -7,7 +7,8 @@
 // all.
 //
 // The copies are laid end to end and cut into spans, which the cores share. A core reads a span a
-// batch at a time, and searches each copy's share of a batch by itself.
+// batch at a time, and searches each copy's share of a batch by itself. Then it slides over the
+// joins, so those take no reading of their own.
 import ./chain { Link, Part }
 import ./copies { Copies }
 import ./guide { Candidate, Guide }
@@ -104,6 +105,17 @@ type Findings {
   // The blocks that were at their own offsets in a copy, and where that is.
   in_place: List<(Number, Size)> = [],
   links: List<Link> = [],
+  // A block that's seen across a join is still looked for within the copies.
+  within: Sightings,
+  across: Sightings,
+}
+
+fn Findings.new(block_count: Size) -> Findings {
+  nothing = Sightings { seen: List.filled(block_count, none) }
+  Findings { within: nothing, across: nothing }
+}
+
+type Sightings {
   // For each first twin, the first offset at which its bytes were seen.
   seen: Places,
   // For each size of window and rolling checksum, how many matches have been hashed.
@@ -225,6 +237,17 @@ fn Findings.add_batch<E>(edit self, wanted: Wanted, batch: Batch, write: fn(Part
     extent = wanted.copies.extent(position)
     @add_share(wanted, wanted.share_of(batch, share, extent.end), extent.start, write)
   })
+
+  for group in wanted.groups {
+    stretches = wanted.copies.crossings(offsets, group.window.size).map(crossing => Stretch {
+      start: crossing.start - batch.start,
+      end: crossing.end - batch.start,
+    })
+
+    if stretches.is_empty() { continue }
+    sums = group.by_checksum.keys().filter(sum => not @within.has_seen_all(group.by_checksum[sum]))
+    @across.slide(wanted.original, group, sums, batch, stretches, :by_offset)
+  }
 }
 
 // Searches a batch that lies within one copy, which starts at `origin`.
@@ -242,9 +265,17 @@ fn Findings.add_share<E>(
     if end <= 0 { continue }
     if is_followed and batch.marks is some(marks) {
       stretches = landmarks.unmarked(marks, group.window.size, end)
-      @slide(wanted.original, group, group.unmarked, batch, stretches)
+      @within.slide(wanted.original, group, group.unmarked, batch, stretches, :by_checksum)
     } else {
-      @slide(wanted.original, group, group.by_checksum.keys(), batch, [Stretch { start: 0, end }])
+      everywhere = [Stretch { start: 0, end }]
+      @within.slide(
+        wanted.original,
+        group,
+        group.by_checksum.keys(),
+        batch,
+        everywhere,
+        :by_checksum,
+      )
     }
   }
 }
@@ -271,7 +302,9 @@ fn Findings.follow_landmarks<E>(
       start = mark - (landmark_of(wanted.guide, index)?.offset else panic("it has a key"))
       size = layout.size_of(index)
       fits = 0 <= start < batch.size and start + size <= batch.bytes.size
-      if fits and @seen[index] is none and batch.start + start != origin + layout.start(index) {
+      if fits
+          and @within.seen[index] is none
+          and batch.start + start != origin + layout.start(index) {
         candidates.push(Candidate { index, piece: Piece { start, size } })
       }
     }
@@ -298,7 +331,7 @@ fn Findings.in_place_candidates(
     layout.file_size,
   ) by layout.block_size {
     index = Number(start / layout.block_size)
-    if @seen[wanted.first_twins[index]] is some(offset) and offset < origin { continue }
+    if @within.seen[wanted.first_twins[index]] is some(offset) and offset < origin { continue }
 
     piece = Piece { start: start - first, size: layout.size_of(index) }
     bytes = batch.bytes.slice(piece.start, piece.start + piece.size) else continue
@@ -341,21 +374,26 @@ fn Findings.accept(edit self, wanted: Wanted, batch: Batch, origin: Size, candid
     @in_place.push((candidate.index, offset))
   }
 
-  @note(wanted.first_twins[candidate.index], offset)
+  @within.note(wanted.first_twins[candidate.index], offset)
 }
 
-fn Findings.note(edit self, first_twin: Number, offset: Size) {
+fn Sightings.note(edit self, first_twin: Number, offset: Size) {
   if @seen[first_twin] is none { @seen[first_twin] = offset }
 }
 
+// Which matches are hashed first, in case there are too many to hash them all. Joins go by offset,
+// so that one which comes later can't use up an earlier one's hashes.
+type Order = by_checksum | by_offset
+
 // Slides a group's window over some stretches of a batch, and hashes what matches one of `sums`.
-fn Findings.slide(
+fn Sightings.slide(
   edit self,
   original: Manifest,
   group: Group,
   sums: [u64],
   batch: Batch,
   stretches: [Stretch],
+  order: Order,
 ) {
   if stretches.is_empty() { return }
 
@@ -368,32 +406,33 @@ fn Findings.slide(
     if not @has_seen_all(indexes) { tries[sum] = indexes.size + max_false_alarms + spare }
   }
 
-  for sum, offsets in group.window.slide(batch.bytes, stretches, tries) {
+  hits = group.window.slide(batch.bytes, stretches, tries)
+  var matches = hits.map((sum, offsets) => offsets.map(at => (at, sum))).flatten()
+  if order is :by_offset { matches.sort() }
+  for (at, sum) in matches {
     indexes = group.by_checksum[sum]
-    for at in offsets {
-      if @has_seen_all(indexes) { break }
-      if @hashed.get_or_insert((size, sum), 0) >= indexes.size + max_false_alarms {
-        if spare == 0 { break }
-        spare -= 1
-      }
+    if @has_seen_all(indexes) { continue }
+    if @hashed.get_or_insert((size, sum), 0) >= indexes.size + max_false_alarms {
+      if spare == 0 { continue }
+      spare -= 1
+    }
 
-      @hashed[(size, sum)] += 1
-      hash = hash_of(batch.bytes[at..at + size])
-      if indexes.first_where(index => original.blocks[index].hash == hash) is some(index) {
-        @note(index, batch.start + at)
-      }
+    @hashed[(size, sum)] += 1
+    hash = hash_of(batch.bytes[at..at + size])
+    if indexes.first_where(index => original.blocks[index].hash == hash) is some(index) {
+      @note(index, batch.start + at)
     }
   }
 }
 
-fn Findings.has_seen_all(self, indexes: [Number]) -> Bool {
+fn Sightings.has_seen_all(self, indexes: [Number]) -> Bool {
   indexes.all(index => @seen[index] is not none)
 }
 
-// Returns where each block is in the first copy that has it. That's its own offset if it's there,
-// and otherwise the first that has it, or for a twin any that does. `read` fills a buffer from an
-// offset of the copies. It's asked for each byte once, and for less than a block besides for each
-// span, and for each of at most two looks at a copy's end.
+// Returns where each block is in the first copy that has it, or else across a join. In a copy,
+// that's its own offset if it's there, and otherwise the first that has it, or for a twin any that
+// does. `read` fills a buffer from an offset of the copies. It's asked for each byte once, and for
+// less than a block besides for each span, and for each of at most two looks at a copy's end.
 //
 // With a guide, it passes `write` each block that it links, with its offset in the original.
 pub fn find_blocks<E: Copy>(
@@ -412,7 +451,7 @@ pub fn find_blocks<E: Copy>(
   all_findings = workers.share(
     resources.cores,
     copies.total_size().ceil_div(span),
-    () => (Findings { seen: List.filled(original.blocks.size, none) }, List<u8>()),
+    () => (Findings(original.blocks.size), List<u8>()),
     (edit worker, job) => {
       offsets = Stretch { start: job * span, end: (job + 1) * span }
       worker.0.add_span(wanted, offsets, stride, edit worker.1, read, write)
@@ -421,7 +460,8 @@ pub fn find_blocks<E: Copy>(
   )
 
   var places: Places = wanted.first_twins.map(first => {
-    all_findings.filter_map(findings => findings.seen[first]).min()
+    all_findings.filter_map(findings => findings.within.seen[first]).min()
+      else all_findings.filter_map(findings => findings.across.seen[first]).min()
   })
 
   if (tail else find_later_tail(original, copies, places, read)) is some(found) {

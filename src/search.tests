@@ -241,7 +241,7 @@ fn expect_pooled(file: [u8], pieces: [List<u8>], batch_size: Size, block_size: B
     for index, block in file.chunks(block_size) {
       if places[index] is some(offset) { expect joined[offset..].starts_with(block) }
       position = pieces.find_where(piece => piece.contains(block)) else {
-        expect places[index] is none
+        expect (places[index] is not none) == joined.contains(block)
         continue
       }
 
@@ -259,7 +259,7 @@ fn expect_pooled(file: [u8], pieces: [List<u8>], batch_size: Size, block_size: B
   }
 }
 
-test "a block is placed in the first copy that holds it, as if that were alone" (seed: u32) {
+test "a block is placed in the first copy that holds it, or else across a join" (seed: u32) {
   var rng = random.new(seed)
   block_size = [64, 64, 1344][rng.below(3)]
   file = samples.awkward_file(edit rng, block_size)
@@ -277,4 +277,60 @@ test "a short last block is placed at the end of a later copy before its start" 
   file = concat([noise(64), "tail"])
   pieces = [noise(70, 1), concat(["tail", "x", "tail"]), file]
   expect survey_all(manifest_of(file), none, pieces, 1 << 20) == [79, 75]
+}
+
+test "every block is found in pieces of any size, even of one byte" {
+  file = concat([noise(3 * 64), [u8(0); 64], noise(10, 1)])
+  pieces = concat(["x", file]).chunks(each(1, 2, 9, 63, 64, 65, 200)).map(piece => copy piece)
+  expect_pooled(file, pieces, each(1, 1 << 20), 64)
+}
+
+test "a run that starts across a join is credited to the copy that holds a block of it" {
+  block = each([u8(0); 64][..], "ab".repeat(32).bytes)
+  expect_pooled(block, [copy block[..62], block + block], each(1, 1 << 20), 64)
+}
+
+// Its first block is forged to have the rolling checksum of this pattern, which is then full of
+// false alarms. The others all have the rolling checksum 0.
+fn alarming_manifest(blocks: [List<u8>], pattern: Str) -> Manifest {
+  var forged = manifest_of(noise(64, 99) + blocks.flatten())
+  forged.blocks[0].rolling = rolling.checksum(pattern[..64])
+  forged
+}
+
+test "false alarms at a later join don't hide a block at an earlier one" {
+  pattern = "ab".repeat(100)
+  forged = alarming_manifest([lookalike(0)], pattern)
+
+  // Each of these lies across a join. The last is the block, which only a spare hash can find.
+  split = concat([pattern[..64], List.filled_by(5, n => lookalike(4 - n)).flatten()])
+  earlier = [copy split[..32]] + split[32..].chunks(64).map(piece => copy piece)
+  for pieces in [earlier, earlier + [copy pattern.bytes, copy pattern.bytes]] {
+    expect survey_all(forged, none, pieces, 1 << 20) == [none, 320]
+  }
+}
+
+test "another copy never loses a block, even among too many false alarms" (seed: u32) {
+  var rng = random.new(seed)
+  pattern = "ab".repeat(100)
+  forged = alarming_manifest(List.filled_by(3, n => lookalike(n)), pattern)
+  var rest = List<u8>()
+  for _ in 0..rng.below(30) {
+    rest += if rng.chance(0.3) {
+      pattern.bytes[..rng.below(200)]
+    } else {
+      lookalike(rng.below(9))[..]
+    }
+  }
+
+  batch_size = [1, 600, 1 << 20][rng.below(3)]
+  var pieces = List<List<u8>>(), before: Places = [none, none, none, none]
+  while not rest.is_empty() {
+    size = min(rng.below([70, 700][rng.below(2)]), rest.size)
+    pieces.push(copy rest[..size])
+    rest.remove_range(0, size)
+    after = survey_all(forged, none, pieces, batch_size)
+    for index, place in before { expect place is none or after[index] is not none }
+    before = after
+  }
 }
