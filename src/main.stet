@@ -8,12 +8,12 @@ import sockets
 import system
 import tasks
 import ./chain { Part }
-import ./copies { Copies }
 import ./disk
 import ./guide
 import ./hashing
 import ./manifest { BlockSize, Layout }
 import ./parity { max_blocks }
+import ./pool { Pool }
 import ./protect
 import ./repair
 import ./report { Report, counted }
@@ -47,7 +47,8 @@ claim never uses io.open except [disk.open]
 // Writes a small recovery file, and later uses it to mend a damaged copy.
 type Command =
   | protect(file: cli.File, Protect)  // write a sidecar for a file
-  | check(file: cli.File, sidecars: Files)  // report a copy's damage, and whether it can be mended
+  // report a copy's damage, and whether it can be mended
+  | check(file: cli.File, sidecars: Files, Check)
   | repair(file: cli.File, sidecars: Files, Repair)  // write a repaired copy, and report the damage
 
 type Files = List<cli.File> where it.size > 0
@@ -59,12 +60,18 @@ data Protect {
   first_parity: parity.Number = 0,  // where to start numbering, to add to an earlier sidecar
 }
 
+data Check {
+  also: List<cli.File> = [],  // another copy or piece to take blocks from, any number of times
+}
+
 data Repair {
-  out: cli.File,  // the repaired copy to create
+  out: cli.File,              // the repaired copy to create
+  also: List<cli.File> = [],  // another copy or piece to take blocks from, any number of times
 }
 
 Command is cli.Cli
-Repair is cli.Cli { out as "-o --out FILE" }
+Check is cli.Cli { also as "--also COPY" }
+Repair is cli.Cli { out as "-o --out FILE", also as "--also COPY" }
 
 Protect is cli.Cli {
   out as "-o --out SIDECAR", parity as "-p --parity AMOUNT", block_size as "-b --block-size BYTES"
@@ -150,11 +157,7 @@ fn run_protect(path: Path, out: Path, options: Protect) -> Exit {
 }
 
 // Passes `write` the repaired copy's blocks, which may be kept only if the outcome is `complete`.
-fn mend(
-  damaged: io.File,
-  held: Sidecars,
-  write: concurrent fn(Part) fails disk.Unwritable,
-) -> Report {
+fn mend(damaged: Pool, held: Sidecars, write: concurrent fn(Part) fails disk.Unwritable) -> Report {
   claim if succeeds and result.outcome is :complete { repair.rebuild returned :complete }
 
   // A repair is complete only if the bytes that it wrote have the SHA-256 that it reports.
@@ -174,14 +177,13 @@ fn mend(
   }
 
   original = held.original
-  copy_size = damaged.size()
-  resources = Resources.for_file(max(copy_size, original.layout.file_size))
+  resources = Resources.for_file(max(damaged.copies.total_size(), original.layout.file_size))
   survey = search.find_blocks(
     original,
     held.guide,
-    Copies([copy_size]),
+    damaged.copies,
     resources,
-    (at, edit buffer) => disk.read(damaged, at, edit buffer),
+    (at, edit buffer) => damaged.read(at, edit buffer),
     write,
   )
 
@@ -196,30 +198,37 @@ fn mend(
       survey,
       usable[..lost_count],
       resources,
-      (at, edit buffer) => disk.read(damaged, at, edit buffer),
+      (at, edit buffer) => damaged.read(at, edit buffer),
       (number, at, edit buffer) => held.read_parity(number, at, edit buffer),
       write,
     )
   }
 
+  damaged.refuse_if_changed()
   if outcome is :wrong_checksum { held.refuse_if_changed(usable[..lost_count]) }
-  Report { original, copy_size, places: survey.places, usable_parity: usable.size, outcome }
+  Report {
+    original,
+    copies: damaged.copies,
+    places: survey.places,
+    usable_parity: usable.size,
+    outcome,
+  }
 }
 
 // This does all of a repair but the writing, so that its verdict rests on the same checksum.
-fn run_check(path: Path, sidecar_paths: [Path]) -> Exit {
+fn run_check(copy_paths: [Path], sidecar_paths: [Path]) -> Exit {
   claim never uses files except [files.read]
 
-  damaged = disk.open(path)
+  damaged = pool.open(copy_paths)
   held = sidecars.open(sidecar_paths)
   conclude(check(damaged, held), :check)
 }
 
-fn check(damaged: io.File, held: Sidecars) -> Report {
-  damaged.fail_if_changed(() => mend(damaged, held, _ => {}))
+fn check(damaged: Pool, held: Sidecars) -> Report {
+  mend(damaged, held, _ => {})
 }
 
-fn run_repair(path: Path, sidecar_paths: [Path], out: Path) -> Exit {
+fn run_repair(copy_paths: [Path], sidecar_paths: [Path], out: Path) -> Exit {
   // All that's written comes from chain.stet, and leaves a link.
   claim never uses disk.Output.write except [write_part]
   claim never uses chain.put except [chain.Hashed.write]
@@ -234,7 +243,7 @@ fn run_repair(path: Path, sidecar_paths: [Path], out: Path) -> Exit {
     if told.outcome is :complete { file_changes.PendingFile.commit returned _ }
   }
 
-  damaged = disk.open(path)
+  damaged = pool.open(copy_paths)
   held = sidecars.open(sidecar_paths)
   account = save_repair(damaged, held, out) catch disk.Unwritable(failure) {
     // A full disk mustn't hide that there's too little parity, for which nothing needs writing.
@@ -246,18 +255,15 @@ fn run_repair(path: Path, sidecar_paths: [Path], out: Path) -> Exit {
   conclude(account, :repair)
 }
 
-fn save_repair(damaged: io.File, held: Sidecars, out: Path) -> Report {
+fn save_repair(damaged: Pool, held: Sidecars, out: Path) -> Report {
   // Zeros aren't written, so the output has to start as zeros, of the original's size.
   claim before mend(_, _, _) {
     any disk.Output.set_size(_, size) returned _ { size == held.original.layout.file_size }
   }
 
-  disk.create(out, held.access() + [disk.access_of(damaged)], output => {
+  disk.create(out, held.access() + damaged.access(), output => {
     output.set_size(held.original.layout.file_size)
-    attempt = output.while_syncing(() => damaged.fail_if_changed(() => {
-      mend(damaged, held, part => write_part(output, part))
-    }))
-
+    attempt = output.while_syncing(() => mend(damaged, held, part => write_part(output, part)))
     if attempt.outcome is not :complete { fail attempt }  // Failing discards the output.
     attempt
   }) catch Report(incomplete) {
@@ -282,12 +288,14 @@ fn conclude(account: Report, action: report.Action) -> Exit {
   if action is :check and not account.is_intact() { :mendable } else { :done }
 }
 
+fn paths_of(files: [cli.File]) -> List<Path> { files.map(file => file.path()) }
+
 fn run(command: Command) -> Exit {
   match command {
     :protect(file, options) => run_protect(file.path(), options.out.path(), options)
-    :check(file, others) => run_check(file.path(), others.map(other => other.path()))
+    :check(file, others, options) => run_check(paths_of([file] + options.also), paths_of(others))
     :repair(file, others, options) =>
-      run_repair(file.path(), others.map(other => other.path()), options.out.path())
+      run_repair(paths_of([file] + options.also), paths_of(others), options.out.path())
   }
 }
 

@@ -1,5 +1,6 @@
-// The account of a copy's damage, and of how its repair went.
+// The account of the copies' damage, and of how the repair went.
 import codec
+import ./copies { Copies }
 import ./manifest { Hash, Manifest }
 import ./parity { Count, Number }
 import ./repair { Outcome }
@@ -7,22 +8,33 @@ import ./search { Places }
 
 pub data Report {
   original: Manifest,
-  copy_size: Size,
+  copies: Copies,
   places: Places,
   usable_parity: Count,
   outcome: Outcome,
 }
 
-// What became of a block. One that has the same bytes as another can't be told from it, so there's
-// no saying how far it has moved.
-type Fate = in_place | moved(Int) | duplicate | lost
+// What became of a block. `position` is that of the copy to which it's credited.
+type Fate = credited(position: Size, Placing) | across_join | lost
 
-fn Fate.text(self) -> Text {
+// Where a block is in its copy. One that has the same bytes as another can't be told from it, so
+// there's no saying how far it has moved.
+type Placing = in_place | moved(Int) | duplicate
+
+fn Fate.text(self, copy_count: Size) -> Text {
+  match self {
+    :credited(_, placing) if copy_count == 1 => placing.text()
+    :credited(position, placing) => "{placing.text()} in copy {position + 1}"
+    :across_join => "found across a join"
+    :lost => "lost"
+  }
+}
+
+fn Placing.text(self) -> Text {
   match self {
     :in_place => "in place"
     :moved(shift) => "found {bytes(shift.abs())} {if shift > 0 { "later" } else { "earlier" }}"
     :duplicate => "found elsewhere (repeated content)"
-    :lost => "lost"
   }
 }
 
@@ -38,7 +50,7 @@ fn Report.fates(self) -> List<Fate> {
   claim result.count(fate => fate is :lost) == @places.count(place => place is none)
   claim result.size == @places.size
   claim every index: Number {
-    if index < result.size and result[index] is :in_place {
+    if index < result.size and result[index] is :credited(0, :in_place) {
       @places[index] == @original.layout.start(index)
     }
   }
@@ -47,46 +59,69 @@ fn Report.fates(self) -> List<Fate> {
   for block in @original.blocks { uses.increment(block.hash) }
   List.filled_by(@places.size, index => {
     offset = @places[index] else return Fate.lost
-    shift = offset - @original.layout.start(index)
-    if shift == 0 {
+    position = @copies.holder(offset, @original.layout.size_of(index)) else return Fate.across_join
+    shift = offset - @copies.extent(position).start - @original.layout.start(index)
+    placing: Placing = if shift == 0 {
       :in_place
     } else if uses[@original.blocks[index].hash] > 1 {
       :duplicate
     } else {
       :moved(shift)
     }
+
+    :credited(position, placing)
   })
 }
 
-// The copy has the original's size, and each block was found at its own offset.
+// The first copy has the original's size, and each block was found at its own offset there.
 pub spec fn Report.has_no_damage(self) -> Bool {
-  @copy_size == @original.layout.file_size and every index: Number {
+  @copies.ends[0] == @original.layout.file_size and every index: Number {
     if index < @places.size { @places[index] == @original.layout.start(index) }
   }
 }
 
-// Whether the copy is the original, byte for byte.
+// Whether the first copy is the original, byte for byte.
 pub fn Report.is_intact(self) -> Bool {
   claim if result { @has_no_damage() }
 
   @outcome is :complete
-    and @copy_size == @original.layout.file_size
-    and @fates().all(fate => fate is :in_place)
+    and @copies.size_of(0) == @original.layout.file_size
+    and @fates().all(fate => fate is :credited(0, :in_place))
+}
+
+fn Report.heading(self, fates: [Fate]) -> Text {
+  original = "The original has {bytes(@original.layout.file_size)}"
+  if @copies.count() == 1 {
+    return "{original}, and the copy has {bytes(@copies.size_of(0))}.\n"
+  }
+
+  var given = List.filled(@copies.count(), 0)
+  for fate in fates {
+    if fate is :credited(position, _) { given[position] += 1 }
+  }
+
+  var text = "{original}, and there are {@copies.count()} copies.\n"
+  for position, count in given {
+    size = bytes(@copies.size_of(position))
+    text.add("Copy {position + 1} has {size}, and gave {counted(count, "block")}.\n")
+  }
+
+  text
 }
 
 // Has a line for each run of blocks with the same fate. Offsets are the original's.
 pub fn Report.damage(self) -> Text {
   layout = @original.layout
   fates = @fates()
-  var text = "The original has {bytes(layout.file_size)}, and the copy has {bytes(@copy_size)}.\n"
+  var text = @heading(fates)
   for run in parity.consecutive(0, fates.size).chunks_by(index => fates[index]) {
     (first, last) = (run[0], run[run.size - 1])
     blocks = if first == last { "block {first}" } else { "blocks {first}-{last}" }
     text.add("  {blocks}, bytes {layout.start(first)}-{layout.start(last + 1) - 1}: ")
-    text.add("{fates[first].text()}\n")
+    text.add("{fates[first].text(@copies.count())}\n")
   }
 
-  in_place = fates.count(fate => fate is :in_place)
+  in_place = fates.count(fate => fate is :credited(_, :in_place))
   lost = fates.count(fate => fate is :lost)
   text.add("Blocks: {in_place} in place, {fates.size - in_place - lost} moved, {lost} lost.\n")
   text.add("Parity blocks: {lost} needed, {@usable_parity} usable.")

@@ -1,7 +1,13 @@
 import ./samples { manifest_of, noise }
 
 fn report_of(file: [u8], copy_size: Size, places: Places, outcome: Outcome = :complete) -> Report {
-  Report { original: manifest_of(file), copy_size, places, usable_parity: 3, outcome }
+  Report {
+    original: manifest_of(file),
+    copies: Copies([copy_size]),
+    places,
+    usable_parity: 3,
+    outcome,
+  }
 }
 
 test "the account joins neighbors that had the same fate" {
@@ -17,6 +23,29 @@ test "the account joins neighbors that had the same fate" {
       block 8, bytes 512-515: lost
     Blocks: 2 in place, 5 moved, 2 lost.
     Parity blocks: 2 needed, 3 usable.
+    """
+}
+
+test "with several copies, a block's place is measured within its own" {
+  file = concat([noise(6 * 64), [u8(0); 128], "tail"])
+  places: Places = [0, 64, 257, 192 + 66, 1000, 1064, 1400, 1400, none]
+  report = Report { ..report_of(file, 0, places), copies: Copies([128, 1, 0, 880, 60, 1000]) }
+  expect report.damage() == """
+    The original has 516 bytes, and there are 6 copies.
+    Copy 1 has 128 bytes, and gave 2 blocks.
+    Copy 2 has 1 byte, and gave 0 blocks.
+    Copy 3 has 0 bytes, and gave 0 blocks.
+    Copy 4 has 880 bytes, and gave 2 blocks.
+    Copy 5 has 60 bytes, and gave 0 blocks.
+    Copy 6 has 1000 bytes, and gave 2 blocks.
+      blocks 0-1, bytes 0-127: in place in copy 1
+      block 2, bytes 128-191: in place in copy 4
+      block 3, bytes 192-255: found 63 bytes earlier in copy 4
+      blocks 4-5, bytes 256-383: found across a join
+      blocks 6-7, bytes 384-511: found elsewhere (repeated content) in copy 6
+      block 8, bytes 512-515: lost
+    Blocks: 3 in place, 5 moved, 1 lost.
+    Parity blocks: 1 needed, 3 usable.
     """
 }
 
