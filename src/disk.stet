@@ -6,6 +6,7 @@ import file_details
 import io
 import system { FileId, FsError }
 import tasks
+import unicode
 import unix { FileInfo, Metadata }
 import ./access { Access }
 import ./rolling
@@ -78,9 +79,7 @@ pub fn create<T: Owned, E>(
     last Output.access returned made and every input in inputs { access.is_as_private(made, input) }
   }
 
-  refuse_if_taken(path)
-  if path.display().ends_with("/") or path.name() is none { fail io.error(path, :invalid) }
-
+  refuse_unless_new(path)
   file_details.with_parent(path, (folder, name) => {
     claim before file_changes.with_uncommitted_file_in(_, saved, _, _) { saved == name }
 
@@ -108,6 +107,34 @@ pub fn create<T: Owned, E>(
       answer
     })
   })
+}
+
+// Fails unless two outputs' names are both free, and aren't two spellings of one name.
+pub fn refuse_unless_distinct(first: Path, second: Path) {
+  if entry_of(first) is some(entry) and entry_of(second) == entry {
+    fail error.other("{first.display()} may be the same file as the other output")
+  }
+}
+
+// A name in a folder, however it's reached. Some disks ignore a name's case and how its accents are
+// encoded, and can't be asked whether they do, so `key` leaves those out.
+type Entry { device: Int, inode: Int, key: Text }
+
+// Fails unless the name is free. Returns none if its folder can't be opened, which matters only
+// once there's something to write there.
+fn entry_of(path: Path) -> Entry? {
+  refuse_unless_new(path)
+  file_details.with_parent(path, (folder, name) => {
+    found = file_details.metadata_of(folder)
+    Entry { device: found.device, inode: found.inode, key: unicode.fold_full(unicode.nfd(name)) }
+  }) catch io.Error { reason: :missing | :not_folder | :denied, .. } {
+    return none
+  }
+}
+
+fn refuse_unless_new(path: Path) {
+  refuse_if_taken(path)
+  if path.display().ends_with("/") or path.name() is none { fail io.error(path, :invalid) }
 }
 
 fn refuse_if_taken(path: Path) {

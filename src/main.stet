@@ -17,6 +17,7 @@ import ./pool { Pool }
 import ./protect
 import ./repair
 import ./report { Report, counted }
+import ./salvage
 import ./search
 import ./sidecars { Sidecars }
 import ./workers { Resources }
@@ -65,13 +66,17 @@ data Check {
 }
 
 data Repair {
-  out: cli.File,              // the repaired copy to create
+  out: cli.File,  // the repaired copy to create
   also: List<cli.File> = [],  // another copy or piece to take blocks from, any number of times
+  salvage: cli.File?,  // a file to create from the blocks that were found, if parity is short
 }
 
 Command is cli.Cli
 Check is cli.Cli { also as "--also COPY" }
-Repair is cli.Cli { out as "-o --out FILE", also as "--also COPY" }
+
+Repair is cli.Cli {
+  out as "-o --out FILE", also as "--also COPY", salvage as "--salvage PARTIAL"
+}
 
 Protect is cli.Cli {
   out as "-o --out SIDECAR", parity as "-p --parity AMOUNT", block_size as "-b --block-size BYTES"
@@ -228,7 +233,36 @@ fn check(damaged: Pool, held: Sidecars) -> Report {
   mend(damaged, held, _ => {})
 }
 
-fn run_repair(copy_paths: [Path], sidecar_paths: [Path], out: Path) -> Exit {
+fn run_repair(copy_paths: [Path], sidecar_paths: [Path], out: Path, partial: Path?) -> Exit {
+  claim never uses disk.create except [try_repair, save_salvage]
+
+  // A repair is called complete only once its output has been kept.
+  claim before conclude(told, _) {
+    if told.outcome is :complete { file_changes.PendingFile.commit returned _ }
+  }
+
+  // There's a salvage only if parity is short, and it's reported only once it has been kept.
+  claim before save_salvage(_, _, _, _) {
+    last try_repair returned attempt and attempt.outcome is :short_of_parity(_)
+  }
+
+  claim before conclude(_, action) {
+    if action is :salvage { save_salvage returned _ }
+  }
+
+  if partial is some(path) { disk.refuse_unless_distinct(path, out) }
+  damaged = pool.open(copy_paths)
+  held = sidecars.open(sidecar_paths)
+  account = try_repair(damaged, held, out)
+  if partial is some(path) and account.outcome is :short_of_parity(_) and account.found_size() > 0 {
+    save_salvage(damaged, held, account.places, path)
+    return conclude(account, :salvage)
+  }
+
+  conclude(account, :repair)
+}
+
+fn try_repair(damaged: Pool, held: Sidecars, out: Path) -> Report {
   // All that's written comes from chain.stet, and leaves a link.
   claim never uses disk.Output.write except [write_part]
   claim never uses chain.put except [chain.Hashed.write]
@@ -238,21 +272,12 @@ fn run_repair(copy_paths: [Path], sidecar_paths: [Path], out: Path) -> Exit {
     mend.calls.size == 1 and last mend returned attempt and attempt.outcome is :complete
   }
 
-  // A repair is called complete only once its output has been kept.
-  claim before conclude(told, _) {
-    if told.outcome is :complete { file_changes.PendingFile.commit returned _ }
-  }
-
-  damaged = pool.open(copy_paths)
-  held = sidecars.open(sidecar_paths)
-  account = save_repair(damaged, held, out) catch disk.Unwritable(failure) {
+  save_repair(damaged, held, out) catch disk.Unwritable(failure) {
     // A full disk mustn't hide that there's too little parity, for which nothing needs writing.
     attempt = check(damaged, held)
     if attempt.outcome is not :short_of_parity(_) { fail failure }
     attempt
   }
-
-  conclude(account, :repair)
 }
 
 fn save_repair(damaged: Pool, held: Sidecars, out: Path) -> Report {
@@ -278,6 +303,28 @@ fn write_part(output: disk.Output, part: Part) {
   output.write(part.at, part.bytes)
 }
 
+fn save_salvage(damaged: Pool, held: Sidecars, places: search.Places, partial: Path) {
+  claim never uses disk.Output.write except [salvage.write_found]
+  claim before file_changes.PendingFile.commit(_) { salvage.write_found returned _ }
+  claim if succeeds { file_changes.PendingFile.commit returned _ }
+
+  disk.create(partial, held.access() + damaged.access(), output => {
+    resources = Resources.for_file(held.original.layout.file_size)
+    salvage.write_found(
+      held.original,
+      places,
+      resources,
+      (at, edit buffer) => damaged.read(at, edit buffer),
+      output,
+    ) catch salvage.Spoiled(spoiled) {
+      damaged.refuse_if_changed()  // That can say which copy it was.
+      fail spoiled
+    }
+
+    damaged.refuse_if_changed()
+  })
+}
+
 fn conclude(account: Report, action: report.Action) -> Exit {
   claim if result.code == 0 { account.outcome is :complete }
   claim if result.code == 0 and action is :check { account.has_no_damage() }
@@ -294,8 +341,12 @@ fn run(command: Command) -> Exit {
   match command {
     :protect(file, options) => run_protect(file.path(), options.out.path(), options)
     :check(file, others, options) => run_check(paths_of([file] + options.also), paths_of(others))
-    :repair(file, others, options) =>
-      run_repair(paths_of([file] + options.also), paths_of(others), options.out.path())
+    :repair(file, others, options) => run_repair(
+      paths_of([file] + options.also),
+      paths_of(others),
+      options.out.path(),
+      options.salvage?.path(),
+    )
   }
 }
 

@@ -722,3 +722,140 @@ test "a later copy that changes while it's read ends the run" with scenarios {
     }
   })
 }
+
+test "what's found is salvaged, and serves as a copy when more arrives" with scenarios {
+  with_bad_copies(file => {
+    expect run_command("repair a side -o none --salvage part") == CommandResult {
+      exit_code: 1,
+      stdout: """
+        The original has 276 bytes, and the copy has 150 bytes.
+          blocks 0-1, bytes 0-127: in place
+          blocks 2-4, bytes 128-275: lost
+        Blocks: 2 in place, 0 moved, 3 lost.
+        Parity blocks: 3 needed, 1 usable.
+        Repair incomplete (128 of 276 bytes were salvaged): it needs 2 more parity blocks.
+        Whoever has the original can make another sidecar with:
+          mend protect ORIGINAL -o MORE -b 64 --first-parity 1 -p 2
+
+        """,
+    }
+
+    expect read_file_bytes("part") == concat([file[..128], [u8(0); 148]])
+    expect run_command("repair part side --also late -o whole --salvage unused") == CommandResult {
+      stdout: """
+        The original has 276 bytes, and there are 2 copies.
+        Copy 1 has 276 bytes, and gave 2 blocks.
+        Copy 2 has 276 bytes, and gave 3 blocks.
+          blocks 0-1, bytes 0-127: in place in copy 1
+          blocks 2-4, bytes 128-275: in place in copy 2
+        Blocks: 5 in place, 0 moved, 0 lost.
+        Parity blocks: 0 needed, 1 usable.
+        Repair complete.
+        {digest_line}
+
+        """,
+    }
+
+    expect read_file_bytes("whole") == file
+    expect read_file_bytes("none") is none and read_file_bytes("unused") is none
+  })
+}
+
+test "nothing is salvaged if no block was found" with scenarios {
+  with_bad_copies(_ => {
+    names = io.list_names(".")
+    expect run_command("repair p2 side -o none --salvage unused") == CommandResult {
+      exit_code: 1,
+      stdout: """
+        The original has 276 bytes, and the copy has 10 bytes.
+          blocks 0-4, bytes 0-275: lost
+        Blocks: 0 in place, 0 moved, 5 lost.
+        Parity blocks: 5 needed, 1 usable.
+        Repair incomplete (no file was written): it needs 4 more parity blocks.
+        Whoever has the original can make another sidecar with:
+          mend protect ORIGINAL -o MORE -b 64 --first-parity 1 -p 4
+
+        """,
+    }
+
+    expect io.list_names(".") == names
+  })
+}
+
+test "nothing is salvaged if the whole file's checksum is wrong" with scenarios {
+  with_sidecar(() => {
+    owner = records.id_of(samples.manifest_of(original))
+    wrong = samples.parity_record(records.ParityBlock { owner, number: 0, bytes: noise(64) })
+    write_file("forged", samples.sidecar_of(original, 0, 0) + wrong)
+    plain_run = repair_copy(original[1..], "forged")
+    expect plain_run.stdout.contains("SHA-256 doesn't match")
+    expect run_command("repair copy forged -o fixed --salvage part") == plain_run
+    expect read_file_bytes("part") is none
+  })
+}
+
+test "a salvaged file has the blocks that the copies have, and zeros for the rest" (seed: u32)
+    with scenarios {
+  set_time_limit(120s)
+  var rng = random.new(seed)
+  file = samples.awkward_file(edit rng) + noise(rng.between(1, 100), 7)
+  pieces =
+    samples.bad_copies(edit rng, file[..file.size - 1]).first_items(6).map(piece => copy piece)
+  joined = pieces.flatten()
+  var expected = List<u8>(), found = 0
+  for block in file.chunks(64) {
+    if joined.contains(block) {
+      expected.extend(block)
+      found += block.size
+    } else {
+      expected.grow_by(block.size, 0)
+    }
+  }
+
+  scenarios.run(main, autostart: false, files: [("file", file)], () => {
+    expect run_command("protect file -o side -b 64 -p 0").exit_code == 0
+    if rng.chance(0.5) { add_guide("side", file) }
+    for n, piece in pieces { write_file("copy{n}", piece) }
+    names = List.filled_by(pieces.size, n => "copy{n}").join(" --also ")
+    outcome = run_command("repair {names} side -o fixed --salvage part")
+    is_salvaged = 0 < found < file.size
+    expect outcome.exit_code == if found < file.size { 1 } else { 0 }
+    expect read_file_bytes("fixed") == if found < file.size { none } else { file }
+    expect read_file_bytes("part") == if is_salvaged { expected } else { none }
+    expect outcome.stdout.contains("({found} of {file.size} bytes were salvaged)") == is_salvaged
+  })
+}
+
+test "a salvage's name is refused at the start if it's taken, or is the -o name" with scenarios {
+  with_sidecar(() => {
+    write_file("part", "mine")
+    io.make_folders("sub")
+    file_details.make_symlink(".", "here")
+    file_details.make_symlink("never", "dangling")
+    names = io.list_names(".")
+    command = "repair file side -o never --salvage"
+    for name in ["part", "file", "side", "sub", "dangling"] {
+      expect run_command("{command} {name}") == refusal("\"{name}\": it already exists")
+    }
+
+    for name in ["never", "./never", "/here/never", "sub/../never", "here/never", "NEVER"] {
+      expect run_command("{command} {name}")
+        == refusal("\"{name}\" may be the same file as the other output")
+    }
+
+    expect run_command("{command} never/")
+      == refusal("\"never/\": the path or the operation is invalid")
+    expect io.list_names(".") == names and read_file_bytes("part") == "mine".bytes
+    expect run_command("{command} sub/never").exit_code == 0
+  })
+}
+
+test "a salvage that can't be stored matters only if it's needed" with scenarios {
+  with_sidecar(() => {
+    write_file("short", original[..100])
+    name = each("missing/part", "file/part")
+    outcome = run_command("repair short side -o fixed --salvage {name}")
+    expect outcome.exit_code == 2 and outcome.stdout == ""
+    expect run_command("repair file side -o fixed --salvage {name}").exit_code == 0
+  })
+}

@@ -45,7 +45,7 @@ pub fn lost_blocks(places: Places) -> List<Number> {
   parity.consecutive(0, places.size).filter(index => places[index] is none)
 }
 
-fn found_blocks(places: Places) -> List<Number> {
+pub fn found_blocks(places: Places) -> List<Number> {
   claim every index: Number {
     result.has(index) == (index < places.size and places[index] is not none)
   }

@@ -128,12 +128,20 @@ pub fn Report.damage(self) -> Text {
   text
 }
 
-pub type Action = check | repair
+// How many of the original's bytes are in the blocks that were found.
+pub fn Report.found_size(self) -> Size {
+  repair.found_blocks(@places).sum(index => @original.layout.size_of(index))
+}
+
+// `salvage` is a repair that wrote the blocks that it found, in place of a repaired copy.
+pub type Action = check | repair | salvage
 
 pub fn Report.verdict(self, action: Action) -> Text {
   failure = match action {
     :check => "The copy can't be mended"
     :repair => "Repair incomplete (no file was written)"
+    :salvage =>
+      "Repair incomplete ({@found_size()} of {@original.layout.file_size} bytes were salvaged)"
   }
 
   match @outcome {
@@ -141,7 +149,7 @@ pub fn Report.verdict(self, action: Action) -> Text {
       success = match action {
         :check if @is_intact() => "The copy is intact"
         :check => "The copy is damaged, and can be mended"
-        :repair => "Repair complete"
+        :repair | :salvage => "Repair complete"
       }
 
       "{success}.\nThe original's SHA-256 is {codec.hex(@original.digest)}."
