@@ -859,3 +859,88 @@ test "a salvage that can't be stored matters only if it's needed" with scenarios
     expect run_command("repair file side -o fixed --salvage {name}").exit_code == 0
   })
 }
+
+// Starts with two pieces that together are short of parity, and an empty folder for the outputs.
+fn with_short_pieces(scene: fn(Str, [u8])) {
+  with_either_sidecar(() => {
+    write_file("copy", original[..100])
+    write_file("rest", original[100..200])
+    io.make_folders("out")
+    salvaged = concat([original[..192], [u8(0); 458]])
+    scene("repair copy side --also rest -o out/fixed --salvage out/part", salvaged)
+  })
+}
+
+// A run that salvages those pieces makes fewer file operations than this.
+const max_salvage_operations = 150
+
+test "a salvage is whole or isn't there, however little room the disk has" with scenarios {
+  with_short_pieces((command, salvaged) => {
+    room = each(0, 649, 650)
+    main_host().edit_disk(disk => { disk.free_bytes = room })
+    outcome = run_command(command)
+    if room == 650 {
+      expect outcome.exit_code == 1 and read_file_bytes("out/part") == salvaged
+    } else {
+      expect outcome == refusal("\"out/part\": the disk is full")
+      expect io.list_names("out").is_empty()
+    }
+  })
+}
+
+test "whatever fails, a salvaged file is whole or isn't there" with scenarios {
+  set_time_limit(120s)
+  with_short_pieces((command, salvaged) => {
+    outcome = simulate(() => run_command(command))
+    expect read_file_bytes("out/fixed") is none
+    if outcome.exit_code == 1 or read_file_bytes("out/part") is not none {
+      expect read_file_bytes("out/part") == salvaged
+    }
+  })
+}
+
+test "a salvage keeps a file that takes its name, and isn't spoiled by a copy that changes"
+    with scenarios {
+  set_time_limit(120s)
+  with_short_pieces((command, salvaged) => {
+    name = each("out/part", "rest")
+    operation = each(1..=max_salvage_operations)
+    (outcome, was_changed) = sim.pause_at_file_operation(
+      operation,
+      1m,
+      () => run_command(command),
+      _ => {
+        is_early = read_file_bytes("out/part") is none
+        if is_early { write_file(name, noise(100, 1)) }
+        is_early
+      },
+    )
+
+    if operation == max_salvage_operations { expect was_changed is none }  // So none was left out.
+    part = read_file_bytes("out/part")
+    if was_changed != true {
+      expect outcome.exit_code == 1 and part == salvaged
+    } else if name == "out/part" {
+      expect outcome.exit_code == 2 and part == noise(100, 1)
+    } else if outcome.exit_code == 2 {
+      expect outcome.stderr.starts_with("mend: \"rest\"") and part is none
+    } else if outcome.stdout.contains("(64 of 650 bytes were salvaged)") {
+      expect part == concat([original[..64], [u8(0); 586]])  // It changed before it was opened.
+    } else {
+      expect outcome.exit_code == 1 and part == salvaged  // It changed once it had been read.
+    }
+  })
+}
+
+test "a salvaged file is as private as each of its inputs" with scenarios {
+  with_short_pieces((command, _) => {
+    file_details.chmod("./{each("copy", "rest", "side")}", 0o640)
+    expect run_command(command).exit_code == 1 and permissions_of("out/part").mode == 0o640
+  })
+}
+
+test "of two runs with the same salvage, only one keeps it" with scenarios {
+  with_short_pieces((command, _) => {
+    scenarios.check_concurrent(command, "repair copy side -o out/other --salvage out/part")
+  })
+}
