@@ -62,12 +62,12 @@ data Protect {
 }
 
 data Check {
-  also: List<cli.File> = [],  // another copy or piece to take blocks from, any number of times
+  also: List<cli.File> = [],  // another copy or piece to take blocks from
 }
 
 data Repair {
   out: cli.File,  // the repaired copy to create
-  also: List<cli.File> = [],  // another copy or piece to take blocks from, any number of times
+  also: List<cli.File> = [],  // another copy or piece to take blocks from
   salvage: cli.File?,  // a file to create from the blocks that were found, if parity is short
 }
 

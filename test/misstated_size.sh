@@ -12,7 +12,8 @@ cat "$liar" > copy
 "$PROGRAM" protect copy -o side -p 100% > out
 names=$(ls -A)
 for command in "protect $liar -o new" "check $liar side" "repair $liar side -o new" \
-  "check copy side $liar" "repair copy side $liar -o new"; do
+  "check copy side $liar" "repair copy side $liar -o new" \
+  "check copy side --also $liar" "repair copy side --also $liar -o new --salvage part"; do
   code=0
   "$PROGRAM" $command > out 2>&1 || code=$?
   if [ "$code" != 2 ] || ! grep -q 'has bytes past its stated size' out; then

@@ -36,6 +36,10 @@ def expect_mode(given, expected, group=-1):
         assert mode_of_output("repair copy side more") == expected, (given, chosen)
         assert Path("last").read_bytes() == secret
 
+    put("more", b"", given, group)
+    put("side", sidecar, "666")
+    assert mode_of_output("repair copy side --also more") == expected, given
+
 
 os.symlink("file", "link")
 os.umask(0o022)
