@@ -31,8 +31,18 @@ pub fn Copies.position_at(self, at: Size) -> Size {
   @ends.partition_point(end => end <= at)
 }
 
+spec fn Copies.is_across_join(self, at: Int, size: Int) -> Bool {
+  any join in @ends { at < join < at + size }
+}
+
 // The position of the one copy that holds all of these bytes, or none if they cross a join.
 pub fn Copies.holder(self, at: Size, size: Size) -> Size? {
+  require at < @total_size()
+  claim (result is none) == @is_across_join(at, size)
+  claim if result is some(position) {
+    position < @count() and @extent(position).start <= at and at + size <= @extent(position).end
+  }
+
   position = @position_at(at)
   if at + size <= @extent(position).end { position } else { none }
 }
@@ -50,18 +60,41 @@ pub fn Copies.each_share<E>(self, stretch: Stretch, f: fn(Size, Stretch) fails E
 
 // Returns those of some offsets at which a window of this size lies across a join, in rising order.
 pub fn Copies.crossings(self, offsets: Stretch, size: Size) -> List<Stretch> {
+  // No such window is passed over, unless it runs past the end of the last copy.
+  claim every at in offsets.start..offsets.end {
+    if at + size <= @total_size() and @is_across_join(at, size) { rolling.is_in(result, at) }
+  }
+
+  limit = min(offsets.end, @total_size() - size + 1)
   var stretches = List<Stretch>()
-  for join in @ends {
-    start = max(join - size + 1, offsets.start)
-    end = min(join, min(offsets.end, @total_size() - size + 1))
+  for n, join in @ends {
+    // The stretches have the windows across each earlier join, and don't reach past this one.
+    invariant every at in offsets.start..limit {
+      if any earlier in @ends[..n] { at < earlier < at + size } { rolling.is_in(stretches, at) }
+    }
+
+    invariant if stretches.last() is some(last) {
+      n > 0
+        and last.end <= min(@ends[n - 1], limit)
+        and last.start <= max(@ends[n - 1] - size + 1, offsets.start)
+    }
+
+    (start, end) = (max(join - size + 1, offsets.start), min(join, limit))
     if start >= end { continue }
 
     // A window takes a while to get going, so it slides over tiny copies without stopping.
+    spec before = stretches
     if edit stretches.last() is some(last) and start <= last.end {
       last.end = end
     } else {
       stretches.push(Stretch { start, end })
     }
+
+    prove every k, was in before {
+      stretches[k].start == was.start and stretches[k].end >= was.end
+    }
+
+    prove stretches[stretches.size - 1].start <= start and stretches[stretches.size - 1].end == end
   }
 
   stretches
