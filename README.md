@@ -35,7 +35,9 @@ says how to make the rest, and takes the new sidecar beside the old one.
 
 `-p` is a count of parity blocks or a share of the file, and is `5%` by default. `-b` is the block
 size in bytes. The output has to be a new file, and is as private as its inputs: with umask 022 and
-one group, a file of mode 600 gives 600, 640 gives 640, and 444, 644 and 755 give 644.
+one group, a file of mode 600 gives 600, 640 gives 640, and 444, 644 and 755 give 644. Only
+the files' owners, groups and modes count for that, and access control lists and the inputs' folders
+don't. A disk that would expose an output, as a FAT stick may, is refused.
 
 The sidecar of a file over 4 MiB, with blocks of 16 KiB or more, ends with a guide of 44 bytes a
 block. That lets all cores share the whole file's SHA-256, and makes the search much quicker. A
@@ -44,11 +46,47 @@ slowly.
 
 | Exit code | Meaning |
 |-|-|
-| 0 | The sidecar was written, the repair is complete, or the checked copy is intact |
+| 0 | The sidecar was written, the repair is complete, or the checked copy (the first, if there are several) is intact |
 | 1 | The copy can't be mended with these sidecars |
 | 2 | An option or a file couldn't be used |
 | 3 | The checked copy is damaged, and can be mended |
 | 101, 141 | The report couldn't be printed, or its pipe was closed. An output that was finished is kept |
+
+## Several bad copies
+`check` and `repair` take `--also COPY`, as often as you like, for other downloads or the pieces of
+a split file. A block is credited to the first copy that holds all of it. One that no copy holds is
+still found if it's there when they're laid end to end, so give pieces in order. Only the rest take
+parity.
+
+    $ split -n 3 numbers
+    $ mend repair xaa numbers.mend --also xab --also xac -o joined
+    The original has 1288895 bytes, and there are 3 copies.
+    Copy 1 has 429631 bytes, and gave 52 blocks.
+    Copy 2 has 429631 bytes, and gave 51 blocks.
+    Copy 3 has 429633 bytes, and gave 53 blocks.
+      blocks 0-51, bytes 0-425983: in place in copy 1
+      block 52, bytes 425984-434175: found across a join
+      blocks 53-103, bytes 434176-851967: found 429631 bytes earlier in copy 2
+      block 104, bytes 851968-860159: found across a join
+      blocks 105-157, bytes 860160-1288894: found 859262 bytes earlier in copy 3
+    Blocks: 52 in place, 106 moved, 0 lost.
+    …
+
+## Salvage
+If parity is short, `repair --salvage PARTIAL` writes what it found: a file of the original's size,
+with each found block at its own offset and zeros for the lost ones. The exit code is still 1, and
+nothing appears under the `-o` name. Give it as a copy when more arrives.
+
+    $ mend repair short numbers.mend -o mended --salvage partial
+    …
+    Repair incomplete (999424 of 1288895 bytes were salvaged): it needs 28 more parity blocks.
+    …
+    $ tail -c 400000 numbers > end
+    $ mend repair partial numbers.mend --also end -o mended
+
+PARTIAL isn't written if the repair completes, if no block was found, or if the whole file's SHA-256
+doesn't match. It has to be a new file, and its name has to differ from the `-o` name by more than
+case.
 
 ## How much damage a sidecar stands
 A sidecar's checksums are cut into shards of up to 1 KiB, which have parity of their own. Half of
@@ -85,6 +123,10 @@ took 1.3 s to store a copy.
 The links that a repair or a check keeps (see below) add 1 to 4 MB to those figures, and the
 tallies that `protect` keeps add about 9% to its time.
 
+On a quicker machine, where a 1 GiB copy that had shifted took 0.6 s to repair, pooling two 1 GiB
+copies took 0.9 s, joining 500 pieces 0.7 s, and a salvage 1.1 s, each in under 35 MB. All the copies
+stay open, so `ulimit -Hn` has to allow that many files.
+
 Parity is worked out a narrow band of every block at a time, which relies on the system's cache. A
 file that's larger than a third of the available memory is read in bands that are as wide as that
 memory allows. An 8 GiB file took 13 s to protect and 10 s to repair that way, in under 600 MB. With
@@ -107,8 +149,8 @@ SHA-256 (src/chain.stet).
 - It's complete only if the links cover a file that has the original's size and SHA-256, whatever
   the guide, the search or the parity said. If a block has two links, they have the same bytes, or
   else they're a collision in SHA-256.
-- `check` exits with 0 only if the repair is complete, the copy has the original's size, and the
-  search reported each block at its own offset.
+- `check` exits with 0 only if the repair is complete, the first copy has the original's size, and
+  the search reported each block at its own offset there.
 - A link stands for just the bytes that were hashed and passed on to be written at its offset.
 - A write is skipped only if it's all zeros. On a model of a file that starts as zeros, that loses
   nothing, as long as all the writes are parts of one file.
@@ -122,7 +164,8 @@ and that what's passed on to be written ends up in the file.
 just the marks, and all of them unless it reaches its limit. A block has the same marks wherever it
 moves. The filter for blocks that have no landmark drops an offset only if a block there would hold
 a mark, and the one for runs only if it repeats the last window. The filter of rolling checksums
-drops none that's wanted. That the whole search finds every block is only tested.
+drops none that's wanted. The list of offsets to try at the joins leaves out none at which a block
+would cross one. That the whole search finds every block is only tested.
 
 **4. Any N parity blocks mend any N lost ones.** Only the arithmetic is proved. The field's products
 and inverses, and the vector code that adds and multiplies rows, agree with long multiplication. The
@@ -134,9 +177,9 @@ for more exactly when there are too few, and for just the difference. The blocks
 for you to make can be made, and fill that gap. Finding the good records and printing the report are
 only tested, and that the new blocks then mend the copy rests on rule 4.
 
-**6. The search takes one pass.** The copy is cut into spans. The search of a span reads no byte
-twice, and less than a block past its end. That the spans are long and are each searched once is
-only tested, as is the time that the search takes.
+**6. The search takes one pass.** The copies are laid end to end and cut into spans. The search of a
+span reads no byte twice, and less than a block past its end. That the spans are long and are each
+searched once is only tested, as is the time that the search takes.
 
 **7. An output is as private as its inputs.** The mode that's worked out for an output lets nobody
 but its owner read it whom an input's mode kept out, for any owners and groups. The mode that the
@@ -148,20 +191,30 @@ the exact mode and the mode of an unfinished output.
 more shards than it takes, and joining them gives up only if there are too few. That the shards are
 found, and give the right checksums back, is only tested.
 
+**11. A salvaged file has only the original's bytes, and zeros.** This rule is checked on every
+block. It's proved that the file is given the original's size, and that each write to it is a found
+block, at its own offset and with the hash that the sidecar has for it. It's written only if parity
+is short, and is reported only once it has been kept. That no found block is left out, so that the
+zeros are just where the report says, is only tested.
+
 Also, no bytes can make the decoder of a sidecar's records panic. And an input is opened in only one
 way, which accepts it only once a read at its stated size has given nothing.
 
 ## What's checked at run time
 - Every repair and check tests its links against the original's SHA-256, before it reports success
   or keeps an output. No proof says that a repair which should pass does.
+- A salvage tests each block against its own hash as it writes it, and keeps nothing if one differs.
 - `protect` reads its file up to three times, and tests that those gave the same 64-bit tally.
 - Checksums that were joined from shards are used only if they have the hash that the shards name.
 - Indexes and arithmetic outside that decoder are guarded where they aren't proved.
 
 ## What's only tested
-- The search finds each block whose bytes are anywhere in the copy, with a guide or without. It reads
-  the copy once, plus less than a 64th of it and a block. A repair then reads the good blocks once for
-  each round of solving, and once more if the search didn't write them.
+- The search finds each block whose bytes are anywhere in the copies, with a guide or without, and
+  credits it to the first that holds it. It reads them once, plus less than a 64th of them and a
+  block, or two blocks if there are several. A repair then reads the good blocks once for each round
+  of solving, and once more if the search didn't write them. A salvage reads them once more.
+- Adding a copy at the end never takes more parity (rule 10).
+- A salvage is refused under any spelling of the `-o` name.
 - Any N parity blocks mend any N lost ones. The parity, its transform and the sliding CRC are
   compared with plain versions.
 - After a kill, a power cut or a failing disk, an output is whole or isn't there.
