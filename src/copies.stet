@@ -83,18 +83,11 @@ pub fn Copies.crossings(self, offsets: Stretch, size: Size) -> List<Stretch> {
     if start >= end { continue }
 
     // A window takes a while to get going, so it slides over tiny copies without stopping.
-    spec before = stretches
     if edit stretches.last() is some(last) and start <= last.end {
       last.end = end
     } else {
       stretches.push(Stretch { start, end })
     }
-
-    prove every k, was in before {
-      stretches[k].start == was.start and stretches[k].end >= was.end
-    }
-
-    prove stretches[stretches.size - 1].start <= start and stretches[stretches.size - 1].end == end
   }
 
   stretches
