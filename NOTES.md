@@ -1,7 +1,7 @@
 # Notes
 
 ## Open questions
-- Should `--salvage OUT -o out` be allowed on a disk that tells those names apart? There's no way to ask a disk about two names that don't exist yet, and on FAT or a Mac they're one name. So for now, names in one folder that differ only in case, or in how an accent is encoded, are refused on every disk.
+- Should `-o -` also refuse to add to a file that isn't one of its inputs, as with `>> other`? Rule 1 could be read that way. For now only the copies and sidecars are guarded, and any other file that standard output leads to counts as one that I chose to write.
 
 ## Rules that must always hold
 1. No copy of mine is ever altered, and nor is any other file that I already have.
@@ -10,17 +10,21 @@
 4. Any N good parity blocks mend any N lost blocks.
 5. If I'm told that N more parity blocks are needed, then N are enough and fewer aren't.
 6. The search reads each copy about once, whatever the damage is.
-7. An output's mode lets nobody else read it whom an input's mode kept out.
+7. An output's mode lets nobody else read it whom an input's mode kept out. The mode of a file that I redirect `-o -` into is my own affair.
 8. Two bad bytes never cost me a whole sidecar, if it has shards, as all new ones do.
 9. The sidecars that I already have still mend all that they did.
 10. Adding a copy at the end never makes me need more parity.
 11. Every byte of a salvaged file is the original's, or is a zero in a range that the report calls lost.
+12. A complete repair sends just the bytes that it would have written to a file.
 
 ## Other rules
-- An incomplete repair leaves nothing under the `-o` name.
+- An incomplete repair leaves nothing under the `-o` name. With `-o -` it sends nothing, since no byte is sent until the whole file's checksum has matched (rule 2).
+- `-o -` is refused with exit code 2 if standard output is one of the run's copies or sidecars, as after `>> COPY` (rule 1). That can't be seen on a system that has no /dev/stdout.
+- An input that changes or can't be read once sending has begun ends the run with exit code 2. What was sent is then the start of the original, with no wrong byte.
+- With `-o -`, the report comes after the last byte, and there's none if the sending fails. A report that can't be printed gives the same exit code as it does on standard output.
 - A block is credited to the first copy that holds all of it, even if a later one has it in place. It's `found across a join` only if no one copy holds it. Every copy is read, even if the earlier ones had every block.
 - More copies than the system lets a program have open, or over 64 PiB of them, are refused with exit code 2.
-- The salvaged file is an output like any other. Its name is refused at the start if it's taken, can't be a file's, or is the `-o` name. Any other trouble with it, such as a missing folder, counts only if it's needed, and then the run exits with code 2 and prints no report.
+- The salvaged file is an output like any other. Its name is refused at the start if it's taken, can't be a file's, or is the `-o` name. Names in one folder that differ only in case, or in how an accent is encoded, count as one name on every disk. Any other trouble with it, such as a missing folder, counts only if it's needed, and then the run exits with code 2 and prints no report.
 - A block that no longer has its checksum when it's salvaged counts as a copy that has changed.
 - A sidecar guards against accidents, and tampering is out of scope. It isn't signed, so whoever can replace it can choose the repaired file, and a forged guide can make good blocks count as lost.
 - An output's name has to be free when the work starts and when it ends. Of two runs with the same output, the first to finish keeps it, and the other exits with code 2.
