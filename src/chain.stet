@@ -42,6 +42,9 @@ pub fn Link.new(start: Size, state: State) -> Link {
 
 pub fn Link.at_file_start() -> Link { Link(0, hashing.state_of(Sha256())) }
 
+// A link that has no bytes yet, and follows this one.
+pub fn Link.next(self) -> Link { Link(@end, hashing.state_of(@after)) }
+
 // Bytes that could be written at the end of a link, and the hash that they'd leave.
 pub type Hashed {
   pub readonly link: read Link,

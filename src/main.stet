@@ -163,7 +163,7 @@ fn run_protect(path: Path, out: Path, options: Protect) -> Exit {
 
 // Passes `write` the repaired copy's blocks, which may be kept only if the outcome is `complete`.
 fn mend(damaged: Pool, held: Sidecars, write: concurrent fn(Part) fails disk.Unwritable) -> Report {
-  claim if succeeds and result.outcome is :complete { repair.rebuild returned :complete }
+  claim if succeeds and result.outcome is :complete { repair.rebuild returned (:complete, _) }
 
   // A repair is complete only if the bytes that it wrote have the SHA-256 that it reports.
   claim if succeeds { result.original == held.original }
@@ -194,8 +194,8 @@ fn mend(damaged: Pool, held: Sidecars, write: concurrent fn(Part) fails disk.Unw
 
   usable = held.numbers()
   lost_count = repair.lost_blocks(survey.places).size
-  outcome: repair.Outcome = if repair.shortfall(lost_count, usable) is some(short) {
-    :short_of_parity(short)
+  (outcome, links) = if repair.shortfall(lost_count, usable) is some(short) {
+    (repair.Outcome.short_of_parity(short), List<chain.Link>())
   } else {
     repair.rebuild(
       original,
@@ -217,6 +217,7 @@ fn mend(damaged: Pool, held: Sidecars, write: concurrent fn(Part) fails disk.Unw
     places: survey.places,
     usable_parity: usable.size,
     outcome,
+    links,
   }
 }
 

@@ -53,10 +53,10 @@ pub fn found_blocks(places: Places) -> List<Number> {
   parity.consecutive(0, places.size).filter(index => places[index] is not none)
 }
 
-// Passes `write` each part of the original that the search hasn't, and returns
-// whether the whole has the original's checksum. `numbers` has a parity block's for each lost
-// block. `read` fills a buffer from an offset of the copy, and `read_parity` from one of a parity
-// block.
+// Passes `write` each part of the original that the search hasn't. Returns whether the whole has
+// the original's checksum, and the links that were checked, each of which spans a block. `numbers`
+// has a parity block's for each lost block. `read` fills a buffer from an offset of the copy, and
+// `read_parity` from one of a parity block.
 pub fn rebuild<E: Copy>(
   original: Manifest,
   guide: read Guide?,
@@ -66,8 +66,8 @@ pub fn rebuild<E: Copy>(
   read: concurrent fn(Size, edit [u8]) fails E,
   read_parity: concurrent fn(Number, Size, edit [u8]) fails E,
   write: concurrent fn(Part) fails E,
-) -> Outcome {
-  claim if succeeds and result is :complete and hashing.std_follows_spec() {
+) -> (Outcome, List<Link>) {
+  claim if succeeds and result.0 is :complete and hashing.std_follows_spec() {
     any chain.is_whole(checked, _) returned true { chain.is_original(checked, original) }
   }
 
@@ -86,19 +86,15 @@ pub fn rebuild<E: Copy>(
       link_lost(layout, known, survey.places, numbers, resources, read, read_parity, write)
     )
   } else {
-    links.push(
-      assemble(
-        layout,
-        survey.places,
-        skipped => solve(layout, survey.places, numbers, skipped, resources, read, read_parity),
-        read,
-        write,
-      )
-    )
+    each_block(layout, survey.places, numbers, resources, read, read_parity, (_, block) => {
+      empty = if links.last() is some(last) { last.next() } else { Link.at_file_start() }
+      links.push(empty.hash(block).write(write))
+    })
   }
 
   links.sort_by_int(link => link.start)
-  if chain.is_whole(links, original) { :complete } else { :wrong_checksum }
+  outcome: Outcome = if chain.is_whole(links, original) { :complete } else { :wrong_checksum }
+  (outcome, links)
 }
 
 // Writes the blocks that the search found but didn't link, and returns the links of the right ones.
@@ -232,34 +228,32 @@ fn solve<E: Copy>(
   )
 }
 
-// Writes each block in order, and returns one link for them all. `solve_after` returns some of the
-// lost blocks that follow this many.
-fn assemble<E>(
+// Passes `f` each block in order, with its index. The other arguments are as for `rebuild`.
+pub fn each_block<E: Copy>(
   layout: Layout,
   places: Places,
-  solve_after: fn(Size) -> List<u8> fails E,
-  read: fn(Size, edit [u8]) fails E,
-  write: fn(Part) fails E,
-) -> Link {
-  var whole = Link.at_file_start(), block = List<u8>()
-  var solved = List<u8>(), skipped = 0, lost_written = 0
+  numbers: [Number],
+  resources: Resources,
+  read: concurrent fn(Size, edit [u8]) fails E,
+  read_parity: concurrent fn(Number, Size, edit [u8]) fails E,
+  f: fn(Size, [u8]) fails E,
+) {
+  var block = List<u8>(), solved = List<u8>(), skipped = 0, lost_passed = 0
   for index, place in places {
     size = layout.size_of(index)
     if place is some(offset) {
       block.grow_to(size, 0)
       read(offset, edit block[..size])
     } else {
-      if lost_written == skipped + solved.size / layout.block_size {
-        skipped = lost_written
-        solved = solve_after(skipped)
+      if lost_passed == skipped + solved.size / layout.block_size {
+        skipped = lost_passed
+        solved = solve(layout, places, numbers, skipped, resources, read, read_parity)
       }
 
-      block = copy solved.chunk(lost_written - skipped, layout.block_size)
-      lost_written += 1
+      block = copy solved.chunk(lost_passed - skipped, layout.block_size)
+      lost_passed += 1
     }
 
-    whole = whole.hash(block[..size]).write(write)
+    f(index, block[..size])
   }
-
-  whole
 }

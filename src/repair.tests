@@ -18,6 +18,12 @@ fn read_from(bytes: [u8], at: Size, edit buffer: [u8]) {
 
 locked port Mended = samples.Canvas
 
+fn expect_link_for_each_block(links: [Link], layout: Layout) {
+  var pieces = links.map(link => Piece { start: link.start, size: link.end - link.start })
+  pieces.dedup()
+  expect pieces == hashing.cut(layout.file_size, layout.block_size)
+}
+
 // Searches and rebuilds, with a guide and parity that were made for these files.
 fn search_and_mend(
   file: [u8],
@@ -41,7 +47,7 @@ fn search_and_mend(
 
     numbers = parity.consecutive(0, lost_blocks(survey.places).size)
     blocks = samples.parity_of(parity_source, numbers, block_size)
-    outcome = rebuild(
+    (outcome, links) = rebuild(
       original,
       guide,
       survey,
@@ -51,6 +57,8 @@ fn search_and_mend(
       (number, at, edit buffer) => read_from(blocks.chunk(number, block_size), at, edit buffer),
       part => Mended.write(part.at, part.bytes),
     )
+
+    if outcome is :complete { expect_link_for_each_block(links, original.layout) }
     (outcome, Mended.contents())
   }
 }
@@ -67,7 +75,7 @@ fn mend(
   blocks = samples.parity_of(file, numbers, block_size)
   guide: Guide? = if has_guide { samples.guide_of(file, block_size) } else { none }
   with Mended = samples.Canvas(file.size) {
-    outcome = rebuild(
+    (outcome, links) = rebuild(
       manifest_of(file, block_size),
       guide,
       Survey { places, links: [] },
@@ -77,6 +85,11 @@ fn mend(
       (number, at, edit buffer) => read_from(blocks.chunk(number - 3, block_size), at, edit buffer),
       part => Mended.write(part.at, part.bytes),
     )
+
+    if outcome is :complete {
+      expect_link_for_each_block(links, Layout { file_size: file.size, block_size })
+    }
+
     (outcome, Mended.contents())
   }
 }

@@ -1,5 +1,6 @@
 // The account of the copies' damage, and of how the repair went.
 import codec
+import ./chain { Link }
 import ./copies { Copies }
 import ./manifest { Hash, Manifest }
 import ./parity { Count, Number }
@@ -12,6 +13,7 @@ pub data Report {
   places: Places,
   usable_parity: Count,
   outcome: Outcome,
+  links: List<Link> = [],  // what the outcome rests on, if parity was enough
 }
 
 // What became of a block. `position` is that of the copy to which it's credited.
