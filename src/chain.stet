@@ -85,6 +85,11 @@ pub fn hash_each(
   hashed
 }
 
+// Whether the bytes would end where another link does, and leave the hash as it did.
+pub fn Hashed.ends_as(self, other: Link) -> Bool {
+  @link.end + @bytes.size == other.end and @hash.digest() == other.digest()
+}
+
 // Passes the bytes to `write`, and returns the link with them added.
 pub fn Hashed.write<E>(self, write: fn(Part) fails E) -> Link {
   // A link gains just the bytes that are written, and they go at its end.

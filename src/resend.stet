@@ -1,0 +1,40 @@
+// Puts a complete repair together a second time, in order, for a reader that can't give bytes back.
+//
+// The whole file's checksum has matched by then, but an input may have changed since. So a block is
+// passed on only if it leaves the whole file's SHA-256 just as it did the first time.
+import ./chain { Link, Part }
+import ./manifest { Layout }
+import ./parity { Number }
+import ./repair
+import ./search { Places }
+import ./workers { Resources }
+
+// A block came out differently the second time.
+pub data Spoiled { index: Size }
+
+Spoiled is Shown {
+  fn text(self) -> Text {
+    "block {@index} has changed since it was checked, so only the blocks before it were sent"
+  }
+}
+
+// Passes `send` each of the original's blocks in turn. `links` are those that `repair.rebuild`
+// found to be whole, and the other arguments are as they were for that.
+pub fn send_blocks<E: Copy>(
+  layout: Layout,
+  places: Places,
+  links: [Link],
+  numbers: [Number],
+  resources: Resources,
+  read: concurrent fn(Size, edit [u8]) fails E,
+  read_parity: concurrent fn(Number, Size, edit [u8]) fails E,
+  send: fn(Part) fails E,
+) {
+  var sent = Link.at_file_start()
+  repair.each_block(layout, places, numbers, resources, read, read_parity, (index, block) => {
+    checked = links[links.partition_point(link => link.start < sent.end)]
+    hashed = sent.hash(block)
+    if not hashed.ends_as(checked) { fail Spoiled { index } }
+    sent = hashed.write(send)
+  })
+}
