@@ -132,7 +132,8 @@ fn entry_of(path: Path) -> Entry? {
   }
 }
 
-fn refuse_unless_new(path: Path) {
+// Fails unless the name is free, and could be a file's.
+pub fn refuse_unless_new(path: Path) {
   refuse_if_taken(path)
   if path.display().ends_with("/") or path.name() is none { fail io.error(path, :invalid) }
 }

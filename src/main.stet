@@ -7,6 +7,7 @@ import io
 import sockets
 import system
 import tasks
+import unix { Stderr }
 import ./chain { Part }
 import ./disk
 import ./guide
@@ -17,6 +18,7 @@ import ./pool { Pool }
 import ./protect
 import ./repair
 import ./report { Report, counted }
+import ./resend
 import ./salvage
 import ./search
 import ./sidecars { Sidecars }
@@ -66,7 +68,7 @@ data Check {
 }
 
 data Repair {
-  out: cli.File,  // the repaired copy to create
+  out: cli.FileOrDash,  // the repaired copy to create, or - for standard output, as in -o - | tar x
   also: List<cli.File> = [],  // another copy or piece to take blocks from
   salvage: cli.File?,  // a file to create from the blocks that were found, if parity is short
 }
@@ -111,7 +113,15 @@ table Exit   | code: u8 {
   incomplete | 1
   trouble    | 2
   mendable   | 3
+  unreported | 101
+  cut_off    | 141
 }
+
+// The reader closed its pipe before it had been sent everything.
+data CutOff {}
+
+// Where a report is printed.
+type Stream = output | error
 
 fn choose_layout(file_size: Size, block_size: BlockSize?) -> Layout {
   usual = Layout.usual(file_size) else fail error.other("a file can't be larger than 32 TiB")
@@ -227,40 +237,64 @@ fn run_check(copy_paths: [Path], sidecar_paths: [Path]) -> Exit {
 
   damaged = pool.open(copy_paths)
   held = sidecars.open(sidecar_paths)
-  conclude(check(damaged, held), :check)
+  conclude(check(damaged, held), :check, :output)
 }
 
 fn check(damaged: Pool, held: Sidecars) -> Report {
   mend(damaged, held, _ => {})
 }
 
-fn run_repair(copy_paths: [Path], sidecar_paths: [Path], out: Path, partial: Path?) -> Exit {
+// If `out` is none, the repaired copy goes to standard output.
+fn run_repair(copy_paths: [Path], sidecar_paths: [Path], out: Path?, partial: Path?) -> Exit {
   claim never uses disk.create except [try_repair, save_salvage]
 
-  // A repair is called complete only once its output has been kept.
-  claim before conclude(told, _) {
-    if told.outcome is :complete { file_changes.PendingFile.commit returned _ }
+  // A repair is called complete only once its output has been kept, or sent.
+  claim before conclude(told, _, _) {
+    if told.outcome is :complete {
+      if out is none {
+        resend.send_blocks returned _
+      } else {
+        file_changes.PendingFile.commit returned _
+      }
+    }
   }
 
   // There's a salvage only if parity is short, and it's reported only once it has been kept.
   claim before save_salvage(_, _, _, _) {
-    last try_repair returned attempt and attempt.outcome is :short_of_parity(_)
+    if out is none {
+      last send_repair returned attempt and attempt.outcome is :short_of_parity(_)
+    } else {
+      last try_repair returned attempt and attempt.outcome is :short_of_parity(_)
+    }
   }
 
-  claim before conclude(_, action) {
+  claim before conclude(_, action, _) {
     if action is :salvage { save_salvage returned _ }
   }
 
-  if partial is some(path) { disk.refuse_unless_distinct(path, out) }
-  damaged = pool.open(copy_paths)
-  held = sidecars.open(sidecar_paths)
-  account = try_repair(damaged, held, out)
-  if partial is some(path) and account.outcome is :short_of_parity(_) and account.found_size() > 0 {
-    save_salvage(damaged, held, account.places, path)
-    return conclude(account, :salvage)
+  if partial is some(path) {
+    if out is some(other) {
+      disk.refuse_unless_distinct(path, other)
+    } else {
+      disk.refuse_unless_new(path)
+    }
   }
 
-  conclude(account, :repair)
+  damaged = pool.open(copy_paths)
+  held = sidecars.open(sidecar_paths)
+  account = if out is some(path) {
+    try_repair(damaged, held, path)
+  } else {
+    send_repair(damaged, held)
+  }
+
+  stream: Stream = if out is none { :error } else { :output }
+  if partial is some(path) and account.outcome is :short_of_parity(_) and account.found_size() > 0 {
+    save_salvage(damaged, held, account.places, path)
+    return conclude(account, :salvage, stream)
+  }
+
+  conclude(account, :repair, stream)
 }
 
 fn try_repair(damaged: Pool, held: Sidecars, out: Path) -> Report {
@@ -304,6 +338,38 @@ fn write_part(output: disk.Output, part: Part) {
   output.write(part.at, part.bytes)
 }
 
+// What's sent can't be taken back, so the whole repair is checked before any of it is.
+fn send_repair(damaged: Pool, held: Sidecars) -> Report {
+  account = check(damaged, held)
+  if account.outcome is not :complete { return account }
+
+  layout = held.original.layout
+  usable = held.numbers()
+  numbers = usable[..repair.lost_blocks(account.places).size]
+  resend.send_blocks(
+    layout,
+    account.places,
+    account.links,
+    numbers,
+    Resources.for_file(max(damaged.copies.total_size(), layout.file_size)),
+    (at, edit buffer) => damaged.read(at, edit buffer),
+    (number, at, edit buffer) => held.read_parity(number, at, edit buffer),
+    send_part,
+  ) catch resend.Spoiled(spoiled) {
+    // These can say which input it was.
+    damaged.refuse_if_changed()
+    held.refuse_if_changed(numbers)
+    fail spoiled
+  }
+
+  damaged.refuse_if_changed()
+  account
+}
+
+fn send_part(part: Part) {
+  io.write_stdout(part.bytes) catch io.Error { reason: :closed, .. } { fail CutOff {} }
+}
+
 fn save_salvage(damaged: Pool, held: Sidecars, places: search.Places, partial: Path) {
   claim never uses disk.Output.write except [salvage.write_found]
   claim before file_changes.PendingFile.commit(_) { salvage.write_found returned _ }
@@ -326,12 +392,19 @@ fn save_salvage(damaged: Pool, held: Sidecars, places: search.Places, partial: P
   })
 }
 
-fn conclude(account: Report, action: report.Action) -> Exit {
+fn conclude(account: Report, action: report.Action, stream: Stream) -> Exit {
   claim if result.code == 0 { account.outcome is :complete }
   claim if result.code == 0 and action is :check { account.has_no_damage() }
 
-  Console.print(account.damage())
-  Console.print(account.verdict(action))
+  text = "{account.damage()}\n{account.verdict(action)}"
+  if stream is :output {
+    Console.print(text)
+  } else if Stderr.write("{text}\n") is :failed(reason) {
+    // The runtime gives these codes for a report that's lost on standard output.
+    if reason is :closed { return :cut_off }
+    if account.outcome is :complete { return :unreported }
+  }
+
   if account.outcome is not :complete { return :incomplete }
   if action is :check and not account.is_intact() { :mendable } else { :done }
 }
@@ -353,6 +426,7 @@ fn run(command: Command) -> Exit {
 
 fn run_and_report(command: Command) -> u8 {
   exit = run(command) catch e {
+    if e is CutOff(_) { return Exit.cut_off.code }
     if tasks.is_canceled() { return Exit.trouble.code }  // It was asked to stop.
     return io.report(Exit.trouble.code, "mend: {system.unquoted_line("{e}")}")
   }

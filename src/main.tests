@@ -944,3 +944,183 @@ test "of two runs with the same salvage, only one keeps it" with scenarios {
     scenarios.check_concurrent(command, "repair copy side -o out/other --salvage out/part")
   })
 }
+
+// Starts with the file of the ticket on pipes, a sidecar with one parity block, and bad copies.
+fn with_copies_to_send(scene: fn(Text)) {
+  head = List.filled_by(32, n => "{n.zero_pad(3)} ").join("") + "\0".repeat(64)
+  tail = List.filled_by(20, n => "{(32 + n).zero_pad(3)}\n").join("") + "end"
+  file = head + tail
+  scenarios.run(main, autostart: false, files: [("file", file)], () => {
+    expect run_command("protect file -o side -b 64 -p 1") == CommandResult {
+      stdout: "The file has 5 blocks of 64 bytes. The sidecar has 1 parity block.\n",
+    }
+
+    if each(false, true) { add_guide("side", file) }
+    write_file("shifted", "shift" + file.replace("017", "01#"))
+    write_file("swapped", tail + head)
+    write_file("p1", file[..100])
+    write_file("p2", file[100..256])
+    scene(file)
+  })
+}
+
+const shifted_report = """
+  The original has 275 bytes, and the copy has 280 bytes.
+    block 0, bytes 0-63: found 5 bytes later
+    block 1, bytes 64-127: lost
+    blocks 2-4, bytes 128-274: found 5 bytes later
+  Blocks: 0 in place, 4 moved, 1 lost.
+  Parity blocks: 1 needed, 1 usable.
+  Repair complete.
+  The original's SHA-256 is 1f6a3bc68878484e9ba9c803aee4999c795576be213e0ac9ca27309170b7e6d2.
+
+  """
+
+test "-o - sends the repaired copy, reports on standard error, and needs no room on the disk"
+    with scenarios {
+  with_copies_to_send(file => {
+    names = io.list_names(".")
+    main_host().edit_disk(disk => { disk.free_bytes = 0 })
+    expect run_command("repair shifted side -o -")
+      == CommandResult { stdout: file, stderr: shifted_report }
+
+    for (arguments, word) in [
+      ("swapped side --out - --salvage unused", "earlier"),
+      ("p1 side --also p2 -o -", "join"),
+      ("file side -o -", "complete"),
+    ] {
+      outcome = run_command("repair {arguments}")
+      expect outcome.exit_code == 0 and outcome.stdout == file and outcome.stderr.contains(word)
+    }
+
+    expect io.list_names(".") == names
+  })
+}
+
+test "- is refused everywhere else, and ./- is a file" with scenarios {
+  with_copies_to_send(file => {
+    names = io.list_names(".")
+    for command in [
+      "protect file -o -",
+      "protect - -o out",
+      "repair shifted side -o out --salvage -",
+      "repair shifted side -o - --salvage -",
+      "repair shifted side -o - --also -",
+      "repair - side -o -",
+      "repair shifted - -o -",
+      "check - side",
+    ] {
+      outcome = run_command(command)
+      expect outcome.exit_code == 2 and outcome.stdout == "" and outcome.stderr.contains("accepted")
+    }
+
+    expect io.list_names(".") == names
+    expect run_command("repair shifted side -o ./-") == CommandResult { stdout: shifted_report }
+    expect read_file_bytes("-") == file.bytes
+
+    write_file("-", "mine")
+    expect run_command("repair shifted side -o -").stdout == file
+    expect read_file_bytes("-") == "mine".bytes
+  })
+}
+
+// How a run with `-o -` ended.
+data Sending { exit_code: Int, sent: List<u8>, stderr: Text }
+
+fn run_sending(arguments: Str) -> Sending {
+  process = scenarios.start_command("repair {arguments} -o -")
+  exit_code = process.wait_for_exit(1h) else panic("a repair ends")
+  Sending { exit_code, sent: process.stdout_bytes(), stderr: process.stderr() }
+}
+
+test "-o - gives the bytes, report, salvage and exit code that a named output does" (seed: u32)
+    with scenarios {
+  set_time_limit(120s)
+  var rng = random.new(seed)
+  file = samples.awkward_file(edit rng)
+  pieces = samples.bad_copies(edit rng, file).first_items(4).map(piece => copy piece)
+  scenarios.run(main, autostart: false, files: [("file", file)], () => {
+    expect run_command("protect file -o side -b 64 -p {rng.below(6)}").exit_code == 0
+    if rng.chance(0.5) { add_guide("side", file) }
+    for n, piece in pieces { write_file("copy{n}", piece) }
+    names = List.filled_by(pieces.size, n => "copy{n}").join(" --also ")
+    saved = run_command("repair {names} side -o fixed --salvage first")
+    expect run_sending("{names} side --salvage second") == Sending {
+      exit_code: saved.exit_code,
+      sent: read_file_bytes("fixed") else [],
+      stderr: saved.stdout,
+    }
+
+    expect read_file_bytes("second") == read_file_bytes("first")
+  })
+}
+
+test "nothing is sent if the whole file's checksum is wrong, even in its last block"
+    with scenarios {
+  with_sidecar(() => {
+    owner = records.id_of(samples.manifest_of(original))
+    wrong = samples.parity_record(records.ParityBlock { owner, number: 0, bytes: noise(64) })
+    write_file("forged", samples.sidecar_of(original, 0, 0) + wrong)
+    if each(false, true) { add_guide("forged", original) }
+    saved = repair_copy(original[..640], "forged")
+    expect saved.stdout.contains("SHA-256 doesn't match")
+    expect run_sending("copy forged") == Sending { exit_code: 1, sent: [], stderr: saved.stdout }
+  })
+}
+
+test "beside -o -, a salvage's name is refused at the start, and its file is private"
+    with scenarios {
+  with_sidecar(() => {
+    expect run_command("repair file side -o - --salvage side")
+      == refusal("\"side\": it already exists")
+    expect run_command("repair file side -o - --salvage part/")
+      == refusal("\"part/\": the path or the operation is invalid")
+
+    write_file("short", original[..100])
+    file_details.chmod("short", 0o640)
+    expect run_sending("short side --salvage part").exit_code == 1
+    expect permissions_of("part").mode == 0o640
+  })
+}
+
+test "an input that changes at any moment puts no wrong byte down the pipe" with scenarios {
+  set_time_limit(120s)
+  with_either_sidecar(() => {
+    write_file("copy", concat([original[..300], original[301..]]))
+    name = each("copy", "side")
+    operation = each(1..=max_operations)
+    (outcome, change) = sim.pause_at_file_operation(
+      operation,
+      1m,
+      () => run_sending("copy side"),
+      _ => write_file(name, noise(2000, 1)),
+    )
+
+    if operation == max_operations { expect change is none }  // So no operation was left out.
+    expect original.starts_with(outcome.sent)
+    match outcome.exit_code {
+      0 => expect outcome.sent == original and outcome.stderr.contains("Repair complete")
+      1 => expect outcome.sent.is_empty() and outcome.stderr.contains("it needs 8 more parity")
+      else => expect outcome.exit_code == 2 and outcome.stderr.starts_with("mend: \"{name}\"")
+    }
+  })
+}
+
+test "whatever fails, what's sent is the start of the original, and 0 means all of it"
+    with scenarios {
+  set_time_limit(120s)
+  with_either_sidecar(() => {
+    write_file("copy", concat([original[..300], original[301..]]))
+    outcome = simulate(() => run_sending("copy side"))
+    expect original.starts_with(outcome.sent)
+    if outcome.exit_code == 0 { expect outcome.sent == original }
+  })
+}
+
+test "a reader that has gone ends the run quietly" with scenarios {
+  with_sidecar(() => {
+    process = scenarios.start_command("repair file side -o -")
+    process.close_output()
+    expect process.wait_for_exit(1m) == 141 and process.stderr() == ""
+  })
+}
