@@ -340,6 +340,8 @@ fn write_part(output: disk.Output, part: Part) {
 
 // What's sent can't be taken back, so the whole repair is checked before any of it is.
 fn send_repair(damaged: Pool, held: Sidecars) -> Report {
+  damaged.refuse_if_stdout()
+  held.refuse_if_stdout()
   account = check(damaged, held)
   if account.outcome is not :complete { return account }
 

@@ -29,6 +29,8 @@ pub fn open(paths: [Path]) -> Pool {
 // Who may use each of the copies.
 pub fn Pool.access(self) -> List<Access> { @files.map(file => disk.access_of(file)) }
 
+pub fn Pool.refuse_if_stdout(self) { disk.refuse_if_stdout(@files) }
+
 pub fn Pool.read(self, at: Size, edit buffer: [u8]) {
   @copies.each_share(Stretch { start: at, end: at + buffer.size }, (position, share) => {
     offset = share.start - @copies.extent(position).start

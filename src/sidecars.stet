@@ -163,6 +163,8 @@ fn decode_batch(places: [Stored], bytes: [u8], method: hashing.Method) -> List<F
 // Who may use each of the sidecars.
 pub fn Sidecars.access(self) -> List<Access> { @files.map(file => disk.access_of(file)) }
 
+pub fn Sidecars.refuse_if_stdout(self) { disk.refuse_if_stdout(@files) }
+
 // The numbers of the good parity blocks, in rising order and each once.
 pub fn Sidecars.numbers(self) -> List<parity.Number> {
   claim parity.is_rising(result)
