@@ -40,7 +40,14 @@ pub fn Link.new(start: Size, state: State) -> Link {
   }
 }
 
-pub fn Link.at_file_start() -> Link { Link(0, hashing.state_of(Sha256())) }
+pub fn Link.at_file_start() -> Link {
+  claim result.is_from_file_start()
+
+  Link(0, hashing.state_of(Sha256()))
+}
+
+// The link's hash has been given its bytes, and no others.
+pub spec fn Link.is_from_file_start(self) -> Bool { @start == 0 and is_state_after(@before, []) }
 
 // A link that has no bytes yet, and follows this one.
 pub fn Link.next(self) -> Link { Link(@end, hashing.state_of(@after)) }
@@ -87,6 +94,12 @@ pub fn hash_each(
 
 // Whether the bytes would end where another link does, and leave the hash as it did.
 pub fn Hashed.ends_as(self, other: Link) -> Bool {
+  claim if result and std_follows_spec() and @link.is_from_file_start() {
+    every links: List<Link>, original: Manifest {
+      if is_original(links, original) and links.has(other) { @is_start_of(links) }
+    }
+  }
+
   @link.end + @bytes.size == other.end and @hash.digest() == other.digest()
 }
 
@@ -97,6 +110,8 @@ pub fn Hashed.write<E>(self, write: fn(Part) fails E) -> Link {
   claim if succeeds {
     put returned _ and result.start == @link.start and result.bytes == @link.bytes + @bytes
   }
+
+  claim if succeeds and @link.is_from_file_start() { result.is_from_file_start() }
 
   put(@link.end, @bytes, write)
   Link {
@@ -119,7 +134,17 @@ spec fn joined(links: [Link]) -> [u8] {
 
 // The link has the file's own bytes, or else here are two texts with the same SHA-256.
 spec fn Link.agrees_with(self, file: [u8]) -> Bool {
-  @end <= file.size and sha256_of(file[..@start] + @bytes) == sha256_of(file[..@end])
+  @end <= file.size
+    and sha256_of(file[..@start] + @bytes) == sha256_of(file[..@end])
+    and @after.digest() == sha256_of(file[..@end])
+}
+
+// With these bytes, the link has just the start of the file that `links` make up, or else here are
+// two texts with the same SHA-256.
+pub spec fn Hashed.is_start_of(self, links: [Link]) -> Bool {
+  file = joined(links)
+  so_far = @link.bytes + @bytes
+  so_far.size <= file.size and sha256_of(so_far) == sha256_of(file[..so_far.size])
 }
 
 // There's a file with the original's size and SHA-256, all of which was written, and every link

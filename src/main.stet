@@ -44,6 +44,9 @@ claim before file_changes.with_uncommitted_file_in(_, _, options, _) {
   options.overwrite is :nothing
 }
 
+// Only a repair that has been checked sends bytes to standard output.
+claim never uses io.write_stdout except [send_repair]
+
 // Every input is vetted in the same way.
 claim never uses io.open except [disk.open]
 
@@ -179,6 +182,10 @@ fn mend(damaged: Pool, held: Sidecars, write: concurrent fn(Part) fails disk.Unw
   claim if succeeds { result.original == held.original }
   claim if succeeds and result.outcome is :complete and hashing.std_follows_spec() {
     any chain.is_whole(links, _) returned true { chain.is_original(links, held.original) }
+  }
+
+  claim if succeeds and result.outcome is :complete and hashing.std_follows_spec() {
+    chain.is_original(result.links, held.original)
   }
 
   // Each block that wasn't found takes one parity block, and one that was found takes none. More
@@ -340,6 +347,17 @@ fn write_part(output: disk.Output, part: Part) {
 
 // What's sent can't be taken back, so the whole repair is checked before any of it is.
 fn send_repair(damaged: Pool, held: Sidecars) -> Report {
+  claim never uses files except [files.read]
+  claim never uses io.write_stdout except [send_part]
+
+  // No byte is sent until the whole file's checksum has matched, and none to an input.
+  claim before io.write_stdout(_) {
+    Pool.refuse_if_stdout returned _
+      and Sidecars.refuse_if_stdout returned _
+      and last mend returned attempt
+      and attempt.outcome is :complete
+  }
+
   damaged.refuse_if_stdout()
   held.refuse_if_stdout()
   account = check(damaged, held)
@@ -349,7 +367,7 @@ fn send_repair(damaged: Pool, held: Sidecars) -> Report {
   usable = held.numbers()
   numbers = usable[..repair.lost_blocks(account.places).size]
   resend.send_blocks(
-    layout,
+    held.original,
     account.places,
     account.links,
     numbers,
@@ -369,6 +387,9 @@ fn send_repair(damaged: Pool, held: Sidecars) -> Report {
 }
 
 fn send_part(part: Part) {
+  claim before io.write_stdout(bytes) { bytes == part.bytes }
+  claim if succeeds { io.write_stdout returned _ }
+
   io.write_stdout(part.bytes) catch io.Error { reason: :closed, .. } { fail CutOff {} }
 }
 

@@ -71,6 +71,10 @@ pub fn rebuild<E: Copy>(
     any chain.is_whole(checked, _) returned true { chain.is_original(checked, original) }
   }
 
+  claim if succeeds and result.0 is :complete and hashing.std_follows_spec() {
+    chain.is_original(result.1, original)
+  }
+
   // What the search wrote isn't taken on trust.
   claim before chain.is_whole(checked, _) {
     every link in survey.links {

@@ -3,7 +3,8 @@
 // The whole file's checksum has matched by then, but an input may have changed since. So a block is
 // passed on only if it leaves the whole file's SHA-256 just as it did the first time.
 import ./chain { Link, Part }
-import ./manifest { Layout }
+import ./hashing
+import ./manifest { Manifest }
 import ./parity { Number }
 import ./repair
 import ./search { Places }
@@ -21,7 +22,7 @@ Spoiled is Shown {
 // Passes `send` each of the original's blocks in turn. `links` are those that `repair.rebuild`
 // found to be whole, and the other arguments are as they were for that.
 pub fn send_blocks<E: Copy>(
-  layout: Layout,
+  original: Manifest,
   places: Places,
   links: [Link],
   numbers: [Number],
@@ -30,8 +31,18 @@ pub fn send_blocks<E: Copy>(
   read_parity: concurrent fn(Number, Size, edit [u8]) fails E,
   send: fn(Part) fails E,
 ) {
+  proved require if hashing.std_follows_spec() { chain.is_original(links, original) }
+
+  // At every moment, all that has been sent is the start of a file with the original's SHA-256.
+  claim before chain.Hashed.write(hashed, _) {
+    if hashing.std_follows_spec() { hashed.is_start_of(links) }
+  }
+
+  layout = original.layout
   var sent = Link.at_file_start()
   repair.each_block(layout, places, numbers, resources, read, read_parity, (index, block) => {
+    invariant sent.is_from_file_start()
+
     checked = links[links.partition_point(link => link.start < sent.end)]
     hashed = sent.hash(block)
     if not hashed.ends_as(checked) { fail Spoiled { index } }

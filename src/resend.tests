@@ -48,7 +48,7 @@ fn check_and_send(
   expect outcome is :complete
   var sent = List<u8>()
   send_blocks(
-    original.layout,
+    original,
     survey.places,
     links,
     numbers,
