@@ -251,6 +251,7 @@ pub fn each_block<E: Copy>(
     } else {
       if lost_passed == skipped + solved.size / layout.block_size {
         skipped = lost_passed
+        solved = []  // So that two rounds' blocks are never in memory together.
         solved = solve(layout, places, numbers, skipped, resources, read, read_parity)
       }
 
