@@ -48,9 +48,26 @@ slowly.
 |-|-|
 | 0 | The sidecar was written, the repair is complete, or the checked copy (the first, if there are several) is intact |
 | 1 | The copy can't be mended with these sidecars |
-| 2 | An option or a file couldn't be used |
+| 2 | An option or a file couldn't be used, or `-o -` couldn't write to standard output |
 | 3 | The checked copy is damaged, and can be mended |
 | 101, 141 | The report couldn't be printed, or its pipe was closed. An output that was finished is kept |
+| 141 | With `-o -`, the reader closed the pipe before it had been sent everything. Nothing is printed |
+
+## Down a pipe
+`repair -o -` sends the repaired copy to standard output, and the report to standard error. It makes
+no file for the copy, so it works on a full or read-only disk, and on files larger than memory.
+`--also` and `--salvage PARTIAL` work beside it.
+
+    $ mend repair backup.tar backup.mend -o - | tar x
+
+- The whole repair is checked first, and then put together again as it's sent. So there's a pause
+  before the first byte, and a repair that's incomplete sends nothing.
+- If an input changes or fails after that, the run ends with exit code 2. The reader has then had
+  the start of the original, and no wrong byte. A pipe doesn't show that it was cut short, so in a
+  script use `set -o pipefail`.
+- Standard output can't be one of the copies or sidecars. The mode of a file that you redirect it
+  into is your own affair.
+- `-` is refused everywhere else. For a file of that name, write `./-`.
 
 ## Several bad copies
 `check` and `repair` take `--also COPY`, as often as you like, for other downloads or the pieces of
@@ -127,6 +144,11 @@ On a quicker machine, where a 1 GiB copy that had shifted took 0.6 s to repair, 
 copies took 0.9 s, joining 500 pieces 0.7 s, and a salvage 1.1 s, each in under 35 MB. All the copies
 stay open, so `ulimit -Hn` has to allow that many files.
 
+Sending with `-o -` reads the good blocks again, and hashes them on one core. Where a 2 GiB file
+took 1.2 s to repair, it took 3.3 s to send in 27 MB, or 4.1 s in 89 MB with 3% lost. Lost blocks
+are held in memory, in rounds of at most an eighth of what's available, or of one block. With 23 GB
+of memory, a 30 GiB file that had lost 600 MiB took 89 s and 1.3 GB.
+
 Parity is worked out a narrow band of every block at a time, which relies on the system's cache. A
 file that's larger than a third of the available memory is read in bands that are as wide as that
 memory allows. An 8 GiB file took 13 s to protect and 10 s to repair that way, in under 600 MB. With
@@ -140,12 +162,17 @@ The numbers are those of the rules in NOTES.md. `stet prove --list-claims` print
 file. The name was free when the work started and just before the commit, and the system is told to
 replace nothing. `check` only reads. The proof stops at std's save. On a disk that has neither an
 exclusive rename nor hard links, that could still replace a file which arrives in the last instant.
+`-o -` opens no file to write, and sends nothing until it has compared standard output with its
+inputs. That comparison is only tested.
 
 **2. A complete repair has the original's checksum.** This rule is checked on every run, by a check
 that's proved to be sound. Each write leaves a record, or link, of its offset and its effect on the
 SHA-256 (src/chain.stet).
 - A repaired copy is kept only if the repair is complete, and a repair is reported as complete only
-  once its copy has been kept.
+  once its copy has been kept, or the sending has finished.
+- `-o -` sends nothing until the repair is complete. Each block is then checked again, so that all
+  that has been passed on to be sent is the start of a file with the original's SHA-256, or else is
+  a collision in SHA-256.
 - It's complete only if the links cover a file that has the original's size and SHA-256, whatever
   the guide, the search or the parity said. If a block has two links, they have the same bytes, or
   else they're a collision in SHA-256.
@@ -203,6 +230,7 @@ way, which accepts it only once a read at its stated size has given nothing.
 ## What's checked at run time
 - Every repair and check tests its links against the original's SHA-256, before it reports success
   or keeps an output. No proof says that a repair which should pass does.
+- `-o -` tests each block against its link before it sends it, and stops if one differs.
 - A salvage tests each block against its own hash as it writes it, and keeps nothing if one differs.
 - `protect` reads its file up to three times, and tests that those gave the same 64-bit tally.
 - Checksums that were joined from shards are used only if they have the hash that the shards name.
@@ -214,6 +242,8 @@ way, which accepts it only once a read at its stated size has given nothing.
   block, or two blocks if there are several. A repair then reads the good blocks once for each round
   of solving, and once more if the search didn't write them. A salvage reads them once more.
 - Adding a copy at the end never takes more parity (rule 10).
+- A complete repair sends every byte that it would have written to a file, and gives the same report
+  (rule 12). The exit codes for a closed pipe and a failing standard output are only tested too.
 - A salvage is refused under any spelling of the `-o` name.
 - Any N parity blocks mend any N lost ones. The parity, its transform and the sliding CRC are
   compared with plain versions.

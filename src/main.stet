@@ -71,7 +71,8 @@ data Check {
 }
 
 data Repair {
-  out: cli.FileOrDash,  // the repaired copy to create, or - for standard output, as in -o - | tar x
+  // the repaired copy to create. To pipe it, with the report on standard error: -o - | tar x
+  out: cli.FileOrDash,
   also: List<cli.File> = [],  // another copy or piece to take blocks from
   salvage: cli.File?,  // a file to create from the blocks that were found, if parity is short
 }

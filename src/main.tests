@@ -1024,6 +1024,12 @@ test "- is refused everywhere else, and ./- is a file" with scenarios {
   })
 }
 
+test "the help shows how to pipe a repaired copy" with scenarios {
+  with_sidecar(() => {
+    expect run_command("repair --help").stdout.contains("-o - | tar x")
+  })
+}
+
 // How a run with `-o -` ended.
 data Sending { exit_code: Int, sent: List<u8>, stderr: Text }
 
