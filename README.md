@@ -158,41 +158,46 @@ rounds, each of which reads the good blocks again.
 ## What's proved
 The numbers are those of the rules in NOTES.md. `stet prove --list-claims` prints the claims.
 
-**1. Your files are left alone.** The only change that the program makes to the disk is to save a
-file. The name was free when the work started and just before the commit, and the system is told to
-replace nothing. `check` only reads. The proof stops at std's save. On a disk that has neither an
-exclusive rename nor hard links, that could still replace a file which arrives in the last instant.
-`-o -` opens no file to write, and sends nothing until it has compared standard output with its
-inputs. That comparison is only tested.
+**1. Your files are left alone.** The program changes the disk only by saving a new file. The name
+was free when the work started and just before the file took it, and the system is told to replace
+nothing. `check` and the sending of `-o -` open no file to write. The proof leaves three things out:
+- Saving is done by Stet's standard library, which also deletes the hidden file that a killed run
+  left for the same output. It does so even if you gave that file as a copy, so rename it first.
+- On a disk that has neither an exclusive rename nor hard links, a save could replace a file that
+  arrives in the last instant.
+- Reports and messages go wherever you redirect them, even into a copy. That `-o -` refuses to send
+  the repaired bytes into one of its inputs is only tested.
 
-**2. A complete repair has the original's checksum.** This rule is checked on every run, by a check
-that's proved to be sound. Each write leaves a record, or link, of its offset and its effect on the
-SHA-256 (src/chain.stet).
+**2. A complete repair has the original's checksum,** as the sidecar records it. This rule is
+checked on every run, by a check that's proved to be sound. Each write leaves a record, or link, of
+its offset and its effect on the SHA-256 (src/chain.stet). All of this holds unless two different
+texts have the same SHA-256.
+- A repair is complete only if its links cover a file that has the original's size and SHA-256,
+  whatever the guide, the search or the parity said. Two links for one block have the same bytes.
+- A link stands for just the bytes that were hashed and passed on to be written at its offset.
 - A repaired copy is kept only if the repair is complete, and a repair is reported as complete only
   once its copy has been kept, or the sending has finished.
-- `-o -` sends nothing until the repair is complete. Each block is then checked again, so that all
-  that has been passed on to be sent is the start of a file with the original's SHA-256, or else is
-  a collision in SHA-256.
-- It's complete only if the links cover a file that has the original's size and SHA-256, whatever
-  the guide, the search or the parity said. If a block has two links, they have the same bytes, or
-  else they're a collision in SHA-256.
-- `check` exits with 0 only if the repair is complete, the first copy has the original's size, and
-  the search reported each block at its own offset there.
-- A link stands for just the bytes that were hashed and passed on to be written at its offset.
-- A write is skipped only if it's all zeros. On a model of a file that starts as zeros, that loses
-  nothing, as long as all the writes are parts of one file.
-- Each lane of the vector hash follows our copy of the SHA-256 standard (src/sha_spec.stet).
+- `-o -` sends nothing until the repair is complete. Each block is then checked again, and is sent
+  only if it has the original's bytes.
+- The test for an intact copy passes only if the copy has the original's size, and the search
+  reported each block at its own offset there.
+- A write is skipped only if it's all zeros, which loses nothing in a model of the new file.
+- The code that hashes many blocks at once follows our copy of the SHA-256 standard
+  (src/sha_spec.stet).
 
-The claims about the checksum have one condition, that std's SHA-256 takes the same steps as that
-copy. That's only tested. So are the joints between these proofs: that every link reaches the check,
-and that what's passed on to be written ends up in the file.
+These proofs assume that the standard library's SHA-256 follows that copy too, which is only tested.
+So are the steps between them: that every link reaches the check, that what's passed on to be
+written ends up in the file, that `-o -` sends each block just once and in order, and that `check`
+exits with 0 only for an intact copy.
 
-**3. A moved block costs nothing.** Only the search's shortcuts are proved. The vector scan finds
-just the marks, and all of them unless it reaches its limit. A block has the same marks wherever it
-moves. The filter for blocks that have no landmark drops an offset only if a block there would hold
-a mark, and the one for runs only if it repeats the last window. The filter of rolling checksums
-drops none that's wanted. The list of offsets to try at the joins leaves out none at which a block
-would cross one. That the whole search finds every block is only tested.
+**3. A moved block costs nothing.** That the search finds every block is only tested. It's proved
+that these shortcuts in it pass over no place where a block could be:
+- The quick scan for marks, which are patterns of bytes that move with a block. It finds just the
+  marks, and all of them unless it reaches its limit.
+- Skipping the places that have a mark, when it looks for a block that has none.
+- Skipping the repeats in a run of one byte.
+- The filter that rules out unwanted rolling checksums.
+- The list of offsets at which a block would lie across a join.
 
 **4. Any N parity blocks mend any N lost ones.** Only the arithmetic is proved. The field's products
 and inverses, and the vector code that adds and multiplies rows, agree with long multiplication. The
@@ -208,11 +213,12 @@ only tested, and that the new blocks then mend the copy rests on rule 4.
 span reads no byte twice, and less than a block past its end. That the spans are long and are each
 searched once is only tested, as is the time that the search takes.
 
-**7. An output is as private as its inputs.** The mode that's worked out for an output lets nobody
-but its owner read it whom an input's mode kept out, for any owners and groups. The mode that the
-disk really gave it is checked on every run, by a check that's proved to be sound, and an output is
-kept only if it passes. That each command names all of its inputs for this is only tested, as are
-the exact mode and the mode of an unfinished output.
+**7. An output is as private as its inputs,** going by owners, groups and modes alone. An input that
+relies on an access control list or a private folder can give an output that more people can read.
+The mode that's worked out for an output lets nobody but its owner read it whom an input's mode kept
+out. The mode that the disk really gave it is checked on every run, by a check that's proved to be
+sound, and an output is kept only if it passes. That each command names all of its inputs for this
+is only tested, as are the exact mode and the mode of an unfinished output.
 
 **8. Two bad bytes don't cost a sidecar.** Only the counts are proved: each end has at least two
 more shards than it takes, and joining them gives up only if there are too few. That the shards are
@@ -224,8 +230,8 @@ block, at its own offset and with the hash that the sidecar has for it. It's wri
 is short, and is reported only once it has been kept. That no found block is left out, so that the
 zeros are just where the report says, is only tested.
 
-Also, no bytes can make the decoder of a sidecar's records panic. And an input is opened in only one
-way, which accepts it only once a read at its stated size has given nothing.
+Also, no bytes can crash the decoding of a single record, though the rest of reading a sidecar is
+only tested. And an input is accepted only once a read has found nothing past its stated size.
 
 ## What's checked at run time
 - Every repair and check tests its links against the original's SHA-256, before it reports success
