@@ -57,3 +57,75 @@ Each of these was seen. They look deliberate, or could fairly be wanted.
   lost blocks (11 s), a 1 GiB block, 13,422 pieces (7 s), and 10 GiB down a pipe (29 s).
 - Not tried: another user's rights, a FAT or read-only disk, a file larger than memory, old sidecars
   and forged ones.
+
+## 2027-01-07, a second look, at ebb0566
+This looked where the review above didn't. It found two small bugs, in which a run is refused
+against what NOTES.md says. Neither loses data, and no run gave a wrong byte or a panic.
+
+The bug above is still there, and is worse than these. `protect` has it too: given that hidden file
+as its original, it writes the sidecar and deletes the original.
+
+Both cases below start from these files:
+
+    seq 1 200000 > numbers
+    mend protect numbers -o numbers.mend
+    head -c 1000000 numbers > short
+
+### Bug: a disk with no room for even an empty file costs the report and the salvage
+That's a disk that has run out of inodes, or a user who is at a quota of files. No such disk was at
+hand, so the error was injected, into the creation of the `-o` file alone:
+
+    strace -f -o /dev/null -P .out.19f79b1921bbcfff.saving~ -e inject=openat2:error=ENOSPC \
+      mend repair short numbers.mend -o out --salvage partial
+
+- **Right:** exit code 1, a report that asks for 28 more parity blocks, and `partial`. NOTES.md says
+  "If there's no room for a repair, too little parity is still reported, with exit code 1, and the
+  salvage is still tried." That's what happens if the same error comes when space is set aside.
+- **Seen:** `mend: "out": the disk is full` and exit code 2, with no report and no salvage. It's the
+  same with EDQUOT, and with the salvage on another disk.
+
+### Bug: a `--salvage` that isn't needed stops a repair, if its folder is closed to the user
+Run this without root's right to override modes:
+
+    mkdir -m 000 locked
+    mend repair numbers numbers.mend -o out --salvage locked/partial
+
+- **Right:** the repair completes. NOTES.md refuses that name at the start only if it's taken, can't
+  be a file's, or is the `-o` name, and says that any other trouble "counts only if it's needed".
+  The repair does complete if the folder is missing or read-only.
+- **Seen:** `mend: "locked/partial": access is denied` and exit code 2, with no repair. `-o -` is
+  refused too.
+
+### For the owner to decide
+1. **With little memory, the time to solve grows with the square of the file's size,** for `-o -` or
+   a sidecar that has lost its guide. With 1 GB available, a 3 GB file that had lost 47% took 5 s to
+   check, but 34 s to send. Cutting 100 bytes off the sidecar made the check take 30 s. README.md
+   names these rounds, of which there's one for each eighth of the memory that the lost blocks fill.
+2. **An output folder's default ACL can let in a new reader.** A plain 640 file, protected into a
+   folder whose default ACL names another user, gave a sidecar whose ACL lets that user read it.
+   Point 2 above is about an input's ACL, and here the input has none.
+3. **A drop folder can't take an output.** In a folder of mode 333, where `cp` works, `repair` gives
+   "access is denied".
+4. **A umask can take away the owner's rights,** where NOTES.md says that the owner can read and
+   write an output. Umask 277 gave mode 400, and 777 gave 000.
+5. **More things leave the hidden file than NOTES.md lists:** SIGQUIT (`Ctrl-\`), and a thread that
+   can't be started (injected). That one exits with 102, which README.md's table doesn't have.
+
+### What was tried
+- Old sidecars: 31,000 random repairs, with sidecars from builds of 27816a6, 731f51c and bed5fbe,
+  most of them damaged. Today's program gave each old build's exit code, and the right bytes. In the
+  5,000 that were short of parity, the advice led to a repair, with old and new sidecars mixed.
+- Forged sidecars: 14,000 runs on records that were mostly changed and given good hashes. None
+  crashed, hung or completed with other bytes.
+- A 30 GB file with 23 GB of memory: `protect` took 39 s and `check` 13 s. With 1.3 GB lost and a
+  third moved, `-o -` sent the right bytes in 96 s and 2.8 GB.
+- Little memory, by a copy of the binary that read a false /proc/meminfo, as in point 1: 1,200
+  random files with 0 to 100 MB available and 1 to 16 cores gave the usual sidecars, reports,
+  repairs and salvages. So did one file on up to 256 cores, and without AVX-512 (under valgrind).
+- Errors injected into the creating, reserving, writing, syncing, locking and renaming of outputs.
+  An output was always whole or absent. If its folder's sync fails, it stays, with exit code 2.
+- Read-only and closed folders, limits on open files, file size and address space, closed standard
+  streams, `nohup`, stopping and resuming, and a hidden file that's removed during the run.
+- Paths through links and `..`, odd names and option values, a file and its sidecar in one archive,
+  and `-o -` into deleted, in-memory and hard-linked files. Its guard on inputs held in each.
+- Not tried: a real FAT, network or full disk, a container's memory limit, or a second user.
