@@ -1130,3 +1130,72 @@ test "a reader that has gone ends the run quietly" with scenarios {
     expect process.wait_for_exit(1m) == 141 and process.stderr() == ""
   })
 }
+
+// What a killed run with `-o out` leaves behind.
+const hidden = ".out.19f79b1921bbcfff.saving~"
+
+// Starts with a file of five blocks, a sidecar with one parity block, and the file's start and end.
+// The hidden file has its start too.
+fn with_leftover(scene: fn([u8])) {
+  with_bad_copies(file => {
+    write_file(hidden, file[..140])
+    write_file("short", file[..140])
+    write_file("end", file[128..])
+    scene(file)
+  })
+}
+
+fn advice_to_rename(input: Str, output: Str) -> CommandResult {
+  refusal(
+    "\"{input}\" is an input, and is also the hidden file of \"{output}\", "
+      + "so rename it or choose another output"
+  )
+}
+
+test "a killed run's hidden file can be an input, but not for the same output" with scenarios {
+  with_leftover(file => {
+    expect run_command("repair {hidden} side -o out") == advice_to_rename(hidden, "out")
+    expect run_command("repair short side --also ./{hidden} -o none --salvage out")
+      == advice_to_rename("./{hidden}", "out")
+    expect run_command("protect {hidden} -o out") == advice_to_rename(hidden, "out")
+    expect run_command("repair {hidden} side --also end -o other") == CommandResult {
+      stdout: """
+        The original has 276 bytes, and there are 2 copies.
+        Copy 1 has 140 bytes, and gave 2 blocks.
+        Copy 2 has 148 bytes, and gave 3 blocks.
+          blocks 0-1, bytes 0-127: in place in copy 1
+          blocks 2-4, bytes 128-275: found 128 bytes earlier in copy 2
+        Blocks: 2 in place, 3 moved, 0 lost.
+        Parity blocks: 0 needed, 1 usable.
+        Repair complete.
+        {digest_line}
+
+        """,
+    }
+
+    expect read_file_bytes(hidden) == file[..140] and read_file_bytes("other") == file
+    expect read_file_bytes("out") is none and read_file_bytes("none") is none
+  })
+}
+
+test "a hidden file that isn't an input is cleared" with scenarios {
+  with_leftover(file => {
+    expect run_command("repair end side --also short -o out --salvage nowhere/part")
+      == CommandResult {
+        stdout: """
+          The original has 276 bytes, and there are 2 copies.
+          Copy 1 has 148 bytes, and gave 3 blocks.
+          Copy 2 has 140 bytes, and gave 2 blocks.
+            blocks 0-1, bytes 0-127: in place in copy 2
+            blocks 2-4, bytes 128-275: found 128 bytes earlier in copy 1
+          Blocks: 2 in place, 3 moved, 0 lost.
+          Parity blocks: 0 needed, 1 usable.
+          Repair complete.
+          {digest_line}
+
+          """,
+      }
+
+    expect read_file_bytes(hidden) is none and read_file_bytes("out") == file
+  })
+}
