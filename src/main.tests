@@ -1199,3 +1199,63 @@ test "a hidden file that isn't an input is cleared" with scenarios {
     expect read_file_bytes(hidden) is none and read_file_bytes("out") == file
   })
 }
+
+// A file's name of any length, which may have capitals, wide characters and bytes that aren't text.
+fn draw_name(edit rng: random.Rng) -> Text {
+  pieces: List<List<u8>> = [['a'], ['Z'], ['.'], [0x80], [0xff], copy "É".bytes, copy "😀".bytes]
+  size = [rng.between(1, 8), rng.between(215, 230), 252][rng.below(3)]
+  var name: List<u8> = ['n']
+  while name.size < size { name.extend(pieces[rng.below(pieces.size)]) }
+  system.decode_file_name(name)
+}
+
+// Watches a save to this name in an empty folder, to learn what it would leave if it were killed.
+fn watch_hidden_name(name: Str) -> Text {
+  io.make_folders("watched")
+  disk.create("watched/{name}", [], _ => io.list_names("watched")[0])
+}
+
+fn all_files() -> Map<Text, List<u8>> { main_host().edit_disk(disk => copy disk.files) }
+
+test "no run changes the disk if any input is an output's hidden file, by any name or link" (
+  seed: u32,
+) with scenarios {
+  set_time_limit(120s)
+  var rng = random.new(seed)
+  name = draw_name(edit rng)
+  (command, contents) = [
+    ("protect INPUT -o OUT", "file"),
+    ("repair INPUT side -o OUT", "file"),
+    ("repair short INPUT -o OUT", "short"),  // It isn't even a sidecar.
+    ("repair short side INPUT -o OUT --salvage part", "side"),
+    ("repair short side --also short --also INPUT -o OUT", "short"),
+    ("repair INPUT side -o fixed --salvage OUT", "short"),
+    ("repair file INPUT -o fixed --salvage OUT", "side"),
+    ("repair short side --also INPUT -o - --salvage OUT", "short"),
+  ][rng.below(8)]
+
+  with_sidecar(() => {
+    write_file("short", original[..100])
+    io.make_folders("sub")
+    file_details.make_symlink("sub", "other")
+    left = watch_hidden_name(name)
+    io.copy_file("./{contents}", "hard")
+    file_details.make_symlink_below(io.Folder.open_to_edit("."), "soft", "sub/{left}")
+    inputs: List<Text> = ["sub/{left}", "other/../other/{left}", "hard", "soft"]
+    route = rng.below(inputs.size)
+    if route == 0 and rng.chance(0.5) {
+      file_details.make_symlink("/here/hard", "sub/{left}")  // The hidden name is itself a link.
+    } else {
+      file_details.make_hard_link("hard", "sub/{left}")
+    }
+
+    input = inputs[route]
+    out = "{["sub", "other", "/here/sub"][rng.below(3)]}/{name}"
+    if rng.chance(0.2) { io.save("sub/{name}", "taken") }
+    before = all_files()
+    outcome = run_command(command.replace("INPUT", input).replace("OUT", out))
+    expect all_files() == before
+    expect outcome.exit_code == 2 and outcome.stdout == "" and outcome.stderr.contains("rename")
+    expect outcome.stderr.starts_with("mend: \"{input.first_bytes(4)}")
+  })
+}
