@@ -4,7 +4,7 @@
 - Should `-o -` also refuse to add to a file that isn't one of its inputs, as with `>> other`? Rule 1 could be read that way. For now only the copies and sidecars are guarded, and any other file that standard output leads to counts as one that I chose to write.
 
 ## Rules that must always hold
-1. No copy of mine is ever altered, and nor is any other file that I already have.
+1. No run with valid options alters or removes its own inputs. Nor does it alter any other file that I already have, except that it clears a killed run's hidden file for the same output, and writes to what I redirect it into.
 2. A repair is called complete, and a repaired copy appears, only if the whole file's checksum matches.
 3. A block whose bytes are still somewhere in one of my copies, or in all of them laid end to end, uses up no parity, wherever it has moved.
 4. Any N good parity blocks mend any N lost blocks.
@@ -28,6 +28,7 @@
 - A block that no longer has its checksum when it's salvaged counts as a copy that has changed.
 - A sidecar guards against accidents, and tampering is out of scope. It isn't signed, so whoever can replace it can choose the repaired file, and a forged guide can make good blocks count as lost.
 - An output's name has to be free when the work starts and when it ends. Of two runs with the same output, the first to finish keeps it, and the other exits with code 2.
+- If an input, by any name or link, is the hidden file of the run's `-o` or `--salvage` name, the run is refused at the start with exit code 2, even if the salvage wouldn't be needed. It changes nothing, names that input, and says to rename it or choose another output.
 - An output's owner can read and write it. Its group and others get only those rights of mode 666, less the umask, that every input gives them. A repair's inputs are all its copies and sidecars, even those that gave nothing. The unfinished output is never more open than the finished one.
 - Only owners, groups and modes count for privacy. A disk that would give an output a mode that breaks rule 7 is refused with exit code 2.
 - If an output's group isn't an input's, its group and others get only what that input gives to both. If an input belongs to someone else, who can't read it, only the output's owner can read the output.

@@ -9,6 +9,7 @@ import tasks
 import unicode
 import unix { FileInfo, Metadata }
 import ./access { Access }
+import ./inputs { Input }
 import ./rolling
 
 // How long an output's bytes may wait before they're sent to the disk.
@@ -45,16 +46,14 @@ pub fn read(file: io.File, at: Size, edit buffer: [u8]) {
   }
 }
 
-pub fn access_of(file: io.File) -> Access { access_in(file_details.metadata_of(file)) }
-
 fn access_in(found: Metadata) -> Access {
   Access { owner: found.user, group: found.group, mode: u16(found.mode & 0o777) }
 }
 
 // Fails if standard output leads to one of these inputs, as it does after `>> COPY`.
-pub fn refuse_if_stdout(inputs: [io.File]) {
+pub fn refuse_if_stdout(files: [io.File]) {
   output = file_details.metadata("/dev/stdout", true) else return
-  for file in inputs {
+  for file in files {
     if file_details.metadata_of(file).is_same_file(output) {
       fail error.other("{file.name} is an input, so it can't be standard output too")
     }
@@ -72,11 +71,12 @@ Unwritable is Shown {
 }
 
 // Makes a new file of the bytes that `fill` writes, and returns what `fill` does. The file appears
-// whole, and only if `fill` succeeds. Refusing every name that's taken protects the inputs, under
-// any of their names or links. It's as private as `inputs` from the moment that it's made.
+// whole, and only if `fill` succeeds. Refusing every name that's taken, and a hidden file that's
+// among the inputs, protects them under any of their names or links. It's as private as they are
+// from the moment that it's made.
 pub fn create<T: Owned, E>(
   path: Path,
-  inputs: [Access],
+  given: [Input],
   fill: fn(Output) -> T fails E | io.Error,
 ) -> T {
   // The name is looked at again once the work has begun, and is still free.
@@ -86,10 +86,18 @@ pub fn create<T: Owned, E>(
 
   // It's kept only if the mode that the disk really gave it lets in nobody new.
   claim before file_changes.PendingFile.commit(_) {
-    last Output.access returned made and every input in inputs { access.is_as_private(made, input) }
+    last Output.access returned made
+      and every input in given { access.is_as_private(made, access_in(input.found)) }
+  }
+
+  // The leftover that a save deletes is none of the inputs.
+  claim before file_changes.with_uncommitted_file_in(_, _, _, _) {
+    last inputs.hidden_file_of(path) returned left and inputs.is_apart(given, left)
   }
 
   refuse_unless_new(path)
+  inputs.refuse_if_hidden(given, path)
+  rights = given.map(input => access_in(input.found))
   file_details.with_parent(path, (folder, name) => {
     claim before file_changes.with_uncommitted_file_in(_, saved, _, _) { saved == name }
 
@@ -101,13 +109,13 @@ pub fn create<T: Owned, E>(
     })
 
     // The commit syncs before it renames, and a file that arrives meanwhile has to be kept too.
-    mode = access.output_mode(inputs, trial.owner, trial.group)
+    mode = access.output_mode(rights, trial.owner, trial.group)
     options = SaveOptions { mode, overwrite: :nothing }
     file_changes.with_uncommitted_file_in(folder, name, options, pending => {
       output = Output { file: pending.file, path }
 
       // Some disks ignore the mode that's asked for.
-      if output.access().exposes(inputs) {
+      if output.access().exposes(rights) {
         fail error.other("{path.display()} can't be made as private as its inputs")
       }
 

@@ -12,6 +12,7 @@ import ./chain { Part }
 import ./disk
 import ./guide
 import ./hashing
+import ./inputs
 import ./manifest { BlockSize, Layout }
 import ./parity { max_blocks }
 import ./pool { Pool }
@@ -153,7 +154,7 @@ fn choose_parity(options: Protect, layout: Layout) -> List<parity.Number> {
 
 fn run_protect(path: Path, out: Path, options: Protect) -> Exit {
   file = disk.open(path)
-  summary = disk.create(out, [disk.access_of(file)], output => file.fail_if_changed(() => {
+  summary = disk.create(out, [inputs.of_file(file)], output => file.fail_if_changed(() => {
     layout = choose_layout(file.size(), options.block_size)
     numbers = choose_parity(options, layout)
     protect.write_sidecar(
@@ -329,7 +330,7 @@ fn save_repair(damaged: Pool, held: Sidecars, out: Path) -> Report {
     any disk.Output.set_size(_, size) returned _ { size == held.original.layout.file_size }
   }
 
-  disk.create(out, held.access() + damaged.access(), output => {
+  disk.create(out, held.inputs() + damaged.inputs(), output => {
     output.set_size(held.original.layout.file_size)
     attempt = output.while_syncing(() => mend(damaged, held, part => write_part(output, part)))
     if attempt.outcome is not :complete { fail attempt }  // Failing discards the output.
@@ -399,7 +400,7 @@ fn save_salvage(damaged: Pool, held: Sidecars, places: search.Places, partial: P
   claim before file_changes.PendingFile.commit(_) { salvage.write_found returned _ }
   claim if succeeds { file_changes.PendingFile.commit returned _ }
 
-  disk.create(partial, held.access() + damaged.access(), output => {
+  disk.create(partial, held.inputs() + damaged.inputs(), output => {
     resources = Resources.for_file(held.original.layout.file_size)
     salvage.write_found(
       held.original,
@@ -435,7 +436,29 @@ fn conclude(account: Report, action: report.Action, stream: Stream) -> Exit {
 
 fn paths_of(files: [cli.File]) -> List<Path> { files.map(file => file.path()) }
 
+fn Command.input_paths(self) -> List<Path> {
+  match self {
+    :protect(file, _) => [file.path()]
+    :check(file, others, options) => paths_of([file] + others + options.also)
+    :repair(file, others, options) => paths_of([file] + others + options.also)
+  }
+}
+
+fn Command.output_paths(self) -> List<Path> {
+  match self {
+    :protect(_, options) => [options.out.path()]
+    :check(_, _, _) => []
+    :repair(_, _, options) => [options.out.path(), options.salvage?.path()].filter_map(path => path)
+  }
+}
+
 fn run(command: Command) -> Exit {
+  given = inputs.look_at(command.input_paths())
+  for out in command.output_paths() {
+    // Trouble with a folder can wait until its output is needed, when this is asked again.
+    inputs.refuse_if_hidden(given, out) catch io.Error(_) {}
+  }
+
   match command {
     :protect(file, options) => run_protect(file.path(), options.out.path(), options)
     :check(file, others, options) => run_check(paths_of([file] + options.also), paths_of(others))

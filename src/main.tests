@@ -1147,8 +1147,7 @@ fn with_leftover(scene: fn([u8])) {
 
 fn advice_to_rename(input: Str, output: Str) -> CommandResult {
   refusal(
-    "\"{input}\" is an input, and is also the hidden file of \"{output}\", "
-      + "so rename it or choose another output"
+    "\"{input}\" is an input and the hidden file of {output}, so rename it or choose another output"
   )
 }
 
@@ -1238,6 +1237,7 @@ test "no run changes the disk if any input is an output's hidden file, by any na
     write_file("short", original[..100])
     io.make_folders("sub")
     file_details.make_symlink("sub", "other")
+    if rng.chance(0.2) { io.save("sub/{name}", "taken") }
     left = watch_hidden_name(name)
     io.copy_file("./{contents}", "hard")
     file_details.make_symlink_below(io.Folder.open_to_edit("."), "soft", "sub/{left}")
@@ -1251,7 +1251,6 @@ test "no run changes the disk if any input is an output's hidden file, by any na
 
     input = inputs[route]
     out = "{["sub", "other", "/here/sub"][rng.below(3)]}/{name}"
-    if rng.chance(0.2) { io.save("sub/{name}", "taken") }
     before = all_files()
     outcome = run_command(command.replace("INPUT", input).replace("OUT", out))
     expect all_files() == before

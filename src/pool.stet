@@ -2,9 +2,9 @@
 import error
 import io
 import system { Stat }
-import ./access { Access }
 import ./copies { Copies }
 import ./disk
+import ./inputs { Input }
 import ./rolling { Stretch }
 
 // `stats` has each file as it was when it was opened.
@@ -26,8 +26,7 @@ pub fn open(paths: [Path]) -> Pool {
   Pool { copies: Copies(sizes), files, stats }
 }
 
-// Who may use each of the copies.
-pub fn Pool.access(self) -> List<Access> { @files.map(file => disk.access_of(file)) }
+pub fn Pool.inputs(self) -> List<Input> { @files.map(file => inputs.of_file(file)) }
 
 pub fn Pool.refuse_if_stdout(self) { disk.refuse_if_stdout(@files) }
 

@@ -2,10 +2,10 @@
 import error
 import io
 import sha256
-import ./access { Access }
 import ./disk
 import ./guide { Guide }
 import ./hashing { Piece }
+import ./inputs { Input }
 import ./manifest { Hash, Layout, Manifest }
 import ./parity
 import ./records { Shard, marker }
@@ -160,8 +160,7 @@ fn decode_batch(places: [Stored], bytes: [u8], method: hashing.Method) -> List<F
   found
 }
 
-// Who may use each of the sidecars.
-pub fn Sidecars.access(self) -> List<Access> { @files.map(file => disk.access_of(file)) }
+pub fn Sidecars.inputs(self) -> List<Input> { @files.map(file => inputs.of_file(file)) }
 
 pub fn Sidecars.refuse_if_stdout(self) { disk.refuse_if_stdout(@files) }
 
