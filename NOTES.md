@@ -19,7 +19,7 @@
 
 ## Other rules
 - An incomplete repair leaves nothing under the `-o` name. With `-o -` it sends nothing, since no byte is sent until the whole file's checksum has matched (rule 2).
-- `-o -` is refused with exit code 2 if standard output is one of the run's copies or sidecars, as after `>> COPY` (rule 1). That can't be seen on a system that has no /dev/stdout.
+- Once its options are understood, every command first refuses, with exit code 2 and no output, if standard output or standard error is a regular file among its inputs, as after `>> COPY` (rule 1). If standard error is one, nothing is printed. That can't be seen on a system that has no /dev/stdout and /dev/stderr, or for an input whose path the run can't follow.
 - An input that changes or can't be read once sending has begun ends the run with exit code 2. What was sent is then the start of the original, with no wrong byte.
 - With `-o -`, the report comes after the last byte, and there's none if the sending fails. A report that can't be printed gives the same exit code as it does on standard output.
 - A block is credited to the first copy that holds all of it, even if a later one has it in place. It's `found across a join` only if no one copy holds it. Every copy is read, even if the earlier ones had every block.

@@ -50,16 +50,6 @@ fn access_in(found: Metadata) -> Access {
   Access { owner: found.user, group: found.group, mode: u16(found.mode & 0o777) }
 }
 
-// Fails if standard output leads to one of these inputs, as it does after `>> COPY`.
-pub fn refuse_if_stdout(files: [io.File]) {
-  output = file_details.metadata("/dev/stdout", true) else return
-  for file in files {
-    if file_details.metadata_of(file).is_same_file(output) {
-      fail error.other("{file.name} is an input, so it can't be standard output too")
-    }
-  }
-}
-
 // A new file that has no name yet. Any core may write any part of it.
 pub type Output { file: FileId, path: Path }
 

@@ -43,6 +43,22 @@ pub spec fn is_apart(inputs: [Input], file: Metadata?) -> Bool {
   }
 }
 
+pub type Stream = output | error
+
+// The name of the input that a standard stream leads to, as it does after `>> COPY`.
+pub fn name_behind(inputs: [Input], stream: Stream) -> Text? {
+  claim last regular_file_of(stream) returned file and (result is none) == is_apart(inputs, file)
+
+  find(inputs, regular_file_of(stream))?.name
+}
+
+// This is none too on a system that doesn't show a program its streams.
+fn regular_file_of(stream: Stream) -> Metadata? {
+  path: Path = if stream is :output { "/dev/stdout" } else { "/dev/stderr" }
+  :ok(found) = FileInfo.stat(:path(path), true) else return none
+  if found.kind is :file { found } else { none }
+}
+
 // A save begins by deleting its hidden file, which it takes for a killed run's leftover.
 pub fn refuse_if_hidden(inputs: [Input], out: Path) {
   claim if succeeds {

@@ -12,7 +12,7 @@ import ./chain { Part }
 import ./disk
 import ./guide
 import ./hashing
-import ./inputs
+import ./inputs { Input, Stream }
 import ./manifest { BlockSize, Layout }
 import ./parity { max_blocks }
 import ./pool { Pool }
@@ -124,9 +124,6 @@ table Exit   | code: u8 {
 
 // The reader closed its pipe before it had been sent everything.
 data CutOff {}
-
-// Where a report is printed.
-type Stream = output | error
 
 fn choose_layout(file_size: Size, block_size: BlockSize?) -> Layout {
   usual = Layout.usual(file_size) else fail error.other("a file can't be larger than 32 TiB")
@@ -352,16 +349,9 @@ fn send_repair(damaged: Pool, held: Sidecars) -> Report {
   claim never uses files except [files.read]
   claim never uses io.write_stdout except [send_part]
 
-  // No byte is sent until the whole file's checksum has matched, and none to an input.
-  claim before io.write_stdout(_) {
-    Pool.refuse_if_stdout returned _
-      and Sidecars.refuse_if_stdout returned _
-      and last mend returned attempt
-      and attempt.outcome is :complete
-  }
+  // No byte is sent until the whole file's checksum has matched.
+  claim before io.write_stdout(_) { last mend returned attempt and attempt.outcome is :complete }
 
-  damaged.refuse_if_stdout()
-  held.refuse_if_stdout()
   account = check(damaged, held)
   if account.outcome is not :complete { return account }
 
@@ -452,8 +442,11 @@ fn Command.output_paths(self) -> List<Path> {
   }
 }
 
-fn run(command: Command) -> Exit {
-  given = inputs.look_at(command.input_paths())
+fn run(command: Command, given: [Input]) -> Exit {
+  if inputs.name_behind(given, :output) is some(name) {
+    fail error.other("{name} is an input, so it can't be standard output too")
+  }
+
   for out in command.output_paths() {
     // Trouble with a folder can wait until its output is needed, when this is asked again.
     inputs.refuse_if_hidden(given, out) catch io.Error(_) {}
@@ -471,8 +464,21 @@ fn run(command: Command) -> Exit {
   }
 }
 
+spec fn is_no_input(stream: Stream) -> Bool {
+  any inputs.look_at(_) returned given { inputs.name_behind(given, stream) returned none }
+}
+
 fn run_and_report(command: Command) -> u8 {
-  exit = run(command) catch e {
+  // Nothing is printed or sent to a stream until it has been found to be none of the inputs.
+  claim before Console.print(_) { is_no_input(:output) }
+  claim before io.write_stdout(_) { is_no_input(:output) }
+  claim before Stderr.write(_) { is_no_input(:error) }
+  claim before io.report(_, _) { is_no_input(:error) }
+
+  given = inputs.look_at(command.input_paths())
+  if inputs.name_behind(given, :error) is not none { return Exit.trouble.code }
+
+  exit = run(command, given) catch e {
     if e is CutOff(_) { return Exit.cut_off.code }
     if tasks.is_canceled() { return Exit.trouble.code }  // It was asked to stop.
     return io.report(Exit.trouble.code, "mend: {system.unquoted_line("{e}")}")

@@ -28,8 +28,6 @@ pub fn open(paths: [Path]) -> Pool {
 
 pub fn Pool.inputs(self) -> List<Input> { @files.map(file => inputs.of_file(file)) }
 
-pub fn Pool.refuse_if_stdout(self) { disk.refuse_if_stdout(@files) }
-
 pub fn Pool.read(self, at: Size, edit buffer: [u8]) {
   @copies.each_share(Stretch { start: at, end: at + buffer.size }, (position, share) => {
     offset = share.start - @copies.extent(position).start

@@ -162,8 +162,6 @@ fn decode_batch(places: [Stored], bytes: [u8], method: hashing.Method) -> List<F
 
 pub fn Sidecars.inputs(self) -> List<Input> { @files.map(file => inputs.of_file(file)) }
 
-pub fn Sidecars.refuse_if_stdout(self) { disk.refuse_if_stdout(@files) }
-
 // The numbers of the good parity blocks, in rising order and each once.
 pub fn Sidecars.numbers(self) -> List<parity.Number> {
   claim parity.is_rising(result)
