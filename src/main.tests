@@ -1258,3 +1258,16 @@ test "no run changes the disk if any input is an output's hidden file, by any na
     expect outcome.stderr.starts_with("mend: \"{input.first_bytes(4)}")
   })
 }
+
+test "a salvage in a folder that can't be entered doesn't stop a repair" with scenarios {
+  with_copies_to_send(file => {
+    file_details.make_folder("locked", 0)
+    expect run_command("repair shifted side -o out --salvage locked/part")
+      == CommandResult { stdout: shifted_report }
+    expect run_command("repair shifted side -o - --salvage locked/part")
+      == CommandResult { stdout: file, stderr: shifted_report }
+    expect run_command("repair shifted side -o - --salvage locked/part/").exit_code == 2
+    expect run_command("repair shifted side -o locked/out --salvage part")
+      == refusal("\"locked/out\": access is denied")
+  })
+}
