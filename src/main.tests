@@ -1271,3 +1271,37 @@ test "a salvage in a folder that can't be entered doesn't stop a repair" with sc
       == refusal("\"locked/out\": access is denied")
   })
 }
+
+// A run with a salvage makes fewer calls to the disk than this.
+const max_calls = 250
+
+// Runs a command on a disk that lets this many calls through, and then fails one.
+fn run_with_failure(command: Str, calls: Int) -> CommandResult {
+  main_host().edit_disk(disk => { disk.failing_calls = [calls] })
+  outcome = run_command(command)
+  unused = main_host().edit_disk(disk => replace(edit disk.failing_calls, []))
+  if calls == max_calls { expect not unused.is_empty() }  // So no call was left out.
+  outcome
+}
+
+// The line with which a run gave up.
+fn complaint_of(outcome: CommandResult) -> Text { outcome.stderr.lines().last() else "" }
+
+test "whichever call fails, a salvage that isn't needed is never what stops a repair"
+    with scenarios {
+  set_time_limit(120s)
+  with_copies_to_send(file => {
+    io.make_folders("saved")
+    out = each("fixed", "-")
+    command = "repair shifted side -o {out} --salvage saved/part"
+    outcome = run_with_failure(command, each(0..=max_calls))
+    if outcome.exit_code == 0 {
+      expect file == if out == "-" { outcome.stdout } else { scenarios.read_file("fixed") else "" }
+    } else {
+      expect outcome.exit_code == 2
+      expect ["shifted", "side", out].any(name => complaint_of(outcome).contains("{name}\""))
+    }
+
+    expect io.list_names("saved").is_empty()
+  })
+}
