@@ -117,7 +117,7 @@ pub fn create<T: Owned, E>(
   })
 }
 
-// Fails unless two outputs' names are both free, and aren't two spellings of one name.
+// Fails if two outputs' names are two spellings of one free name.
 pub fn refuse_unless_distinct(first: Path, second: Path) {
   if entry_of(first) is some(entry) and entry_of(second) == entry {
     fail error.other("{first.display()} may be the same file as the other output")
@@ -128,10 +128,10 @@ pub fn refuse_unless_distinct(first: Path, second: Path) {
 // encoded, and can't be asked whether they do, so `key` leaves those out.
 type Entry { device: Int, inode: Int, key: Text }
 
-// Fails unless the name is free. Returns none if its folder can't be opened, which matters only
-// once there's something to write there.
+// Returns none if the name is taken or its folder can't be opened, so that nothing can be saved
+// there.
 fn entry_of(path: Path) -> Entry? {
-  refuse_unless_new(path)
+  if io.exists(path) { return none }
   file_details.with_parent(path, (folder, name) => {
     found = file_details.metadata_of(folder)
     Entry { device: found.device, inode: found.inode, key: unicode.fold_full(unicode.nfd(name)) }
@@ -143,6 +143,19 @@ fn entry_of(path: Path) -> Entry? {
 // Fails unless the name is free, and could be a file's.
 pub fn refuse_unless_new(path: Path) {
   refuse_if_taken(path)
+  refuse_unless_file_name(path)
+}
+
+// The same, for an output that may never be needed. Any other trouble is left for `create` to meet.
+pub fn refuse_if_unusable(path: Path) {
+  refuse_if_taken(path) catch io.Error(failure) {
+    if failure.reason is :exists | :invalid { fail failure }
+  }
+
+  refuse_unless_file_name(path)
+}
+
+fn refuse_unless_file_name(path: Path) {
   if path.display().ends_with("/") or path.name() is none { fail io.error(path, :invalid) }
 }
 

@@ -266,7 +266,7 @@ fn run_repair(copy_paths: [Path], sidecar_paths: [Path], out: Path?, partial: Pa
   }
 
   // There's a salvage only if parity is short, and it's reported only once it has been kept.
-  claim before save_salvage(_, _, _, _) {
+  claim before save_salvage(_, _, _, _, _) {
     if out is none {
       last send_repair returned attempt and attempt.outcome is :short_of_parity(_)
     } else {
@@ -279,10 +279,10 @@ fn run_repair(copy_paths: [Path], sidecar_paths: [Path], out: Path?, partial: Pa
   }
 
   if partial is some(path) {
+    disk.refuse_if_unusable(path)
     if out is some(other) {
-      disk.refuse_unless_distinct(path, other)
-    } else {
-      disk.refuse_unless_new(path)
+      disk.refuse_unless_new(other)
+      disk.refuse_unless_distinct(path, other) catch io.Error(_) {}  // A salvage asks again.
     }
   }
 
@@ -296,7 +296,7 @@ fn run_repair(copy_paths: [Path], sidecar_paths: [Path], out: Path?, partial: Pa
 
   stream: Stream = if out is none { :error } else { :output }
   if partial is some(path) and account.outcome is :short_of_parity(_) and account.found_size() > 0 {
-    save_salvage(damaged, held, account.places, path)
+    save_salvage(damaged, held, account.places, path, out)
     return conclude(account, :salvage, stream)
   }
 
@@ -385,11 +385,12 @@ fn send_part(part: Part) {
   io.write_stdout(part.bytes) catch io.Error { reason: :closed, .. } { fail CutOff {} }
 }
 
-fn save_salvage(damaged: Pool, held: Sidecars, places: search.Places, partial: Path) {
+fn save_salvage(damaged: Pool, held: Sidecars, places: search.Places, partial: Path, out: Path?) {
   claim never uses disk.Output.write except [salvage.write_found]
   claim before file_changes.PendingFile.commit(_) { salvage.write_found returned _ }
   claim if succeeds { file_changes.PendingFile.commit returned _ }
 
+  if out is some(other) { disk.refuse_unless_distinct(partial, other) }
   disk.create(partial, held.inputs() + damaged.inputs(), output => {
     resources = Resources.for_file(held.original.layout.file_size)
     salvage.write_found(

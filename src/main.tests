@@ -1305,3 +1305,11 @@ test "whichever call fails, a salvage that isn't needed is never what stops a re
     expect io.list_names("saved").is_empty()
   })
 }
+
+test "whichever call fails, nothing is salvaged under the -o name" with scenarios {
+  with_sidecar(() => {
+    write_file("short", original[..100])
+    outcome = run_with_failure("repair short side -o out --salvage ./out", each(0..=max_calls))
+    expect outcome.exit_code == 2 and read_file_bytes("out") is none
+  })
+}
