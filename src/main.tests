@@ -853,9 +853,16 @@ test "a salvage's name is refused at the start if it's taken, or is the -o name"
 test "a salvage that can't be stored matters only if it's needed" with scenarios {
   with_sidecar(() => {
     write_file("short", original[..100])
-    name = each("missing/part", "file/part")
-    outcome = run_command("repair short side -o fixed --salvage {name}")
-    expect outcome.exit_code == 2 and outcome.stdout == ""
+    file_details.make_folder("locked", 0)
+    (name, reason) = each(
+      ("missing/part", "no such file or folder"),
+      ("file/part", "it isn't a folder"),
+      ("locked/part", "access is denied"),
+    )
+
+    told = run_command("repair short side -o fixed").stdout
+    expect run_command("repair short side -o fixed --salvage {name}")
+      == CommandResult { ..refusal("\"{name}\": {reason}"), stdout: told }
     expect run_command("repair file side -o fixed --salvage {name}").exit_code == 0
   })
 }
@@ -876,13 +883,14 @@ const max_salvage_operations = 150
 
 test "a salvage is whole or isn't there, however little room the disk has" with scenarios {
   with_short_pieces((command, salvaged) => {
+    told = run_command("repair copy side --also rest -o out/fixed").stdout
     room = each(0, 649, 650)
     main_host().edit_disk(disk => { disk.free_bytes = room })
     outcome = run_command(command)
     if room == 650 {
       expect outcome.exit_code == 1 and read_file_bytes("out/part") == salvaged
     } else {
-      expect outcome == refusal("\"out/part\": the disk is full")
+      expect outcome == CommandResult { ..refusal("\"out/part\": the disk is full"), stdout: told }
       expect io.list_names("out").is_empty()
     }
   })
@@ -1311,5 +1319,27 @@ test "whichever call fails, nothing is salvaged under the -o name" with scenario
     write_file("short", original[..100])
     outcome = run_with_failure("repair short side -o out --salvage ./out", each(0..=max_calls))
     expect outcome.exit_code == 2 and read_file_bytes("out") is none
+  })
+}
+
+test "a salvage that can't be created is complained of after the report" with scenarios {
+  with_leftover(_ => {
+    complaint = "mend: \"nowhere/part\": no such file or folder\n"
+    told = """
+      The original has 276 bytes, and the copy has 140 bytes.
+        blocks 0-1, bytes 0-127: in place
+        blocks 2-4, bytes 128-275: lost
+      Blocks: 2 in place, 0 moved, 3 lost.
+      Parity blocks: 3 needed, 1 usable.
+      Repair incomplete (no file was written): it needs 2 more parity blocks.
+      Whoever has the original can make another sidecar with:
+        mend protect ORIGINAL -o MORE -b 64 --first-parity 1 -p 2
+
+      """
+
+    expect run_command("repair short side -o none --salvage nowhere/part")
+      == CommandResult { exit_code: 2, stdout: told, stderr: complaint }
+    expect run_command("repair short side -o - --salvage nowhere/part")
+      == CommandResult { exit_code: 2, stderr: told + complaint }
   })
 }
