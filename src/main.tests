@@ -881,6 +881,9 @@ fn with_short_pieces(scene: fn(Str, [u8])) {
 // A run that salvages those pieces makes fewer file operations than this.
 const max_salvage_operations = 150
 
+// It has looked at its outputs' names within this many.
+const max_opening_operations = 20
+
 test "a salvage is whole or isn't there, however little room the disk has" with scenarios {
   with_short_pieces((command, salvaged) => {
     told = run_command("repair copy side --also rest -o out/fixed").stdout
@@ -930,8 +933,11 @@ test "a salvage keeps a file that takes its name, and isn't spoiled by a copy th
       expect outcome.exit_code == 1 and part == salvaged
     } else if name == "out/part" {
       expect outcome.exit_code == 2 and part == noise(100, 1)
+
+      // Only a name that was taken from the start leaves no report.
+      expect outcome.stdout.contains("no file was written") or operation < max_opening_operations
     } else if outcome.exit_code == 2 {
-      expect outcome.stderr.starts_with("mend: \"rest\"") and part is none
+      expect outcome.stderr.starts_with("mend: \"rest\"") and part is none and outcome.stdout == ""
     } else if outcome.stdout.contains("(64 of 650 bytes were salvaged)") {
       expect part == concat([original[..64], [u8(0); 586]])  // It changed before it was opened.
     } else {
@@ -1341,5 +1347,40 @@ test "a salvage that can't be created is complained of after the report" with sc
       == CommandResult { exit_code: 2, stdout: told, stderr: complaint }
     expect run_command("repair short side -o - --salvage nowhere/part")
       == CommandResult { exit_code: 2, stderr: told + complaint }
+  })
+}
+
+test "whichever call fails, only an input or the -o name can cost a short repair its report"
+    with scenarios {
+  set_time_limit(120s)
+  with_sidecar(() => {
+    write_file("short", original[..100])
+    io.make_folders("saved")
+    told = run_command("repair short side -o fixed").stdout
+    out = each("fixed", "-")
+    command = "repair short side -o {out} --salvage saved/part"
+    outcome = run_with_failure(command, each(0..=max_calls))
+    (printed, complaint) =
+      (if out == "-" { outcome.stderr } else { outcome.stdout }, complaint_of(outcome))
+    if outcome.exit_code == 1 {
+      expect printed.contains("(64 of 650 bytes were salvaged)")
+    } else if complaint.starts_with("mend: \"saved") {
+      expect outcome.exit_code == 2 and printed.contains(told)
+    } else {
+      expect outcome.exit_code == 2 and not printed.contains("parity")
+      expect ["short", "side", out].any(name => complaint.contains("{name}\""))
+    }
+  })
+}
+
+test "a salvage that the disk would expose doesn't cost the report" with scenarios {
+  with_short_pieces((command, _) => {
+    told = run_command("repair copy side --also rest -o out/fixed").stdout
+    file_details.chmod("copy", 0o600)
+    main_host().edit_disk(disk => { disk.fixed_mode = 0o777 })
+    expect run_command(command.replace("out/fixed", "-")) == CommandResult {
+      exit_code: 2,
+      stderr: "{told}mend: \"out/part\" can't be made as private as its inputs\n",
+    }
   })
 }
