@@ -16,6 +16,7 @@
 10. Adding a copy at the end never makes me need more parity.
 11. Every byte of a salvaged file is the original's, or is a zero in a range that the report calls lost.
 12. A complete repair sends just the bytes that it would have written to a file.
+13. Adding `--salvage` with a free, valid name never costs me a repair or a report, unless its hidden file is an input, or an input fails.
 
 ## Other rules
 - An incomplete repair leaves nothing under the `-o` name. With `-o -` it sends nothing, since no byte is sent until the whole file's checksum has matched (rule 2).
@@ -24,7 +25,8 @@
 - With `-o -`, the report comes after the last byte, and there's none if the sending fails. A report that can't be printed gives the same exit code as it does on standard output.
 - A block is credited to the first copy that holds all of it, even if a later one has it in place. It's `found across a join` only if no one copy holds it. Every copy is read, even if the earlier ones had every block.
 - More copies than the system lets a program have open, or over 64 PiB of them, are refused with exit code 2.
-- The salvaged file is an output like any other. Its name is refused at the start if it's taken, can't be a file's, or is the `-o` name. Names in one folder that differ only in case, or in how an accent is encoded, count as one name on every disk. Any other trouble with it, such as a folder that's missing or can't be entered, counts only if it's needed, and then the run exits with code 2 and prints no report.
+- The salvaged file is an output like any other. Its name is refused at the start if it's taken, can't be a file's, or is the `-o` name. Names in one folder that differ only in case, or in how an accent is encoded, count as one name on every disk. Any other trouble with it, such as a folder that's missing or can't be entered, counts only if it's needed.
+- If the salvaged file can't be created or stored, the report is the one that I'd get without `--salvage`, on the same stream. The message follows it, and the exit code is 2. An input that changes or fails gives no report.
 - A block that no longer has its checksum when it's salvaged counts as a copy that has changed.
 - A sidecar guards against accidents, and tampering is out of scope. It isn't signed, so whoever can replace it can choose the repaired file, and a forged guide can make good blocks count as lost.
 - An output's name has to be free when the work starts and when it ends. Of two runs with the same output, the first to finish keeps it, and the other exits with code 2.

@@ -125,6 +125,20 @@ table Exit   | code: u8 {
 // The reader closed its pipe before it had been sent everything.
 data CutOff {}
 
+// A copy changed or failed while its blocks were being salvaged.
+data Unreadable { cause: io.Error }
+
+Unreadable is Shown {
+  fn text(self) -> Text { "{@cause}" }
+}
+
+// The salvaged file couldn't be created or stored, and no input is to blame.
+data Unsalvaged { message: Text }
+
+Unsalvaged is Shown {
+  fn text(self) -> Text { @message }
+}
+
 fn choose_layout(file_size: Size, block_size: BlockSize?) -> Layout {
   usual = Layout.usual(file_size) else fail error.other("a file can't be larger than 32 TiB")
   chosen = block_size else return usual
@@ -278,6 +292,9 @@ fn run_repair(copy_paths: [Path], sidecar_paths: [Path], out: Path?, partial: Pa
     if action is :salvage { save_salvage returned _ }
   }
 
+  // Trouble with the salvaged file doesn't cost the report.
+  claim after save_salvage(_, _, _, _, _) failed Unsalvaged(_) { conclude called }
+
   if partial is some(path) {
     disk.refuse_if_unusable(path)
     if out is some(other) {
@@ -296,7 +313,11 @@ fn run_repair(copy_paths: [Path], sidecar_paths: [Path], out: Path?, partial: Pa
 
   stream: Stream = if out is none { :error } else { :output }
   if partial is some(path) and account.outcome is :short_of_parity(_) and account.found_size() > 0 {
-    save_salvage(damaged, held, account.places, path, out)
+    save_salvage(damaged, held, account.places, path, out) catch Unsalvaged(failure) {
+      _ = conclude(account, :repair, stream)
+      fail failure
+    }
+
     return conclude(account, :salvage, stream)
   }
 
@@ -390,22 +411,34 @@ fn save_salvage(damaged: Pool, held: Sidecars, places: search.Places, partial: P
   claim before file_changes.PendingFile.commit(_) { salvage.write_found returned _ }
   claim if succeeds { file_changes.PendingFile.commit returned _ }
 
-  if out is some(other) { disk.refuse_unless_distinct(partial, other) }
-  disk.create(partial, held.inputs() + damaged.inputs(), output => {
-    resources = Resources.for_file(held.original.layout.file_size)
-    salvage.write_found(
-      held.original,
-      places,
-      resources,
-      (at, edit buffer) => damaged.read(at, edit buffer),
-      output,
-    ) catch salvage.Spoiled(spoiled) {
-      damaged.refuse_if_changed()  // That can say which copy it was.
-      fail spoiled
-    }
-
+  given = held.inputs() + damaged.inputs()
+  {
+    if out is some(other) { disk.refuse_unless_distinct(partial, other) }
+    disk.create(partial, given, output => {
+      fill_salvage(damaged, held, places, output) catch io.Error(cause) {
+        fail Unreadable { cause }
+      }
+    })
+  } catch e {
+    // A copy that has changed outranks other trouble, and may be what spoiled a block.
     damaged.refuse_if_changed()
-  })
+    if e is Unreadable(_) | salvage.Spoiled(_) or tasks.is_canceled() { fail e }
+    fail Unsalvaged { message: "{e}" }
+  }
+}
+
+fn fill_salvage(damaged: Pool, held: Sidecars, places: search.Places, output: disk.Output) {
+  claim if succeeds { salvage.write_found returned _ }
+
+  salvage.write_found(
+    held.original,
+    places,
+    Resources.for_file(held.original.layout.file_size),
+    (at, edit buffer) => damaged.read(at, edit buffer),
+    output,
+  )
+
+  damaged.refuse_if_changed()
 }
 
 fn conclude(account: Report, action: report.Action, stream: Stream) -> Exit {
@@ -493,6 +526,9 @@ fn main() -> u8 {
 
   // Canceling the work removes its unfinished output. That may have to wait for a slow disk.
   (code, received) = sockets.until_signal([:int, :term, :hup], 1m, () => run_and_report(command))
+
+  // The trouble came first.
+  if received is some(:pipe) and code == Exit.trouble.code { return code }
   if received is some(signal) { Signals.exit_with_signal(signal) }
   code
 }

@@ -1366,9 +1366,11 @@ test "whichever call fails, only an input or the -o name can cost a short repair
       expect printed.contains("(64 of 650 bytes were salvaged)")
     } else if complaint.starts_with("mend: \"saved") {
       expect outcome.exit_code == 2 and printed.contains(told)
+    } else if complaint.starts_with("mend: \"fixed\"") {
+      expect outcome.exit_code == 2 and (printed == "" or printed == told)
     } else {
       expect outcome.exit_code == 2 and not printed.contains("parity")
-      expect ["short", "side", out].any(name => complaint.contains("{name}\""))
+      expect ["short", "side"].any(name => complaint.starts_with("mend: \"{name}\""))
     }
   })
 }

@@ -84,6 +84,12 @@ reading, writing = os.pipe()
 os.close(reading)
 assert mend("repair copy side -o -", code=141, stderr=writing).stdout == original
 
+# A salvage that fails has the same exit code, whether or not anyone reads the report.
+Path("half").write_bytes(original[: 2 << 20])
+mend("repair half side -o - --salvage nowhere/part", code=2, stderr=writing)
+mend("repair half side -o never --salvage nowhere/part", code=2, stdout=writing)
+mend("repair half side -o never", code=-signal.SIGPIPE, stdout=writing)
+
 # A signal ends a run whose reader has stalled.
 for stop in [signal.SIGINT, signal.SIGTERM, signal.SIGHUP]:
     signal.signal(stop, signal.SIG_DFL)  # A child would go on ignoring it, if this script did.
