@@ -1386,3 +1386,16 @@ test "a salvage that the disk would expose doesn't cost the report" with scenari
     }
   })
 }
+
+test "a disk with no room for an empty file doesn't hide that parity is short" with scenarios {
+  with_short_pieces((command, salvaged) => {
+    Disk.draft.answer_next(:failed(:full))
+    outcome = run_command(command)
+    expect outcome.exit_code == 1 and outcome.stdout.contains("it needs 5 more parity blocks")
+    expect io.list_names("out") == ["part"] and read_file_bytes("out/part") == salvaged
+
+    Disk.draft.answer_next(:failed(:full))
+    expect run_command("repair file side -o fixed --salvage part")
+      == refusal("\"fixed\": the disk is full")
+  })
+}
