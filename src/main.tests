@@ -1399,3 +1399,31 @@ test "a disk with no room for an empty file doesn't hide that parity is short" w
       == refusal("\"fixed\": the disk is full")
   })
 }
+
+test "whichever step finds no room, a shortfall is reported and the salvage is tried"
+    with scenarios {
+  set_time_limit(120s)
+  with_sidecar(() => {
+    write_file("short", original[..100])
+    step = each("create", "reserve", "write")
+    operation = each(1..=max_salvage_operations)
+    (outcome, pause) = sim.pause_at_file_operation(
+      operation,
+      1m,
+      () => run_command("repair short side -o fixed --salvage part"),
+      _ => match step {
+        "create" => Disk.draft.answer_next(:failed(:full))
+        "reserve" => Disk.reserve.answer_next(:failed(:full))
+        else => Disk.write_at.answer_next(:failed(:full))
+      },
+    )
+
+    if operation == max_salvage_operations { expect pause is none }  // So none was left out.
+    expect outcome.stdout.contains("it needs 7 more parity") and read_file_bytes("fixed") is none
+    if outcome.exit_code == 1 {
+      expect read_file_bytes("part") == concat([original[..64], [u8(0); 586]])
+    } else {
+      expect outcome.exit_code == 2 and complaint_of(outcome) == "mend: \"part\": the disk is full"
+    }
+  })
+}
