@@ -46,6 +46,6 @@
 - A block that isn't at its own offset is reported at the first place in its copy that has it, except that a short last block is looked for at that copy's very end first.
 - If the SHA-256 doesn't match and parity was used, the report asks for a new sidecar in place of the old ones. Spare parity blocks aren't tried.
 - A guide that's damaged, or was made for another file, is ignored. A file that has only a guide isn't a sidecar.
-- An output's whole size is set aside on the disk when the work starts. If there's no room for a repair, too little parity is still reported, with exit code 1, and the salvage is still tried.
+- An output's whole size is set aside on the disk when the work starts. If there's no room for a repair, or even for an empty file, too little parity is still reported, with exit code 1, and the salvage is still tried.
 - A run that gets SIGINT, SIGTERM or SIGHUP removes its unfinished output, and ends by that signal. SIGKILL, a second Ctrl-C or a power cut can leave a hidden file beside the output, until the next run with that output.
 - The report's offsets are the original's, count from 0, and include both ends.

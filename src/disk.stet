@@ -53,7 +53,7 @@ fn access_in(found: Metadata) -> Access {
 // A new file that has no name yet. Any core may write any part of it.
 pub type Output { file: FileId, path: Path }
 
-// The output was created, but its bytes couldn't be stored.
+// The output's bytes couldn't be stored, or there was no room to create it.
 pub data Unwritable { cause: io.Error }
 
 Unwritable is Shown {

@@ -348,13 +348,19 @@ fn save_repair(damaged: Pool, held: Sidecars, out: Path) -> Report {
     any disk.Output.set_size(_, size) returned _ { size == held.original.layout.file_size }
   }
 
+  var was_created = false
   disk.create(out, held.inputs() + damaged.inputs(), output => {
+    was_created = true
     output.set_size(held.original.layout.file_size)
     attempt = output.while_syncing(() => mend(damaged, held, part => write_part(output, part)))
     if attempt.outcome is not :complete { fail attempt }  // Failing discards the output.
     attempt
-  }) catch Report(incomplete) {
-    incomplete
+  }) catch e {
+    match e {
+      Report(incomplete) => incomplete
+      io.Error(cause) if cause.reason is :full and not was_created => fail disk.Unwritable { cause }
+      else => fail e
+    }
   }
 }
 
