@@ -533,7 +533,7 @@ fn main() -> u8 {
   // Canceling the work removes its unfinished output. That may have to wait for a slow disk.
   (code, received) = sockets.until_signal([:int, :term, :hup], 1m, () => run_and_report(command))
 
-  // The trouble came first.
+  // A failed salvage keeps its exit code, even if its report went to a closed pipe.
   if received is some(:pipe) and code == Exit.trouble.code { return code }
   if received is some(signal) { Signals.exit_with_signal(signal) }
   code

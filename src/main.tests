@@ -1427,3 +1427,27 @@ test "whichever step finds no room, a shortfall is reported and the salvage is t
     }
   })
 }
+
+test "a copy that changes gives no report, even if the salvage fails too" with scenarios {
+  with_short_pieces((command, _) => {
+    (outcome, was_changed) = sim.pause_at_file_operation(
+      each(1..=max_salvage_operations),
+      1m,
+      () => run_command(command),
+      _ => {
+        is_salvaging = io.list_names("out").any(name => name.starts_with(".part."))
+        if is_salvaging {
+          write_file("rest", original[100..201])
+          write_file("out/part", "mine")
+        }
+
+        is_salvaging
+      },
+    )
+
+    if was_changed == true {
+      expect outcome.exit_code == 2 and outcome.stdout == ""
+      expect complaint_of(outcome).starts_with("mend: \"rest\"")
+    }
+  })
+}
