@@ -1,7 +1,7 @@
 # Notes
 
 ## Open questions
-- Should `-o -` also refuse to add to a file that isn't one of its inputs, as with `>> other`? Rule 1 could be read that way. For now only the copies and sidecars are guarded, and any other file that standard output leads to counts as one that I chose to write.
+None.
 
 ## Rules that must always hold
 1. No run with valid options alters or removes its own inputs. Nor does it alter any other file that I already have, except that it clears a killed run's hidden file for the same output, and writes to what I redirect it into.
@@ -20,18 +20,20 @@
 
 ## Other rules
 - An incomplete repair leaves nothing under the `-o` name. With `-o -` it sends nothing, since no byte is sent until the whole file's checksum has matched (rule 2).
-- Once its options are understood, every command first refuses, with exit code 2 and no output, if standard output or standard error is a regular file among its inputs, as after `>> COPY` (rule 1). If standard error is one, nothing is printed. That can't be seen on a system that has no /dev/stdout and /dev/stderr, or for an input whose path the run can't follow.
-- An input that changes or can't be read once sending has begun ends the run with exit code 2. What was sent is then the start of the original, with no wrong byte.
+- Once its options are understood, every command first refuses, with exit code 2 and no output, if standard output or standard error is a regular file among its inputs, as after `>> COPY` (rule 1). If standard error is one, nothing is printed. That can't be seen on a system that has no /dev/stdout and /dev/stderr, or for an input whose path the run can't follow. That includes a link out of a folder that was wrongly given as an output.
+- Any other file can be standard output or standard error, so `-o - >> other` is allowed.
+- An input that changes or can't be read once sending has begun ends the run with exit code 2. What was sent is then the start of the original, with no wrong byte. A sidecar's change that spoils no block may go unnoticed, and a copy's change may be noticed only after the last byte.
 - With `-o -`, the report comes after the last byte, and there's none if the sending fails. A report that can't be printed gives the same exit code as it does on standard output.
 - A block is credited to the first copy that holds all of it, even if a later one has it in place. It's `found across a join` only if no one copy holds it. Every copy is read, even if the earlier ones had every block.
 - More copies than the system lets a program have open, or over 64 PiB of them, are refused with exit code 2.
 - The salvaged file is an output like any other. Its name is refused at the start if it's taken, can't be a file's, or is the `-o` name. Names in one folder that differ only in case, or in how an accent is encoded, count as one name on every disk. Any other trouble with it, such as a folder that's missing or can't be entered, counts only if it's needed.
-- If the salvaged file can't be created or stored, the report is the one that I'd get without `--salvage`, on the same stream. The message follows it, and the exit code is 2. An input that changes or fails gives no report.
+- If the salvaged file can't be created or stored, the report is the one that I'd get without `--salvage`, on the same stream. The message follows it, and the exit code is 2, even if the report can't be printed. If only the sync of its folder failed, the file stays, though that report says that none was written. An input that changes or fails gives no report.
 - A block that no longer has its checksum when it's salvaged counts as a copy that has changed.
 - A sidecar guards against accidents, and tampering is out of scope. It isn't signed, so whoever can replace it can choose the repaired file, and a forged guide can make good blocks count as lost.
-- An output's name has to be free when the work starts and when it ends. Of two runs with the same output, the first to finish keeps it, and the other exits with code 2.
+- An output's name has to be free when the work starts and when it ends. Of two runs with the same output, at most one keeps it. The second to start may be refused as busy, with exit code 2.
 - If an input, by any name or link, is the hidden file of the run's `-o` or `--salvage` name, the run is refused at the start with exit code 2, even if the salvage wouldn't be needed. It changes nothing, names that input, and says to rename it or choose another output.
-- An output's owner can read and write it. Its group and others get only those rights of mode 666, less the umask, that every input gives them. A repair's inputs are all its copies and sidecars, even those that gave nothing. The unfinished output is never more open than the finished one.
+- An output's folder has to be readable.
+- An output's owner gets the rights to read and write it, less the umask. Its group and others get only those rights of mode 666, less the umask, that every input gives them. A repair's inputs are all its copies and sidecars, even those that gave nothing. The unfinished output is never more open than the finished one.
 - Only owners, groups and modes count for privacy. A disk that would give an output a mode that breaks rule 7 is refused with exit code 2.
 - If an output's group isn't an input's, its group and others get only what that input gives to both. If an input belongs to someone else, who can't read it, only the output's owner can read the output.
 - Inputs have to be regular files, with no bytes past their stated size. Any other is refused with exit code 2 and no output. An input that has a sector that can't be read, or that changes while it's read, ends the run with exit code 2, and isn't counted as damage. A change is judged by the file's size and time, and `protect` also refuses a file that gave different bytes in its several readings.
@@ -47,5 +49,5 @@
 - If the SHA-256 doesn't match and parity was used, the report asks for a new sidecar in place of the old ones. Spare parity blocks aren't tried.
 - A guide that's damaged, or was made for another file, is ignored. A file that has only a guide isn't a sidecar.
 - An output's whole size is set aside on the disk when the work starts. If there's no room for a repair, or even for an empty file, too little parity is still reported, with exit code 1, and the salvage is still tried.
-- A run that gets SIGINT, SIGTERM or SIGHUP removes its unfinished output, and ends by that signal. SIGKILL, a second Ctrl-C or a power cut can leave a hidden file beside the output, until the next run with that output.
+- A run that gets SIGINT, SIGTERM or SIGHUP removes its unfinished output, and ends by that signal. Any abrupt end, such as SIGKILL, SIGQUIT, a second Ctrl-C, a power cut or exit code 102, can leave a hidden file beside the output. The next run that creates that output clears it, unless it's an input.
 - The report's offsets are the original's, count from 0, and include both ends.

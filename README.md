@@ -34,10 +34,19 @@ says how to make the rest, and takes the new sidecar beside the old one.
     $ mend repair short numbers.mend more.mend -o whole
 
 `-p` is a count of parity blocks or a share of the file, and is `5%` by default. `-b` is the block
-size in bytes. The output has to be a new file, and is as private as its inputs: with umask 022 and
-one group, a file of mode 600 gives 600, 640 gives 640, and 444, 644 and 755 give 644. Only
-the files' owners, groups and modes count for that, and access control lists and the inputs' folders
-don't. A disk that would expose an output, as a FAT stick may, is refused.
+size in bytes. The output has to be a new file in a folder that you can read, and is as private as
+its inputs: with umask 022 and one group, a file of mode 600 gives 600, 640 gives 640, and 444, 644
+and 755 give 644. The umask applies to the output's owner too. Only the files' owners, groups and
+modes count for that, and access control lists and the inputs' folders don't. A disk that would
+expose an output, as a FAT stick may, is refused. Of two runs with one output, the second to start
+may be refused as busy.
+
+An output is written as a hidden file, such as `.out.19f79b1921bbcfff.saving~` for `out`. Any abrupt
+end can leave that behind, and the next run that creates the output clears it. It may hold good
+blocks. To give it as a copy, rename it or choose another output, or else the run is refused.
+
+A run is refused too if its standard output or standard error is one of its inputs, as after
+`>> COPY`. If it's standard error, nothing is printed, and the exit code of 2 is the only sign.
 
 The sidecar of a file over 4 MiB, with blocks of 16 KiB or more, ends with a guide of 44 bytes a
 block. That lets all cores share the whole file's SHA-256, and makes the search much quicker. A
@@ -51,6 +60,7 @@ slowly.
 | 2 | An option or a file couldn't be used, or `-o -` couldn't write to standard output |
 | 3 | The checked copy is damaged, and can be mended |
 | 101, 141 | The report couldn't be printed, or its pipe was closed. An output that was finished is kept |
+| 102 | Memory or threads ran out |
 | 141 | With `-o -`, the reader closed the pipe before it had been sent everything. Nothing is printed |
 
 ## Down a pipe
@@ -64,9 +74,10 @@ no file for the copy, so it works on a full or read-only disk, and on files larg
   before the first byte, and a repair that's incomplete sends nothing.
 - If an input changes or fails after that, the run ends with exit code 2. The reader has then had
   the start of the original, and no wrong byte. A pipe doesn't show that it was cut short, so in a
-  script use `set -o pipefail`.
-- Standard output can't be one of the copies or sidecars. The mode of a file that you redirect it
-  into is your own affair.
+  script use `set -o pipefail`. A copy's change may be noticed only after the last byte, and a
+  sidecar's change that spoils no block may go unnoticed.
+- You can redirect it into any file that isn't an input, even with `>> other`. That file's mode is
+  your own affair.
 - `-` is refused everywhere else. For a file of that name, write `./-`.
 
 ## Several bad copies
@@ -103,7 +114,9 @@ nothing appears under the `-o` name. Give it as a copy when more arrives.
 
 PARTIAL isn't written if the repair completes, if no block was found, or if the whole file's SHA-256
 doesn't match. It has to be a new file, and its name has to differ from the `-o` name by more than
-case.
+case. Any other trouble with it, such as a missing or locked folder or a full disk, counts only if
+it's needed. You then get the report that you'd have had without `--salvage`, a message and exit
+code 2.
 
 ## How much damage a sidecar stands
 A sidecar's checksums are cut into shards of up to 1 KiB, which have parity of their own. Half of
@@ -160,13 +173,15 @@ The numbers are those of the rules in NOTES.md. `stet prove --list-claims` print
 
 **1. Your files are left alone.** The program changes the disk only by saving a new file. The name
 was free when the work started and just before the file took it, and the system is told to replace
-nothing. `check` and the sending of `-o -` open no file to write. The proof leaves three things out:
-- Saving is done by Stet's standard library, which also deletes the hidden file that a killed run
-  left for the same output. It does so even if you gave that file as a copy, so rename it first.
+nothing. `check` and the sending of `-o -` open no file to write. No save begins if the hidden file
+that was found for it is one of the inputs. Once the options are understood, no report, message or
+repaired copy goes to a stream that was found to be an input. The proof leaves three things out:
+- Saving is done by Stet's standard library, which deletes the hidden file that a killed run left
+  for the same output. That `mend` looks under the name that the library uses is only tested.
 - On a disk that has neither an exclusive rename nor hard links, a save could replace a file that
   arrives in the last instant.
-- Reports and messages go wherever you redirect them, even into a copy. That `-o -` refuses to send
-  the repaired bytes into one of its inputs is only tested.
+- Finding which files the streams and the inputs are is only tested, as is that each command names
+  all of its inputs. NOTES.md says when they can't be found.
 
 **2. A complete repair has the original's checksum,** as the sidecar records it. This rule is
 checked on every run, by a check that's proved to be sound. Each write leaves a record, or link, of
@@ -251,6 +266,8 @@ only tested. And an input is accepted only once a read has found nothing past it
 - A complete repair sends every byte that it would have written to a file, and gives the same report
   (rule 12). The exit codes for a closed pipe and a failing standard output are only tested too.
 - A salvage is refused under any spelling of the `-o` name.
+- `--salvage` costs no repair and no report, whichever call to the disk fails (rule 13). A disk with
+  no room, even for an empty file, doesn't hide that parity is short.
 - Any N parity blocks mend any N lost ones. The parity, its transform and the sliding CRC are
   compared with plain versions.
 - After a kill, a power cut or a failing disk, an output is whole or isn't there.
