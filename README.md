@@ -266,8 +266,8 @@ only tested. And an input is accepted only once a read has found nothing past it
 - A complete repair sends every byte that it would have written to a file, and gives the same report
   (rule 12). The exit codes for a closed pipe and a failing standard output are only tested too.
 - A salvage is refused under any spelling of the `-o` name.
-- `--salvage` costs no repair and no report, whichever call to the disk fails (rule 13). A disk with
-  no room, even for an empty file, doesn't hide that parity is short.
+- No trouble with the salvaged file costs a repair or a report (rule 13). A disk with no room, even
+  for an empty file, doesn't hide that parity is short.
 - Any N parity blocks mend any N lost ones. The parity, its transform and the sliding CRC are
   compared with plain versions.
 - After a kill, a power cut or a failing disk, an output is whole or isn't there.
