@@ -1451,3 +1451,33 @@ test "a copy that changes gives no report, even if the salvage fails too" with s
     }
   })
 }
+
+// A look at standard output now finds this file, though the test still gets whatever is sent.
+fn redirect_stdout(target: Path) {
+  io.make_folders("/dev")
+  file_details.make_symlink(target, "/dev/stdout")
+}
+
+fn input_as_stdout(name: Str) -> CommandResult {
+  refusal("\"{name}\" is an input, so it can't be standard output too")
+}
+
+fn unknown_stdout(reason: Str) -> CommandResult {
+  refusal("can't tell whether standard output is an input: \"/dev/stdout\": {reason}")
+}
+
+test "-o - is refused if standard output can't be looked at" with scenarios {
+  with_copies_to_send(_ => {
+    redirect_stdout("/here/shifted")
+    main_host().edit_disk(disk => { disk.denied = ["/dev/stdout"] })
+    expect run_command("repair shifted side -o -") == unknown_stdout("access is denied")
+  })
+}
+
+test "-o - isn't sent into a copy that couldn't be looked at, and then opened" with scenarios {
+  with_copies_to_send(_ => {
+    redirect_stdout("/here/shifted")
+    main_host().edit_disk(disk => { disk.failing_calls = [0, 0] })
+    expect run_command("repair shifted side -o -") == input_as_stdout("shifted")
+  })
+}

@@ -1,0 +1,42 @@
+#!/usr/bin/env python3
+# Runs $PROGRAM with `-o -` under strace, which fails the calls by which it looks at files.
+import os
+import subprocess
+import sys
+from pathlib import Path
+
+
+def shell(line):
+    return subprocess.run(line, shell=True, capture_output=True, text=True)
+
+
+def all_files():
+    return {name: Path(name).read_bytes() for name in os.listdir()}
+
+
+def under_strace(options, command):
+    return shell(f'strace -f -o /dev/null {options} "$PROGRAM" {command}')
+
+
+def expect_refusal(options, command, message):
+    before = all_files()
+    run = under_strace(options, command)
+    assert all_files() == before, (options, command)
+    assert run.returncode == 2 and run.stderr.endswith(f"mend: {message}\n"), run
+
+
+if shell("strace -o /dev/null true").returncode != 0:
+    Path(os.environ["SKIP_FILE"]).write_text("strace can't run here")
+    sys.exit()
+
+shell('seq 1 200000 > numbers; "$PROGRAM" protect numbers -o side; cp numbers copy')
+expect_refusal(
+    "-e inject=readlinkat:error=EACCES",
+    "repair copy side -o - >> copy",
+    'can\'t tell whether standard output is an input: "/dev/stdout": access is denied',
+)
+expect_refusal(
+    "-P copy -e inject=newfstatat:error=EIO:when=1..2",
+    "repair copy side -o - >> copy",
+    '"copy" is an input, so it can\'t be standard output too',
+)
