@@ -45,6 +45,10 @@ pub spec fn is_apart(inputs: [Input], file: Metadata?) -> Bool {
 
 pub type Stream = output | error
 
+fn Stream.path(self) -> Path {
+  if self is :output { "/dev/stdout" } else { "/dev/stderr" }
+}
+
 // The name of the input that a standard stream leads to, as it does after `>> COPY`.
 pub fn name_behind(inputs: [Input], stream: Stream) -> Text? {
   claim last regular_file_of(stream) returned file and (result is none) == is_apart(inputs, file)
@@ -54,9 +58,16 @@ pub fn name_behind(inputs: [Input], stream: Stream) -> Text? {
 
 // This is none too on a system that doesn't show a program its streams.
 fn regular_file_of(stream: Stream) -> Metadata? {
-  path: Path = if stream is :output { "/dev/stdout" } else { "/dev/stderr" }
-  :ok(found) = FileInfo.stat(:path(path), true) else return none
+  :ok(found) = FileInfo.stat(:path(stream.path()), true) else return none
   if found.kind is :file { found } else { none }
+}
+
+// Standard output was seen to be some other file than these, or there's no /dev/stdout at all.
+pub spec fn is_not_stdout(opened: [Input]) -> Bool {
+  stdout = Stream.output.path()
+  io.exists(stdout) returned false or any file_details.metadata(path, follow) returned found {
+    path == stdout and follow and found is not none and is_apart(opened, found)
+  }
 }
 
 // A save begins by deleting its hidden file, which it takes for a killed run's leftover.

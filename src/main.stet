@@ -379,6 +379,12 @@ fn send_repair(damaged: Pool, held: Sidecars) -> Report {
   // No byte is sent until the whole file's checksum has matched.
   claim before io.write_stdout(_) { last mend returned attempt and attempt.outcome is :complete }
 
+  // Nor does the search begin until standard output is known to be none of the open inputs.
+  claim before mend(_, _, _) {
+    (any Pool.inputs returned opened { inputs.is_not_stdout(opened) })
+      and any Sidecars.inputs returned opened { inputs.is_not_stdout(opened) }
+  }
+
   account = check(damaged, held)
   if account.outcome is not :complete { return account }
 

@@ -1289,12 +1289,15 @@ test "a salvage in a folder that can't be entered doesn't stop a repair" with sc
 // A run with a salvage makes fewer calls to the disk than this.
 const max_calls = 250
 
-// Runs a command on a disk that lets this many calls through, and then fails one.
-fn run_with_failure(command: Str, calls: Int) -> CommandResult {
-  main_host().edit_disk(disk => { disk.failing_calls = [calls] })
+// Runs a command on a disk that lets this many calls through, and then fails some in a row.
+fn run_with_failure(command: Str, calls: Int, failures: Size = 1) -> CommandResult {
+  main_host().edit_disk(disk => {
+    disk.failing_calls = List.filled_by(failures, n => if n == 0 { calls } else { 0 })
+  })
+
   outcome = run_command(command)
   unused = main_host().edit_disk(disk => replace(edit disk.failing_calls, []))
-  if calls == max_calls { expect not unused.is_empty() }  // So no call was left out.
+  if calls == max_calls { expect unused.size == failures }  // So no call was left out.
   outcome
 }
 
@@ -1453,9 +1456,9 @@ test "a copy that changes gives no report, even if the salvage fails too" with s
 }
 
 // A look at standard output now finds this file, though the test still gets whatever is sent.
-fn redirect_stdout(target: Path) {
+fn redirect_stdout(target: Str) {
   io.make_folders("/dev")
-  file_details.make_symlink(target, "/dev/stdout")
+  file_details.make_symlink_below(io.Folder.open_to_edit("/"), "dev/stdout", "../here/{target}")
 }
 
 fn input_as_stdout(name: Str) -> CommandResult {
@@ -1468,7 +1471,7 @@ fn unknown_stdout(reason: Str) -> CommandResult {
 
 test "-o - is refused if standard output can't be looked at" with scenarios {
   with_copies_to_send(_ => {
-    redirect_stdout("/here/shifted")
+    redirect_stdout("shifted")
     main_host().edit_disk(disk => { disk.denied = ["/dev/stdout"] })
     expect run_command("repair shifted side -o -") == unknown_stdout("access is denied")
   })
@@ -1476,8 +1479,37 @@ test "-o - is refused if standard output can't be looked at" with scenarios {
 
 test "-o - isn't sent into a copy that couldn't be looked at, and then opened" with scenarios {
   with_copies_to_send(_ => {
-    redirect_stdout("/here/shifted")
+    redirect_stdout("shifted")
     main_host().edit_disk(disk => { disk.failing_calls = [0, 0] })
     expect run_command("repair shifted side -o -") == input_as_stdout("shifted")
+  })
+}
+
+test "whichever calls fail, -o - sends and salvages nothing if standard output is an input"
+    with scenarios {
+  set_time_limit(120s)
+  with_sidecar(() => {
+    write_file("copy", original[..100])
+    write_file("rest", original[100..each(200, 650)])  // It's short of parity, or it's complete.
+    expect run_command("protect file -o more -b 64 --first-parity 3 -p 1").exit_code == 0
+    redirect_stdout(each("copy", "rest", "side", "more"))
+    command = "repair copy side more --also rest -o - --salvage part"
+    before = all_files()
+    for failures in [1, 2, 8, 10] {
+      for calls in 0..=max_calls {
+        outcome = run_with_failure(command, calls, failures)
+        expect outcome.exit_code == 2 and outcome.stdout == "" and all_files() == before
+      }
+    }
+  })
+}
+
+test "a /dev/stdout that leads nowhere isn't taken for a system that has none" with scenarios {
+  with_copies_to_send(_ => {
+    (target, reason) =
+      each(("nowhere", "no such file or folder"), ("loop", "the path or the operation is invalid"))
+    file_details.make_symlink("loop", "loop")
+    redirect_stdout(target)
+    expect run_command("repair shifted side -o -") == unknown_stdout(reason)
   })
 }

@@ -40,3 +40,17 @@ expect_refusal(
     "repair copy side -o - >> copy",
     '"copy" is an input, so it can\'t be standard output too',
 )
+
+# Each call of each kind is failed in turn: alone, with the next, and with all that follow. The
+# system's errors don't all reach the program as they are, and some come out as "missing".
+shell('head -c 4000 numbers > small; "$PROGRAM" protect small -o small.mend')
+command = "repair small small.mend -o -"
+before = all_files()
+for call in ["readlinkat", "newfstatat", "fstat", "fstatfs", "openat", "openat2"]:
+    log = shell(f'strace -f -e trace={call} "$PROGRAM" {command} > /dev/null').stderr
+    for n in range(1, log.count(f"{call}(") + 1):
+        for when in [n, f"{n}..{n + 1}", f"{n}+"]:
+            for error, name in [("EACCES", "small"), ("EIO", "small.mend"), ("ENOENT", "small")]:
+                options = f"-e inject={call}:error={error}:when={when}"
+                run = under_strace(options, f"{command} >> {name}")
+                assert Path(name).read_bytes() == before[name] and run.returncode == 2, run
