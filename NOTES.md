@@ -17,10 +17,13 @@ None.
 11. Every byte of a salvaged file is the original's, or is a zero in a range that the report calls lost.
 12. A complete repair sends just the bytes that it would have written to a file.
 13. Adding `--salvage` with a free, valid name never costs me a repair or a report, unless its hidden file is an input, or an input fails.
+14. On a system that has /dev/stdout, no failed look lets `-o -` send a byte into one of its inputs.
 
 ## Other rules
 - An incomplete repair leaves nothing under the `-o` name. With `-o -` it sends nothing, since no byte is sent until the whole file's checksum has matched (rule 2).
-- Once its options are understood, every command first refuses, with exit code 2 and no output, if standard output or standard error is a regular file among its inputs, as after `>> COPY` (rule 1). If standard error is one, nothing is printed. That can't be seen on a system that has no /dev/stdout and /dev/stderr, or for an input whose path the run can't follow. That includes a link out of a folder that was wrongly given as an output.
+- Once its options are understood, every command first refuses, with exit code 2 and no output, if standard output or standard error is a regular file among its inputs, as after `>> COPY` (rule 1). If standard error is one, nothing is printed. The run goes on if a look fails: on a system that has no /dev/stdout and /dev/stderr or won't show them, or for an input whose path the run can't follow. That includes a link out of a folder that was wrongly given as an output. A report or a message may then be added to an input, even by `-o -` if the input is standard error.
+- `-o -` looks at standard output again, once its copies and sidecars are open and before the search (rule 14). It's refused if standard output is one of those open files. If that can't be found out, it's refused with the reason, whatever standard output is. Either refusal has exit code 2, sends nothing and salvages nothing.
+- Only a system that has no /dev/stdout at all is let off that second look. It's taken at its word if it says that the name itself isn't there. A /dev/stdout that leads nowhere, as without /proc, is a failed look.
 - Any other file can be standard output or standard error, so `-o - >> other` is allowed.
 - An input that changes or can't be read once sending has begun ends the run with exit code 2. What was sent is then the start of the original, with no wrong byte. A sidecar's change that spoils no block may go unnoticed, and a copy's change may be noticed only after the last byte.
 - With `-o -`, the report comes after the last byte, and there's none if the sending fails. A report that can't be printed gives the same exit code as it does on standard output.

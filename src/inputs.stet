@@ -56,7 +56,7 @@ pub fn name_behind(inputs: [Input], stream: Stream) -> Text? {
   find(inputs, regular_file_of(stream))?.name
 }
 
-// This is none too on a system that doesn't show a program its streams.
+// This is none too if the look fails, so that a system that hides the streams can still run things.
 fn regular_file_of(stream: Stream) -> Metadata? {
   :ok(found) = FileInfo.stat(:path(stream.path()), true) else return none
   if found.kind is :file { found } else { none }
@@ -68,6 +68,32 @@ pub spec fn is_not_stdout(opened: [Input]) -> Bool {
   io.exists(stdout) returned false or any file_details.metadata(path, follow) returned found {
     path == stdout and follow and found is not none and is_apart(opened, found)
   }
+}
+
+// Fails unless standard output is known to be none of these. Unlike `name_behind`, it takes no
+// failed look for a no.
+pub fn refuse_if_stdout(opened: [Input]) {
+  claim if succeeds { is_not_stdout(opened) }
+
+  stdout = find_stdout() catch e {
+    fail error.other("can't tell whether standard output is an input: {e}")
+  }
+
+  if find(opened, stdout) is some(input) { fail stdout_refusal(input.name) }
+}
+
+// Returns none only on a system that has no /dev/stdout.
+fn find_stdout() -> Metadata? {
+  path = Stream.output.path()
+  found = file_details.metadata(path, true)
+
+  // It's a link, which also seems to be missing if it can't be followed, as without /proc.
+  if found is none and io.exists(path) { fail io.error(path, :missing) }
+  found
+}
+
+pub fn stdout_refusal(name: Text) -> error.Error {
+  error.other("{name} is an input, so it can't be standard output too")
 }
 
 // A save begins by deleting its hidden file, which it takes for a killed run's leftover.

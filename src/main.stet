@@ -385,6 +385,7 @@ fn send_repair(damaged: Pool, held: Sidecars) -> Report {
       and any Sidecars.inputs returned opened { inputs.is_not_stdout(opened) }
   }
 
+  inputs.refuse_if_stdout(damaged.inputs() + held.inputs())
   account = check(damaged, held)
   if account.outcome is not :complete { return account }
 
@@ -489,9 +490,7 @@ fn Command.output_paths(self) -> List<Path> {
 }
 
 fn run(command: Command, given: [Input]) -> Exit {
-  if inputs.name_behind(given, :output) is some(name) {
-    fail error.other("{name} is an input, so it can't be standard output too")
-  }
+  if inputs.name_behind(given, :output) is some(name) { fail inputs.stdout_refusal(name) }
 
   for out in command.output_paths() {
     // Trouble with a folder can wait until its output is needed, when this is asked again.

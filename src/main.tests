@@ -1317,6 +1317,7 @@ test "whichever call fails, a salvage that isn't needed is never what stops a re
     } else {
       expect outcome.exit_code == 2
       expect ["shifted", "side", out].any(name => complaint_of(outcome).contains("{name}\""))
+        or (out == "-" and outcome == unknown_stdout("the system reported an error"))
     }
 
     expect io.list_names("saved").is_empty()
@@ -1374,6 +1375,7 @@ test "whichever call fails, only an input or the -o name can cost a short repair
     } else {
       expect outcome.exit_code == 2 and not printed.contains("parity")
       expect ["short", "side"].any(name => complaint.starts_with("mend: \"{name}\""))
+        or (out == "-" and outcome == unknown_stdout("the system reported an error"))
     }
   })
 }
