@@ -1515,3 +1515,63 @@ test "a /dev/stdout that leads nowhere isn't taken for a system that has none" w
     expect run_command("repair shifted side -o -") == unknown_stdout(reason)
   })
 }
+
+test "a failed look at the streams stops only -o -, even if standard output is no input"
+    with scenarios {
+  with_copies_to_send(file => {
+    write_file("other", "")
+    redirect_stdout("other")
+    main_host().edit_disk(disk => { disk.denied = ["/dev/stderr"] })
+    expect run_command("repair shifted side -o -")
+      == CommandResult { stdout: file, stderr: shifted_report }
+
+    main_host().edit_disk(disk => { disk.denied = ["/dev/stdout", "/dev/stderr"] })
+    expect run_command("repair p1 side -o - --salvage part") == unknown_stdout("access is denied")
+    expect read_file_bytes("part") is none
+    expect run_command("repair shifted side -o fixed") == CommandResult { stdout: shifted_report }
+    expect run_command("check shifted side").exit_code == 3
+    expect run_command("protect file -o more").exit_code == 0
+  })
+}
+
+test "-o - sends and salvages as usual if standard output is another file, or has no name"
+    with scenarios {
+  file = List.filled_by(30, n => "line {n.zero_pad(2)}\n").join("")
+  scenarios.run(main, autostart: false, files: [("file", file), ("other", "")], () => {
+    if each(false, true) { redirect_stdout("other") }
+    write_file("copy", "xx" + file.replace("line 10", "LINE 10"))
+    write_file("short", file[..130])
+    write_file("rest", file[120..])
+    expect run_command("protect file -o side -b 64 -p 1") == CommandResult {
+      stdout: "The file has 4 blocks of 64 bytes. The sidecar has 1 parity block.\n",
+    }
+
+    expect run_command("check copy side") == CommandResult {
+      exit_code: 3,
+      stdout: """
+        The original has 240 bytes, and the copy has 242 bytes.
+          block 0, bytes 0-63: found 2 bytes later
+          block 1, bytes 64-127: lost
+          blocks 2-3, bytes 128-239: found 2 bytes later
+        Blocks: 0 in place, 3 moved, 1 lost.
+        Parity blocks: 1 needed, 1 usable.
+        The copy is damaged, and can be mended.
+        The original's SHA-256 is 06435817798f40f111059277e218305f13e53756b7a3608807d8e856f2443566.
+
+        """,
+    }
+
+    salvaging = run_sending("short side --salvage part")
+    expect salvaging.exit_code == 1 and salvaging.sent.is_empty()
+    expect salvaging.stderr.contains("salvaged")
+    expect read_file_bytes("part") == concat([file[..128], [u8(0); 112]])
+    for arguments in ["copy side side", "part side --also rest"] {
+      outcome = run_command("repair {arguments} -o -")
+      expect outcome.exit_code == 0 and outcome.stdout == file
+      expect outcome.stderr.contains("complete")
+    }
+
+    expect run_command("repair copy side --also missing -o -")
+      == refusal("\"missing\": no such file or folder")
+  })
+}
