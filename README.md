@@ -46,7 +46,10 @@ end can leave that behind, and the next run that creates the output clears it. I
 blocks. To give it as a copy, rename it or choose another output, or else the run is refused.
 
 A run is refused too if its standard output or standard error is one of its inputs, as after
-`>> COPY`. If it's standard error, nothing is printed, and the exit code of 2 is the only sign.
+`>> COPY`. If it's standard error, nothing is printed, and the exit code of 2 is the only sign. If
+a stream or an input can't be looked at, as under a strict security policy, the run goes on, and a
+report or a message can then be added to that input. Only the standard output of `-o -` has a
+stricter guard (see below).
 
 The sidecar of a file over 4 MiB, with blocks of 16 KiB or more, ends with a guide of 44 bytes a
 block. That lets all cores share the whole file's SHA-256, and makes the search much quicker. A
@@ -78,6 +81,10 @@ no file for the copy, so it works on a full or read-only disk, and on files larg
   sidecar's change that spoils no block may go unnoticed.
 - You can redirect it into any file that isn't an input, even with `>> other`. That file's mode is
   your own affair.
+- Before the search, standard output is compared with the copies and sidecars that were opened. The
+  run is refused if it's one of them, or if that can't be found out, even for a pipe or some other
+  file. It then exits with 2, and sends and salvages nothing. Only a system that has no /dev/stdout
+  at all is let off. Standard error has no such guard, so `2>&1` may add the refusal to a copy.
 - `-` is refused everywhere else. For a file of that name, write `./-`.
 
 ## Several bad copies
@@ -244,6 +251,11 @@ block. It's proved that the file is given the original's size, and that each wri
 block, at its own offset and with the hash that the sidecar has for it. It's written only if parity
 is short, and is reported only once it has been kept. That no found block is left out, so that the
 zeros are just where the report says, is only tested.
+
+**14. No failed look lets `-o -` send into an input.** It neither searches nor sends until it has
+seen that standard output is none of the files that it lists as its open copies and sidecars, or has
+been told that there's no /dev/stdout at all. That those lists have every open input is only tested,
+as are the refusals' messages, that they salvage nothing, and that other runs aren't refused.
 
 Also, no bytes can crash the decoding of a single record, though the rest of reading a sidecar is
 only tested. And an input is accepted only once a read has found nothing past its stated size.
