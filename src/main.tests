@@ -1575,3 +1575,128 @@ test "-o - sends and salvages as usual if standard output is another file, or ha
       == refusal("\"missing\": no such file or folder")
   })
 }
+
+// Starts with a file whose second and fourth blocks are twins, and its usual sidecar.
+fn with_twin_blocks(scene: fn([u8])) {
+  blocks = ["a", "b", "c", "b", "e"].map(letter => {
+    List.filled_by(32, n => "{letter}{n.zero_pad(2)} ").join("")
+  })
+
+  file = copy blocks.join("").bytes[..600]
+  scenarios.run(main, autostart: false, files: [("file", file)], () => {
+    expect run_command("protect file -o side") == CommandResult {
+      stdout: "The file has 5 blocks of 128 bytes. The sidecar has 1 parity block.\n",
+    }
+
+    write_file("longer", concat([file, "trailing junk\n"]))
+    write_file("mixed", concat([file[256..384], "xyz", file[..256], file[512..]]))
+    write_file("short", file[..200])
+    scene(file)
+  })
+}
+
+const twins_digest_line =
+  "The original's SHA-256 is c4a47f2e59ba261fde0549c629847c504e55d482774de85ff2f04a1e9626df21."
+
+test "a copy that has only gained bytes at its end is damaged" with scenarios {
+  with_twin_blocks(_ => {
+    expect run_command("check longer side") == CommandResult {
+      exit_code: 3,
+      stdout: """
+        The original has 600 bytes, and the copy has 614 bytes.
+          blocks 0-4, bytes 0-599: in place
+        Blocks: 5 in place, 0 moved, 0 lost.
+        Parity blocks: 0 needed, 1 usable.
+        The copy is damaged, and can be mended.
+        {twins_digest_line}
+
+        """,
+    }
+  })
+}
+
+test "one block stands in for its twin, and neither is said to have moved by any distance"
+    with scenarios {
+  with_twin_blocks(file => {
+    expect run_command("repair mixed side -o out") == CommandResult {
+      stdout: """
+        The original has 600 bytes, and the copy has 475 bytes.
+          block 0, bytes 0-127: found 131 bytes later
+          block 1, bytes 128-255: found elsewhere (repeated content)
+          block 2, bytes 256-383: found 256 bytes earlier
+          block 3, bytes 384-511: found elsewhere (repeated content)
+          block 4, bytes 512-599: found 125 bytes earlier
+        Blocks: 0 in place, 5 moved, 0 lost.
+        Parity blocks: 0 needed, 1 usable.
+        Repair complete.
+        {twins_digest_line}
+
+        """,
+    }
+
+    expect read_file_bytes("out") == file
+  })
+}
+
+test "a run whose sidecars, names or numbers don't go together writes nothing" with scenarios {
+  with_twin_blocks(_ => {
+    expect run_command("protect file -o fine -b 64 -p 21%") == CommandResult {
+      stdout: "The file has 10 blocks of 64 bytes. The sidecar has 3 parity blocks.\n",
+    }
+
+    before = all_files()
+    expect run_command("repair short side fine -o new")
+      == refusal("the sidecars were made for different files or block sizes")
+    expect run_command("check file longer")
+      == refusal("\"longer\" isn't a sidecar, or nothing is left of it")
+    expect run_command("repair short side -o new --salvage NEW")
+      == refusal("\"NEW\" may be the same file as the other output")
+    expect run_command("protect file -o more --first-parity 32767 -p 2")
+      == refusal("--first-parity and --parity add up to more than 32768")
+    expect all_files() == before
+  })
+}
+
+test "when several things are wrong, the one that's looked at first is named" with scenarios {
+  with_leftover(_ => {
+    file_details.make_hard_link("end", "./{watch_hidden_name("part")}")
+    file_details.make_folder("locked", 0)
+    missing = refusal("\"nothing\": no such file or folder")
+    for (command, expected) in [
+      // Hidden files come first, and the -o name's before the salvage's.
+      ("repair end side --also {hidden} -o out --salvage part", advice_to_rename(hidden, "out")),
+      ("repair nothing side --also {hidden} -o out --salvage a", advice_to_rename(hidden, "out")),
+      ("repair nothing side --also end -o a --salvage part", advice_to_rename("end", "part")),
+
+      // Beside a salvage, both names are vetted before the inputs, and the salvage's first.
+      ("repair nothing side -o a --salvage b", refusal("\"b\": it already exists")),
+      ("repair nothing side -o - --salvage b", refusal("\"b\": it already exists")),
+      ("repair nothing side -o a --salvage A", refusal("\"a\": it already exists")),
+      ("repair nothing side -o locked/a --salvage new", refusal("\"locked/a\": access is denied")),
+      (
+        "repair nothing side -o new --salvage NEW",
+        refusal("\"NEW\" may be the same file as the other output"),
+      ),
+
+      // Otherwise the inputs come before the -o name, and that comes before the numbers.
+      ("repair nothing side -o a", missing),
+      ("repair a nothing -o a/", missing),
+      ("protect nothing -o a", missing),
+      ("protect file -o a --first-parity 32767 -p 2", refusal("\"a\": it already exists")),
+
+      // The copies are opened before the sidecars.
+      ("check a . --also nothing", missing),
+    ] {
+      expect (command, run_command(command)) == (command, expected)
+    }
+  })
+}
+
+test "an input that has several names is called by the first of copy, sidecars and --also"
+    with scenarios {
+  with_leftover(_ => {
+    file_details.make_hard_link("./{hidden}", "twin")
+    expect run_command("repair twin {hidden} -o out") == advice_to_rename("twin", "out")
+    expect run_command("repair a --also {hidden} twin -o out") == advice_to_rename("twin", "out")
+  })
+}
