@@ -17,9 +17,6 @@ const original: List<u8> = noise(650)
 // Where the parity starts in its sidecar, after three shards.
 const parity_start = 3 * 371
 
-// A run on that file makes fewer file operations than this.
-const max_operations = 110
-
 // Starts with the original in `file`, and a sidecar with three parity blocks in `side`.
 fn with_sidecar(scene: fn()) {
   scenarios.run(main, autostart: false, files: [("file", original)], () => {
@@ -47,6 +44,29 @@ fn add_guide(name: Str, file: [u8]) {
 
 fn refusal(message: Str) -> CommandResult {
   CommandResult { exit_code: 2, stderr: "mend: {message}\n" }
+}
+
+// A pause point is a file operation before which the simulator can stop a run. No run in these
+// tests has this many.
+const max_pause_points = 150
+
+// Repeats the test for each pause point of `run`, and calls `meanwhile` there with its number.
+// Returns both results, of which the second is none if the run ended before that point.
+fn pause_at_each_point<A, B>(
+  run: concurrent fn() -> A,
+  meanwhile: concurrent fn(Int) -> B,
+) -> (A, B?) {
+  point = each(1..=max_pause_points)
+  (outcome, seen) = sim.pause_at_file_operation(point, 1m, run, _ => meanwhile(point))
+  if point == max_pause_points { expect seen is none }  // So no point was left out.
+  (outcome, seen)
+}
+
+// Writes a sidecar for the original, whose one parity block is wrong though its record is good.
+fn write_wrong_parity(name: Str) {
+  owner = records.id_of(samples.manifest_of(original))
+  wrong = samples.parity_record(records.ParityBlock { owner, number: 0, bytes: noise(64) })
+  write_file(name, samples.sidecar_of(original, 0, 0) + wrong)
 }
 
 test "protect chooses a block size, and rounds a share of parity up" with scenarios {
@@ -228,9 +248,7 @@ test "a file whose parity block holds another sidecar is mended" with scenarios 
 
 test "parity that's wrong but looks right gives no repair" with scenarios {
   with_sidecar(() => {
-    owner = records.id_of(samples.manifest_of(original))
-    wrong = samples.parity_record(records.ParityBlock { owner, number: 0, bytes: noise(64) })
-    write_file("forged", samples.sidecar_of(original, 0, 0) + wrong)
+    write_wrong_parity("forged")
     if each(false, true) { add_guide("forged", original) }
     outcome = repair_copy(original[1..], "forged")
     expect outcome.exit_code == 1 and outcome.stdout.ends_with("-o NEW -b 64 -p 1\n")
@@ -296,10 +314,7 @@ test "repair replaces no file" with scenarios {
 test "a file that takes the output's name at any moment of a run is kept" with scenarios {
   with_sidecar(() => {
     command = each("protect file -o new", "repair file side -o new")
-    operation = each(1..=max_operations)
-    (outcome, was_first) = sim.pause_at_file_operation(
-      operation,
-      1m,
+    (outcome, was_first) = pause_at_each_point(
       () => run_command(command),
       _ => {
         is_free = read_file_bytes("new") is none
@@ -308,7 +323,6 @@ test "a file that takes the output's name at any moment of a run is kept" with s
       },
     )
 
-    if operation == max_operations { expect was_first is none }  // So no operation was left out.
     if was_first == true {
       expect read_file_bytes("new") == "mine".bytes
       expect outcome.exit_code == 2 and outcome.stderr.ends_with("new\": it already exists\n")
@@ -354,15 +368,11 @@ test "an input that changes during a repair gives the right file, or an honest f
   with_either_sidecar(() => {
     write_file("copy", original[1..])
     name = each("copy", "side")
-    operation = each(1..=max_operations)
-    (outcome, change) = sim.pause_at_file_operation(
-      operation,
-      1m,
+    (outcome, _) = pause_at_each_point(
       () => run_command("repair copy side -o fixed"),
       _ => write_file(name, noise(2000, 1)),
     )
 
-    if operation == max_operations { expect change is none }  // So no operation was left out.
     expect read_file_bytes("fixed") == if outcome.exit_code == 0 { original } else { none }
     match outcome.exit_code {
       0 => expect outcome.stdout.contains("Repair complete")
@@ -533,15 +543,11 @@ test "at no moment is an unfinished output more open than the finished one" with
     file_details.chown("file", none, group)
     file_details.chmod("file", 0o640)
     io.make_folders("out")
-    operation = each(1..=max_operations)
-    (outcome, modes) = sim.pause_at_file_operation(
-      operation,
-      1m,
+    (outcome, modes) = pause_at_each_point(
       () => run_command(command),
       _ => io.list_names("out").map(name => permissions_of("out/{name}").mode),
     )
 
-    if operation == max_operations { expect modes is none }  // So no operation was left out.
     expect outcome.exit_code == 0 and permissions_of("out/new").mode == finished
     if modes is some(seen) { expect seen.all(mode => mode & ~finished == 0) }
   })
@@ -705,15 +711,11 @@ test "a later copy that changes while it's read ends the run" with scenarios {
   with_sidecar(() => {
     write_file("copy", original[..300])
     write_file("rest", original[300..])
-    operation = each(1..=max_operations)
-    (outcome, change) = sim.pause_at_file_operation(
-      operation,
-      1m,
+    (outcome, _) = pause_at_each_point(
       () => run_command("repair copy side --also rest -o fixed"),
       _ => write_file("rest", noise(2000, 1)),
     )
 
-    if operation == max_operations { expect change is none }  // So no operation was left out.
     expect read_file_bytes("fixed") == if outcome.exit_code == 0 { original } else { none }
     match outcome.exit_code {
       0 => expect outcome.stdout.contains("Copy 2 has 350 bytes")
@@ -784,9 +786,7 @@ test "nothing is salvaged if no block was found" with scenarios {
 
 test "nothing is salvaged if the whole file's checksum is wrong" with scenarios {
   with_sidecar(() => {
-    owner = records.id_of(samples.manifest_of(original))
-    wrong = samples.parity_record(records.ParityBlock { owner, number: 0, bytes: noise(64) })
-    write_file("forged", samples.sidecar_of(original, 0, 0) + wrong)
+    write_wrong_parity("forged")
     plain_run = repair_copy(original[1..], "forged")
     expect plain_run.stdout.contains("SHA-256 doesn't match")
     expect run_command("repair copy forged -o fixed --salvage part") == plain_run
@@ -878,11 +878,8 @@ fn with_short_pieces(scene: fn(Str, [u8])) {
   })
 }
 
-// A run that salvages those pieces makes fewer file operations than this.
-const max_salvage_operations = 150
-
-// It has looked at its outputs' names within this many.
-const max_opening_operations = 20
+// A run has looked at its outputs' names before this pause point.
+const names_vetted_by = 20
 
 test "a salvage is whole or isn't there, however little room the disk has" with scenarios {
   with_short_pieces((command, salvaged) => {
@@ -915,27 +912,23 @@ test "a salvage keeps a file that takes its name, and isn't spoiled by a copy th
   set_time_limit(120s)
   with_short_pieces((command, salvaged) => {
     name = each("out/part", "rest")
-    operation = each(1..=max_salvage_operations)
-    (outcome, was_changed) = sim.pause_at_file_operation(
-      operation,
-      1m,
+    (outcome, change) = pause_at_each_point(
       () => run_command(command),
-      _ => {
+      point => {
         is_early = read_file_bytes("out/part") is none
         if is_early { write_file(name, noise(100, 1)) }
-        is_early
+        (is_early, point)
       },
     )
 
-    if operation == max_salvage_operations { expect was_changed is none }  // So none was left out.
     part = read_file_bytes("out/part")
-    if was_changed != true {
+    if change is not some((true, point)) {
       expect outcome.exit_code == 1 and part == salvaged
     } else if name == "out/part" {
       expect outcome.exit_code == 2 and part == noise(100, 1)
 
       // Only a name that was taken from the start leaves no report.
-      expect outcome.stdout.contains("no file was written") or operation < max_opening_operations
+      expect outcome.stdout.contains("no file was written") or point < names_vetted_by
     } else if outcome.exit_code == 2 {
       expect outcome.stderr.starts_with("mend: \"rest\"") and part is none and outcome.stdout == ""
     } else if outcome.stdout.contains("(64 of 650 bytes were salvaged)") {
@@ -959,7 +952,7 @@ test "of two runs with the same salvage, only one keeps it" with scenarios {
   })
 }
 
-// Starts with the file of the ticket on pipes, a sidecar with one parity block, and bad copies.
+// Starts with a text of five blocks, a sidecar with one parity block, and bad copies of it.
 fn with_copies_to_send(scene: fn(Text)) {
   head = List.filled_by(32, n => "{n.zero_pad(3)} ").join("") + "\0".repeat(64)
   tail = List.filled_by(20, n => "{(32 + n).zero_pad(3)}\n").join("") + "end"
@@ -1078,9 +1071,7 @@ test "-o - gives the bytes, report, salvage and exit code that a named output do
 test "nothing is sent if the whole file's checksum is wrong, even in its last block"
     with scenarios {
   with_sidecar(() => {
-    owner = records.id_of(samples.manifest_of(original))
-    wrong = samples.parity_record(records.ParityBlock { owner, number: 0, bytes: noise(64) })
-    write_file("forged", samples.sidecar_of(original, 0, 0) + wrong)
+    write_wrong_parity("forged")
     if each(false, true) { add_guide("forged", original) }
     saved = repair_copy(original[..640], "forged")
     expect saved.stdout.contains("SHA-256 doesn't match")
@@ -1108,15 +1099,9 @@ test "an input that changes at any moment puts no wrong byte down the pipe" with
   with_either_sidecar(() => {
     write_file("copy", concat([original[..300], original[301..]]))
     name = each("copy", "side")
-    operation = each(1..=max_operations)
-    (outcome, change) = sim.pause_at_file_operation(
-      operation,
-      1m,
-      () => run_sending("copy side"),
-      _ => write_file(name, noise(2000, 1)),
-    )
+    (outcome, _) =
+      pause_at_each_point(() => run_sending("copy side"), _ => write_file(name, noise(2000, 1)))
 
-    if operation == max_operations { expect change is none }  // So no operation was left out.
     expect original.starts_with(outcome.sent)
     match outcome.exit_code {
       0 => expect outcome.sent == original and outcome.stderr.contains("Repair complete")
@@ -1286,8 +1271,9 @@ test "a salvage in a folder that can't be entered doesn't stop a repair" with sc
   })
 }
 
-// A run with a salvage makes fewer calls to the disk than this.
-const max_calls = 250
+// A failure point is any call to the fake disk, so a run has more of them than it has pause points.
+// No run in these tests has this many.
+const max_failure_points = 250
 
 // Runs a command on a disk that lets this many calls through, and then fails some in a row.
 fn run_with_failure(command: Str, calls: Int, failures: Size = 1) -> CommandResult {
@@ -1297,7 +1283,7 @@ fn run_with_failure(command: Str, calls: Int, failures: Size = 1) -> CommandResu
 
   outcome = run_command(command)
   unused = main_host().edit_disk(disk => replace(edit disk.failing_calls, []))
-  if calls == max_calls { expect unused.size == failures }  // So no call was left out.
+  if calls == max_failure_points { expect unused.size == failures }  // So no point was left out.
   outcome
 }
 
@@ -1311,7 +1297,7 @@ test "whichever call fails, a salvage that isn't needed is never what stops a re
     io.make_folders("saved")
     out = each("fixed", "-")
     command = "repair shifted side -o {out} --salvage saved/part"
-    outcome = run_with_failure(command, each(0..=max_calls))
+    outcome = run_with_failure(command, each(0..=max_failure_points))
     if outcome.exit_code == 0 {
       expect file == if out == "-" { outcome.stdout } else { scenarios.read_file("fixed") else "" }
     } else {
@@ -1327,7 +1313,8 @@ test "whichever call fails, a salvage that isn't needed is never what stops a re
 test "whichever call fails, nothing is salvaged under the -o name" with scenarios {
   with_sidecar(() => {
     write_file("short", original[..100])
-    outcome = run_with_failure("repair short side -o out --salvage ./out", each(0..=max_calls))
+    outcome =
+      run_with_failure("repair short side -o out --salvage ./out", each(0..=max_failure_points))
     expect outcome.exit_code == 2 and read_file_bytes("out") is none
   })
 }
@@ -1363,7 +1350,7 @@ test "whichever call fails, only an input or the -o name can cost a short repair
     told = run_command("repair short side -o fixed").stdout
     out = each("fixed", "-")
     command = "repair short side -o {out} --salvage saved/part"
-    outcome = run_with_failure(command, each(0..=max_calls))
+    outcome = run_with_failure(command, each(0..=max_failure_points))
     (printed, complaint) =
       (if out == "-" { outcome.stderr } else { outcome.stdout }, complaint_of(outcome))
     if outcome.exit_code == 1 {
@@ -1411,10 +1398,7 @@ test "whichever step finds no room, a shortfall is reported and the salvage is t
   with_sidecar(() => {
     write_file("short", original[..100])
     step = each("create", "reserve", "write")
-    operation = each(1..=max_salvage_operations)
-    (outcome, pause) = sim.pause_at_file_operation(
-      operation,
-      1m,
+    (outcome, _) = pause_at_each_point(
       () => run_command("repair short side -o fixed --salvage part"),
       _ => match step {
         "create" => Disk.draft.answer_next(:failed(:full))
@@ -1423,7 +1407,6 @@ test "whichever step finds no room, a shortfall is reported and the salvage is t
       },
     )
 
-    if operation == max_salvage_operations { expect pause is none }  // So none was left out.
     expect outcome.stdout.contains("it needs 7 more parity") and read_file_bytes("fixed") is none
     if outcome.exit_code == 1 {
       expect read_file_bytes("part") == concat([original[..64], [u8(0); 586]])
@@ -1435,9 +1418,7 @@ test "whichever step finds no room, a shortfall is reported and the salvage is t
 
 test "a copy that changes gives no report, even if the salvage fails too" with scenarios {
   with_short_pieces((command, _) => {
-    (outcome, was_changed) = sim.pause_at_file_operation(
-      each(1..=max_salvage_operations),
-      1m,
+    (outcome, was_changed) = pause_at_each_point(
       () => run_command(command),
       _ => {
         is_salvaging = io.list_names("out").any(name => name.starts_with(".part."))
@@ -1498,7 +1479,7 @@ test "whichever calls fail, -o - sends and salvages nothing if standard output i
     command = "repair copy side more --also rest -o - --salvage part"
     before = all_files()
     for failures in [1, 2, 8, 10] {
-      for calls in 0..=max_calls {
+      for calls in 0..=max_failure_points {
         outcome = run_with_failure(command, calls, failures)
         expect outcome.exit_code == 2 and outcome.stdout == "" and all_files() == before
       }
