@@ -9,65 +9,21 @@ import server/scenarios {
 import ./plain
 import ./records
 import ./samples { noise }
+import ./scenes/helpers {
+  Permissions, Sending, add_guide, all_files, complaint_of, digest_line, hidden, max_failure_points,
+  original, pause_at_each_point, permissions_of, refusal, repair_copy, run_sending,
+  run_with_failure, shifted_report, unknown_stdout, with_bad_copies, with_copies_to_send,
+  with_either_sidecar, with_leftover, with_short_pieces, with_sidecar, write_wrong_parity,
+}
 import ./transform
 
-// Ten blocks of 64 bytes, and one of 10.
-const original: List<u8> = noise(650)
+// Runs a scene on a machine whose disk starts with these files.
+pub fn with_files(files: [(Str, [u8])], scene: fn()) {
+  scenarios.run(main, autostart: false, files: files, scene)
+}
 
 // Where the parity starts in its sidecar, after three shards.
 const parity_start = 3 * 371
-
-// Starts with the original in `file`, and a sidecar with three parity blocks in `side`.
-fn with_sidecar(scene: fn()) {
-  scenarios.run(main, autostart: false, files: [("file", original)], () => {
-    expect run_command("protect file -o side -b 64 -p 3") == CommandResult {
-      stdout: "The file has 11 blocks of 64 bytes. The sidecar has 3 parity blocks.\n",
-    }
-
-    scene()
-  })
-}
-
-// The same, both without a guide and with one, as a large file's sidecar has.
-fn with_either_sidecar(scene: fn()) {
-  has_guide = each(false, true)
-  with_sidecar(() => {
-    if has_guide { add_guide("side", original) }
-    scene()
-  })
-}
-
-fn add_guide(name: Str, file: [u8]) {
-  sidecar = read_file_bytes(name) else panic("it was just made")
-  write_file(name, sidecar + samples.guide_record(file))
-}
-
-fn refusal(message: Str) -> CommandResult {
-  CommandResult { exit_code: 2, stderr: "mend: {message}\n" }
-}
-
-// A pause point is a file operation before which the simulator can stop a run. No run in these
-// tests has this many.
-const max_pause_points = 150
-
-// Repeats the test for each pause point of `run`, and calls `meanwhile` there with its number.
-// Returns both results, of which the second is none if the run ended before that point.
-fn pause_at_each_point<A, B>(
-  run: concurrent fn() -> A,
-  meanwhile: concurrent fn(Int) -> B,
-) -> (A, B?) {
-  point = each(1..=max_pause_points)
-  (outcome, seen) = sim.pause_at_file_operation(point, 1m, run, _ => meanwhile(point))
-  if point == max_pause_points { expect seen is none }  // So no point was left out.
-  (outcome, seen)
-}
-
-// Writes a sidecar for the original, whose one parity block is wrong though its record is good.
-fn write_wrong_parity(name: Str) {
-  owner = records.id_of(samples.manifest_of(original))
-  wrong = samples.parity_record(records.ParityBlock { owner, number: 0, bytes: noise(64) })
-  write_file(name, samples.sidecar_of(original, 0, 0) + wrong)
-}
 
 test "protect chooses a block size, and rounds a share of parity up" with scenarios {
   with_sidecar(() => {
@@ -101,17 +57,6 @@ test "protect refuses what it can't do, and writes nothing" with scenarios {
 
 test "whatever fails, a sidecar is whole or isn't there" with scenarios {
   with_sidecar(() => check_all_or_nothing("protect file -o new"))
-}
-
-// Repairs these bytes, and checks that they're left alone and that only a right output appears.
-fn repair_copy(damaged: [u8], sidecar_names: Str = "side") -> CommandResult {
-  write_file("copy", damaged)
-  outcome = run_command("repair copy {sidecar_names} -o fixed")
-  expect read_file_bytes("copy") == damaged
-  expect outcome.stdout.contains("Repair complete") == (outcome.exit_code == 0)
-  expect read_file_bytes("fixed")
-    == if outcome.exit_code == 0 { read_file_bytes("file") } else { none }
-  outcome
 }
 
 test "a copy that was overwritten, shifted and cut short is mended" with scenarios {
@@ -152,7 +97,7 @@ test "the parity that a report asks for is enough, and one fewer isn't" (seed: u
   damaged = samples.damage(edit rng, file)
   made = rng.below(3)
   needed = file.chunks(64).list().count(block => not damaged.contains(block)) - made
-  scenarios.run(main, autostart: false, files: [("file", file)], () => {
+  with_files([("file", file)], () => {
     expect run_command("protect file -o side -b 64 -p {made}").exit_code == 0
     if seed % 2 == 1 { add_guide("side", file) }
     first_try = repair_copy(damaged)
@@ -173,7 +118,7 @@ test "whichever parity blocks survive, each mends one lost block" (seed: u32) wi
   set_time_limit(120s)
   var rng = random.new(seed)
   first = [0, 250, 32760][rng.below(3)]
-  scenarios.run(main, autostart: false, files: [("file", original)], () => {
+  with_files([("file", original)], () => {
     expect run_command("protect file -o side -b 64 -p 8 --first-parity {first}").exit_code == 0
     var sidecar = read_file_bytes("side") else panic("it was just made")
     var damaged = copy original, usable = 8, lost = 0
@@ -232,7 +177,7 @@ test "a file whose parity block holds another sidecar is mended" with scenarios 
 
   // Parity block 0 of a file of one block is that block, divided by this.
   file = plain.add_scaled([0; 320], block, transform.point(32768))
-  scenarios.run(main, autostart: false, files: [("file", file)], () => {
+  with_files([("file", file)], () => {
     expect run_command("protect file -o side -b 320 -p 1").exit_code == 0
 
     // A new sidecar has that block masked.
@@ -271,7 +216,7 @@ test "whichever parity is wrong, a new sidecar made as advised mends the copy" (
   }
 
   if rng.chance(0.5) { sidecar += samples.guide_record(original) }
-  scenarios.run(main, autostart: false, files: [("file", original), ("side", sidecar)], () => {
+  with_files([("file", original), ("side", sidecar)], () => {
     outcome = repair_copy(original[64 * lost..])
     expect outcome.exit_code == 1 and outcome.stdout.ends_with("-o NEW -b 64 -p {lost}\n")
     expect run_command("protect file -o new -b 64 -p {lost}").exit_code == 0
@@ -402,7 +347,7 @@ test "lost blocks with the same bytes each take a parity block" with scenarios {
     Blocks: 0 in place, 1 moved, 3 lost.
     """
   digest = "2291892f65c9605ce4c37bad18c86dd94d66a269850426ff6c1b35582e3d181c"
-  scenarios.run(main, autostart: false, files: [("file", file)], () => {
+  with_files([("file", file)], () => {
     expect run_command("protect file -o side -b 64 -p 1") == CommandResult {
       stdout: "The file has 4 blocks of 64 bytes. The sidecar has 1 parity block.\n",
     }
@@ -448,7 +393,7 @@ test "lost blocks with the same bytes each take a parity block" with scenarios {
 }
 
 test "a file that's really empty is protected, and is intact" with scenarios {
-  scenarios.run(main, autostart: false, () => {
+  with_files([], () => {
     write_file("empty", "")
     expect run_command("protect empty -o side") == CommandResult {
       stdout: "The file has 0 blocks of 64 bytes. The sidecar has 0 parity blocks.\n",
@@ -465,14 +410,6 @@ test "a file that's really empty is protected, and is intact" with scenarios {
         """,
     }
   })
-}
-
-// Who owns a file, and its mode.
-data Permissions { owner: Int, group: Int, mode: Int }
-
-fn permissions_of(path: Path) -> Permissions {
-  found = file_details.metadata(path, true) else panic("it's there")
-  Permissions { owner: found.user, group: found.group, mode: found.mode }
 }
 
 // Gives a file any owner, group and mode. The tests run as user 0, who has to be able to read it.
@@ -509,7 +446,7 @@ test "an output gives others just the usual rights that all of its inputs give t
   set_time_limit(120s)
   var rng = random.new(seed)
   (umask, group) = ([0, 0o002, 0o022, 0o027][rng.below(4)], rng.below(2))
-  scenarios.run(main, autostart: false, files: [("file", original[..24])], () => {
+  with_files([("file", original[..24])], () => {
     write_file("copy", "")
     write_file("other", "")
     main_host().edit_disk(disk => {
@@ -579,32 +516,13 @@ test "a sidecar from before there were shards mends, alone or beside a new one" 
     kZf8w5AvKGLMK4FYO7XMyk9yuYEMKc9kggLyXYdhfXlXrufzk2SjMwU=
     """
   sidecar = codec.from_base64(saved.replace("\n", "")) else panic("it's base 64")
-  scenarios.run(main, autostart: false, files: [("file", file), ("side", sidecar)], () => {
+  with_files([("file", file), ("side", sidecar)], () => {
     expect run_command("protect file -o new --first-parity 1").exit_code == 0
     (names, usable) = each(("side", 1), ("side new", 2), ("new side", 2))
     outcome = repair_copy([], names)
     expect outcome.exit_code == 0 and outcome.stdout.contains("1 needed, {usable} usable")
   })
 }
-
-// Starts with a file of five blocks, a sidecar with one parity block, and some bad copies of it.
-fn with_bad_copies(scene: fn([u8])) {
-  file = List.filled_by(69, n => "{n.zero_pad(3)} ").join("").into_bytes()
-  scenarios.run(main, autostart: false, files: [("file", file)], () => {
-    expect run_command("protect file -o side -b 64 -p 1").exit_code == 0
-    if each(false, true) { add_guide("side", file) }
-    write_file("a", file[..150])
-    write_file("b", concat(["shift", file[64..200], "#", file[201..]]))
-    write_file("p1", file[..100])
-    write_file("p2", file[100..110])
-    write_file("p3", file[110..])
-    write_file("late", concat(["#".repeat(128), file[128..]]))
-    scene(file)
-  })
-}
-
-const digest_line =
-  "The original's SHA-256 is e7aed7ded8609dfa7244f13f0722a4702fa14ebc929d42fb879589ade435a062."
 
 test "two bad copies are pooled, and only what both lack takes parity" with scenarios {
   with_bad_copies(file => {
@@ -680,7 +598,7 @@ test "any copies are pooled, and another never takes more parity" (seed: u32) wi
   var rng = random.new(seed)
   file = samples.awkward_file(edit rng)
   pieces = samples.bad_copies(edit rng, file).first_items(6).map(piece => copy piece)
-  scenarios.run(main, autostart: false, files: [("file", file)], () => {
+  with_files([("file", file)], () => {
     expect run_command("protect file -o side -b 64 -p 100%").exit_code == 0
     if rng.chance(0.5) { add_guide("side", file) }
     var names = "side"
@@ -812,7 +730,7 @@ test "a salvaged file has the blocks that the copies have, and zeros for the res
     }
   }
 
-  scenarios.run(main, autostart: false, files: [("file", file)], () => {
+  with_files([("file", file)], () => {
     expect run_command("protect file -o side -b 64 -p 0").exit_code == 0
     if rng.chance(0.5) { add_guide("side", file) }
     for n, piece in pieces { write_file("copy{n}", piece) }
@@ -864,17 +782,6 @@ test "a salvage that can't be stored matters only if it's needed" with scenarios
     expect run_command("repair short side -o fixed --salvage {name}")
       == CommandResult { ..refusal("\"{name}\": {reason}"), stdout: told }
     expect run_command("repair file side -o fixed --salvage {name}").exit_code == 0
-  })
-}
-
-// Starts with two pieces that together are short of parity, and an empty folder for the outputs.
-fn with_short_pieces(scene: fn(Str, [u8])) {
-  with_either_sidecar(() => {
-    write_file("copy", original[..100])
-    write_file("rest", original[100..200])
-    io.make_folders("out")
-    salvaged = concat([original[..192], [u8(0); 458]])
-    scene("repair copy side --also rest -o out/fixed --salvage out/part", salvaged)
   })
 }
 
@@ -952,37 +859,6 @@ test "of two runs with the same salvage, only one keeps it" with scenarios {
   })
 }
 
-// Starts with a text of five blocks, a sidecar with one parity block, and bad copies of it.
-fn with_copies_to_send(scene: fn(Text)) {
-  head = List.filled_by(32, n => "{n.zero_pad(3)} ").join("") + "\0".repeat(64)
-  tail = List.filled_by(20, n => "{(32 + n).zero_pad(3)}\n").join("") + "end"
-  file = head + tail
-  scenarios.run(main, autostart: false, files: [("file", file)], () => {
-    expect run_command("protect file -o side -b 64 -p 1") == CommandResult {
-      stdout: "The file has 5 blocks of 64 bytes. The sidecar has 1 parity block.\n",
-    }
-
-    if each(false, true) { add_guide("side", file) }
-    write_file("shifted", "shift" + file.replace("017", "01#"))
-    write_file("swapped", tail + head)
-    write_file("p1", file[..100])
-    write_file("p2", file[100..256])
-    scene(file)
-  })
-}
-
-const shifted_report = """
-  The original has 275 bytes, and the copy has 280 bytes.
-    block 0, bytes 0-63: found 5 bytes later
-    block 1, bytes 64-127: lost
-    blocks 2-4, bytes 128-274: found 5 bytes later
-  Blocks: 0 in place, 4 moved, 1 lost.
-  Parity blocks: 1 needed, 1 usable.
-  Repair complete.
-  The original's SHA-256 is 1f6a3bc68878484e9ba9c803aee4999c795576be213e0ac9ca27309170b7e6d2.
-
-  """
-
 test "-o - sends the repaired copy, reports on standard error, and needs no room on the disk"
     with scenarios {
   with_copies_to_send(file => {
@@ -1037,22 +913,13 @@ test "the help shows how to pipe a repaired copy" with scenarios {
   })
 }
 
-// How a run with `-o -` ended.
-data Sending { exit_code: Int, sent: List<u8>, stderr: Text }
-
-fn run_sending(arguments: Str) -> Sending {
-  process = scenarios.start_command("repair {arguments} -o -")
-  exit_code = process.wait_for_exit(1h) else panic("a repair ends")
-  Sending { exit_code, sent: process.stdout_bytes(), stderr: process.stderr() }
-}
-
 test "-o - gives the bytes, report, salvage and exit code that a named output does" (seed: u32)
     with scenarios {
   set_time_limit(120s)
   var rng = random.new(seed)
   file = samples.awkward_file(edit rng)
   pieces = samples.bad_copies(edit rng, file).first_items(4).map(piece => copy piece)
-  scenarios.run(main, autostart: false, files: [("file", file)], () => {
+  with_files([("file", file)], () => {
     expect run_command("protect file -o side -b 64 -p {rng.below(6)}").exit_code == 0
     if rng.chance(0.5) { add_guide("side", file) }
     for n, piece in pieces { write_file("copy{n}", piece) }
@@ -1130,20 +997,6 @@ test "a reader that has gone ends the run quietly" with scenarios {
   })
 }
 
-// What a killed run with `-o out` leaves behind.
-const hidden = ".out.19f79b1921bbcfff.saving~"
-
-// Starts with a file of five blocks, a sidecar with one parity block, and the file's start and end.
-// The hidden file has its start too.
-fn with_leftover(scene: fn([u8])) {
-  with_bad_copies(file => {
-    write_file(hidden, file[..140])
-    write_file("short", file[..140])
-    write_file("end", file[128..])
-    scene(file)
-  })
-}
-
 fn advice_to_rename(input: Str, output: Str) -> CommandResult {
   refusal(
     "\"{input}\" is an input and the hidden file of {output}, so rename it or choose another output"
@@ -1213,8 +1066,6 @@ fn watch_hidden_name(name: Str) -> Text {
   disk.create("watched/{name}", [], _ => io.list_names("watched")[0])
 }
 
-fn all_files() -> Map<Text, List<u8>> { main_host().edit_disk(disk => copy disk.files) }
-
 test "no run changes the disk if any input is an output's hidden file, by any name or link" (
   seed: u32,
 ) with scenarios {
@@ -1270,25 +1121,6 @@ test "a salvage in a folder that can't be entered doesn't stop a repair" with sc
       == refusal("\"locked/out\": access is denied")
   })
 }
-
-// A failure point is any call to the fake disk, so a run has more of them than it has pause points.
-// No run in these tests has this many.
-const max_failure_points = 250
-
-// Runs a command on a disk that lets this many calls through, and then fails some in a row.
-fn run_with_failure(command: Str, calls: Int, failures: Size = 1) -> CommandResult {
-  main_host().edit_disk(disk => {
-    disk.failing_calls = List.filled_by(failures, n => if n == 0 { calls } else { 0 })
-  })
-
-  outcome = run_command(command)
-  unused = main_host().edit_disk(disk => replace(edit disk.failing_calls, []))
-  if calls == max_failure_points { expect unused.size == failures }  // So no point was left out.
-  outcome
-}
-
-// The line with which a run gave up.
-fn complaint_of(outcome: CommandResult) -> Text { outcome.stderr.lines().last() else "" }
 
 test "whichever call fails, a salvage that isn't needed is never what stops a repair"
     with scenarios {
@@ -1448,10 +1280,6 @@ fn input_as_stdout(name: Str) -> CommandResult {
   refusal("\"{name}\" is an input, so it can't be standard output too")
 }
 
-fn unknown_stdout(reason: Str) -> CommandResult {
-  refusal("can't tell whether standard output is an input: \"/dev/stdout\": {reason}")
-}
-
 test "-o - is refused if standard output can't be looked at" with scenarios {
   with_copies_to_send(_ => {
     redirect_stdout("shifted")
@@ -1518,7 +1346,7 @@ test "a failed look at the streams stops only -o -, even if standard output is n
 test "-o - sends and salvages as usual if standard output is another file, or has no name"
     with scenarios {
   file = List.filled_by(30, n => "line {n.zero_pad(2)}\n").join("")
-  scenarios.run(main, autostart: false, files: [("file", file), ("other", "")], () => {
+  with_files([("file", file), ("other", "")], () => {
     if each(false, true) { redirect_stdout("other") }
     write_file("copy", "xx" + file.replace("line 10", "LINE 10"))
     write_file("short", file[..130])
@@ -1564,7 +1392,7 @@ fn with_twin_blocks(scene: fn([u8])) {
   })
 
   file = copy blocks.join("").bytes[..600]
-  scenarios.run(main, autostart: false, files: [("file", file)], () => {
+  with_files([("file", file)], () => {
     expect run_command("protect file -o side") == CommandResult {
       stdout: "The file has 5 blocks of 128 bytes. The sidecar has 1 parity block.\n",
     }
