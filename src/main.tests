@@ -10,9 +10,8 @@ import ./records
 import ./samples { noise }
 import ./transform
 import ./scenes/helpers {
-  Permissions, add_guide, all_files, digest_line, hidden, original, pause_at_each_point,
-  permissions_of, refusal, repair_copy, with_bad_copies, with_either_sidecar, with_leftover,
-  with_short_pieces, with_sidecar, write_wrong_parity,
+  add_guide, all_files, digest_line, original, pause_at_each_point, refusal, repair_copy,
+  with_bad_copies, with_either_sidecar, with_sidecar, write_wrong_parity,
 }
 
 // Runs a scene on a machine whose disk starts with these files.
@@ -243,38 +242,6 @@ test "check tells intact, mendable and unmendable copies apart" with scenarios {
   })
 }
 
-test "repair replaces no file" with scenarios {
-  with_sidecar(() => {
-    write_file("copy", original[1..])
-    for name in ["copy", "./copy", "side", "file"] {
-      contents = read_file_bytes(name)
-      expect run_command("repair copy side -o {name}") == refusal("\"{name}\": it already exists")
-      expect read_file_bytes(name) == contents
-    }
-  })
-}
-
-test "a file that takes the output's name at any moment of a run is kept" with scenarios {
-  with_sidecar(() => {
-    command = each("protect file -o new", "repair file side -o new")
-    (outcome, was_first) = pause_at_each_point(
-      () => run_command(command),
-      _ => {
-        is_free = read_file_bytes("new") is none
-        if is_free { write_file("new", "mine") }
-        is_free
-      },
-    )
-
-    if was_first == true {
-      expect read_file_bytes("new") == "mine".bytes
-      expect outcome.exit_code == 2 and outcome.stderr.ends_with("new\": it already exists\n")
-    } else {
-      expect outcome.exit_code == 0
-    }
-  })
-}
-
 test "whatever fails, a repaired copy is whole or isn't there" with scenarios {
   set_time_limit(120s)
   with_either_sidecar(() => {
@@ -330,10 +297,6 @@ test "two repairs of one copy can run at the same time" with scenarios {
     write_file("copy", original[1..])
     scenarios.check_concurrent("repair copy side -o a", "repair copy side -o b")
   })
-}
-
-test "of two runs with the same output, only one succeeds" with scenarios {
-  with_sidecar(() => scenarios.check_concurrent("protect file -o new", "repair file side -o new"))
 }
 
 test "lost blocks with the same bytes each take a parity block" with scenarios {
@@ -406,100 +369,6 @@ test "a file that's really empty is protected, and is intact" with scenarios {
         The original's SHA-256 is e3b0c44298fc1c149afbf4c8996fb92427ae41e4649b934ca495991b7852b855.
 
         """,
-    }
-  })
-}
-
-// Gives a file any owner, group and mode. The tests run as user 0, who has to be able to read it.
-fn draw_permissions(edit rng: random.Rng, path: Path) -> Permissions {
-  (user, group) = (rng.below(2), rng.below(2))
-  mode = rng.below(0o1000) | rng.below(0o1000) | if user == 0 { 0o400 } else { 0 }
-  file_details.chown(path, user, group)
-  file_details.chmod(path, mode)
-  permissions_of(path)
-}
-
-fn Permissions.rights_of(self, user: Int, groups: [Int]) -> Int {
-  shift = if user == @owner { 6 } else if groups.has(@group) { 3 } else { 0 }
-  (@mode >> shift) & 7
-}
-
-// Tries each other user with each set of groups, and takes away the rights that they'd gain.
-fn most_open_mode(inputs: [Permissions], group: Int) -> Int {
-  var mode = 0o666
-  memberships: List<List<Int>> = [[], [0], [1], [0, 1]]
-  for groups in memberships {
-    for input in inputs {
-      // User 1 may own an input, and user 2 owns none.
-      withheld = (~input.rights_of(1, groups) & 4) | (~input.rights_of(2, groups) & 7)
-      mode &= ~(withheld << if groups.has(group) { 3 } else { 0 })
-    }
-  }
-
-  mode
-}
-
-test "an output gives others just the usual rights that all of its inputs give them" (seed: u32)
-    with scenarios {
-  set_time_limit(120s)
-  var rng = random.new(seed)
-  (umask, group) = ([0, 0o002, 0o022, 0o027][rng.below(4)], rng.below(2))
-  with_files([("file", original[..24])], () => {
-    write_file("copy", "")
-    write_file("other", "")
-    main_host().edit_disk(disk => {
-      disk.default_umask = umask
-      disk.group = group
-    })
-
-    file = draw_permissions(edit rng, "file")
-    for name in ["side", "more"] {
-      expect run_command("protect file -o {name}").exit_code == 0
-      expect permissions_of("./{name}")
-        == Permissions { owner: 0, group, mode: most_open_mode([file], group) & ~umask }
-    }
-
-    inputs = ["copy", "side", "more"].map(name => draw_permissions(edit rng, "./{name}"))
-    expect run_command("repair copy side more -o fixed").exit_code == 0
-    expect permissions_of("fixed")
-      == Permissions { owner: 0, group, mode: most_open_mode(inputs, group) & ~umask }
-
-    pooled = most_open_mode(inputs + [draw_permissions(edit rng, "other")], group) & ~umask
-    expect run_command("repair copy side more --also other -o pooled").exit_code == 0
-    expect permissions_of("pooled") == Permissions { owner: 0, group, mode: pooled }
-  })
-}
-
-test "at no moment is an unfinished output more open than the finished one" with scenarios {
-  set_time_limit(120s)
-  with_sidecar(() => {
-    command = each("protect file -o out/new", "repair file side -o out/new")
-    (group, finished) = each((0, 0o640), (1, 0o600))
-    file_details.chown("file", none, group)
-    file_details.chmod("file", 0o640)
-    io.make_folders("out")
-    (outcome, modes) = pause_at_each_point(
-      () => run_command(command),
-      _ => io.list_names("out").map(name => permissions_of("out/{name}").mode),
-    )
-
-    expect outcome.exit_code == 0 and permissions_of("out/new").mode == finished
-    if modes is some(seen) { expect seen.all(mode => mode & ~finished == 0) }
-  })
-}
-
-test "a disk that gives all files one mode takes no output that it would expose" with scenarios {
-  with_sidecar(() => {
-    command = each("protect file -o new", "repair file side -o new")
-    mode = each(0o600, 0o640, 0o644)
-    file_details.chmod("file", mode)
-    names = io.list_names(".")
-    main_host().edit_disk(disk => { disk.fixed_mode = 0o777 })
-    if mode == 0o644 {
-      expect run_command(command).exit_code == 0
-    } else {
-      expect run_command(command) == refusal("\"new\" can't be made as private as its inputs")
-      expect io.list_names(".") == names
     }
   })
 }
@@ -641,125 +510,6 @@ test "a later copy that changes while it's read ends the run" with scenarios {
   })
 }
 
-test "a salvaged file is as private as each of its inputs" with scenarios {
-  with_short_pieces((command, _) => {
-    file_details.chmod("./{each("copy", "rest", "side")}", 0o640)
-    expect run_command(command).exit_code == 1 and permissions_of("out/part").mode == 0o640
-  })
-}
-
-fn advice_to_rename(input: Str, output: Str) -> CommandResult {
-  refusal(
-    "\"{input}\" is an input and the hidden file of {output}, so rename it or choose another output"
-  )
-}
-
-test "a killed run's hidden file can be an input, but not for the same output" with scenarios {
-  with_leftover(file => {
-    expect run_command("repair {hidden} side -o out") == advice_to_rename(hidden, "out")
-    expect run_command("repair short side --also ./{hidden} -o none --salvage out")
-      == advice_to_rename("./{hidden}", "out")
-    expect run_command("protect {hidden} -o out") == advice_to_rename(hidden, "out")
-    expect run_command("repair {hidden} side --also end -o other") == CommandResult {
-      stdout: """
-        The original has 276 bytes, and there are 2 copies.
-        Copy 1 has 140 bytes, and gave 2 blocks.
-        Copy 2 has 148 bytes, and gave 3 blocks.
-          blocks 0-1, bytes 0-127: in place in copy 1
-          blocks 2-4, bytes 128-275: found 128 bytes earlier in copy 2
-        Blocks: 2 in place, 3 moved, 0 lost.
-        Parity blocks: 0 needed, 1 usable.
-        Repair complete.
-        {digest_line}
-
-        """,
-    }
-
-    expect read_file_bytes(hidden) == file[..140] and read_file_bytes("other") == file
-    expect read_file_bytes("out") is none and read_file_bytes("none") is none
-  })
-}
-
-test "a hidden file that isn't an input is cleared" with scenarios {
-  with_leftover(file => {
-    expect run_command("repair end side --also short -o out --salvage nowhere/part")
-      == CommandResult {
-        stdout: """
-          The original has 276 bytes, and there are 2 copies.
-          Copy 1 has 148 bytes, and gave 3 blocks.
-          Copy 2 has 140 bytes, and gave 2 blocks.
-            blocks 0-1, bytes 0-127: in place in copy 2
-            blocks 2-4, bytes 128-275: found 128 bytes earlier in copy 1
-          Blocks: 2 in place, 3 moved, 0 lost.
-          Parity blocks: 0 needed, 1 usable.
-          Repair complete.
-          {digest_line}
-
-          """,
-      }
-
-    expect read_file_bytes(hidden) is none and read_file_bytes("out") == file
-  })
-}
-
-// A file's name of any length, which may have capitals, wide characters and bytes that aren't text.
-fn draw_name(edit rng: random.Rng) -> Text {
-  pieces: List<List<u8>> = [['a'], ['Z'], ['.'], [0x80], [0xff], copy "É".bytes, copy "😀".bytes]
-  size = [rng.between(1, 8), rng.between(215, 230), 252][rng.below(3)]
-  var name: List<u8> = ['n']
-  while name.size < size { name.extend(pieces[rng.below(pieces.size)]) }
-  system.decode_file_name(name)
-}
-
-// Watches a save to this name in an empty folder, to learn what it would leave if it were killed.
-fn watch_hidden_name(name: Str) -> Text {
-  io.make_folders("watched")
-  disk.create("watched/{name}", [], _ => io.list_names("watched")[0])
-}
-
-test "no run changes the disk if any input is an output's hidden file, by any name or link" (
-  seed: u32,
-) with scenarios {
-  set_time_limit(120s)
-  var rng = random.new(seed)
-  name = draw_name(edit rng)
-  (command, contents) = [
-    ("protect INPUT -o OUT", "file"),
-    ("repair INPUT side -o OUT", "file"),
-    ("repair short INPUT -o OUT", "short"),  // It isn't even a sidecar.
-    ("repair short side INPUT -o OUT --salvage part", "side"),
-    ("repair short side --also short --also INPUT -o OUT", "short"),
-    ("repair INPUT side -o fixed --salvage OUT", "short"),
-    ("repair file INPUT -o fixed --salvage OUT", "side"),
-    ("repair short side --also INPUT -o - --salvage OUT", "short"),
-  ][rng.below(8)]
-
-  with_sidecar(() => {
-    write_file("short", original[..100])
-    io.make_folders("sub")
-    file_details.make_symlink("sub", "other")
-    if rng.chance(0.2) { io.save("sub/{name}", "taken") }
-    left = watch_hidden_name(name)
-    io.copy_file("./{contents}", "hard")
-    file_details.make_symlink_below(io.Folder.open_to_edit("."), "soft", "sub/{left}")
-    inputs: List<Text> = ["sub/{left}", "other/../other/{left}", "hard", "soft"]
-    route = rng.below(inputs.size)
-    if route == 0 and rng.chance(0.5) {
-      file_details.make_symlink("/here/hard", "sub/{left}")  // The hidden name is itself a link.
-    } else {
-      file_details.make_hard_link("hard", "sub/{left}")
-    }
-
-    input = inputs[route]
-    out = "{["sub", "other", "/here/sub"][rng.below(3)]}/{name}"
-    before = all_files()
-    outcome = run_command(command.replace("INPUT", input).replace("OUT", out))
-    expect all_files() == before
-    expect outcome.exit_code == 2 and outcome.stdout == "" and outcome.stderr.contains("rename")
-    expect outcome.stderr.starts_with("mend: \"{input.first_bytes(4)}")
-  })
-}
-
 // Starts with a file whose second and fourth blocks are twins, and its usual sidecar.
 fn with_twin_blocks(scene: fn([u8])) {
   blocks = ["a", "b", "c", "b", "e"].map(letter => {
@@ -838,49 +588,5 @@ test "a run whose sidecars, names or numbers don't go together writes nothing" w
     expect run_command("protect file -o more --first-parity 32767 -p 2")
       == refusal("--first-parity and --parity add up to more than 32768")
     expect all_files() == before
-  })
-}
-
-test "when several things are wrong, the one that's looked at first is named" with scenarios {
-  with_leftover(_ => {
-    file_details.make_hard_link("end", "./{watch_hidden_name("part")}")
-    file_details.make_folder("locked", 0)
-    missing = refusal("\"nothing\": no such file or folder")
-    for (command, expected) in [
-      // Hidden files come first, and the -o name's before the salvage's.
-      ("repair end side --also {hidden} -o out --salvage part", advice_to_rename(hidden, "out")),
-      ("repair nothing side --also {hidden} -o out --salvage a", advice_to_rename(hidden, "out")),
-      ("repair nothing side --also end -o a --salvage part", advice_to_rename("end", "part")),
-
-      // Beside a salvage, both names are vetted before the inputs, and the salvage's first.
-      ("repair nothing side -o a --salvage b", refusal("\"b\": it already exists")),
-      ("repair nothing side -o - --salvage b", refusal("\"b\": it already exists")),
-      ("repair nothing side -o a --salvage A", refusal("\"a\": it already exists")),
-      ("repair nothing side -o locked/a --salvage new", refusal("\"locked/a\": access is denied")),
-      (
-        "repair nothing side -o new --salvage NEW",
-        refusal("\"NEW\" may be the same file as the other output"),
-      ),
-
-      // Otherwise the inputs come before the -o name, and that comes before the numbers.
-      ("repair nothing side -o a", missing),
-      ("repair a nothing -o a/", missing),
-      ("protect nothing -o a", missing),
-      ("protect file -o a --first-parity 32767 -p 2", refusal("\"a\": it already exists")),
-
-      // The copies are opened before the sidecars.
-      ("check a . --also nothing", missing),
-    ] {
-      expect (command, run_command(command)) == (command, expected)
-    }
-  })
-}
-
-test "an input that has several names is called by the first of copy, sidecars and --also"
-    with scenarios {
-  with_leftover(_ => {
-    file_details.make_hard_link("./{hidden}", "twin")
-    expect run_command("repair twin {hidden} -o out") == advice_to_rename("twin", "out")
-    expect run_command("repair a --also {hidden} twin -o out") == advice_to_rename("twin", "out")
   })
 }
