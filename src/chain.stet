@@ -4,8 +4,9 @@
 // SHA-256 on from some state. Cores make links in any order, from states that they take on trust.
 // `is_whole` trusts none of those: each link has to start from the state that the last one left.
 import sha256 { Sha256, sha256_of }
-import ./hashing { Piece, State, is_added, is_state_after, max_input, std_follows_spec }
+import ./hashing { State, is_added, is_state_after, max_input, std_follows_spec }
 import ./manifest { Manifest }
+import ./stretch { Stretch }
 
 // Some bytes of the output, and their offset. No other module can make one, or so write any.
 pub check Part { pub at: Size, pub bytes: [u8] }
@@ -73,9 +74,9 @@ pub fn hash_each(
   method: hashing.Method,
   links: [Link],
   bytes: [u8],
-  pieces: [Piece],
+  pieces: [Stretch],
 ) -> List<Hashed> {
-  require links.size == pieces.size, pieces.all(piece => piece.start + piece.size <= bytes.size)
+  require links.size == pieces.size, pieces.all(piece => piece.end <= bytes.size)
   claim result.size == links.size
   claim every n, hashed in result {
     hashed.link == links[n] and hashed.bytes == pieces[n].of(bytes)

@@ -10,7 +10,7 @@ fn link_after(head: [u8], bytes: [u8]) -> Link {
 }
 
 fn links_of(file: [u8]) -> List<Link> {
-  hashing.cut(file.size, 64).map(piece => link_after(file[..piece.start], piece.of(file)))
+  stretch.cut(file.size, 64).map(piece => link_after(file[..piece.start], piece.of(file)))
 }
 
 test "a file's links are whole, even if some are repeated" (size: u8, seed: u32) {

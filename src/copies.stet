@@ -1,6 +1,6 @@
 // Where each copy lies when they're all laid end to end. The search and the repair count offsets
 // that way, so an offset also says which copy is meant.
-import ./rolling { Stretch }
+import ./stretch { Stretch, is_in }
 
 // `ends` has the offset at which each copy ends. A copy's position in that list counts from 0.
 pub data Copies { ends: List<Size> } where ends.size > 0 and ends.is_sorted()
@@ -19,9 +19,7 @@ pub fn Copies.extent(self, position: Size) -> Stretch {
   Stretch { start: if position == 0 { 0 } else { @ends[position - 1] }, end: @ends[position] }
 }
 
-pub fn Copies.size_of(self, position: Size) -> Size {
-  @extent(position).end - @extent(position).start
-}
+pub fn Copies.size_of(self, position: Size) -> Size { @extent(position).size() }
 
 // The position of the copy that has the byte at this offset.
 pub fn Copies.position_at(self, at: Size) -> Size {
@@ -62,7 +60,7 @@ pub fn Copies.each_share<E>(self, stretch: Stretch, f: fn(Size, Stretch) fails E
 pub fn Copies.crossings(self, offsets: Stretch, size: Size) -> List<Stretch> {
   // No such window is passed over, unless it runs past the end of the last copy.
   claim every at in offsets.start..offsets.end {
-    if at + size <= @total_size() and @is_across_join(at, size) { rolling.is_in(result, at) }
+    if at + size <= @total_size() and @is_across_join(at, size) { is_in(result, at) }
   }
 
   limit = min(offsets.end, @total_size() - size + 1)
@@ -70,7 +68,7 @@ pub fn Copies.crossings(self, offsets: Stretch, size: Size) -> List<Stretch> {
   for n, join in @ends {
     // The stretches have the windows across each earlier join, and don't reach past this one.
     invariant every at in offsets.start..limit {
-      if any earlier in @ends[..n] { at < earlier < at + size } { rolling.is_in(stretches, at) }
+      if any earlier in @ends[..n] { at < earlier < at + size } { is_in(stretches, at) }
     }
 
     invariant if stretches.last() is some(last) {

@@ -5,10 +5,11 @@
 // apart and hashed in any order. A repair's verdict doesn't trust the checkpoints (chain.stet).
 import sha256 { Sha256 }
 import ./chain { Link, Part }
-import ./hashing { Piece }
+import ./hashing
 import ./landmarks { Landmark }
 import ./manifest { Layout, Manifest }
 import ./parity { Number }
+import ./stretch { Stretch }
 
 // `checkpoints` has the state after each block but the last, and `landmarks` each block's own.
 pub data Guide { checkpoints: List<hashing.State>, landmarks: List<Landmark?> }
@@ -42,7 +43,7 @@ fn Guide.is_hash_after(self, original: Manifest, index: Number, hash: Sha256) ->
 }
 
 // Some bytes that may be a block.
-pub data Candidate { index: Number, piece: Piece }
+pub data Candidate { index: Number, piece: Stretch }
 
 spec fn spans_block(link: Link, layout: Layout, index: Number) -> Bool {
   link.start == layout.start(index) and link.end - link.start == layout.size_of(index)
@@ -59,8 +60,8 @@ pub fn Guide.link<E>(
 ) -> List<(Candidate, Link)> {
   require candidates.all(candidate => {
     candidate.index < original.blocks.size
-      and candidate.piece.size == original.layout.size_of(candidate.index)
-      and candidate.piece.start + candidate.piece.size <= bytes.size
+      and candidate.piece.size() == original.layout.size_of(candidate.index)
+      and candidate.piece.end <= bytes.size
   })
 
   // Each block is written whole, and at its own offset.

@@ -1,7 +1,7 @@
 import ./samples { guide_of, manifest_of, noise }
 
 fn count_linked(original: Manifest, guide: Guide, bytes: [u8]) -> Size {
-  pieces = hashing.cut(bytes.size, 64)
+  pieces = stretch.cut(bytes.size, 64)
   candidates = List.filled_by(pieces.size, index => Candidate { index, piece: pieces[index] })
   guide.link(original, each(hashing.Method.all), bytes, candidates, _ => {}).size
 }

@@ -5,6 +5,7 @@
 // vectors they're slower, so the two are timed.
 import sha256 { Sha256 }
 import ./sha_spec { round_constants }
+import ./stretch { Stretch }
 
 pub type Method = one_by_one | side_by_side
 
@@ -18,7 +19,7 @@ const step_size = 64
 
 pub fn Method.fastest() -> Method {
   bytes = List.filled(lanes * 4096, u8(0))
-  pieces = cut(bytes.size, 4096)
+  pieces = stretch.cut(bytes.size, 4096)
   var best = Method.one_by_one, best_time = 1h
   for _ in 0..3 {
     for method in Method.all {
@@ -32,26 +33,7 @@ pub fn Method.fastest() -> Method {
   best
 }
 
-pub data Piece { start: Size, size: Size }
-
-pub fn Piece.of(self, bytes: [u8]) -> [u8] {
-  from bytes
-  require @start + @size <= bytes.size
-
-  bytes[@start..@start + @size]
-}
-
-// Cuts 0..total into pieces of one size, of which the last may be shorter.
-pub fn cut(total: Size, size: Size) -> List<Piece> {
-  require size > 0
-
-  List.filled_by(total.ceil_div(size), n => Piece {
-    start: n * size,
-    size: min(size, total - n * size),
-  })
-}
-
-pub fn digests(method: Method, bytes: [u8], pieces: [Piece]) -> List<[u8; 32]> {
+pub fn digests(method: Method, bytes: [u8], pieces: [Stretch]) -> List<[u8; 32]> {
   var hashes = List.filled(pieces.size, Sha256())
   add_each(method, edit hashes, bytes, pieces)
   hashes.map(hash => hash.digest())
@@ -70,8 +52,8 @@ pub spec fn is_added(before: Sha256, bytes: [u8], after: Sha256) -> Bool {
 }
 
 // Adds each piece of `bytes` to a hash of its own, which has had a multiple of 64 bytes so far.
-pub fn add_each(method: Method, edit hashes: [Sha256], bytes: [u8], pieces: [Piece]) {
-  require hashes.size == pieces.size, pieces.all(piece => piece.start + piece.size <= bytes.size)
+pub fn add_each(method: Method, edit hashes: [Sha256], bytes: [u8], pieces: [Stretch]) {
+  require hashes.size == pieces.size, pieces.all(piece => piece.end <= bytes.size)
   claim if std_follows_spec() {
     every n, piece in pieces { is_added((old hashes)[n], piece.of(bytes), hashes[n]) }
   }
@@ -97,21 +79,21 @@ pub fn add_each(method: Method, edit hashes: [Sha256], bytes: [u8], pieces: [Pie
 }
 
 // Returns the end of the group of pieces from `first` that can be hashed side by side.
-fn group_end(pieces: [Piece], first: Size) -> Size {
+fn group_end(pieces: [Stretch], first: Size) -> Size {
   require first < pieces.size
   claim first < result <= min(first + lanes, pieces.size)
-  claim every n in first..result { pieces[n].size == pieces[first].size }
+  claim every n in first..result { pieces[n].size() == pieces[first].size() }
 
   limit = min(first + lanes, pieces.size)
   for n in first + 1..limit {
-    if pieces[n].size != pieces[first].size { return n }
+    if pieces[n].size() != pieces[first].size() { return n }
   }
 
   limit
 }
 
-fn add_one_by_one(edit hashes: [Sha256], bytes: [u8], pieces: [Piece]) {
-  require hashes.size == pieces.size, pieces.all(piece => piece.start + piece.size <= bytes.size)
+fn add_one_by_one(edit hashes: [Sha256], bytes: [u8], pieces: [Stretch]) {
+  require hashes.size == pieces.size, pieces.all(piece => piece.end <= bytes.size)
   claim every n, piece in pieces { is_added((old hashes)[n], piece.of(bytes), hashes[n]) }
 
   for n, piece in pieces { add(edit hashes[n], piece.of(bytes)) }
@@ -204,11 +186,9 @@ pub fn resume(state: State, size: Size) -> Sha256 {
 }
 
 // A spare lane hashes the first piece again.
-fn add_side_by_side(edit hashes: [Sha256], bytes: [u8], pieces: [Piece]) {
+fn add_side_by_side(edit hashes: [Sha256], bytes: [u8], pieces: [Stretch]) {
   require hashes.size == pieces.size, 0 < pieces.size <= lanes
-  require pieces.all(
-    piece => piece.size == pieces[0].size and piece.start + piece.size <= bytes.size
-  )
+  require pieces.all(piece => piece.size() == pieces[0].size() and piece.end <= bytes.size)
   claim if std_follows_spec() {
     every n, piece in pieces { is_added((old hashes)[n], piece.of(bytes), hashes[n]) }
   }
@@ -223,7 +203,7 @@ fn add_side_by_side(edit hashes: [Sha256], bytes: [u8], pieces: [Piece]) {
     set_lane(edit states, lane, state_of(hash))
   }
 
-  size = pieces[0].size.round_down(step_size)
+  size = pieces[0].size().round_down(step_size)
   compress(edit states, bytes, starts, size)
   for lane, piece in pieces {
     invariant every n in lane..pieces.size { hashes[n] == (old hashes)[n] }
@@ -247,23 +227,23 @@ inline fn set_lane(edit rows: [Row; 8], lane: Size, state: State) {
 }
 
 // Returns `before` with a piece added, given the state after the piece's whole steps.
-fn finish_piece(before: Sha256, state: State, bytes: [u8], piece: Piece) -> Sha256 {
-  require before.size() % step_size == 0, piece.start + piece.size <= bytes.size
+fn finish_piece(before: Sha256, state: State, bytes: [u8], piece: Stretch) -> Sha256 {
+  require before.size() % step_size == 0, piece.end <= bytes.size
   proved require state
-    == sha_spec.after_steps(state_of(before), bytes, piece.start, piece.size / 64)
+    == sha_spec.after_steps(state_of(before), bytes, piece.start, piece.size() / 64)
   claim if std_follows_spec() { is_added(before, piece.of(bytes), result) }
 
-  size = piece.size.round_down(step_size)
+  size = piece.size().round_down(step_size)
   var hash = resume(state, before.size() + size)
   prove every input: List<u8> {
-    if std_follows_spec() and before.has_input(input) and input.size + piece.size <= max_input {
+    if std_follows_spec() and before.has_input(input) and input.size + piece.size() <= max_input {
       hash.has_input(input + bytes[piece.start..piece.start + size])
     }
   } by {
-    std_follows_steps(state_of(before), input, bytes, piece.start, piece.size / 64)
+    std_follows_steps(state_of(before), input, bytes, piece.start, piece.size() / 64)
   }
 
-  add(edit hash, bytes[piece.start + size..piece.start + piece.size])
+  add(edit hash, bytes[piece.start + size..piece.end])
 
   hash
 }

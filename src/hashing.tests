@@ -4,18 +4,17 @@ test "each hash is the one that std gives, by either method" (seed: u32, method:
   var rng = random.new(seed)
   bytes = rng.bytes(1000)
   usual_size = rng.below(300)
-  pieces = List.filled_by(rng.below(40), _ => Piece {
-    start: rng.below(700),
-    size: if rng.chance(0.05) { rng.below(300) } else { usual_size },
-  })
+  pieces = List.filled_by(
+    rng.below(40),
+    _ => Stretch.sized(rng.below(700), if rng.chance(0.05) { rng.below(300) } else { usual_size }),
+  )
 
   heads = pieces.map(_ => rng.bytes(64 * rng.below(3)))
   var hashes = List.filled(pieces.size, Sha256())
   for n, head in heads { hashes[n].add(head) }
   add_each(method, edit hashes, bytes, pieces)
   for n, piece in pieces {
-    expect hashes[n].digest()
-      == sha256.sha256(concat([heads[n], bytes[piece.start..piece.start + piece.size]]))
+    expect hashes[n].digest() == sha256.sha256(concat([heads[n], bytes[piece.start..piece.end]]))
   }
 }
 

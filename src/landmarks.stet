@@ -7,7 +7,7 @@
 //
 // Landmarks are saved in sidecars, so what makes a mark or a key is part of that format.
 import masks
-import ./rolling { Stretch }
+import ./stretch { Stretch, is_in }
 
 pub const window_size = 1024
 
@@ -225,16 +225,14 @@ spec fn holds_a_mark(all_marks: [Size], at: Int, size: Int) -> Bool {
 // Returns the offsets below `end` at which a block of this size would hold none of these marks.
 pub fn unmarked(all_marks: [Size], size: Size, end: Size) -> List<Stretch> {
   // No offset is passed over unless a block there would hold a mark.
-  claim every at in 0..end {
-    rolling.is_in(result, at) or holds_a_mark(all_marks, at, size)
-  }
+  claim every at in 0..end { is_in(result, at) or holds_a_mark(all_marks, at, size) }
 
   var stretches = List<Stretch>(), start: Size = 0
   if size >= window_size {
     for mark in all_marks {
       // Each offset before `start` has been kept or ruled out.
       invariant every at in 0..min(start, end) {
-        rolling.is_in(stretches, at) or holds_a_mark(all_marks, at, size)
+        is_in(stretches, at) or holds_a_mark(all_marks, at, size)
       }
 
       first_holder = min(mark + window_size - size, end)

@@ -1,8 +1,9 @@
 // What a sidecar says about the original file: how it's cut into blocks, and their checksums.
 import sha256
-import ./hashing { Piece }
+import ./hashing
 import ./parity { Count, max_blocks }
 import ./rolling
+import ./stretch { Stretch }
 
 pub const max_block_size = 1 << 30
 
@@ -39,8 +40,8 @@ pub fn Layout.start(self, index: Count) -> Size { min(index * @block_size, @file
 pub fn Layout.size_of(self, index: parity.Number) -> Size { @start(index + 1) - @start(index) }
 
 // How many bytes of a band a block has.
-pub fn Layout.size_in_band(self, index: parity.Number, band: Piece) -> Size {
-  (@size_of(index) - band.start).clamp(0, band.size)
+pub fn Layout.size_in_band(self, index: parity.Number, band: Stretch) -> Size {
+  (@size_of(index) - band.start).clamp(0, band.size())
 }
 
 // Fills a row with a band of the block that `read` has at `offset`. For parity, the last block is
@@ -49,7 +50,7 @@ pub fn Layout.read_band<E>(
   self,
   index: parity.Number,
   offset: Size,
-  band: Piece,
+  band: Stretch,
   edit row: [u8],
   read: fn(Size, edit [u8]) fails E,
 ) {
@@ -63,7 +64,7 @@ pub type Hash = [u8; 16]
 
 pub fn hash_of(bytes: [u8]) -> Hash { first_half(sha256.sha256(bytes)) }
 
-pub fn hashes_of(method: hashing.Method, bytes: [u8], pieces: [Piece]) -> List<Hash> {
+pub fn hashes_of(method: hashing.Method, bytes: [u8], pieces: [Stretch]) -> List<Hash> {
   hashing.digests(method, bytes, pieces).map(first_half)
 }
 
@@ -81,7 +82,7 @@ pub fn fingerprints(
   blocks: [u8],
   block_size: BlockSize,
 ) -> List<Fingerprint> {
-  hashes = hashes_of(method, blocks, hashing.cut(blocks.size, block_size))
+  hashes = hashes_of(method, blocks, stretch.cut(blocks.size, block_size))
   List.filled_by(hashes.size, n => Fingerprint {
     rolling: rolling.checksum(blocks.chunk_up_to(n, block_size)),
     hash: hashes[n],

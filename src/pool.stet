@@ -5,7 +5,7 @@ import system { Stat }
 import ./copies { Copies }
 import ./disk
 import ./inputs { Input }
-import ./rolling { Stretch }
+import ./stretch { Stretch }
 
 // `stats` has each file as it was when it was opened.
 pub type Pool { pub readonly copies: Copies, files: List<io.File>, stats: List<Stat> }
@@ -29,7 +29,7 @@ pub fn open(paths: [Path]) -> Pool {
 pub fn Pool.inputs(self) -> List<Input> { @files.map(file => inputs.of_file(file)) }
 
 pub fn Pool.read(self, at: Size, edit buffer: [u8]) {
-  @copies.each_share(Stretch { start: at, end: at + buffer.size }, (position, share) => {
+  @copies.each_share(Stretch.sized(at, buffer.size), (position, share) => {
     offset = share.start - @copies.extent(position).start
     disk.read(@files[position], offset, edit buffer[share.start - at..share.end - at])
   })

@@ -9,11 +9,12 @@ import sha256
 import tasks
 import ./disk
 import ./guide { Guide }
-import ./hashing { Piece }
+import ./hashing
 import ./landmarks { Landmark }
 import ./manifest { BlockSize, Fingerprint, Layout, Manifest }
 import ./parity
 import ./records
+import ./stretch { Stretch }
 import ./workers { Resources }
 
 fn guide_start(layout: Layout, parity_count: parity.Count) -> Size {
@@ -140,7 +141,7 @@ type Plan {
   jobs: List<Job>,
 }
 
-type Job = fingerprint(Piece) | encode(Piece)
+type Job = fingerprint(Stretch) | encode(Stretch)
 
 fn Plan.new(layout: Layout, numbers: [parity.Number], resources: Resources) -> Plan {
   encoder = parity.Encoder(numbers, parity.consecutive(0, layout.block_count()))
@@ -163,7 +164,7 @@ fn Plan.new(layout: Layout, numbers: [parity.Number], resources: Resources) -> P
   if numbers.is_empty() { encoding.clear() }
 
   stride = resources.batch_blocks(layout.block_size) * layout.block_size
-  fingerprinting = hashing.cut(layout.file_size, stride).map(batch => Job.fingerprint(batch))
+  fingerprinting = stretch.cut(layout.file_size, stride).map(batch => Job.fingerprint(batch))
 
   // Reading in order brings a file into the cache for the bands. If it won't fit there, they all
   // have to start at once, with one helper left for the fingerprints.
@@ -176,8 +177,8 @@ fn Plan.help<E>(self, read: fn(Size, edit [u8]) fails E, output: disk.Output) {
   while @jobs.get(Jobs.next()) is some(job) {
     match job {
       :fingerprint(batch) => {
-        buffer.grow_to(batch.size, 0)
-        edit blocks = buffer[..batch.size]
+        buffer.grow_to(batch.size(), 0)
+        edit blocks = buffer[..batch.size()]
         Pass.fingerprints.read(batch.start, edit blocks, read)
         size = @layout.block_size
         Gathered.add_batch(batch.start, Batch {
@@ -223,17 +224,17 @@ fn hash_pieces(block_size: BlockSize) {
 fn write_band<E>(
   layout: Layout,
   encoder: parity.Encoder,
-  band: Piece,
+  band: Stretch,
   read: fn(Size, edit [u8]) fails E,
   output: disk.Output,
 ) {
-  rows = encoder.encode(band.size, (index, edit row) => {
+  rows = encoder.encode(band.size(), (index, edit row) => {
     layout.read_band(index, layout.start(index), band, edit row, (at, edit buffer) => {
       Pass.parity.read(at, edit buffer, read)
     })
   })
 
-  for position, row in rows.chunks(band.size) {
+  for position, row in rows.chunks(band.size()) {
     output.write(record_start(layout, position) + records.parity_start + band.start, row)
   }
 }
@@ -255,7 +256,7 @@ fn seal(original: Manifest, numbers: [parity.Number], resources: Resources, outp
     start = record_start(layout, job * per_batch)
     buffer.grow_to(batch.size * size, 0)
     output.read(start, edit buffer[..batch.size * size])
-    pieces = List.filled_by(batch.size, n => Piece { start: n * size, size: hashed_size })
+    pieces = List.filled_by(batch.size, n => Stretch.sized(n * size, hashed_size))
     for n, number in batch {
       edit record = buffer[n * size..][..hashed_size]
       changed = records.frame_parity(owner, number, edit record)

@@ -2,10 +2,11 @@
 import cores
 import ./chain { Link, Part }
 import ./guide { Candidate, Guide }
-import ./hashing { Piece }
+import ./hashing
 import ./manifest { Layout, Manifest }
 import ./parity { Count, Number, max_blocks }
 import ./search { Places, Survey }
+import ./stretch { Stretch }
 import ./workers { Resources }
 
 pub type Outcome = complete | short_of_parity(Shortfall) | wrong_checksum
@@ -115,7 +116,7 @@ fn link_found<E: Copy>(
   indexes = found_blocks(survey.places).filter(index => not written.has(layout.start(index)))
   per_batch = resources.batch_blocks(layout.block_size)
   batches = workers.map(resources.cores, indexes.size.ceil_div(per_batch), (edit buffer, job) => {
-    var candidates = List<Candidate>(), pieces = Map<(Size, Size), Piece>(), end = 0
+    var candidates = List<Candidate>(), pieces = Map<(Size, Size), Stretch>(), end = 0
     for index in indexes.chunk_up_to(job, per_batch) {
       offset = survey.places[index] else panic("only found blocks are read")
       size = layout.size_of(index)
@@ -124,7 +125,7 @@ fn link_found<E: Copy>(
       if not pieces.has((offset, size)) {
         buffer.grow_to(end + size, 0)
         read(offset, edit buffer[end..end + size])
-        pieces[(offset, size)] = Piece { start: end, size }
+        pieces[(offset, size)] = Stretch.sized(end, size)
         end += size
       }
 
@@ -158,10 +159,10 @@ fn link_lost<E: Copy>(
     read_parity,
     lost.map(index => guide.link_before(layout, index)),
     (edit links, band, rows) => {
-      pieces = List.filled_by(lost.size, n => Piece {
-        start: n * band.size,
-        size: layout.size_in_band(lost[n], band),
-      })
+      pieces = List.filled_by(
+        lost.size,
+        n => Stretch.sized(n * band.size(), layout.size_in_band(lost[n], band)),
+      )
 
       links =
         chain.hash_each(resources.hashing, links, rows, pieces).map(hashed => hashed.write(write))
@@ -179,7 +180,7 @@ fn solve_bands<S: Owned, E: Copy>(
   read: concurrent fn(Size, edit [u8]) fails E,
   read_parity: concurrent fn(Number, Size, edit [u8]) fails E,
   take initial: S,
-  add: concurrent fn(edit S, Piece, [u8]) fails E,
+  add: concurrent fn(edit S, Stretch, [u8]) fails E,
 ) -> S {
   if numbers.is_empty() { return initial }
 
@@ -190,7 +191,7 @@ fn solve_bands<S: Owned, E: Copy>(
     initial,
     band => {
       rows = solver.solve(
-        band.size,
+        band.size(),
         (index, edit row) => {
           offset = places[index] else panic("only found blocks are read")
           layout.read_band(index, offset, band, edit row, read)
@@ -225,8 +226,8 @@ fn solve<E: Copy>(
     empty,
     (edit blocks, band, rows) => {
       for n in 0..count {
-        row = rows.chunk(skipped + n, band.size)
-        blocks[n * layout.block_size + band.start..][..band.size].copy_from(row)
+        row = rows.chunk(skipped + n, band.size())
+        blocks[n * layout.block_size + band.start..][..band.size()].copy_from(row)
       }
     },
   )

@@ -19,9 +19,9 @@ fn read_from(bytes: [u8], at: Size, edit buffer: [u8]) {
 locked port Mended = samples.Canvas
 
 fn expect_link_for_each_block(links: [Link], layout: Layout) {
-  var pieces = links.map(link => Piece { start: link.start, size: link.end - link.start })
+  var pieces = links.map(link => Stretch { start: link.start, end: link.end })
   pieces.dedup()
-  expect pieces == hashing.cut(layout.file_size, layout.block_size)
+  expect pieces == stretch.cut(layout.file_size, layout.block_size)
 }
 
 // Searches and rebuilds, with a guide and parity that were made for these files.

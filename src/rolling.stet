@@ -1,6 +1,7 @@
 // A 64-bit CRC that can slide over bytes, at the same cost for a window of any size.
 import crc
 import parallel
+import ./stretch { Stretch, is_in }
 
 // A primitive polynomial, with its bits reversed. It's deliberately not a standard one, since all
 // records of one size that end in their own CRC have the same checksum by that CRC.
@@ -42,13 +43,6 @@ inline fn Window.roll(self, sum: u64, left: u8, entered: u8) -> u64 {
 // For each checksum, the first offsets at which a window has it.
 pub type Hits = Map<u64, List<Size>>
 
-// The offsets in start..end.
-pub data Stretch { start: Size, end: Size }
-
-pub spec fn is_in(stretches: [Stretch], at: Int) -> Bool {
-  any stretch in stretches { stretch.start <= at < stretch.end }
-}
-
 // Tries the window at each offset of some rising stretches of `bytes`. `wanted` has the checksums
 // to look for, each with the most offsets to return for it. A window that only repeats the one
 // before it, in a run of one byte, may be left out.
@@ -61,7 +55,7 @@ pub fn Window.slide(self, bytes: [u8], stretches: [Stretch], wanted: Map<u64, Si
   filter = Filter(wanted)
   for stretch in stretches.flat_map(whole => @without_repeats(bytes, whole)) {
     // A long stretch is shared with any idle cores, as when the copy has only one span.
-    length = stretch.end - stretch.start
+    length = stretch.size()
     parts = if length >= max(@size, min_shared) { shared_parts } else { 1 }
     found = parallel.filled_by(parts, part => {
       (start, end) = (length * part / parts, length * (part + 1) / parts)

@@ -12,11 +12,11 @@
 import ./chain { Link, Part }
 import ./copies { Copies }
 import ./guide { Candidate, Guide }
-import ./hashing { Piece }
 import ./landmarks
 import ./manifest { Hash, Manifest, hash_of, hashes_of }
 import ./parity { Number }
-import ./rolling { Stretch }
+import ./rolling
+import ./stretch { Stretch }
 import ./workers { Resources }
 
 // How many of a rolling checksum's matches are always hashed, beyond one for each of its blocks.
@@ -138,7 +138,7 @@ fn Wanted.share_of(self, batch: Batch, share: Stretch, copy_end: Size) -> Batch 
   Batch {
     bytes,
     start: share.start,
-    size: share.end - share.start,
+    size: share.size(),
     marks: if marks.size < limit { marks } else { none },
   }
 }
@@ -168,8 +168,11 @@ fn Wanted.read_batch<E>(
   read_size = @resources.read_size()
   for at in 0..buffer.size by read_size {
     end = min(at + read_size, buffer.size)
-    part = Stretch { start: max(start + at, unread.start), end: start + end }
-    if part.start < part.end { read_stretch(part, edit buffer[part.start - start..], read) }
+    unread_at = max(at, unread.start - start)
+    if unread_at < end {
+      part = Stretch { start: start + unread_at, end: start + end }
+      read_stretch(part, edit buffer[unread_at..], read)
+    }
 
     first = max(at - landmarks.window_size + 1, 0)
     for mark in landmarks.marks(
@@ -185,7 +188,7 @@ fn Wanted.read_batch<E>(
 }
 
 fn read_stretch<E>(part: Stretch, edit buffer: [u8], read: fn(Size, edit [u8]) fails E) {
-  read(part.start, edit buffer[..part.end - part.start])
+  read(part.start, edit buffer[..part.size()])
 }
 
 // Beyond this many marks, or blocks that they lead to, it's cheaper to slide over the bytes.
@@ -202,7 +205,7 @@ fn Findings.add_span<E>(
   write: fn(Part) fails E,
 ) {
   require stride > 0
-  proved require (span.end - span.start) % stride == 0
+  proved require span.size() % stride == 0
 
   // No byte is read twice, and less than a block is read past the span's end.
   claim before Wanted.read_batch(_, unread, _, _) {
@@ -232,7 +235,7 @@ fn Findings.add_span<E>(
 }
 
 fn Findings.add_batch<E>(edit self, wanted: Wanted, batch: Batch, write: fn(Part) fails E) {
-  offsets = Stretch { start: batch.start, end: batch.start + batch.size }
+  offsets = Stretch.sized(batch.start, batch.size)
   wanted.copies.each_share(offsets, (position, share) => {
     extent = wanted.copies.extent(position)
     @add_share(wanted, wanted.share_of(batch, share, extent.end), extent.start, write)
@@ -305,7 +308,7 @@ fn Findings.follow_landmarks<E>(
       if fits
           and @within.seen[index] is none
           and batch.start + start != origin + layout.start(index) {
-        candidates.push(Candidate { index, piece: Piece { start, size } })
+        candidates.push(Candidate { index, piece: Stretch.sized(start, size) })
       }
     }
 
@@ -333,8 +336,8 @@ fn Findings.in_place_candidates(
     index = Number(start / layout.block_size)
     if @within.seen[wanted.first_twins[index]] is some(offset) and offset < origin { continue }
 
-    piece = Piece { start: start - first, size: layout.size_of(index) }
-    bytes = batch.bytes.slice(piece.start, piece.start + piece.size) else continue
+    piece = Stretch.sized(start - first, layout.size_of(index))
+    bytes = batch.bytes.slice(piece.start, piece.end) else continue
     is_likely = if landmark_of(wanted.guide, index) is some(landmark) {
       landmarks.key_at(bytes, landmark.offset) == landmark.key
     } else {
@@ -453,7 +456,7 @@ pub fn find_blocks<E: Copy>(
     copies.total_size().ceil_div(span),
     () => (Findings(original.blocks.size), List<u8>()),
     (edit worker, job) => {
-      offsets = Stretch { start: job * span, end: (job + 1) * span }
+      offsets = Stretch.sized(job * span, span)
       worker.0.add_span(wanted, offsets, stride, edit worker.1, read, write)
     },
     worker => worker.0,
@@ -488,7 +491,7 @@ type Tail { index: Number, offset: Size }
 // first saves sliding that window.
 fn find_tail<E>(original: Manifest, extent: Stretch, read: fn(Size, edit [u8]) fails E) -> Tail? {
   size = original.layout.file_size % original.layout.block_size
-  if size == 0 or size > extent.end - extent.start { return none }
+  if size == 0 or size > extent.size() { return none }
 
   tail = Tail { index: Number(original.blocks.size - 1), offset: extent.end - size }
   var bytes = List.filled(size, u8(0))

@@ -4,12 +4,13 @@ import io
 import sha256
 import ./disk
 import ./guide { Guide }
-import ./hashing { Piece }
+import ./hashing
 import ./inputs { Input }
 import ./manifest { Hash, Layout, Manifest }
 import ./parity
 import ./records { Shard, marker }
 import ./shards
+import ./stretch { Stretch }
 import ./workers { Resources }
 
 // A body that runs past a marker either holds it or has a damaged size, and only its hash can
@@ -138,9 +139,9 @@ fn scan(file: io.File, position: Size, resources: Resources) -> List<Found> {
 // `bytes` has what's at these places, end to end.
 fn decode_batch(places: [Stored], bytes: [u8], method: hashing.Method) -> List<Found> {
   size = bytes.size / places.size
-  pieces = List.filled_by(places.size, n => Piece {
-    start: n * size,
-    size: records.hashed_size(bytes.chunk(n, size)) else 0,  // Decoding will refuse it.
+  pieces = List.filled_by(places.size, n => {
+    hashed_size = records.hashed_size(bytes.chunk(n, size)) else 0  // Decoding will refuse it.
+    Stretch.sized(n * size, hashed_size)
   })
 
   var found = List<Found>()
@@ -228,10 +229,10 @@ fn stated_end(file: io.File, file_size: Size, start: Size) -> Size? {
 // they're read a piece at a time.
 fn is_hash_right(file: io.File, start: Size, end: Size, resources: Resources) -> Bool {
   var hash = sha256.Sha256(), saved = [u8(0); records.hash_size], buffer = List<u8>()
-  for piece in hashing.cut(end - start - saved.size, resources.read_size()) {
-    buffer.grow_to(piece.size, 0)
-    disk.read(file, start + piece.start, edit buffer[..piece.size])
-    hash.add(buffer[..piece.size])
+  for piece in stretch.cut(end - start - saved.size, resources.read_size()) {
+    buffer.grow_to(piece.size(), 0)
+    disk.read(file, start + piece.start, edit buffer[..piece.size()])
+    hash.add(buffer[..piece.size()])
   }
 
   disk.read(file, end - saved.size, edit saved)
@@ -239,10 +240,10 @@ fn is_hash_right(file: io.File, start: Size, end: Size, resources: Resources) ->
 }
 
 fn find_markers(file: io.File, size: Size, resources: Resources) -> List<Size> {
-  pieces = hashing.cut(size, resources.read_size())
+  pieces = stretch.cut(size, resources.read_size())
   markers = workers.map(resources.cores, pieces.size, (edit buffer, job) => {
     start = pieces[job].start
-    read_size = min(pieces[job].size + marker.size - 1, size - start)
+    read_size = min(pieces[job].size() + marker.size - 1, size - start)
     buffer.grow_to(read_size, 0)
     disk.read(file, start, edit buffer[..read_size])
     buffer[..read_size].find_all_bytes(marker).map(at => Size(start + at))

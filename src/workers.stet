@@ -1,8 +1,9 @@
 // Sharing a long job among the cores.
 import cores
 import unix { Machine }
-import ./hashing { Piece }
+import ./hashing
 import ./rows { chunk_size }
+import ./stretch { Stretch }
 
 pub type Count = Int where 1 <= it <= 256
 
@@ -50,7 +51,7 @@ pub fn Resources.batch_blocks(self, block_size: Size) -> Size {
 // Cuts a block into bands, for work that has this many rows of a band in memory. Narrow bands save
 // memory, but each takes a small read from every block. So a file that isn't cached gets a band for
 // each core, if those fit in memory, and they go through it together.
-pub fn Resources.bands(self, block_size: Size, rows: Size) -> List<Piece> {
+pub fn Resources.bands(self, block_size: Size, rows: Size) -> List<Stretch> {
   require block_size > 0, rows > 0
 
   widest = max(@row_memory / (rows * @cores), chunk_size).round_down(chunk_size)
@@ -60,7 +61,7 @@ pub fn Resources.bands(self, block_size: Size, rows: Size) -> List<Piece> {
     width = min(width, max(fitting, @batch_size / 1024).round_up(chunk_size))
   }
 
-  hashing.cut(block_size, width)
+  stretch.cut(block_size, width)
 }
 
 // Hands out the numbers from 0, each once.

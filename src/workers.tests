@@ -19,7 +19,7 @@ test "a map's results are in order" {
 test "a terabyte's parity isn't all in memory at once" with Machine = FakeMachine {} {
   resources = Resources.for_file(1 << 40)
   rows = 32768 / 20
-  expect resources.bands(32 << 20, rows)[0].size * rows * resources.cores < 8 << 30
+  expect resources.bands(32 << 20, rows)[0].size() * rows * resources.cores < 8 << 30
 }
 
 test "bands cover a block, and fit in the memory that's free" (seed: u32)
@@ -30,8 +30,8 @@ test "bands cover a block, and fit in the memory that's free" (seed: u32)
   (block_size, rows) = (64 * rng.between(1, 1 << 20), rng.between(1, 32768))
   resources = Resources { ..Resources.for_file(32768 * block_size), cores: rng.between(1, 8) }
   bands = resources.bands(block_size, rows)
-  expect bands.sum(band => band.size) == block_size
+  expect bands.sum(band => band.size()) == block_size
 
   // In a repair, a core has two sets of rows in hand, and up to three that wait to be written.
-  expect bands.all(band => 5 * band.size * rows * resources.cores <= available)
+  expect bands.all(band => 5 * band.size() * rows * resources.cores <= available)
 }
