@@ -9,8 +9,8 @@ import tasks
 import unicode
 import unix { FileInfo, Metadata }
 import ./access { Access }
+import ./byte_runs { run_at_start }
 import ./inputs { Input }
-import ./rolling
 
 // How long an output's bytes may wait before they're sent to the disk.
 const sync_interval = 1ms
@@ -193,7 +193,7 @@ pub fn Output.write(self, at: Size, bytes: [u8]) {
 
   claim before Disk.write_at(_, offset, data) { offset == at and data == bytes }
 
-  if rolling.run_at_start(bytes, 0) == bytes.size { return }
+  if run_at_start(bytes, 0) == bytes.size { return }
   @file.write_at(at, bytes) catch reason { fail @unwritable(reason) }
   _ = tasks.yield_now()  // The task of `while_syncing` may be waiting for this thread.
 }

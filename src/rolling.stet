@@ -1,6 +1,7 @@
 // A 64-bit CRC that can slide over bytes, at the same cost for a window of any size.
 import crc
 import parallel
+import ./byte_runs { is_run, run_at_end, run_at_start }
 import ./stretch { Stretch, is_in }
 
 // A primitive polynomial, with its bits reversed. It's deliberately not a standard one, since all
@@ -72,10 +73,6 @@ pub fn Window.slide(self, bytes: [u8], stretches: [Stretch], wanted: Map<u64, Si
   hits
 }
 
-spec fn is_run(bytes: [u8], start: Int, end: Int) -> Bool {
-  0 <= start < end <= bytes.size and every at in start..end { bytes[at] == bytes[start] }
-}
-
 // Splits a stretch around the runs of one byte that are longer than the window and aren't short,
 // and keeps just the first window of each. Such a run has to cover an offset that's probed.
 fn Window.without_repeats(self, bytes: [u8], stretch: Stretch) -> List<Stretch> {
@@ -106,23 +103,6 @@ fn Window.without_repeats(self, bytes: [u8], stretch: Stretch) -> List<Stretch> 
 
   if start < stretch.end { parts.push(Stretch { start, end: stretch.end }) }
   parts
-}
-
-// Returns where the run of this byte at the start of `bytes` ends.
-pub simd fn run_at_start(bytes: [u8], byte: u8) -> Size {
-  claim result <= bytes.size and every at in 0..result { bytes[at] == byte }
-  claim result == bytes.size or bytes[result] != byte
-
-  for at in 0..bytes.size {
-    if bytes[at] != byte { return at }
-  }
-
-  bytes.size
-}
-
-// Returns where the run of this byte at the end of `bytes` starts.
-fn run_at_end(bytes: [u8], byte: u8) -> Size {
-  if bytes.find_last_where(other => other != byte) is some(at) { at + 1 } else { 0 }
 }
 
 // Tries the offsets in start..end, and returns each lane's hits. A lane follows the one before it.
