@@ -63,6 +63,37 @@ fn search(
   ]
 }
 
+// Checks each block's place against a plain search of one copy after another.
+fn expect_pooled(file: [u8], pieces: [List<u8>], batch_size: Size, block_size: BlockSize) {
+  joined = pieces.flatten()
+  guide: Guide? = samples.guide_of(file, block_size)
+  for known in [none, guide] {
+    places = survey_all(manifest_of(file, block_size), known, pieces, batch_size)
+    for index, block in file.chunks(block_size) {
+      if places[index] is some(offset) { expect joined[offset..].starts_with(block) }
+      position = pieces.find_where(piece => piece.contains(block)) else {
+        expect (places[index] is not none) == joined.contains(block)
+        continue
+      }
+
+      piece = pieces[position]
+      offset = (places[index] else panic("a copy has it")) - pieces[..position].flatten().size
+      expect piece.slice(offset, offset + block.size) == block
+      if piece.slice(block_size * index, block_size * index + block.size) == block {
+        expect offset == block_size * index
+      } else if block.size < block_size and piece.ends_with(block) {
+        expect offset == piece.size - block.size
+      } else if file.chunks(block_size).list().count(other => other == block) == 1 {
+        expect offset == piece.find_bytes(block)
+      }
+    }
+  }
+}
+
+fn expect_exact(file: [u8], damaged: [u8], batch_size: Size, block_size: BlockSize) {
+  expect_pooled(file, [copy damaged], batch_size, block_size)
+}
+
 test "a block is found exactly when the copy has its bytes somewhere" (seed: u32) {
   var rng = random.new(seed)
   file = samples.awkward_file(edit rng)
@@ -144,22 +175,6 @@ test "blocks are found where marks are everywhere, or many blocks have one landm
   expect_exact(file, concat(["x", file]), each(1, 1 << 20), 2048)
 }
 
-fn expect_exact(file: [u8], damaged: [u8], batch_size: Size, block_size: BlockSize) {
-  for places in search(file, damaged, batch_size, block_size) {
-    for index, block in file.chunks(block_size) {
-      expect (places[index] is not none) == damaged.contains(block)
-      if places[index] is some(offset) { expect damaged[offset..].starts_with(block) }
-      if damaged.slice(block_size * index, block_size * index + block.size) == block {
-        expect places[index] == block_size * index
-      } else if block.size < block_size and damaged.ends_with(block) {
-        expect places[index] == damaged.size - block.size
-      } else if file.chunks(block_size).list().count(other => other == block) == 1 {
-        expect places[index] == damaged.find_bytes(block).map(at => Size(at))
-      }
-    }
-  }
-}
-
 test "every block is found after a shift of any size, across the edges of batches" {
   file = noise(3 * 64 + 10)
   for shift in 0..140 {
@@ -229,33 +244,6 @@ test "blocks with the same rolling checksum are told apart" {
   damaged = concat(["x", blocks[5], blocks[4], blocks[3], blocks[1], blocks[0]])
   for places in search(blocks[..5].flatten(), damaged) {
     expect places == [257, 193, none, 129, 65]
-  }
-}
-
-// Checks each block's place against a plain search of one copy after another.
-fn expect_pooled(file: [u8], pieces: [List<u8>], batch_size: Size, block_size: BlockSize) {
-  joined = pieces.flatten()
-  guide: Guide? = samples.guide_of(file, block_size)
-  for known in [none, guide] {
-    places = survey_all(manifest_of(file, block_size), known, pieces, batch_size)
-    for index, block in file.chunks(block_size) {
-      if places[index] is some(offset) { expect joined[offset..].starts_with(block) }
-      position = pieces.find_where(piece => piece.contains(block)) else {
-        expect (places[index] is not none) == joined.contains(block)
-        continue
-      }
-
-      piece = pieces[position]
-      offset = (places[index] else panic("a copy has it")) - pieces[..position].flatten().size
-      expect piece.slice(offset, offset + block.size) == block
-      if piece.slice(block_size * index, block_size * index + block.size) == block {
-        expect offset == block_size * index
-      } else if block.size < block_size and piece.ends_with(block) {
-        expect offset == piece.size - block.size
-      } else if file.chunks(block_size).list().count(other => other == block) == 1 {
-        expect offset == piece.find_bytes(block)
-      }
-    }
   }
 }
 
