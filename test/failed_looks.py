@@ -1,17 +1,10 @@
 #!/usr/bin/env python3
 # Runs $PROGRAM with `-o -` under strace, which fails the calls by which it looks at files.
 import os
-import subprocess
 import sys
 from pathlib import Path
 
-
-def shell(line):
-    return subprocess.run(line, shell=True, capture_output=True, text=True)
-
-
-def all_files():
-    return {name: Path(name).read_bytes() for name in os.listdir()}
+from helpers import all_files, shell
 
 
 def under_strace(options, command):
@@ -29,7 +22,7 @@ if shell("strace -o /dev/null true").returncode != 0:
     Path(os.environ["SKIP_FILE"]).write_text("strace can't run here")
     sys.exit()
 
-shell('seq 1 200000 > numbers; "$PROGRAM" protect numbers -o side; cp numbers copy')
+shell('seq 1 200000 > numbers; mend protect numbers -o side; cp numbers copy')
 expect_refusal(
     "-e inject=readlinkat:error=EACCES",
     "repair copy side -o - >> copy",
@@ -43,7 +36,7 @@ expect_refusal(
 
 # Each call of each kind is failed in turn: alone, with the next, and with all that follow. The
 # system's errors don't all reach the program as they are, and some come out as "missing".
-shell('head -c 4000 numbers > small; "$PROGRAM" protect small -o small.mend')
+shell('head -c 4000 numbers > small; mend protect small -o small.mend')
 command = "repair small small.mend -o -"
 before = all_files()
 for call in ["readlinkat", "newfstatat", "fstat", "fstatfs", "openat", "openat2"]:

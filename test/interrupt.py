@@ -6,9 +6,10 @@ import subprocess
 import time
 from pathlib import Path
 
-program = os.environ["PROGRAM"]
+from helpers import mend, program
+
 Path("small").write_bytes(b"some bytes")
-subprocess.run([program, "protect", "small", "-o", "side"], check=True, capture_output=True)
+mend("protect small -o side")
 
 # This takes no room on the disk, and minutes to read.
 with open("huge", "wb") as file:

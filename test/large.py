@@ -3,16 +3,11 @@
 import hashlib
 import os
 import random
-import subprocess
 from pathlib import Path
 
+from helpers import mend
+
 rng = random.Random(1)
-
-
-def mend(command, code=0):
-    run = subprocess.run([os.environ["PROGRAM"], *command.split()], capture_output=True, text=True)
-    assert run.returncode == code, (command, run.returncode, run.stdout[-500:], run.stderr)
-    return run.stdout
 
 
 def expect_repair(original, damaged, block_size, lost):
@@ -20,10 +15,11 @@ def expect_repair(original, damaged, block_size, lost):
     Path("file").write_bytes(original)
     Path("copy").write_bytes(damaged)
     mend(f"protect file -o side -b {block_size} -p {lost - 1}")
-    report = mend("repair copy side -o fixed", code=1)
+    report = mend("repair copy side -o fixed", code=1).stdout.decode()
     assert "it needs 1 more parity block." in report, report[-500:]
     mend("protect file -o more" + report.split("-o MORE")[1])
-    assert hashlib.sha256(original).hexdigest() in mend("repair copy side more -o fixed")
+    report = mend("repair copy side more -o fixed").stdout.decode()
+    assert hashlib.sha256(original).hexdigest() in report
     assert Path("fixed").read_bytes() == original
     assert Path("copy").read_bytes() == damaged
     for name in ["file", "copy", "side", "more", "fixed"]:
@@ -77,6 +73,6 @@ for _ in range(25):
     damaged[at : at + rng.choice([0, 3000])] = rng.randbytes(rng.choice([0, 3000]))
 Path("copy").write_bytes(damaged)
 names = ["guided", "plain", "second"]
-assert len({mend(f"check file {name}") for name in names}) == 1
-assert len({mend(f"repair copy {name} -o {name}.fixed") for name in names}) == 1
+assert len({mend(f"check file {name}").stdout for name in names}) == 1
+assert len({mend(f"repair copy {name} -o {name}.fixed").stdout for name in names}) == 1
 assert all(Path(f"{name}.fixed").read_bytes() == original for name in names)

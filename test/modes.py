@@ -1,14 +1,13 @@
 #!/usr/bin/env python3
 # What $PROGRAM writes is as private as what it read.
 import os
-import subprocess
 from pathlib import Path
+
+from helpers import mend
 
 
 def mode_of_output(command):
-    subprocess.run(
-        [os.environ["PROGRAM"], *command.split(), "-o", "out"], check=True, capture_output=True
-    )
+    mend(f"{command} -o out")
     mode = os.stat("out").st_mode & 0o7777
     os.rename("out", "last")
     return f"{mode:o}"

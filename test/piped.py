@@ -7,14 +7,9 @@ import subprocess
 from pathlib import Path
 from subprocess import PIPE
 
+from helpers import mend, program
+
 rng = random.Random(1)
-program = os.environ["PROGRAM"]
-
-
-def mend(command, code=0, stdout=PIPE, stderr=PIPE):
-    run = subprocess.run([program, *command.split()], stdout=stdout, stderr=stderr)
-    assert run.returncode == code, (command, run.returncode, run.stderr)
-    return run
 
 
 def start_sending():

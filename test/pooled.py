@@ -6,20 +6,15 @@ import signal
 import subprocess
 from pathlib import Path
 
+from helpers import mend, program
+
 rng = random.Random(1)
-program = os.environ["PROGRAM"]
 
 
 def bytes_read():
     """Counts what this process and its finished children have read, if the system says."""
     stats = Path("/proc/self/io")
     return int(stats.read_text().split()[1]) if stats.exists() else 0
-
-
-def mend(command, code=0):
-    run = subprocess.run([program, *command.split()], capture_output=True, text=True)
-    assert run.returncode == code, (command[:200], run.returncode, run.stdout[-500:], run.stderr)
-    return run.stdout + run.stderr
 
 
 def split(whole):
@@ -37,7 +32,7 @@ Path("file").write_bytes(original)
 pieces = split(original)
 for block_size in [2048, 32768, 1 << 20]:
     mend(f"protect file -o side{block_size} -b {block_size} -p 0")
-    report = mend(f"repair {pieces} side{block_size} -o fixed")
+    report = mend(f"repair {pieces} side{block_size} -o fixed").stdout.decode()
     assert "there are 500 copies" in report and "found across a join" in report
     assert Path("fixed").read_bytes() == original
     os.remove("fixed")
@@ -55,7 +50,7 @@ for at in range(0, len(original), 3 * 32768):
 Path("missing").write_bytes(missing)
 pieces = split(b"shift" + kept)
 for side in ["side2048", "side32768"]:
-    report = mend(f"repair {pieces} {side} -o fixed --salvage=part", code=1)
+    report = mend(f"repair {pieces} {side} -o fixed --salvage=part", code=1).stdout.decode()
     assert f"({len(original) - 683 * 32768} of {len(original)} bytes were salvaged)" in report
     assert Path("part").read_bytes() == kept and not Path("fixed").exists()
     mend(f"repair part {side} --also=missing -o fixed")

@@ -1,17 +1,9 @@
 #!/usr/bin/env python3
 # Runs $PROGRAM with its standard output or standard error redirected into its own inputs.
 import os
-import subprocess
 from pathlib import Path
 
-
-def shell(line):
-    script = f'mend() {{ "$PROGRAM" "$@"; }}; {line}'
-    return subprocess.run(script, shell=True, capture_output=True, text=True)
-
-
-def all_files():
-    return {name: Path(name).read_bytes() for name in os.listdir()}
+from helpers import all_files, shell
 
 
 def expect_refusal(line, name):

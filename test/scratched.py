@@ -2,20 +2,17 @@
 # A sidecar that $PROGRAM made is still of use after it has travelled the same road as its file.
 import os
 import random
-import subprocess
 from pathlib import Path
 
+from helpers import mend
+
 rng = random.Random(1)
-
-
-def mend(command):
-    return subprocess.run([os.environ["PROGRAM"], *command.split()], capture_output=True, text=True)
 
 
 def sidecar_of(original, options=""):
     Path("file").write_bytes(original)
     Path("side").unlink(missing_ok=True)
-    assert mend(f"protect file -o side {options}").returncode == 0
+    mend(f"protect file -o side {options}")
     return Path("side").read_bytes()
 
 
@@ -37,11 +34,10 @@ def scratched(contents):
 sidecar = sidecar_of("".join(f"{n}\n" for n in range(1, 200_001)).encode())
 for damaged in [changed(sidecar, [100, -100]), changed(sidecar, [100])[:-1]]:
     Path("side").write_bytes(damaged)
-    run = mend("check file side")
-    assert run.returncode == 0 and "The copy is intact." in run.stdout, run
+    assert b"The copy is intact." in mend("check file side").stdout
 
 Path("side").write_bytes(sidecar[:3000])
-assert mend("check file side").returncode == 2
+mend("check file side", code=2)
 
 original = rng.randbytes(16 << 20)
 Path("empty").write_bytes(b"")
@@ -49,12 +45,12 @@ for block_size in [512, 4096]:
     sidecar = sidecar_of(original, f"-b {block_size}")
     for kept in [len(sidecar), len(sidecar) * 9 // 10]:
         # Whether a sidecar is refused doesn't depend on the copy, and an empty one is quickest.
-        for trial in range(100):
+        for _ in range(100):
             Path("side").write_bytes(scratched(sidecar)[:kept])
-            assert mend("check empty side").returncode == 1, (block_size, kept, trial)
+            mend("check empty side", code=1)
 
         Path("copy").write_bytes(scratched(original))
-        assert mend("repair copy side -o fixed").returncode == 0
+        mend("repair copy side -o fixed")
         assert Path("fixed").read_bytes() == original
         os.remove("fixed")
 
