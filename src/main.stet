@@ -194,10 +194,6 @@ fn mend(damaged: Pool, held: Sidecars, write: concurrent fn(Part) fails disk.Unw
   // A repair is complete only if the bytes that it wrote have the SHA-256 that it reports.
   claim if succeeds { result.original == held.original }
   claim if succeeds and result.outcome is :complete and hashing.std_follows_spec() {
-    any chain.is_whole(links, _) returned true { chain.is_original(links, held.original) }
-  }
-
-  claim if succeeds and result.outcome is :complete and hashing.std_follows_spec() {
     chain.is_original(result.links, held.original)
   }
 
@@ -224,30 +220,45 @@ fn mend(damaged: Pool, held: Sidecars, write: concurrent fn(Part) fails disk.Unw
 
   usable = held.numbers()
   lost_count = repair.lost_blocks(survey.places).size
-  (outcome, links) = if repair.shortfall(lost_count, usable) is some(short) {
-    (repair.Outcome.short_of_parity(short), List<chain.Link>())
-  } else {
-    repair.rebuild(
+  if repair.shortfall(lost_count, usable) is some(short) {
+    damaged.refuse_if_changed()
+    return Report {
       original,
-      held.guide,
-      survey,
-      usable[..lost_count],
-      resources,
-      (at, edit buffer) => damaged.read(at, edit buffer),
-      (number, at, edit buffer) => held.read_parity(number, at, edit buffer),
-      write,
-    )
+      copies: damaged.copies,
+      places: survey.places,
+      usable_parity: usable.size,
+      outcome: :short_of_parity(short),
+    }
   }
 
+  numbers = usable[..lost_count]
+  plan = repair.Plan { layout: original.layout, places: survey.places, numbers, resources }
+  (outcome, links) = repair.rebuild(
+    original,
+    held.guide,
+    survey.links,
+    plan,
+    (source, at, edit buffer) => read_from(damaged, held, source, at, edit buffer),
+    write,
+  )
+
   damaged.refuse_if_changed()
-  if outcome is :wrong_checksum { held.refuse_if_changed(usable[..lost_count]) }
+  if outcome is :wrong_checksum { held.refuse_if_changed(numbers) }
   Report {
     original,
     copies: damaged.copies,
     places: survey.places,
     usable_parity: usable.size,
     outcome,
+    plan,
     links,
+  }
+}
+
+fn read_from(damaged: Pool, held: Sidecars, source: repair.Source, at: Size, edit buffer: [u8]) {
+  match source {
+    :copies => damaged.read(at, edit buffer)
+    :parity(number) => held.read_parity(number, at, edit buffer)
   }
 }
 
@@ -389,22 +400,17 @@ fn send_repair(damaged: Pool, held: Sidecars) -> Report {
   account = check(damaged, held)
   if account.outcome is not :complete { return account }
 
-  layout = held.original.layout
-  usable = held.numbers()
-  numbers = usable[..repair.lost_blocks(account.places).size]
+  plan = account.plan else panic("a complete repair has a plan")
   resend.send_blocks(
     held.original,
-    account.places,
+    plan,
     account.links,
-    numbers,
-    Resources.for_file(max(damaged.copies.total_size(), layout.file_size)),
-    (at, edit buffer) => damaged.read(at, edit buffer),
-    (number, at, edit buffer) => held.read_parity(number, at, edit buffer),
+    (source, at, edit buffer) => read_from(damaged, held, source, at, edit buffer),
     send_part,
   ) catch resend.Spoiled(spoiled) {
     // These can say which input it was.
     damaged.refuse_if_changed()
-    held.refuse_if_changed(numbers)
+    held.refuse_if_changed(plan.numbers)
     fail spoiled
   }
 

@@ -1,7 +1,7 @@
 import random
 import ./copies { Copies }
 import ./manifest
-import ./samples { manifest_of, noise }
+import ./samples { InMemory, manifest_of, noise }
 
 test shortfall {
   0, []      => none
@@ -10,10 +10,6 @@ test shortfall {
   5, [3, 9]  => Shortfall { needed: 3, first: 10, count: 3 }
   2, [32766] => Shortfall { needed: 1, first: 32767, count: 1 }
   2, [32767] => Shortfall { needed: 1, first: 0, count: 2 }
-}
-
-fn read_from(bytes: [u8], at: Size, edit buffer: [u8]) {
-  buffer.copy_from(bytes[at..at + buffer.size])
 }
 
 locked port Mended = samples.Canvas
@@ -41,20 +37,19 @@ fn search_and_mend(
       guide,
       Copies([damaged.size]),
       resources,
-      (at, edit buffer) => read_from(damaged, at, edit buffer),
+      (at, edit buffer) => buffer.copy_from(damaged[at..at + buffer.size]),
       part => Mended.write(part.at, part.bytes),
     )
 
     numbers = parity.consecutive(0, lost_blocks(survey.places).size)
     blocks = samples.parity_of(parity_source, numbers, block_size)
+    inputs = InMemory { damaged, parity: blocks, block_size }
     (outcome, links) = rebuild(
       original,
       guide,
-      survey,
-      numbers,
-      resources,
-      (at, edit buffer) => read_from(damaged, at, edit buffer),
-      (number, at, edit buffer) => read_from(blocks.chunk(number, block_size), at, edit buffer),
+      survey.links,
+      Plan { layout: original.layout, places: survey.places, numbers, resources },
+      (source, at, edit buffer) => inputs.read(source, at, edit buffer),
       part => Mended.write(part.at, part.bytes),
     )
 
@@ -73,23 +68,20 @@ fn mend(
 ) -> (Outcome, List<u8>) {
   numbers = parity.consecutive(3, lost_blocks(places).size)
   blocks = samples.parity_of(file, numbers, block_size)
+  inputs = InMemory { damaged, parity: blocks, first_number: 3, block_size }
+  original = manifest_of(file, block_size)
   guide: Guide? = if has_guide { samples.guide_of(file, block_size) } else { none }
   with Mended = samples.Canvas(file.size) {
     (outcome, links) = rebuild(
-      manifest_of(file, block_size),
+      original,
       guide,
-      Survey { places, links: [] },
-      numbers,
-      resources,
-      (at, edit buffer) => read_from(damaged, at, edit buffer),
-      (number, at, edit buffer) => read_from(blocks.chunk(number - 3, block_size), at, edit buffer),
+      [],
+      Plan { layout: original.layout, places, numbers, resources },
+      (source, at, edit buffer) => inputs.read(source, at, edit buffer),
       part => Mended.write(part.at, part.bytes),
     )
 
-    if outcome is :complete {
-      expect_link_for_each_block(links, Layout { file_size: file.size, block_size })
-    }
-
+    if outcome is :complete { expect_link_for_each_block(links, original.layout) }
     (outcome, Mended.contents())
   }
 }

@@ -4,7 +4,7 @@ import ./chain { Link }
 import ./copies { Copies }
 import ./manifest { Hash, Manifest }
 import ./parity { Count, Number }
-import ./repair { Outcome }
+import ./repair { Outcome, Plan }
 import ./search { Places }
 
 pub data Report {
@@ -13,7 +13,8 @@ pub data Report {
   places: Places,
   usable_parity: Count,
   outcome: Outcome,
-  links: List<Link> = [],  // what the outcome rests on, if parity was enough
+  plan: Plan? = none,      // how the original was put together, if parity was enough
+  links: List<Link> = [],  // what the outcome then rests on
 }
 
 // What became of a block. `position` is that of the copy to which it's credited.

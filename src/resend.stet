@@ -5,10 +5,7 @@
 import ./chain { Link, Part }
 import ./hashing
 import ./manifest { Manifest }
-import ./parity { Number }
-import ./repair
-import ./search { Places }
-import ./workers { Resources }
+import ./repair { Plan, Source }
 
 // A block came out differently the second time.
 pub data Spoiled { index: Size }
@@ -20,15 +17,12 @@ Spoiled is Shown {
 }
 
 // Passes `send` each of the original's blocks in turn. `links` are those that `repair.rebuild`
-// found to be whole, and the other arguments are as they were for that.
+// found to be whole when it followed this plan.
 pub fn send_blocks<E: Copy>(
   original: Manifest,
-  places: Places,
+  plan: Plan,
   links: [Link],
-  numbers: [Number],
-  resources: Resources,
-  read: concurrent fn(Size, edit [u8]) fails E,
-  read_parity: concurrent fn(Number, Size, edit [u8]) fails E,
+  read: concurrent fn(Source, Size, edit [u8]) fails E,
   send: fn(Part) fails E,
 ) {
   proved require if hashing.std_follows_spec() { chain.is_original(links, original) }
@@ -38,9 +32,8 @@ pub fn send_blocks<E: Copy>(
     if hashing.std_follows_spec() { hashed.is_start_of(links) }
   }
 
-  layout = original.layout
   var sent = Link.at_file_start()
-  repair.each_block(layout, places, numbers, resources, read, read_parity, (index, block) => {
+  plan.each_block(read, (index, block) => {
     invariant sent.is_from_file_start()
 
     checked = links[links.partition_point(link => link.start < sent.end)]

@@ -2,17 +2,17 @@ import random
 import ./copies { Copies }
 import ./guide { Guide }
 import ./manifest { Manifest }
-import ./samples { manifest_of, noise }
-
-fn read_from(bytes: [u8], at: Size, edit buffer: [u8]) {
-  buffer.copy_from(bytes[at..at + buffer.size])
-}
+import ./parity
+import ./samples { InMemory, manifest_of, noise }
+import ./workers { Resources }
+import ./search
 
 // A damaged copy, and a parity block for each of the original's blocks.
-data Inputs { damaged: List<u8>, parity: List<u8> }
-
-fn inputs_of(file: [u8], damaged: [u8]) -> Inputs {
-  Inputs { damaged, parity: samples.parity_of(file, parity.consecutive(0, file.size.ceil_div(64))) }
+fn inputs_of(file: [u8], damaged: [u8]) -> InMemory {
+  InMemory {
+    damaged,
+    parity: samples.parity_of(file, parity.consecutive(0, file.size.ceil_div(64))),
+  }
 }
 
 // Repairs from `first`, and then sends from `second`. Returns what was sent, and the index of any
@@ -20,8 +20,8 @@ fn inputs_of(file: [u8], damaged: [u8]) -> Inputs {
 fn check_and_send(
   original: Manifest,
   guide: read Guide?,
-  first: Inputs,
-  second: Inputs,
+  first: InMemory,
+  second: InMemory,
   resources: Resources = Resources {},
 ) -> (List<u8>, Size?) {
   survey = search.find_blocks(
@@ -29,19 +29,18 @@ fn check_and_send(
     guide,
     Copies([first.damaged.size]),
     resources,
-    (at, edit buffer) => read_from(first.damaged, at, edit buffer),
+    (at, edit buffer) => first.read(:copies, at, edit buffer),
     _ => {},
   )
 
   numbers = parity.consecutive(0, repair.lost_blocks(survey.places).size)
+  plan = Plan { layout: original.layout, places: survey.places, numbers, resources }
   (outcome, links) = repair.rebuild(
     original,
     guide,
-    survey,
-    numbers,
-    resources,
-    (at, edit buffer) => read_from(first.damaged, at, edit buffer),
-    (number, at, edit buffer) => read_from(first.parity.chunk(number, 64), at, edit buffer),
+    survey.links,
+    plan,
+    (source, at, edit buffer) => first.read(source, at, edit buffer),
     _ => {},
   )
 
@@ -49,12 +48,9 @@ fn check_and_send(
   var sent = List<u8>()
   send_blocks(
     original,
-    survey.places,
+    plan,
     links,
-    numbers,
-    resources,
-    (at, edit buffer) => read_from(second.damaged, at, edit buffer),
-    (number, at, edit buffer) => read_from(second.parity.chunk(number, 64), at, edit buffer),
+    (source, at, edit buffer) => second.read(source, at, edit buffer),
     part => sent.extend(part.bytes),
   ) catch Spoiled(spoiled) {
     return (sent, spoiled.index)
@@ -83,7 +79,7 @@ test "the sending stops before a found block that has changed" {
   file = noise(200)
   index = each(0..4)
   first = inputs_of(file, file)
-  second = Inputs { ..first, damaged: samples.Harm.overwrite.at(file, 64 * index + 7) }
+  second = InMemory { ..first, damaged: samples.Harm.overwrite.at(file, 64 * index + 7) }
   expect check_and_send(manifest_of(file), guide_if(each(false, true), file), first, second)
     == (copy file[..64 * index], index)
 }
@@ -92,8 +88,8 @@ test "the sending stops before a lost block, if what it's solved from has change
   file = noise(200)
   first = inputs_of(file, concat([file[..64], file[128..]]))
   second = each(
-    Inputs { ..first, parity: samples.Harm.overwrite.at(first.parity, 7) },
-    Inputs { ..first, damaged: samples.Harm.overwrite.at(first.damaged, 70) },
+    InMemory { ..first, parity: samples.Harm.overwrite.at(first.parity, 7) },
+    InMemory { ..first, damaged: samples.Harm.overwrite.at(first.damaged, 70) },
   )
 
   expect check_and_send(manifest_of(file), guide_if(each(false, true), file), first, second)

@@ -7,6 +7,7 @@ import ./landmarks
 import ./manifest { BlockSize, Hash, Layout, Manifest, hash_of }
 import ./parity
 import ./records { ParityBlock }
+import ./repair { Source }
 import ./shards
 import ./workers { Resources }
 
@@ -124,6 +125,23 @@ pub fn parity_of(file: [u8], numbers: [parity.Number], block_size: BlockSize = 6
   padded.grow_to(file.size.round_up(block_size), 0)
   encoder = parity.Encoder(numbers, parity.consecutive(0, padded.size / block_size))
   encoder.encode(block_size, (index, edit row) => row.copy_from(padded.chunk(index, block_size)))
+}
+
+// A damaged copy, and parity blocks end to end, which are numbered from `first_number`.
+pub data InMemory {
+  damaged: List<u8>,
+  parity: List<u8>,
+  first_number: parity.Number = 0,
+  block_size: BlockSize = 64,
+}
+
+pub fn InMemory.read(self, source: Source, at: Size, edit buffer: [u8]) {
+  bytes = match source {
+    :copies => @damaged[..]
+    :parity(number) => @parity.chunk(number - @first_number, @block_size)
+  }
+
+  buffer.copy_from(bytes[at..at + buffer.size])
 }
 
 // Makes a record in one piece, as the format describes it.
