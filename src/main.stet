@@ -11,13 +11,12 @@ import unix { Stderr }
 import ./chain { Part }
 import ./disk
 import ./guide
-import ./hashing
 import ./inputs { Input, Stream }
 import ./manifest { BlockSize, Layout }
+import ./mending { Sources, check, mend }
 import ./parity { max_blocks }
 import ./pool { Pool }
 import ./protect
-import ./repair
 import ./report { Report, counted }
 import ./resend
 import ./salvage
@@ -187,92 +186,11 @@ fn run_protect(path: Path, out: Path, options: Protect) -> Exit {
   :done
 }
 
-// Passes `write` the repaired copy's blocks, which may be kept only if the outcome is `complete`.
-fn mend(damaged: Pool, held: Sidecars, write: concurrent fn(Part) fails disk.Unwritable) -> Report {
-  claim if succeeds and result.outcome is :complete { repair.rebuild returned (:complete, _) }
-
-  // A repair is complete only if the bytes that it wrote have the SHA-256 that it reports.
-  claim if succeeds { result.original == held.original }
-  claim if succeeds and result.outcome is :complete and hashing.std_follows_spec() {
-    chain.is_original(result.links, held.original)
-  }
-
-  // Each block that wasn't found takes one parity block, and one that was found takes none. More
-  // are asked for exactly when there are too few, and just the difference.
-  claim if succeeds {
-    lost = result.places.count(place => place is none)
-    result.usable_parity == held.numbers().size and match result.outcome {
-      :short_of_parity(short) => short.needed == lost - result.usable_parity > 0
-      :complete | :wrong_checksum => lost <= result.usable_parity
-    }
-  }
-
-  original = held.original
-  resources = Resources.for_file(max(damaged.copies.total_size(), original.layout.file_size))
-  survey = search.find_blocks(
-    original,
-    held.guide,
-    damaged.copies,
-    resources,
-    (at, edit buffer) => damaged.read(at, edit buffer),
-    write,
-  )
-
-  usable = held.numbers()
-  lost_count = repair.lost_blocks(survey.places).size
-  if repair.shortfall(lost_count, usable) is some(short) {
-    damaged.refuse_if_changed()
-    return Report {
-      original,
-      copies: damaged.copies,
-      places: survey.places,
-      usable_parity: usable.size,
-      outcome: :short_of_parity(short),
-    }
-  }
-
-  numbers = usable[..lost_count]
-  plan = repair.Plan { layout: original.layout, places: survey.places, numbers, resources }
-  (outcome, links) = repair.rebuild(
-    original,
-    held.guide,
-    survey.links,
-    plan,
-    (source, at, edit buffer) => read_from(damaged, held, source, at, edit buffer),
-    write,
-  )
-
-  damaged.refuse_if_changed()
-  if outcome is :wrong_checksum { held.refuse_if_changed(numbers) }
-  Report {
-    original,
-    copies: damaged.copies,
-    places: survey.places,
-    usable_parity: usable.size,
-    outcome,
-    plan,
-    links,
-  }
-}
-
-fn read_from(damaged: Pool, held: Sidecars, source: repair.Source, at: Size, edit buffer: [u8]) {
-  match source {
-    :copies => damaged.read(at, edit buffer)
-    :parity(number) => held.read_parity(number, at, edit buffer)
-  }
-}
-
-// This does all of a repair but the writing, so that its verdict rests on the same checksum.
 fn run_check(copy_paths: [Path], sidecar_paths: [Path]) -> Exit {
   claim never uses files except [files.read]
 
-  damaged = pool.open(copy_paths)
-  held = sidecars.open(sidecar_paths)
-  conclude(check(damaged, held), :check, :output)
-}
-
-fn check(damaged: Pool, held: Sidecars) -> Report {
-  mend(damaged, held, _ => {})
+  sources = mending.open(copy_paths, sidecar_paths)
+  conclude(check(sources), :check, :output)
 }
 
 // If `out` is none, the repaired copy goes to standard output.
@@ -291,7 +209,7 @@ fn run_repair(copy_paths: [Path], sidecar_paths: [Path], out: Path?, partial: Pa
   }
 
   // There's a salvage only if parity is short, and it's reported only once it has been kept.
-  claim before save_salvage(_, _, _, _, _) {
+  claim before save_salvage(_, _, _, _) {
     if out is none {
       last send_repair returned attempt and attempt.outcome is :short_of_parity(_)
     } else {
@@ -304,7 +222,7 @@ fn run_repair(copy_paths: [Path], sidecar_paths: [Path], out: Path?, partial: Pa
   }
 
   // Trouble with the salvaged file doesn't cost the report.
-  claim after save_salvage(_, _, _, _, _) failed Unsalvaged(_) { conclude called }
+  claim after save_salvage(_, _, _, _) failed Unsalvaged(_) { conclude called }
 
   if partial is some(path) {
     disk.refuse_if_unusable(path)
@@ -314,17 +232,12 @@ fn run_repair(copy_paths: [Path], sidecar_paths: [Path], out: Path?, partial: Pa
     }
   }
 
-  damaged = pool.open(copy_paths)
-  held = sidecars.open(sidecar_paths)
-  account = if out is some(path) {
-    try_repair(damaged, held, path)
-  } else {
-    send_repair(damaged, held)
-  }
+  sources = mending.open(copy_paths, sidecar_paths)
+  account = if out is some(path) { try_repair(sources, path) } else { send_repair(sources) }
 
   stream: Stream = if out is none { :error } else { :output }
   if partial is some(path) and account.outcome is :short_of_parity(_) and account.found_size() > 0 {
-    save_salvage(damaged, held, account.places, path, out) catch Unsalvaged(failure) {
+    save_salvage(sources, account.places, path, out) catch Unsalvaged(failure) {
       _ = conclude(account, :repair, stream)
       fail failure
     }
@@ -335,7 +248,7 @@ fn run_repair(copy_paths: [Path], sidecar_paths: [Path], out: Path?, partial: Pa
   conclude(account, :repair, stream)
 }
 
-fn try_repair(damaged: Pool, held: Sidecars, out: Path) -> Report {
+fn try_repair(sources: Sources, out: Path) -> Report {
   // All that's written comes from chain.stet, and leaves a link.
   claim never uses disk.Output.write except [write_part]
   claim never uses chain.put except [chain.Hashed.write]
@@ -345,25 +258,25 @@ fn try_repair(damaged: Pool, held: Sidecars, out: Path) -> Report {
     mend.calls.size == 1 and last mend returned attempt and attempt.outcome is :complete
   }
 
-  save_repair(damaged, held, out) catch disk.Unwritable(failure) {
+  save_repair(sources, out) catch disk.Unwritable(failure) {
     // A full disk mustn't hide that there's too little parity, for which nothing needs writing.
-    attempt = check(damaged, held)
+    attempt = check(sources)
     if attempt.outcome is not :short_of_parity(_) { fail failure }
     attempt
   }
 }
 
-fn save_repair(damaged: Pool, held: Sidecars, out: Path) -> Report {
+fn save_repair(sources: Sources, out: Path) -> Report {
   // Zeros aren't written, so the output has to start as zeros, of the original's size.
-  claim before mend(_, _, _) {
-    any disk.Output.set_size(_, size) returned _ { size == held.original.layout.file_size }
+  claim before mend(_, _) {
+    any disk.Output.set_size(_, size) returned _ { size == sources.held.original.layout.file_size }
   }
 
   var was_created = false
-  disk.create(out, held.inputs() + damaged.inputs(), output => {
+  disk.create(out, sources.inputs(), output => {
     was_created = true
-    output.set_size(held.original.layout.file_size)
-    attempt = output.while_syncing(() => mend(damaged, held, part => write_part(output, part)))
+    output.set_size(sources.held.original.layout.file_size)
+    attempt = output.while_syncing(() => mend(sources, part => write_part(output, part)))
     if attempt.outcome is not :complete { fail attempt }  // Failing discards the output.
     attempt
   }) catch e {
@@ -383,7 +296,7 @@ fn write_part(output: disk.Output, part: Part) {
 }
 
 // What's sent can't be taken back, so the whole repair is checked before any of it is.
-fn send_repair(damaged: Pool, held: Sidecars) -> Report {
+fn send_repair(sources: Sources) -> Report {
   claim never uses files except [files.read]
   claim never uses io.write_stdout except [send_part]
 
@@ -391,30 +304,30 @@ fn send_repair(damaged: Pool, held: Sidecars) -> Report {
   claim before io.write_stdout(_) { last mend returned attempt and attempt.outcome is :complete }
 
   // Nor does the search begin until standard output is known to be none of the open inputs.
-  claim before mend(_, _, _) {
+  claim before mend(_, _) {
     (any Pool.inputs returned opened { inputs.is_not_stdout(opened) })
       and any Sidecars.inputs returned opened { inputs.is_not_stdout(opened) }
   }
 
-  inputs.refuse_if_stdout(damaged.inputs() + held.inputs())
-  account = check(damaged, held)
+  inputs.refuse_if_stdout(sources.damaged.inputs() + sources.held.inputs())
+  account = check(sources)
   if account.outcome is not :complete { return account }
 
   plan = account.plan else panic("a complete repair has a plan")
   resend.send_blocks(
-    held.original,
+    sources.held.original,
     plan,
     account.links,
-    (source, at, edit buffer) => read_from(damaged, held, source, at, edit buffer),
+    (source, at, edit buffer) => sources.read(source, at, edit buffer),
     send_part,
   ) catch resend.Spoiled(spoiled) {
     // These can say which input it was.
-    damaged.refuse_if_changed()
-    held.refuse_if_changed(plan.numbers)
+    sources.damaged.refuse_if_changed()
+    sources.held.refuse_if_changed(plan.numbers)
     fail spoiled
   }
 
-  damaged.refuse_if_changed()
+  sources.damaged.refuse_if_changed()
   account
 }
 
@@ -425,39 +338,37 @@ fn send_part(part: Part) {
   io.write_stdout(part.bytes) catch io.Error { reason: :closed, .. } { fail CutOff {} }
 }
 
-fn save_salvage(damaged: Pool, held: Sidecars, places: search.Places, partial: Path, out: Path?) {
+fn save_salvage(sources: Sources, places: search.Places, partial: Path, out: Path?) {
   claim never uses disk.Output.write except [salvage.write_found]
   claim before file_changes.PendingFile.commit(_) { salvage.write_found returned _ }
   claim if succeeds { file_changes.PendingFile.commit returned _ }
 
-  given = held.inputs() + damaged.inputs()
+  given = sources.inputs()
   {
     if out is some(other) { disk.refuse_unless_distinct(partial, other) }
     disk.create(partial, given, output => {
-      fill_salvage(damaged, held, places, output) catch io.Error(cause) {
-        fail Unreadable { cause }
-      }
+      fill_salvage(sources, places, output) catch io.Error(cause) { fail Unreadable { cause } }
     })
   } catch e {
     // A copy that has changed outranks other trouble, and may be what spoiled a block.
-    damaged.refuse_if_changed()
+    sources.damaged.refuse_if_changed()
     if e is Unreadable(_) | salvage.Spoiled(_) or tasks.is_canceled() { fail e }
     fail Unsalvaged { message: "{e}" }
   }
 }
 
-fn fill_salvage(damaged: Pool, held: Sidecars, places: search.Places, output: disk.Output) {
+fn fill_salvage(sources: Sources, places: search.Places, output: disk.Output) {
   claim if succeeds { salvage.write_found returned _ }
 
   salvage.write_found(
-    held.original,
+    sources.held.original,
     places,
-    Resources.for_file(held.original.layout.file_size),
-    (at, edit buffer) => damaged.read(at, edit buffer),
+    Resources.for_file(sources.held.original.layout.file_size),
+    (at, edit buffer) => sources.damaged.read(at, edit buffer),
     output,
   )
 
-  damaged.refuse_if_changed()
+  sources.damaged.refuse_if_changed()
 }
 
 fn conclude(account: Report, action: report.Action, stream: Stream) -> Exit {

@@ -4,8 +4,8 @@ import ./guide { Guide }
 import ./manifest { Manifest }
 import ./parity
 import ./samples { InMemory, manifest_of, noise }
-import ./workers { Resources }
 import ./search
+import ./workers { Resources }
 
 // A damaged copy, and a parity block for each of the original's blocks.
 fn inputs_of(file: [u8], damaged: [u8]) -> InMemory {
