@@ -15,13 +15,12 @@ import ./inputs { Input, Stream }
 import ./manifest { BlockSize, Layout }
 import ./mending { Sources, check, mend }
 import ./parity { max_blocks }
-import ./pool { Pool }
 import ./protect
 import ./report { Report, counted }
 import ./resend
 import ./salvage
 import ./search
-import ./sidecars { Sidecars }
+import ./sending { CutOff, send_repair }
 import ./workers { Resources }
 
 // The only change that's ever made to the disk is a save, to a name that was just found to be free.
@@ -120,9 +119,6 @@ table Exit   | code: u8 {
   unreported | 101
   cut_off    | 141
 }
-
-// The reader closed its pipe before it had been sent everything.
-data CutOff {}
 
 // A copy changed or failed while its blocks were being salvaged.
 data Unreadable { cause: io.Error }
@@ -293,49 +289,6 @@ fn write_part(output: disk.Output, part: Part) {
   claim if succeeds { disk.Output.write returned _ }
 
   output.write(part.at, part.bytes)
-}
-
-// What's sent can't be taken back, so the whole repair is checked before any of it is.
-fn send_repair(sources: Sources) -> Report {
-  claim never uses files except [files.read]
-  claim never uses io.write_stdout except [send_part]
-
-  // No byte is sent until the whole file's checksum has matched.
-  claim before io.write_stdout(_) { last mend returned attempt and attempt.outcome is :complete }
-
-  // Nor does the search begin until standard output is known to be none of the open inputs.
-  claim before mend(_, _) {
-    (any Pool.inputs returned opened { inputs.is_not_stdout(opened) })
-      and any Sidecars.inputs returned opened { inputs.is_not_stdout(opened) }
-  }
-
-  inputs.refuse_if_stdout(sources.damaged.inputs() + sources.held.inputs())
-  account = check(sources)
-  if account.outcome is not :complete { return account }
-
-  plan = account.plan else panic("a complete repair has a plan")
-  resend.send_blocks(
-    sources.held.original,
-    plan,
-    account.links,
-    (source, at, edit buffer) => sources.read(source, at, edit buffer),
-    send_part,
-  ) catch resend.Spoiled(spoiled) {
-    // These can say which input it was.
-    sources.damaged.refuse_if_changed()
-    sources.held.refuse_if_changed(plan.numbers)
-    fail spoiled
-  }
-
-  sources.damaged.refuse_if_changed()
-  account
-}
-
-fn send_part(part: Part) {
-  claim before io.write_stdout(bytes) { bytes == part.bytes }
-  claim if succeeds { io.write_stdout returned _ }
-
-  io.write_stdout(part.bytes) catch io.Error { reason: :closed, .. } { fail CutOff {} }
 }
 
 fn save_salvage(sources: Sources, places: search.Places, partial: Path, out: Path?) {
