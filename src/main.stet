@@ -14,6 +14,7 @@ import ./guide
 import ./inputs { Input, Stream }
 import ./manifest { BlockSize, Layout }
 import ./mending { Sources, check, mend }
+import ./options { Command, InputPaths, Job, Protect }
 import ./parity { max_blocks }
 import ./protect
 import ./report { Report, counted }
@@ -48,68 +49,6 @@ claim never uses io.write_stdout except [send_repair]
 
 // Every input is vetted in the same way.
 claim never uses io.open except [disk.open]
-
-// Writes a small recovery file, and later uses it to mend a damaged copy.
-type Command =
-  | protect(file: cli.File, Protect)  // write a sidecar for a file
-  // report a copy's damage, and whether it can be mended
-  | check(file: cli.File, sidecars: Files, Check)
-  | repair(file: cli.File, sidecars: Files, Repair)  // write a repaired copy, and report the damage
-
-type Files = List<cli.File> where it.size > 0
-
-data Protect {
-  out: cli.File,  // the sidecar to create
-  parity: Amount = :percent(5),  // how many parity blocks, as a count or a share of the file
-  block_size: BlockSize?,  // a multiple of 64, chosen from the file's size if it's left out
-  first_parity: parity.Number = 0,  // where to start numbering, to add to an earlier sidecar
-}
-
-data Check {
-  also: List<cli.File> = [],  // another copy or piece to take blocks from
-}
-
-data Repair {
-  // the repaired copy to create. To pipe it, with the report on standard error: -o - | tar x
-  out: cli.FileOrDash,
-  also: List<cli.File> = [],  // another copy or piece to take blocks from
-  salvage: cli.File?,  // a file to create from the blocks that were found, if parity is short
-}
-
-Command is cli.Cli
-Check is cli.Cli { also as "--also COPY" }
-
-Repair is cli.Cli {
-  out as "-o --out FILE", also as "--also COPY", salvage as "--salvage PARTIAL"
-}
-
-Protect is cli.Cli {
-  out as "-o --out SIDECAR", parity as "-p --parity AMOUNT", block_size as "-b --block-size BYTES"
-}
-
-type Percent = Int where 0 <= it <= 100
-type Amount = blocks(parity.Count) | percent(Percent)
-
-Amount is Shown {
-  fn text(self) -> Text {
-    match self {
-      :blocks(count) => "{count}"
-      :percent(share) => "{share}%"
-    }
-  }
-}
-
-Amount is FromText {
-  misfit = "must be a count up to 32768, or a whole percentage up to 100%"
-
-  fn read(text: Str) -> Amount? {
-    if text.strip_suffix("%") is some(digits) {
-      return :percent(try Percent.of(try digits.parse_digits(10)))
-    }
-
-    :blocks(try parity.Count.of(try text.parse_digits(10)))
-  }
-}
 
 table Exit   | code: u8 {
   done       | 0
@@ -182,37 +121,62 @@ fn run_protect(path: Path, out: Path, options: Protect) -> Exit {
   :done
 }
 
-fn run_check(copy_paths: [Path], sidecar_paths: [Path]) -> Exit {
+fn run_check(paths: InputPaths) -> Exit {
   claim never uses files except [files.read]
 
-  sources = mending.open(copy_paths, sidecar_paths)
-  conclude(check(sources), :check, :output)
+  conclude(check(mending.open(paths)), :check, :output)
 }
 
-// If `out` is none, the repaired copy goes to standard output.
-fn run_repair(copy_paths: [Path], sidecar_paths: [Path], out: Path?, partial: Path?) -> Exit {
+fn run_repair(paths: InputPaths, out: Path, partial: Path?) -> Exit {
   claim never uses disk.create except [try_repair, save_salvage]
 
-  // A repair is called complete only once its output has been kept, or sent.
+  // A repair is called complete only once its output has been kept.
   claim before conclude(told, _, _) {
-    if told.outcome is :complete {
-      if out is none {
-        resend.send_blocks returned _
-      } else {
-        file_changes.PendingFile.commit returned _
-      }
-    }
+    if told.outcome is :complete { file_changes.PendingFile.commit returned _ }
   }
 
-  // There's a salvage only if parity is short, and it's reported only once it has been kept.
+  // There's a salvage only if parity is short.
   claim before save_salvage(_, _, _, _) {
-    if out is none {
-      last send_repair returned attempt and attempt.outcome is :short_of_parity(_)
-    } else {
-      last try_repair returned attempt and attempt.outcome is :short_of_parity(_)
-    }
+    last try_repair returned attempt and attempt.outcome is :short_of_parity(_)
   }
 
+  if partial is some(path) {
+    disk.refuse_if_unusable(path)
+    disk.refuse_unless_new(out)
+    disk.refuse_unless_distinct(path, out) catch io.Error(_) {}  // A salvage asks again.
+  }
+
+  sources = mending.open(paths)
+  salvage_and_conclude(sources, try_repair(sources, out), :output, partial, apart_from: out)
+}
+
+fn run_send(paths: InputPaths, partial: Path?) -> Exit {
+  claim never uses disk.create except [save_salvage]
+
+  // A repair is called complete only once it has been sent.
+  claim before conclude(told, _, _) {
+    if told.outcome is :complete { resend.send_blocks returned _ }
+  }
+
+  // There's a salvage only if parity is short.
+  claim before save_salvage(_, _, _, _) {
+    last send_repair returned attempt and attempt.outcome is :short_of_parity(_)
+  }
+
+  if partial is some(path) { disk.refuse_if_unusable(path) }
+  sources = mending.open(paths)
+  salvage_and_conclude(sources, send_repair(sources), :error, partial)
+}
+
+// `apart_from` is a name that the salvaged file mustn't take.
+fn salvage_and_conclude(
+  sources: Sources,
+  account: Report,
+  stream: Stream,
+  partial: Path?,
+  apart_from: Path? = none,
+) -> Exit {
+  // A salvage is reported only once it has been kept.
   claim before conclude(_, action, _) {
     if action is :salvage { save_salvage returned _ }
   }
@@ -220,20 +184,8 @@ fn run_repair(copy_paths: [Path], sidecar_paths: [Path], out: Path?, partial: Pa
   // Trouble with the salvaged file doesn't cost the report.
   claim after save_salvage(_, _, _, _) failed Unsalvaged(_) { conclude called }
 
-  if partial is some(path) {
-    disk.refuse_if_unusable(path)
-    if out is some(other) {
-      disk.refuse_unless_new(other)
-      disk.refuse_unless_distinct(path, other) catch io.Error(_) {}  // A salvage asks again.
-    }
-  }
-
-  sources = mending.open(copy_paths, sidecar_paths)
-  account = if out is some(path) { try_repair(sources, path) } else { send_repair(sources) }
-
-  stream: Stream = if out is none { :error } else { :output }
   if partial is some(path) and account.outcome is :short_of_parity(_) and account.found_size() > 0 {
-    save_salvage(sources, account.places, path, out) catch Unsalvaged(failure) {
+    save_salvage(sources, account.places, path, apart_from) catch Unsalvaged(failure) {
       _ = conclude(account, :repair, stream)
       fail failure
     }
@@ -341,41 +293,27 @@ fn conclude(account: Report, action: report.Action, stream: Stream) -> Exit {
   if action is :check and not account.is_intact() { :mendable } else { :done }
 }
 
-fn paths_of(files: [cli.File]) -> List<Path> { files.map(file => file.path()) }
-
-fn Command.input_paths(self) -> List<Path> {
-  match self {
-    :protect(file, _) => [file.path()]
-    :check(file, others, options) => paths_of([file] + others + options.also)
-    :repair(file, others, options) => paths_of([file] + others + options.also)
+fn output_paths(job: Job) -> List<Path> {
+  match job {
+    :protect(out, _) | :repair(out, none) | :send(some(out)) => [out]
+    :repair(out, some(partial)) => [out, partial]
+    :check | :send(none) => []
   }
 }
 
-fn Command.output_paths(self) -> List<Path> {
-  match self {
-    :protect(_, options) => [options.out.path()]
-    :check(_, _, _) => []
-    :repair(_, _, options) => [options.out.path(), options.salvage?.path()].filter_map(path => path)
-  }
-}
-
-fn run(command: Command, given: [Input]) -> Exit {
+fn run(job: Job, paths: InputPaths, given: [Input]) -> Exit {
   if inputs.name_behind(given, :output) is some(name) { fail inputs.stdout_refusal(name) }
 
-  for out in command.output_paths() {
+  for out in output_paths(job) {
     // Trouble with a folder can wait until its output is needed, when this is asked again.
     inputs.refuse_if_hidden(given, out) catch io.Error(_) {}
   }
 
-  match command {
-    :protect(file, options) => run_protect(file.path(), options.out.path(), options)
-    :check(file, others, options) => run_check(paths_of([file] + options.also), paths_of(others))
-    :repair(file, others, options) => run_repair(
-      paths_of([file] + options.also),
-      paths_of(others),
-      options.out.path(),
-      options.salvage?.path(),
-    )
+  match job {
+    :protect(out, options) => run_protect(paths.file, out, options)
+    :check => run_check(paths)
+    :repair(out, partial) => run_repair(paths, out, partial)
+    :send(partial) => run_send(paths, partial)
   }
 }
 
@@ -390,10 +328,11 @@ fn run_and_report(command: Command) -> u8 {
   claim before Stderr.write(_) { is_no_input(:error) }
   claim before io.report(_, _) { is_no_input(:error) }
 
-  given = inputs.look_at(command.input_paths())
+  paths = command.input_paths()
+  given = inputs.look_at(paths.all())
   if inputs.name_behind(given, :error) is not none { return Exit.trouble.code }
 
-  exit = run(command, given) catch e {
+  exit = run(command.job(), paths, given) catch e {
     if e is CutOff(_) { return Exit.cut_off.code }
     if tasks.is_canceled() { return Exit.trouble.code }  // It was asked to stop.
     return io.report(Exit.trouble.code, "mend: {system.unquoted_line("{e}")}")
@@ -403,7 +342,7 @@ fn run_and_report(command: Command) -> u8 {
 }
 
 fn main() -> u8 {
-  command = cli.read<Command>("mend") catch e { return cli.report(e) }
+  command = Command.from_arguments() catch e { return cli.report(e) }
 
   // Canceling the work removes its unfinished output. That may have to wait for a slow disk.
   (code, received) = sockets.until_signal([:int, :term, :hup], 1m, () => run_and_report(command))

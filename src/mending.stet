@@ -3,6 +3,7 @@ import ./chain { Part }
 import ./disk
 import ./hashing
 import ./inputs { Input }
+import ./options { InputPaths }
 import ./pool { Pool }
 import ./repair { Plan, Source }
 import ./report { Report }
@@ -13,8 +14,8 @@ import ./workers { Resources }
 // A run's copies and sidecars, once they're open.
 pub data Sources { damaged: Pool, held: Sidecars }
 
-pub fn open(copy_paths: [Path], sidecar_paths: [Path]) -> Sources {
-  Sources { damaged: pool.open(copy_paths), held: sidecars.open(sidecar_paths) }
+pub fn open(paths: InputPaths) -> Sources {
+  Sources { damaged: pool.open(paths.copies()), held: sidecars.open(paths.sidecars) }
 }
 
 pub fn Sources.inputs(self) -> List<Input> { @held.inputs() + @damaged.inputs() }
