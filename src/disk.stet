@@ -6,11 +6,11 @@ import file_details
 import io
 import system { FileId, FsError }
 import tasks
-import unicode
 import unix { FileInfo, Metadata }
 import ./access { Access }
 import ./byte_runs { run_at_start }
 import ./inputs { Input }
+import ./outputs
 
 // How long an output's bytes may wait before they're sent to the disk.
 const sync_interval = 1ms
@@ -63,10 +63,11 @@ Unwritable is Shown {
 // Makes a new file of the bytes that `fill` writes, and returns what `fill` does. The file appears
 // whole, and only if `fill` succeeds. Refusing every name that's taken, and a hidden file that's
 // among the inputs, protects them under any of their names or links. It's as private as they are
-// from the moment that it's made.
+// from the moment that it's made. `apart_from` is a name that it mustn't take.
 pub fn create<T: Owned, E>(
   path: Path,
   given: [Input],
+  apart_from: Path? = none,
   fill: fn(Output) -> T fails E | io.Error,
 ) -> T {
   // The name is looked at again once the work has begun, and is still free.
@@ -82,11 +83,10 @@ pub fn create<T: Owned, E>(
 
   // The leftover that a save deletes is none of the inputs.
   claim before file_changes.with_uncommitted_file_in(_, _, _, _) {
-    last inputs.hidden_file_of(path) returned left and inputs.is_apart(given, left)
+    last outputs.hidden_file_of(path) returned left and inputs.is_apart(given, left)
   }
 
-  refuse_unless_new(path)
-  inputs.refuse_if_hidden(given, path)
+  outputs.vet_when_needed(path, given, apart_from)
   rights = given.map(input => access_in(input.found))
   file_details.with_parent(path, (folder, name) => {
     claim before file_changes.with_uncommitted_file_in(_, saved, _, _) { saved == name }
@@ -110,57 +110,11 @@ pub fn create<T: Owned, E>(
       }
 
       answer = fill(output)
-      refuse_if_taken(path)  // Filling may have taken minutes.
+      outputs.vet_before_keeping(path)
       pending.commit()
       answer
     })
   })
-}
-
-// Fails if two outputs' names are two spellings of one free name.
-pub fn refuse_unless_distinct(first: Path, second: Path) {
-  if entry_of(first) is some(entry) and entry_of(second) == entry {
-    fail error.other("{first.display()} may be the same file as the other output")
-  }
-}
-
-// A name in a folder, however it's reached. Some disks ignore a name's case and how its accents are
-// encoded, and can't be asked whether they do, so `key` leaves those out.
-type Entry { device: Int, inode: Int, key: Text }
-
-// Returns none if the name is taken or its folder can't be opened, so that nothing can be saved
-// there.
-fn entry_of(path: Path) -> Entry? {
-  if io.exists(path) { return none }
-  file_details.with_parent(path, (folder, name) => {
-    found = file_details.metadata_of(folder)
-    Entry { device: found.device, inode: found.inode, key: unicode.fold_full(unicode.nfd(name)) }
-  }) catch io.Error { reason: :missing | :not_folder | :denied, .. } {
-    return none
-  }
-}
-
-// Fails unless the name is free, and could be a file's.
-pub fn refuse_unless_new(path: Path) {
-  refuse_if_taken(path)
-  refuse_unless_file_name(path)
-}
-
-// The same, for an output that may never be needed. Any other trouble is left for `create` to meet.
-pub fn refuse_if_unusable(path: Path) {
-  refuse_if_taken(path) catch io.Error(failure) {
-    if failure.reason is :exists | :invalid { fail failure }
-  }
-
-  refuse_unless_file_name(path)
-}
-
-fn refuse_unless_file_name(path: Path) {
-  if path.display().ends_with("/") or path.name() is none { fail io.error(path, :invalid) }
-}
-
-fn refuse_if_taken(path: Path) {
-  if io.exists(path) { fail io.error(path, :exists) }
 }
 
 fn Output.access(self) -> Access {

@@ -1,9 +1,7 @@
 // Which files a run was given, however they're named, so that it can keep from harming them.
 import error
 import file_details
-import fnv
 import io
-import system
 import unix { FileInfo, Metadata }
 
 pub data Input { name: Text, found: Metadata }
@@ -28,7 +26,7 @@ pub fn look_at(paths: [Path]) -> List<Input> {
 }
 
 // The first of the inputs that is this file.
-fn find(inputs: [Input], file: Metadata?) -> read Input? {
+pub fn find(inputs: [Input], file: Metadata?) -> read Input? {
   claim (result is none) == is_apart(inputs, file)
 
   wanted = try file
@@ -94,44 +92,4 @@ fn find_stdout() -> Metadata? {
 
 pub fn stdout_refusal(name: Text) -> error.Error {
   error.other("{name} is an input, so it can't be standard output too")
-}
-
-// A save begins by deleting its hidden file, which it takes for a killed run's leftover.
-pub fn refuse_if_hidden(inputs: [Input], out: Path) {
-  claim if succeeds {
-    last hidden_file_of(out) returned left and is_apart(inputs, left)
-  }
-
-  input = find(inputs, hidden_file_of(out)) else return
-  (name, output) = (input.name, out.display())
-  fail error.other(
-    "{name} is an input and the hidden file of {output}, so rename it or choose another output"
-  )
-}
-
-fn hidden_file_of(out: Path) -> Metadata? {
-  name = try out.name()
-  folder = match FileInfo.open_parent(out, :read) {
-    :ok(opened) => opened
-    :failed(reason) => fail io.error(out, reason)
-  }
-
-  match FileInfo.stat(:below(folder.id(), hidden_name(name.bytes)), false) {
-    :ok(found) => found
-    :failed(:missing) => none
-    :failed(reason) => fail io.error(out, reason)
-  }
-}
-
-// How much of a long name fits in its hidden file's.
-const max_kept_bytes = 222
-
-// The name that the standard library gives to an unfinished file. It can't be asked, so a test in
-// main.tests compares this with real saves.
-fn hidden_name(name: [u8]) -> List<u8> {
-  var end = min(name.size, max_kept_bytes)
-
-  // It isn't cut inside a UTF-8 character.
-  while max_kept_bytes - 3 < end < name.size and name[end] & 0xc0 == 0x80 { end -= 1 }
-  concat([".", name[..end], ".{fnv.hash_64(name.lower_ascii()).hex(16)}.saving~"])
 }

@@ -15,6 +15,7 @@ import ./inputs { Input, Stream }
 import ./manifest { BlockSize, Layout }
 import ./mending { Sources, check, mend }
 import ./options { Command, InputPaths, Job, Protect }
+import ./outputs
 import ./parity { max_blocks }
 import ./protect
 import ./report { Report, counted }
@@ -140,12 +141,6 @@ fn run_repair(paths: InputPaths, out: Path, partial: Path?) -> Exit {
     last try_repair returned attempt and attempt.outcome is :short_of_parity(_)
   }
 
-  if partial is some(path) {
-    disk.refuse_if_unusable(path)
-    disk.refuse_unless_new(out)
-    disk.refuse_unless_distinct(path, out) catch io.Error(_) {}  // A salvage asks again.
-  }
-
   sources = mending.open(paths)
   salvage_and_conclude(sources, try_repair(sources, out), :output, partial, apart_from: out)
 }
@@ -163,7 +158,6 @@ fn run_send(paths: InputPaths, partial: Path?) -> Exit {
     last send_repair returned attempt and attempt.outcome is :short_of_parity(_)
   }
 
-  if partial is some(path) { disk.refuse_if_unusable(path) }
   sources = mending.open(paths)
   salvage_and_conclude(sources, send_repair(sources), :error, partial)
 }
@@ -243,18 +237,15 @@ fn write_part(output: disk.Output, part: Part) {
   output.write(part.at, part.bytes)
 }
 
-fn save_salvage(sources: Sources, places: search.Places, partial: Path, out: Path?) {
+fn save_salvage(sources: Sources, places: search.Places, partial: Path, apart_from: Path?) {
   claim never uses disk.Output.write except [salvage.write_found]
   claim before file_changes.PendingFile.commit(_) { salvage.write_found returned _ }
   claim if succeeds { file_changes.PendingFile.commit returned _ }
 
   given = sources.inputs()
-  {
-    if out is some(other) { disk.refuse_unless_distinct(partial, other) }
-    disk.create(partial, given, output => {
-      fill_salvage(sources, places, output) catch io.Error(cause) { fail Unreadable { cause } }
-    })
-  } catch e {
+  disk.create(partial, given, apart_from, output => {
+    fill_salvage(sources, places, output) catch io.Error(cause) { fail Unreadable { cause } }
+  }) catch e {
     // A copy that has changed outranks other trouble, and may be what spoiled a block.
     sources.damaged.refuse_if_changed()
     if e is Unreadable(_) | salvage.Spoiled(_) or tasks.is_canceled() { fail e }
@@ -293,22 +284,9 @@ fn conclude(account: Report, action: report.Action, stream: Stream) -> Exit {
   if action is :check and not account.is_intact() { :mendable } else { :done }
 }
 
-fn output_paths(job: Job) -> List<Path> {
-  match job {
-    :protect(out, _) | :repair(out, none) | :send(some(out)) => [out]
-    :repair(out, some(partial)) => [out, partial]
-    :check | :send(none) => []
-  }
-}
-
 fn run(job: Job, paths: InputPaths, given: [Input]) -> Exit {
   if inputs.name_behind(given, :output) is some(name) { fail inputs.stdout_refusal(name) }
-
-  for out in output_paths(job) {
-    // Trouble with a folder can wait until its output is needed, when this is asked again.
-    inputs.refuse_if_hidden(given, out) catch io.Error(_) {}
-  }
-
+  outputs.vet_at_start(job, given)
   match job {
     :protect(out, options) => run_protect(paths.file, out, options)
     :check => run_check(paths)
