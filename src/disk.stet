@@ -53,23 +53,32 @@ fn access_in(found: Metadata) -> Access {
 // A new file that has no name yet. Any core may write any part of it.
 pub type Output { file: FileId, path: Path }
 
-// The output's bytes couldn't be stored, or there was no room to create it.
-pub data Unwritable { cause: io.Error }
+// Trouble with an output. It has a type of its own, so that it's never taken for an input's.
+pub type Unsaved =
+  | unwritable(io.Error)  // Its bytes couldn't be stored, or there was no room to create it.
+  | other(message: Text)  // Its name, folder or mode wouldn't do, or it couldn't be kept.
 
-Unwritable is Shown {
-  fn text(self) -> Text { "{@cause}" }
+Unsaved is Shown {
+  fn text(self) -> Text {
+    match self {
+      :unwritable(cause) => "{cause}"
+      :other(message) => message
+    }
+  }
 }
 
 // Makes a new file of the bytes that `fill` writes, and returns what `fill` does. The file appears
-// whole, and only if `fill` succeeds. Refusing every name that's taken, and a hidden file that's
-// among the inputs, protects them under any of their names or links. It's as private as they are
-// from the moment that it's made. `apart_from` is a name that it mustn't take.
+// whole, and only if `fill` succeeds with an answer that passes `keep_if`. Refusing every name
+// that's taken, and a hidden file that's among the inputs, protects them under any of their names
+// or links. It's as private as they are from the moment that it's made. `apart_from` is a name that
+// it mustn't take.
 pub fn create<T: Owned, E>(
   path: Path,
   given: [Input],
+  fill: fn(Output) -> T fails E | Unsaved,
+  keep_if: fn(T) -> Bool = any_answer,
   apart_from: Path? = none,
-  fill: fn(Output) -> T fails E | io.Error,
-) -> T {
+) -> T fails E | Unsaved {
   // The name is looked at again once the work has begun, and is still free.
   claim before file_changes.PendingFile.commit(_) {
     io.exists(path).calls.size >= 2 and last io.exists(path) returned false
@@ -86,8 +95,42 @@ pub fn create<T: Owned, E>(
     last outputs.hidden_file_of(path) returned left and inputs.is_apart(given, left)
   }
 
-  outputs.vet_when_needed(path, given, apart_from)
-  rights = given.map(input => access_in(input.found))
+  {
+    outputs.vet_when_needed(path, given, apart_from)
+    with_private_file(path, given.map(input => access_in(input.found)), pending => {
+      answer = fill(Output { file: pending.file, path })
+      if keep_if(answer) { keep(pending, path) }
+      answer
+    })
+  } catch e {
+    match e {
+      io.Error(cause) if cause.reason is :full => fail Unsaved.unwritable(cause)
+      io.Error(cause) => fail Unsaved.other("{cause}")
+      error.Error(refusal) => fail Unsaved.other("{refusal}")
+      else => fail e
+    }
+  }
+}
+
+pub fn any_answer<T>(_answer: T) -> Bool { true }
+
+// All the bytes have been written by now, so even a full disk counts as other trouble.
+fn keep(pending: file_changes.PendingFile, path: Path) {
+  {
+    outputs.vet_before_keeping(path)
+    pending.commit()
+  } catch cause {
+    fail Unsaved.other("{cause}")
+  }
+}
+
+// Calls `f` with an empty file that's as private as inputs with these rights. The file is dropped
+// unless `f` commits it.
+fn with_private_file<T: Owned, E>(
+  path: Path,
+  rights: [Access],
+  f: fn(file_changes.PendingFile) -> T fails E | Unsaved,
+) -> T {
   file_details.with_parent(path, (folder, name) => {
     claim before file_changes.with_uncommitted_file_in(_, saved, _, _) { saved == name }
 
@@ -109,10 +152,7 @@ pub fn create<T: Owned, E>(
         fail error.other("{path.display()} can't be made as private as its inputs")
       }
 
-      answer = fill(output)
-      outputs.vet_before_keeping(path)
-      pending.commit()
-      answer
+      f(pending)
     })
   })
 }
@@ -124,9 +164,7 @@ fn Output.access(self) -> Access {
   }
 }
 
-fn Output.unwritable(self, reason: FsError) -> Unwritable {
-  Unwritable { cause: io.error(@path, reason) }
-}
+fn Output.unwritable(self, reason: FsError) -> Unsaved { :unwritable(io.error(@path, reason)) }
 
 // Makes the file this many zeros. Space that's set aside first is quicker to write.
 pub fn Output.set_size(self, size: Size) {

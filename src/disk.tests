@@ -20,7 +20,7 @@ test "an early sync that fails leaves no file" {
     output.write(0, [5])
     Disk.failing_syncs = 1
     _ = tasks.sleep(5 * sync_interval)
-  })) fails io.Error { .. }
+  })) fails Unsaved(_)
 
   expect Disk.failing_syncs == 0 and not Fs.files.has("out")
 }

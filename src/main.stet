@@ -60,20 +60,6 @@ table Exit   | code: u8 {
   cut_off    | 141
 }
 
-// A copy changed or failed while its blocks were being salvaged.
-data Unreadable { cause: io.Error }
-
-Unreadable is Shown {
-  fn text(self) -> Text { "{@cause}" }
-}
-
-// The salvaged file couldn't be created or stored, and no input is to blame.
-data Unsalvaged { message: Text }
-
-Unsalvaged is Shown {
-  fn text(self) -> Text { @message }
-}
-
 fn choose_layout(file_size: Size, block_size: BlockSize?) -> Layout {
   usual = Layout.usual(file_size) else fail error.other("a file can't be larger than 32 TiB")
   chosen = block_size else return usual
@@ -176,10 +162,10 @@ fn salvage_and_conclude(
   }
 
   // Trouble with the salvaged file doesn't cost the report.
-  claim after save_salvage(_, _, _, _) failed Unsalvaged(_) { conclude called }
+  claim after save_salvage(_, _, _, _) failed disk.Unsaved(_) { conclude called }
 
   if partial is some(path) and account.outcome is :short_of_parity(_) and account.found_size() > 0 {
-    save_salvage(sources, account.places, path, apart_from) catch Unsalvaged(failure) {
+    save_salvage(sources, account.places, path, apart_from) catch disk.Unsaved(failure) {
       _ = conclude(account, :repair, stream)
       fail failure
     }
@@ -200,7 +186,9 @@ fn try_repair(sources: Sources, out: Path) -> Report {
     mend.calls.size == 1 and last mend returned attempt and attempt.outcome is :complete
   }
 
-  save_repair(sources, out) catch disk.Unwritable(failure) {
+  save_repair(sources, out) catch disk.Unsaved(failure) {
+    if failure is not :unwritable(_) { fail failure }
+
     // A full disk mustn't hide that there's too little parity, for which nothing needs writing.
     attempt = check(sources)
     if attempt.outcome is not :short_of_parity(_) { fail failure }
@@ -214,20 +202,21 @@ fn save_repair(sources: Sources, out: Path) -> Report {
     any disk.Output.set_size(_, size) returned _ { size == sources.held.original.layout.file_size }
   }
 
-  var was_created = false
-  disk.create(out, sources.inputs(), output => {
-    was_created = true
-    output.set_size(sources.held.original.layout.file_size)
-    attempt = output.while_syncing(() => mend(sources, part => write_part(output, part)))
-    if attempt.outcome is not :complete { fail attempt }  // Failing discards the output.
-    attempt
-  }) catch e {
-    match e {
-      Report(incomplete) => incomplete
-      io.Error(cause) if cause.reason is :full and not was_created => fail disk.Unwritable { cause }
-      else => fail e
-    }
+  // Until the output has been created, any lack of room is put down to it.
+  given = sources.inputs() catch io.Error(cause) {
+    if cause.reason is :full { fail disk.Unsaved.unwritable(cause) }
+    fail cause
   }
+
+  disk.create(
+    out,
+    given,
+    output => {
+      output.set_size(sources.held.original.layout.file_size)
+      output.while_syncing(() => mend(sources, part => write_part(output, part)))
+    },
+    keep_if: attempt => attempt.outcome is :complete,
+  )
 }
 
 fn write_part(output: disk.Output, part: Part) {
@@ -243,13 +232,16 @@ fn save_salvage(sources: Sources, places: search.Places, partial: Path, apart_fr
   claim if succeeds { file_changes.PendingFile.commit returned _ }
 
   given = sources.inputs()
-  disk.create(partial, given, apart_from, output => {
-    fill_salvage(sources, places, output) catch io.Error(cause) { fail Unreadable { cause } }
-  }) catch e {
+  disk.create(
+    partial,
+    given,
+    output => fill_salvage(sources, places, output),
+    apart_from: apart_from,
+  ) catch e {
     // A copy that has changed outranks other trouble, and may be what spoiled a block.
     sources.damaged.refuse_if_changed()
-    if e is Unreadable(_) | salvage.Spoiled(_) or tasks.is_canceled() { fail e }
-    fail Unsalvaged { message: "{e}" }
+    if tasks.is_canceled() { fail NoAnswer {} }  // A run that was asked to stop gives no report.
+    fail e
   }
 }
 

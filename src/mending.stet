@@ -33,7 +33,7 @@ pub fn check(sources: Sources) -> Report {
 }
 
 // Passes `write` the repaired copy's blocks, which may be kept only if the outcome is `complete`.
-pub fn mend(sources: Sources, write: concurrent fn(Part) fails disk.Unwritable) -> Report {
+pub fn mend(sources: Sources, write: concurrent fn(Part) fails disk.Unsaved) -> Report {
   claim if succeeds and result.outcome is :complete { repair.rebuild returned (:complete, _) }
 
   // A repair is complete only if the bytes that it wrote have the SHA-256 that it reports.
