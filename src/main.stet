@@ -5,14 +5,13 @@ import file_changes
 import file_details
 import io
 import sockets
-import system
-import tasks
 import unix { Stderr }
 import ./disk
+import ./ending { Ending, complain, conclude }
 import ./guide
 import ./inputs { Input, Stream }
 import ./manifest { BlockSize, Layout }
-import ./mending { Sources, check, mend }
+import ./mending { Sources, check }
 import ./options { Command, InputPaths, Job, Protect }
 import ./outputs
 import ./parity { max_blocks }
@@ -49,15 +48,6 @@ claim never uses io.write_stdout except [send_repair]
 // Every input is vetted in the same way.
 claim never uses io.open except [disk.open]
 
-table Exit   | code: u8 {
-  done       | 0
-  incomplete | 1
-  trouble    | 2
-  mendable   | 3
-  unreported | 101
-  cut_off    | 141
-}
-
 fn choose_layout(file_size: Size, block_size: BlockSize?) -> Layout {
   usual = Layout.usual(file_size) else fail error.other("a file can't be larger than 32 TiB")
   chosen = block_size else return usual
@@ -82,7 +72,7 @@ fn choose_parity(options: Protect, layout: Layout) -> List<parity.Number> {
   parity.consecutive(options.first_parity, count)
 }
 
-fn run_protect(path: Path, out: Path, options: Protect) -> Exit {
+fn run_protect(path: Path, out: Path, options: Protect) -> Ending {
   file = disk.open(path)
   summary = disk.create(out, [inputs.of_file(file)], output => file.fail_if_changed(() => {
     layout = choose_layout(file.size(), options.block_size)
@@ -103,16 +93,16 @@ fn run_protect(path: Path, out: Path, options: Protect) -> Exit {
   }))
 
   Console.print(summary)
-  :done
+  :protected
 }
 
-fn run_check(paths: InputPaths) -> Exit {
+fn run_check(paths: InputPaths) -> Ending {
   claim never uses files except [files.read]
 
   conclude(check(mending.open(paths)), :check, :output)
 }
 
-fn run_repair(paths: InputPaths, out: Path, partial: Path?) -> Exit {
+fn run_repair(paths: InputPaths, out: Path, partial: Path?) -> Ending {
   claim never uses disk.create except [save_repair, save_salvage]
 
   // A repair is called complete only once its output has been kept.
@@ -129,7 +119,7 @@ fn run_repair(paths: InputPaths, out: Path, partial: Path?) -> Exit {
   salvage_and_conclude(sources, save_repair(sources, out), :output, partial, apart_from: out)
 }
 
-fn run_send(paths: InputPaths, partial: Path?) -> Exit {
+fn run_send(paths: InputPaths, partial: Path?) -> Ending {
   claim never uses disk.create except [save_salvage]
 
   // A repair is called complete only once it has been sent.
@@ -149,11 +139,11 @@ fn run_send(paths: InputPaths, partial: Path?) -> Exit {
 // `apart_from` is a name that the salvaged file mustn't take.
 fn salvage_and_conclude(
   sources: Sources,
-  account: Report,
+  take account: Report,
   stream: Stream,
   partial: Path?,
   apart_from: Path? = none,
-) -> Exit {
+) -> Ending {
   // A salvage is reported only once it has been kept.
   claim before conclude(_, action, _) {
     if action is :salvage { save_salvage returned _ }
@@ -174,24 +164,7 @@ fn salvage_and_conclude(
   conclude(account, :repair, stream)
 }
 
-fn conclude(account: Report, action: report.Action, stream: Stream) -> Exit {
-  claim if result.code == 0 { account.outcome is :complete }
-  claim if result.code == 0 and action is :check { account.has_no_damage() }
-
-  text = "{account.damage()}\n{account.verdict(action)}"
-  if stream is :output {
-    Console.print(text)
-  } else if Stderr.write("{text}\n") is :failed(reason) {
-    // The runtime gives these codes for a report that's lost on standard output.
-    if reason is :closed { return :cut_off }
-    if account.outcome is :complete { return :unreported }
-  }
-
-  if account.outcome is not :complete { return :incomplete }
-  if action is :check and not account.is_intact() { :mendable } else { :done }
-}
-
-fn run(job: Job, paths: InputPaths, given: [Input]) -> Exit {
+fn run_job(job: Job, paths: InputPaths, given: [Input]) -> Ending {
   if inputs.name_behind(given, :output) is some(name) { fail inputs.stdout_refusal(name) }
   outputs.vet_at_start(job, given)
   match job {
@@ -206,34 +179,27 @@ spec fn is_no_input(stream: Stream) -> Bool {
   any inputs.look_at(_) returned given { inputs.name_behind(given, stream) returned none }
 }
 
-fn run_and_report(command: Command) -> u8 {
+fn run(command: Command) -> Ending {
   // Nothing is printed or sent to a stream until it has been found to be none of the inputs.
   claim before Console.print(_) { is_no_input(:output) }
   claim before io.write_stdout(_) { is_no_input(:output) }
   claim before Stderr.write(_) { is_no_input(:error) }
-  claim before io.report(_, _) { is_no_input(:error) }
+  claim before Log.line(_) { is_no_input(:error) }
 
   paths = command.input_paths()
   given = inputs.look_at(paths.all())
-  if inputs.name_behind(given, :error) is not none { return Exit.trouble.code }
+  if inputs.name_behind(given, :error) is not none { return :trouble }
 
-  exit = run(command.job(), paths, given) catch e {
-    if e is CutOff(_) { return Exit.cut_off.code }
-    if tasks.is_canceled() { return Exit.trouble.code }  // It was asked to stop.
-    return io.report(Exit.trouble.code, "mend: {system.unquoted_line("{e}")}")
+  run_job(command.job(), paths, given) catch e {
+    if e is CutOff(_) { :cut_off } else { complain("{e}") }
   }
-
-  exit.code
 }
 
 fn main() -> u8 {
   command = Command.from_arguments() catch e { return cli.report(e) }
 
   // Canceling the work removes its unfinished output. That may have to wait for a slow disk.
-  (code, received) = sockets.until_signal([:int, :term, :hup], 1m, () => run_and_report(command))
-
-  // A failed salvage keeps its exit code, even if its report went to a closed pipe.
-  if received is some(:pipe) and code == Exit.trouble.code { return code }
-  if received is some(signal) { Signals.exit_with_signal(signal) }
-  code
+  (ending, received) = sockets.until_signal([:int, :term, :hup], 1m, () => run(command))
+  if received is some(signal) and ending.gives_way_to(signal) { Signals.exit_with_signal(signal) }
+  ending.exit_code()
 }
