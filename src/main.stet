@@ -9,7 +9,6 @@ import ./commands
 import ./disk
 import ./ending { Ending, complain }
 import ./inputs { Input, Stream }
-import ./mending { check }
 import ./options { Command, InputPaths, Job }
 import ./outputs
 import ./sending { CutOff, send_repair }
