@@ -46,7 +46,7 @@ of the file, and is `5%` by default. `-b` sets the block size in bytes.
 ## If there's too little parity
 `mend check` gives the same report as a repair, and writes nothing. If too much is lost, either
 command says how much more parity it needs. Whoever has the original can make just that much, and
-you give the new sidecar beside the old one. Here and below, `…` stands for lines that are left out.
+you give the new sidecar beside the old one. Here and below, `…` stands for omitted lines.
 
     $ head -c 1000000 numbers > short
     $ mend check short numbers.mend
@@ -182,7 +182,7 @@ and looks across two copies only near their join. Each of these, taken by itself
 place where a block could be. The scan for patterns finds them all unless it reaches its limit.
 
 **The arithmetic of parity is right (part of rule 4).** The fast code that multiplies, inverts and
-adds agrees with long multiplication. The encoder and the solver that use it are only tested.
+adds agrees with long multiplication.
 
 **The count of missing parity is exact (rule 5).** Each block that wasn't found counts as one lost
 block, and each parity block that was read as good counts once, however many sidecars have it. The
@@ -235,8 +235,8 @@ is accepted only once a read has found nothing past its stated size.
 - **Outputs.** After a kill, a power cut or a failing disk, an output is whole or isn't there, and
   an interrupted run leaves no file behind. An output's exact mode, and an unfinished one's, are
   only tested too.
-- **An original that changes.** `protect` reads its file up to three times, and refuses it
-  unless the readings agree.
+- **An original that changes.** `protect` reads its file up to three times, and refuses it unless the
+  readings agree.
 - **Crashes.** Outside that one decoder, an index or a sum that isn't proved to be safe is checked
   as the program runs.
 
@@ -262,8 +262,7 @@ of src/records.stet.
   trials by hand the same held with one byte in 5,000, but with one in 2,000 and the cut, `-b 4096`
   gave out.
 - Damage costs only the parity blocks that it touches.
-- If too few shards are left among all the sidecars that are given, they're refused with exit code
-  2.
+- If too few shards are left among all the given sidecars, they're refused with exit code 2.
 - It guards against accidents, and not against tampering. It isn't signed, so whoever can replace it
   can choose the repaired file, and a forged guide can make good blocks count as lost.
 

@@ -54,7 +54,7 @@ os.umask(0o002)
 expect_mode("664", "664")
 expect_mode("644", "644")
 
-# Only root can give a file any group. src/main.tests tries groups on a fake disk too.
+# Only root can give a file any group. src/scenes/privacy.tests tries groups on a fake disk too.
 if os.geteuid() == 0:
     other = os.stat("last").st_gid + 1
     for given, expected in [("640", "600"), ("604", "600"), ("664", "644")]:
